@@ -1,0 +1,44 @@
+# Notes
+
+## Open questions
+The brief doesn't settle these. Each says what the app does today.
+- **Which currency?** Euros, to the cent. It's one constant, in share/money.stet. The app records what's owed, and pays nobody.
+- **Who may offer a truck?** Anyone who joins. The app has no booking list to check a plate against, so the officer sets aside any offer that's wrong.
+- **Do colleagues share their offers?** No. Each account counts as a rival of every other, even within one firm.
+- **What if a ferry is delayed?** Offers close at the departure time that was posted. The officer posts the sailing again.
+
+## Rules that must always hold
+
+### Who may see and do what
+- A visitor sees nothing but the sign-in form.
+- A **dispatcher** sees the sailings and their own offers. They offer trucks, and change or withdraw their own offers.
+- A **loading officer** posts sailings and sees every offer. On any open sailing they can change the meters, set an offer aside, accept the proposed set or call the whole thing off. They can't make an offer, or change the terms of one. They invite and disable dispatchers.
+- An **admin** is an officer who also gives out roles. Any admin can demote or disable any other.
+
+### The proposed set
+- The proposed set frees at least the meters that are needed.
+- No other set of the standing offers frees enough for less money.
+- The app says that the offers fall short only when all of them together don't free enough.
+- No truck is counted twice on one sailing.
+
+### Accepting
+- A set containing a withdrawn, set-aside or changed offer can't be accepted, even if the offer was changed back.
+- What's accepted is just the set that the officer was looking at, and it's still the cheapest at that moment.
+- Nobody accepts their own offer.
+- A sailing is decided once, before it departs. After that neither it nor its offers ever change, so a truck that waits is owed just what its dispatcher asked.
+- The route, the times and the note that an offer was made for never change.
+
+### Sealed prices
+- A dispatcher never sees a rival's price, nor the total, before or after the decision.
+- While a sailing is open, nothing that a dispatcher is shown depends on a rival's price. So they aren't told whether their truck is in the proposed set, since they could find a rival's price by trying their own.
+
+## Other rules
+- Of two sets that cost the same, the one that does without the latest offer is proposed. Changing an offer makes it the latest.
+- A truck is 1 to 60 m long, its price is €0.01 to €100,000, and a sailing needs 1 to 1,000 m.
+- Plates are compared without case, spaces or punctuation. A dispatcher who offers a plate that's already on offer is told so, but not by whom or for how much.
+- A dispatcher can have 50 standing offers on one sailing.
+- An offer that's set aside keeps the officer's reason, which its dispatcher sees. The truck can be offered again.
+- When a dispatcher is disabled or made an officer, their offers on open sailings are set aside.
+- A sailing's times are entered and shown in the time zone of the officer who posted it.
+- A sailing stays on the board until its next boat has left.
+- When a set is accepted, each dispatcher with a standing offer is mailed which of their trucks wait and which sail.
