@@ -1,0 +1,27 @@
+// An overbooked sailing, as it's saved.
+import server/store
+
+pub type Port = Text
+  where not it.is_blank() and it.char_count() <= 40, "Enter a port, in up to 40 characters."
+
+pub type Note = Text where it.char_count() <= 300, "Keep the note to 300 characters."
+pub type Need = Int where 1 <= it <= 1_000, "Enter whole meters, from 1 to 1,000."
+
+// What a dispatcher puts a price on. `zone` names the time zone of the port, as in "Europe/Oslo".
+pub data Trip {
+  origin: Port,
+  destination: Port,
+  departs: Moment,
+  next_boat: Moment,
+  zone: Text,
+  note: Note,
+} where departs < next_boat
+
+// `need` is how many meters of lane have to be freed.
+pub data Sailing { trip: Trip, need: Need }
+
+pub data SailingIndexes { next_boat: store.Index<Moment> }
+
+pub SailingIndexes is store.Indexes<Text, Sailing> {
+  fn add_keys(edit self, _id: Text, sailing: Sailing) { @next_boat.add(sailing.trip.next_boat) }
+}

@@ -1,0 +1,30 @@
+// The board of overbooked sailings.
+import server/backend { Now, Staff, Tx, User }
+import ./posting { Posting }
+import ./sailing { Need, Sailing, Trip }
+import ./state { State }
+
+// What everyone who is signed in may know of a sailing.
+pub data Notice { key id: Text, trip: Trip, need: Need }
+
+// Gives the sailings whose next boat hasn't left, with the first to depart first.
+export query board(_: User, db: State, now: Now) -> List<Notice> {
+  current = db.sailings.all_by(it => it.next_boat).from(now).to_list()
+  current
+    .map(((id, sailing)) => Notice { id, trip: sailing.trip, need: sailing.need })
+    .sorted_by(notice => notice.trip.departs)
+}
+
+// Returns the new sailing's id.
+export mutation post(
+  _: Staff,
+  edit db: State,
+  edit tx: Tx,
+  zone_name: Text,
+  posting: Posting,
+) -> Text {
+  trip = posting.to_trip(zone_name, tx.now)
+  id = tx.new_id()
+  db.sailings.insert(id, Sailing { trip, need: posting.need })
+  id
+}

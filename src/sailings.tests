@@ -1,0 +1,89 @@
+// Every scene starts on Monday 2027-03-01, just after 09:00 UTC.
+import test_tabs { BrowserTab, css, open_blank_tab }
+import time
+import server/scenarios { TestClient, anonymous, wait }
+import ./account { joined, sign_in_by_form, signed_in }
+import ./main { play }
+
+// A sailing at 14:00 today, with the next boat at 18:30.
+pub fn usual_posting(need: Need) -> Posting {
+  today = time.Date.parse("2027-03-01") else never
+  Posting {
+    origin: "Hirtshals",
+    destination: "Larvik",
+    date: today,
+    time: at("14:00"),
+    next_date: today,
+    next_time: at("18:30"),
+    need,
+  }
+}
+
+pub fn at(text: Str) -> time.TimeOfDay { time.TimeOfDay.parse(text) else panic("not a time") }
+
+pub fn post_sailing(officer: TestClient, need: Need) -> Text {
+  officer.send(Server.sailings.post("UTC", usual_posting(need)))
+}
+
+fn fill_in_posting(tab: BrowserTab, departs: Str, next_boat: Str) {
+  tab.click("Post a sailing")
+  tab.type("From", "Hirtshals")
+  tab.type("To", "Larvik")
+  tab.type("Departure time", departs)
+  tab.type("Next boat's time", next_boat)
+  tab.type("Meters of lane to free", "40")
+}
+
+test "a posted sailing is shown to everyone in the port's own time" with scenarios, test_tabs {
+  play(() => {
+    (office, depot) = (open_blank_tab(), joined("ann").open_tab("/"))
+    expect depot.is_visible("No sailing is overbooked") and not depot.is_visible("Post a sailing")
+    office.set_time_zone("Europe/Oslo")
+    office.visit("/")
+    sign_in_by_form(office, "admin", "a-password")
+    fill_in_posting(office, "14:00", "18:30")
+    office.click("Post to the board")
+
+    wait(5s)
+    expect depot.texts(css(".sailing h3")) == ["Hirtshals → Larvik"]
+    expect depot.texts(css(".sailing .departs strong")) == ["2:00 PM"]
+    expect depot.texts(css(".sailing .need strong")) == ["40 m"]
+    expect "{first_departure()}" == "2027-03-01T13:00:00.000Z"
+  })
+}
+
+fn first_departure() -> Moment {
+  signed_in("admin").send(Server.sailings.board())[0].trip.departs
+}
+
+test "times that make no sense are explained, and what was typed stays" with scenarios, test_tabs {
+  play(() => {
+    office = signed_in("admin").open_tab("/")
+    fill_in_posting(office, "08:00", "18:30")
+    office.click("Post to the board")
+    expect office.is_visible("That time has already passed.")
+    office.type("Departure time", "18:30")
+    office.click("Post to the board")
+    expect office.is_visible("The next boat has to leave after this one.")
+    expect office.value("From") == "Hirtshals"
+  })
+}
+
+test "the board is in order of departure, and keeps a sailing until its next boat" with scenarios {
+  play(() => {
+    officer = signed_in("admin")
+    later = post_sailing(officer, 30)
+    early = Posting { ..usual_posting(20), time: at("11:00"), next_time: at("23:00") }
+    earlier = officer.send(Server.sailings.post("UTC", early))
+    expect officer.send(Server.sailings.board()).map(it => it.id) == [copy earlier, later]
+    wait(10h)
+    expect officer.send(Server.sailings.board()).map(it => it.id) == [earlier]
+  })
+}
+
+test "a dispatcher can't post a sailing, and a visitor can't see one" with scenarios {
+  play(() => {
+    expect post_sailing(joined("ann"), 30) fails e and e.kind is :forbidden
+    expect anonymous().send(Server.sailings.board()) fails e and e.kind is :signed_out
+  })
+}
