@@ -1,0 +1,168 @@
+// Finds the cheapest set of trucks that frees enough lane. It's a knapsack problem, which taking
+// the best price per meter first gets wrong, so this fills in a table of the exact answers.
+import ./bid { Bid, cents_of, meters_of }
+
+// Returns none if all of the bids together fall short. Of two sets that cost the same, it chooses
+// the one that does without the later bid.
+pub fn cheapest_set(bids: [Bid], need: Size) -> List<Bid>? {
+  claim (result is none) == (bids.sum(bid => bid.meters) < need)
+  claim if result is some(held) { is_cheapest(held, bids, need) }
+
+  costs = cost_table(bids, need)
+  proof is_none_if_short(bids, need)
+  if costs[bids.size][need] is none { return none }
+  proof best_set_is_cheapest(bids, need)
+  trace_back(bids, costs, need)
+}
+
+// `held` is some of the bids, it frees enough, and no other such set costs less.
+pub spec fn is_cheapest(held: [Bid], bids: [Bid], need: Int) -> Bool {
+  is_some_of(held, bids) and freed(held) >= need and every other: List<Bid> {
+    if is_some_of(other, bids) and freed(other) >= need { cost(held) <= cost(other) }
+  }
+}
+
+// Whether `set` is what's left when any number of the bids are struck out.
+pub spec fn is_some_of(set: [Bid], bids: [Bid]) -> Bool {
+  decreases bids.size
+
+  if set.is_empty() { return true }
+  last = bids.last() else return false
+  is_some_of(set, but_last(bids))
+    or (set[set.size - 1] == last and is_some_of(but_last(set), but_last(bids)))
+}
+
+pub spec fn freed(set: [Bid]) -> Int { set.sum(bid => bid.meters) }
+pub spec fn cost(set: [Bid]) -> Int { set.sum(bid => bid.price.units) }
+
+spec fn but_last(bids: [Bid]) -> [Bid] { bids[..max(0, bids.size - 1)] }
+
+// ## The table
+
+// Row `count` has what it costs to free each number of meters with the first `count` bids.
+fn cost_table(bids: [Bid], need: Size) -> List<List<Int?>> {
+  claim is_table(result, bids, need)
+
+  no_bids = List.filled_by(need + 1, meters => if meters == 0 { some(0) } else { none })
+  var costs: List<List<Int?>> = [no_bids]
+  for count, bid in bids {
+    invariant costs.size == count + 1
+    invariant every done in 0..=count { is_row(costs[done], bids[..done], need) }
+
+    prove but_last(bids[..count + 1]) == bids[..count]
+    row = add_bid(costs[count], bid)
+    prove is_row(row, bids[..count + 1], need)
+    costs.push(row)
+  }
+
+  costs
+}
+
+fn add_bid(row: [Int?], bid: Bid) -> List<Int?> {
+  List.filled_by(row.size, meters => {
+    rest = row[max(0, meters - bid.meters)] else return row[meters]
+    with_it = rest + bid.price.units
+    some(min(with_it, row[meters] else with_it))
+  })
+}
+
+// A bid is in the set just if the cost would be different without it.
+fn trace_back(bids: [Bid], costs: [List<Int?>], need: Size) -> List<Bid> {
+  proved require is_table(costs, bids, need)
+  claim result == best_set(bids, need)
+
+  var held = List<Bid>(), left: Int = need, count = bids.size
+  while count > 0 {
+    invariant 0 <= left <= need and count <= bids.size
+    invariant best_set(bids[..count], left) + held == best_set(bids, need)
+
+    prove but_last(bids[..count]) == bids[..count - 1]
+    count -= 1
+    if costs[count + 1][left] != costs[count][left] {
+      held.insert(0, bids[count])
+      left = max(0, left - bids[count].meters)
+    }
+  }
+
+  held
+}
+
+// ## Why the table is right
+
+spec fn is_table(costs: [List<Int?>], bids: [Bid], need: Int) -> Bool {
+  costs.size == bids.size + 1
+    and every count in 0..=bids.size { is_row(costs[count], bids[..count], need) }
+}
+
+spec fn is_row(row: [Int?], bids: [Bid], need: Int) -> Bool {
+  row.size == need + 1 and every meters in 0..=need { row[meters] == least_cost(bids, meters) }
+}
+
+// The last bid is either left out, or paid for and taken off the meters that are needed.
+spec fn least_cost(bids: [Bid], need: Int) -> Int? {
+  decreases bids.size
+
+  last = bids.last() else return if need <= 0 { some(0) } else { none }
+  without = least_cost(but_last(bids), need)
+  rest = least_cost(but_last(bids), max(0, need - last.meters)) else return without
+  with_it = rest + last.price.units
+  min(with_it, without else with_it)
+}
+
+spec fn best_set(bids: [Bid], need: Int) -> [Bid] {
+  decreases bids.size
+
+  last = bids.last() else return []
+  if least_cost(bids, need) == least_cost(but_last(bids), need) {
+    best_set(but_last(bids), need)
+  } else {
+    best_set(but_last(bids), max(0, need - last.meters)) + [last]
+  }
+}
+
+proof fn is_none_if_short(bids: [Bid], need: Int) {
+  claim (least_cost(bids, need) is none) == (freed(bids) < need)
+  decreases bids.size
+
+  last = bids.last() else return
+  is_none_if_short(but_last(bids), need)
+  is_none_if_short(but_last(bids), max(0, need - last.meters))
+}
+
+proof fn nothing_is_cheaper(set: [Bid], bids: [Bid], need: Int) {
+  claim if is_some_of(set, bids) and freed(set) >= need {
+    least_cost(bids, need) is some(least) and least <= cost(set)
+  }
+
+  decreases bids.size
+
+  last = bids.last() else return
+  nothing_is_cheaper(set, but_last(bids), need)
+  nothing_is_cheaper(but_last(set), but_last(bids), max(0, need - last.meters))
+}
+
+proof fn best_set_costs_the_least(bids: [Bid], need: Int) {
+  spec best = best_set(bids, need)
+  claim if least_cost(bids, need) is some(least) {
+    is_some_of(best, bids) and freed(best) >= need and cost(best) == least
+  }
+
+  decreases bids.size
+
+  last = bids.last() else return
+  best_set_costs_the_least(but_last(bids), need)
+  best_set_costs_the_least(but_last(bids), max(0, need - last.meters))
+}
+
+proof fn best_set_is_cheapest(bids: [Bid], need: Int) {
+  claim if least_cost(bids, need) is not none { is_cheapest(best_set(bids, need), bids, need) }
+
+  best_set_costs_the_least(bids, need)
+  prove every other: List<Bid> {
+    if is_some_of(other, bids) and freed(other) >= need {
+      least_cost(bids, need) is some(least) and least <= cost(other)
+    }
+  } by {
+    nothing_is_cheaper(other, bids, need)
+  }
+}
