@@ -1,6 +1,52 @@
 // Who may see and do what. Queries and mutations get their rows from these functions, and don't
 // test the user themselves. An export that's only for officers takes `Staff`.
-import server/backend { User }
+import calls
+import server/backend { Tx, User }
+import server/private_rows { Private }
+import ./offer { Offer }
 import ./roles { Role }
+import ./sailing { Sailing }
+import ./state { State }
 
 pub fn is_officer(user: User) -> Bool { user.role >= Role.officer.rank() }
+
+// An officer sees every price, and could always just undercut the rest.
+pub fn check_may_offer(tx: Tx) {
+  if tx.role >= Role.officer.rank() { fail calls.forbidden("Only a dispatcher can offer a truck.") }
+}
+
+// ## Sailings
+// Everyone who is signed in may see every sailing.
+
+pub fn sailing(db: State, id: Str) -> Sailing {
+  db.sailings.get(id) else fail calls.not_found("There's no such sailing.")
+}
+
+// Returns a sailing on which offers can still be made and decided.
+pub fn open_sailing(db: State, tx: Tx, id: Str) -> Sailing {
+  found = sailing(db, id)
+  if not found.is_open(tx.now) { fail calls.invalid("This sailing has already departed.") }
+  found
+}
+
+// ## Offers
+// main.stet lists the functions here that can look inside a saved offer.
+
+// Returns none if the offer is someone else's.
+pub fn read_own(user: User, stored: Private<Offer>) -> Offer? {
+  claim (result is not none) == (stored.owner == user.id)
+
+  stored.read(private_rows.read_as(user.id))
+}
+
+// A rival's offer gets the same answer as one that's gone.
+pub fn offer_to_change(db: State, tx: Tx, id: Str) -> Offer {
+  claim if succeeds { db.offers.row(id)?.owner == tx.user_id }
+
+  if db.offers.get(id) is some(stored)
+      and stored.read(private_rows.read_as(tx.user_id)) is some(own) {
+    return own
+  }
+
+  fail calls.not_found("That offer has been withdrawn.")
+}

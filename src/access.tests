@@ -3,6 +3,7 @@ import server/scenarios { anonymous }
 import server/two_worlds
 import ./account { joined, signed_in }
 import ./main { play }
+import ./offers { offer_truck }
 import ./people { invited }
 import ./sailings { post_sailing }
 
@@ -14,6 +15,7 @@ test "each route keeps users apart" with scenarios {
     :shared("/_calls/account/join"),
     :shared("/_calls/reset/*"),
     :shared("/_calls/sailings/board"),
+    :shared_input("/_calls/offers/*", "sailing_id"),
   ])
 }
 
@@ -46,7 +48,8 @@ fn set_up_users(name: Str) -> Customer {
   expect signed_out.post("/_calls/sign_out", "").status() == 204
   ((clerk, _), (leaver, leaver_id)) =
     (invited("clerk-{name}", :officer), invited("left-{name}", :officer))
-  _ = post_sailing(clerk, 30)
+  sailing = post_sailing(clerk, 30)
+  _ = offer_truck(user, sailing, "{name} 1", 17, 200)
   Customer {
     people: [user],
     staff: [copy admin, copy clerk],  // They may see every user's data.

@@ -20,6 +20,8 @@ pub data Trip {
 // `need` is how many meters of lane have to be freed.
 pub data Sailing { trip: Trip, need: Need }
 
+pub fn Sailing.is_open(self, now: Moment) -> Bool { now < @trip.departs }
+
 pub data SailingIndexes { next_boat: store.Index<Moment> }
 
 pub SailingIndexes is store.Indexes<Text, Sailing> {

@@ -1,9 +1,12 @@
 // What the server saves, and the rules that it follows. Rows are held in memory, and each change is
 // synced to a log on disk before the reply is sent.
 import server/members
+import server/private_rows { Private }
 import server/saved_state
 import server/store
+import ./offer { Offer, OfferIndexes }
 import ./roles { Role }
+import ./rules
 import ./sailing { Sailing, SailingIndexes }
 
 // A form shows the message that follows each `where`.
@@ -14,6 +17,9 @@ pub type State {
   // By user id. Show these to others, and not email addresses.
   pub names: store.Table<Text, UserName> = store.Table(),
   pub sailings: store.Table<Text, Sailing, store.InMemory, SailingIndexes> = store.Table(),
+
+  // Each offer's owner is its dispatcher. One that's withdrawn is removed.
+  pub offers: store.Table<Text, Private<Offer>, store.InMemory, OfferIndexes> = store.Table(),
 }
 
 pub State is store.Tables
@@ -38,7 +44,7 @@ pub State is saved_state.Stored {
   // nothing is saved. `proved require` says that no change can break the rule before it.
   fn rules(before: State, after: State, edit tx: saved_state.Tx) {
     // A new table won't compile until it's listed here.
-    State { names, sailings } = after
+    State { names, sailings, offers: _ } = after
     is_officer = tx.role >= Role.officer.rank()
 
     only_own_name = names.all_changes(before.names, (member_id, _, _) => member_id == tx.user_id)
@@ -54,5 +60,23 @@ pub State is saved_state.Stored {
 
     kept_trips = tx.keeps_rule("a sailing's route, times and note never change", trips_stay)
     proved require kept_trips
+
+    kept_in_time = tx.keeps_rule(
+      "offers only change while their sailing is open",
+      rules.offers_change_only_while_open(before, after, tx.now),
+    )
+    proved require kept_in_time
+
+    kept_own_offers = tx.keeps_rule(
+      "only its dispatcher makes, changes or withdraws an offer",
+      rules.offers_are_their_dispatchers_own(before, after, tx),
+    )
+    proved require kept_own_offers
+
+    kept_revisions = tx.keeps_rule(
+      "a changed offer is for the same truck, and has a new revision",
+      rules.changed_offers_get_a_new_revision(before, after),
+    )
+    proved require kept_revisions
   }
 }

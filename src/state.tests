@@ -1,5 +1,6 @@
 // These tests break each rule in `State.rules` on purpose. The mutations never do, so nothing else
 // would notice if a rule were weakened or removed.
+import ./offers { terms_of }
 import ./sailing { Trip }
 
 const departs = Moment.epoch() + 5h
@@ -13,17 +14,32 @@ const trip = Trip {
   note: "",
 }
 
+fn offer_by(dispatcher_id: Str, plate: Str, euros: Int, revision: Int = 1) -> Private<Offer> {
+  terms = terms_of(17, euros)
+  Private(dispatcher_id, Offer {
+    sailing_id: "ferry",
+    plate,
+    terms,
+    revision,
+    offered_at: Moment.epoch(),
+  })
+}
+
+// Thirty meters are needed, and three trucks of 17 m are on offer.
 fn sample_state() -> State {
   var sample = State {}
   sample.sailings.insert("ferry", Sailing { trip, need: 30 })
+  sample.offers.insert("a", offer_by("ann", "A", 100))
+  sample.offers.insert("b", offer_by("bo", "B", 200))
+  sample.offers.insert("c", offer_by("bo", "C", 300))
   sample
 }
 
 // Returns the rule that this edit of the sample breaks, or "". Olga is the only officer.
-fn broken_by(user_id: Str, make_edit: fn(edit State)) -> Text {
+fn broken_by(user_id: Str, now: Moment = Moment.epoch(), make_edit: fn(edit State)) -> Text {
   role: Role = if user_id == "olga" { :officer } else { :dispatcher }
   before = sample_state()
-  var after = copy before, tx = saved_state.fake_tx(user_id, Moment.epoch(), role.rank())
+  var after = copy before, tx = saved_state.fake_tx(user_id, now, role.rank())
   make_edit(edit after)
   saved_state.run_rules(before, after, edit tx)
   tx.broken_rule.map(error => "{error.text()}") else ""
@@ -44,4 +60,28 @@ test "a sailing's route, times and note never change" {
   longer_wait = Sailing { trip: Trip { ..trip, next_boat: departs + 24h }, need: 30 }
   expect broken_by("olga", db => db.sailings.put("ferry", longer_wait)).contains("never change")
   expect broken_by("olga", db => db.sailings.remove("ferry")).contains("never change")
+}
+
+test "offers only change while their sailing is open" {
+  expect broken_by("ann", departs - 1ms, db => db.offers.remove("a")) == ""
+  expect broken_by("ann", departs, db => db.offers.remove("a")).contains("is open")
+  expect broken_by("ann", departs, db => db.offers.put("d", offer_by("ann", "D", 1)))
+    .contains("is open")
+}
+
+test "only its dispatcher makes, changes or withdraws an offer" {
+  (id, other) = (each("a", "d"), each("bo", "olga"))
+  anns = offer_by("ann", id.upper_ascii(), 1, revision: 2)
+  expect broken_by("ann", db => db.offers.put(id, anns)) == ""
+  expect broken_by(other, db => db.offers.put(id, anns)).contains("only its dispatcher")
+  expect broken_by(other, db => db.offers.remove("a")).contains("only its dispatcher")
+  expect broken_by("bo", db => db.offers.put("a", offer_by("bo", "A", 1, revision: 2)))
+    .contains("only its dispatcher")
+  expect broken_by("olga", db => db.offers.put("d", offer_by("olga", "D", 1)))
+    .contains("only its dispatcher")
+}
+
+test "a changed offer is for the same truck, and has a new revision" {
+  changed = each(offer_by("ann", "A", 999), offer_by("ann", "Z", 100, revision: 2))
+  expect broken_by("ann", db => db.offers.put("a", changed)).contains("new revision")
 }

@@ -13,6 +13,7 @@ view PostScreen() at "/post" in Shell {
     <h1>"Post a sailing"</h1>
     <p>"Dispatchers put a price on this trip, so only the meters can be changed afterward."</p>
   </hgroup>
+  // allow(unchecked-edit): The form only adds, and its dates start at today.
   <form
     class="card form-card"
     on.submit={

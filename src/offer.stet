@@ -1,0 +1,49 @@
+// A dispatcher's offer to hold back one truck, as it's saved.
+import unicode
+import server/private_rows { Private }
+import server/store
+import ./bid { Length, Price }
+
+pub type Plate = Text
+  where not it.is_blank() and it.char_count() <= 16, "Enter a plate of up to 16 characters."
+
+pub data Terms { meters: Length, price: Price }
+
+// `revision` goes up, and `offered_at` starts over, whenever the terms change.
+pub data Offer {
+  sailing_id: Text,
+  plate: Plate,
+  terms: Terms,
+  revision: Int = 1,
+  offered_at: Moment,
+}
+
+// Two plates are the same truck's if they have the same letters and digits.
+pub fn plate_key(plate: Str) -> Text {
+  var key = ""
+  for character in unicode.name_key(plate).chars {
+    if unicode.is_letter(character) or unicode.is_digit(character) { key.push_char(character) }
+  }
+
+  key
+}
+
+expect plate_key("AB 12-345") == "ab12345" and plate_key("gö·x\u{200b}1") == "göx1"
+
+// Any code can search an index, so no price goes in one.
+pub data OfferIndexes {
+  sailing: store.Index<Text>,
+  dispatcher: store.Index<(Text, Text)>,  // the dispatcher and the sailing
+  truck: store.Index<(Text, Text)>,       // the sailing and the plate's key
+}
+
+pub OfferIndexes is store.Indexes<Text, Private<Offer>> {
+  fn add_keys(edit self, _id: Text, stored: Private<Offer>) {
+    offer = stored.read_for_index(@sailing)
+    @sailing.add(offer.sailing_id)
+    @dispatcher.add((stored.owner, offer.sailing_id))
+
+    // The store refuses a second row with this key, so no truck is counted twice.
+    @truck.add_unique((offer.sailing_id, plate_key(offer.plate)))
+  }
+}

@@ -1,0 +1,100 @@
+// A dispatcher's own offers. Nothing here reads a rival's price, so no answer or refusal can give
+// one away.
+import calls { Edit, Seen }
+import unicode
+import server/backend { Tx, User }
+import server/private_rows { Private }
+import ./access
+import ./offer { Offer, Plate, Terms, plate_key }
+import ./state { State }
+
+pub data OwnOffer { key id: Text, plate: Text, terms: Terms }
+
+// This keeps one account from swamping the officer's list.
+const max_offers_on_a_sailing = 50
+
+fn shown(id: Text, saved: Offer) -> OwnOffer {
+  OwnOffer { id, plate: saved.plate, terms: saved.terms }
+}
+
+export query on_sailing(user: User, db: State, sailing_id: Text) -> List<OwnOffer> {
+  rows = db.offers.all_with_key(it => it.dispatcher, (user.id, sailing_id)).to_list()
+  rows.filter_map(((id, stored)) => access.read_own(user, stored).map(saved => shown(id, saved)))
+}
+
+// Returns the new offer's id.
+export mutation add(
+  _: User,
+  edit db: State,
+  edit tx: Tx,
+  sailing_id: Text,
+  plate: Plate,
+  terms: Terms,
+) -> Text {
+  access.check_may_offer(tx)
+  _ = access.open_sailing(db, tx, sailing_id)
+  if db.offers.count_by(it => it.dispatcher, (tx.user_id, sailing_id)) >= max_offers_on_a_sailing {
+    fail calls.invalid("You can offer up to {max_offers_on_a_sailing} trucks on one sailing.")
+  }
+
+  tidy = tidy_plate(plate)
+  check_not_on_offer(db, tx, sailing_id, tidy)
+  id = tx.new_id()
+  db.offers.insert(id, Private(tx.user_id, Offer {
+    sailing_id,
+    plate: tidy,
+    terms,
+    offered_at: tx.now,
+  }))
+
+  id
+}
+
+fn tidy_plate(typed: Plate) -> Plate {
+  if plate_key(typed).is_empty() {
+    fail calls.invalid("A plate has letters or digits in it.", field: "plate")
+  }
+
+  // A capital can take more characters than its small letter does.
+  Plate.of(unicode.upper(unicode.trim(typed))) else typed
+}
+
+fn check_not_on_offer(db: State, tx: Tx, sailing_id: Str, plate: Str) {
+  (_, existing) = db.offers.find(it => it.truck, (sailing_id, plate_key(plate))) else return
+  message = if existing.owner == tx.user_id {
+    "You've already offered this truck. Change that offer instead."
+  } else {
+    "Someone else has offered this truck. If it's yours, tell the loading officer."
+  }
+
+  fail calls.invalid(message, field: "plate")
+}
+
+export mutation change(
+  _: User,
+  edit db: State,
+  edit tx: Tx,
+  id: Text,
+  terms: Edit<Terms>,
+) -> Terms {
+  access.check_may_offer(tx)
+  saved = access.offer_to_change(db, tx, id)
+  _ = access.open_sailing(db, tx, saved.sailing_id)
+  new_terms = terms.over(saved.terms)
+
+  // Saving the form as it was mustn't cost the offer its place, or spoil the officer's set.
+  if new_terms != saved.terms {
+    changed = Offer { ..saved, terms: new_terms, revision: saved.revision + 1, offered_at: tx.now }
+    db.offers.put(id, Private(tx.user_id, changed))
+  }
+
+  new_terms
+}
+
+export mutation withdraw(_: User, edit db: State, edit tx: Tx, seen: Seen<OwnOffer>) {
+  id = seen.value.id
+  saved = access.offer_to_change(db, tx, id)
+  _ = access.open_sailing(db, tx, saved.sailing_id)
+  seen.check_unchanged(shown(id, saved))
+  db.offers.remove(id)
+}
