@@ -9,6 +9,15 @@
 .account small { display: block; color: var(--muted-foreground); text-transform: capitalize }
 .form-card { max-width: 36rem }
 .pair { display: grid; grid-template-columns: 1fr 1fr; gap: 1rem; align-items: start }
+.with-side { display: grid; grid-template-columns: minmax(0, 1fr) 22rem; gap: 2rem; align-items: start }
+@media (width < 56rem) { .with-side { grid-template-columns: minmax(0, 1fr) } }
+
+/* A truck's plate, drawn like the real thing in both light and dark. */
+.plate {
+  display: inline-block; flex: none; padding: .1rem .5rem; white-space: nowrap;
+  font: 600 .9rem/1.4 ui-monospace, monospace; color: #111; background: #fff;
+  border: 1px solid #556; border-inline-start: .4rem solid #1d4fa8; border-radius: .25rem;
+}
 
 .sign-in { width: 100%; max-width: 24rem; margin-inline: auto }
 .signed-out { visibility: hidden }

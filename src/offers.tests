@@ -1,3 +1,4 @@
+import test_tabs { BrowserTab, css }
 import server/scenarios { TestClient, anonymous, kill, start, wait }
 import ../share/money { Money }
 import ./account { joined, signed_in }
@@ -108,5 +109,56 @@ test "an offer that's sent again after a restart is saved once" with scenarios {
     start([])
     expect offer_truck(same_call, sailing, "AB 123", 17, 200) == id
     expect ann.send(Server.offers.on_sailing(sailing)).size == 1
+  })
+}
+
+// ## Through the page
+
+pub fn offer_by_form(tab: BrowserTab, plate: Str, meters: Str, price: Str) {
+  tab.type("Plate", plate)
+  tab.type("Length (m)", meters)
+  tab.type("Price (€)", price)
+  tab.click("Offer to wait")
+}
+
+test "a dispatcher reads the trip, and manages their offers" with scenarios, test_tabs {
+  play(() => {
+    _ = post_sailing(signed_in("admin"), 30)
+    tab = joined("ann").open_tab("/")
+    tab.click("Hirtshals → Larvik")
+    expect tab.texts(css(".facts dd")) == ["Mar 1, 2:00 PM", "Mar 1, 6:30 PM", "4h 30m", "30 m"]
+
+    offer_by_form(tab, "ab 123", "17", "199.50")
+    offer_by_form(tab, "CD 456", "12", "1200")
+    expect tab.texts(css(".offers .plate")) == ["AB 123", "CD 456"] and tab.value("Plate") == ""
+    expect tab.texts(css(".offers .terms")) == ["17 m for €199.50", "12 m for €1,200"]
+
+    tab.click("Change CD 456")
+    tab.type("New price (€)", "120")
+    tab.click("Save")
+    tab.click("Withdraw AB 123")
+    expect tab.texts(css(".offers .terms")) == ["12 m for €120"]
+    expect tab.is_visible("AB 123 is no longer on offer.")
+  })
+}
+
+test "a length or a price that doesn't fit is explained" with scenarios, test_tabs {
+  play(() => {
+    tab = joined("ann").open_tab("/sailings/{post_sailing(signed_in("admin"), 30)}")
+    offer_by_form(tab, "AB 123", "170", "0")
+    expect tab.is_visible("Enter whole meters, from 1 to 60.")
+    expect tab.is_visible("Enter a price from 0.01 to 100,000.")
+    offer_by_form(tab, "AB 123", "16.5", "200")
+    expect tab.count(css(".offers li")) == 0 and tab.value("Length (m)") == "16.5"
+  })
+}
+
+test "a truck is offered once, whatever the network does" with scenarios, test_tabs {
+  play(() => {
+    tab = joined("ann").open_tab("/sailings/{post_sailing(signed_in("admin"), 30)}")
+    tab.set_network(each(:lost_request(1), :lost_reply(1), :repeat(5s)))
+    offer_by_form(tab, "AB 123", "17", "200")
+    wait(45s)
+    expect tab.texts(css(".offers .plate")) == ["AB 123"] and tab.value("Plate") == ""
   })
 }

@@ -1,18 +1,27 @@
 // The board of overbooked sailings.
 import server/backend { Now, Staff, Tx, User }
+import ./access
 import ./posting { Posting }
 import ./sailing { Need, Sailing, Trip }
 import ./state { State }
 
 // What everyone who is signed in may know of a sailing.
-pub data Notice { key id: Text, trip: Trip, need: Need }
+pub data Notice { key id: Text, trip: Trip, need: Need, is_open: Bool }
+
+fn notice_of(id: Text, sailing: Sailing, now: Moment) -> Notice {
+  Notice { id, trip: sailing.trip, need: sailing.need, is_open: sailing.is_open(now) }
+}
 
 // Gives the sailings whose next boat hasn't left, with the first to depart first.
 export query board(_: User, db: State, now: Now) -> List<Notice> {
   current = db.sailings.all_by(it => it.next_boat).from(now).to_list()
   current
-    .map(((id, sailing)) => Notice { id, trip: sailing.trip, need: sailing.need })
+    .map(((id, sailing)) => notice_of(id, sailing, now))
     .sorted_by(notice => notice.trip.departs)
+}
+
+export query one(_: User, db: State, now: Now, id: Text) -> Notice {
+  notice_of(id, access.sailing(db, id), now)
 }
 
 // Returns the new sailing's id.

@@ -8,6 +8,7 @@ import ./board_screen
 import ./post_screen
 import ./people_screen
 import ./reset_screens
+import ./sailing_screen
 import ./sign_in { SignInForm }
 
 // The page's settings, which an ordinary app leaves as they are.

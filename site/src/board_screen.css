@@ -11,3 +11,8 @@
 .sailing .departs small { color: #c9d8e6 }
 .need { text-align: end }
 .need strong { font-size: 1.4rem }
+.sailing:hover, .sailing:focus-within { border-color: var(--primary) }
+
+/* The link covers its whole card. */
+.route a { color: inherit; text-decoration: none }
+.route a::after { content: ""; position: absolute; inset: 0 }

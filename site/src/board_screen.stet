@@ -37,7 +37,7 @@ view SailingCard(notice: Notice) {
       <small>{trip_text.day(trip, trip.departs)}</small>
     </p>
     <div class="route">
-      <h3>{trip_text.route(trip)}</h3>
+      <h3><a href="/sailings/{notice.id}">{trip_text.route(trip)}</a></h3>
       <small>
         "Next boat {trip_text.day_and_clock(trip, trip.next_boat)} · {trip_text.wait(trip)} wait"
       </small>

@@ -13,12 +13,13 @@ view PostScreen() at "/post" in Shell {
     <h1>"Post a sailing"</h1>
     <p>"Dispatchers put a price on this trip, so only the meters can be changed afterward."</p>
   </hgroup>
+
   // allow(unchecked-edit): The form only adds, and its dates start at today.
   <form
     class="card form-card"
     on.submit={
-      _ = await Server.sailings.post(@zone_name, form)
-      router.push("/")
+      id = await Server.sailings.post(@zone_name, form)
+      router.push("/sailings/{id}")
     }
   >
     <div class="pair">

@@ -1,0 +1,42 @@
+// One sailing. Everyone sees the trip, and what's below it depends on who they are.
+import icons { Icon }
+import widgets/relative_time { RelativeTime }
+import ../../src/account
+import ../../src/offers
+import ../../src/sailings { Notice }
+import ./layout { Shell }
+import ./own_offers { OwnOffers }
+import ./trip_text
+
+view SailingScreen(id: Text) at "/sailings/{id}" in Shell {
+  live me = await Server.account.me()
+  live notice = await Server.sailings.one(id)
+  live own = await Server.offers.on_sailing(id)
+
+  <title>{trip_text.route(@notice.trip)}</title>
+  <TripBanner notice={@notice}/>
+  if not @me.is_officer { <OwnOffers notice={@notice} offers={@own}/> }
+}
+
+view TripBanner(notice: Notice) {
+  trip = notice.trip
+
+  <div class="banner dark">
+    <div class="heading">
+      <h1>{trip_text.route(trip)}</h1>
+      if notice.is_open {
+        <p class="closing">"Offers close " <RelativeTime at={trip.departs}/></p>
+      }
+    </div>
+    <dl class="facts">
+      <div><dt>"Departs"</dt><dd>{trip_text.day_and_clock(trip, trip.departs)}</dd></div>
+      <div><dt>"Next boat"</dt><dd>{trip_text.day_and_clock(trip, trip.next_boat)}</dd></div>
+      <div><dt>"Wait"</dt><dd>{trip_text.wait(trip)}</dd></div>
+      <div><dt>"Lane to free"</dt><dd class="need">"{notice.need} m"</dd></div>
+    </dl>
+    if not trip.note.is_blank() {
+      <p class="note"><Icon name={icons.info}/><span>{trip.note}</span></p>
+    }
+    <small>"Times are at the port ({trip.zone})."</small>
+  </div>
+}
