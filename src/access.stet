@@ -1,9 +1,9 @@
 // Who may see and do what. Queries and mutations get their rows from these functions, and don't
 // test the user themselves. An export that's only for officers takes `Staff`.
 import calls
-import server/backend { Tx, User }
+import server/backend { Staff, Tx, User }
 import server/private_rows { Private }
-import ./offer { Offer }
+import ./offer { Offer, OfferRow }
 import ./roles { Role }
 import ./sailing { Sailing }
 import ./state { State }
@@ -49,4 +49,12 @@ pub fn offer_to_change(db: State, tx: Tx, id: Str) -> Offer {
   }
 
   fail calls.not_found("That offer has been withdrawn.")
+}
+
+// Only an officer has a `Staff` to pass.
+pub fn all_offers(db: State, _: Staff, sailing_id: Str) -> List<OfferRow> {
+  db.offers.all_with_key(it => it.sailing, sailing_id).to_list().map(((id, stored)) => {
+    offer = stored.read(private_rows.read_as(stored.owner)) else panic("that's its owner")
+    OfferRow { id, dispatcher_id: stored.owner, offer }
+  })
 }

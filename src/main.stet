@@ -21,6 +21,7 @@ import ./state { database }
 claim never uses private_rows.read_as except [
   access.read_own,
   access.offer_to_change,
+  access.all_offers,
   state.State.rules,
 ]
 

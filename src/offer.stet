@@ -2,7 +2,7 @@
 import unicode
 import server/private_rows { Private }
 import server/store
-import ./bid { Length, Price }
+import ./bid { Bid, Length, Price }
 
 pub type Plate = Text
   where not it.is_blank() and it.char_count() <= 16, "Enter a plate of up to 16 characters."
@@ -16,6 +16,18 @@ pub data Offer {
   terms: Terms,
   revision: Int = 1,
   offered_at: Moment,
+}
+
+// An offer that has been read, with its key and its owner.
+pub data OfferRow { id: Text, dispatcher_id: Text, offer: Offer }
+
+// Puts the earliest offer first, which is how a tie is settled.
+pub fn bids_in_order(rows: [OfferRow]) -> List<Bid> {
+  rows.sorted_by(row => row.offer.offered_at).map(row => row.bid())
+}
+
+pub fn OfferRow.bid(self) -> Bid {
+  Bid { id: @id, revision: @offer.revision, meters: @offer.terms.meters, price: @offer.terms.price }
 }
 
 // Two plates are the same truck's if they have the same letters and digits.
