@@ -25,27 +25,36 @@ pub fn sailing(db: State, id: Str) -> Sailing {
 // Returns a sailing on which offers can still be made and decided.
 pub fn open_sailing(db: State, tx: Tx, id: Str) -> Sailing {
   found = sailing(db, id)
-  if not found.is_open(tx.now) { fail calls.invalid("This sailing has already departed.") }
-  found
+  match found.status(tx.now) {
+    :open => found
+    :accepted => fail calls.invalid("A set has already been accepted for this sailing.")
+    :lapsed => fail calls.invalid("This sailing has already departed.")
+  }
 }
 
 // ## Offers
 // main.stet lists the functions here that can look inside a saved offer.
 
+pub fn own_offers(db: State, user: User, sailing_id: Str) -> List<OfferRow> {
+  rows = db.offers.all_with_key(it => it.dispatcher, (user.id, sailing_id)).to_list()
+  rows.filter_map(((id, stored)) => read_own(user, id, stored))
+}
+
 // Returns none if the offer is someone else's.
-pub fn read_own(user: User, stored: Private<Offer>) -> Offer? {
+pub fn read_own(user: User, id: Str, stored: Private<Offer>) -> OfferRow? {
   claim (result is not none) == (stored.owner == user.id)
 
-  stored.read(private_rows.read_as(user.id))
+  offer = try stored.read(private_rows.read_as(user.id))
+  OfferRow { id, dispatcher_id: user.id, offer }
 }
 
 // A rival's offer gets the same answer as one that's gone.
-pub fn offer_to_change(db: State, tx: Tx, id: Str) -> Offer {
+pub fn offer_to_change(db: State, tx: Tx, id: Str) -> OfferRow {
   claim if succeeds { db.offers.row(id)?.owner == tx.user_id }
 
   if db.offers.get(id) is some(stored)
       and stored.read(private_rows.read_as(tx.user_id)) is some(own) {
-    return own
+    return OfferRow { id, dispatcher_id: tx.user_id, offer: own }
   }
 
   fail calls.not_found("That offer has been withdrawn.")

@@ -1,11 +1,12 @@
 // What a loading officer sees of a sailing's offers.
 import fields
-import server/backend { Staff }
+import server/backend { Now, Staff }
 import ../share/money { Money }
 import ./access
 import ./account
 import ./offer { OfferRow, bids_in_order }
-import ./plan { Plan, plan_for }
+import ./plan { Plan, Proposal, plan_for, proposal_of }
+import ./sailing { Sailing }
 import ./state { State }
 
 pub data ListedOffer {
@@ -16,23 +17,45 @@ pub data ListedOffer {
   price: Money,
   per_meter: Money,
   offered_at: Moment,
+  is_held: Bool,
 }
 
 pub ListedOffer is fields.Fields
 
-pub data Review { need: Int, offers: List<ListedOffer>, plan: Plan }
+pub data AcceptedSet { proposal: Proposal, officer: Text, at: Moment }
 
-export query review(staff: Staff, db: State, sailing_id: Text) -> Review {
+// An open sailing has a plan, which follows the offers. A closed one has what was decided.
+pub type Verdict = open(Plan) | accepted(AcceptedSet) | nothing_accepted
+
+pub data Review { need: Int, offers: List<ListedOffer>, verdict: Verdict }
+
+export query review(staff: Staff, db: State, now: Now, sailing_id: Text) -> Review {
   sailing = access.sailing(db, sailing_id)
   rows = access.all_offers(db, staff, sailing_id)
-  Review {
-    need: sailing.need,
-    offers: rows.map(row => listed(db, row)),
-    plan: plan_for(bids_in_order(rows), sailing.need),
+  verdict = verdict_on(db, sailing, rows, now)
+  Review { need: sailing.need, offers: rows.map(row => listed(db, row, verdict)), verdict }
+}
+
+fn verdict_on(db: State, sailing: Sailing, rows: [OfferRow], now: Moment) -> Verdict {
+  bids = bids_in_order(rows)
+  if sailing.is_open(now) { return :open(plan_for(bids, sailing.need)) }
+  some(:accepted(acceptance)) = sailing.outcome else return :nothing_accepted
+  :accepted(AcceptedSet {
+    proposal: proposal_of(bids.filter(bid => sailing.holds(bid.id)), sailing.need),
+    officer: account.name_of(db, acceptance.officer_id),
+    at: acceptance.at,
+  })
+}
+
+fn Verdict.holds(self, offer_id: Str) -> Bool {
+  match self {
+    :open(:covered(proposal)) | :accepted(AcceptedSet { proposal, .. }) =>
+      proposal.held.any(bid => bid.id == offer_id)
+    :open(:short(_)) | :nothing_accepted => false
   }
 }
 
-fn listed(db: State, row: OfferRow) -> ListedOffer {
+fn listed(db: State, row: OfferRow, verdict: Verdict) -> ListedOffer {
   terms = row.offer.terms
   ListedOffer {
     id: row.id,
@@ -42,5 +65,6 @@ fn listed(db: State, row: OfferRow) -> ListedOffer {
     price: terms.price,
     per_meter: terms.price.div(terms.meters, :half_up),
     offered_at: row.offer.offered_at,
+    is_held: verdict.holds(row.id),
   }
 }

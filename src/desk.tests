@@ -1,8 +1,8 @@
-import server/scenarios { TestClient }
+import test_tabs { BrowserTab, css }
+import server/scenarios { TestClient, wait }
 import ./account { joined, signed_in }
 import ./main { play }
-import ./offers { change_offer, offer_truck, terms_of }
-import ./plan { Proposal }
+import ./offers { change_offer, offer_truck, terms_of, withdraw_offer }
 import ./sailings { post_sailing }
 
 pub data Market { officer: TestClient, ann: TestClient, bo: TestClient, sailing: Text }
@@ -22,13 +22,12 @@ pub fn usual_market() -> Market {
 pub fn Market.review(self) -> Review { @officer.send(Server.desk.review(@sailing)) }
 
 pub fn Market.proposal(self) -> Proposal {
-  :covered(proposal) = @review().plan else panic("the offers fall short")
+  :open(:covered(proposal)) = @review().verdict else panic("no set is proposed")
   copy proposal
 }
 
 pub fn Market.proposed_plates(self) -> List<Text> {
-  held = @proposal().held
-  @review().offers.filter(offer => held.any(bid => bid.id == offer.id)).map(offer => offer.plate)
+  @review().offers.filter(offer => offer.is_held).map(offer => offer.plate)
 }
 
 test "only an officer can review a sailing's offers" with scenarios {
@@ -58,5 +57,62 @@ test "matching a price doesn't take its place, and a change goes to the back" wi
     expect market.proposed_plates() == ["ANN 2", "BO 3"]
     change_offer(market.ann, market.sailing, "ANN 2", terms_of(18, 200))
     expect market.proposed_plates() == ["BO 1", "BO 3"]
+  })
+}
+
+// ## Through the page
+
+pub fn Market.open_for(self, person: TestClient) -> BrowserTab {
+  person.open_tab("/sailings/{@sailing}")
+}
+
+pub fn figures(tab: BrowserTab) -> List<Text> { tab.texts(css(".stats dd")) }
+
+pub fn column(tab: BrowserTab, number: Int) -> List<Text> {
+  tab.texts(css("tbody tr > :nth-child({number})"))
+}
+
+// A piece of the drawing is as wide as this many meters.
+fn drawn_meters(tab: BrowserTab, selector: Str) -> Text {
+  style = tab.attribute(css(selector), "style") else ""
+  Text(style.replace("flex-grow:", "").replace(";", "").trim())
+}
+
+test "the officer sees the cheapest set, drawn to scale, and every offer"
+    with scenarios, test_tabs {
+  play(() => {
+    market = usual_market()
+    tab = market.open_for(market.officer)
+    expect figures(tab) == ["€410", "2", "32 m", "2 m"]
+    expect tab.texts(css(".truck b")) == ["ANN 2", "BO 1"]
+    expect tab.texts(css("figcaption span")) == ["30 m needed", "2 m excess"]
+    pieces = [".truck:first-child", ".truck:last-child", ".needed", ".excess"]
+    expect pieces.map(piece => drawn_meters(tab, piece)) == ["17", "15", "30", "2"]
+
+    expect column(tab, 1) == ["ANN 2", "BO 1", "ANN 1", "BO 2"]
+    expect column(tab, 2) == ["Proposed", "Proposed", "", ""]
+    expect column(tab, 3) == ["ann", "bo", "ann", "bo"]
+    expect column(tab, 4) == ["17 m", "15 m", "25 m", "12 m"]
+    expect column(tab, 5) == ["€200", "€210", "€250", "€330"]
+    expect column(tab, 6) == ["€11.76", "€14.00", "€10.00", "€27.50"]
+  })
+}
+
+test "the officer's screen follows the offers, down to none" with scenarios, test_tabs {
+  play(() => {
+    market = usual_market()
+    tab = market.open_for(market.officer)
+    change_offer(market.ann, market.sailing, "ANN 1", terms_of(30, 400))
+    wait(5s)
+    expect figures(tab) == ["€400", "1", "30 m", "0 m"] and tab.is_visible("An exact fit")
+
+    for plate in ["ANN 1", "ANN 2"] { withdraw_offer(market.ann, market.sailing, plate) }
+    wait(5s)
+    expect tab.is_visible("The offers fall short by 3 m") and drawn_meters(tab, ".gap") == "3"
+    expect tab.is_visible("27 m of the 30 m are on offer.")
+
+    for plate in ["BO 1", "BO 2"] { withdraw_offer(market.bo, market.sailing, plate) }
+    wait(5s)
+    expect tab.is_visible("The offers fall short by 30 m") and tab.is_visible("0 offers")
   })
 }

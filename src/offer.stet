@@ -3,6 +3,7 @@ import unicode
 import server/private_rows { Private }
 import server/store
 import ./bid { Bid, Length, Price }
+import ./sailing { Sailing }
 
 pub type Plate = Text
   where not it.is_blank() and it.char_count() <= 16, "Enter a plate of up to 16 characters."
@@ -18,12 +19,21 @@ pub data Offer {
   offered_at: Moment,
 }
 
+// What has become of an offer. While it stands, this doesn't tell whether it's in the proposed set,
+// since a dispatcher could then find a rival's price by trying their own.
+pub type Fate = standing | waits | not_taken
+
 // An offer that has been read, with its key and its owner.
 pub data OfferRow { id: Text, dispatcher_id: Text, offer: Offer }
 
 // Puts the earliest offer first, which is how a tie is settled.
 pub fn bids_in_order(rows: [OfferRow]) -> List<Bid> {
   rows.sorted_by(row => row.offer.offered_at).map(row => row.bid())
+}
+
+pub fn OfferRow.fate(self, sailing: Sailing, now: Moment) -> Fate {
+  if sailing.is_open(now) { return :standing }
+  if sailing.holds(@id) { :waits } else { :not_taken }
 }
 
 pub fn OfferRow.bid(self) -> Bid {

@@ -2,24 +2,30 @@
 // one away.
 import calls { Edit, Seen }
 import unicode
-import server/backend { Tx, User }
+import server/backend { Now, Tx, User }
 import server/private_rows { Private }
 import ./access
-import ./offer { Offer, Plate, Terms, plate_key }
+import ./offer { Fate, Offer, OfferRow, Plate, Terms, plate_key }
+import ./sailing { Sailing }
 import ./state { State }
 
-pub data OwnOffer { key id: Text, plate: Text, terms: Terms }
+pub data OwnOffer { key id: Text, plate: Text, terms: Terms, fate: Fate }
 
 // This keeps one account from swamping the officer's list.
 const max_offers_on_a_sailing = 50
 
-fn shown(id: Text, saved: Offer) -> OwnOffer {
-  OwnOffer { id, plate: saved.plate, terms: saved.terms }
+fn shown(row: OfferRow, sailing: Sailing, now: Moment) -> OwnOffer {
+  OwnOffer {
+    id: row.id,
+    plate: row.offer.plate,
+    terms: row.offer.terms,
+    fate: row.fate(sailing, now),
+  }
 }
 
-export query on_sailing(user: User, db: State, sailing_id: Text) -> List<OwnOffer> {
-  rows = db.offers.all_with_key(it => it.dispatcher, (user.id, sailing_id)).to_list()
-  rows.filter_map(((id, stored)) => access.read_own(user, stored).map(saved => shown(id, saved)))
+export query on_sailing(user: User, db: State, now: Now, sailing_id: Text) -> List<OwnOffer> {
+  sailing = access.sailing(db, sailing_id)
+  access.own_offers(db, user, sailing_id).map(row => shown(row, sailing, now))
 }
 
 // Returns the new offer's id.
@@ -78,7 +84,7 @@ export mutation change(
   terms: Edit<Terms>,
 ) -> Terms {
   access.check_may_offer(tx)
-  saved = access.offer_to_change(db, tx, id)
+  saved = access.offer_to_change(db, tx, id).offer
   _ = access.open_sailing(db, tx, saved.sailing_id)
   new_terms = terms.over(saved.terms)
 
@@ -92,9 +98,8 @@ export mutation change(
 }
 
 export mutation withdraw(_: User, edit db: State, edit tx: Tx, seen: Seen<OwnOffer>) {
-  id = seen.value.id
-  saved = access.offer_to_change(db, tx, id)
-  _ = access.open_sailing(db, tx, saved.sailing_id)
-  seen.check_unchanged(shown(id, saved))
-  db.offers.remove(id)
+  row = access.offer_to_change(db, tx, seen.value.id)
+  sailing = access.open_sailing(db, tx, row.offer.sailing_id)
+  seen.check_unchanged(shown(row, sailing, tx.now))
+  db.offers.remove(row.id)
 }

@@ -126,7 +126,8 @@ test "a dispatcher reads the trip, and manages their offers" with scenarios, tes
     _ = post_sailing(signed_in("admin"), 30)
     tab = joined("ann").open_tab("/")
     tab.click("Hirtshals → Larvik")
-    expect tab.texts(css(".facts dd")) == ["Mar 1, 2:00 PM", "Mar 1, 6:30 PM", "4h 30m", "30 m"]
+    expect tab.texts(css(".facts dd"))
+      == ["Mar 1, 2:00 PM", "Mar 1, 6:30 PM", "4h 30m", "30 m", "UTC"]
 
     offer_by_form(tab, "ab 123", "17", "199.50")
     offer_by_form(tab, "CD 456", "12", "1200")

@@ -35,3 +35,23 @@ pub fn proposal_of(held: [Bid], need: Need) -> Proposal {
   freed = meters_of(held)
   Proposal { held, freed, excess: freed - need, total: Money.units(cents_of(held)) }
 }
+
+// ## Accepting
+
+pub type Objection = withdrawn | changed | superseded
+
+// Returns why a set that an officer saw earlier can't be accepted now, or none if it can.
+pub fn objection_to(seen: Proposal, bids: [Bid], need: Need) -> Objection? {
+  claim (result is none) == (plan_for(bids, need) == :covered(seen))
+
+  // Nobody is held to an offer that they've withdrawn or changed, and the line never overpays.
+  claim if result is none {
+    every bid in seen.held { bids.has(bid) }
+  }
+
+  claim if result is none { cheapest.is_cheapest(seen.held, bids, need) }
+
+  if seen.held.any(held => not bids.any(bid => bid.id == held.id)) { return :withdrawn }
+  if seen.held.any(held => not bids.has(held)) { return :changed }
+  if plan_for(bids, need) == :covered(seen) { none } else { :superseded }
+}

@@ -17,10 +17,31 @@ pub data Trip {
   note: Note,
 } where departs < next_boat
 
-// `need` is how many meters of lane have to be freed.
-pub data Sailing { trip: Trip, need: Need }
+// The prices stay in the offers, which are private, and can't change once a set has been accepted.
+pub data Acceptance { offer_ids: List<Text>, officer_id: Text, at: Moment }
 
-pub fn Sailing.is_open(self, now: Moment) -> Bool { now < @trip.departs }
+pub type Outcome = accepted(Acceptance)
+
+// `need` is how many meters of lane have to be freed.
+pub data Sailing { trip: Trip, need: Need, outcome: Outcome? = none }
+
+// What anyone may know of the outcome. A sailing has lapsed if it departed with no decision.
+pub type Status = open | accepted | lapsed
+
+pub fn Sailing.status(self, now: Moment) -> Status {
+  claim (result is :open) == (@outcome is none and now < @trip.departs)
+
+  match @outcome {
+    none => if now < @trip.departs { :open } else { :lapsed }
+    some(:accepted(_)) => :accepted
+  }
+}
+
+pub fn Sailing.is_open(self, now: Moment) -> Bool { @status(now) is :open }
+
+pub fn Sailing.holds(self, offer_id: Str) -> Bool {
+  @outcome is some(:accepted(acceptance)) and acceptance.offer_ids.has(offer_id)
+}
 
 pub data SailingIndexes { next_boat: store.Index<Moment> }
 

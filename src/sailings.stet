@@ -2,14 +2,14 @@
 import server/backend { Now, Staff, Tx, User }
 import ./access
 import ./posting { Posting }
-import ./sailing { Need, Sailing, Trip }
+import ./sailing { Need, Sailing, Status, Trip }
 import ./state { State }
 
 // What everyone who is signed in may know of a sailing.
-pub data Notice { key id: Text, trip: Trip, need: Need, is_open: Bool }
+pub data Notice { key id: Text, trip: Trip, need: Need, status: Status }
 
 fn notice_of(id: Text, sailing: Sailing, now: Moment) -> Notice {
-  Notice { id, trip: sailing.trip, need: sailing.need, is_open: sailing.is_open(now) }
+  Notice { id, trip: sailing.trip, need: sailing.need, status: sailing.status(now) }
 }
 
 // Gives the sailings whose next boat hasn't left, with the first to depart first.

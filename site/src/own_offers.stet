@@ -14,7 +14,7 @@ pub view OwnOffers(notice: Notice, offers: List<OwnOffer>) {
       if offers.is_empty() {
         <div class="empty">
           <Icon name={icons.truck}/>
-          if notice.is_open {
+          if notice.status is :open {
             <p>"Could one of your trucks take the next boat? Name your price for waiting."</p>
           } else {
             <p>"You offered no trucks on this sailing."</p>
@@ -22,10 +22,12 @@ pub view OwnOffers(notice: Notice, offers: List<OwnOffer>) {
         </div>
       }
       <ul class="list offers">
-        for offer in offers { <OfferRow offer={offer} is_open={notice.is_open}/> }
+        for offer in offers {
+          <OfferRow offer={offer} is_open={notice.status is :open}/>
+        }
       </ul>
     </div>
-    if notice.is_open { <NewOfferForm sailing_id={notice.id}/> }
+    if notice.status is :open { <NewOfferForm sailing_id={notice.id}/> }
   </div>
 }
 

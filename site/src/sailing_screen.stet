@@ -5,6 +5,7 @@ import ../../src/account
 import ../../src/offers
 import ../../src/sailings { Notice }
 import ./layout { Shell }
+import ./officer_desk { OfficerDesk }
 import ./own_offers { OwnOffers }
 import ./trip_text
 
@@ -15,7 +16,11 @@ view SailingScreen(id: Text) at "/sailings/{id}" in Shell {
 
   <title>{trip_text.route(@notice.trip)}</title>
   <TripBanner notice={@notice}/>
-  if not @me.is_officer { <OwnOffers notice={@notice} offers={@own}/> }
+  if @me.is_officer {
+    <OfficerDesk notice={@notice}/>
+  } else {
+    <OwnOffers notice={@notice} offers={@own}/>
+  }
 }
 
 view TripBanner(notice: Notice) {
@@ -24,7 +29,7 @@ view TripBanner(notice: Notice) {
   <div class="banner dark">
     <div class="heading">
       <h1>{trip_text.route(trip)}</h1>
-      if notice.is_open {
+      if notice.status is :open {
         <p class="closing">"Offers close " <RelativeTime at={trip.departs}/></p>
       }
     </div>
@@ -33,10 +38,10 @@ view TripBanner(notice: Notice) {
       <div><dt>"Next boat"</dt><dd>{trip_text.day_and_clock(trip, trip.next_boat)}</dd></div>
       <div><dt>"Wait"</dt><dd>{trip_text.wait(trip)}</dd></div>
       <div><dt>"Lane to free"</dt><dd class="need">"{notice.need} m"</dd></div>
+      <div class="zone"><dt>"Times are local to"</dt><dd>{trip.zone}</dd></div>
     </dl>
     if not trip.note.is_blank() {
       <p class="note"><Icon name={icons.info}/><span>{trip.note}</span></p>
     }
-    <small>"Times are at the port ({trip.zone})."</small>
   </div>
 }
