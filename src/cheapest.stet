@@ -32,6 +32,18 @@ pub spec fn is_some_of(set: [Bid], bids: [Bid]) -> Bool {
     or (set[set.size - 1] == last and is_some_of(but_last(set), but_last(bids)))
 }
 
+pub proof fn has_each_of(set: [Bid], bids: [Bid]) {
+  claim if is_some_of(set, bids) {
+    every bid in set { bids.has(bid) }
+  }
+
+  decreases bids.size
+
+  if bids.is_empty() { return }
+  has_each_of(set, but_last(bids))
+  has_each_of(but_last(set), but_last(bids))
+}
+
 pub spec fn freed(set: [Bid]) -> Int { set.sum(bid => bid.meters) }
 pub spec fn cost(set: [Bid]) -> Int { set.sum(bid => bid.price.units) }
 

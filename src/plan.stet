@@ -51,7 +51,8 @@ pub fn objection_to(seen: Proposal, bids: [Bid], need: Need) -> Objection? {
 
   claim if result is none { cheapest.is_cheapest(seen.held, bids, need) }
 
+  proof cheapest.has_each_of(seen.held, bids)
+  if plan_for(bids, need) == :covered(seen) { return none }
   if seen.held.any(held => not bids.any(bid => bid.id == held.id)) { return :withdrawn }
-  if seen.held.any(held => not bids.has(held)) { return :changed }
-  if plan_for(bids, need) == :covered(seen) { none } else { :superseded }
+  if seen.held.any(held => not bids.has(held)) { :changed } else { :superseded }
 }

@@ -2,7 +2,8 @@
 // main.stet lets nothing but `State.rules` call them.
 import server/private_rows { Private }
 import server/saved_state { Tx }
-import ./offer { Offer }
+import ./offer { Offer, OfferRow, bids_in_order }
+import ./plan { plan_for }
 import ./roles { Role }
 import ./state { State }
 
@@ -35,4 +36,31 @@ pub fn changed_offers_get_a_new_revision(before: State, after: State) -> Bool {
     now = unsealed(new_row else return true)
     (now.sailing_id, now.plate) == (was.sailing_id, was.plate) and now.revision > was.revision
   })
+}
+
+pub fn accepted_sets_are_the_cheapest(before: State, after: State) -> Bool {
+  after.sailings.all_changes(before.sailings, (id, _, new_row) => {
+    sailing = new_row else return true
+    some(:accepted(acceptance)) = sailing.outcome else return true
+    :covered(proposal) =
+      plan_for(bids_in_order(offers_on(before, id)), sailing.need) else return false
+    acceptance.offer_ids == proposal.held.map(bid => bid.id)
+  })
+}
+
+fn offers_on(db: State, sailing_id: Str) -> List<OfferRow> {
+  db.offers.all_with_key(it => it.sailing, sailing_id).to_list().map(((id, stored)) => {
+    OfferRow { id, dispatcher_id: stored.owner, offer: unsealed(stored) }
+  })
+}
+
+pub fn nobody_accepts_their_own_offer(before: State, after: State, tx: Tx) -> Bool {
+  after.sailings.all_new_values(
+    before.sailings,
+    sailing => sailing.outcome,
+    outcome => {
+      some(:accepted(acceptance)) = outcome else return true
+      acceptance.offer_ids.all(id => after.offers.get(id)?.owner != tx.user_id)
+    },
+  )
 }

@@ -61,6 +61,13 @@ pub State is saved_state.Stored {
     kept_trips = tx.keeps_rule("a sailing's route, times and note never change", trips_stay)
     proved require kept_trips
 
+    decided_once = sailings.all_changes(before.sailings, (_, was, now) => {
+      if was is some(sailing) { sailing.is_open(tx.now) } else { now?.outcome is none }
+    })
+
+    kept_decisions = tx.keeps_rule("a sailing is decided once, before it departs", decided_once)
+    proved require kept_decisions
+
     kept_in_time = tx.keeps_rule(
       "offers only change while their sailing is open",
       rules.offers_change_only_while_open(before, after, tx.now),
@@ -78,5 +85,17 @@ pub State is saved_state.Stored {
       rules.changed_offers_get_a_new_revision(before, after),
     )
     proved require kept_revisions
+
+    // These two are checked on every change, and not proved.
+    tx.guard_rule(
+      "an accepted set is the cheapest that the standing offers make",
+      rules.accepted_sets_are_the_cheapest(before, after),
+    )
+
+    tx.guard_rule(
+      "nobody accepts their own offer",
+      rules.nobody_accepts_their_own_offer(before, after, tx),
+      message: "You made one of these offers yourself, so another officer has to accept them.",
+    )
   }
 }

@@ -1,7 +1,7 @@
 // These tests break each rule in `State.rules` on purpose. The mutations never do, so nothing else
 // would notice if a rule were weakened or removed.
 import ./offers { terms_of }
-import ./sailing { Trip }
+import ./sailing { Acceptance, Trip }
 
 const departs = Moment.epoch() + 5h
 
@@ -35,14 +35,23 @@ fn sample_state() -> State {
   sample
 }
 
-// Returns the rule that this edit of the sample breaks, or "". Olga is the only officer.
-fn broken_by(user_id: Str, now: Moment = Moment.epoch(), make_edit: fn(edit State)) -> Text {
+// Returns the rule that this edit breaks, or "". Olga is the only officer.
+fn broken_by(
+  user_id: Str,
+  now: Moment = Moment.epoch(),
+  before: State = sample_state(),
+  make_edit: fn(edit State),
+) -> Text {
   role: Role = if user_id == "olga" { :officer } else { :dispatcher }
-  before = sample_state()
   var after = copy before, tx = saved_state.fake_tx(user_id, now, role.rank())
   make_edit(edit after)
   saved_state.run_rules(before, after, edit tx)
   tx.broken_rule.map(error => "{error.text()}") else ""
+}
+
+fn accept(edit db: State, offer_ids: List<Text>) {
+  acceptance = Acceptance { offer_ids, officer_id: "olga", at: Moment.epoch() }
+  db.sailings.put("ferry", Sailing { trip, need: 30, outcome: :accepted(acceptance) })
 }
 
 test "only an officer can set someone else's name" {
@@ -84,4 +93,28 @@ test "only its dispatcher makes, changes or withdraws an offer" {
 test "a changed offer is for the same truck, and has a new revision" {
   changed = each(offer_by("ann", "A", 999), offer_by("ann", "Z", 100, revision: 2))
   expect broken_by("ann", db => db.offers.put("a", changed)).contains("new revision")
+}
+
+test "a sailing is decided once, before it departs" {
+  expect broken_by("olga", departs, db => accept(edit db, ["a", "b"])).contains("decided once")
+
+  var decided = sample_state()
+  accept(edit decided, ["a", "b"])
+  reopened = Sailing { trip, need: 30 }
+  expect broken_by("olga", before: decided, db => db.sailings.put("ferry", reopened))
+    .contains("decided once")
+  expect broken_by("ann", before: decided, db => db.offers.remove("a")).contains("is open")
+}
+
+test "an accepted set is the cheapest that the standing offers make" {
+  expect broken_by("olga", db => accept(edit db, ["a", "b"])) == ""
+  ids = each("a", "a c", "a a", "a b c", "a withdrawn").words().list().map(id => Text(id))
+  expect broken_by("olga", db => accept(edit db, ids)).contains("the cheapest")
+}
+
+test "nobody accepts their own offer" {
+  var before = sample_state()
+  before.offers.put("a", offer_by("olga", "A", 100))
+  expect broken_by("olga", before: before, db => accept(edit db, ["a", "b"]))
+    .contains("another officer")
 }
