@@ -1,6 +1,8 @@
 import tasks
+import test_tabs { css }
 import server/scenarios { kill, start, wait }
-import ./desk { Market, usual_market }
+import ./account { joined }
+import ./desk { Market, column, figures, usual_market }
 import ./main { play }
 import ./offers { change_offer, offer_truck, own_offer, terms_of, withdraw_offer }
 import ./people { invited }
@@ -120,5 +122,84 @@ test "an acceptance is saved once, even if the server crashes or its disk fails"
     _ = simulate(() => same_call.post_call(accepting))
     same_call.send(accepting)
     expect status_of(market) is :accepted and market.proposed_plates() == ["ANN 2", "BO 1"]
+  })
+}
+
+// ## Through the page
+
+test "the officer accepts, and each dispatcher sees which trucks wait" with scenarios, test_tabs {
+  play(() => {
+    (market, cy) = (usual_market(), joined("cy"))
+    _ = offer_truck(market.ann, market.sailing, "ANN 3", 13, 215)
+    change_offer(market.bo, market.sailing, "BO 1", terms_of(15, 216))
+    (office, anns, bos, cys) = (
+      market.open_for(market.officer),
+      market.open_for(market.ann),
+      market.open_for(market.bo),
+      market.open_for(cy),
+    )
+    expect anns.texts(css(".offers .badge")) == ["On offer", "On offer", "On offer"]
+
+    office.click("Accept this set")
+    expect office.is_visible("Hold back 2 trucks for €415?")
+    office.click("Accept")
+    expect office.is_visible("These trucks wait for the next boat")
+    expect figures(office) == ["€415", "2", "30 m", "0 m"]
+      and not office.is_visible("Accept this set")
+    expect column(office, 1) == ["ANN 2", "ANN 3", "ANN 1", "BO 1", "BO 2"]
+    expect column(office, 2) == ["Waits", "Waits", "Not taken", "Not taken", "Not taken"]
+
+    wait(5s)
+    expect anns.is_visible("ANN 2 and ANN 3 will wait for the next boat")
+    expect anns.is_visible("It leaves on Mar 1, 6:30 PM. You're owed €415.")
+    expect anns.texts(css(".offers .badge")) == ["Not taken", "Waits", "Waits"]
+    expect not anns.is_visible("Withdraw ANN 2") and not anns.is_visible("Offer to wait")
+    expect bos.is_visible("None of your trucks was chosen to wait")
+    expect cys.is_visible("You offered no trucks on this sailing.")
+  })
+}
+
+test "a set that changes behind the officer's question isn't accepted" with scenarios, test_tabs {
+  play(() => {
+    market = usual_market()
+    office = market.open_for(market.officer)
+    office.click("Accept this set")
+    change_offer(market.bo, market.sailing, "BO 1", terms_of(15, 9_000))
+    wait(5s)
+    office.click("Accept")
+    expect office.has_text(css("body"), "has changed since") and status_of(market) is :open
+
+    office.click("Accept this set")
+    expect office.is_visible("Hold back 2 trucks for €450?")
+    office.click("Accept")
+    expect status_of(market) is :accepted and market.proposed_plates() == ["ANN 1", "ANN 2"]
+  })
+}
+
+test "an acceptance that a withdrawal overtakes is refused, and explained"
+    with scenarios, test_tabs {
+  play(() => {
+    market = usual_market()
+    office = market.open_for(market.officer)
+    office.click("Accept this set")
+    office.set_network(:late_request(2s))
+    office.click("Accept")
+    withdraw_offer(market.bo, market.sailing, "BO 1")
+    wait(10s)
+    expect office.has_text(css("body"), "a truck in that set is no longer on offer")
+    expect status_of(market) is :open and figures(office) == ["€450", "2", "42 m", "12 m"]
+  })
+}
+
+test "an acceptance whose reply is lost still shows as made" with scenarios, test_tabs {
+  play(() => {
+    market = usual_market()
+    office = market.open_for(market.officer)
+    office.click("Accept this set")
+    office.set_network(:lost_reply(1))
+    office.click("Accept")
+    wait(45s)
+    expect office.is_visible("These trucks wait for the next boat")
+    expect not office.has_text(css("body"), "already been accepted")
   })
 }

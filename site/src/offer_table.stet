@@ -2,9 +2,9 @@
 import extra/data_table
 import widgets/relative_time { RelativeTime }
 import ../../src/desk { ListedOffer }
-import ./parts { PlateTag, cents_text, price_text }
+import ./parts { FateBadge, PlateTag, cents_text, price_text }
 
-pub view OfferTable(offers: List<ListedOffer>) {
+pub view OfferTable(offers: List<ListedOffer>, is_open: Bool) {
   live columns = [
     data_table.column("plate", "Truck"),
     data_table.column("is_held", "Status", cell_class: "card-top", searchable: false),
@@ -24,17 +24,27 @@ pub view OfferTable(offers: List<ListedOffer>) {
         <data_table.Search table={@table} label="Search offers"/>
       </div>
     </div>
-    <data_table.Table table={@table} label="Offers" empty="Offers appear here as they're made.">
-      view cell(offer, field) { <Cell offer={offer} field={field}/> }
+    <data_table.Table
+      table={@table}
+      label="Offers"
+      empty={
+        if is_open { "Offers appear here as they're made." } else { "Nobody offered a truck." }
+      }
+    >
+      view cell(offer, field) { <Cell offer={offer} field={field} is_open={is_open}/> }
     </data_table.Table>
     if @table.page_count > 1 { <data_table.Footer table={@table}/> }
   </div>
 }
 
-view Cell(offer: ListedOffer, field: Str) {
+view Cell(offer: ListedOffer, field: Str, is_open: Bool) {
   match field {
     "plate" => <PlateTag plate={offer.plate}/>
-    "is_held" => if offer.is_held { <span class="badge primary">"Proposed"</span> }
+    "is_held" => if not is_open {
+      <FateBadge fate={if offer.is_held { :waits } else { :not_taken }}/>
+    } else if offer.is_held {
+      <span class="badge primary">"Proposed"</span>
+    }
     "dispatcher" => "{offer.dispatcher}"
     "meters" => "{offer.meters} m"
     "price" => "{price_text(offer.price)}"

@@ -1,14 +1,20 @@
 // A dispatcher's side of a sailing.
 import calls
 import icons { Icon }
+import locale
 import widgets/toasts
+import ../../share/money { Money }
 import ../../src/offers { OwnOffer }
 import ../../src/sailings { Notice }
 import ./offer_forms { NewOfferForm, OfferEditor }
-import ./parts { PlateTag, price_text }
+import ./parts { FateBadge, PlateTag, price_text }
+import ./trip_text
 
 pub view OwnOffers(notice: Notice, offers: List<OwnOffer>) {
-  <div class="with-side">
+  if notice.status is not :open and not offers.is_empty() {
+    <Result notice={notice} offers={offers}/>
+  }
+  <div class.with-side={notice.status is :open}>
     <div class="stack">
       <h2>"Your trucks"</h2>
       if offers.is_empty() {
@@ -31,6 +37,25 @@ pub view OwnOffers(notice: Notice, offers: List<OwnOffer>) {
   </div>
 }
 
+view Result(notice: Notice, offers: List<OwnOffer>) {
+  waiting = offers.filter(offer => offer.fate is :waits)
+
+  <div class="alert result" class.success={not waiting.is_empty()} role="status">
+    if waiting.is_empty() {
+      <h2>"None of your trucks was chosen to wait"</h2>
+    } else {
+      plates = locale.list(waiting.map(offer => offer.plate))
+      owed = Money.units(waiting.sum(offer => offer.terms.price.units))
+      <hgroup>
+        <h2>"{plates} will wait for the next boat"</h2>
+        <p>
+          "It leaves on {trip_text.day_and_clock(notice.trip, notice.trip.next_boat)}. You're owed {price_text(owed)}."
+        </p>
+      </hgroup>
+    }
+  </div>
+}
+
 view OfferRow(offer: OwnOffer, is_open: Bool) {
   live decision = calls.deciding_on(offer)
   var is_editing = false
@@ -41,6 +66,7 @@ view OfferRow(offer: OwnOffer, is_open: Bool) {
       <OfferEditor offer={offer} on.close={@is_editing = false}/>
     } else {
       <p class="terms">"{offer.terms.meters} m for " <b>{price_text(offer.terms.price)}</b></p>
+      <FateBadge fate={offer.fate}/>
       if is_open {
         <button class="small" aria-label="Change {offer.plate}" on.click={@is_editing = true}>
           "Change"

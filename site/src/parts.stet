@@ -1,6 +1,8 @@
 // Small pieces that several screens draw.
 import locale
 import ../../share/money { Money, currency }
+import ../../src/offer { Fate }
+import ../../src/sailing { Status }
 
 // Whole amounts go without their cents.
 pub fn price_text(amount: Money) -> Text {
@@ -10,3 +12,19 @@ pub fn price_text(amount: Money) -> Text {
 pub fn cents_text(amount: Money) -> Text { locale.money(amount, currency) }
 
 pub view PlateTag(plate: Str) { <span class="plate">{plate}</span> }
+
+pub view FateBadge(fate: Fate) {
+  match fate {
+    :standing => <span class="badge primary">"On offer"</span>
+    :waits => <span class="badge success">"Waits"</span>
+    :not_taken => <span class="badge">"Not taken"</span>
+  }
+}
+
+pub view StatusBadge(status: Status) {
+  match status {
+    :open => <span class="badge primary">"Open"</span>
+    :accepted => <span class="badge success">"Set accepted"</span>
+    :lapsed => <span class="badge">"Departed"</span>
+  }
+}

@@ -7,6 +7,7 @@ import ../../src/sailings { Notice }
 import ./layout { Shell }
 import ./officer_desk { OfficerDesk }
 import ./own_offers { OwnOffers }
+import ./parts { StatusBadge }
 import ./trip_text
 
 view SailingScreen(id: Text) at "/sailings/{id}" in Shell {
@@ -31,6 +32,8 @@ view TripBanner(notice: Notice) {
       <h1>{trip_text.route(trip)}</h1>
       if notice.status is :open {
         <p class="closing">"Offers close " <RelativeTime at={trip.departs}/></p>
+      } else {
+        <StatusBadge status={notice.status}/>
       }
     </div>
     <dl class="facts">
