@@ -1,9 +1,12 @@
 import server/access_test { Customer }
+import server/request_search
 import server/scenarios { anonymous }
 import server/two_worlds
 import ./account { joined, signed_in }
+import ./decisions { accept_set }
+import ./desk { Market, usual_market }
 import ./main { play }
-import ./offers { offer_truck }
+import ./offers { change_offer, offer_truck, terms_of, withdraw_offer }
 import ./people { invited }
 import ./sailings { post_sailing }
 
@@ -36,6 +39,45 @@ test "only staff can tell what a member's email address is" with scenarios {
   })
 }
 
+// In one world Ann's truck pushes Bo's out of the proposed set, and in the other it doesn't.
+test "nothing that a dispatcher reads or does tells them a rival's price" with scenarios {
+  set_time_limit(5m)
+  two_worlds.run(play, worlds => {
+    market = usual_market()
+    _ = worlds.secretly_either(
+      owner: market.ann,
+      outsiders: [copy market.bo, anonymous()],
+      () => market.ann.post_call(Server.offers.add(market.sailing, "ANN 3", terms_of(15, 77))),
+      () => market.ann.post_call(Server.offers.add(market.sailing, "ANN 3", terms_of(15, 8_888))),
+    )
+
+    change_offer(market.bo, market.sailing, "BO 1", terms_of(15, 205))
+    expect offer_truck(market.bo, market.sailing, "ANN 3", 15, 77) fails _
+    withdraw_offer(market.bo, market.sailing, "BO 2")
+  })
+}
+
+// The same trucks wait in both worlds, for different totals.
+test "a dispatcher can't tell what a rival was paid" with scenarios {
+  set_time_limit(5m)
+  two_worlds.run(play, worlds => {
+    market = usual_market()
+    _ = worlds.secretly_either(
+      owner: market.ann,
+      outsiders: [copy market.bo, anonymous()],
+      () => market.ann.post_call(Server.offers.add(market.sailing, "ANN 3", terms_of(15, 150))),
+      () => market.ann.post_call(Server.offers.add(market.sailing, "ANN 3", terms_of(15, 160))),
+    )
+
+    accept_set(market, market.proposal())
+  })
+}
+
+test "no request breaks a rule" (seed: request_search.Seed) with scenarios {
+  set_time_limit(5m)
+  request_search.run(play, seed, set_up_users)
+}
+
 // List what a lower role may use after `except`, so that a route that's added later is refused too.
 const only_for_admins = """
   /_calls/people/* except /_calls/people/list /_calls/people/invite /_calls/people/withdraw
@@ -51,6 +93,9 @@ fn set_up_users(name: Str) -> Customer {
     (invited("clerk-{name}", :officer), invited("left-{name}", :officer))
   sailing = post_sailing(clerk, 30)
   _ = offer_truck(user, sailing, "{name} 1", 17, 200)
+  decided = Market { officer: clerk, ann: user, bo: user, sailing: post_sailing(clerk, 10) }
+  _ = offer_truck(user, decided.sailing, "{name} 2", 17, 200)
+  accept_set(decided, decided.proposal())
   Customer {
     people: [user],
     staff: [copy admin, copy clerk],  // They may see every user's data.
