@@ -28,6 +28,7 @@ pub fn open_sailing(db: State, tx: Tx, id: Str) -> Sailing {
   match found.status(tx.now) {
     :open => found
     :accepted => fail calls.invalid("A set has already been accepted for this sailing.")
+    :called_off => fail calls.invalid("The offers for this sailing have been called off.")
     :lapsed => fail calls.invalid("This sailing has already departed.")
   }
 }

@@ -1,10 +1,11 @@
 // What a loading officer decides about an open sailing.
-import calls { Seen }
+import calls { Edit, Seen }
 import server/backend { Staff, Tx }
 import ./access
 import ./offer { bids_in_order }
 import ./plan { Objection, Proposal, objection_to }
-import ./sailing { Acceptance, Sailing }
+import ./sailing { Acceptance, Need, Sailing }
+import ./sailings { Notice, notice_of }
 import ./state { State }
 
 // `seen` comes from the browser, so it's only compared with the set that would be proposed now.
@@ -30,4 +31,25 @@ table explain(objection: Objection) -> Str {
   :withdrawn  => "a truck in that set is no longer on offer."
   :changed    => "an offer in that set has been changed."
   :superseded => "a new offer or a change in the meters has replaced that set."
+}
+
+export mutation change_need(
+  _: Staff,
+  edit db: State,
+  edit tx: Tx,
+  sailing_id: Text,
+  need: Edit<Need>,
+) -> Need {
+  sailing = access.open_sailing(db, tx, sailing_id)
+  new_need = need.over(sailing.need)
+  db.sailings.put(sailing_id, Sailing { ..sailing, need: new_need })
+  new_need
+}
+
+// Closes a sailing without holding back any truck.
+export mutation call_off(_: Staff, edit db: State, edit tx: Tx, seen: Seen<Notice>) {
+  id = seen.value.id
+  sailing = access.open_sailing(db, tx, id)
+  seen.check_unchanged(notice_of(id, sailing, tx.now))
+  db.sailings.put(id, Sailing { ..sailing, outcome: :called_off })
 }

@@ -203,3 +203,53 @@ test "an acceptance whose reply is lost still shows as made" with scenarios, tes
     expect not office.has_text(css("body"), "already been accepted")
   })
 }
+
+// ## The other ways that a sailing can go
+
+test "changing the meters changes the set, and stops the old one" with scenarios, test_tabs {
+  play(() => {
+    market = usual_market()
+    (seen, office) = (market.proposal(), market.open_for(market.officer))
+    office.click("Change the meters")
+    office.type("Meters of lane to free", "24")
+    office.click("Save")
+    expect figures(office) == ["€250", "1", "25 m", "1 m"]
+    expect accept_set(market, seen) fails e and e.message.contains("has replaced that set")
+
+    stale = Server.decisions.change_need(market.sailing, Edit.of(30, 40))
+    expect market.officer.send(stale) fails e and e.code == "changed_elsewhere"
+    expect market.ann.send(stale) fails e and e.kind is :forbidden
+    office.click("Accept this set")
+    office.click("Accept")
+    expect market.officer.send(stale) fails e and e.message.contains("already been accepted")
+  })
+}
+
+test "calling off the offers holds back no truck" with scenarios, test_tabs {
+  play(() => {
+    market = usual_market()
+    (seen, office) = (market.proposal(), market.open_for(market.officer))
+    notice = market.ann.send(Server.sailings.one(market.sailing))
+    expect market.ann.send(Server.decisions.call_off(Seen.of(notice))) fails e
+      and e.kind is :forbidden
+
+    office.click("Call off the offers")
+    office.click("Take no offers")
+    expect office.is_visible("No set was accepted") and office.is_visible("Offers called off")
+    expect column(office, 2).all(text => text == "Not taken")
+    expect accept_set(market, seen) fails e and e.message.contains("called off")
+    expect market.open_for(market.ann).texts(css(".offers .badge")) == ["Not taken", "Not taken"]
+  })
+}
+
+test "a screen that's left open shows that the sailing has departed" with scenarios, test_tabs {
+  play(() => {
+    market = usual_market()
+    wait(299m)
+    (office, depot) = (market.open_for(market.officer), market.open_for(market.ann))
+    expect office.is_visible("Accept this set") and depot.is_visible("Offer to wait")
+    wait(90s)
+    expect office.is_visible("No set was accepted") and not office.is_visible("Change the meters")
+    expect depot.is_visible("Departed") and not depot.is_visible("Offer to wait")
+  })
+}

@@ -28,6 +28,7 @@ pub fn add(edit router: backend.Router) {
   reset.add_routes(edit router)
   sailings.add_routes(edit router)
   backend.add_sign_out(edit router, database)
+  router.background(() => sailings.lapse_when_due())
   router.background(() => account_mail.send_codes(database))
   router.background(() => account_mail.send_links(database))
 }

@@ -1,11 +1,19 @@
-// What the rules in state.stet test about offers. These functions look inside everyone's offers, so
-// main.stet lets nothing but `State.rules` call them.
+// What the longer rules in state.stet test. Most of these functions look inside everyone's offers,
+// so main.stet lets nothing but `State.rules` call those.
 import server/private_rows { Private }
 import server/saved_state { Tx }
 import ./offer { Offer, OfferRow, bids_in_order }
 import ./plan { plan_for }
 import ./roles { Role }
+import ./sailing { Sailing }
 import ./state { State }
+
+// Whether an edit does no more than record that a sailing has departed with no decision.
+pub fn only_lapses(old_row: Sailing?, new_row: Sailing?, now: Moment) -> Bool {
+  old_row is some(sailing)
+    and sailing.status(now) is :lapsed
+    and new_row == Sailing { ..sailing, outcome: :lapsed }
+}
 
 fn unsealed(stored: Private<Offer>) -> Offer {
   stored.read(private_rows.read_as(stored.owner)) else panic("that's its owner")

@@ -20,13 +20,13 @@ pub data Trip {
 // The prices stay in the offers, which are private, and can't change once a set has been accepted.
 pub data Acceptance { offer_ids: List<Text>, officer_id: Text, at: Moment }
 
-pub type Outcome = accepted(Acceptance)
+pub type Outcome = accepted(Acceptance) | called_off | lapsed
 
 // `need` is how many meters of lane have to be freed.
 pub data Sailing { trip: Trip, need: Need, outcome: Outcome? = none }
 
 // What anyone may know of the outcome. A sailing has lapsed if it departed with no decision.
-pub type Status = open | accepted | lapsed
+pub type Status = open | accepted | called_off | lapsed
 
 pub fn Sailing.status(self, now: Moment) -> Status {
   claim (result is :open) == (@outcome is none and now < @trip.departs)
@@ -34,6 +34,8 @@ pub fn Sailing.status(self, now: Moment) -> Status {
   match @outcome {
     none => if now < @trip.departs { :open } else { :lapsed }
     some(:accepted(_)) => :accepted
+    some(:called_off) => :called_off
+    some(:lapsed) => :lapsed
   }
 }
 
@@ -43,8 +45,11 @@ pub fn Sailing.holds(self, offer_id: Str) -> Bool {
   @outcome is some(:accepted(acceptance)) and acceptance.offer_ids.has(offer_id)
 }
 
-pub data SailingIndexes { next_boat: store.Index<Moment> }
+pub data SailingIndexes { next_boat: store.Index<Moment>, lapses: store.Due }
 
 pub SailingIndexes is store.Indexes<Text, Sailing> {
-  fn add_keys(edit self, _id: Text, sailing: Sailing) { @next_boat.add(sailing.trip.next_boat) }
+  fn add_keys(edit self, _id: Text, sailing: Sailing) {
+    @next_boat.add(sailing.trip.next_boat)
+    if sailing.outcome is none { @lapses.add(sailing.trip.departs) }
+  }
 }

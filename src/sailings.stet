@@ -1,14 +1,15 @@
 // The board of overbooked sailings.
 import server/backend { Now, Staff, Tx, User }
+import server/jobs
 import ./access
 import ./posting { Posting }
 import ./sailing { Need, Sailing, Status, Trip }
-import ./state { State }
+import ./state { database, State }
 
 // What everyone who is signed in may know of a sailing.
 pub data Notice { key id: Text, trip: Trip, need: Need, status: Status }
 
-fn notice_of(id: Text, sailing: Sailing, now: Moment) -> Notice {
+pub fn notice_of(id: Text, sailing: Sailing, now: Moment) -> Notice {
   Notice { id, trip: sailing.trip, need: sailing.need, status: sailing.status(now) }
 }
 
@@ -36,4 +37,17 @@ export mutation post(
   id = tx.new_id()
   db.sailings.insert(id, Sailing { trip, need: posting.need })
   id
+}
+
+// A sailing closes by the clock, whether or not this has run. Saving that it has is what brings the
+// screens that are open up to date.
+pub fn lapse_when_due() {
+  jobs.when_due(database, db => db.sailings.times(it => it.lapses), lapse)
+}
+
+fn lapse(edit db: State, edit tx: Tx, id: Str) {
+  sailing = db.sailings.get(id) else panic("a row that's due is there")
+  if sailing.status(tx.now) is :lapsed {
+    db.sailings.put(id, Sailing { ..sailing, outcome: :lapsed })
+  }
 }

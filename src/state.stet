@@ -50,7 +50,10 @@ pub State is saved_state.Stored {
     only_own_name = names.all_changes(before.names, (member_id, _, _) => member_id == tx.user_id)
     tx.guard_rule("only an officer can set someone else's name", only_own_name or is_officer)
 
-    by_officers = sailings.all_changes(before.sailings, (_, _, _) => is_officer)
+    by_officers = sailings.all_changes(
+      before.sailings,
+      (_, was, now) => is_officer or rules.only_lapses(was, now, tx.now),
+    )
     kept_by_officers = tx.keeps_rule("only an officer posts or changes a sailing", by_officers)
     proved require kept_by_officers
 
@@ -62,7 +65,11 @@ pub State is saved_state.Stored {
     proved require kept_trips
 
     decided_once = sailings.all_changes(before.sailings, (_, was, now) => {
-      if was is some(sailing) { sailing.is_open(tx.now) } else { now?.outcome is none }
+      if was is some(sailing) {
+        sailing.is_open(tx.now) or rules.only_lapses(was, now, tx.now)
+      } else {
+        now?.outcome is none
+      }
     })
 
     kept_decisions = tx.keeps_rule("a sailing is decided once, before it departs", decided_once)

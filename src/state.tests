@@ -118,3 +118,13 @@ test "nobody accepts their own offer" {
   expect broken_by("olga", before: before, db => accept(edit db, ["a", "b"]))
     .contains("another officer")
 }
+
+test "a sailing lapses by itself, but only if it has departed with no decision" {
+  lapsed = Sailing { trip, need: 30, outcome: :lapsed }
+  expect broken_by("", departs, db => db.sailings.put("ferry", lapsed)) == ""
+  expect broken_by("", departs - 1ms, db => db.sailings.put("ferry", lapsed)) != ""
+
+  var decided = sample_state()
+  accept(edit decided, ["a", "b"])
+  expect broken_by("", departs, decided, db => db.sailings.put("ferry", lapsed)) != ""
+}

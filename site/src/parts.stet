@@ -25,6 +25,7 @@ pub view StatusBadge(status: Status) {
   match status {
     :open => <span class="badge primary">"Open"</span>
     :accepted => <span class="badge success">"Set accepted"</span>
+    :called_off => <span class="badge">"Offers called off"</span>
     :lapsed => <span class="badge">"Departed"</span>
   }
 }

@@ -8,6 +8,7 @@ import ./layout { Shell }
 import ./officer_desk { OfficerDesk }
 import ./own_offers { OwnOffers }
 import ./parts { StatusBadge }
+import ./sailing_controls { SailingControls }
 import ./trip_text
 
 view SailingScreen(id: Text) at "/sailings/{id}" in Shell {
@@ -16,7 +17,9 @@ view SailingScreen(id: Text) at "/sailings/{id}" in Shell {
   live own = await Server.offers.on_sailing(id)
 
   <title>{trip_text.route(@notice.trip)}</title>
-  <TripBanner notice={@notice}/>
+  <TripBanner notice={@notice}>
+    if @me.is_officer and @notice.status is :open { <SailingControls notice={@notice}/> }
+  </TripBanner>
   if @me.is_officer {
     <OfficerDesk notice={@notice}/>
   } else {
@@ -24,7 +27,7 @@ view SailingScreen(id: Text) at "/sailings/{id}" in Shell {
   }
 }
 
-view TripBanner(notice: Notice) {
+view TripBanner(notice: Notice, children: view()) {
   trip = notice.trip
 
   <div class="banner dark">
@@ -46,5 +49,6 @@ view TripBanner(notice: Notice) {
     if not trip.note.is_blank() {
       <p class="note"><Icon name={icons.info}/><span>{trip.note}</span></p>
     }
+    children()
   </div>
 }
