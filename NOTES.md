@@ -36,7 +36,7 @@ The brief doesn't settle these. Each says what the app does today.
 - Of two sets that cost the same, the one that does without the latest offer is proposed. Changing an offer makes it the latest.
 - A truck is 1 to 60 m long, its price is €0.01 to €100,000, and a sailing needs 1 to 1,000 m.
 - Plates are compared without case, spaces or punctuation. A dispatcher who offers a plate that's already on offer is told so, but not by whom or for how much.
-- A dispatcher can have 50 standing offers on one sailing.
+- A dispatcher can have 50 offers on one sailing, counting those that are set aside until they remove them.
 - An offer that's set aside keeps the officer's reason, which its dispatcher sees. The truck can be offered again.
 - When a dispatcher is disabled or made an officer, their offers on open sailings are set aside.
 - A sailing's times are entered and shown in the time zone of the officer who posted it.

@@ -19,6 +19,8 @@
   border: 1px solid #556; border-inline-start: .4rem solid #1d4fa8; border-radius: .25rem;
 }
 
+.reason { display: block; max-width: 16rem; white-space: normal; overflow-wrap: anywhere; color: var(--muted-foreground) }
+
 .sign-in { width: 100%; max-width: 24rem; margin-inline: auto }
 .signed-out { visibility: hidden }
 .sign-in-again { width: 26rem; border: 0; background: none; box-shadow: none }

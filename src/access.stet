@@ -61,10 +61,17 @@ pub fn offer_to_change(db: State, tx: Tx, id: Str) -> OfferRow {
   fail calls.not_found("That offer has been withdrawn.")
 }
 
-// Only an officer has a `Staff` to pass.
-pub fn all_offers(db: State, _: Staff, sailing_id: Str) -> List<OfferRow> {
-  db.offers.all_with_key(it => it.sailing, sailing_id).to_list().map(((id, stored)) => {
-    offer = stored.read(private_rows.read_as(stored.owner)) else panic("that's its owner")
-    OfferRow { id, dispatcher_id: stored.owner, offer }
-  })
+pub fn all_offers(db: State, staff: Staff, sailing_id: Str) -> List<OfferRow> {
+  rows = db.offers.all_with_key(it => it.sailing, sailing_id).to_list()
+  rows.map(((id, stored)) => read_any(staff, id, stored))
+}
+
+pub fn any_offer(db: State, staff: Staff, id: Str) -> OfferRow {
+  read_any(staff, id, db.offers.get(id) else fail calls.not_found("That offer has been withdrawn."))
+}
+
+// Only an officer's call has a `Staff` to pass.
+pub fn read_any(_: Staff, id: Str, stored: Private<Offer>) -> OfferRow {
+  offer = stored.read(private_rows.read_as(stored.owner)) else panic("that's its owner")
+  OfferRow { id, dispatcher_id: stored.owner, offer }
 }

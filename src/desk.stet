@@ -4,20 +4,24 @@ import server/backend { Now, Staff }
 import ../share/money { Money }
 import ./access
 import ./account
+import ./bid { Bid }
 import ./offer { OfferRow, bids_in_order }
 import ./plan { Plan, Proposal, plan_for, proposal_of }
 import ./sailing { Sailing }
 import ./state { State }
 
+// A truck is held if it's in the proposed set, or the accepted one.
+pub type Placing = held | spare | set_aside
+
 pub data ListedOffer {
   key id: Text,
   plate: Text,
   dispatcher: Text,
-  meters: Int,
-  price: Money,
+  bid: Bid,
   per_meter: Money,
   offered_at: Moment,
-  is_held: Bool,
+  placing: Placing,
+  reason: Text?,  // why it was set aside
 }
 
 pub ListedOffer is fields.Fields
@@ -61,10 +65,16 @@ fn listed(db: State, row: OfferRow, verdict: Verdict) -> ListedOffer {
     id: row.id,
     plate: row.offer.plate,
     dispatcher: account.name_of(db, row.dispatcher_id),
-    meters: terms.meters,
-    price: terms.price,
+    bid: row.bid(),
     per_meter: terms.price.div(terms.meters, :half_up),
     offered_at: row.offer.offered_at,
-    is_held: verdict.holds(row.id),
+    placing: if not row.offer.stands() {
+      :set_aside
+    } else if verdict.holds(row.id) {
+      :held
+    } else {
+      :spare
+    },
+    reason: row.offer.set_aside,
   }
 }

@@ -27,7 +27,7 @@ pub fn Market.proposal(self) -> Proposal {
 }
 
 pub fn Market.proposed_plates(self) -> List<Text> {
-  @review().offers.filter(offer => offer.is_held).map(offer => offer.plate)
+  @review().offers.filter(offer => offer.placing is :held).map(offer => offer.plate)
 }
 
 test "only an officer can review a sailing's offers" with scenarios {

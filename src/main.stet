@@ -21,7 +21,7 @@ import ./state { database }
 claim never uses private_rows.read_as except [
   access.read_own,
   access.offer_to_change,
-  access.all_offers,
+  access.read_any,
   state.State.rules,
 ]
 

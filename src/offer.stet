@@ -8,6 +8,9 @@ import ./sailing { Sailing }
 pub type Plate = Text
   where not it.is_blank() and it.char_count() <= 16, "Enter a plate of up to 16 characters."
 
+pub type Reason = Text
+  where not it.is_blank() and it.char_count() <= 120, "Give a reason, in up to 120 characters."
+
 pub data Terms { meters: Length, price: Price }
 
 // `revision` goes up, and `offered_at` starts over, whenever the terms change.
@@ -17,21 +20,28 @@ pub data Offer {
   terms: Terms,
   revision: Int = 1,
   offered_at: Moment,
+  set_aside: Reason? = none,  // why an officer has taken it out of the running
 }
+
+pub fn Offer.stands(self) -> Bool { @set_aside is none }
 
 // What has become of an offer. While it stands, this doesn't tell whether it's in the proposed set,
 // since a dispatcher could then find a rival's price by trying their own.
-pub type Fate = standing | waits | not_taken
+pub type Fate = standing | waits | not_taken | set_aside
 
 // An offer that has been read, with its key and its owner.
 pub data OfferRow { id: Text, dispatcher_id: Text, offer: Offer }
 
-// Puts the earliest offer first, which is how a tie is settled.
+// Gives the offers that stand, with the earliest first, which is how a tie is settled.
 pub fn bids_in_order(rows: [OfferRow]) -> List<Bid> {
-  rows.sorted_by(row => row.offer.offered_at).map(row => row.bid())
+  rows
+    .filter(row => row.offer.stands())
+    .sorted_by(row => row.offer.offered_at)
+    .map(row => row.bid())
 }
 
 pub fn OfferRow.fate(self, sailing: Sailing, now: Moment) -> Fate {
+  if not @offer.stands() { return :set_aside }
   if sailing.is_open(now) { return :standing }
   if sailing.holds(@id) { :waits } else { :not_taken }
 }
@@ -66,6 +76,8 @@ pub OfferIndexes is store.Indexes<Text, Private<Offer>> {
     @dispatcher.add((stored.owner, offer.sailing_id))
 
     // The store refuses a second row with this key, so no truck is counted twice.
-    @truck.add_unique((offer.sailing_id, plate_key(offer.plate)))
+    if offer.stands() {
+      @truck.add_unique((offer.sailing_id, plate_key(offer.plate)))
+    }
   }
 }

@@ -9,7 +9,7 @@ import ./offer { Fate, Offer, OfferRow, Plate, Terms, plate_key }
 import ./sailing { Sailing }
 import ./state { State }
 
-pub data OwnOffer { key id: Text, plate: Text, terms: Terms, fate: Fate }
+pub data OwnOffer { key id: Text, plate: Text, terms: Terms, fate: Fate, set_aside: Text? }
 
 // This keeps one account from swamping the officer's list.
 const max_offers_on_a_sailing = 50
@@ -20,6 +20,7 @@ fn shown(row: OfferRow, sailing: Sailing, now: Moment) -> OwnOffer {
     plate: row.offer.plate,
     terms: row.offer.terms,
     fate: row.fate(sailing, now),
+    set_aside: row.offer.set_aside,
   }
 }
 
@@ -86,6 +87,10 @@ export mutation change(
   access.check_may_offer(tx)
   saved = access.offer_to_change(db, tx, id).offer
   _ = access.open_sailing(db, tx, saved.sailing_id)
+  if not saved.stands() {
+    fail calls.invalid("That offer has been set aside. Make a new one.")
+  }
+
   new_terms = terms.over(saved.terms)
 
   // Saving the form as it was mustn't cost the offer its place, or spoil the officer's set.

@@ -34,15 +34,29 @@ pub fn offers_are_their_dispatchers_own(before: State, after: State, tx: Tx) -> 
   after.offers.all_changes(before.offers, (_, old_row, new_row) => {
     is_own = (old_row?.owner else tx.user_id) == tx.user_id
       and (new_row?.owner else tx.user_id) == tx.user_id
-    is_own and (new_row is none or tx.role < Role.officer.rank())
+    if tx.role >= Role.officer.rank() {
+      (is_own and new_row is none) or only_sets_aside(old_row, new_row)
+    } else {
+      is_own and (new_row is none or (stands(old_row) and stands(new_row)))
+    }
   })
+}
+
+fn stands(row: Private<Offer>?) -> Bool { unsealed(row else return true).stands() }
+
+fn only_sets_aside(old_row: Private<Offer>?, new_row: Private<Offer>?) -> Bool {
+  (some(was), some(now)) = (old_row, new_row) else return false
+  now.owner == was.owner
+    and not unsealed(now).stands()
+    and Offer { ..unsealed(now), set_aside: none } == unsealed(was)
 }
 
 pub fn changed_offers_get_a_new_revision(before: State, after: State) -> Bool {
   after.offers.all_changes(before.offers, (_, old_row, new_row) => {
     was = unsealed(old_row else return true)
     now = unsealed(new_row else return true)
-    (now.sailing_id, now.plate) == (was.sailing_id, was.plate) and now.revision > was.revision
+    (now.sailing_id, now.plate) == (was.sailing_id, was.plate)
+      and (now.revision > was.revision or (now.revision, now.terms) == (was.revision, was.terms))
   })
 }
 

@@ -82,7 +82,7 @@ pub State is saved_state.Stored {
     proved require kept_in_time
 
     kept_own_offers = tx.keeps_rule(
-      "only its dispatcher makes, changes or withdraws an offer",
+      "only its dispatcher makes, changes or withdraws an offer, and only an officer sets it aside",
       rules.offers_are_their_dispatchers_own(before, after, tx),
     )
     proved require kept_own_offers

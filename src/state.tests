@@ -128,3 +128,22 @@ test "a sailing lapses by itself, but only if it has departed with no decision" 
   accept(edit decided, ["a", "b"])
   expect broken_by("", departs, decided, db => db.sailings.put("ferry", lapsed)) != ""
 }
+
+test "only an officer sets an offer aside, and they change nothing else in it" {
+  standing = Offer {
+    sailing_id: "ferry",
+    plate: "A",
+    terms: terms_of(17, 100),
+    offered_at: Moment.epoch(),
+  }
+
+  aside = Offer { ..standing, set_aside: "Not booked" }
+  expect broken_by("olga", db => db.offers.put("a", Private("ann", aside))) == ""
+  expect broken_by(each("ann", "bo"), db => db.offers.put("a", Private("ann", aside))) != ""
+  cheaper = Offer { ..aside, terms: terms_of(17, 1), revision: 2 }
+  expect broken_by("olga", db => db.offers.put("a", Private("ann", cheaper))) != ""
+
+  var before = sample_state()
+  before.offers.put("a", Private("ann", aside))
+  expect broken_by("ann", before: before, db => db.offers.put("a", Private("ann", standing))) != ""
+}

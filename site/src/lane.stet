@@ -2,13 +2,17 @@
 import ../../src/desk { ListedOffer }
 
 pub view Lane(trucks: List<ListedOffer>, need: Int) {
-  freed = trucks.sum(truck => truck.meters)
+  freed = trucks.sum(truck => truck.bid.meters)
 
   <figure class="deck">
     <div class="lane" role="img" aria-label="{freed} m of trucks, where {need} m are needed">
       for truck in trucks {
-        <div class="truck" style.flex-grow="{truck.meters}" title="{truck.plate}, {truck.meters} m">
-          <div class="trailer"><b>{truck.plate}</b><span>"{truck.meters} m"</span></div>
+        <div
+          class="truck"
+          style.flex-grow="{truck.bid.meters}"
+          title="{truck.plate}, {truck.bid.meters} m"
+        >
+          <div class="trailer"><b>{truck.plate}</b><span>"{truck.bid.meters} m"</span></div>
           <div class="cab"></div>
         </div>
       }

@@ -3,19 +3,21 @@ import extra/data_table
 import widgets/relative_time { RelativeTime }
 import ../../src/desk { ListedOffer }
 import ./parts { FateBadge, PlateTag, cents_text, price_text }
+import ./set_aside { SetAsideButton }
 
 pub view OfferTable(offers: List<ListedOffer>, is_open: Bool) {
   live columns = [
     data_table.column("plate", "Truck"),
-    data_table.column("is_held", "Status", cell_class: "card-top", searchable: false),
+    data_table.column("placing", "Status", cell_class: "card-top", searchable: false),
     data_table.column("dispatcher", "Dispatcher", cell_class: "wrap"),
-    data_table.column("meters", "Length"),
-    data_table.column("price", "Price"),
+    data_table.column("bid.meters", "Length"),
+    data_table.column("bid.price", "Price"),
     data_table.column("per_meter", "Per meter"),
     data_table.column("offered_at", "Offered", cell_class: "wide-only", searchable: false),
+    data_table.actions_column("Actions", width: 104),
   ]
   live table =
-    data_table.table(offers, offer => offer.id, @columns, default_sort: "-is_held,per_meter")
+    data_table.table(offers, offer => offer.id, @columns, default_sort: "placing,per_meter")
 
   <div class="stack">
     <div class="row">
@@ -40,15 +42,27 @@ pub view OfferTable(offers: List<ListedOffer>, is_open: Bool) {
 view Cell(offer: ListedOffer, field: Str, is_open: Bool) {
   match field {
     "plate" => <PlateTag plate={offer.plate}/>
-    "is_held" => if not is_open {
-      <FateBadge fate={if offer.is_held { :waits } else { :not_taken }}/>
-    } else if offer.is_held {
-      <span class="badge primary">"Proposed"</span>
-    }
+    "placing" => <PlacingBadge offer={offer} is_open={is_open}/>
     "dispatcher" => "{offer.dispatcher}"
-    "meters" => "{offer.meters} m"
-    "price" => "{price_text(offer.price)}"
+    "bid.meters" => "{offer.bid.meters} m"
+    "bid.price" => "{price_text(offer.bid.price)}"
     "per_meter" => "{cents_text(offer.per_meter)}"
-    else => <RelativeTime at={offer.offered_at} is_past/>
+    "offered_at" => <RelativeTime at={offer.offered_at} is_past/>
+    else => if is_open and offer.placing is not :set_aside { <SetAsideButton offer={offer}/> }
+  }
+}
+
+view PlacingBadge(offer: ListedOffer, is_open: Bool) {
+  match offer.placing {
+    :held => if is_open {
+      <span class="badge primary">"Proposed"</span>
+    } else {
+      <FateBadge fate={:waits}/>
+    }
+    :spare => if not is_open { <FateBadge fate={:not_taken}/> }
+    :set_aside => {
+      <FateBadge fate={:set_aside}/>
+      <small class="reason">{offer.reason else ""}</small>
+    }
   }
 }

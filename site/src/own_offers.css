@@ -1,2 +1,3 @@
 .offers > li { flex-wrap: wrap; min-height: 3.75rem }
-.terms { flex: 1 1 8rem }
+.details { flex: 1 1 8rem }
+.terms { margin: 0 }

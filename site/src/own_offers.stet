@@ -62,24 +62,30 @@ view OfferRow(offer: OwnOffer, is_open: Bool) {
 
   <li tabindex="-1">
     <PlateTag plate={offer.plate}/>
-    if @is_editing {
+    if @is_editing and offer.fate is :standing {
       <OfferEditor offer={offer} on.close={@is_editing = false}/>
     } else {
-      <p class="terms">"{offer.terms.meters} m for " <b>{price_text(offer.terms.price)}</b></p>
+      <div class="details">
+        <p class="terms">"{offer.terms.meters} m for " <b>{price_text(offer.terms.price)}</b></p>
+        if offer.set_aside is some(reason) { <small class="reason">{reason}</small> }
+      </div>
       <FateBadge fate={offer.fate}/>
-      if is_open {
+      if offer.fate is :standing {
         <button class="small" aria-label="Change {offer.plate}" on.click={@is_editing = true}>
           "Change"
         </button>
+      }
+      if is_open {
+        verb = if offer.fate is :standing { "Withdraw" } else { "Remove" }
         <button
           class="small"
-          aria-label="Withdraw {offer.plate}"
+          aria-label="{verb} {offer.plate}"
           on.click={
             await Server.offers.withdraw(@decision.seen)
             toasts.show("{offer.plate} is no longer on offer.")
           }
         >
-          "Withdraw"
+          {verb}
         </button>
       }
     }

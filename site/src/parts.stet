@@ -18,6 +18,7 @@ pub view FateBadge(fate: Fate) {
     :standing => <span class="badge primary">"On offer"</span>
     :waits => <span class="badge success">"Waits"</span>
     :not_taken => <span class="badge">"Not taken"</span>
+    :set_aside => <span class="badge warning">"Set aside"</span>
   }
 }
 

@@ -48,7 +48,7 @@ pub view Accepted(notice: Notice, review: Review, set: AcceptedSet) {
 }
 
 view HeldTrucks(review: Review, proposal: Proposal) {
-  <Lane trucks={review.offers.filter(offer => offer.is_held)} need={review.need}/>
+  <Lane trucks={review.offers.filter(offer => offer.placing is :held)} need={review.need}/>
   <dl class="stats">
     <div><dt>"Compensation"</dt><dd>{price_text(proposal.total)}</dd></div>
     <div><dt>"Trucks"</dt><dd>"{proposal.held.size}"</dd></div>
@@ -62,7 +62,7 @@ pub view FallsShort(review: Review, shortfall: Shortfall) {
     <h2>"The offers fall short by {shortfall.missing} m"</h2>
     <p>"{shortfall.offered} m of the {review.need} m are on offer."</p>
   </hgroup>
-  <Lane trucks={review.offers} need={review.need}/>
+  <Lane trucks={review.offers.filter(offer => offer.placing is not :set_aside)} need={review.need}/>
 }
 
 pub view NothingAccepted() {

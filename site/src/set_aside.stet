@@ -1,0 +1,37 @@
+// The button with which an officer takes an offer out of the running, and the reason that it asks
+// for.
+import calls
+import widgets/dialog
+import ../../src/desk { ListedOffer }
+import ../../src/vetting
+import ./layout { Field }
+
+pub view SetAsideButton(offer: ListedOffer) {
+  live decision = calls.deciding_on(offer.bid)
+  var is_asking = false
+
+  <button class="ghost small" aria-label="Set aside {offer.plate}" on.click={@is_asking = true}>
+    "Set aside"
+  </button>
+  if @is_asking {
+    <dialog.Dialog aria-label="Set an offer aside" class="set-aside" on.close={@is_asking = false}>
+      <form on.submit={await Server.vetting.set_aside(@decision.seen, form)}>
+        <h2>"Set {offer.plate} aside?"</h2>
+        <p class="muted">
+          "It's left out of the cheapest set. {offer.dispatcher} sees your reason, and can offer the truck again."
+        </p>
+        <Field
+          label="Reason"
+          name="reason"
+          placeholder="Not booked on this sailing"
+          required
+          autofocus
+        />
+        <footer>
+          <button class="danger">"Set it aside"</button>
+          <button type="button" on.click={@is_asking = false}>"Cancel"</button>
+        </footer>
+      </form>
+    </dialog.Dialog>
+  }
+}
