@@ -19,6 +19,7 @@ test "each route keeps users apart" with scenarios {
     :shared("/_calls/reset/*"),
     :shared("/_calls/sailings/board"),
     :shared("/_calls/sailings/one"),
+    :shared_reply("/_calls/board/for_dispatcher"),  // It lists every sailing's id.
     :shared_input("/_calls/offers/*", "sailing_id"),
   ])
 }
@@ -100,8 +101,8 @@ fn set_up_users(name: Str) -> Customer {
     people: [user],
     staff: [copy admin, copy clerk],  // They may see every user's data.
     staff_only: [
-      "/_calls/vetting/*", "/_calls/decisions/*", "/_calls/desk/*", "/_calls/people/*",
-      "/_calls/sailings/post",
+      "/_calls/board/for_officer", "/_calls/vetting/*", "/_calls/decisions/*", "/_calls/desk/*",
+      "/_calls/people/*", "/_calls/sailings/post",
     ],
     refused: [(signed_out, "/_calls/account/me"), (clerk, only_for_admins)],
     leavers: [(leaver, admin.new_call(Server.people.set_disabled(leaver_id, true)))],

@@ -40,7 +40,7 @@ export query review(staff: Staff, db: State, now: Now, sailing_id: Text) -> Revi
   Review { need: sailing.need, offers: rows.map(row => listed(db, row, verdict)), verdict }
 }
 
-fn verdict_on(db: State, sailing: Sailing, rows: [OfferRow], now: Moment) -> Verdict {
+pub fn verdict_on(db: State, sailing: Sailing, rows: [OfferRow], now: Moment) -> Verdict {
   bids = bids_in_order(rows)
   if sailing.is_open(now) { return :open(plan_for(bids, sailing.need)) }
   some(:accepted(acceptance)) = sailing.outcome else return :nothing_accepted

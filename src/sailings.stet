@@ -14,11 +14,13 @@ pub fn notice_of(id: Text, sailing: Sailing, now: Moment) -> Notice {
 }
 
 // Gives the sailings whose next boat hasn't left, with the first to depart first.
-export query board(_: User, db: State, now: Now) -> List<Notice> {
+pub fn on_the_board(db: State, now: Moment) -> List<(Text, Sailing)> {
   current = db.sailings.all_by(it => it.next_boat).from(now).to_list()
-  current
-    .map(((id, sailing)) => notice_of(id, sailing, now))
-    .sorted_by(notice => notice.trip.departs)
+  current.sorted_by(((_, sailing)) => sailing.trip.departs)
+}
+
+export query board(_: User, db: State, now: Now) -> List<Notice> {
+  on_the_board(db, now).map(((id, sailing)) => notice_of(id, sailing, now))
 }
 
 export query one(_: User, db: State, now: Now, id: Text) -> Notice {

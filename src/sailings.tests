@@ -37,7 +37,8 @@ fn fill_in_posting(tab: BrowserTab, departs: Str, next_boat: Str) {
 test "a posted sailing is shown to everyone in the port's own time" with scenarios, test_tabs {
   play(() => {
     (office, depot) = (open_blank_tab(), joined("ann").open_tab("/"))
-    expect depot.is_visible("No sailing is overbooked") and not depot.is_visible("Post a sailing")
+    expect depot.is_visible("No sailing is taking offers")
+      and not depot.is_visible("Post a sailing")
     office.set_time_zone("Europe/Oslo")
     office.visit("/")
     sign_in_by_form(office, "admin", "a-password")
@@ -47,7 +48,7 @@ test "a posted sailing is shown to everyone in the port's own time" with scenari
     wait(5s)
     expect depot.texts(css(".sailing h3")) == ["Hirtshals → Larvik"]
     expect depot.texts(css(".sailing .departs strong")) == ["2:00 PM"]
-    expect depot.texts(css(".sailing .need strong")) == ["40 m"]
+    expect depot.texts(css(".need strong")) == ["40 m"]
     expect "{first_departure()}" == "2027-03-01T13:00:00.000Z"
   })
 }

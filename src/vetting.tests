@@ -7,7 +7,7 @@ import ./offers { change_offer, offer_truck, terms_of }
 import ./people { id_of }
 import ./sailings { post_sailing }
 
-fn bid_of(market: Market, plate: Str) -> Bid {
+pub fn bid_of(market: Market, plate: Str) -> Bid {
   offers = market.review().offers
   copy (offers.first_where(it => it.plate == plate) else panic("that truck isn't listed")).bid
 }

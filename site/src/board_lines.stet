@@ -1,0 +1,53 @@
+// The line on a sailing's card that says how it stands for the reader. The cards share one request.
+import locale
+import ../../src/board
+import ../../src/sailings { Notice }
+import ./parts { StatusBadge, price_text }
+
+pub view OfficerLine(notice: Notice) {
+  live lines = Server.board.for_officer()
+
+  line = @lines?.first_where(it => it.sailing_id == notice.id) else return
+  offers = line.offer_count.with_noun("offer", "offers")
+
+  match line.verdict {
+    :open(:covered(proposal)) => {
+      <span class="badge primary">"Ready to accept"</span>
+      <small>"{price_text(proposal.total)}, from {offers}"</small>
+    }
+    :open(:short(shortfall)) => {
+      <span class="badge warning">"{shortfall.missing} m short"</span>
+      <small>{offers}</small>
+    }
+    :accepted(set) => {
+      trucks = set.proposal.held.size.with_noun("truck waits", "trucks wait")
+      <StatusBadge status={:accepted}/>
+      <small>"{trucks} for {price_text(set.proposal.total)}"</small>
+    }
+    :nothing_accepted => <StatusBadge status={notice.status}/>
+  }
+}
+
+pub view DispatcherLine(notice: Notice) {
+  live lines = Server.board.for_dispatcher()
+
+  line = @lines?.first_where(it => it.sailing_id == notice.id) else return
+
+  if not line.waiting.is_empty() {
+    <span class="badge success">{line.waiting.size.with_noun("truck waits", "trucks wait")}</span>
+    <small>{locale.list(line.waiting)}</small>
+  } else if notice.status is :open {
+    <StatusBadge status={:open}/>
+    <small>
+      if line.standing == 0 {
+        "Name your price"
+      } else {
+        "{line.standing.with_noun("truck", "trucks")} on offer"
+      }
+      if line.set_aside > 0 { ", {line.set_aside} set aside" }
+    </small>
+  } else {
+    <StatusBadge status={notice.status}/>
+    <small>"None of your trucks waits"</small>
+  }
+}

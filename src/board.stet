@@ -1,0 +1,34 @@
+// What the board adds to each sailing, for an officer and for a dispatcher.
+import server/backend { Now, Staff, User }
+import ./access
+import ./desk { Verdict, verdict_on }
+import ./sailings { on_the_board }
+import ./state { State }
+
+pub data OfficerLine { sailing_id: Text, offer_count: Int, verdict: Verdict }
+
+export query for_officer(staff: Staff, db: State, now: Now) -> List<OfficerLine> {
+  on_the_board(db, now).map(((id, sailing)) => {
+    rows = access.all_offers(db, staff, id)
+    OfficerLine {
+      sailing_id: id,
+      offer_count: rows.count(row => row.offer.stands()),
+      verdict: verdict_on(db, sailing, rows, now),
+    }
+  })
+}
+
+// `waiting` has the plates of their trucks that were chosen.
+pub data DispatcherLine { sailing_id: Text, standing: Int, set_aside: Int, waiting: List<Text> }
+
+export query for_dispatcher(user: User, db: State, now: Now) -> List<DispatcherLine> {
+  on_the_board(db, now).map(((id, sailing)) => {
+    rows = access.own_offers(db, user, id)
+    DispatcherLine {
+      sailing_id: id,
+      standing: rows.count(row => row.fate(sailing, now) is :standing),
+      set_aside: rows.count(row => row.fate(sailing, now) is :set_aside),
+      waiting: rows.filter(row => row.fate(sailing, now) is :waits).map(row => row.offer.plate),
+    }
+  })
+}
