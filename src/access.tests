@@ -19,7 +19,6 @@ test "each route keeps users apart" with scenarios {
     :shared("/_calls/reset/*"),
     :shared("/_calls/sailings/board"),
     :shared("/_calls/sailings/one"),
-    :shared_reply("/_calls/board/for_dispatcher"),  // It lists every sailing's id.
     :shared_input("/_calls/offers/*", "sailing_id"),
   ])
 }

@@ -19,11 +19,18 @@ export query for_officer(staff: Staff, db: State, now: Now) -> List<OfficerLine>
 }
 
 // `waiting` has the plates of their trucks that were chosen.
-pub data DispatcherLine { sailing_id: Text, standing: Int, set_aside: Int, waiting: List<Text> }
+pub data DispatcherLine {
+  sailing_id: Text,
+  standing: Int = 0,
+  set_aside: Int = 0,
+  waiting: List<Text> = [],
+}
 
+// Leaves out the sailings on which they have no offers.
 export query for_dispatcher(user: User, db: State, now: Now) -> List<DispatcherLine> {
-  on_the_board(db, now).map(((id, sailing)) => {
+  on_the_board(db, now).filter_map(((id, sailing)) => {
     rows = access.own_offers(db, user, id)
+    if rows.is_empty() { return none }
     DispatcherLine {
       sailing_id: id,
       standing: rows.count(row => row.fate(sailing, now) is :standing),
