@@ -41,6 +41,11 @@ pub fn own_offers(db: State, user: User, sailing_id: Str) -> List<OfferRow> {
   rows.filter_map(((id, stored)) => read_own(user, id, stored))
 }
 
+pub fn own_offers_ever(db: State, user: User) -> List<OfferRow> {
+  rows = db.offers.all_by(it => it.dispatcher).under(user.id).to_list()
+  rows.filter_map(((id, stored)) => read_own(user, id, stored))
+}
+
 // Returns none if the offer is someone else's.
 pub fn read_own(user: User, id: Str, stored: Private<Offer>) -> OfferRow? {
   claim (result is not none) == (stored.owner == user.id)

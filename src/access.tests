@@ -78,6 +78,16 @@ test "no request breaks a rule" (seed: request_search.Seed) with scenarios {
   request_search.run(play, seed, set_up_users)
 }
 
+const only_for_officers: List<Text> = [
+  "/_calls/board/for_officer",
+  "/_calls/decisions/*",
+  "/_calls/desk/*",
+  "/_calls/history/closed_sailings",
+  "/_calls/people/*",
+  "/_calls/sailings/post",
+  "/_calls/vetting/*",
+]
+
 // List what a lower role may use after `except`, so that a route that's added later is refused too.
 const only_for_admins = """
   /_calls/people/* except /_calls/people/list /_calls/people/invite /_calls/people/withdraw
@@ -99,10 +109,7 @@ fn set_up_users(name: Str) -> Customer {
   Customer {
     people: [user],
     staff: [copy admin, copy clerk],  // They may see every user's data.
-    staff_only: [
-      "/_calls/board/for_officer", "/_calls/vetting/*", "/_calls/decisions/*", "/_calls/desk/*",
-      "/_calls/people/*", "/_calls/sailings/post",
-    ],
+    staff_only: only_for_officers,
     refused: [(signed_out, "/_calls/account/me"), (clerk, only_for_admins)],
     leavers: [(leaver, admin.new_call(Server.people.set_disabled(leaver_id, true)))],
   }

@@ -6,6 +6,7 @@ import ./account_mail
 import ./board
 import ./decisions
 import ./desk
+import ./history
 import ./offers
 import ./people
 import ./reset
@@ -26,6 +27,7 @@ pub fn add(edit router: backend.Router) {
   board.add_routes(edit router)
   decisions.add_routes(edit router)
   desk.add_routes(edit router)
+  history.add_routes(edit router)
   offers.add_routes(edit router)
   people.add_routes(edit router)
   reset.add_routes(edit router)

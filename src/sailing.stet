@@ -41,9 +41,12 @@ pub fn Sailing.status(self, now: Moment) -> Status {
 
 pub fn Sailing.is_open(self, now: Moment) -> Bool { @status(now) is :open }
 
-pub fn Sailing.holds(self, offer_id: Str) -> Bool {
-  @outcome is some(:accepted(acceptance)) and acceptance.offer_ids.has(offer_id)
+// The offers in the accepted set, if there is one.
+pub fn Sailing.held_ids(self) -> [Text] {
+  if @outcome is some(:accepted(acceptance)) { acceptance.offer_ids } else { [] }
 }
+
+pub fn Sailing.holds(self, offer_id: Str) -> Bool { @held_ids().has(offer_id) }
 
 pub data SailingIndexes { next_boat: store.Index<Moment>, lapses: store.Due }
 

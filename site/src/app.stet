@@ -5,8 +5,10 @@ import site
 import ./layout { Layout }
 import ./account_screen
 import ./board_screen
-import ./post_screen
+import ./history_screen
+import ./my_offers_screen
 import ./people_screen
+import ./post_screen
 import ./reset_screens
 import ./sailing_screen
 import ./sign_in { SignInForm }

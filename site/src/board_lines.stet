@@ -32,7 +32,9 @@ pub view DispatcherLine(notice: Notice) {
   live lines = Server.board.for_dispatcher()
 
   loaded = @lines else return
-  line = loaded.first_where(it => it.sailing_id == notice.id) else board.DispatcherLine { sailing_id: notice.id }
+  line = loaded.first_where(it => it.sailing_id == notice.id)
+    else board.DispatcherLine { sailing_id: notice.id }
+
   if not line.waiting.is_empty() {
     <span class="badge success">{line.waiting.size.with_noun("truck waits", "trucks wait")}</span>
     <small>{locale.list(line.waiting)}</small>

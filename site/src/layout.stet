@@ -35,8 +35,15 @@ pub view Shell(children: view()) in Layout {
       <nav>
         <a href="/" aria-current={current_if("sailings")}><Icon name={icons.anchor}/>"Board"</a>
         if @me.is_officer {
+          <a href="/history" aria-current={current_if("history")}>
+            <Icon name={icons.scroll_text}/>"History"
+          </a>
           <a href="/people" aria-current={current_if("people")}>
             <Icon name={icons.users}/>"People"
+          </a>
+        } else {
+          <a href="/my-offers" aria-current={current_if("my-offers")}>
+            <Icon name={icons.truck}/>"My offers"
           </a>
         }
       </nav>

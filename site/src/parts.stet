@@ -13,20 +13,33 @@ pub fn cents_text(amount: Money) -> Text { locale.money(amount, currency) }
 
 pub view PlateTag(plate: Str) { <span class="plate">{plate}</span> }
 
+pub table fate_label(fate: Fate) -> Str {
+  :standing  => "On offer"
+  :waits     => "Waits"
+  :not_taken => "Not taken"
+  :set_aside => "Set aside"
+}
+
 pub view FateBadge(fate: Fate) {
-  match fate {
-    :standing => <span class="badge primary">"On offer"</span>
-    :waits => <span class="badge success">"Waits"</span>
-    :not_taken => <span class="badge">"Not taken"</span>
-    :set_aside => <span class="badge warning">"Set aside"</span>
-  }
+  <span
+    class="badge"
+    class.primary={fate is :standing}
+    class.success={fate is :waits}
+    class.warning={fate is :set_aside}
+  >
+    {fate_label(fate)}
+  </span>
+}
+
+pub table status_label(status: Status) -> Str {
+  :open       => "Open"
+  :accepted   => "Set accepted"
+  :called_off => "Offers called off"
+  :lapsed     => "Departed"
 }
 
 pub view StatusBadge(status: Status) {
-  match status {
-    :open => <span class="badge primary">"Open"</span>
-    :accepted => <span class="badge success">"Set accepted"</span>
-    :called_off => <span class="badge">"Offers called off"</span>
-    :lapsed => <span class="badge">"Departed"</span>
-  }
+  <span class="badge" class.primary={status is :open} class.success={status is :accepted}>
+    {status_label(status)}
+  </span>
 }

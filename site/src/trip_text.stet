@@ -1,8 +1,9 @@
 // How a trip is put in words. Its times are always those at the port, wherever the reader is.
 import locale
+import ../../share/wording
 import ../../src/sailing { Trip }
 
-pub fn route(trip: Trip) -> Text { "{trip.origin} → {trip.destination}" }
+pub fn route(trip: Trip) -> Text { wording.route(trip.origin, trip.destination) }
 
 pub fn clock(trip: Trip, at: Moment) -> Text { locale.moment_time(at, zone: trip.zone) }
 

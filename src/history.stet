@@ -1,0 +1,74 @@
+// The record of what has been offered and agreed, for checking invoices against.
+import fields
+import server/backend { Now, Staff, User }
+import ../share/money { Money }
+import ../share/wording { route }
+import ./access
+import ./bid { cents_of, meters_of }
+import ./offer { Fate }
+import ./sailing { Status }
+import ./state { State }
+
+pub data PastOffer {
+  key id: Text,
+  sailing_id: Text,
+  route: Text,
+  departs: Moment,
+  zone: Text,
+  plate: Text,
+  meters: Int,
+  price: Money,
+  fate: Fate,
+}
+
+pub PastOffer is fields.Fields
+
+export query own_offers(user: User, db: State, now: Now) -> List<PastOffer> {
+  access.own_offers_ever(db, user).map(row => {
+    sailing = access.sailing(db, row.offer.sailing_id)
+    PastOffer {
+      id: row.id,
+      sailing_id: row.offer.sailing_id,
+      route: route(sailing.trip.origin, sailing.trip.destination),
+      departs: sailing.trip.departs,
+      zone: sailing.trip.zone,
+      plate: row.offer.plate,
+      meters: row.offer.terms.meters,
+      price: row.offer.terms.price,
+      fate: row.fate(sailing, now),
+    }
+  })
+}
+
+// The last three fields are for the accepted set, and are 0 if there isn't one.
+pub data PastSailing {
+  key id: Text,
+  route: Text,
+  departs: Moment,
+  zone: Text,
+  status: Status,
+  need: Int,
+  freed: Int,
+  trucks: Int,
+  total: Money,
+}
+
+pub PastSailing is fields.Fields
+
+export query closed_sailings(staff: Staff, db: State, now: Now) -> List<PastSailing> {
+  closed = db.sailings.all().to_list().filter(((_, sailing)) => not sailing.is_open(now))
+  closed.map(((id, sailing)) => {
+    held = sailing.held_ids().map(offer_id => access.any_offer(db, staff, offer_id).bid())
+    PastSailing {
+      id,
+      route: route(sailing.trip.origin, sailing.trip.destination),
+      departs: sailing.trip.departs,
+      zone: sailing.trip.zone,
+      status: sailing.status(now),
+      need: sailing.need,
+      freed: meters_of(held),
+      trucks: held.size,
+      total: Money.units(cents_of(held)),
+    }
+  })
+}
