@@ -4,6 +4,7 @@ import server/backend { Staff, Tx }
 import ./access
 import ./offer { bids_in_order }
 import ./plan { Objection, Proposal, objection_to }
+import ./result_mail
 import ./sailing { Acceptance, Need, Sailing }
 import ./sailings { Notice, notice_of }
 import ./state { State }
@@ -24,7 +25,9 @@ export mutation accept(
 
   offer_ids = seen.value.held.map(bid => bid.id)
   acceptance = Acceptance { offer_ids, officer_id: tx.user_id, at: tx.now }
-  db.sailings.put(sailing_id, Sailing { ..sailing, outcome: :accepted(acceptance) })
+  decided = Sailing { ..sailing, outcome: :accepted(acceptance) }
+  db.sailings.put(sailing_id, decided)
+  result_mail.queue_letters(edit tx, sailing_id, decided, rows)
 }
 
 table explain(objection: Objection) -> Str {

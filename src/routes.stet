@@ -10,6 +10,7 @@ import ./history
 import ./offers
 import ./people
 import ./reset
+import ./result_mail
 import ./sailings
 import ./state { database }
 import ./vetting
@@ -35,6 +36,7 @@ pub fn add(edit router: backend.Router) {
   vetting.add_routes(edit router)
   backend.add_sign_out(edit router, database)
   router.background(() => sailings.lapse_when_due())
+  router.background(() => result_mail.send_letters())
   router.background(() => account_mail.send_codes(database))
   router.background(() => account_mail.send_links(database))
 }
