@@ -18,10 +18,11 @@
   font: 600 .9rem/1.4 ui-monospace, monospace; color: #111; background: #fff;
   border: 1px solid #556; border-inline-start: .4rem solid #1d4fa8; border-radius: .25rem;
 }
+@media print { .screen-only { display: none } }
 
 .reason { display: block; max-width: 16rem; white-space: normal; overflow-wrap: anywhere; color: var(--muted-foreground) }
 
-.sign-in { width: 100%; max-width: 24rem; margin-inline: auto }
+.sign-in { width: min(24rem, 100% - 2rem); margin-inline: auto }
 .signed-out { visibility: hidden }
 .sign-in-again { width: 26rem; border: 0; background: none; box-shadow: none }
 .sign-in-again[open] { display: grid; gap: 1rem }

@@ -5,6 +5,7 @@ import unicode
 import server/backend { Now, Tx, User }
 import server/private_rows { Private }
 import ./access
+import ./bid { Length }
 import ./offer { Fate, Offer, OfferRow, Plate, Terms, plate_key }
 import ./sailing { Sailing }
 import ./state { State }
@@ -27,6 +28,22 @@ fn shown(row: OfferRow, sailing: Sailing, now: Moment) -> OwnOffer {
 export query on_sailing(user: User, db: State, now: Now, sailing_id: Text) -> List<OwnOffer> {
   sailing = access.sailing(db, sailing_id)
   access.own_offers(db, user, sailing_id).map(row => shown(row, sailing, now))
+}
+
+pub data KnownTruck { plate: Text, meters: Length }
+
+// Gives the trucks that a dispatcher has offered before, each with its latest length, so that they
+// needn't type it again.
+export query known_trucks(user: User, db: State) -> List<KnownTruck> {
+  var trucks = Map<Text, KnownTruck>()
+  for row in access.own_offers_ever(db, user).sorted_by(it => it.offer.offered_at) {
+    Offer { plate, terms, .. } = row.offer
+    if row.offer.stands() {
+      trucks[plate_key(plate)] = KnownTruck { plate, meters: terms.meters }
+    }
+  }
+
+  trucks.values().sorted_by(truck => truck.plate[..])
 }
 
 // Returns the new offer's id.

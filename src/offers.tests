@@ -163,3 +163,27 @@ test "a truck is offered once, whatever the network does" with scenarios, test_t
     expect tab.texts(css(".offers .plate")) == ["AB 123"] and tab.value("Plate") == ""
   })
 }
+
+test "a truck that was offered before is suggested, with its latest length"
+    with scenarios, test_tabs {
+  play(() => {
+    (ann, officer) = (joined("ann"), signed_in("admin"))
+    [first, second, third] = List.filled_by(3, _ => post_sailing(officer, 30)) else never
+    _ = offer_truck(ann, second, "AB 123", 17, 200)
+    _ = offer_truck(ann, first, "AB 123", 19, 200)
+    _ = offer_truck(ann, first, "CD 456", 12, 200)
+    _ = offer_truck(ann, third, "AB 777", 12, 200)
+    _ = offer_truck(joined("bo"), first, "AB 999", 12, 200)
+
+    tab = ann.open_tab("/sailings/{third}")
+    tab.type("Plate", "ab")
+    expect tab.texts(css("[role=option]")) == ["AB 123 · 19 m"]
+    tab.click("AB 123 · 19 m")
+    tab.type("Price (€)", "180")
+    tab.click("Offer to wait")
+    expect tab.texts(css(".offers .terms")) == ["12 m for €200", "19 m for €180"]
+
+    offer_by_form(tab, "ab-123", "19", "170")
+    expect tab.is_visible("You've already offered this truck. Change that offer instead.")
+  })
+}

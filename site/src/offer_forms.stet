@@ -1,13 +1,25 @@
 // The forms on which a dispatcher offers a truck, and changes an offer.
 import editing { Draft }
 import icons { Icon }
+import text_search
+import widgets/combobox { Combobox }
 import ../../share/money { currency_sign }
 import ../../src/offer { Terms }
-import ../../src/offers { OwnOffer }
+import ../../src/offers { KnownTruck, OwnOffer }
 import ./layout { Field }
 
-pub view NewOfferForm(sailing_id: Text) {
+pub view NewOfferForm(sailing_id: Text, on_offer: List<Text>) {
   var draft = Draft<Terms>.blank()
+  var plate = ""
+  live known = Server.offers.known_trucks()
+  live suggestions = (@known else []).filter(truck => {
+    not on_offer.has(truck.plate) and text_search.contains(truck.plate, @plate)
+  })
+
+  fn fill_in(truck: KnownTruck) {
+    @plate = truck.plate
+    @draft.meters.set(truck.meters)
+  }
 
   <form
     class="card"
@@ -16,10 +28,24 @@ pub view NewOfferForm(sailing_id: Text) {
     on.submit={
       _ = await Server.offers.add(sailing_id, form)
       form.reset()
+      @plate = ""
     }
   >
     <h2>"Offer a truck"</h2>
-    <Field label="Plate" name="plate" required autocomplete="off"/>
+    <div>
+      <label for="plate">"Plate"</label>
+      <Combobox
+        id="plate"
+        name="plate"
+        required
+        text={@plate}
+        options={@suggestions}
+        on.input={@plate = value}
+        on.pick={fill_in(value)}
+      >
+        view row(truck) { "{truck.plate} · {truck.meters} m" }
+      </Combobox>
+    </div>
     <TermsFields terms={edit @draft}/>
     <button class="primary">"Offer to wait"</button>
     <p class="sealed muted">

@@ -33,7 +33,10 @@ pub view OwnOffers(notice: Notice, offers: List<OwnOffer>) {
         }
       </ul>
     </div>
-    if notice.status is :open { <NewOfferForm sailing_id={notice.id}/> }
+    if notice.status is :open {
+      on_offer = offers.filter(offer => offer.fate is :standing).map(offer => offer.plate)
+      <NewOfferForm sailing_id={notice.id} on_offer={on_offer}/>
+    }
   </div>
 }
 

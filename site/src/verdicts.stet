@@ -40,10 +40,15 @@ pub view ProposedSet(notice: Notice, review: Review, proposal: Proposal) {
 }
 
 pub view Accepted(notice: Notice, review: Review, set: AcceptedSet) {
-  <hgroup>
-    <h2>"These trucks wait for the next boat"</h2>
-    <p>"Accepted by {set.officer} on {trip_text.day_and_clock(notice.trip, set.at)}."</p>
-  </hgroup>
+  <header class="row">
+    <hgroup>
+      <h2>"These trucks wait for the next boat"</h2>
+      <p>"Accepted by {set.officer} on {trip_text.day_and_clock(notice.trip, set.at)}."</p>
+    </hgroup>
+    <button class="end screen-only" on.click={Window.print()}>
+      <Icon name={icons.printer}/>"Print for the ramp"
+    </button>
+  </header>
   <HeldTrucks review={review} proposal={set.proposal}/>
 }
 
