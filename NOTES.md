@@ -41,4 +41,5 @@ The brief doesn't settle these. Each says what the app does today.
 - When a dispatcher is disabled or made an officer, their offers on open sailings are set aside.
 - A sailing's times are entered and shown in the time zone of the officer who posted it.
 - A sailing stays on the board until its next boat has left.
+- An officer's printout of a sailing has no prices on it, since drivers may see it at the ramp.
 - When a set is accepted, each dispatcher with a standing offer is mailed which of their trucks wait and which sail.

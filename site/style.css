@@ -7,9 +7,10 @@
 
 .account { display: flex; align-items: center; gap: .5rem; color: inherit; text-decoration: none; line-height: 1.15 }
 .account small { display: block; color: var(--muted-foreground); text-transform: capitalize }
+main > .stats { margin-bottom: 1rem }
 .form-card { max-width: 36rem }
 .pair { display: grid; grid-template-columns: 1fr 1fr; gap: 1rem; align-items: start }
-.with-side { display: grid; grid-template-columns: minmax(0, 1fr) 22rem; gap: 2rem; align-items: start }
+.with-side { display: grid; grid-template-columns: minmax(0, 1fr) 22rem; gap: 1rem; align-items: start }
 @media (width < 56rem) { .with-side { grid-template-columns: minmax(0, 1fr) } }
 
 /* A truck's plate, drawn like the real thing in both light and dark. */
@@ -18,7 +19,8 @@
   font: 600 .9rem/1.4 ui-monospace, monospace; color: #111; background: #fff;
   border: 1px solid #556; border-inline-start: .4rem solid #1d4fa8; border-radius: .25rem;
 }
-@media print { .screen-only { display: none } }
+@media print { .screen-only { display: none !important } }
+@media screen { .print-only { display: none !important } }
 
 .reason { display: block; max-width: 16rem; white-space: normal; overflow-wrap: anywhere; color: var(--muted-foreground) }
 

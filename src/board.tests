@@ -25,7 +25,7 @@ test "the board tells each person how every sailing stands" with scenarios, test
 
     office = officer.open_tab("/")
     expect office.texts(css(".need strong")) == ["20 m", "50 m", "30 m"]
-    expect office.texts(css(".line .badge")) == ["Ready to accept", "35 m short", "Set accepted"]
+    expect office.texts(css(".line .badge")) == ["Ready to accept", "35 m short", "Decided"]
     expect office.texts(css(".line small"))
       == ["€275, from 2 offers", "1 offer", "2 trucks wait for €410"]
 

@@ -253,3 +253,15 @@ test "a screen that's left open shows that the sailing has departed" with scenar
     expect depot.is_visible("Departed") and not depot.is_visible("Offer to wait")
   })
 }
+
+test "the printout for the ramp lists the trucks that wait, with no prices"
+    with scenarios, test_tabs {
+  play(() => {
+    market = usual_market()
+    accept_set(market, market.proposal())
+    office = market.open_for(market.officer)
+    office.set_printing(true)
+    expect office.texts(css(".ramp-list li")) == ["ANN 2, 17 m, ann", "BO 1, 15 m, bo"]
+    expect not office.screen().contains("€")
+  })
+}

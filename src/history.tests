@@ -28,7 +28,7 @@ test "the totals count just what was accepted" with scenarios, test_tabs {
     office = market.officer.open_tab("/")
     office.click("History")
     expect figures(office) == ["€505", "3", "44 m"]
-    expect column(office, 2) == ["Set accepted", "Set accepted", "Departed"]
+    expect column(office, 2) == ["Decided", "Decided", "Departed"]
     expect column(office, 3)
       == ["3:00 PM", "2:00 PM", "10:00 AM"].map(time => "Mar 1, 2027, {time}")
     expect column(office, 4) == ["10 m", "30 m", "10 m"]

@@ -33,18 +33,19 @@ pub view NewOfferForm(sailing_id: Text, on_offer: List<Text>) {
   >
     <h2>"Offer a truck"</h2>
     <div>
-      <label for="plate">"Plate"</label>
-      <Combobox
-        id="plate"
-        name="plate"
-        required
-        text={@plate}
-        options={@suggestions}
-        on.input={@plate = value}
-        on.pick={fill_in(value)}
-      >
-        view row(truck) { "{truck.plate} · {truck.meters} m" }
-      </Combobox>
+      <label>
+        "Plate"
+        <Combobox
+          name="plate"
+          required
+          text={@plate}
+          options={@suggestions}
+          on.input={@plate = value}
+          on.pick={fill_in(value)}
+        >
+          view row(truck) { "{truck.plate} · {truck.meters} m" }
+        </Combobox>
+      </label>
     </div>
     <TermsFields terms={edit @draft}/>
     <button class="primary">"Offer to wait"</button>

@@ -19,7 +19,7 @@ pub view OfferTable(offers: List<ListedOffer>, is_open: Bool) {
   live table =
     data_table.table(offers, offer => offer.id, @columns, default_sort: "placing,per_meter")
 
-  <div class="stack">
+  <div class="stack screen-only" style.margin-top="0.75rem">
     <div class="row">
       <h2>{offers.size.with_noun("offer", "offers")}</h2>
       <div class="end">

@@ -15,7 +15,7 @@ pub view OwnOffers(notice: Notice, offers: List<OwnOffer>) {
     <Result notice={notice} offers={offers}/>
   }
   <div class.with-side={notice.status is :open}>
-    <div class="stack">
+    <div class="card stack">
       <h2>"Your trucks"</h2>
       if offers.is_empty() {
         <div class="empty">

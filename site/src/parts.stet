@@ -33,7 +33,7 @@ pub view FateBadge(fate: Fate) {
 
 pub table status_label(status: Status) -> Str {
   :open       => "Open"
-  :accepted   => "Set accepted"
+  :accepted   => "Decided"
   :called_off => "Offers called off"
   :lapsed     => "Departed"
 }

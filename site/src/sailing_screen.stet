@@ -30,7 +30,7 @@ view SailingScreen(id: Text) at "/sailings/{id}" in Shell {
 view TripBanner(notice: Notice, children: view()) {
   trip = notice.trip
 
-  <div class="banner dark">
+  <div class="banner">
     <div class="heading">
       <h1>{trip_text.route(trip)}</h1>
       if notice.status is :open {

@@ -10,7 +10,7 @@ pub view SetAsideButton(offer: ListedOffer) {
   live decision = calls.deciding_on(offer.bid)
   var is_asking = false
 
-  <button class="ghost small" aria-label="Set aside {offer.plate}" on.click={@is_asking = true}>
+  <button class="small" aria-label="Set aside {offer.plate}" on.click={@is_asking = true}>
     "Set aside"
   </button>
   if @is_asking {
@@ -18,7 +18,7 @@ pub view SetAsideButton(offer: ListedOffer) {
       <form on.submit={await Server.vetting.set_aside(@decision.seen, form)}>
         <h2>"Set {offer.plate} aside?"</h2>
         <p class="muted">
-          "It's left out of the cheapest set. {offer.dispatcher} sees your reason, and can offer the truck again."
+          "It's left out of the cheapest set. Its dispatcher sees your reason, and can offer the truck again."
         </p>
         <Field
           label="Reason"

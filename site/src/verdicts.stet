@@ -50,11 +50,18 @@ pub view Accepted(notice: Notice, review: Review, set: AcceptedSet) {
     </button>
   </header>
   <HeldTrucks review={review} proposal={set.proposal}/>
+
+  // Drivers can see a sheet at the ramp, so a printout has this list in place of any price.
+  <ol class="print-only ramp-list">
+    for offer in review.offers if offer.placing is :held {
+      <li>"{offer.plate}, {offer.bid.meters} m, {offer.dispatcher}"</li>
+    }
+  </ol>
 }
 
 view HeldTrucks(review: Review, proposal: Proposal) {
   <Lane trucks={review.offers.filter(offer => offer.placing is :held)} need={review.need}/>
-  <dl class="stats">
+  <dl class="stats screen-only">
     <div><dt>"Compensation"</dt><dd>{price_text(proposal.total)}</dd></div>
     <div><dt>"Trucks"</dt><dd>"{proposal.held.size}"</dd></div>
     <div><dt>"Lane freed"</dt><dd>"{proposal.freed} m"</dd></div>

@@ -26,7 +26,7 @@ view Ferry() {
     <path d="M432 55h84M432 80h104" stroke="#14538c" stroke-width="7" stroke-dasharray="10 6"/>
     <Truck x={205} y={76} color="#4aa3f0"/>
     <Truck x={311} y={76} color="#4aa3f0"/>
-    <path d="M186 108h404l-38 48h-352z" fill="#f4f7fa"/>
+    <path d="M186 108h404l-42 54h-346z" fill="#f4f7fa"/>
     <path d="M191 124h386l-7 9h-376z" fill="#14538c"/>
     <path
       d="M0 152q25-12 50 0t50 0 50 0 50 0 50 0 50 0 50 0 50 0 50 0 50 0 50 0 50 0v18h-600z"
