@@ -5,7 +5,7 @@ The brief doesn't settle these. Each says what the app does today.
 - **Which currency?** Euros, to the cent. It's one constant, in share/money.stet. The app records what's owed, and pays nobody.
 - **Who may offer a truck?** Anyone who joins. The app has no booking list to check a plate against, so the officer sets aside any offer that's wrong.
 - **Do colleagues share their offers?** No. Each account counts as a rival of every other, even within one firm.
-- **What if a ferry is delayed?** Offers close at the departure time that was posted. The officer posts the sailing again.
+- **What if a ferry is delayed?** Offers close at the departure time that was posted. The officer posts the sailing again, and it then counts as another boat.
 
 ## Rules that must always hold
 
@@ -40,6 +40,7 @@ The brief doesn't settle these. Each says what the app does today.
 - An offer that's set aside keeps the officer's reason, which its dispatcher sees. The truck can be offered again.
 - When a dispatcher is disabled or made an officer, their offers on open sailings are set aside.
 - A sailing's times are entered and shown in the time zone of the officer who posted it.
+- A boat, which is a route and a departure time, can't be posted while it's already taking offers. It can be posted again after a decision, and the trucks that already wait can't be offered then.
 - A sailing stays on the board until its next boat has left.
 - An officer's printout of a sailing has no prices on it, since drivers may see it at the ramp.
 - When a set is accepted, each dispatcher with a standing offer is mailed which of their trucks wait and which sail.

@@ -8,6 +8,7 @@ import ./access
 import ./bid { Length }
 import ./offer { Fate, Offer, OfferRow, Plate, Terms, plate_key }
 import ./sailing { Sailing }
+import ./sailings { postings_of }
 import ./state { State }
 
 pub data OwnOffer { key id: Text, plate: Text, terms: Terms, fate: Fate, set_aside: Text? }
@@ -56,13 +57,14 @@ export mutation add(
   terms: Terms,
 ) -> Text {
   access.check_may_offer(tx)
-  _ = access.open_sailing(db, tx, sailing_id)
+  sailing = access.open_sailing(db, tx, sailing_id)
   if db.offers.count_by(it => it.dispatcher, (tx.user_id, sailing_id)) >= max_offers_on_a_sailing {
     fail calls.invalid("You can offer up to {max_offers_on_a_sailing} trucks on one sailing.")
   }
 
   tidy = tidy_plate(plate)
   check_not_on_offer(db, tx, sailing_id, tidy)
+  check_not_waiting(db, sailing, tidy)
   id = tx.new_id()
   db.offers.insert(id, Private(tx.user_id, Offer {
     sailing_id,
@@ -92,6 +94,16 @@ fn check_not_on_offer(db: State, tx: Tx, sailing_id: Str, plate: Str) {
   }
 
   fail calls.invalid(message, field: "plate")
+}
+
+// A truck that an earlier posting has taken off this boat can't free its room a second time.
+fn check_not_waiting(db: State, sailing: Sailing, plate: Str) {
+  for (id, posting) in postings_of(db, sailing.trip) {
+    if db.offers.find(it => it.truck, (id, plate_key(plate))) is some((offer_id, _))
+        and posting.holds(offer_id) {
+      fail calls.invalid("This truck is already waiting for the next boat.", field: "plate")
+    }
+  }
 }
 
 export mutation change(

@@ -1,4 +1,5 @@
 // An overbooked sailing, as it's saved.
+import unicode
 import server/store
 
 pub type Port = Text
@@ -16,6 +17,13 @@ pub data Trip {
   zone: Text,
   note: Note,
 } where departs < next_boat
+
+// A boat can be posted again, as when it needs still more room after a set has been accepted.
+pub fn Trip.is_same_boat(self, other: Trip) -> Bool {
+  @departs == other.departs
+    and unicode.name_key(@origin) == unicode.name_key(other.origin)
+    and unicode.name_key(@destination) == unicode.name_key(other.destination)
+}
 
 // The prices stay in the offers, which are private, and can't change once a set has been accepted.
 pub data Acceptance { offer_ids: List<Text>, officer_id: Text, at: Moment }

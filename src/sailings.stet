@@ -1,4 +1,5 @@
 // The board of overbooked sailings.
+import calls
 import server/backend { Now, Staff, Tx, User }
 import server/jobs
 import ./access
@@ -19,6 +20,11 @@ pub fn on_the_board(db: State, now: Moment) -> List<(Text, Sailing)> {
   current.sorted_by(((_, sailing)) => sailing.trip.departs)
 }
 
+// Gives every posting of this trip's boat.
+pub fn postings_of(db: State, trip: Trip) -> List<(Text, Sailing)> {
+  on_the_board(db, trip.departs).filter(((_, other)) => other.trip.is_same_boat(trip))
+}
+
 export query board(_: User, db: State, now: Now) -> List<Notice> {
   on_the_board(db, now).map(((id, sailing)) => notice_of(id, sailing, now))
 }
@@ -36,6 +42,12 @@ export mutation post(
   posting: Posting,
 ) -> Text {
   trip = posting.to_trip(zone_name, tx.now)
+
+  // Two officers who each posted the same boat would free its room twice, and pay twice.
+  if postings_of(db, trip).any(((_, other)) => other.is_open(tx.now)) {
+    fail calls.invalid("That sailing is already on the board, and taking offers.")
+  }
+
   id = tx.new_id()
   db.sailings.insert(id, Sailing { trip, need: posting.need })
   id

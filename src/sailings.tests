@@ -3,7 +3,10 @@ import test_tabs { BrowserTab, css, open_blank_tab }
 import time
 import server/scenarios { TestClient, anonymous, wait }
 import ./account { joined, sign_in_by_form, signed_in }
+import ./decisions { accept_set }
+import ./desk { usual_market }
 import ./main { play }
+import ./offers { offer_truck }
 
 // A sailing at 14:00 today, with the next boat at 18:30.
 pub fn usual_posting(need: Need) -> Posting {
@@ -21,8 +24,11 @@ pub fn usual_posting(need: Need) -> Posting {
 
 pub fn at(text: Str) -> time.TimeOfDay { time.TimeOfDay.parse(text) else panic("not a time") }
 
+// A boat can't be on the board twice, so each of these leaves a minute after the one before.
 pub fn post_sailing(officer: TestClient, need: Need) -> Text {
-  officer.send(Server.sailings.post("UTC", usual_posting(need)))
+  minute = officer.send(Server.sailings.board()).size
+  posting = Posting { ..usual_posting(need), time: at("14:{minute.zero_pad(2)}") }
+  officer.send(Server.sailings.post("UTC", posting))
 }
 
 fn fill_in_posting(tab: BrowserTab, departs: Str, next_boat: Str) {
@@ -86,5 +92,20 @@ test "a dispatcher can't post a sailing, and a visitor can't see one" with scena
   play(() => {
     expect post_sailing(joined("ann"), 30) fails e and e.kind is :forbidden
     expect anonymous().send(Server.sailings.board()) fails e and e.kind is :signed_out
+  })
+}
+
+test "a boat that's posted again can't pay for the same room twice" with scenarios {
+  play(() => {
+    market = usual_market()
+    again = Server.sailings.post("UTC", Posting { ..usual_posting(12), origin: "hirtshals" })
+    expect market.officer.send(again) fails e and e.message.contains("already on the board")
+
+    accept_set(market, market.proposal())
+    second_round = market.officer.send(again)
+    expect offer_truck(market.bo, second_round, "BO-1", 15, 210) fails e
+      and e.message.contains("already waiting")
+    _ = offer_truck(market.bo, second_round, "BO 2", 12, 330)
+    _ = offer_truck(market.bo, post_sailing(market.officer, 12), "BO 1", 15, 210)
   })
 }
