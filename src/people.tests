@@ -39,6 +39,19 @@ test "an admin invites someone as an officer, demotes them, and disables them"
   })
 }
 
+test "an admin is asked before a dispatcher gets to see every price" with scenarios, test_tabs {
+  play(() => {
+    (ann, _) = invited("ann")
+    office = signed_in("admin").open_tab("/people")
+    office.click("Make ann@example.com officer")
+    office.press("escape")
+    expect not ann.send(Server.account.me()).is_officer
+    office.click("Make ann@example.com officer")
+    office.click("Give them the role")
+    expect ann.send(Server.account.me()).is_officer
+  })
+}
+
 test "officers can't give a role, or change their equals or an admin" with scenarios {
   play(() => {
     ((ann, _), _) = (invited("ann", :officer), invited("bo", :officer))

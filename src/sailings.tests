@@ -45,6 +45,9 @@ test "a posted sailing is shown to everyone in the port's own time" with scenari
     (office, depot) = (open_blank_tab(), joined("ann").open_tab("/"))
     expect depot.is_visible("No sailing is taking offers")
       and not depot.is_visible("Post a sailing")
+    depot.visit("/post")
+    expect depot.is_visible("Only a loading officer can post a sailing.")
+    depot.click("Board")
     office.set_time_zone("Europe/Oslo")
     office.visit("/")
     sign_in_by_form(office, "admin", "a-password")

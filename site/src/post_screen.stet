@@ -1,14 +1,21 @@
 // Where an officer posts an overbooked sailing.
 import locale
 import router
+import ../../src/account
 import ../../src/sailings
 import ./layout { Field, Shell }
 
 view PostScreen() at "/post" in Shell {
+  live me = await Server.account.me()
+
+  <title>"Post a sailing"</title>
+  if @me.is_officer { <PostForm/> } else { <h1>"Only a loading officer can post a sailing."</h1> }
+}
+
+view PostForm() {
   var zone_name = locale.zone_name() else "UTC"
   var today = locale.local_date(Clock.now())
 
-  <title>"Post a sailing"</title>
   <hgroup>
     <h1>"Post a sailing"</h1>
     <p>"Dispatchers put a price on this trip, so only the meters can be changed afterward."</p>
