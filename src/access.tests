@@ -1,3 +1,4 @@
+import calls { Seen }
 import server/access_test { Customer }
 import server/request_search
 import server/scenarios { anonymous }
@@ -9,6 +10,7 @@ import ./main { play }
 import ./offers { change_offer, offer_truck, terms_of, withdraw_offer }
 import ./people { invited }
 import ./sailings { post_sailing }
+import ./vetting { bid_of }
 
 // This fails if a user can see or change what's another's, or use what's only for staff. It finds
 // each export by itself, and what the app is meant to share is listed here.
@@ -103,7 +105,15 @@ fn set_up_users(name: Str) -> Customer {
     (invited("clerk-{name}", :officer), invited("left-{name}", :officer))
   sailing = post_sailing(clerk, 30)
   _ = offer_truck(user, sailing, "{name} 1", 17, 200)
-  decided = Market { officer: clerk, ann: user, bo: user, sailing: post_sailing(clerk, 10) }
+  _ = offer_truck(user, sailing, "{name} 3", 12, 150)
+  _ = offer_truck(user, sailing, "{name} 4", 12, 150)
+  open = Market { officer: clerk, ann: user, bo: user, sailing }
+  clerk.send(
+    Server.vetting.set_aside(Seen.of(bid_of(open, "{name} 3".upper_ascii())), "Not booked")
+  )
+  change_offer(user, sailing, "{name} 4".upper_ascii(), terms_of(13, 160))
+  withdraw_offer(user, sailing, "{name} 4".upper_ascii())
+  decided = Market { ..open, sailing: post_sailing(clerk, 10) }
   _ = offer_truck(user, decided.sailing, "{name} 2", 17, 200)
   accept_set(decided, decided.proposal())
   Customer {

@@ -25,7 +25,7 @@ pub fn offers_change_only_while_open(before: State, after: State, now: Moment) -
   })
 }
 
-fn is_on_open_sailing(db: State, row: Private<Offer>?, now: Moment) -> Bool {
+pub fn is_on_open_sailing(db: State, row: Private<Offer>?, now: Moment) -> Bool {
   stored = row else return true
   db.sailings.get(unsealed(stored).sailing_id) is some(sailing) and sailing.is_open(now)
 }
@@ -44,7 +44,7 @@ pub fn offers_are_their_dispatchers_own(before: State, after: State, tx: Tx) -> 
 
 fn stands(row: Private<Offer>?) -> Bool { unsealed(row else return true).stands() }
 
-fn only_sets_aside(old_row: Private<Offer>?, new_row: Private<Offer>?) -> Bool {
+pub fn only_sets_aside(old_row: Private<Offer>?, new_row: Private<Offer>?) -> Bool {
   (some(was), some(now)) = (old_row, new_row) else return false
   now.owner == was.owner
     and not unsealed(now).stands()
