@@ -1,6 +1,8 @@
 // Finds the cheapest set of trucks that frees enough lane. It's a knapsack problem, which taking
 // the best price per meter first gets wrong, so this fills in a table of the exact answers.
-import ./bid { Bid, cents_of, meters_of }
+part cheapest_proof
+
+import ./bid { Bid }
 
 // Returns none if all of the bids together fall short. Of two sets that cost the same, it chooses
 // the one that does without the later bid.
@@ -97,84 +99,4 @@ fn trace_back(bids: [Bid], costs: [List<Int?>], need: Size) -> List<Bid> {
   }
 
   held
-}
-
-// ## Why the table is right
-
-spec fn is_table(costs: [List<Int?>], bids: [Bid], need: Int) -> Bool {
-  costs.size == bids.size + 1
-    and every count in 0..=bids.size { is_row(costs[count], bids[..count], need) }
-}
-
-spec fn is_row(row: [Int?], bids: [Bid], need: Int) -> Bool {
-  row.size == need + 1 and every meters in 0..=need { row[meters] == least_cost(bids, meters) }
-}
-
-// The last bid is either left out, or paid for and taken off the meters that are needed.
-spec fn least_cost(bids: [Bid], need: Int) -> Int? {
-  decreases bids.size
-
-  last = bids.last() else return if need <= 0 { some(0) } else { none }
-  without = least_cost(but_last(bids), need)
-  rest = least_cost(but_last(bids), max(0, need - last.meters)) else return without
-  with_it = rest + last.price.units
-  min(with_it, without else with_it)
-}
-
-spec fn best_set(bids: [Bid], need: Int) -> [Bid] {
-  decreases bids.size
-
-  last = bids.last() else return []
-  if least_cost(bids, need) == least_cost(but_last(bids), need) {
-    best_set(but_last(bids), need)
-  } else {
-    best_set(but_last(bids), max(0, need - last.meters)) + [last]
-  }
-}
-
-proof fn is_none_if_short(bids: [Bid], need: Int) {
-  claim (least_cost(bids, need) is none) == (freed(bids) < need)
-  decreases bids.size
-
-  last = bids.last() else return
-  is_none_if_short(but_last(bids), need)
-  is_none_if_short(but_last(bids), max(0, need - last.meters))
-}
-
-proof fn nothing_is_cheaper(set: [Bid], bids: [Bid], need: Int) {
-  claim if is_some_of(set, bids) and freed(set) >= need {
-    least_cost(bids, need) is some(least) and least <= cost(set)
-  }
-
-  decreases bids.size
-
-  last = bids.last() else return
-  nothing_is_cheaper(set, but_last(bids), need)
-  nothing_is_cheaper(but_last(set), but_last(bids), max(0, need - last.meters))
-}
-
-proof fn best_set_costs_the_least(bids: [Bid], need: Int) {
-  spec best = best_set(bids, need)
-  claim if least_cost(bids, need) is some(least) {
-    is_some_of(best, bids) and freed(best) >= need and cost(best) == least
-  }
-
-  decreases bids.size
-
-  last = bids.last() else return
-  best_set_costs_the_least(but_last(bids), need)
-  best_set_costs_the_least(but_last(bids), max(0, need - last.meters))
-}
-
-proof fn best_set_is_cheapest(bids: [Bid], need: Int) {
-  claim if least_cost(bids, need) is not none { is_cheapest(best_set(bids, need), bids, need) }
-
-  best_set_costs_the_least(bids, need)
-  prove every other: List<Bid> {
-    if is_some_of(other, bids) and freed(other) >= need {
-      least_cost(bids, need) is some(least) and least <= cost(other)
-    }
-  } by {
-    nothing_is_cheaper(other, bids, need)
-  }
 }

@@ -1,4 +1,5 @@
 import ../share/money { Money }
+import ./bid { cents_of }
 import ./bid { Length }
 
 // Each truck is its length and its price in euros, and its id is its position.
