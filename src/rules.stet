@@ -45,18 +45,18 @@ pub fn offers_are_their_dispatchers_own(before: State, after: State, tx: Tx) -> 
 fn stands(row: Private<Offer>?) -> Bool { unsealed(row else return true).stands() }
 
 pub fn only_sets_aside(old_row: Private<Offer>?, new_row: Private<Offer>?) -> Bool {
-  (some(was), some(now)) = (old_row, new_row) else return false
-  now.owner == was.owner
-    and not unsealed(now).stands()
-    and Offer { ..unsealed(now), set_aside: none } == unsealed(was)
+  (some(earlier), some(later)) = (old_row, new_row) else return false
+  later.owner == earlier.owner
+    and not unsealed(later).stands()
+    and Offer { ..unsealed(later), set_aside: none } == unsealed(earlier)
 }
 
 pub fn changed_offers_get_a_new_revision(before: State, after: State) -> Bool {
   after.offers.all_changes(before.offers, (_, old_row, new_row) => {
-    was = unsealed(old_row else return true)
-    now = unsealed(new_row else return true)
-    (now.sailing_id, now.plate) == (was.sailing_id, was.plate)
-      and (now.revision > was.revision or (now.revision, now.terms) == (was.revision, was.terms))
+    earlier = unsealed(old_row else return true)
+    later = unsealed(new_row else return true)
+    (later.sailing_id, later.plate) == (earlier.sailing_id, earlier.plate)
+      and (later.revision > earlier.revision or (later.revision, later.terms) == (earlier.revision, earlier.terms))
   })
 }
 

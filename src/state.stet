@@ -52,23 +52,23 @@ pub State is saved_state.Stored {
 
     by_officers = sailings.all_changes(
       before.sailings,
-      (_, was, now) => is_officer or rules.only_lapses(was, now, tx.now),
+      (_, old_row, new_row) => is_officer or rules.only_lapses(old_row, new_row, tx.now),
     )
     kept_by_officers = tx.keeps_rule("only an officer posts or changes a sailing", by_officers)
     proved require kept_by_officers
 
-    trips_stay = sailings.all_changes(before.sailings, (_, was, now) => {
-      was is none or now?.trip == was?.trip
+    trips_stay = sailings.all_changes(before.sailings, (_, old_row, new_row) => {
+      old_row is none or new_row?.trip == old_row?.trip
     })
 
     kept_trips = tx.keeps_rule("a sailing's route, times and note never change", trips_stay)
     proved require kept_trips
 
-    decided_once = sailings.all_changes(before.sailings, (_, was, now) => {
-      if was is some(sailing) {
-        sailing.is_open(tx.now) or rules.only_lapses(was, now, tx.now)
+    decided_once = sailings.all_changes(before.sailings, (_, old_row, new_row) => {
+      if old_row is some(sailing) {
+        sailing.is_open(tx.now) or rules.only_lapses(old_row, new_row, tx.now)
       } else {
-        now?.outcome is none
+        new_row?.outcome is none
       }
     })
 
