@@ -43,4 +43,4 @@ The brief doesn't settle these. Each says what the app does today.
 - A boat, which is a route and a departure time, can't be posted while it's already taking offers. It can be posted again after a decision, and the trucks that already wait can't be offered then.
 - A sailing stays on the board until its next boat has left.
 - An officer's printout of a sailing has no prices on it, since drivers may see it at the ramp.
-- When a set is accepted, each dispatcher with a standing offer is mailed which of their trucks wait and which sail.
+- When a set is accepted, each dispatcher with a standing offer is mailed which of their trucks wait and which sail. A mail that can't be sent before the next boat leaves is dropped.

@@ -144,6 +144,7 @@ test "the officer accepts, and each dispatcher sees which trucks wait" with scen
     expect office.is_visible("Hold back 2 trucks for €415?")
     office.click("Accept")
     expect office.is_visible("These trucks wait for the next boat")
+    expect office.is_visible("Accepted by Admin on Mar 1, 9:00 AM.")
     expect figures(office) == ["€415", "2", "30 m", "0 m"]
       and not office.is_visible("Accept this set")
     expect column(office, 1) == ["ANN 2", "ANN 3", "ANN 1", "BO 1", "BO 2"]

@@ -1,9 +1,11 @@
+import calls { Seen }
 import server/scenarios { Checkpoint, checkpoint, last_as_reply, set_peer, wait }
 import ./account { joined }
 import ./decisions { accept_set }
 import ./desk { usual_market }
 import ./main { play }
 import ./offers { offer_truck }
+import ./vetting { bid_of }
 
 fn mail_to(name: Str, since: Checkpoint) -> List<Text> {
   sent = since.outgoing_calls("MAIL {name}@example.com")
@@ -12,10 +14,15 @@ fn mail_to(name: Str, since: Checkpoint) -> List<Text> {
   last_as_reply(sent).body.lines().filter(line => not line.is_blank()).map(line => Text(line))
 }
 
+fn subject_to(name: Str, since: Checkpoint) -> Text {
+  since.outgoing_calls("MAIL {name}@example.com")[0].header("subject")
+}
+
 test "each dispatcher is mailed about their own trucks, and nobody else's" with scenarios {
   play(() => {
     (market, cy, _) = (usual_market(), joined("cy"), joined("di"))
     _ = offer_truck(cy, market.sailing, "CY 1", 20, 900)
+    market.officer.send(Server.vetting.set_aside(Seen.of(bid_of(market, "BO 2")), "Not booked"))
     since = checkpoint()
     accept_set(market, market.proposal())
     wait(1m)
@@ -30,6 +37,9 @@ test "each dispatcher is mailed about their own trucks, and nobody else's" with 
     ]
     expect mail_to("cy", since) == [heading, "CY 1 wasn't chosen, and keeps its booking.", link]
     expect mail_to("di", since).is_empty()
+    expect not mail_to("bo", since).any(line => line.contains("BO 2"))
+    expect subject_to("ann", since) == "Hold back for the next ferry"
+    expect subject_to("cy", since) == "Your offer wasn't taken"
   })
 }
 
@@ -44,5 +54,18 @@ test "a letter waits for a relay that's down" with scenarios {
     wait(15m)
     expect mail_to("bo", since)
       .has("BO 1 waits for the boat on 1 Mar at 18:30 UTC. You're owed €210.00.")
+  })
+}
+
+test "a letter isn't sent once the next boat has left" with scenarios {
+  play(() => {
+    market = usual_market()
+    set_peer("smtp", :down)
+    accept_set(market, market.proposal())
+    wait(10h)
+    since = checkpoint()
+    set_peer("smtp", :ok)
+    wait(1h)
+    expect mail_to("bo", since).is_empty()
   })
 }

@@ -56,7 +56,8 @@ pub fn changed_offers_get_a_new_revision(before: State, after: State) -> Bool {
     earlier = unsealed(old_row else return true)
     later = unsealed(new_row else return true)
     (later.sailing_id, later.plate) == (earlier.sailing_id, earlier.plate)
-      and (later.revision > earlier.revision or (later.revision, later.terms) == (earlier.revision, earlier.terms))
+      and (later.revision > earlier.revision
+        or (later.revision, later.terms) == (earlier.revision, earlier.terms))
   })
 }
 

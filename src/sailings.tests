@@ -57,6 +57,7 @@ test "a posted sailing is shown to everyone in the port's own time" with scenari
     wait(5s)
     expect depot.texts(css(".sailing h3")) == ["Hirtshals → Larvik"]
     expect depot.texts(css(".sailing .departs strong")) == ["2:00 PM"]
+    expect depot.texts(css(".route small")) == ["Next boat Mar 1, 6:30 PM · 4h 30m wait"]
     expect depot.texts(css(".need strong")) == ["40 m"]
     expect "{first_departure()}" == "2027-03-01T13:00:00.000Z"
   })
