@@ -6,6 +6,7 @@ import server/private_rows { Private }
 import ./offer { Offer, OfferRow }
 import ./roles { Role }
 import ./sailing { Sailing }
+import ./standing
 import ./state { State }
 
 pub fn is_officer(user: User) -> Bool { user.role >= Role.officer.rank() }
@@ -67,7 +68,13 @@ pub fn offer_to_change(db: State, tx: Tx, id: Str) -> OfferRow {
 }
 
 pub fn all_offers(db: State, staff: Staff, sailing_id: Str) -> List<OfferRow> {
+  claim standing.are_offers_on(result, db, sailing_id)
+
   rows = db.offers.all_with_key(it => it.sailing, sailing_id).to_list()
+  prove every id: Text {
+    if standing.saved_offer(db, id)?.sailing_id == sailing_id { rows.any(row => row.0 == id) }
+  }
+
   rows.map(((id, stored)) => read_any(staff, id, stored))
 }
 
@@ -77,6 +84,8 @@ pub fn any_offer(db: State, staff: Staff, id: Str) -> OfferRow {
 
 // Only an officer's call has a `Staff` to pass.
 pub fn read_any(_: Staff, id: Str, stored: Private<Offer>) -> OfferRow {
+  claim result.id == id and Private(result.dispatcher_id, result.offer) == stored
+
   offer = stored.read(private_rows.read_as(stored.owner)) else panic("that's its owner")
   OfferRow { id, dispatcher_id: stored.owner, offer }
 }

@@ -8,12 +8,14 @@ import ./state { State }
 pub data OfficerLine { sailing_id: Text, offer_count: Int, verdict: Verdict }
 
 export query for_officer(staff: Staff, db: State, now: Now) -> List<OfficerLine> {
+  claim succeeds and every line in result { line.verdict.is_right(db, line.sailing_id, now) }
+
   on_the_board(db, now).map(((id, sailing)) => {
     rows = access.all_offers(db, staff, id)
     OfficerLine {
       sailing_id: id,
       offer_count: rows.count(row => row.offer.stands()),
-      verdict: verdict_on(db, sailing, rows, now),
+      verdict: verdict_on(db, id, sailing, rows, now),
     }
   })
 }

@@ -8,6 +8,7 @@ import ./bid { Bid }
 import ./offer { OfferRow, bids_in_order }
 import ./plan { Plan, Proposal, plan_for, proposal_of }
 import ./sailing { Sailing }
+import ./standing
 import ./state { State }
 
 // A truck is held if it's in the proposed set, or the accepted one.
@@ -34,21 +35,56 @@ pub type Verdict = open(Plan) | accepted(AcceptedSet) | nothing_accepted
 pub data Review { need: Int, offers: List<ListedOffer>, verdict: Verdict }
 
 export query review(staff: Staff, db: State, now: Now, sailing_id: Text) -> Review {
+  claim succeeds == db.sailings.has(sailing_id)
+  claim if succeeds { result.verdict.is_right(db, sailing_id, now) }
+
   sailing = access.sailing(db, sailing_id)
   rows = access.all_offers(db, staff, sailing_id)
-  verdict = verdict_on(db, sailing, rows, now)
+  verdict = verdict_on(db, sailing_id, sailing, rows, now)
   Review { need: sailing.need, offers: rows.map(row => listed(db, row, verdict)), verdict }
 }
 
-pub fn verdict_on(db: State, sailing: Sailing, rows: [OfferRow], now: Moment) -> Verdict {
+pub fn verdict_on(
+  db: State,
+  sailing_id: Str,
+  sailing: Sailing,
+  rows: [OfferRow],
+  now: Moment,
+) -> Verdict {
+  proved require db.sailings.row(sailing_id) == sailing
+  proved require standing.are_offers_on(rows, db, sailing_id)
+  claim result.is_right(db, sailing_id, now)
+
   bids = bids_in_order(rows)
-  if sailing.is_open(now) { return :open(plan_for(bids, sailing.need)) }
+  proof standing.has_all_bids(bids, rows, db, sailing_id)
+  if sailing.is_open(now) {
+    proposed = plan_for(bids, sailing.need)
+    proof standing.plan_is_right(proposed, bids, db, sailing_id, sailing.need)
+    return :open(proposed)
+  }
+
   some(:accepted(acceptance)) = sailing.outcome else return :nothing_accepted
   :accepted(AcceptedSet {
     proposal: proposal_of(bids.filter(bid => sailing.holds(bid.id)), sailing.need),
     officer: account.name_of(db, acceptance.officer_id),
     at: acceptance.at,
   })
+}
+
+pub spec fn Verdict.is_right(self, db: State, sailing_id: Str, now: Moment) -> Bool {
+  sailing = db.sailings.row(sailing_id) else return false
+  match self {
+    :open(plan) => sailing.is_open(now) and standing.is_plan_on(plan, db, sailing_id, sailing.need)
+    :accepted(AcceptedSet { proposal, .. }) => sailing.outcome is some(:accepted(acceptance))
+      and proposal.adds_up(sailing.need)
+      and standing.is_set_on(proposal.held, db, sailing_id)
+      and every bid: Bid {
+        if standing.stands_on(bid, db, sailing_id) {
+          proposal.held.has(bid) == acceptance.offer_ids.has(bid.id)
+        }
+      }
+    :nothing_accepted => not sailing.is_open(now) and sailing.outcome is not some(:accepted(_))
+  }
 }
 
 fn Verdict.holds(self, offer_id: Str) -> Bool {

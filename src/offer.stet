@@ -34,10 +34,27 @@ pub data OfferRow { id: Text, dispatcher_id: Text, offer: Offer }
 
 // Gives the offers that stand, with the earliest first, which is how a tie is settled.
 pub fn bids_in_order(rows: [OfferRow]) -> List<Bid> {
+  claim are_standing_bids(result, rows)
+
   rows
     .filter(row => row.offer.stands())
     .sorted_by(row => row.offer.offered_at)
     .map(row => row.bid())
+}
+
+// There's one bid for each offer that stands, and no others.
+pub spec fn are_standing_bids(bids: [Bid], rows: [OfferRow]) -> Bool {
+  every bid in bids { rows.any(row => is_standing_bid(bid, row)) }
+    and every row in rows {
+      if row.offer.set_aside is none { bids.any(bid => is_standing_bid(bid, row)) }
+    }
+    and if rows.all_distinct(row => row.id) { bids.all_distinct(bid => bid.id) }
+}
+
+spec fn is_standing_bid(bid: Bid, row: OfferRow) -> Bool {
+  Offer { terms, revision, set_aside, .. } = row.offer
+  set_aside is none
+    and bid == Bid { id: row.id, revision, meters: terms.meters, price: terms.price }
 }
 
 pub fn OfferRow.fate(self, sailing: Sailing, now: Moment) -> Fate {

@@ -12,23 +12,26 @@ pub data Shortfall { offered: Int, missing: Int }
 pub type Plan = covered(Proposal) | short(Shortfall)
 
 pub fn plan_for(bids: [Bid], need: Need) -> Plan {
-  claim if result is :covered(proposal) {
-    cheapest.is_cheapest(proposal.held, bids, need)
-      and proposal.freed == cheapest.freed(proposal.held)
-      and proposal.excess == proposal.freed - need
-      and proposal.total.units == cheapest.cost(proposal.held)
-  }
-
-  claim if result is :short(shortfall) {
-    shortfall.offered == cheapest.freed(bids)
-      and shortfall.missing == need - shortfall.offered
-      and shortfall.missing > 0
-  }
+  claim result.is_right_for(bids, need)
 
   held = cheapest_set(bids, need)
     else return :short(Shortfall { offered: meters_of(bids), missing: need - meters_of(bids) })
 
   :covered(proposal_of(held, need))
+}
+
+pub spec fn Plan.is_right_for(self, bids: [Bid], need: Int) -> Bool {
+  match self {
+    :covered(proposal) => cheapest.is_cheapest(proposal.held, bids, need) and proposal.adds_up(need)
+    :short(Shortfall { offered, missing }) =>
+      offered == cheapest.freed(bids) and missing == need - offered and missing > 0
+  }
+}
+
+pub spec fn Proposal.adds_up(self, need: Int) -> Bool {
+  @freed == cheapest.freed(@held)
+    and @excess == @freed - need
+    and @total.units == cheapest.cost(@held)
 }
 
 pub fn proposal_of(held: [Bid], need: Need) -> Proposal {

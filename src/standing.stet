@@ -1,0 +1,72 @@
+// What the claims mean by a sailing's offers, and by the cheapest set of them. None of this runs.
+// It reads the saved rows with no index and none of the server's helpers, so that a slip in one of
+// those can't change the claims too.
+part standing_proof
+
+import server/private_rows
+import ./bid { Bid }
+import ./cheapest { cost, freed }
+import ./offer { Offer, OfferRow }
+import ./plan { Plan, Shortfall }
+import ./state { State }
+
+pub spec fn saved_offer(db: State, id: Str) -> Offer? {
+  stored = try db.offers.row(id)
+  stored.read(private_rows.read_as(stored.owner))
+}
+
+// `rows` has each of the sailing's offers once, as it's saved, and nothing else.
+pub spec fn are_offers_on(rows: [OfferRow], db: State, sailing_id: Str) -> Bool {
+  rows.all_distinct(row => row.id)
+    and every row in rows { is_as_saved(row, db) and row.offer.sailing_id == sailing_id }
+    and every id: Text {
+      if saved_offer(db, id)?.sailing_id == sailing_id { rows.any(row => row.id == id) }
+    }
+}
+
+pub spec fn is_as_saved(row: OfferRow, db: State) -> Bool {
+  saved_offer(db, row.id) == row.offer and db.offers.row(row.id)?.owner == row.dispatcher_id
+}
+
+// Whether this is the current version of an offer on the sailing, which hasn't been set aside.
+pub spec fn stands_on(bid: Bid, db: State, sailing_id: Str) -> Bool {
+  saved_offer(db, bid.id) is some(offer)
+    and offer.sailing_id == sailing_id
+    and offer.set_aside is none
+    and (bid.revision, bid.meters, bid.price)
+      == (offer.revision, offer.terms.meters, offer.terms.price)
+}
+
+// Any of the standing offers, in any order, and none of them twice.
+pub spec fn is_set_on(set: [Bid], db: State, sailing_id: Str) -> Bool {
+  set.all_distinct(bid => bid.id) and every bid in set { stands_on(bid, db, sailing_id) }
+}
+
+pub spec fn are_all_bids_on(bids: [Bid], db: State, sailing_id: Str) -> Bool {
+  is_set_on(bids, db, sailing_id) and every bid: Bid {
+    if stands_on(bid, db, sailing_id) { bids.has(bid) }
+  }
+}
+
+pub spec fn is_cheapest_on(held: [Bid], db: State, sailing_id: Str, need: Int) -> Bool {
+  is_set_on(held, db, sailing_id) and freed(held) >= need and every other: List<Bid> {
+    if is_set_on(other, db, sailing_id) and freed(other) >= need { cost(held) <= cost(other) }
+  }
+}
+
+// Some set frees this many meters, and none frees more.
+spec fn is_most_on_offer(meters: Int, db: State, sailing_id: Str) -> Bool {
+  any set: List<Bid> { is_set_on(set, db, sailing_id) and freed(set) == meters }
+    and every set: List<Bid> {
+      if is_set_on(set, db, sailing_id) { freed(set) <= meters }
+    }
+}
+
+pub spec fn is_plan_on(plan: Plan, db: State, sailing_id: Str, need: Int) -> Bool {
+  match plan {
+    :covered(proposal) =>
+      is_cheapest_on(proposal.held, db, sailing_id, need) and proposal.adds_up(need)
+    :short(Shortfall { offered, missing }) =>
+      is_most_on_offer(offered, db, sailing_id) and missing == need - offered and missing > 0
+  }
+}

@@ -1,0 +1,86 @@
+// Why a plan that is right for a list of bids is right for the sailing. None of this runs.
+part of standing
+
+// Any list that has just the standing ones of a sailing's offers has all of its bids.
+pub proof fn has_all_bids(bids: [Bid], rows: [OfferRow], db: State, sailing_id: Str) {
+  require are_offers_on(rows, db, sailing_id), offer.are_standing_bids(bids, rows)
+  claim are_all_bids_on(bids, db, sailing_id)
+}
+
+// A plan that's right for the sailing's bids, in whatever order, is right for the sailing.
+pub proof fn plan_is_right(plan: Plan, bids: List<Bid>, db: State, sailing_id: Str, need: Int) {
+  require are_all_bids_on(bids, db, sailing_id), plan.is_right_for(bids, need)
+  claim is_plan_on(plan, db, sailing_id, need)
+
+  match plan {
+    :covered(proposal) => is_cheapest_in_any_order(proposal.held, bids, db, sailing_id, need)
+    :short(_) => all_bids_free_the_most(bids, db, sailing_id)
+  }
+}
+
+proof fn is_cheapest_in_any_order(held: [Bid], bids: [Bid], db: State, sailing_id: Str, need: Int) {
+  require are_all_bids_on(bids, db, sailing_id), cheapest.is_cheapest(held, bids, need)
+  claim is_cheapest_on(held, db, sailing_id, need)
+
+  cheapest.has_each_of(held, bids)
+  has_none_twice(held, bids)
+  prove every other: List<Bid> {
+    if is_set_on(other, db, sailing_id) and freed(other) >= need { cost(held) <= cost(other) }
+  } by {
+    can_be_put_in_order(other, bids)
+    spec ordered: List<Bid> = in_order(other, bids)
+    prove cost(held) <= cost(ordered)
+  }
+}
+
+proof fn all_bids_free_the_most(bids: List<Bid>, db: State, sailing_id: Str) {
+  require are_all_bids_on(bids, db, sailing_id)
+  claim is_most_on_offer(freed(bids), db, sailing_id)
+
+  prove every set: List<Bid> {
+    if is_set_on(set, db, sailing_id) { freed(set) <= freed(bids) }
+  } by {
+    can_be_put_in_order(set, bids)
+  }
+}
+
+proof fn has_none_twice(set: [Bid], bids: [Bid]) {
+  require bids.all_distinct(bid => bid.id)
+  claim if cheapest.is_some_of(set, bids) { set.all_distinct(bid => bid.id) }
+  decreases bids.size
+
+  if bids.is_empty() or set.is_empty() { return }
+  (other_bids, others) = (bids[..bids.size - 1], set[..set.size - 1])
+  has_none_twice(set, other_bids)
+  has_none_twice(others, other_bids)
+  cheapest.has_each_of(others, other_bids)
+}
+
+// The bids that are in `set`, in their own order.
+spec fn in_order(set: [Bid], bids: [Bid]) -> [Bid] {
+  claim result.size <= set.size
+  decreases bids.size
+
+  last = bids.last() else return []
+  at = set.find(last) else return in_order(set, bids[..bids.size - 1])
+  in_order(set.without(at), bids[..bids.size - 1]) + [last]
+}
+
+proof fn can_be_put_in_order(set: [Bid], bids: [Bid]) {
+  require set.all_distinct(bid => bid.id), every bid in set { bids.has(bid) }
+
+  spec ordered = in_order(set, bids)
+  claim cheapest.is_some_of(ordered, bids)
+  claim freed(ordered) == freed(set) and cost(ordered) == cost(set)
+  claim freed(set) <= freed(bids)
+
+  decreases bids.size
+
+  last = bids.last() else return
+  if set.find(last) is some(at) {
+    distinct_without(set, at, bid => bid.id)
+    can_be_put_in_order(set.without(at), bids[..bids.size - 1])
+  } else {
+    can_be_put_in_order(set, bids[..bids.size - 1])
+  }
+}
