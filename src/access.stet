@@ -5,6 +5,7 @@ import server/backend { Staff, Tx, User }
 import server/private_rows { Private }
 import ./offer { Offer, OfferRow }
 import ./roles { Role }
+import ./rules
 import ./sailing { Sailing }
 import ./standing
 import ./state { State }
@@ -14,6 +15,16 @@ pub fn is_officer(user: User) -> Bool { user.role >= Role.officer.rank() }
 // An officer sees every price, and could always just undercut the rest.
 pub fn check_may_offer(tx: Tx) {
   if tx.role >= Role.officer.rank() { fail calls.forbidden("Only a dispatcher can offer a truck.") }
+}
+
+// An officer only has offers from when they were a dispatcher, and `people.set_role` sets those
+// aside. This holds even if a role is given in some other way.
+pub fn check_none_is_own(db: State, tx: Tx, offer_ids: [Text]) {
+  if offer_ids.any(id => db.offers.get(id)?.owner == tx.user_id) {
+    fail calls.invalid(
+      "You made one of these offers yourself, so another officer has to accept them."
+    )
+  }
 }
 
 // ## Sailings
@@ -69,6 +80,9 @@ pub fn offer_to_change(db: State, tx: Tx, id: Str) -> OfferRow {
 
 pub fn all_offers(db: State, staff: Staff, sailing_id: Str) -> List<OfferRow> {
   claim standing.are_offers_on(result, db, sailing_id)
+
+  // The store's rule reads them in the same order, so it settles a tie the same way.
+  claim result == rules.offers_on(db, sailing_id)
 
   rows = db.offers.all_with_key(it => it.sailing, sailing_id).to_list()
   prove every id: Text {

@@ -3,10 +3,12 @@ import calls { Edit, Seen }
 import server/backend { Staff, Tx }
 import ./access
 import ./offer { bids_in_order }
-import ./plan { Objection, Proposal, objection_to }
+import ./plan { Objection, Proposal, objection_to, plan_for }
 import ./result_mail
+import ./rules
 import ./sailing { Acceptance, Need, Sailing }
 import ./sailings { Notice, notice_of }
+import ./standing
 import ./state { State }
 
 // `seen` comes from the browser, so it's only compared with the set that would be proposed now.
@@ -17,17 +19,42 @@ export mutation accept(
   sailing_id: Text,
   seen: Seen<Proposal>,
 ) {
+  claim succeeds == may_accept(staff, old db, old tx, sailing_id, seen.value)
+
+  // Each offer is as the officer saw it, the line doesn't overpay, and that very set is saved.
+  claim if succeeds {
+    db.sailings.row(sailing_id) is some(saved)
+      and standing.is_plan_on(:covered(seen.value), old db, sailing_id, saved.need)
+      and saved.outcome is some(:accepted(Acceptance { offer_ids, officer_id, .. }))
+      and offer_ids == seen.value.held.map(bid => bid.id)
+      and officer_id == tx.user_id
+  }
+
   sailing = access.open_sailing(db, tx, sailing_id)
   rows = access.all_offers(db, staff, sailing_id)
-  if objection_to(seen.value, bids_in_order(rows), sailing.need) is some(objection) {
+  bids = bids_in_order(rows)
+  if objection_to(seen.value, bids, sailing.need) is some(objection) {
     fail calls.invalid("Nothing was accepted: {explain(objection)} Look at the offers again.")
   }
 
+  proof standing.has_all_bids(bids, rows, db, sailing_id)
+  proof standing.plan_is_right(:covered(seen.value), bids, db, sailing_id, sailing.need)
   offer_ids = seen.value.held.map(bid => bid.id)
+  access.check_none_is_own(db, tx, offer_ids)
+  prove rules.names_the_proposed_set(offer_ids, db, sailing_id, sailing.need)
   acceptance = Acceptance { offer_ids, officer_id: tx.user_id, at: tx.now }
   decided = Sailing { ..sailing, outcome: :accepted(acceptance) }
   db.sailings.put(sailing_id, decided)
   result_mail.queue_letters(edit tx, sailing_id, decided, rows)
+}
+
+// The sailing is open, the desk would propose this set now, and none of it is the officer's own.
+spec fn may_accept(staff: Staff, db: State, tx: Tx, sailing_id: Str, seen: Proposal) -> Bool {
+  db.sailings.row(sailing_id) is some(sailing)
+    and sailing.is_open(tx.now)
+    and plan_for(bids_in_order(access.all_offers(db, staff, sailing_id)), sailing.need)
+      == :covered(seen)
+    and every bid in seen.held { db.offers.row(bid.id)?.owner != tx.user_id }
 }
 
 table explain(objection: Objection) -> Str {

@@ -2,10 +2,12 @@
 // so main.stet lets nothing but `State.rules` call those.
 import server/private_rows { Private }
 import server/saved_state { Tx }
+import ./bid { Bid }
 import ./offer { Offer, OfferRow, bids_in_order }
 import ./plan { plan_for }
 import ./roles { Role }
-import ./sailing { Sailing }
+import ./sailing { Need, Sailing }
+import ./standing
 import ./state { State }
 
 // Whether an edit does no more than record that a sailing has departed with no decision.
@@ -65,16 +67,34 @@ pub fn accepted_sets_are_the_cheapest(before: State, after: State) -> Bool {
   after.sailings.all_changes(before.sailings, (id, _, new_row) => {
     sailing = new_row else return true
     some(:accepted(acceptance)) = sailing.outcome else return true
-    :covered(proposal) =
-      plan_for(bids_in_order(offers_on(before, id)), sailing.need) else return false
-    acceptance.offer_ids == proposal.held.map(bid => bid.id)
+    names_the_proposed_set(acceptance.offer_ids, before, id, sailing.need)
   })
 }
 
-fn offers_on(db: State, sailing_id: Str) -> List<OfferRow> {
-  db.offers.all_with_key(it => it.sailing, sailing_id).to_list().map(((id, stored)) => {
-    OfferRow { id, dispatcher_id: stored.owner, offer: unsealed(stored) }
-  })
+pub fn names_the_proposed_set(offer_ids: [Text], db: State, sailing_id: Str, need: Need) -> Bool {
+  claim if result {
+    any held: List<Bid> {
+      held.map(bid => bid.id) == offer_ids and standing.is_cheapest_on(held, db, sailing_id, need)
+    }
+  }
+
+  rows = offers_on(db, sailing_id)
+  bids = bids_in_order(rows)
+  proposed = plan_for(bids, need)
+  proof standing.has_all_bids(bids, rows, db, sailing_id)
+  proof standing.plan_is_right(proposed, bids, db, sailing_id, need)
+  proposed is :covered(proposal) and offer_ids == proposal.held.map(bid => bid.id)
+}
+
+pub fn offers_on(db: State, sailing_id: Str) -> List<OfferRow> {
+  claim standing.are_offers_on(result, db, sailing_id)
+
+  rows = db.offers.all_with_key(it => it.sailing, sailing_id).to_list()
+  prove every id: Text {
+    if standing.saved_offer(db, id)?.sailing_id == sailing_id { rows.any(row => row.0 == id) }
+  }
+
+  rows.map(((id, stored)) => OfferRow { id, dispatcher_id: stored.owner, offer: unsealed(stored) })
 }
 
 pub fn nobody_accepts_their_own_offer(before: State, after: State, tx: Tx) -> Bool {

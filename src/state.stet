@@ -93,16 +93,16 @@ pub State is saved_state.Stored {
     )
     proved require kept_revisions
 
-    // These two are checked on every change, and not proved.
-    tx.guard_rule(
+    kept_cheapest = tx.keeps_rule(
       "an accepted set is the cheapest that the standing offers make",
       rules.accepted_sets_are_the_cheapest(before, after),
     )
+    proved require kept_cheapest
 
-    tx.guard_rule(
+    kept_impartial = tx.keeps_rule(
       "nobody accepts their own offer",
       rules.nobody_accepts_their_own_offer(before, after, tx),
-      message: "You made one of these offers yourself, so another officer has to accept them.",
     )
+    proved require kept_impartial
   }
 }

@@ -1,5 +1,6 @@
 // These tests break each rule in `State.rules` on purpose. The mutations never do, so nothing else
 // would notice if a rule were weakened or removed.
+import ./access
 import ./offers { terms_of }
 import ./sailing { Acceptance, Trip }
 
@@ -112,11 +113,33 @@ test "an accepted set is the cheapest that the standing offers make" {
   expect broken_by("olga", db => accept(edit db, ids)).contains("the cheapest")
 }
 
+test "an accepted set has no offer that's set aside, or that's for another sailing" {
+  cheap = Offer {
+    sailing_id: "ferry",
+    plate: "D",
+    terms: terms_of(30, 1),
+    offered_at: departs - 1h,
+  }
+
+  not_standing =
+    each(Offer { ..cheap, set_aside: "Not booked" }, Offer { ..cheap, sailing_id: "other" })
+  var before = sample_state()
+  before.offers.insert("d", Private("cy", not_standing))
+  expect broken_by("olga", before: before, db => accept(edit db, ["d"])).contains("the cheapest")
+  expect broken_by("olga", before: before, db => accept(edit db, ["a", "b"])) == ""
+}
+
 test "nobody accepts their own offer" {
   var before = sample_state()
   before.offers.put("a", offer_by("olga", "A", 100))
   expect broken_by("olga", before: before, db => accept(edit db, ["a", "b"]))
-    .contains("another officer")
+    .contains("their own offer")
+
+  // `decisions.accept` refuses first, with words of its own.
+  tx = saved_state.fake_tx("olga", Moment.epoch(), Role.officer.rank())
+  expect access.check_none_is_own(before, tx, ["b", "a"]) fails e
+    and e.message.contains("another officer")
+  expect access.check_none_is_own(before, tx, ["b", "c"]) succeeds
 }
 
 test "a sailing lapses by itself, but only if it has departed with no decision" {
