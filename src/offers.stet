@@ -8,7 +8,7 @@ import ./access
 import ./bid { Length }
 import ./offer { Fate, Offer, OfferRow, Plate, Terms, plate_key }
 import ./sailing { Sailing }
-import ./sailings { postings_of }
+import ./sailings { already_waits }
 import ./state { State }
 
 pub data OwnOffer { key id: Text, plate: Text, terms: Terms, fate: Fate, set_aside: Text? }
@@ -98,11 +98,8 @@ fn check_not_on_offer(db: State, tx: Tx, sailing_id: Str, plate: Str) {
 
 // A truck that an earlier posting has taken off this boat can't free its room a second time.
 fn check_not_waiting(db: State, sailing: Sailing, plate: Str) {
-  for (id, posting) in postings_of(db, sailing.trip) {
-    if db.offers.find(it => it.truck, (id, plate_key(plate))) is some((offer_id, _))
-        and posting.holds(offer_id) {
-      fail calls.invalid("This truck is already waiting for the next boat.", field: "plate")
-    }
+  if already_waits(db, sailing.trip, plate) {
+    fail calls.invalid("This truck is already waiting for the next boat.", field: "plate")
   }
 }
 

@@ -7,6 +7,7 @@ import ./offer { Offer, OfferRow, bids_in_order }
 import ./plan { plan_for }
 import ./roles { Role }
 import ./sailing { Need, Sailing }
+import ./sailings { already_waits, postings_of }
 import ./standing
 import ./state { State }
 
@@ -60,6 +61,25 @@ pub fn changed_offers_get_a_new_revision(before: State, after: State) -> Bool {
     (later.sailing_id, later.plate) == (earlier.sailing_id, earlier.plate)
       and (later.revision > earlier.revision
         or (later.revision, later.terms) == (earlier.revision, earlier.terms))
+  })
+}
+
+// Only a new row has to be tested, since a sailing's boat never changes and it's never reopened.
+pub fn boats_are_posted_once_at_a_time(before: State, after: State) -> Bool {
+  after.sailings.all_changes(before.sailings, (id, old_row, new_row) => {
+    (none, some(posted)) = (old_row, new_row) else return true
+    postings_of(after, posted.trip)
+      .all(((other_id, other)) => { other_id == id or other.outcome is not none })
+  })
+}
+
+// Only a new row has to be tested, since an offer's truck and sailing never change.
+pub fn waiting_trucks_are_not_offered(before: State, after: State) -> Bool {
+  after.offers.all_changes(before.offers, (_, old_row, new_row) => {
+    (none, some(stored)) = (old_row, new_row) else return true
+    offer = unsealed(stored)
+    sailing = after.sailings.get(offer.sailing_id) else return false
+    not already_waits(after, sailing.trip, offer.plate)
   })
 }
 

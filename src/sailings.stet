@@ -3,8 +3,10 @@ import calls
 import server/backend { Now, Staff, Tx, User }
 import server/jobs
 import ./access
+import ./offer { plate_key }
 import ./posting { Posting }
 import ./sailing { Need, Sailing, Status, Trip }
+import ./standing
 import ./state { database, State }
 
 // What everyone who is signed in may know of a sailing.
@@ -16,13 +18,64 @@ pub fn notice_of(id: Text, sailing: Sailing, now: Moment) -> Notice {
 
 // Gives the sailings whose next boat hasn't left, with the first to depart first.
 pub fn on_the_board(db: State, now: Moment) -> List<(Text, Sailing)> {
+  claim every (id, sailing) in result { db.sailings.row(id) == sailing }
+
+  claim every id: Text {
+    if db.sailings.row(id) is some(sailing) and sailing.trip.next_boat >= now {
+      result.has((id, sailing))
+    }
+  }
+
   current = db.sailings.all_by(it => it.next_boat).from(now).to_list()
   current.sorted_by(((_, sailing)) => sailing.trip.departs)
 }
 
 // Gives every posting of this trip's boat.
 pub fn postings_of(db: State, trip: Trip) -> List<(Text, Sailing)> {
+  claim every (id, posting) in result {
+    db.sailings.row(id) == posting and posting.trip.is_same_boat(trip)
+  }
+
+  claim every id: Text {
+    if db.sailings.row(id) is some(posting) and posting.trip.is_same_boat(trip) {
+      result.has((id, posting))
+    }
+  }
+
   on_the_board(db, trip.departs).filter(((_, other)) => other.trip.is_same_boat(trip))
+}
+
+// Whether a set that was accepted for this trip's boat, on any posting, has this truck in it.
+pub fn already_waits(db: State, trip: Trip, plate: Str) -> Bool {
+  claim result == any offer_id: Text { standing.holds_truck(db, offer_id, trip, plate_key(plate)) }
+
+  truck = plate_key(plate)
+  postings = postings_of(db, trip)
+  for done, (id, posting) in postings {
+    invariant every offer_id: Text {
+      if standing.holds_truck(db, offer_id, trip, truck) {
+        every i in 0..done {
+          standing.saved_offer(db, offer_id)?.sailing_id != postings[i].0
+        }
+      }
+    }
+
+    if standing_offer_of(db, id, truck) is some(offer_id) and posting.holds(offer_id) {
+      prove standing.holds_truck(db, offer_id, trip, truck)
+      return true
+    }
+  }
+
+  false
+}
+
+fn standing_offer_of(db: State, sailing_id: Str, truck: Str) -> Text? {
+  claim if result is some(id) { standing.offers_truck(db, id, sailing_id, truck) }
+  claim every id: Text {
+    if standing.offers_truck(db, id, sailing_id, truck) { result == id }
+  }
+
+  db.offers.find(it => it.truck, (sailing_id, truck))?.0
 }
 
 export query board(_: User, db: State, now: Now) -> List<Notice> {

@@ -1,4 +1,5 @@
 // Every scene starts on Monday 2027-03-01, just after 09:00 UTC.
+import tasks
 import test_tabs { BrowserTab, css, open_blank_tab }
 import time
 import server/scenarios { TestClient, anonymous, wait }
@@ -7,6 +8,7 @@ import ./decisions { accept_set }
 import ./desk { usual_market }
 import ./main { play }
 import ./offers { offer_truck }
+import ./people { invited }
 
 // A sailing at 14:00 today, with the next boat at 18:30.
 pub fn usual_posting(need: Need) -> Posting {
@@ -111,5 +113,17 @@ test "a boat that's posted again can't pay for the same room twice" with scenari
       and e.message.contains("already waiting")
     _ = offer_truck(market.bo, second_round, "BO 2", 12, 330)
     _ = offer_truck(market.bo, post_sailing(market.officer, 12), "BO 1", 15, 210)
+  })
+}
+
+test "of two officers who post the same boat at once, just one succeeds" with scenarios {
+  play(() => {
+    officers = [signed_in("admin"), invited("olga", :officer).0]
+    racers = officers.map(it => it.new_call(Server.sailings.post("UTC", usual_posting(30))))
+    simulate(only: [], () => {
+      replies = tasks.map_index(2, i => racers[i].send())
+      expect replies.map(reply => reply.status()).sorted() == [200, 400]
+      expect officers[0].send(Server.sailings.board()).size == 1
+    })
   })
 }

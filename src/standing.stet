@@ -6,8 +6,9 @@ part standing_proof
 import server/private_rows
 import ./bid { Bid }
 import ./cheapest { cost, freed }
-import ./offer { Offer, OfferRow }
+import ./offer { Offer, OfferRow, plate_key }
 import ./plan { Plan, Shortfall }
+import ./sailing { Trip }
 import ./state { State }
 
 pub spec fn saved_offer(db: State, id: Str) -> Offer? {
@@ -69,4 +70,22 @@ pub spec fn is_plan_on(plan: Plan, db: State, sailing_id: Str, need: Int) -> Boo
     :short(Shortfall { offered, missing }) =>
       is_most_on_offer(offered, db, sailing_id) and missing == need - offered and missing > 0
   }
+}
+
+// Whether this offer stands on the sailing, and is for the truck whose plate has this key.
+pub spec fn offers_truck(db: State, offer_id: Str, sailing_id: Str, truck: Str) -> Bool {
+  saved_offer(db, offer_id) is some(offer)
+    and offer.sailing_id == sailing_id
+    and offer.set_aside is none
+    and plate_key(offer.plate) == truck
+}
+
+// Whether this offer is for that truck, and was accepted on some posting of this trip's boat.
+pub spec fn holds_truck(db: State, offer_id: Str, trip: Trip, truck: Str) -> Bool {
+  saved_offer(db, offer_id) is some(offer)
+    and offers_truck(db, offer_id, offer.sailing_id, truck)
+    and db.sailings.row(offer.sailing_id) is some(posting)
+    and posting.trip.is_same_boat(trip)
+    and posting.outcome is some(:accepted(acceptance))
+    and acceptance.offer_ids.has(offer_id)
 }

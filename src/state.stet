@@ -93,6 +93,18 @@ pub State is saved_state.Stored {
     )
     proved require kept_revisions
 
+    kept_one_posting = tx.keeps_rule(
+      "a boat isn't posted while it's taking offers",
+      rules.boats_are_posted_once_at_a_time(before, after),
+    )
+    proved require kept_one_posting
+
+    kept_waiting = tx.keeps_rule(
+      "a truck that already waits isn't offered again for that boat",
+      rules.waiting_trucks_are_not_offered(before, after),
+    )
+    proved require kept_waiting
+
     kept_cheapest = tx.keeps_rule(
       "an accepted set is the cheapest that the standing offers make",
       rules.accepted_sets_are_the_cheapest(before, after),

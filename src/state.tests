@@ -1,6 +1,7 @@
 // These tests break each rule in `State.rules` on purpose. The mutations never do, so nothing else
 // would notice if a rule were weakened or removed.
 import ./access
+import ./offer { Plate }
 import ./offers { terms_of }
 import ./sailing { Acceptance, Trip }
 
@@ -61,7 +62,8 @@ test "only an officer can set someone else's name" {
 }
 
 test "only an officer posts or changes a sailing" {
-  (id, sailing) = (each("ferry", "new"), Sailing { trip, need: 12 })
+  (id, posted) = each(("ferry", trip), ("new", Trip { ..trip, departs: departs + 1h }))
+  sailing = Sailing { trip: posted, need: 12 }
   expect broken_by("olga", db => db.sailings.put(id, sailing)) == ""
   expect broken_by("ann", db => db.sailings.put(id, sailing)).contains("only an officer")
 }
@@ -169,4 +171,57 @@ test "only an officer sets an offer aside, and they change nothing else in it" {
   var before = sample_state()
   before.offers.put("a", Private("ann", aside))
   expect broken_by("ann", before: before, db => db.offers.put("a", Private("ann", standing))) != ""
+}
+
+// The same boat as `trip`, as another officer might enter it.
+const same_boat = Trip { ..trip, origin: "HIRTSHALS ", next_boat: departs + 1m, note: "Again" }
+
+fn other_boat() -> Trip {
+  each(
+    Trip { ..trip, origin: "Frederikshavn" },
+    Trip { ..trip, destination: "Kristiansand" },
+    Trip { ..trip, origin: "Larvik", destination: "Hirtshals" },
+    Trip { ..trip, departs: departs - 1m },
+    Trip { ..trip, departs: departs + 1m },
+  )
+}
+
+fn post(edit db: State, id: Str, posted: Trip) {
+  db.sailings.insert(id, Sailing { trip: posted, need: 12 })
+}
+
+test "a boat isn't posted while it's taking offers" {
+  (again, other) = (each(trip, same_boat), other_boat())
+  expect broken_by("olga", db => post(edit db, "again", again)).contains("taking offers")
+  expect broken_by("olga", db => post(edit db, "other", other)) == ""
+  expect broken_by("olga", before: State {}, db => {
+    post(edit db, "one", trip)
+    post(edit db, "two", again)
+  }).contains("taking offers")
+
+  var accepted = sample_state(), called_off = sample_state()
+  accept(edit accepted, ["a", "b"])
+  called_off.sailings.put("ferry", Sailing { trip, need: 30, outcome: :called_off })
+  for decided in [accepted, called_off] {
+    expect broken_by("olga", before: decided, db => post(edit db, "again", again)) == ""
+  }
+}
+
+test "a truck that already waits isn't offered again for that boat" {
+  var before = sample_state()
+  accept(edit before, ["a", "b"])
+  before.sailings.insert("second", Sailing { trip, need: 12, outcome: :called_off })
+  post(edit before, "third", same_boat)
+  post(edit before, "other", other_boat())
+
+  // It makes no difference who offers it, or how they write its plate.
+  (who, plate) = (each("ann", "cy"), each("A", "-a-"))
+  expect broken_by_offer(before, who, "third", plate).contains("already waits")
+  expect broken_by_offer(before, who, "other", plate) == ""
+  expect broken_by_offer(before, who, "third", "C") == ""
+}
+
+fn broken_by_offer(before: State, who: Str, sailing_id: Str, plate: Plate) -> Text {
+  offer = Offer { sailing_id, plate, terms: terms_of(17, 100), offered_at: Moment.epoch() }
+  broken_by(who, before: before, db => db.offers.insert("d", Private(who, offer)))
 }
