@@ -3,10 +3,10 @@
 import server/private_rows { Private }
 import server/saved_state { Tx }
 import ./bid { Bid }
-import ./offer { Offer, OfferRow, bids_in_order }
+import ./offer { Offer, OfferRow, bids_in_order, plate_key }
 import ./plan { plan_for }
 import ./roles { Role }
-import ./sailing { Need, Sailing }
+import ./sailing { Need, Sailing, Trip }
 import ./sailings { already_waits, postings_of }
 import ./standing
 import ./state { State }
@@ -73,6 +73,23 @@ pub fn boats_are_posted_once_at_a_time(before: State, after: State) -> Bool {
   })
 }
 
+// Only a new row has to be tested, since an offer that's set aside never stands again.
+pub fn trucks_are_offered_once(before: State, after: State) -> Bool {
+  after.offers.all_changes(before.offers, (id, old_row, new_row) => {
+    (none, some(stored)) = (old_row, new_row) else return true
+    offer = unsealed(stored)
+    is_only_offer_of(after, id, offer.sailing_id, plate_key(offer.plate))
+  })
+}
+
+fn is_only_offer_of(db: State, id: Str, sailing_id: Str, truck: Str) -> Bool {
+  claim result == every other_id: Text {
+    if standing.offers_truck(db, other_id, sailing_id, truck) { other_id == id }
+  }
+
+  db.offers.all_with_key(it => it.truck, (sailing_id, truck)).keys().all(other_id => other_id == id)
+}
+
 // Only a new row has to be tested, since an offer's truck and sailing never change.
 pub fn waiting_trucks_are_not_offered(before: State, after: State) -> Bool {
   after.offers.all_changes(before.offers, (_, old_row, new_row) => {
@@ -126,4 +143,17 @@ pub fn nobody_accepts_their_own_offer(before: State, after: State, tx: Tx) -> Bo
       acceptance.offer_ids.all(id => after.offers.get(id)?.owner != tx.user_id)
     },
   )
+}
+
+pub fn trucks_wait_once(before: State, after: State) -> Bool {
+  after.sailings.all_changes(before.sailings, (_, _, new_row) => {
+    sailing = new_row else return true
+    sailing.held_ids().is_empty() or holds_each_truck_once(after, sailing.trip)
+  })
+}
+
+fn holds_each_truck_once(db: State, trip: Trip) -> Bool {
+  held = postings_of(db, trip).flat_map(((_, posting)) => posting.held_ids().map(id => copy id))
+  trucks = held.filter_map(id => plate_key(unsealed(try db.offers.get(id)).plate))
+  Set.of(trucks).size == held.size
 }

@@ -99,6 +99,12 @@ pub State is saved_state.Stored {
     )
     proved require kept_one_posting
 
+    kept_one_offer = tx.keeps_rule(
+      "a truck is on offer once on a sailing",
+      rules.trucks_are_offered_once(before, after),
+    )
+    proved require kept_one_offer
+
     kept_waiting = tx.keeps_rule(
       "a truck that already waits isn't offered again for that boat",
       rules.waiting_trucks_are_not_offered(before, after),
@@ -116,5 +122,9 @@ pub State is saved_state.Stored {
       rules.nobody_accepts_their_own_offer(before, after, tx),
     )
     proved require kept_impartial
+
+    // This is the harm that the rules about boats and trucks are there to prevent. It depends on a
+    // boat's whole history, so it's checked on every change, and not proved.
+    tx.guard_rule("no truck is paid twice for one boat", rules.trucks_wait_once(before, after))
   }
 }

@@ -222,6 +222,45 @@ test "a truck that already waits isn't offered again for that boat" {
 }
 
 fn broken_by_offer(before: State, who: Str, sailing_id: Str, plate: Plate) -> Text {
-  offer = Offer { sailing_id, plate, terms: terms_of(17, 100), offered_at: Moment.epoch() }
-  broken_by(who, before: before, db => db.offers.insert("d", Private(who, offer)))
+  broken_by(
+    who,
+    before: before,
+    db => db.offers.insert("d", Private(who, offer_of(sailing_id, plate))),
+  )
+}
+
+fn offer_of(sailing_id: Str, plate: Plate) -> Offer {
+  Offer { sailing_id, plate, terms: terms_of(17, 100), offered_at: Moment.epoch() }
+}
+
+test "a truck is on offer once on a sailing" {
+  var before = sample_state()
+  post(edit before, "other", Trip { ..trip, origin: "Frederikshavn" })
+  (who, plate) = (each("ann", "cy"), each("A", "-a-"))
+  expect broken_by_offer(before, who, "ferry", plate).contains("on offer once")
+  expect broken_by_offer(before, who, "other", plate) == ""
+
+  before.offers.put("a", Private("ann", Offer {
+    ..offer_of("ferry", "A"),
+    set_aside: "Not booked",
+  }))
+
+  expect broken_by_offer(before, who, "ferry", plate) == ""
+}
+
+// No change that keeps the other rules gets to this state, so the test puts it together by hand.
+test "no truck is paid twice for one boat" {
+  var before = sample_state()
+  accept(edit before, ["a", "b"])
+  (plate, posted, expected) = each(
+    ("a", same_boat, "no truck is paid twice for one boat"),
+    ("C", same_boat, ""),
+    ("A", Trip { ..trip, origin: "Frederikshavn" }, ""),
+  )
+
+  post(edit before, "second", posted)
+  before.offers.insert("d", Private("cy", offer_of("second", plate)))
+  acceptance = Acceptance { offer_ids: ["d"], officer_id: "olga", at: Moment.epoch() }
+  decided = Sailing { trip: posted, need: 12, outcome: :accepted(acceptance) }
+  expect broken_by("olga", before: before, db => db.sailings.put("second", decided)) == expected
 }
