@@ -76,6 +76,8 @@ export mutation withdraw(staff: Staff, edit db: State, edit tx: Tx, id: Text) {
 }
 
 export mutation set_role(staff: Staff, edit db: State, edit tx: Tx, id: Text, role: Role) {
+  claim if succeeds and role is not :dispatcher { vetting.has_no_open_offers(db, id, tx.now) }
+
   roles.check_at_least(staff.role, :admin)
   members.set_role(edit tx, id, role.rank(), members.as_staff(staff), database)
   if role is not :dispatcher {
@@ -91,6 +93,8 @@ export mutation set_disabled(
   id: Text,
   is_disabled: Bool,
 ) {
+  claim if succeeds and is_disabled { vetting.has_no_open_offers(db, id, tx.now) }
+
   if is_disabled {
     members.disable(edit tx, id, members.as_staff(staff), database)
     vetting.set_aside_all_of(edit db, staff, tx, id, "Its dispatcher's account was disabled.")

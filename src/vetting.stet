@@ -7,6 +7,7 @@ import ./access
 import ./bid { Bid }
 import ./offer { Offer, OfferRow, Reason }
 import ./rules
+import ./standing
 import ./state { State }
 
 export mutation set_aside(
@@ -25,18 +26,47 @@ export mutation set_aside(
 
 // For someone who is no longer a dispatcher, and so can't look after their offers.
 pub fn set_aside_all_of(edit db: State, staff: Staff, tx: Tx, dispatcher_id: Str, reason: Reason) {
-  for id in db.offers.all_by(it => it.dispatcher).under(dispatcher_id).keys() {
-    invariant identical(db.sailings, old db.sailings)
+  claim if succeeds { has_no_open_offers(db, dispatcher_id, tx.now) }
+  claim identical(db, State { ..old db, offers: db.offers })
+  claim db.offers.has_same_origin((old db).offers)
+  claim every id: Text { is_kept_or_set_aside(old db, db, id, tx.now) }
+  claim every id: Text {
+    (old db).offers.row(id)?.owner == dispatcher_id or db.offers.row(id) == (old db).offers.row(id)
+  }
+
+  ids = db.offers.all_by(it => it.dispatcher).under(dispatcher_id).keys()
+  for done, id in ids {
+    invariant identical(db, State { ..old db, offers: db.offers })
     invariant every key: Text { is_kept_or_set_aside(old db, db, key, tx.now) }
+    invariant every key: Text {
+      ids.has(key) or db.offers.row(key) == (old db).offers.row(key)
+    }
+
+    invariant every i in 0..done { not is_in_the_running(db, ids[i], tx.now) }
 
     row = access.any_offer(db, staff, id)
     if row.offer.stands() and access.sailing(db, row.offer.sailing_id).is_open(tx.now) {
       // An offer that this loop has already edited doesn't stand, so this one is as it was.
       prove identical(db.offers.row(id), (old db).offers.row(id))
+      prove rules.is_on_open_sailing(old db, (old db).offers.row(id), tx.now)
       put_aside(edit db, row, reason)
+      prove rules.only_sets_aside((old db).offers.row(id), db.offers.row(id))
       prove is_kept_or_set_aside(old db, db, id, tx.now)
     }
   }
+}
+
+pub spec fn has_no_open_offers(db: State, dispatcher_id: Str, now: Moment) -> Bool {
+  every id: Text {
+    if db.offers.row(id)?.owner == dispatcher_id { not is_in_the_running(db, id, now) }
+  }
+}
+
+spec fn is_in_the_running(db: State, id: Text, now: Moment) -> Bool {
+  standing.saved_offer(db, id) is some(offer)
+    and offer.set_aside is none
+    and db.sailings.row(offer.sailing_id) is some(sailing)
+    and sailing.is_open(now)
 }
 
 spec fn is_kept_or_set_aside(before: State, after: State, id: Text, now: Moment) -> Bool {
