@@ -14,7 +14,9 @@ pub fn is_officer(user: User) -> Bool { user.role >= Role.officer.rank() }
 
 // An officer sees every price, and could always just undercut the rest.
 pub fn check_may_offer(tx: Tx) {
-  if tx.role >= Role.officer.rank() { fail calls.forbidden("Only a dispatcher can offer a truck.") }
+  // `tx.role` is from when the call arrived, and they may have been made an officer since.
+  role = max(tx.role, tx.members.get(tx.user_id)?.role else tx.role)
+  if role >= Role.officer.rank() { fail calls.forbidden("Only a dispatcher can offer a truck.") }
 }
 
 // An officer only has offers from when they were a dispatcher, and `people.set_role` sets those

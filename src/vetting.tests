@@ -1,3 +1,4 @@
+import tasks
 import test_tabs { css }
 import server/scenarios
 import ./decisions { accept_set }
@@ -91,5 +92,24 @@ test "someone who stops being a dispatcher loses just their open offers" with sc
       each(Server.people.set_disabled(bo_id, true), Server.people.set_role(bo_id, :officer))
     )
     expect market.proposed_plates() == ["ANN 1", "ANN 2"] and decided.proposed_plates() == ["BO 1"]
+  })
+}
+
+test "an offer that's made as its dispatcher is disabled or promoted doesn't stand" with scenarios {
+  play(() => {
+    market = usual_market()
+    bo_id = id_of(market.officer, "bo")
+    removing =
+      each(Server.people.set_disabled(bo_id, true), Server.people.set_role(bo_id, :officer))
+    racers = [
+      market.officer.new_call(removing),
+      market.bo.new_call(Server.offers.add(market.sailing, "BO 3", terms_of(30, 1))),
+    ]
+    first = each(0..2)
+    simulate(only: [], () => {
+      replies = tasks.map_index(2, i => racers[(first + i) % 2].send())
+      expect replies[first].status() == 200
+      expect market.proposed_plates() == ["ANN 1", "ANN 2"]
+    })
   })
 }
