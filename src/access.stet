@@ -51,18 +51,39 @@ pub fn open_sailing(db: State, tx: Tx, id: Str) -> Sailing {
 // main.stet lists the functions here that can look inside a saved offer.
 
 pub fn own_offers(db: State, user: User, sailing_id: Str) -> List<OfferRow> {
+  claim standing.are_own_offers_on(result, db, user.id, sailing_id)
+
   rows = db.offers.all_with_key(it => it.dispatcher, (user.id, sailing_id)).to_list()
-  rows.filter_map(((id, stored)) => read_own(user, id, stored))
+  prove every id: Text {
+    if standing.is_own_on(db, id, user.id, sailing_id) { rows.any(row => row.0 == id) }
+  }
+
+  rows.map(((id, stored)) => read_own(user, id, stored) else panic("the index has its owner"))
 }
 
 pub fn own_offers_ever(db: State, user: User) -> List<OfferRow> {
+  claim every row in result {
+    standing.is_as_saved(row, db) and row.dispatcher_id == user.id
+  }
+
+  claim every id: Text {
+    if db.offers.row(id)?.owner == user.id { result.any(row => row.id == id) }
+  }
+
   rows = db.offers.all_by(it => it.dispatcher).under(user.id).to_list()
-  rows.filter_map(((id, stored)) => read_own(user, id, stored))
+  prove every id: Text {
+    if db.offers.row(id)?.owner == user.id { rows.any(row => row.0 == id) }
+  }
+
+  rows.map(((id, stored)) => read_own(user, id, stored) else panic("the index has its owner"))
 }
 
 // Returns none if the offer is someone else's.
 pub fn read_own(user: User, id: Str, stored: Private<Offer>) -> OfferRow? {
   claim (result is not none) == (stored.owner == user.id)
+  claim if result is some(row) {
+    row.id == id and Private(row.dispatcher_id, row.offer) == stored
+  }
 
   offer = try stored.read(private_rows.read_as(user.id))
   OfferRow { id, dispatcher_id: user.id, offer }

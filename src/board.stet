@@ -2,7 +2,9 @@
 import server/backend { Now, Staff, User }
 import ./access
 import ./desk { Verdict, verdict_on }
+import ./sailing { Sailing }
 import ./sailings { on_the_board }
+import ./standing
 import ./state { State }
 
 pub data OfficerLine { sailing_id: Text, offer_count: Int, verdict: Verdict }
@@ -30,14 +32,42 @@ pub data DispatcherLine {
 
 // Leaves out the sailings on which they have no offers.
 export query for_dispatcher(user: User, db: State, now: Now) -> List<DispatcherLine> {
-  on_the_board(db, now).filter_map(((id, sailing)) => {
-    rows = access.own_offers(db, user, id)
-    if rows.is_empty() { return none }
-    DispatcherLine {
-      sailing_id: id,
-      standing: rows.count(row => row.fate(sailing, now) is :standing),
-      set_aside: rows.count(row => row.fate(sailing, now) is :set_aside),
-      waiting: rows.filter(row => row.fate(sailing, now) is :waits).map(row => row.offer.plate),
+  claim succeeds and every line in result { lists_waiting_trucks(line, db, user.id) }
+
+  on_the_board(db, now).filter_map(((id, sailing)) => dispatcher_line(user, db, id, sailing, now))
+}
+
+fn dispatcher_line(
+  user: User,
+  db: State,
+  id: Text,
+  sailing: Sailing,
+  now: Moment,
+) -> DispatcherLine? {
+  claim if db.sailings.row(id) == sailing and result is some(line) {
+    lists_waiting_trucks(line, db, user.id)
+  }
+
+  claim if result is none {
+    every offer_id: Text { not standing.is_own_on(db, offer_id, user.id, id) }
+  }
+
+  rows = access.own_offers(db, user, id)
+  if rows.is_empty() { return none }
+  DispatcherLine {
+    sailing_id: id,
+    standing: rows.count(row => row.fate(sailing, now) is :standing),
+    set_aside: rows.count(row => row.fate(sailing, now) is :set_aside),
+    waiting: rows.filter(row => row.fate(sailing, now) is :waits).map(row => row.offer.plate),
+  }
+}
+
+spec fn lists_waiting_trucks(line: DispatcherLine, db: State, dispatcher_id: Str) -> Bool {
+  every plate: Text {
+    line.waiting.has(plate) == any id: Text {
+      standing.is_own_on(db, id, dispatcher_id, line.sailing_id)
+        and standing.is_accepted(db, id)
+        and standing.saved_offer(db, id)?.plate == plate
     }
-  })
+  }
 }

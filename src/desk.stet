@@ -38,6 +38,24 @@ export query review(staff: Staff, db: State, now: Now, sailing_id: Text) -> Revi
   claim succeeds == db.sailings.has(sailing_id)
   claim if succeeds { result.verdict.is_right(db, sailing_id, now) }
 
+  // The list for the ramp is made of the offers that are held once a set has been accepted.
+  claim if succeeds and result.verdict is :accepted(_) {
+    every offer in result.offers {
+      standing.saved_offer(db, offer.id) is some(saved)
+        and offer.plate == saved.plate
+        and (offer.placing is :held)
+          == (saved.set_aside is none and standing.is_accepted(db, offer.id))
+    }
+  }
+
+  claim if succeeds {
+    every id: Text {
+      if standing.saved_offer(db, id)?.sailing_id == sailing_id {
+        result.offers.any(offer => offer.id == id)
+      }
+    }
+  }
+
   sailing = access.sailing(db, sailing_id)
   rows = access.all_offers(db, staff, sailing_id)
   verdict = verdict_on(db, sailing_id, sailing, rows, now)

@@ -7,6 +7,7 @@ import ./access
 import ./bid { cents_of, meters_of }
 import ./offer { Fate }
 import ./sailing { Status }
+import ./standing
 import ./state { State }
 
 pub data PastOffer {
@@ -24,6 +25,21 @@ pub data PastOffer {
 pub PastOffer is fields.Fields
 
 export query own_offers(user: User, db: State, now: Now) -> List<PastOffer> {
+  claim if succeeds {
+    every past in result {
+      db.offers.row(past.id)?.owner == user.id
+        and standing.saved_offer(db, past.id) is some(saved)
+        and (past.plate, past.price) == (saved.plate, saved.terms.price)
+        and (past.fate is :waits) == standing.is_accepted(db, past.id)
+    }
+  }
+
+  claim if succeeds {
+    every id: Text {
+      if db.offers.row(id)?.owner == user.id { result.any(past => past.id == id) }
+    }
+  }
+
   access.own_offers_ever(db, user).map(row => {
     sailing = access.sailing(db, row.offer.sailing_id)
     PastOffer {

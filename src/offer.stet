@@ -58,9 +58,15 @@ spec fn is_standing_bid(bid: Bid, row: OfferRow) -> Bool {
 }
 
 pub fn OfferRow.fate(self, sailing: Sailing, now: Moment) -> Fate {
+  claim (result is :waits)
+    == (sailing.outcome is some(:accepted(acceptance)) and acceptance.offer_ids.has(@id))
+  claim (result is :standing)
+    == (@offer.set_aside is none and sailing.outcome is none and now < sailing.trip.departs)
+  claim result is :waits or (result is :set_aside) == (@offer.set_aside is not none)
+
+  if sailing.holds(@id) { return :waits }
   if not @offer.stands() { return :set_aside }
-  if sailing.is_open(now) { return :standing }
-  if sailing.holds(@id) { :waits } else { :not_taken }
+  if sailing.is_open(now) { :standing } else { :not_taken }
 }
 
 pub fn OfferRow.bid(self) -> Bid {

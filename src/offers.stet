@@ -9,6 +9,7 @@ import ./bid { Length }
 import ./offer { Fate, Offer, OfferRow, Plate, Terms, plate_key }
 import ./sailing { Sailing }
 import ./sailings { already_waits }
+import ./standing
 import ./state { State }
 
 pub data OwnOffer { key id: Text, plate: Text, terms: Terms, fate: Fate, set_aside: Text? }
@@ -27,6 +28,24 @@ fn shown(row: OfferRow, sailing: Sailing, now: Moment) -> OwnOffer {
 }
 
 export query on_sailing(user: User, db: State, now: Now, sailing_id: Text) -> List<OwnOffer> {
+  claim succeeds == db.sailings.has(sailing_id)
+
+  // They're shown all of their own offers and no others, and a truck waits just if it was accepted.
+  claim if succeeds {
+    every own in result {
+      standing.is_own_on(db, own.id, user.id, sailing_id)
+        and standing.saved_offer(db, own.id) is some(saved)
+        and (own.plate, own.terms) == (saved.plate, saved.terms)
+        and (own.fate is :waits) == standing.is_accepted(db, own.id)
+    }
+  }
+
+  claim if succeeds {
+    every id: Text {
+      if standing.is_own_on(db, id, user.id, sailing_id) { result.any(own => own.id == id) }
+    }
+  }
+
   sailing = access.sailing(db, sailing_id)
   access.own_offers(db, user, sailing_id).map(row => shown(row, sailing, now))
 }

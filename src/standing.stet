@@ -25,6 +25,34 @@ pub spec fn are_offers_on(rows: [OfferRow], db: State, sailing_id: Str) -> Bool 
     }
 }
 
+// `rows` has each of this dispatcher's offers on the sailing once, and nothing else.
+pub spec fn are_own_offers_on(
+  rows: [OfferRow],
+  db: State,
+  dispatcher_id: Str,
+  sailing_id: Str,
+) -> Bool {
+  rows.all_distinct(row => row.id)
+    and every row in rows {
+      is_as_saved(row, db) and is_own_on(db, row.id, dispatcher_id, sailing_id)
+    }
+    and every id: Text {
+      if is_own_on(db, id, dispatcher_id, sailing_id) { rows.any(row => row.id == id) }
+    }
+}
+
+pub spec fn is_own_on(db: State, id: Str, dispatcher_id: Str, sailing_id: Str) -> Bool {
+  db.offers.row(id)?.owner == dispatcher_id and saved_offer(db, id)?.sailing_id == sailing_id
+}
+
+// Whether this offer is in the set that was accepted for its sailing.
+pub spec fn is_accepted(db: State, id: Str) -> Bool {
+  saved_offer(db, id) is some(offer)
+    and db.sailings.row(offer.sailing_id) is some(sailing)
+    and sailing.outcome is some(:accepted(acceptance))
+    and acceptance.offer_ids.has(id)
+}
+
 pub spec fn is_as_saved(row: OfferRow, db: State) -> Bool {
   saved_offer(db, row.id) == row.offer and db.offers.row(row.id)?.owner == row.dispatcher_id
 }
