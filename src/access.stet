@@ -52,6 +52,7 @@ pub fn open_sailing(db: State, tx: Tx, id: Str) -> Sailing {
 
 pub fn own_offers(db: State, user: User, sailing_id: Str) -> List<OfferRow> {
   claim standing.are_own_offers_on(result, db, user.id, sailing_id)
+  claim standing.is_in_id_order(result)
 
   rows = db.offers.all_with_key(it => it.dispatcher, (user.id, sailing_id)).to_list()
   prove every id: Text {
@@ -62,15 +63,9 @@ pub fn own_offers(db: State, user: User, sailing_id: Str) -> List<OfferRow> {
 }
 
 pub fn own_offers_ever(db: State, user: User) -> List<OfferRow> {
-  claim every row in result {
-    standing.is_as_saved(row, db) and row.dispatcher_id == user.id
-  }
+  claim standing.are_own_offers(result, db, user.id) and standing.is_in_id_order(result)
 
-  claim every id: Text {
-    if db.offers.row(id)?.owner == user.id { result.any(row => row.id == id) }
-  }
-
-  rows = db.offers.all_by(it => it.dispatcher).under(user.id).to_list()
+  rows = db.offers.all_with_key(it => it.owner, user.id).to_list()
   prove every id: Text {
     if db.offers.row(id)?.owner == user.id { rows.any(row => row.0 == id) }
   }

@@ -2,6 +2,7 @@
 import server/backend { Now, Staff, User }
 import ./access
 import ./desk { Verdict, verdict_on }
+import ./offer { OfferRow }
 import ./sailing { Sailing }
 import ./sailings { on_the_board }
 import ./standing
@@ -34,25 +35,27 @@ pub data DispatcherLine {
 export query for_dispatcher(user: User, db: State, now: Now) -> List<DispatcherLine> {
   claim succeeds and every line in result { lists_waiting_trucks(line, db, user.id) }
 
-  on_the_board(db, now).filter_map(((id, sailing)) => dispatcher_line(user, db, id, sailing, now))
+  sailings = own_offers_on_the_board(user, db, now)
+  sailings.filter_map(((id, sailing, rows)) => dispatcher_line(id, sailing, rows, now))
 }
 
-fn dispatcher_line(
+pub fn own_offers_on_the_board(
   user: User,
   db: State,
-  id: Text,
-  sailing: Sailing,
   now: Moment,
-) -> DispatcherLine? {
-  claim if db.sailings.row(id) == sailing and result is some(line) {
-    lists_waiting_trucks(line, db, user.id)
+) -> List<(Text, Sailing, List<OfferRow>)> {
+  on_the_board(db, now)
+    .map(((id, sailing)) => (copy id, copy sailing, access.own_offers(db, user, id)))
+}
+
+fn dispatcher_line(id: Text, sailing: Sailing, rows: [OfferRow], now: Moment) -> DispatcherLine? {
+  claim (result is none) == rows.is_empty()
+  claim if result is some(line) {
+    line.sailing_id == id and every plate: Text {
+      line.waiting.has(plate) == rows.any(row => row.offer.plate == plate and sailing.holds(row.id))
+    }
   }
 
-  claim if result is none {
-    every offer_id: Text { not standing.is_own_on(db, offer_id, user.id, id) }
-  }
-
-  rows = access.own_offers(db, user, id)
   if rows.is_empty() { return none }
   DispatcherLine {
     sailing_id: id,

@@ -15,6 +15,7 @@ import server/saved_state
 import ./access
 import ./people
 import ./routes
+import ./sealed_prices  // so that its claims are proved
 import ./state { database }
 
 // Nothing else can look inside a saved offer. This doesn't cover a copy of what's in one.

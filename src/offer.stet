@@ -88,6 +88,7 @@ expect plate_key("AB 12-345") == "ab12345" and plate_key("gö·x\u{200b}1") == "
 // Any code can search an index, so no price goes in one.
 pub data OfferIndexes {
   sailing: store.Index<Text>,
+  owner: store.Index<Text>,
   dispatcher: store.Index<(Text, Text)>,  // the dispatcher and the sailing
   truck: store.Index<(Text, Text)>,       // the sailing and the plate's key
 }
@@ -96,6 +97,7 @@ pub OfferIndexes is store.Indexes<Text, Private<Offer>> {
   fn add_keys(edit self, _id: Text, stored: Private<Offer>) {
     offer = stored.read_for_index(@sailing)
     @sailing.add(offer.sailing_id)
+    @owner.add(stored.owner)
     @dispatcher.add((stored.owner, offer.sailing_id))
 
     // The store refuses a second row with this key, so no truck is counted twice.

@@ -8,7 +8,7 @@ import ./access
 import ./bid { Length }
 import ./offer { Fate, Offer, OfferRow, Plate, Terms, plate_key }
 import ./sailing { Sailing }
-import ./sailings { already_waits }
+import ./sailings { already_waits, standing_offer_of }
 import ./standing
 import ./state { State }
 
@@ -55,8 +55,12 @@ pub data KnownTruck { plate: Text, meters: Length }
 // Gives the trucks that a dispatcher has offered before, each with its latest length, so that they
 // needn't type it again.
 export query known_trucks(user: User, db: State) -> List<KnownTruck> {
+  trucks_in(access.own_offers_ever(db, user))
+}
+
+fn trucks_in(rows: [OfferRow]) -> List<KnownTruck> {
   var trucks = Map<Text, KnownTruck>()
-  for row in access.own_offers_ever(db, user).sorted_by(it => it.offer.offered_at) {
+  for row in rows.sorted_by(it => it.offer.offered_at) {
     Offer { plate, terms, .. } = row.offer
     if row.offer.stands() {
       trucks[plate_key(plate)] = KnownTruck { plate, meters: terms.meters }
@@ -75,6 +79,18 @@ export mutation add(
   plate: Plate,
   terms: Terms,
 ) -> Text {
+  // It saves just this offer, in the caller's name, on the terms that they gave.
+  claim if succeeds {
+    identical(db, State { ..old db, offers: db.offers })
+      and db.offers.differs_only_at((old db).offers, result)
+      and db.offers.row(result) == Private(tx.user_id, Offer {
+        sailing_id,
+        plate: tidy_plate(plate),
+        terms,
+        offered_at: tx.now,
+      })
+  }
+
   access.check_may_offer(tx)
   sailing = access.open_sailing(db, tx, sailing_id)
   if db.offers.count_by(it => it.dispatcher, (tx.user_id, sailing_id)) >= max_offers_on_a_sailing {
@@ -95,7 +111,7 @@ export mutation add(
   id
 }
 
-fn tidy_plate(typed: Plate) -> Plate {
+pub fn tidy_plate(typed: Plate) -> Plate {
   if plate_key(typed).is_empty() {
     fail calls.invalid("A plate has letters or digits in it.", field: "plate")
   }
@@ -105,8 +121,8 @@ fn tidy_plate(typed: Plate) -> Plate {
 }
 
 fn check_not_on_offer(db: State, tx: Tx, sailing_id: Str, plate: Str) {
-  (_, existing) = db.offers.find(it => it.truck, (sailing_id, plate_key(plate))) else return
-  message = if existing.owner == tx.user_id {
+  existing_id = standing_offer_of(db, sailing_id, plate_key(plate)) else return
+  message = if db.offers.get(existing_id)?.owner == tx.user_id {
     "You've already offered this truck. Change that offer instead."
   } else {
     "Someone else has offered this truck. If it's yours, tell the loading officer."

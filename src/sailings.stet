@@ -71,7 +71,7 @@ pub fn already_waits(db: State, trip: Trip, plate: Str) -> Bool {
   false
 }
 
-fn standing_offer_of(db: State, sailing_id: Str, truck: Str) -> Text? {
+pub fn standing_offer_of(db: State, sailing_id: Str, truck: Str) -> Text? {
   claim if result is some(id) { standing.offers_truck(db, id, sailing_id, truck) }
   claim every id: Text {
     if standing.offers_truck(db, id, sailing_id, truck) { result == id }

@@ -41,6 +41,16 @@ pub spec fn are_own_offers_on(
     }
 }
 
+// The same, for their offers on all sailings.
+pub spec fn are_own_offers(rows: [OfferRow], db: State, dispatcher_id: Str) -> Bool {
+  every row in rows { is_as_saved(row, db) and row.dispatcher_id == dispatcher_id }
+    and every id: Text {
+      if db.offers.row(id)?.owner == dispatcher_id { rows.any(row => row.id == id) }
+    }
+}
+
+pub spec fn is_in_id_order(rows: [OfferRow]) -> Bool { rows.strictly_sorted((a, b) => a.id < b.id) }
+
 pub spec fn is_own_on(db: State, id: Str, dispatcher_id: Str, sailing_id: Str) -> Bool {
   db.offers.row(id)?.owner == dispatcher_id and saved_offer(db, id)?.sailing_id == sailing_id
 }

@@ -34,7 +34,7 @@ pub fn set_aside_all_of(edit db: State, staff: Staff, tx: Tx, dispatcher_id: Str
     (old db).offers.row(id)?.owner == dispatcher_id or db.offers.row(id) == (old db).offers.row(id)
   }
 
-  ids = db.offers.all_by(it => it.dispatcher).under(dispatcher_id).keys()
+  ids = db.offers.all_with_key(it => it.owner, dispatcher_id).keys()
   for done, id in ids {
     invariant identical(db, State { ..old db, offers: db.offers })
     invariant every key: Text { is_kept_or_set_aside(old db, db, key, tx.now) }

@@ -1,0 +1,52 @@
+// Why a walk of an index finds the same rows in both States. None of this runs.
+part of sealed_prices
+
+proof fn own_offers_agree(
+  a: [OfferRow],
+  b: [OfferRow],
+  one: State,
+  other: State,
+  user_id: Str,
+  sailing_id: Str,
+) {
+  require differ_in_rivals(one, other, user_id)
+  require standing.are_own_offers_on(a, one, user_id, sailing_id), standing.is_in_id_order(a)
+  require standing.are_own_offers_on(b, other, user_id, sailing_id), standing.is_in_id_order(b)
+  claim a == b
+
+  prove every row in a { b.has(row) }
+  prove every row in b { a.has(row) }
+
+  same_members_sorted(a, b, (x, y) => x.id < y.id)
+}
+
+proof fn histories_agree(a: [OfferRow], b: [OfferRow], one: State, other: State, user_id: Str) {
+  require differ_in_rivals(one, other, user_id)
+  require standing.are_own_offers(a, one, user_id), standing.is_in_id_order(a)
+  require standing.are_own_offers(b, other, user_id), standing.is_in_id_order(b)
+  claim a == b
+
+  prove every row in a { b.has(row) }
+  prove every row in b { a.has(row) }
+
+  same_members_sorted(a, b, (x, y) => x.id < y.id)
+}
+
+proof fn trucks_agree(
+  one: State,
+  other: State,
+  changed_id: Text,
+  sailing_id: Str,
+  trip: Trip,
+  truck: Str,
+) {
+  require differ_in_terms(one, other, changed_id)
+  claim every id: Text {
+    standing.offers_truck(one, id, sailing_id, truck)
+      == standing.offers_truck(other, id, sailing_id, truck)
+  }
+
+  claim every id: Text {
+    standing.holds_truck(one, id, trip, truck) == standing.holds_truck(other, id, trip, truck)
+  }
+}
