@@ -1,0 +1,283 @@
+// Runs generated steps on the real server and on a plain model, which is written from SPEC.md and
+// NOTES.md and shares no code with it. The proved rules would let a server refuse too much, and say
+// nothing of ties or mail, so this checks every answer exactly.
+import calls { Edit, Seen }
+import server/scenarios { Reply, TestClient, checkpoint, kill, start, wait }
+import ./account { joined, signed_in }
+import ./bid { Bid }
+import ./main { play }
+import ./offer { Fate }
+import ./offers { offer_truck, terms_of }
+import ./plan { Proposal }
+import ./posting { Posting }
+import ./sailings { at, usual_posting }
+import ./vetting
+import ./desk
+import ./decisions
+
+// With so few of each, steps often meet on one truck, and sets often tie.
+type Pick = Int where 0 <= it <= 1
+type Truck = Int where 0 <= it <= 4
+type Amount = Int where 1 <= it <= 3
+
+// A step is on the latest posting of its boat.
+data Step { boat: Pick, action: Action }
+type Steps = List<Step> where 20 <= it.size <= 30
+
+type Action =
+  | post(need: Amount)
+  | offer(who: Pick, truck: Truck, meters: Amount, euros: Amount)
+  | change(truck: Truck, meters: Amount, euros: Amount)
+  | withdraw(truck: Truck)
+  | set_aside(truck: Truck)
+  | change_need(Amount)
+  | look
+  | accept_what_was_seen
+  | call_off
+  | restart
+
+data Entry {
+  id: Text,
+  who: Int,
+  truck: Int,
+  meters: Int,
+  euros: Int,
+  version: Int = 1,
+  is_set_aside: Bool = false,
+  waits: Bool = false,
+}
+
+// The offers are in the order in which they were made or last changed. `seen` is the set that the
+// officer last looked at, as the server sent it and as the model had it, and the need then.
+data Round {
+  id: Text,
+  boat: Int,
+  need: Int,
+  is_open: Bool = true,
+  offers: List<Entry> = [],
+  seen: (Proposal, List<Entry>, Int)? = none,
+}
+
+// Tries every set. Counting upward meets a set before any that has a later offer.
+fn Round.cheapest(self) -> List<Entry>? {
+  standing = @offers.filter(entry => not entry.is_set_aside)
+  var best: List<Entry>? = none, least = Int.max_value()
+  for mask in 0..(1 << standing.size) {
+    var set = List<Entry>()
+    for i, entry in standing {
+      if (mask >> i) % 2 == 1 { set.push(entry) }
+    }
+
+    euros = set.sum(entry => entry.euros)
+    if set.sum(entry => entry.meters) >= @need and euros < least {
+      (best, least) = (some(set), euros)
+    }
+  }
+
+  best
+}
+
+fn Round.fate_of(self, entry: Entry) -> Fate {
+  if entry.is_set_aside { return :set_aside }
+  if entry.waits { return :waits }
+  if @is_open { :standing } else { :not_taken }
+}
+
+fn Round.latest_of(self, truck: Int) -> Int? {
+  @offers.find_last_where(entry => entry.truck == truck)
+}
+
+const names: List<Text> = ["ann", "bo"]
+
+// `letters` has, for each mail that's due, its dispatcher and its lines about trucks.
+data World {
+  officer: TestClient,
+  dispatchers: List<TestClient>,
+  rounds: List<Round> = [],
+  letters: List<(Int, List<Text>)> = [],
+}
+
+// A refusal has to be one with a reason, and not a rule of the store that was broken.
+fn is_saved(reply: Reply) -> Bool {
+  expect reply.status() == 200 or reply.status() == 400
+  reply.status() == 200
+}
+
+fn World.post(edit self, boat: Int, need: Int) {
+  is_allowed = not @rounds.any(round => round.boat == boat and round.is_open)
+  posting = Posting { ..usual_posting(need), time: at("14:0{boat}") }
+  id = @officer.send(Server.sailings.post("UTC", posting)) catch refusal {
+    expect not is_allowed and refusal.kind is :invalid
+    return
+  }
+
+  expect is_allowed
+  @rounds.push(Round { id, boat, need })
+}
+
+fn World.offer(edit self, index: Int, who: Int, truck: Int, meters: Int, euros: Int) {
+  round = copy @rounds[index]
+  is_on_offer = round.offers.any(entry => entry.truck == truck and not entry.is_set_aside)
+  is_waiting = @rounds.any(other => {
+    other.boat == round.boat and other.offers.any(entry => entry.truck == truck and entry.waits)
+  })
+
+  is_allowed = round.is_open and not is_on_offer and not is_waiting
+  id = offer_truck(@dispatchers[who], round.id, "T{truck}", meters, euros) catch refusal {
+    expect not is_allowed and refusal.kind is :invalid
+    return
+  }
+
+  expect is_allowed
+  @rounds[index].offers.push(Entry { id, who, truck, meters, euros })
+}
+
+fn World.change(edit self, index: Int, truck: Int, meters: Int, euros: Int) {
+  edit round = @rounds[index]
+  i = round.latest_of(truck) else return
+  entry = copy round.offers[i]
+  terms = Edit.of(terms_of(entry.meters, entry.euros), terms_of(meters, euros))
+  is_allowed = round.is_open and not entry.is_set_aside
+  expect is_saved(@dispatchers[entry.who].post_call(Server.offers.change(entry.id, terms)))
+    == is_allowed
+  if is_allowed and (meters, euros) != (entry.meters, entry.euros) {
+    round.offers.remove(i)
+    round.offers.push(Entry { ..entry, meters, euros, version: entry.version + 1 })
+  }
+}
+
+fn World.withdraw(edit self, index: Int, truck: Int) {
+  edit round = @rounds[index]
+  i = round.latest_of(truck) else return
+  dispatcher = copy @dispatchers[round.offers[i].who]
+  own = dispatcher.send(Server.offers.on_sailing(round.id))
+  seen = own.first_where(it => it.id == round.offers[i].id) else never
+  expect is_saved(dispatcher.post_call(Server.offers.withdraw(Seen.of(seen)))) == round.is_open
+  if round.is_open { round.offers.remove(i) }
+}
+
+fn World.set_aside(edit self, index: Int, truck: Int) {
+  edit round = @rounds[index]
+  i = round.latest_of(truck) else return
+  is_allowed = round.is_open and not round.offers[i].is_set_aside
+  setting_aside = Server.vetting.set_aside(Seen.of(bid_of(round.offers[i])), "Not booked")
+  expect is_saved(@officer.post_call(setting_aside)) == is_allowed
+  if is_allowed { round.offers[i].is_set_aside = true }
+}
+
+fn bid_of(entry: Entry) -> Bid {
+  terms = terms_of(entry.meters, entry.euros)
+  Bid { id: entry.id, revision: entry.version, meters: terms.meters, price: terms.price }
+}
+
+fn World.look(edit self, index: Int) {
+  edit round = @rounds[index]
+  :open(:covered(proposal)) = @officer.send(Server.desk.review(round.id)).verdict else return
+  round.seen = (proposal, round.cheapest() else never, round.need)
+}
+
+fn World.accept(edit self, index: Int) {
+  if @rounds[index].seen is none { @look(index) }
+  edit round = @rounds[index]
+  (proposal, set, need) = round.seen.take() else return
+  is_allowed = round.is_open and round.need == need and round.cheapest() == set
+  expect is_saved(@officer.post_call(Server.decisions.accept(round.id, Seen.of(proposal))))
+    == is_allowed
+  if not is_allowed { return }
+
+  round.is_open = false
+  for edit entry in round.offers { entry.waits = set.any(held => held.id == entry.id) }
+  for who in 0..names.size {
+    own = round.offers.filter(entry => entry.who == who and not entry.is_set_aside)
+    lines = own.map(entry => if entry.waits {
+      "T{entry.truck} waits for the boat on 1 Mar at 18:30 UTC. You're owed €{entry.euros}.00."
+    } else {
+      "T{entry.truck} wasn't chosen, and keeps its booking."
+    })
+
+    if not lines.is_empty() { @letters.push((who, lines.sorted())) }
+  }
+}
+
+fn World.take_step(edit self, step: Step) {
+  index = @rounds.find_last_where(round => round.boat == step.boat) else never
+  round = copy @rounds[index]
+  match step.action {
+    :post(need) => @post(step.boat, need)
+    :offer(who, truck, meters, euros) => @offer(index, who, truck, meters, euros)
+    :change(truck, meters, euros) => @change(index, truck, meters, euros)
+    :withdraw(truck) => @withdraw(index, truck)
+    :set_aside(truck) => @set_aside(index, truck)
+    :look => @look(index)
+    :accept_what_was_seen => @accept(index)
+    :change_need(need) => {
+      changing = Server.decisions.change_need(round.id, Edit.of(round.need, need))
+      expect is_saved(@officer.post_call(changing)) == round.is_open
+      if round.is_open { @rounds[index].need = need }
+    }
+    :call_off => {
+      notice = @officer.send(Server.sailings.one(round.id))
+      expect is_saved(@officer.post_call(Server.decisions.call_off(Seen.of(notice))))
+        == round.is_open
+      @rounds[index].is_open = false
+    }
+    :restart => {
+      kill()
+      start([])
+    }
+  }
+}
+
+fn World.check(self, round: Round) {
+  for who, dispatcher in @dispatchers {
+    own = round.offers.filter(entry => entry.who == who).sorted_by(entry => entry.id[..])
+    shown = dispatcher.send(Server.offers.on_sailing(round.id))
+    expect shown.map(it => (copy it.id, it.terms, it.fate)) == own.map(
+      entry => (copy entry.id, terms_of(entry.meters, entry.euros), round.fate_of(entry))
+    )
+  }
+
+  waiting = round.offers.filter(entry => entry.waits)
+  match @officer.send(Server.desk.review(round.id)).verdict {
+    :open(:covered(proposal)) =>
+      expect round.is_open and round.cheapest().map(set => set.map(bid_of)) == proposal.held
+    :open(:short(shortfall)) => {
+      offered = round.offers.sum(entry => if entry.is_set_aside { 0 } else { entry.meters })
+      expect round.is_open and offered < round.need and shortfall.missing == round.need - offered
+    }
+    :accepted(set) => expect not round.is_open and set.proposal.held == waiting.map(bid_of)
+    :nothing_accepted => expect not round.is_open and waiting.is_empty()
+  }
+}
+
+test "the server agrees with a plain model" (steps: Steps) with scenarios {
+  set_time_limit(5m)
+  play(() => {
+    var world = World { officer: signed_in("admin"), dispatchers: names.map(name => joined(name)) }
+    since = checkpoint()
+    for boat in 0..2 {
+      world.post(boat, 3)
+      for truck in 0..3 { world.offer(boat, truck % 2, truck, 2, 2) }
+    }
+
+    for step in steps {
+      wait(1s)  // so that its mail is sent, and no two offers have the same time
+      world.take_step(step)
+      for round in world.rounds { world.check(round) }
+    }
+
+    wait(6h)  // Both boats have left by then.
+    for edit round in world.rounds { round.is_open = false }
+    for round in world.rounds { world.check(round) }
+    for who, name in names {
+      mails = since.outgoing_calls("MAIL {name}@example.com")
+      sent = mails.map(
+        mail => mail.body.lines()
+          .filter(line => line.starts_with("T"))
+          .map(line => Text(line))
+          .sorted()
+      )
+      expect sent == world.letters.filter(letter => letter.0 == who).map(letter => letter.1)
+    }
+  })
+}
