@@ -60,12 +60,11 @@ fn cost_table(bids: [Bid], need: Size) -> List<List<Int?>> {
   no_bids = List.filled_by(need + 1, meters => if meters == 0 { some(0) } else { none })
   var costs: List<List<Int?>> = [no_bids]
   for count, bid in bids {
+    // There's a finished row for each number of bids so far.
     invariant costs.size == count + 1
-    invariant every done in 0..=count { is_row(costs[done], bids[..done], need) }
+      and every done in 0..=count { is_row(costs[done], bids[..done], need) }
 
-    prove but_last(bids[..count + 1]) == bids[..count]
     row = add_bid(costs[count], bid)
-    prove is_row(row, bids[..count + 1], need)
     costs.push(row)
   }
 
@@ -87,10 +86,8 @@ fn trace_back(bids: [Bid], costs: [List<Int?>], need: Size) -> List<Bid> {
 
   var held = List<Bid>(), left: Int = need, count = bids.size
   while count > 0 {
-    invariant 0 <= left <= need and count <= bids.size
     invariant best_set(bids[..count], left) + held == best_set(bids, need)
 
-    prove but_last(bids[..count]) == bids[..count - 1]
     count -= 1
     if costs[count + 1][left] != costs[count][left] {
       held.insert(0, bids[count])

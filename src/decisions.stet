@@ -37,7 +37,6 @@ export mutation accept(
     fail calls.invalid("Nothing was accepted: {explain(objection)} Look at the offers again.")
   }
 
-  proof standing.has_all_bids(bids, rows, db, sailing_id)
   proof standing.plan_is_right(:covered(seen.value), bids, db, sailing_id, sailing.need)
   offer_ids = seen.value.held.map(bid => bid.id)
   access.check_none_is_own(db, tx, offer_ids)

@@ -118,7 +118,6 @@ pub fn names_the_proposed_set(offer_ids: [Text], db: State, sailing_id: Str, nee
   rows = offers_on(db, sailing_id)
   bids = bids_in_order(rows)
   proposed = plan_for(bids, need)
-  proof standing.has_all_bids(bids, rows, db, sailing_id)
   proof standing.plan_is_right(proposed, bids, db, sailing_id, need)
   proposed is :covered(proposal) and offer_ids == proposal.held.map(bid => bid.id)
 }

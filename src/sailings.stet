@@ -63,7 +63,6 @@ pub fn already_waits(db: State, trip: Trip, plate: Str) -> Bool {
     // A rule calls this partway through a change, when an open posting may have a truck twice.
     if posting.outcome is none { continue }
     if standing_offer_of(db, id, truck) is some(offer_id) and posting.holds(offer_id) {
-      prove standing.holds_truck(db, offer_id, trip, truck)
       return true
     }
   }

@@ -105,7 +105,6 @@ pub fn board_ignores_rivals(user: User, one: State, other: State, now: Now) -> P
     own_offers_agree(a[i].2, b[i].2, one, other, user.id, a[i].0)
   }
 
-  prove identical(a, b)
   agree(one, other, db => board.for_dispatcher(user, db, now))
 }
 

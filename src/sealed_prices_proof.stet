@@ -14,9 +14,6 @@ proof fn own_offers_agree(
   require standing.are_own_offers_on(b, other, user_id, sailing_id), standing.is_in_id_order(b)
   claim a == b
 
-  prove every row in a { b.has(row) }
-  prove every row in b { a.has(row) }
-
   same_members_sorted(a, b, (x, y) => x.id < y.id)
 }
 
@@ -25,9 +22,6 @@ proof fn histories_agree(a: [OfferRow], b: [OfferRow], one: State, other: State,
   require standing.are_own_offers(a, one, user_id), standing.is_in_id_order(a)
   require standing.are_own_offers(b, other, user_id), standing.is_in_id_order(b)
   claim a == b
-
-  prove every row in a { b.has(row) }
-  prove every row in b { a.has(row) }
 
   same_members_sorted(a, b, (x, y) => x.id < y.id)
 }

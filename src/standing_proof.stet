@@ -28,8 +28,6 @@ proof fn is_cheapest_in_any_order(held: [Bid], bids: [Bid], db: State, sailing_i
     if is_set_on(other, db, sailing_id) and freed(other) >= need { cost(held) <= cost(other) }
   } by {
     can_be_put_in_order(other, bids)
-    spec ordered: List<Bid> = in_order(other, bids)
-    prove cost(held) <= cost(ordered)
   }
 }
 
@@ -78,7 +76,6 @@ proof fn can_be_put_in_order(set: [Bid], bids: [Bid]) {
 
   last = bids.last() else return
   if set.find(last) is some(at) {
-    distinct_without(set, at, bid => bid.id)
     can_be_put_in_order(set.without(at), bids[..bids.size - 1])
   } else {
     can_be_put_in_order(set, bids[..bids.size - 1])
