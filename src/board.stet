@@ -34,6 +34,14 @@ pub data DispatcherLine {
 // Leaves out the sailings on which they have no offers.
 export query for_dispatcher(user: User, db: State, now: Now) -> List<DispatcherLine> {
   claim succeeds and every line in result { lists_waiting_trucks(line, db, user.id) }
+  claim succeeds and every id: Text {
+    if db.offers.row(id)?.owner == user.id
+        and standing.saved_offer(db, id) is some(saved)
+        and db.sailings.row(saved.sailing_id) is some(sailing)
+        and sailing.trip.next_boat >= now {
+      result.any(line => line.sailing_id == saved.sailing_id)
+    }
+  }
 
   sailings = own_offers_on_the_board(user, db, now)
   sailings.filter_map(((id, sailing, rows)) => dispatcher_line(id, sailing, rows, now))
