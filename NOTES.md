@@ -6,6 +6,7 @@ The brief doesn't settle these. Each says what the app does today.
 - **Who may offer a truck?** Anyone who joins. The app has no booking list to check a plate against, so the officer sets aside any offer that's wrong.
 - **Do colleagues share their offers?** No. Each account counts as a rival of every other, even within one firm.
 - **What if a ferry is delayed?** Offers close at the departure time that was posted. The officer posts the sailing again, and it then counts as another boat.
+- **May a dispatcher learn that a rival's truck was chosen?** They can, once a boat is posted again: offering that plate is refused because it already waits. They aren't told whose it is, or its price.
 
 ## Rules that must always hold
 
@@ -20,6 +21,10 @@ The brief doesn't settle these. Each says what the app does today.
 - No other set of the standing offers frees enough for less money.
 - The app says that the offers fall short only when all of them together don't free enough.
 - No truck is counted twice on one sailing.
+
+### Boats that are posted again
+- A boat, which is a route and a departure time, can't be posted while it's taking offers. It can be posted again after a decision.
+- A truck that already waits can't be offered again for that boat, so no truck is paid twice for one boat.
 
 ### Accepting
 - A set containing a withdrawn, set-aside or changed offer can't be accepted, even if the offer was changed back.
@@ -38,9 +43,9 @@ The brief doesn't settle these. Each says what the app does today.
 - Plates are compared without case, spaces or punctuation. A dispatcher who offers a plate that's already on offer is told so, but not by whom or for how much.
 - A dispatcher can have 50 offers on one sailing, counting those that are set aside until they remove them.
 - An offer that's set aside keeps the officer's reason, which its dispatcher sees. The truck can be offered again.
-- When a dispatcher is disabled or made an officer, their offers on open sailings are set aside.
+- When a dispatcher is disabled or made an officer, their offers on open sailings are set aside, and an offer that's still on its way is refused.
 - A sailing's times are entered and shown in the time zone of the officer who posted it.
-- A boat, which is a route and a departure time, can't be posted while it's already taking offers. It can be posted again after a decision, and the trucks that already wait can't be offered then.
+- Ports are compared without case, or the spaces around them. Another name for the same port makes it another boat.
 - A sailing stays on the board until its next boat has left.
 - An officer's printout of a sailing has no prices on it, since drivers may see it at the ramp.
 - When a set is accepted, each dispatcher with a standing offer is mailed which of their trucks wait and which sail. A mail that can't be sent before the next boat leaves is dropped.

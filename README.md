@@ -16,23 +16,36 @@ Open http://127.0.0.1:8080, sign in as that admin and post a sailing. In another
     stet accept             # records the saved types, after they change
 
 ## What's proved
-These hold for every call that returns. They take Stet's store and sign-in on trust.
+These are about the server, and hold for every call that returns. They take Stet's store and sign-in on trust.
 
-- **The proposed set is made of the given offers, frees enough, and costs no more than any other set of them that does.** Its total and its excess are right. The app says that offers fall short just when all of them together do. (src/cheapest.stet, src/plan.stet)
-- **The check before accepting passes the set that would be proposed now, and no other.** So every offer in a set that passes is still among the given ones, with the same revision, length and price. (src/plan.stet)
-- **No mutation or job can break these rules** (src/state.stet):
+- **The set that an officer is shown is made of the sailing's standing offers, with none twice. It frees enough, and no other set of them does that for less.** Its total and its excess are right, and the app says that offers fall short just when all of them together do. (src/desk.stet, src/board.stet)
+- **Accepting succeeds just when the sailing is open, the set is the one that would be proposed now, and none of it is the officer's own.** So each offer in it still stands, with the revision, length and price that the officer saw. That very set is saved. (src/decisions.stet)
+- **A dispatcher is told that a truck waits just when its offer is in the accepted set.** That covers what's sent for the sailing's screen, the board and their list of offers, but not the mail. (src/offers.stet, src/board.stet, src/history.stet)
+- **No answer or refusal that a dispatcher gets about sailings or offers depends on a rival's price.** That covers the six queries and three mutations listed in src/sealed_prices.stet, and their profile. It stops there:
+  - An export that's added later isn't covered until it's listed. Nor are mail, timing, the routes for accounts, or the id of a new offer.
+  - After a decision, it compares prices that led to the same set. Which trucks were chosen does tell you something about the prices, as in any auction.
+  - Offering a plate tells you whether it's already on offer, or already waits.
+- **Disabling someone, or making them an officer, leaves them no standing offer on an open sailing.** That they can't make one just afterward is only tested. (src/people.stet)
+- **No mutation or job can break these rules** (src/state.stet). They're about each change, so they don't cover rows that another release saved.
   - Only an officer posts or changes a sailing, though one lapses by itself at its departure. Its route, times and note never change.
   - Once a sailing is decided or has departed, its outcome can't be changed, and nor can its offers.
   - Only its own dispatcher makes, changes or withdraws an offer. An officer can only set it aside. New terms always get a new revision.
+  - An accepted set frees enough, and is the cheapest of the standing offers that does. None of it is the offer of the officer who accepts it.
+  - A boat isn't posted while it's taking offers, and a truck that already waits isn't offered again for that boat.
+  - A truck is on offer once on a sailing.
 - **Only three functions, and those rules, can look inside a saved offer.** Two give a caller only their own, and the third needs an officer's call. (src/main.stet, src/access.stet)
 
+src/standing.stet says what the claims mean by a standing offer and the cheapest set, from the saved rows alone. The claims do share two helpers with the code, `plate_key` and `Trip.is_same_boat`, so which spellings count as the same truck or the same boat is only tested.
+
 ## What's checked on every change
-The server refuses to save an accepted set that isn't the cheapest of the standing offers, one that has the officer's own offer in it, or a second standing offer of one plate on a sailing.
+These aren't proved, but the server refuses to save a change that breaks one.
+- No truck is in two accepted sets for one boat, or twice in one. The proved rules about boats and trucks are meant to rule that out already.
+- Only an officer sets someone else's name.
 
 ## What's only tested
-- That the offers given to the proved functions are just the sailing's standing ones, and how a tie is settled.
-- That no reply gives a dispatcher a rival's price, even indirectly. The tests change one price and compare every reply, before and after a set is accepted. Whether your own truck was chosen does tell you something about the other prices, as in any auction.
-- Everything on the page, the mail, time zones, the limits on offers, boats that are posted twice, races between people, lost replies and restarts.
+- How a tie is settled, what the mail says, and that valid offers, changes and postings are let through. src/model.tests compares the server with a plain model on generated steps.
+- That a price stays sealed through a whole sailing. The tests play it twice with one price changed, and compare every reply: for a price that's new, changed, set aside or withdrawn, and a sailing that's accepted, called off, lapses or is posted again.
+- Everything on the page, including the printout. Also the totals in the officers' history, time zones, the limits on offers, races between people, lost replies and restarts.
 
 ## Finding your way
 - src/ is the server. Start at state.stet, which has the data and its rules, and access.stet, which says who may see what. routes.stet lists the files that the page calls.

@@ -1,6 +1,6 @@
 // What the claims mean by a sailing's offers, and by the cheapest set of them. None of this runs.
-// It reads the saved rows with no index and none of the server's helpers, so that a slip in one of
-// those can't change the claims too.
+// It reads the saved rows with no index and no helper that the server finds them by, so that a slip
+// in one of those can't change the claims too. It only shares what counts as one truck or one boat.
 part standing_proof
 
 import server/private_rows
