@@ -61,6 +61,23 @@ test "a truck is on offer once on a sailing, however its plate is written" with 
   })
 }
 
+test "a truck isn't counted twice because its plate was typed on another keyboard" with scenarios {
+  play(() => {
+    (ann, bo, sailing) = (joined("ann"), joined("bo"), post_sailing(signed_in("admin"), 30))
+    _ = offer_truck(ann, sailing, "CA 1234 AB", 17, 200)
+    plate: Plate = each(
+      "\u{421}\u{410} 1234 \u{410}\u{412}",  // Cyrillic, as in Bulgaria
+      "ＣＡ１２３４ＡＢ",
+      "CA 1234 AB\u{3164}",  // an invisible letter
+    )
+    expect offer_truck(bo, sailing, plate, 17, 200) fails e and e.message.contains("Someone else")
+
+    // This one would be drawn backward, as CA 1234 AB.
+    _ = offer_truck(bo, sailing, "\u{202e}BA 4321 AC", 17, 200)
+    expect bo.send(Server.offers.on_sailing(sailing)).map(it => it.plate) == ["BA 4321 AC"]
+  })
+}
+
 test "nobody can see, change or withdraw a rival's offer" with scenarios {
   play(() => {
     (ann, bo, officer) = (joined("ann"), joined("bo"), signed_in("admin"))

@@ -116,6 +116,15 @@ test "a boat that's posted again can't pay for the same room twice" with scenari
   })
 }
 
+test "a boat isn't on the board twice because of a stray space" with scenarios {
+  play(() => {
+    (officer, posting) = (signed_in("admin"), Posting { ..usual_posting(30), origin: "St Malo" })
+    _ = officer.send(Server.sailings.post("UTC", posting))
+    again = Server.sailings.post("UTC", Posting { ..posting, origin: "St  Malo" })
+    expect officer.send(again) fails e and e.message.contains("already on the board")
+  })
+}
+
 test "of two officers who post the same boat at once, just one succeeds" with scenarios {
   play(() => {
     officers = [signed_in("admin"), invited("olga", :officer).0]
