@@ -40,12 +40,13 @@ The brief doesn't settle these. Each says what the app does today.
 ## Other rules
 - Of two sets that cost the same, the one that does without the latest offer is proposed. Changing an offer makes it the latest.
 - A truck is 1 to 60 m long, its price is €0.01 to €100,000, and a sailing needs 1 to 1,000 m.
-- Plates are compared without case, spaces or punctuation. A dispatcher who offers a plate that's already on offer is told so, but not by whom or for how much.
+- Plates and ports are compared by their letters and digits, without case, spaces, punctuation or invisible characters. Wide letters, other scripts' digits, and the Cyrillic and Greek capitals that look like Latin ones count as the plain ones. Accents count, and O isn't 0.
+- A dispatcher who offers a plate that's already on offer is told so, but not by whom or for how much.
 - A dispatcher can have 50 offers on one sailing, counting those that are set aside until they remove them.
 - An offer that's set aside keeps the officer's reason, which its dispatcher sees. The truck can be offered again.
 - When a dispatcher is disabled or made an officer, their offers on open sailings are set aside, and an offer that's still on its way is refused.
 - A sailing's times are entered and shown in the time zone of the officer who posted it.
-- Ports are compared without case, or the spaces around them. Another name for the same port makes it another boat.
+- Another name for the same port makes it another boat.
 - A sailing stays on the board until its next boat has left.
 - An officer's printout of a sailing has no prices on it, since drivers may see it at the ramp.
 - When a set is accepted, each dispatcher with a standing offer is mailed which of their trucks wait and which sail. A mail that can't be sent before the next boat leaves is dropped.

@@ -1,9 +1,9 @@
 // A dispatcher's offer to hold back one truck, as it's saved.
-import unicode
 import server/private_rows { Private }
 import server/store
 import ./bid { Bid, Length, Price }
 import ./sailing { Sailing }
+import ./spelling { reading_key }
 
 pub type Plate = Text
   where not it.is_blank() and it.char_count() <= 16, "Enter a plate of up to 16 characters."
@@ -73,15 +73,8 @@ pub fn OfferRow.bid(self) -> Bid {
   Bid { id: @id, revision: @offer.revision, meters: @offer.terms.meters, price: @offer.terms.price }
 }
 
-// Two plates are the same truck's if they have the same letters and digits.
-pub fn plate_key(plate: Str) -> Text {
-  var key = ""
-  for character in unicode.name_key(plate).chars {
-    if unicode.is_letter(character) or unicode.is_digit(character) { key.push_char(character) }
-  }
-
-  key
-}
+// Two plates are the same truck's if they read the same.
+pub fn plate_key(plate: Str) -> Text { reading_key(plate) }
 
 expect plate_key("AB 12-345") == "ab12345" and plate_key("gö·x\u{200b}1") == "göx1"
 
@@ -100,9 +93,8 @@ pub OfferIndexes is store.Indexes<Text, Private<Offer>> {
     @owner.add(stored.owner)
     @dispatcher.add((stored.owner, offer.sailing_id))
 
-    // The store refuses a second row with this key, so no truck is counted twice.
-    if offer.stands() {
-      @truck.add_unique((offer.sailing_id, plate_key(offer.plate)))
-    }
+    // `State.rules` keeps a truck from being on offer twice. A unique key would also keep the store
+    // from opening, if a release took two saved plates for one truck that an earlier one hadn't.
+    if offer.stands() { @truck.add((offer.sailing_id, plate_key(offer.plate))) }
   }
 }

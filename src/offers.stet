@@ -8,7 +8,8 @@ import ./access
 import ./bid { Length }
 import ./offer { Fate, Offer, OfferRow, Plate, Terms, plate_key }
 import ./sailing { Sailing }
-import ./sailings { already_waits, standing_offer_of }
+import ./sailings { already_waits, standing_offers_of }
+import ./spelling { visible }
 import ./standing
 import ./state { State }
 
@@ -117,12 +118,14 @@ pub fn tidy_plate(typed: Plate) -> Plate {
   }
 
   // A capital can take more characters than its small letter does.
-  Plate.of(unicode.upper(unicode.trim(typed))) else typed
+  shown = visible(typed)
+  Plate.of(unicode.upper(unicode.trim(shown))) else shown
 }
 
 fn check_not_on_offer(db: State, tx: Tx, sailing_id: Str, plate: Str) {
-  existing_id = standing_offer_of(db, sailing_id, plate_key(plate)) else return
-  message = if db.offers.get(existing_id)?.owner == tx.user_id {
+  existing = standing_offers_of(db, sailing_id, plate_key(plate))
+  if existing.is_empty() { return }
+  message = if existing.any(id => db.offers.get(id)?.owner == tx.user_id) {
     "You've already offered this truck. Change that offer instead."
   } else {
     "Someone else has offered this truck. If it's yours, tell the loading officer."

@@ -2,9 +2,9 @@
 import calls
 import time
 import tzdata
-import unicode
 import zone { LocalTime, Zone }
 import ./sailing { Need, Note, Port, Trip }
+import ./spelling { reading_key }
 
 // The dates and times are what the port's own clock shows.
 pub data Posting {
@@ -23,7 +23,7 @@ const a_year = 8_784h
 
 // Fails with a message at the field that's wrong.
 pub fn Posting.to_trip(self, zone_name: Str, now: Moment) -> Trip {
-  if unicode.name_key(@origin) == unicode.name_key(@destination) {
+  if reading_key(@origin) == reading_key(@destination) {
     fail calls.invalid("That's the port that it leaves from.", field: "destination")
   }
 

@@ -7,7 +7,7 @@ import ./offer { Offer, OfferRow, bids_in_order, plate_key }
 import ./plan { plan_for }
 import ./roles { Role }
 import ./sailing { Need, Sailing, Trip }
-import ./sailings { already_waits, postings_of }
+import ./sailings { already_waits, postings_of, standing_offers_of }
 import ./standing
 import ./state { State }
 
@@ -87,7 +87,7 @@ fn is_only_offer_of(db: State, id: Str, sailing_id: Str, truck: Str) -> Bool {
     if standing.offers_truck(db, other_id, sailing_id, truck) { other_id == id }
   }
 
-  db.offers.all_with_key(it => it.truck, (sailing_id, truck)).keys().all(other_id => other_id == id)
+  standing_offers_of(db, sailing_id, truck).all(other_id => other_id == id)
 }
 
 // Only a new row has to be tested, since an offer's truck and sailing never change.

@@ -1,6 +1,6 @@
 // An overbooked sailing, as it's saved.
-import unicode
 import server/store
+import ./spelling { reading_key }
 
 pub type Port = Text
   where not it.is_blank() and it.char_count() <= 40, "Enter a port, in up to 40 characters."
@@ -21,8 +21,8 @@ pub data Trip {
 // A boat can be posted again, as when it needs still more room after a set has been accepted.
 pub fn Trip.is_same_boat(self, other: Trip) -> Bool {
   @departs == other.departs
-    and unicode.name_key(@origin) == unicode.name_key(other.origin)
-    and unicode.name_key(@destination) == unicode.name_key(other.destination)
+    and reading_key(@origin) == reading_key(other.origin)
+    and reading_key(@destination) == reading_key(other.destination)
 }
 
 // The prices stay in the offers, which are private, and can't change once a set has been accepted.

@@ -60,23 +60,20 @@ pub fn already_waits(db: State, trip: Trip, plate: Str) -> Bool {
       }
     }
 
-    // A rule calls this partway through a change, when an open posting may have a truck twice.
-    if posting.outcome is none { continue }
-    if standing_offer_of(db, id, truck) is some(offer_id) and posting.holds(offer_id) {
-      return true
-    }
+    if standing_offers_of(db, id, truck).any(offer_id => posting.holds(offer_id)) { return true }
   }
 
   false
 }
 
-pub fn standing_offer_of(db: State, sailing_id: Str, truck: Str) -> Text? {
-  claim if result is some(id) { standing.offers_truck(db, id, sailing_id, truck) }
+pub fn standing_offers_of(db: State, sailing_id: Str, truck: Str) -> List<Text> {
   claim every id: Text {
-    if standing.offers_truck(db, id, sailing_id, truck) { result == id }
+    result.has(id) == standing.offers_truck(db, id, sailing_id, truck)
   }
 
-  db.offers.find(it => it.truck, (sailing_id, truck))?.0
+  claim result.strictly_sorted((a, b) => a < b)
+
+  db.offers.all_with_key(it => it.truck, (sailing_id, truck)).keys()
 }
 
 export query board(_: User, db: State, now: Now) -> List<Notice> {

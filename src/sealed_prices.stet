@@ -164,7 +164,7 @@ pub fn offering_ignores_terms(
       and one.sailings.get(id) is some(sailing) {
     truck = plate_key(tidy)
     proof trucks_agree(one, other, changed_id, id, sailing.trip, truck)
-    prove sailings.standing_offer_of(one, id, truck) == sailings.standing_offer_of(other, id, truck)
+    proof offers_of_truck_agree(one, other, changed_id, id, truck)
     prove sailings.already_waits(one, sailing.trip, tidy)
       == sailings.already_waits(other, sailing.trip, tidy)
   }

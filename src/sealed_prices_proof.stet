@@ -44,3 +44,20 @@ proof fn trucks_agree(
     standing.holds_truck(one, id, trip, truck) == standing.holds_truck(other, id, trip, truck)
   }
 }
+
+proof fn offers_of_truck_agree(
+  one: State,
+  other: State,
+  changed_id: Text,
+  sailing_id: Str,
+  truck: Str,
+) {
+  require differ_in_terms(one, other, changed_id)
+  claim sailings.standing_offers_of(one, sailing_id, truck)
+    == sailings.standing_offers_of(other, sailing_id, truck)
+
+  a = sailings.standing_offers_of(one, sailing_id, truck)
+  b = sailings.standing_offers_of(other, sailing_id, truck)
+  prove every id: Text { a.has(id) == b.has(id) }
+  same_members_sorted(a, b, (x, y) => x < y)
+}

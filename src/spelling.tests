@@ -1,6 +1,5 @@
 // The claims take on trust which spellings are one truck or one boat. So these tests write out a
 // known text in many ways that a person would read alike, and see that it's still recognized.
-import unicode
 import ./offer { Plate, plate_key }
 import ./offers { tidy_plate }
 import ./sailing { Port, Trip }
@@ -95,6 +94,6 @@ test "no invisible character makes a difference, or is saved in a plate" {
     if not unicode.is_default_ignorable(character) { continue }
     expect_alike("AB{character}1", "AB1", true)
     expect tidy_plate("AB{character}1") == "AB1"
-    expect tidy_plate("{character}") fails _
+    expect tidy_plate("-{character}") fails _
   }
 }
