@@ -3,7 +3,7 @@ import server/scenarios { TestClient, wait }
 import ./account { joined, signed_in }
 import ./main { play }
 import ./offers { change_offer, offer_truck, terms_of, withdraw_offer }
-import ./sailings { post_sailing }
+import ./sailings { post_sailing, usual_posting }
 
 pub data Market { officer: TestClient, ann: TestClient, bo: TestClient, sailing: Text }
 
@@ -17,6 +17,11 @@ pub fn usual_market() -> Market {
   _ = offer_truck(bo, sailing, "BO 1", 15, 210)
   _ = offer_truck(bo, sailing, "BO 2", 12, 330)
   Market { officer, ann, bo, sailing }
+}
+
+// Posts the usual market's boat once more, for another twelve meters.
+pub fn Market.post_again(self) -> Market {
+  Market { ..self, sailing: @officer.send(Server.sailings.post("UTC", usual_posting(12))) }
 }
 
 pub fn Market.review(self) -> Review { @officer.send(Server.desk.review(@sailing)) }

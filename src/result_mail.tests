@@ -14,6 +14,13 @@ fn mail_to(name: Str, since: Checkpoint) -> List<Text> {
   last_as_reply(sent).body.lines().filter(line => not line.is_blank()).map(line => Text(line))
 }
 
+// Gives what someone was mailed about a truck, in the order that it was sent.
+fn lines_about(plate: Str, name: Str, since: Checkpoint) -> List<Text> {
+  since.outgoing_calls("MAIL {name}@example.com").flat_map(mail => {
+    mail.body.lines().filter(line => line.starts_with("{plate} ")).map(line => Text(line))
+  })
+}
+
 fn subject_to(name: Str, since: Checkpoint) -> Text {
   since.outgoing_calls("MAIL {name}@example.com")[0].header("subject")
 }
@@ -67,5 +74,26 @@ test "a letter isn't sent once the next boat has left" with scenarios {
     set_peer("smtp", :ok)
     wait(1h)
     expect mail_to("bo", since).is_empty()
+  })
+}
+
+test "a late letter doesn't say that a truck sails once it has been held back" with scenarios {
+  play(() => {
+    market = usual_market()
+    set_peer("smtp", :down)
+    accept_set(market, market.proposal())
+    wait(10m)
+    since = checkpoint()
+    set_peer("smtp", :ok)
+    again = market.post_again()
+    _ = offer_truck(market.bo, again.sailing, "BO 2", 12, 330)
+    accept_set(again, again.proposal())
+    wait(30m)
+
+    expect lines_about("BO 2", "bo", since)
+      == ["BO 2 waits for the boat on 1 Mar at 18:30 UTC. You're owed €330.00."]
+    expect lines_about("BO 1", "bo", since)
+      == ["BO 1 waits for the boat on 1 Mar at 18:30 UTC. You're owed €210.00."]
+    expect lines_about("ANN 1", "ann", since) == ["ANN 1 wasn't chosen, and keeps its booking."]
   })
 }

@@ -6,7 +6,7 @@ import ./decisions { accept_set }
 import ./desk { Market, usual_market }
 import ./main { play }
 import ./offers { change_offer, offer_truck, own_offer, terms_of, withdraw_offer }
-import ./sailings { usual_posting }
+import ./sailings
 import ./vetting { bid_of }
 
 type Sequel = stays_open | set_aside | withdrawn | called_off | lapsed | called_off_and_posted_again
@@ -36,7 +36,7 @@ test "a dispatcher can't tell what a rival changed a price to, whatever comes ne
       :lapsed => wait(301m)
       :called_off_and_posted_again => {
         call_off(market)
-        again = post_again(market)
+        again = market.post_again()
         _ = offer_truck(market.bo, again.sailing, "ANN 1", 25, 500)
       }
     }
@@ -55,7 +55,7 @@ test "a boat that's posted again doesn't tell what a rival asked the first time"
     market = usual_market()
     change_secretly(edit worlds, market, plate, low, high)
     accept_set(market, market.proposal())
-    again = post_again(market)
+    again = market.post_again()
     _ = offer_truck(market.ann, again.sailing, "ANN 1", 25, 300)
     expect offer_truck(market.bo, again.sailing, "ANN 2", 17, 100) fails _
     _ = offer_truck(market.bo, again.sailing, "BO 2", 12, 330)
@@ -95,8 +95,4 @@ fn bid_against(market: Market) {
 fn call_off(market: Market) {
   notice = market.officer.send(Server.sailings.one(market.sailing))
   market.officer.send(Server.decisions.call_off(Seen.of(notice)))
-}
-
-fn post_again(market: Market) -> Market {
-  Market { ..market, sailing: market.officer.send(Server.sailings.post("UTC", usual_posting(12))) }
 }
