@@ -1,8 +1,8 @@
 import calls { Seen }
 import server/scenarios { Checkpoint, checkpoint, last_as_reply, set_peer, wait }
-import ./account { joined }
+import ./account { joined, signed_in }
 import ./decisions { accept_set }
-import ./desk { usual_market }
+import ./desk { Market, usual_market }
 import ./main { play }
 import ./offers { offer_truck }
 import ./vetting { bid_of }
@@ -95,5 +95,49 @@ test "a late letter doesn't say that a truck sails once it has been held back" w
     expect lines_about("BO 1", "bo", since)
       == ["BO 1 waits for the boat on 1 Mar at 18:30 UTC. You're owed €210.00."]
     expect lines_about("ANN 1", "ann", since) == ["ANN 1 wasn't chosen, and keeps its booking."]
+  })
+}
+
+// One posting of a boat: how the relay behaves, who offers the trucks that are left, and how long
+// it is until the next posting.
+type Relay = up | down | slow
+type Minutes = Int where 0 <= it <= 12
+data Round { relay: Relay, is_anns: Bool, minutes: Minutes }
+type Rounds = List<Round> where 2 <= it.size <= 3
+
+test "whatever the relay does, the last word on a truck is true" (rounds: Rounds) with scenarios {
+  set_time_limit(5m)
+  play(() => {
+    (officer, ann, bo) = (signed_in("admin"), joined("ann"), joined("bo"))
+    (first, since) = (Market { officer, ann, bo, sailing: "" }, checkpoint())
+
+    // Each posting holds back the first truck that's left, so the last truck always sails.
+    for number, round in rounds {
+      set_peer("smtp", match round.relay {
+        :up => :ok
+        :down => :down
+        :slow => :slow(5s)
+      })
+
+      market = first.post_again()
+      for truck in number..=rounds.size {
+        _ = offer_truck(if round.is_anns { ann } else { bo }, market.sailing, "T{truck}", 12, 1)
+      }
+
+      accept_set(market, market.proposal())
+      wait(1m * round.minutes)
+    }
+
+    set_peer("smtp", :ok)
+    wait(1h)
+    for number, round in rounds {
+      name = if round.is_anns { "ann" } else { "bo" }
+      expect lines_about("T{number}", name, since).last()?.contains("waits") == true
+
+      // A letter is sent again if the relay goes down before it confirms, so repeats count once.
+      letters = Set.of(since.outgoing_calls("MAIL {name}@example.com").map(mail => copy mail.body))
+      expect letters.count(letter => letter.contains("T{rounds.size} wasn't chosen"))
+        == rounds.count(other => other.is_anns == round.is_anns)
+    }
   })
 }
