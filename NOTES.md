@@ -49,4 +49,4 @@ The brief doesn't settle these. Each says what the app does today.
 - Another name for the same port makes it another boat.
 - A sailing stays on the board until its next boat has left.
 - An officer's printout of a sailing has no prices on it, since drivers may see it at the ramp.
-- When a set is accepted, each dispatcher with a standing offer is mailed which of their trucks wait and which sail. A mail that can't be sent before the next boat leaves is dropped.
+- When a set is accepted, each dispatcher with a standing offer is mailed which of their trucks wait and which sail. A mail that can't be sent before the next boat leaves is dropped. One that's delayed leaves out any truck that a later posting has held back since.

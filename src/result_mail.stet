@@ -11,18 +11,24 @@ import ../share/wording { route }
 import ./mail_settings { Mailer }
 import ./offer { OfferRow }
 import ./sailing { Sailing }
-import ./state { database }
+import ./sailings { already_waits }
+import ./state { database, State }
 
 // A letter is written as the set is accepted, so that sending it needs no access to the offers.
 data Letter {
   dispatcher_id: Text,
   sailing_id: Text,
   subject: Text,
-  text: Text,
+  text: Text,  // what comes before the lines
+  lines: List<Line> = [],
   useful_until: Moment,
 }
 
+// `sails` is the truck's plate, if the line says that it keeps its booking.
+data Line { text: Text, sails: Text? = none }
+
 Letter is Json { is_saved = true }
+Line is Json
 
 data Letters {}
 
@@ -38,31 +44,41 @@ pub fn queue_letters(edit tx: Tx, sailing_id: Str, sailing: Sailing, rows: [Offe
     if row.offer.stands() { by_dispatcher.get_or_insert(row.dispatcher_id, []).push(row) }
   }
 
+  trip = sailing.trip
   for dispatcher_id, own in by_dispatcher {
     is_waiting = own.any(row => sailing.holds(row.id))
     Letters {}.add(edit tx, dispatcher_id, Letter {
       dispatcher_id,
       sailing_id,
       subject: if is_waiting { "Hold back for the next ferry" } else { "Your offer wasn't taken" },
-      text: letter_text(sailing, own),
-      useful_until: sailing.trip.next_boat,
+      text: "{route(trip.origin, trip.destination)}, {port_time(trip.departs, trip.zone)}\n\n",
+      lines: own.map(row => line_about(row, sailing)),
+      useful_until: trip.next_boat,
     })
   }
 }
 
-fn letter_text(sailing: Sailing, own: [OfferRow]) -> Text {
-  trip = sailing.trip
-  var text = "{route(trip.origin, trip.destination)}, {port_time(trip.departs, trip.zone)}\n\n"
-  for row in own {
-    if sailing.holds(row.id) {
-      text.add("{row.offer.plate} waits for the boat on {port_time(trip.next_boat, trip.zone)}. ")
-      text.add("You're owed {currency_sign}{row.offer.terms.price}.\n")
-    } else {
-      text.add("{row.offer.plate} wasn't chosen, and keeps its booking.\n")
-    }
+fn line_about(row: OfferRow, sailing: Sailing) -> Line {
+  (plate, trip) = (row.offer.plate, sailing.trip)
+  if not sailing.holds(row.id) {
+    return Line { text: "{plate} wasn't chosen, and keeps its booking.\n", sails: plate }
   }
 
-  text
+  next_boat = port_time(trip.next_boat, trip.zone)
+  owed = "{currency_sign}{row.offer.terms.price}"
+  Line { text: "{plate} waits for the boat on {next_boat}. You're owed {owed}.\n" }
+}
+
+// A letter can be delayed until after a later posting of its boat has held back one of its trucks.
+// This leaves that truck out, and returns none if that was all there was to say.
+fn Letter.text_now(self, db: State) -> Text? {
+  sailing = db.sailings.get(@sailing_id) else panic("a sailing is never removed")
+  still_true = @lines.filter(line => {
+    not already_waits(db, sailing.trip, line.sails else return true)
+  })
+
+  if still_true.is_empty() and not @lines.is_empty() { return none }
+  @text + still_true.map(line => copy line.text).join("")
 }
 
 fn port_time(at: Moment, zone_name: Str) -> Text {
@@ -73,13 +89,17 @@ fn port_time(at: Moment, zone_name: Str) -> Text {
 // Sends the letters until the server stops. account_mail logs what's wrong with the settings.
 pub fn send_letters() {
   (mailer, site_url) = (mail_settings.mailer(), mail_settings.site_url()) catch _ { return }
-  Letters {}.run_calls(database, :one_peer, job => send(mailer, site_url, job))
+
+  // Otherwise a letter that was true as it set out could be overtaken by the one that corrects it.
+  in_turn = jobs.Options { max_concurrent_per_owner: 1 }
+  Letters {}.run_calls(database, :one_peer, job => send(mailer, site_url, job), options: in_turn)
 }
 
 // If this fails, it's called again later.
 fn send(mailer: Mailer, site_url: Href, job: jobs.Job<Letter>) {
   letter = job.value
   if Clock.now() > letter.useful_until { return }
+  text = letter.text_now(database.state()) else return
   member = database.members().get(letter.dispatcher_id) else return
   address = smtp.Address.parse_international(member.name) else return
   link: Href = "{site_url}/sailings/{letter.sailing_id}"
@@ -87,8 +107,9 @@ fn send(mailer: Mailer, site_url: Href, job: jobs.Job<Letter>) {
     sender: smtp.Mailbox { name: "", address: mailer.sender },
     to: [smtp.Mailbox { name: "", address }],
     subject: letter.subject,
-    text: "{letter.text}\n{link}\n",
+    text: "{text}\n{link}\n",
   }
 
+  // A later try can only say less, so no harm is done if a mailbox hides it as a repeat.
   jobs.require_sent(mail.try_send_smtp(mailer.relay, job.idempotency_key, message))
 }

@@ -134,10 +134,12 @@ test "whatever the relay does, the last word on a truck is true" (rounds: Rounds
       name = if round.is_anns { "ann" } else { "bo" }
       expect lines_about("T{number}", name, since).last()?.contains("waits") == true
 
-      // A letter is sent again if the relay goes down before it confirms, so repeats count once.
-      letters = Set.of(since.outgoing_calls("MAIL {name}@example.com").map(mail => copy mail.body))
-      expect letters.count(letter => letter.contains("T{rounds.size} wasn't chosen"))
-        == rounds.count(other => other.is_anns == round.is_anns)
+      // A letter is sent again if the relay goes down before it confirms. So this counts the
+      // letters by their links, of which each posting has its own.
+      links = since.outgoing_calls("MAIL {name}@example.com")
+        .filter(mail => mail.body.contains("T{rounds.size} wasn't chosen"))
+        .map(mail => Text(mail.body.cut_text("https:").1 else ""))
+      expect Set.of(links).size == rounds.count(other => other.is_anns == round.is_anns)
     }
   })
 }
