@@ -74,10 +74,10 @@ fn dispatcher_line(id: Text, sailing: Sailing, rows: [OfferRow], now: Moment) ->
 }
 
 spec fn lists_waiting_trucks(line: DispatcherLine, db: State, dispatcher_id: Str) -> Bool {
-  every plate: Text {
+  db.sailings.row(line.sailing_id) is some(sailing) and every plate: Text {
     line.waiting.has(plate) == any id: Text {
-      standing.is_own_on(db, id, dispatcher_id, line.sailing_id)
-        and standing.is_accepted(db, id)
+      db.offers.row(id)?.owner == dispatcher_id
+        and standing.waits_for(db, id, sailing.trip)
         and standing.saved_offer(db, id)?.plate == plate
     }
   }

@@ -11,6 +11,7 @@ import ./offers { offer_truck, terms_of }
 import ./plan { Proposal }
 import ./posting { Posting }
 import ./sailings { at, usual_posting }
+import ./board
 import ./vetting
 import ./desk
 import ./decisions
@@ -228,6 +229,24 @@ fn World.take_step(edit self, step: Step) {
   }
 }
 
+// Gives the trucks that wait for a boat, whichever posting held them back.
+fn World.waiting_for(self, boat: Int) -> List<Entry> {
+  postings = @rounds.filter(round => round.boat == boat)
+  postings.flat_map(round => round.offers.filter(entry => entry.waits))
+}
+
+fn plates_of(entries: [Entry]) -> List<Text> { entries.map(entry => "T{entry.truck}") }
+
+fn World.check_board(self) {
+  for who, dispatcher in @dispatchers {
+    lines = dispatcher.send(Server.board.for_dispatcher())
+    for round in @rounds {
+      shown = lines.filter(line => line.sailing_id == round.id).flat_map(line => copy line.waiting)
+      expect shown == plates_of(@waiting_for(round.boat).filter(entry => entry.who == who))
+    }
+  }
+}
+
 fn World.check(self, round: Round) {
   for who, dispatcher in @dispatchers {
     own = round.offers.filter(entry => entry.who == who).sorted_by(entry => entry.id[..])
@@ -264,6 +283,7 @@ test "the server agrees with a plain model" (steps: Steps) with scenarios {
       wait(1s)  // so that its mail is sent, and no two offers have the same time
       world.take_step(step)
       for round in world.rounds { world.check(round) }
+      world.check_board()
     }
 
     wait(6h)  // Both boats have left by then.

@@ -127,3 +127,13 @@ pub spec fn holds_truck(db: State, offer_id: Str, trip: Trip, truck: Str) -> Boo
     and posting.outcome is some(:accepted(acceptance))
     and acceptance.offer_ids.has(offer_id)
 }
+
+// Whether this offer is in a set that was accepted on some posting of this trip's boat.
+pub spec fn waits_for(db: State, offer_id: Str, trip: Trip) -> Bool {
+  any posting_id: Text {
+    db.sailings.row(posting_id) is some(posting)
+      and posting.trip.is_same_boat(trip)
+      and posting.outcome is some(:accepted(acceptance))
+      and acceptance.offer_ids.has(offer_id)
+  }
+}
