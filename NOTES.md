@@ -25,6 +25,7 @@ The brief doesn't settle these. Each says what the app does today.
 ### Boats that are posted again
 - A boat, which is a route and a departure time, can't be posted while it's taking offers. It can be posted again after a decision.
 - A truck that already waits can't be offered again for that boat, so no truck is paid twice for one boat.
+- Whichever posting someone looks at, they're told of the trucks that wait for the whole boat: a dispatcher of their own, and the ramp's printout of all of them.
 
 ### Accepting
 - A set containing a withdrawn, set-aside or changed offer can't be accepted, even if the offer was changed back.

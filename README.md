@@ -20,8 +20,9 @@ These are about the server, and hold for every call that returns. They take Stet
 
 - **The set that an officer is shown is made of the sailing's standing offers, with none twice. It frees enough, and no other set of them does that for less.** Its total and its excess are right, and the app says that offers fall short just when all of them together do. (src/desk.stet, src/board.stet)
 - **Accepting succeeds just when the sailing is open, the set is the one that would be proposed now, and none of it is the officer's own.** So each offer in it still stands, with the revision, length and price that the officer saw. That very set is saved. (src/decisions.stet)
-- **A dispatcher is told that a truck waits just when its offer is in the accepted set.** That covers what's sent for the sailing's screen, the board and their list of offers, but not the mail. (src/offers.stet, src/board.stet, src/history.stet)
-- **No answer or refusal that a dispatcher gets about sailings or offers depends on a rival's price.** That covers the six queries and three mutations listed in src/sealed_prices.stet, and their profile. It stops there:
+- **A dispatcher is told that a truck waits just when its offer is in an accepted set,** on any posting of that boat. That covers what's sent for the sailing's screen, the board and their list of offers, but not the mail. (src/waiting.stet, src/offers.stet, src/board.stet, src/history.stet)
+- **The list for the ramp has every truck that waits for the boat, and no others.** (src/waiting.stet, src/desk.stet)
+- **No answer or refusal that a dispatcher gets about sailings or offers depends on a rival's price.** That covers the seven queries and three mutations listed in src/sealed_prices.stet, and their profile. It stops there:
   - An export that's added later isn't covered until it's listed. Nor are mail, timing, the routes for accounts, or the id of a new offer.
   - After a decision, it compares prices that led to the same set. Which trucks were chosen does tell you something about the prices, as in any auction.
   - Offering a plate tells you whether it's already on offer, or already waits.

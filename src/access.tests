@@ -11,6 +11,7 @@ import ./offers { change_offer, offer_truck, terms_of, withdraw_offer }
 import ./people { invited }
 import ./sailings { post_sailing }
 import ./vetting { bid_of }
+import ./waiting
 
 // This fails if a user can see or change what's another's, or use what's only for staff. It finds
 // each export by itself, and what the app is meant to share is listed here.
@@ -22,6 +23,7 @@ test "each route keeps users apart" with scenarios {
     :shared("/_calls/sailings/board"),
     :shared("/_calls/sailings/one"),
     :shared_input("/_calls/offers/*", "sailing_id"),
+    :shared_input("/_calls/waiting/own", "sailing_id"),
   ])
 }
 
@@ -119,6 +121,7 @@ fn set_up_users(name: Str) -> Customer {
   decided = Market { ..open, sailing: post_sailing(clerk, 10) }
   _ = offer_truck(user, decided.sailing, "{name} 2", 17, 200)
   accept_set(decided, decided.proposal())
+  _ = user.send(Server.waiting.own(decided.sailing))
   Customer {
     people: [user],
     staff: [copy admin, copy clerk],  // They may see every user's data.

@@ -7,6 +7,7 @@ import ./sailing { Sailing }
 import ./sailings { on_the_board }
 import ./standing
 import ./state { State }
+import ./waiting { OwnTruck, own_trucks }
 
 pub data OfficerLine { sailing_id: Text, offer_count: Int, verdict: Verdict }
 
@@ -23,7 +24,7 @@ export query for_officer(staff: Staff, db: State, now: Now) -> List<OfficerLine>
   })
 }
 
-// `waiting` has the plates of their trucks that were chosen.
+// `waiting` has the plates of their trucks that were chosen, on any posting of the boat.
 pub data DispatcherLine {
   sailing_id: Text,
   standing: Int = 0,
@@ -31,7 +32,7 @@ pub data DispatcherLine {
   waiting: List<Text> = [],
 }
 
-// Leaves out the sailings on which they have no offers.
+// Leaves out the sailings on which they have no offers, and for which no truck of theirs waits.
 export query for_dispatcher(user: User, db: State, now: Now) -> List<DispatcherLine> {
   claim succeeds and every line in result { lists_waiting_trucks(line, db, user.id) }
   claim succeeds and every id: Text {
@@ -43,33 +44,48 @@ export query for_dispatcher(user: User, db: State, now: Now) -> List<DispatcherL
     }
   }
 
-  sailings = own_offers_on_the_board(user, db, now)
-  sailings.filter_map(((id, sailing, rows)) => dispatcher_line(id, sailing, rows, now))
-}
-
-pub fn own_offers_on_the_board(
-  user: User,
-  db: State,
-  now: Moment,
-) -> List<(Text, Sailing, List<OfferRow>)> {
-  on_the_board(db, now)
-    .map(((id, sailing)) => (copy id, copy sailing, access.own_offers(db, user, id)))
-}
-
-fn dispatcher_line(id: Text, sailing: Sailing, rows: [OfferRow], now: Moment) -> DispatcherLine? {
-  claim (result is none) == rows.is_empty()
-  claim if result is some(line) {
-    line.sailing_id == id and every plate: Text {
-      line.waiting.has(plate) == rows.any(row => row.offer.plate == plate and sailing.holds(row.id))
+  // The page takes a missing line to mean that none of their trucks waits.
+  claim succeeds and every sailing_id: Text {
+    every id: Text {
+      if db.sailings.row(sailing_id) is some(sailing)
+          and sailing.trip.next_boat >= now
+          and db.offers.row(id)?.owner == user.id
+          and standing.waits_for(db, id, sailing.trip) {
+        result.any(line => line.sailing_id == sailing_id)
+      }
     }
   }
 
-  if rows.is_empty() { return none }
+  stakes_on_the_board(user, db, now).filter_map(stake => dispatcher_line(stake, now))
+}
+
+// A dispatcher's offers on a sailing, and their trucks that wait for its boat.
+pub data Stake { id: Text, sailing: Sailing, rows: List<OfferRow>, waiting: List<OwnTruck> }
+
+pub fn stakes_on_the_board(user: User, db: State, now: Moment) -> List<Stake> {
+  on_the_board(db, now).map(((id, sailing)) => Stake {
+    id,
+    sailing,
+    rows: access.own_offers(db, user, id),
+    waiting: own_trucks(user, db, sailing.trip),
+  })
+}
+
+fn dispatcher_line(stake: Stake, now: Moment) -> DispatcherLine? {
+  claim (result is none) == (stake.rows.is_empty() and stake.waiting.is_empty())
+  claim if result is some(line) {
+    line.sailing_id == stake.id and every plate: Text {
+      line.waiting.has(plate) == stake.waiting.any(truck => truck.plate == plate)
+    }
+  }
+
+  Stake { id, sailing, rows, waiting } = stake
+  if rows.is_empty() and waiting.is_empty() { return none }
   DispatcherLine {
     sailing_id: id,
     standing: rows.count(row => row.fate(sailing, now) is :standing),
     set_aside: rows.count(row => row.fate(sailing, now) is :set_aside),
-    waiting: rows.filter(row => row.fate(sailing, now) is :waits).map(row => row.offer.plate),
+    waiting: waiting.map(truck => copy truck.plate),
   }
 }
 

@@ -10,6 +10,7 @@ import ./plan { Plan, Proposal, plan_for, proposal_of }
 import ./sailing { Sailing }
 import ./standing
 import ./state { State }
+import ./waiting { RampTruck }
 
 // A truck is held if it's in the proposed set, or the accepted one.
 pub type Placing = held | spare | set_aside
@@ -32,13 +33,19 @@ pub data AcceptedSet { proposal: Proposal, officer: Text, at: Moment }
 // An open sailing has a plan, which follows the offers. A closed one has what was decided.
 pub type Verdict = open(Plan) | accepted(AcceptedSet) | nothing_accepted
 
-pub data Review { need: Int, offers: List<ListedOffer>, verdict: Verdict }
+// `waiting` is for the whole boat, and the rest is for this posting of it.
+pub data Review { need: Int, offers: List<ListedOffer>, verdict: Verdict, waiting: List<RampTruck> }
 
 export query review(staff: Staff, db: State, now: Now, sailing_id: Text) -> Review {
   claim succeeds == db.sailings.has(sailing_id)
   claim if succeeds { result.verdict.is_right(db, sailing_id, now) }
 
-  // The list for the ramp is made of the offers that are held once a set has been accepted.
+  claim if succeeds {
+    db.sailings.row(sailing_id) is some(saved)
+      and waiting.is_ramp_list(result.waiting, db, saved.trip)
+  }
+
+  // Once a set has been accepted, just its offers are marked as held.
   claim if succeeds and result.verdict is :accepted(_) {
     every offer in result.offers {
       standing.saved_offer(db, offer.id) is some(saved)
@@ -59,7 +66,12 @@ export query review(staff: Staff, db: State, now: Now, sailing_id: Text) -> Revi
   sailing = access.sailing(db, sailing_id)
   rows = access.all_offers(db, staff, sailing_id)
   verdict = verdict_on(db, sailing_id, sailing, rows, now)
-  Review { need: sailing.need, offers: rows.map(row => listed(db, row, verdict)), verdict }
+  Review {
+    need: sailing.need,
+    offers: rows.map(row => listed(db, row, verdict)),
+    verdict,
+    waiting: waiting.ramp_list(staff, db, sailing.trip),
+  }
 }
 
 pub fn verdict_on(

@@ -13,6 +13,7 @@ import ./posting { Posting }
 import ./sailings { at, usual_posting }
 import ./board
 import ./vetting
+import ./waiting
 import ./desk
 import ./decisions
 
@@ -254,18 +255,24 @@ fn World.check(self, round: Round) {
     expect shown.map(it => (copy it.id, it.terms, it.fate)) == own.map(
       entry => (copy entry.id, terms_of(entry.meters, entry.euros), round.fate_of(entry))
     )
+
+    trucks = dispatcher.send(Server.waiting.own(round.id))
+    expect trucks.map(it => copy it.plate)
+      == plates_of(@waiting_for(round.boat).filter(entry => entry.who == who))
   }
 
-  waiting = round.offers.filter(entry => entry.waits)
-  match @officer.send(Server.desk.review(round.id)).verdict {
+  review = @officer.send(Server.desk.review(round.id))
+  expect review.waiting.map(it => copy it.plate) == plates_of(@waiting_for(round.boat))
+  held = round.offers.filter(entry => entry.waits)
+  match review.verdict {
     :open(:covered(proposal)) =>
       expect round.is_open and round.cheapest().map(set => set.map(bid_of)) == proposal.held
     :open(:short(shortfall)) => {
       offered = round.offers.sum(entry => if entry.is_set_aside { 0 } else { entry.meters })
       expect round.is_open and offered < round.need and shortfall.missing == round.need - offered
     }
-    :accepted(set) => expect not round.is_open and set.proposal.held == waiting.map(bid_of)
-    :nothing_accepted => expect not round.is_open and waiting.is_empty()
+    :accepted(set) => expect not round.is_open and set.proposal.held == held.map(bid_of)
+    :nothing_accepted => expect not round.is_open and held.is_empty()
   }
 }
 

@@ -14,6 +14,7 @@ import ./result_mail
 import ./sailings
 import ./state { database }
 import ./vetting
+import ./waiting
 
 // To keep one user from filling the server, add `calls_per_tenant` (`stet doc OVERLOAD`).
 pub fn config() -> http.Config {
@@ -34,6 +35,7 @@ pub fn add(edit router: backend.Router) {
   reset.add_routes(edit router)
   sailings.add_routes(edit router)
   vetting.add_routes(edit router)
+  waiting.add_routes(edit router)
   backend.add_sign_out(edit router, database)
   router.background(() => sailings.lapse_when_due())
   router.background(() => result_mail.send_letters())

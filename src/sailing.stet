@@ -56,10 +56,15 @@ pub fn Sailing.held_ids(self) -> [Text] {
 
 pub fn Sailing.holds(self, offer_id: Str) -> Bool { @held_ids().has(offer_id) }
 
-pub data SailingIndexes { next_boat: store.Index<Moment>, lapses: store.Due }
+pub data SailingIndexes {
+  departs: store.Index<Moment>,
+  next_boat: store.Index<Moment>,
+  lapses: store.Due,
+}
 
 pub SailingIndexes is store.Indexes<Text, Sailing> {
   fn add_keys(edit self, _id: Text, sailing: Sailing) {
+    @departs.add(sailing.trip.departs)
     @next_boat.add(sailing.trip.next_boat)
     if sailing.outcome is none { @lapses.add(sailing.trip.departs) }
   }

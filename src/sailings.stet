@@ -42,7 +42,8 @@ pub fn postings_of(db: State, trip: Trip) -> List<(Text, Sailing)> {
     }
   }
 
-  on_the_board(db, trip.departs).filter(((_, other)) => other.trip.is_same_boat(trip))
+  same_time = db.sailings.all_with_key(it => it.departs, trip.departs).to_list()
+  same_time.filter(((_, other)) => other.trip.is_same_boat(trip))
 }
 
 // Whether a set that was accepted for this trip's boat, on any posting, has this truck in it.

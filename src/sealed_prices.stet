@@ -16,6 +16,7 @@ import ./sailing { Trip }
 import ./sailings
 import ./standing
 import ./state { State }
+import ./waiting
 
 // The two are the same but for other people's offers, which may differ in any way.
 spec fn differ_in_rivals(one: State, other: State, user_id: Str) -> Bool {
@@ -93,16 +94,29 @@ pub fn history_ignores_rivals(user: User, one: State, other: State, now: Now) ->
   proof_only(trucks and past)
 }
 
+pub fn waiting_ignores_rivals(user: User, one: State, other: State, id: Text) -> ProofOnly<Bool>
+    fails nothing {
+  proved require differ_in_rivals(one, other, user.id)
+  claim result
+
+  if one.sailings.get(id) is some(sailing) {
+    proof own_trucks_agree(user, one, other, sailing.trip)
+  }
+
+  agree(one, other, db => waiting.own(user, db, id))
+}
+
 pub fn board_ignores_rivals(user: User, one: State, other: State, now: Now) -> ProofOnly<Bool>
     fails nothing {
   proved require differ_in_rivals(one, other, user.id)
   claim result
 
-  a = board.own_offers_on_the_board(user, one, now)
-  b = board.own_offers_on_the_board(user, other, now)
+  a = board.stakes_on_the_board(user, one, now)
+  b = board.stakes_on_the_board(user, other, now)
   prove a.size == b.size
   prove every i in 0..a.size { a[i] == b[i] } by {
-    own_offers_agree(a[i].2, b[i].2, one, other, user.id, a[i].0)
+    own_offers_agree(a[i].rows, b[i].rows, one, other, user.id, a[i].id)
+    own_trucks_agree(user, one, other, a[i].sailing.trip)
   }
 
   agree(one, other, db => board.for_dispatcher(user, db, now))

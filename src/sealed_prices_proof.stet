@@ -26,6 +26,20 @@ proof fn histories_agree(a: [OfferRow], b: [OfferRow], one: State, other: State,
   same_members_sorted(a, b, (x, y) => x.id < y.id)
 }
 
+proof fn own_trucks_agree(user: User, one: State, other: State, trip: Trip) {
+  require differ_in_rivals(one, other, user.id)
+  claim waiting.own_trucks(user, one, trip) == waiting.own_trucks(user, other, trip)
+
+  holds = waiting.holds_on(one, trip)
+  prove holds == waiting.holds_on(other, trip)
+  prove every hold in holds {
+    waiting.own_truck(user, one, hold) == waiting.own_truck(user, other, hold)
+  }
+
+  prove holds.filter_map(hold => waiting.own_truck(user, one, hold))
+    == holds.filter_map(hold => waiting.own_truck(user, other, hold))
+}
+
 proof fn trucks_agree(
   one: State,
   other: State,

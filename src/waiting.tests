@@ -1,9 +1,12 @@
+import calls { Seen }
 import test_tabs { css }
 import server/scenarios
 import ./decisions { accept_set }
 import ./desk { Market, usual_market }
 import ./main { play }
 import ./offers { offer_truck }
+import ./posting { Posting }
+import ./sailings { at, usual_posting }
 
 // ANN 2 and BO 1 wait from the first posting of a boat, and BO 2 from the second.
 fn two_postings() -> (Market, Market) {
@@ -42,5 +45,41 @@ test "the printout for the ramp has the trucks of every posting" with scenarios,
         == ["ANN 2, 17 m, ann", "BO 1, 15 m, bo", "BO 2, 12 m, bo"]
       expect not office.screen().contains("€")
     }
+  })
+}
+
+test "a posting that's open or called off still tells of the trucks that wait"
+    with scenarios, test_tabs {
+  play(() => {
+    first = usual_market()
+    accept_set(first, first.proposal())
+    second = first.post_again()
+    board = second.bo.open_tab("/")
+    expect board.texts(css(".line small")) == ["Name your price, 1 already waiting", "BO 1"]
+    expect second.open_for(second.bo).is_visible("BO 1 will wait for the next boat")
+
+    notice = second.officer.send(Server.sailings.one(second.sailing))
+    second.officer.send(Server.decisions.call_off(Seen.of(notice)))
+    board.reload()
+    expect board.texts(css(".line small")) == ["BO 1", "BO 1"]
+    expect second.open_for(second.officer)
+      .is_visible("Held back on another posting of this boat: ANN 2 and BO 1.")
+  })
+}
+
+test "each truck is told the next boat that its own posting named" with scenarios, test_tabs {
+  play(() => {
+    first = usual_market()
+    accept_set(first, first.proposal())
+    later = Posting { ..usual_posting(12), next_time: at("22:00") }
+    second = Market { ..first, sailing: first.officer.send(Server.sailings.post("UTC", later)) }
+    _ = offer_truck(second.bo, second.sailing, "BO 2", 12, 330)
+    accept_set(second, second.proposal())
+    expect second.open_for(second.bo).texts(css(".result h2, .result h2 + p")) == [
+      "BO 1 will wait for the next boat",
+      "It leaves on Mar 1, 6:30 PM. You're owed €210.",
+      "BO 2 will wait for the next boat",
+      "It leaves on Mar 1, 10:00 PM. You're owed €330.",
+    ]
   })
 }

@@ -35,10 +35,7 @@ pub view DispatcherLine(notice: Notice) {
   line = loaded.first_where(it => it.sailing_id == notice.id)
     else board.DispatcherLine { sailing_id: notice.id }
 
-  if not line.waiting.is_empty() {
-    <span class="badge success">{line.waiting.size.with_noun("truck waits", "trucks wait")}</span>
-    <small>{locale.list(line.waiting)}</small>
-  } else if notice.status is :open {
+  if notice.status is :open {
     <StatusBadge status={:open}/>
     <small>
       if line.standing == 0 {
@@ -47,7 +44,11 @@ pub view DispatcherLine(notice: Notice) {
         "{line.standing.with_noun("truck", "trucks")} on offer"
       }
       if line.set_aside > 0 { ", {line.set_aside} set aside" }
+      if not line.waiting.is_empty() { ", {line.waiting.size} already waiting" }
     </small>
+  } else if not line.waiting.is_empty() {
+    <span class="badge success">{line.waiting.size.with_noun("truck waits", "trucks wait")}</span>
+    <small>{locale.list(line.waiting)}</small>
   } else {
     <StatusBadge status={notice.status}/>
     <small>"None of your trucks waits"</small>

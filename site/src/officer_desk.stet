@@ -2,6 +2,7 @@
 import ../../src/desk
 import ../../src/sailings { Notice }
 import ./offer_table { OfferTable }
+import ./ramp_list { RampList }
 import ./verdicts { Accepted, FallsShort, NothingAccepted, ProposedSet }
 
 pub view OfficerDesk(notice: Notice) {
@@ -19,6 +20,7 @@ pub view OfficerDesk(notice: Notice) {
         :accepted(set) => <Accepted notice={notice} review={review} set={set}/>
         :nothing_accepted => <NothingAccepted/>
       }
+      <RampList notice={notice} trucks={review.waiting}/>
     </div>
     <OfferTable offers={review.offers} is_open={review.verdict is :open(_)}/>
   } else {

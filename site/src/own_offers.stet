@@ -6,13 +6,17 @@ import widgets/toasts
 import ../../share/money { Money }
 import ../../src/offers { OwnOffer }
 import ../../src/sailings { Notice }
+import ../../src/waiting { OwnTruck }
 import ./offer_forms { NewOfferForm, OfferEditor }
 import ./parts { FateBadge, PlateTag, price_text }
 import ./trip_text
 
-pub view OwnOffers(notice: Notice, offers: List<OwnOffer>) {
-  if notice.status is not :open and not offers.is_empty() {
-    <Result notice={notice} offers={offers}/>
+// `offers` are on this posting, and `waiting` is for the whole boat.
+pub view OwnOffers(notice: Notice, offers: List<OwnOffer>, waiting: List<OwnTruck>) {
+  if not waiting.is_empty() {
+    <WaitingTrucks notice={notice} waiting={waiting}/>
+  } else if notice.status is not :open and not offers.is_empty() {
+    <div class="alert result" role="status"><h2>"None of your trucks was chosen to wait"</h2></div>
   }
   <div class.with-side={notice.status is :open}>
     <div class="card stack">
@@ -22,8 +26,10 @@ pub view OwnOffers(notice: Notice, offers: List<OwnOffer>) {
           <Icon name={icons.truck}/>
           if notice.status is :open {
             <p>"Could one of your trucks take the next boat? Name your price for waiting."</p>
-          } else {
+          } else if waiting.is_empty() {
             <p>"You offered no trucks on this sailing."</p>
+          } else {
+            <p>"You offered no more trucks on this posting."</p>
           }
         </div>
       }
@@ -40,23 +46,25 @@ pub view OwnOffers(notice: Notice, offers: List<OwnOffer>) {
   </div>
 }
 
-view Result(notice: Notice, offers: List<OwnOffer>) {
-  waiting = offers.filter(offer => offer.fate is :waits)
+// Each posting of a boat names its own next boat, and those may differ.
+view WaitingTrucks(notice: Notice, waiting: List<OwnTruck>) {
+  for next_boat in Set.of(waiting.map(truck => truck.hold.next_boat)) key next_boat {
+    trucks = waiting.filter(truck => truck.hold.next_boat == next_boat)
+    plates = locale.list(trucks.map(truck => truck.plate))
+    owed = Money.units(trucks.sum(truck => truck.price.units))
 
-  <div class="alert result" class.success={not waiting.is_empty()} role="status">
-    if waiting.is_empty() {
-      <h2>"None of your trucks was chosen to wait"</h2>
-    } else {
-      plates = locale.list(waiting.map(offer => offer.plate))
-      owed = Money.units(waiting.sum(offer => offer.terms.price.units))
+    <div class="alert result success" role="status">
       <hgroup>
         <h2>"{plates} will wait for the next boat"</h2>
         <p>
-          "It leaves on {trip_text.day_and_clock(notice.trip, notice.trip.next_boat)}. You're owed {price_text(owed)}."
+          "It leaves on {trip_text.day_and_clock(notice.trip, next_boat)}. You're owed {price_text(owed)}."
         </p>
+        if trucks.any(truck => truck.hold.sailing_id != notice.id) {
+          <p>"This boat was posted more than once, and that covers all of its postings."</p>
+        }
       </hgroup>
-    }
-  </div>
+    </div>
+  }
 }
 
 view OfferRow(offer: OwnOffer, is_open: Bool) {

@@ -20,7 +20,7 @@ pub view SailingControls(notice: Notice) {
       on.click={
         is_sure = await dialog.confirm(
           "Take no offers for this sailing?",
-          detail: "No truck is held back, and nothing is owed. This can't be undone.",
+          detail: "This posting holds back no truck, and nothing is owed for it. This can't be undone.",
           accept: "Take no offers",
           is_destructive: true,
         )

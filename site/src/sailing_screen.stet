@@ -4,6 +4,7 @@ import widgets/relative_time { RelativeTime }
 import ../../src/account
 import ../../src/offers
 import ../../src/sailings { Notice }
+import ../../src/waiting
 import ./layout { Shell }
 import ./officer_desk { OfficerDesk }
 import ./own_offers { OwnOffers }
@@ -15,6 +16,7 @@ view SailingScreen(id: Text) at "/sailings/{id}" in Shell {
   live me = await Server.account.me()
   live notice = await Server.sailings.one(id)
   live own = await Server.offers.on_sailing(id)
+  live own_trucks = await Server.waiting.own(id)
 
   <title>{trip_text.route(@notice.trip)}</title>
   <TripBanner notice={@notice}>
@@ -23,7 +25,7 @@ view SailingScreen(id: Text) at "/sailings/{id}" in Shell {
   if @me.is_officer {
     <OfficerDesk notice={@notice}/>
   } else {
-    <OwnOffers notice={@notice} offers={@own}/>
+    <OwnOffers notice={@notice} offers={@own} waiting={@own_trucks}/>
   }
 }
 

@@ -1,2 +1,1 @@
 header hgroup { margin: 0 }
-.ramp-list { font-size: 1.25rem; line-height: 2 }

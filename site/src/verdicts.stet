@@ -50,13 +50,6 @@ pub view Accepted(notice: Notice, review: Review, set: AcceptedSet) {
     </button>
   </header>
   <HeldTrucks review={review} proposal={set.proposal}/>
-
-  // Drivers can see a sheet at the ramp, so a printout has this list in place of any price.
-  <ol class="print-only ramp-list">
-    for offer in review.offers if offer.placing is :held {
-      <li>"{offer.plate}, {offer.bid.meters} m, {offer.dispatcher}"</li>
-    }
-  </ol>
 }
 
 view HeldTrucks(review: Review, proposal: Proposal) {
@@ -80,6 +73,6 @@ pub view FallsShort(review: Review, shortfall: Shortfall) {
 pub view NothingAccepted() {
   <hgroup>
     <h2>"No set was accepted"</h2>
-    <p>"No truck was held back, and nothing is owed."</p>
+    <p>"This posting held back no truck, and nothing is owed for it."</p>
   </hgroup>
 }

@@ -1,0 +1,1 @@
+.ramp-list { font-size: 1.25rem; line-height: 2 }
