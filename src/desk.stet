@@ -45,11 +45,23 @@ export query review(staff: Staff, db: State, now: Now, sailing_id: Text) -> Revi
       and waiting.is_ramp_list(result.waiting, db, saved.trip)
   }
 
+  // The page draws a set from this list, so it has to agree with the set that Accept sends.
+  claim if succeeds and result.verdict is :open(:covered(proposal)) {
+    every offer in result.offers { (offer.placing is :held) == proposal.held.has(offer.bid) }
+  }
+
+  claim if succeeds {
+    every offer in result.offers {
+      standing.saved_offer(db, offer.id) is some(saved)
+        and (offer.bid.id, offer.plate) == (offer.id, saved.plate)
+        and (offer.bid.meters, offer.bid.price) == (saved.terms.meters, saved.terms.price)
+    }
+  }
+
   // Once a set has been accepted, just its offers are marked as held.
   claim if succeeds and result.verdict is :accepted(_) {
     every offer in result.offers {
       standing.saved_offer(db, offer.id) is some(saved)
-        and offer.plate == saved.plate
         and (offer.placing is :held)
           == (saved.set_aside is none and standing.is_accepted(db, offer.id))
     }
