@@ -3,9 +3,12 @@
 ## Open questions
 The brief doesn't settle these. Each says what the app does today.
 - **Which currency?** Euros, to the cent. It's one constant, in share/money.stet. The app records what's owed, and pays nobody.
-- **Who may offer a truck?** Anyone who joins. The app has no booking list to check a plate against, so the officer sets aside any offer that's wrong.
+- **Who may offer a truck?** Anyone who joins. The app has no booking list to check a plate against, so the officer sets aside any offer that's wrong. So a stranger can offer your truck, which keeps you from offering it, or has it held back without your being told. They can use your name too, which is all that the officer's list shows. Letting only invited dispatchers in, or checking a booking list, would curb that.
+- **May someone who has seen the prices make an offer?** An officer's own account can't. But an officer can make a second account, undercut the rest by a cent and accept that. One who's made a dispatcher can offer at once, on sailings whose prices they've seen. Only admins could be allowed to let dispatchers in, and a former officer could be kept off those sailings.
 - **Do colleagues share their offers?** No. Each account counts as a rival of every other, even within one firm.
-- **What if a ferry is delayed?** Offers close at the departure time that was posted. The officer posts the sailing again, and it then counts as another boat.
+- **What if a ferry is delayed?** Offers close at the departure time that was posted. The officer posts the sailing again, and it then counts as another boat. **So a truck that already waits can be offered and paid again,** though it frees no more room, unless the officer sets it aside. A way to delay a sailing would close that, but dispatchers priced the old times.
+- **Whose clock are the times on?** That of the officer's browser, which the form names. An officer who's away from the port posts the wrong moment, so offers close at the wrong time, and the same boat can be on the board twice. A list of ports with their zones would settle this, and which names are one port.
+- **Do a plate's spaces and country matter?** No. So K-OM 123 and KO-M 123, which are two German trucks, count as one, and the second has to add something to its plate to be offered. Telling them apart would let one truck be offered twice by moving a space.
 - **May a dispatcher learn that a rival's truck was chosen?** They can, once a boat is posted again: offering that plate is refused because it already waits. They aren't told whose it is, or its price.
 
 ## Rules that must always hold
@@ -30,7 +33,7 @@ The brief doesn't settle these. Each says what the app does today.
 ### Accepting
 - A set containing a withdrawn, set-aside or changed offer can't be accepted, even if the offer was changed back.
 - What's accepted is just the set that the officer was looking at, and it's still the cheapest at that moment.
-- Nobody accepts their own offer.
+- Nobody accepts an offer that their own account made.
 - A sailing is decided once, before it departs. After that neither it nor its offers ever change, so a truck that waits is owed just what its dispatcher asked.
 - The route, the times and the note that an offer was made for never change.
 
@@ -46,7 +49,7 @@ The brief doesn't settle these. Each says what the app does today.
 - A dispatcher can have 50 offers on one sailing, counting those that are set aside until they remove them.
 - An offer that's set aside keeps the officer's reason, which its dispatcher sees. The truck can be offered again.
 - When a dispatcher is disabled or made an officer, their offers on open sailings are set aside, and an offer that's still on its way is refused.
-- A sailing's times are entered and shown in the time zone of the officer who posted it.
+- A sailing's times are shown in the time zone of the officer who posted it. When the clocks go back and a time comes twice, it means the first.
 - Another name for the same port makes it another boat.
 - A sailing stays on the board until its next boat has left.
 - An officer's printout of a sailing has no prices on it, since drivers may see it at the ramp.

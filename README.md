@@ -18,7 +18,7 @@ Open http://127.0.0.1:8080, sign in as that admin and post a sailing. In another
 ## What's proved
 These are about the server, and hold for every call that returns. They take Stet's store and sign-in on trust.
 
-- **The set that an officer is shown is made of the sailing's standing offers, with none twice. It frees enough, and no other set of them does that for less.** Its total and its excess are right, and the app says that offers fall short just when all of them together do. (src/desk.stet, src/board.stet)
+- **The set that an officer is shown is made of the sailing's standing offers, with none twice. It frees enough, and no other set of them does that for less.** The trucks that are marked as proposed are that set's. Its total and its excess are right, and the app says that offers fall short just when all of them together do. (src/desk.stet, src/board.stet)
 - **Accepting succeeds just when the sailing is open, the set is the one that would be proposed now, and none of it is the officer's own.** So each offer in it still stands, with the revision, length and price that the officer saw. That very set is saved. (src/decisions.stet)
 - **A dispatcher is told that a truck waits just when its offer is in an accepted set,** on any posting of that boat. That covers what's sent for the sailing's screen, the board and their list of offers, but not the mail. (src/waiting.stet, src/offers.stet, src/board.stet, src/history.stet)
 - **The list for the ramp has every truck that waits for the boat, and no others.** (src/waiting.stet, src/desk.stet)
@@ -38,6 +38,8 @@ These are about the server, and hold for every call that returns. They take Stet
 
 src/standing.stet says what the claims mean by a standing offer and the cheapest set, from the saved rows alone. The claims do share two helpers with the code, `plate_key` and `Trip.is_same_boat`, so which spellings count as the same truck or the same boat is only tested.
 
+These rules know a person by their account, a truck by its plate, and a boat by its ports and departure time. So they don't stop an officer who has a second account, a made-up plate, or a truck being paid again when a delayed ferry is posted with a new time. NOTES.md has those as open questions.
+
 ## What's checked on every change
 These aren't proved, but the server refuses to save a change that breaks one.
 - No truck is in two accepted sets for one boat, or twice in one. The proved rules about boats and trucks are meant to rule that out already.
@@ -45,8 +47,9 @@ These aren't proved, but the server refuses to save a change that breaks one.
 
 ## What's only tested
 - How a tie is settled, what the mail says, and that valid offers, changes and postings are let through. src/model.tests compares the server with a plain model on generated steps.
+- That the last mail about a truck is true when the relay is slow or down, and that plates and ports are the same just if they read the same.
 - That a price stays sealed through a whole sailing. The tests play it twice with one price changed, and compare every reply: for a price that's new, changed, set aside or withdrawn, and a sailing that's accepted, called off, lapses or is posted again.
-- Everything on the page, including the printout. Also the totals in the officers' history, time zones, the limits on offers, races between people, lost replies and restarts.
+- Everything on the page, including the printout. Also the dispatchers' names in an officer's lists, the totals in the officers' history, time zones, the limits on offers, races between people, lost replies and restarts.
 
 ## Finding your way
 - src/ is the server. Start at state.stet, which has the data and its rules, and access.stet, which says who may see what. routes.stet lists the files that the page calls.
