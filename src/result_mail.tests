@@ -5,6 +5,7 @@ import ./decisions { accept_set }
 import ./desk { Market, usual_market }
 import ./main { play }
 import ./offers { offer_truck }
+import ./overlaps { first_posting, hold_back, post_at }
 import ./vetting { bid_of }
 
 fn mail_to(name: Str, since: Checkpoint) -> List<Text> {
@@ -95,6 +96,25 @@ test "a late letter doesn't say that a truck sails once it has been held back" w
     expect lines_about("BO 1", "bo", since)
       == ["BO 1 waits for the boat on 1 Mar at 18:30 UTC. You're owed €210.00."]
     expect lines_about("ANN 1", "ann", since) == ["ANN 1 wasn't chosen, and keeps its booking."]
+  })
+}
+
+test "a late letter leaves out a truck that a delayed ferry has held back" with scenarios {
+  play(() => {
+    first = first_posting()
+    set_peer("smtp", :down)
+    _ = offer_truck(first.bo, first.sailing, "BO 2", 17, 300)
+    hold_back(first, "BO 1")
+    hold_back(post_at(first, "15:00", "18:30"), "BO 2")
+    wait(10m)
+    since = checkpoint()
+    set_peer("smtp", :ok)
+    wait(30m)
+
+    for plate in ["BO 1", "BO 2"] {
+      expect lines_about(plate, "bo", since)
+        == ["{plate} waits for the boat on 1 Mar at 18:30 UTC. You're owed €210.00."]
+    }
   })
 }
 

@@ -1,0 +1,158 @@
+// A ferry that's delayed is posted again with a later time, and the two postings then overlap.
+import calls { Seen }
+import tasks
+import test_tabs { css }
+import server/scenarios { wait }
+import ./account { joined, signed_in }
+import ./decisions { accept_set }
+import ./desk { Market, figures }
+import ./main { play }
+import ./offer { Plate }
+import ./offers { offer_by_form, offer_truck, terms_of, withdraw_offer }
+import ./posting { Posting }
+import ./sailing { Port }
+import ./sailings { at, usual_posting }
+import ./vetting { bid_of }
+
+// A posting from Hirtshals that needs 17 m, and has no offers yet.
+pub fn first_posting(departs: Str = "14:00", next_boat: Str = "18:30") -> Market {
+  people = Market { officer: signed_in("admin"), ann: joined("ann"), bo: joined("bo"), sailing: "" }
+  post_at(people, departs, next_boat)
+}
+
+pub fn post_at(market: Market, departs: Str, next_boat: Str, to: Port = "Larvik") -> Market {
+  posting = Posting {
+    ..usual_posting(17),
+    destination: to,
+    time: at(departs),
+    next_time: at(next_boat),
+  }
+
+  Market { ..market, sailing: market.officer.send(Server.sailings.post("UTC", posting)) }
+}
+
+// Bo offers a truck of 17 m for €210, and it's accepted.
+pub fn hold_back(market: Market, plate: Plate) {
+  _ = offer_truck(market.bo, market.sailing, plate, 17, 210)
+  accept_set(market, market.proposal())
+}
+
+fn printout(market: Market) -> List<Text> {
+  office = market.open_for(market.officer)
+  office.set_printing(true)
+  expect not office.screen().contains("€")
+  lines = office.texts(css(".ramp-list li"))
+  office.close()
+  lines
+}
+
+const waits = "This truck is already waiting for the next boat."
+
+test "a delayed ferry doesn't pay a truck twice" with scenarios, test_tabs {
+  play(() => {
+    first = first_posting()
+    hold_back(first, "BO 1")
+    delayed = post_at(first, "15:00", "18:30")
+    bos = delayed.open_for(delayed.bo)
+    offer_by_form(bos, "bo-1", "17", "210")
+    expect bos.is_visible(waits) and bos.is_visible("BO 1 will wait for the next boat")
+
+    _ = offer_truck(delayed.ann, delayed.sailing, "AN 1", 17, 250)
+    accept_set(delayed, delayed.proposal())
+    expect figures(first.officer.open_tab("/history")) == ["€460", "2", "34 m"]
+    for posting in [first, delayed] {
+      expect printout(posting) == [
+        "BO 1, 17 m, bo, for the boat on Mar 1, 6:30 PM",
+        "AN 1, 17 m, ann, for the boat on Mar 1, 6:30 PM",
+      ]
+    }
+  })
+}
+
+test "a truck that waits can be offered on its next boat, or another route"
+    with scenarios, test_tabs {
+  play(() => {
+    first = first_posting()
+    hold_back(first, "BO 1")
+    for posting in [post_at(first, "18:29", "22:00"), post_at(first, "10:00", "14:01")] {
+      expect offer_truck(first.bo, posting.sailing, "BO 1", 17, 210) fails e and e.message == waits
+    }
+
+    apart = [
+      post_at(first, "18:30", "22:00"),
+      post_at(first, "11:00", "14:00"),
+      post_at(first, "15:00", "18:30", to: "Bergen"),
+    ]
+    for posting in apart {
+      _ = offer_truck(first.bo, posting.sailing, "BO 1", 17, 210)
+      expect printout(posting).is_empty()
+    }
+  })
+}
+
+type Release = withdrawn | set_aside | called_off | passed_over | departed
+
+test "a truck is on offer on one of two overlapping postings at a time" with scenarios {
+  play(() => {
+    first = first_posting()
+    (officer, second) = (copy first.officer, post_at(first, "15:00", "18:30"))
+    _ = offer_truck(first.bo, first.sailing, "BO 1", 17, 210)
+    expect offer_truck(first.bo, second.sailing, "BO 1", 17, 210) fails e
+      and e.message
+        == "You've already offered this truck on an overlapping posting. Withdraw that offer first."
+    expect offer_truck(first.ann, second.sailing, "bo-1", 17, 210) fails e
+      and e.message
+        == "Someone else has offered this truck on an overlapping posting. If it's yours, tell the loading officer."
+
+    match each(Release.all) {
+      :withdrawn => withdraw_offer(first.bo, first.sailing, "BO 1")
+      :set_aside => officer.send(Server.vetting.set_aside(Seen.of(bid_of(first, "BO 1")), "Late"))
+      :called_off => {
+        notice = officer.send(Server.sailings.one(first.sailing))
+        officer.send(Server.decisions.call_off(Seen.of(notice)))
+      }
+      :passed_over => {
+        _ = offer_truck(first.ann, first.sailing, "AN 1", 17, 200)
+        accept_set(first, first.proposal())
+      }
+      :departed => wait(5h)
+    }
+
+    _ = offer_truck(first.bo, second.sailing, "BO 1", 17, 210)
+    accept_set(second, second.proposal())
+  })
+}
+
+test "of two offers of a truck at once on overlapping postings, just one stands" with scenarios {
+  play(() => {
+    first = first_posting()
+    second = post_at(first, "15:00", "18:30")
+    racers = [
+      first.ann.new_call(Server.offers.add(first.sailing, "BO 1", terms_of(17, 210))),
+      first.bo.new_call(Server.offers.add(second.sailing, "BO 1", terms_of(17, 210))),
+    ]
+    simulate(only: [], () => {
+      replies = tasks.map_index(2, i => racers[i].send())
+      expect replies.map(reply => reply.status()).sorted() == [200, 400]
+    })
+  })
+}
+
+test "two postings don't overlap just because each overlaps a third" with scenarios, test_tabs {
+  play(() => {
+    first = first_posting("14:00", "16:00")
+    (second, third) = (post_at(first, "15:00", "18:00"), post_at(first, "17:00", "20:00"))
+    hold_back(first, "BO 1")
+    expect offer_truck(first.bo, second.sailing, "BO 1", 17, 210) fails e and e.message == waits
+    hold_back(third, "BO 1")
+    _ = offer_truck(first.ann, second.sailing, "AN 1", 17, 250)
+    accept_set(second, second.proposal())
+
+    expect printout(second) == [
+      "BO 1, 17 m, bo, for the boat on Mar 1, 4:00 PM",
+      "AN 1, 17 m, ann, for the boat on Mar 1, 6:00 PM",
+      "BO 1, 17 m, bo, for the boat on Mar 1, 8:00 PM",
+    ]
+    expect printout(first) == printout(second)[..2] and printout(third) == printout(second)[1..]
+  })
+}
