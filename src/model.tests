@@ -19,11 +19,26 @@ import ./decisions
 
 // With so few of each, steps often meet on one truck, and sets often tie.
 type Pick = Int where 0 <= it <= 1
-type Truck = Int where 0 <= it <= 4
+type Truck = Int where 0 <= it <= 6
 type Amount = Int where 1 <= it <= 3
 
+// The middle boat overlaps both of the others. The last is the first's next boat.
+type Boat = Int where 0 <= it <= 2
+data Hours { departs: Int, next_boat: Int }
+
+const timetable: List<Hours> = [
+  Hours { departs: 14, next_boat: 16 },
+  Hours { departs: 15, next_boat: 18 },
+  Hours { departs: 16, next_boat: 17 },
+]
+
+fn overlap(one: Int, other: Int) -> Bool {
+  timetable[one].departs < timetable[other].next_boat
+    and timetable[other].departs < timetable[one].next_boat
+}
+
 // A step is on the latest posting of its boat.
-data Step { boat: Pick, action: Action }
+data Step { boat: Boat, action: Action }
 type Steps = List<Step> where 20 <= it.size <= 30
 
 type Action =
@@ -107,7 +122,13 @@ fn is_saved(reply: Reply) -> Bool {
 
 fn World.post(edit self, boat: Int, need: Int) {
   is_allowed = not @rounds.any(round => round.boat == boat and round.is_open)
-  posting = Posting { ..usual_posting(need), time: at("14:0{boat}") }
+  Hours { departs, next_boat } = timetable[boat]
+  posting = Posting {
+    ..usual_posting(need),
+    time: at("{departs}:00"),
+    next_time: at("{next_boat}:00"),
+  }
+
   id = @officer.send(Server.sailings.post("UTC", posting)) catch refusal {
     expect not is_allowed and refusal.kind is :invalid
     return
@@ -119,14 +140,22 @@ fn World.post(edit self, boat: Int, need: Int) {
 
 fn World.offer(edit self, index: Int, who: Int, truck: Int, meters: Int, euros: Int) {
   round = copy @rounds[index]
-  is_on_offer = round.offers.any(entry => entry.truck == truck and not entry.is_set_aside)
-  is_waiting = @rounds.any(other => {
-    other.boat == round.boat and other.offers.any(entry => entry.truck == truck and entry.waits)
+  is_waiting = @waiting_for(round.boat).any(entry => entry.truck == truck)
+  is_on_offer = @rounds.any(other => {
+    other.is_open
+      and overlap(other.boat, round.boat)
+      and other.offers.any(entry => entry.truck == truck and not entry.is_set_aside)
   })
 
   is_allowed = round.is_open and not is_on_offer and not is_waiting
   id = offer_truck(@dispatchers[who], round.id, "T{truck}", meters, euros) catch refusal {
     expect not is_allowed and refusal.kind is :invalid
+    if round.is_open {
+      expect refusal.message.contains(
+        if is_waiting { "already waiting" } else { "offered this truck" }
+      )
+    }
+
     return
   }
 
@@ -189,10 +218,11 @@ fn World.accept(edit self, index: Int) {
 
   round.is_open = false
   for edit entry in round.offers { entry.waits = set.any(held => held.id == entry.id) }
+  next_boat = "1 Mar at {timetable[round.boat].next_boat}:00 UTC"
   for who in 0..names.size {
     own = round.offers.filter(entry => entry.who == who and not entry.is_set_aside)
     lines = own.map(entry => if entry.waits {
-      "T{entry.truck} waits for the boat on 1 Mar at 18:30 UTC. You're owed €{entry.euros}.00."
+      "T{entry.truck} waits for the boat on {next_boat}. You're owed €{entry.euros}.00."
     } else {
       "T{entry.truck} wasn't chosen, and keeps its booking."
     })
@@ -230,9 +260,9 @@ fn World.take_step(edit self, step: Step) {
   }
 }
 
-// Gives the trucks that wait for a boat, whichever posting held them back.
+// Gives the trucks that were held back on any posting that overlaps this boat's.
 fn World.waiting_for(self, boat: Int) -> List<Entry> {
-  postings = @rounds.filter(round => round.boat == boat)
+  postings = @rounds.filter(round => overlap(round.boat, boat))
   postings.flat_map(round => round.offers.filter(entry => entry.waits))
 }
 
@@ -243,7 +273,15 @@ fn World.check_board(self) {
     lines = dispatcher.send(Server.board.for_dispatcher())
     for round in @rounds {
       shown = lines.filter(line => line.sailing_id == round.id).flat_map(line => copy line.waiting)
-      expect shown == plates_of(@waiting_for(round.boat).filter(entry => entry.who == who))
+      plates = plates_of(@waiting_for(round.boat).filter(entry => entry.who == who))
+
+      // A truck can wait on both of the middle boat's neighbors, and it's still one truck.
+      var trucks = List<Text>()
+      for plate in plates {
+        if not trucks.has(plate) { trucks.push(plate) }
+      }
+
+      expect shown == trucks
     }
   }
 }
@@ -264,6 +302,10 @@ fn World.check(self, round: Round) {
   review = @officer.send(Server.desk.review(round.id))
   expect review.waiting.map(it => copy it.plate) == plates_of(@waiting_for(round.boat))
   held = round.offers.filter(entry => entry.waits)
+  for entry in held {
+    expect review.waiting.count(it => it.plate == "T{entry.truck}") == 1
+  }
+
   match review.verdict {
     :open(:covered(proposal)) =>
       expect round.is_open and round.cheapest().map(set => set.map(bid_of)) == proposal.held
@@ -281,9 +323,9 @@ test "the server agrees with a plain model" (steps: Steps) with scenarios {
   play(() => {
     var world = World { officer: signed_in("admin"), dispatchers: names.map(name => joined(name)) }
     since = checkpoint()
-    for boat in 0..2 {
+    for boat, first_truck in [0, 3, 0] {
       world.post(boat, 3)
-      for truck in 0..3 { world.offer(boat, truck % 2, truck, 2, 2) }
+      for truck in first_truck..first_truck + 3 { world.offer(boat, truck % 2, truck, 2, 2) }
     }
 
     for step in steps {
@@ -293,7 +335,7 @@ test "the server agrees with a plain model" (steps: Steps) with scenarios {
       world.check_board()
     }
 
-    wait(6h)  // Both boats have left by then.
+    wait(8h)  // Every boat has left by then.
     for edit round in world.rounds { round.is_open = false }
     for round in world.rounds { world.check(round) }
     for who, name in names {
