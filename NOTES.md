@@ -6,7 +6,6 @@ The brief doesn't settle these. Each says what the app does today.
 - **Who may offer a truck?** Anyone who joins. The app has no booking list to check a plate against, so the officer sets aside any offer that's wrong. So a stranger can offer your truck, which keeps you from offering it, or has it held back without your being told. They can use your name too, which is all that the officer's list shows. Letting only invited dispatchers in, or checking a booking list, would curb that.
 - **May someone who has seen the prices make an offer?** An officer's own account can't. But an officer can make a second account, undercut the rest by a cent and accept that. One who's made a dispatcher can offer at once, on sailings whose prices they've seen. Only admins could be allowed to let dispatchers in, and a former officer could be kept off those sailings.
 - **Do colleagues share their offers?** No. Each account counts as a rival of every other, even within one firm.
-- **What if a ferry is delayed?** Offers close at the departure time that was posted. The officer posts the sailing again, and it then counts as another boat. **So a truck that already waits can be offered and paid again,** though it frees no more room, unless the officer sets it aside. A way to delay a sailing would close that, but dispatchers priced the old times.
 - **Whose clock are the times on?** That of the officer's browser, which the form names. An officer who's away from the port posts the wrong moment, so offers close at the wrong time, and the same boat can be on the board twice. A list of ports with their zones would settle this, and which names are one port.
 - **Do a plate's spaces and country matter?** No. So K-OM 123 and KO-M 123, which are two German trucks, count as one, and the second has to add something to its plate to be offered. Telling them apart would let one truck be offered twice by moving a space.
 - **May a dispatcher learn that a rival's truck was chosen?** They can, once a boat is posted again: offering that plate is refused because it already waits. They aren't told whose it is, or its price.
@@ -27,8 +26,10 @@ The brief doesn't settle these. Each says what the app does today.
 
 ### Boats that are posted again
 - A boat, which is a route and a departure time, can't be posted while it's taking offers. It can be posted again after a decision.
-- A truck that already waits can't be offered again for that boat, so no truck is paid twice for one boat.
-- Whichever posting someone looks at, they're told of the trucks that wait for the whole boat: a dispatcher of their own, and the ramp's printout of all of them.
+- Two postings **overlap** if they have the same route and each departs before the other's next boat. So the postings of one boat overlap, even if it's delayed, and a posting doesn't overlap its own next boat.
+- No truck is accepted on two postings that overlap, or twice on one.
+- A truck can't be offered on a posting while it waits on one that overlaps it, or has a standing offer on an open one that does. The refusal says which, and gives no rival's name or price.
+- Whichever posting someone looks at, they're told of the trucks that wait on every posting that overlaps it: a dispatcher of their own, and an officer and the ramp's printout of all of them. The printout gives the boat that each waits for.
 
 ### Accepting
 - A set containing a withdrawn, set-aside or changed offer can't be accepted, even if the offer was changed back.
@@ -51,6 +52,8 @@ The brief doesn't settle these. Each says what the app does today.
 - When a dispatcher is disabled or made an officer, their offers on open sailings are set aside, and an offer that's still on its way is refused.
 - A sailing's times are shown in the time zone of the officer who posted it. When the clocks go back and a time comes twice, it means the first.
 - Another name for the same port makes it another boat.
+- Overlapping postings with different departures may take offers at the same time, since they can be two real boats.
+- A truck can wait on two postings that don't overlap each other. A posting that overlaps both lists it once for each boat, and the board counts it as one truck.
 - A sailing stays on the board until its next boat has left.
 - An officer's printout of a sailing has no prices on it, since drivers may see it at the ramp.
-- When a set is accepted, each dispatcher with a standing offer is mailed which of their trucks wait and which sail. A mail that can't be sent before the next boat leaves is dropped. One that's delayed leaves out any truck that a later posting has held back since.
+- When a set is accepted, each dispatcher with a standing offer is mailed which of their trucks wait and which sail. A mail that can't be sent before the next boat leaves is dropped. One that's delayed leaves out any truck that an overlapping posting has held back since.

@@ -2,6 +2,8 @@
 
 An offer board for overbooked ferries. A loading officer posts a sailing and the meters of lane to free. Dispatchers name a sealed price for each truck that could wait. The app draws the cheapest set that frees enough, the officer accepts it, and each dispatcher is shown and mailed which of their trucks wait. [NOTES.md](NOTES.md) has the rules and the open questions.
 
+If a ferry is delayed, post it again with its new time. Two postings *overlap* if they have the same route and each departs before the other's next boat, and no truck is accepted on both. **A ferry that's delayed until its next boat's time, or later, can't be told from another boat,** so a truck that waits can be offered and paid again on it.
+
 ## Starting it
 It's written in Stet, and needs Node 22.15 or later to build.
 
@@ -20,8 +22,8 @@ These are about the server, and hold for every call that returns. They take Stet
 
 - **The set that an officer is shown is made of the sailing's standing offers, with none twice. It frees enough, and no other set of them does that for less.** The trucks that are marked as proposed are that set's. Its total and its excess are right, and the app says that offers fall short just when all of them together do. (src/desk.stet, src/board.stet)
 - **Accepting succeeds just when the sailing is open, the set is the one that would be proposed now, and none of it is the officer's own.** So each offer in it still stands, with the revision, length and price that the officer saw. That very set is saved. (src/decisions.stet)
-- **A dispatcher is told that a truck waits just when its offer is in an accepted set,** on any posting of that boat. That covers what's sent for the sailing's screen, the board and their list of offers, but not the mail. (src/waiting.stet, src/offers.stet, src/board.stet, src/history.stet)
-- **The list for the ramp has every truck that waits for the boat, and no others.** (src/waiting.stet, src/desk.stet)
+- **A dispatcher is told that a truck waits just when its offer is in an accepted set,** on any overlapping posting. That covers what's sent for the sailing's screen, the board and their list of offers, but not the mail. (src/waiting.stet, src/offers.stet, src/board.stet, src/history.stet)
+- **The list for the ramp has every truck that waits on an overlapping posting, and no others.** (src/waiting.stet, src/desk.stet)
 - **No answer or refusal that a dispatcher gets about sailings or offers depends on a rival's price.** That covers the seven queries and three mutations listed in src/sealed_prices.stet, and their profile. It stops there:
   - An export that's added later isn't covered until it's listed. Nor are mail, timing, the routes for accounts, or the id of a new offer.
   - After a decision, it compares prices that led to the same set. Which trucks were chosen does tell you something about the prices, as in any auction.
@@ -32,17 +34,17 @@ These are about the server, and hold for every call that returns. They take Stet
   - Once a sailing is decided or has departed, its outcome can't be changed, and nor can its offers.
   - Only its own dispatcher makes, changes or withdraws an offer. An officer can only set it aside. New terms always get a new revision.
   - An accepted set frees enough, and is the cheapest of the standing offers that does. None of it is the offer of the officer who accepts it.
-  - A boat isn't posted while it's taking offers, and a truck that already waits isn't offered again for that boat.
-  - A truck is on offer once on a sailing.
+  - A boat isn't posted while it's taking offers.
+  - A truck isn't offered while it's on offer on that posting or an open one that overlaps it, or waits on one that does.
 - **Only three functions, and those rules, can look inside a saved offer.** Two give a caller only their own, and the third needs an officer's call. (src/main.stet, src/access.stet)
 
-src/standing.stet says what the claims mean by a standing offer and the cheapest set, from the saved rows alone. The claims do share two helpers with the code, `plate_key` and `Trip.is_same_boat`, so which spellings count as the same truck or the same boat is only tested.
+src/standing.stet says what the claims mean by a standing offer and the cheapest set, from the saved rows alone. The claims do share `plate_key`, `Trip.is_same_boat` and `Trip.overlaps` with the code. The last has its own claim about the times, but which spellings count as the same truck or port is only tested.
 
-These rules know a person by their account, a truck by its plate, and a boat by its ports and departure time. So they don't stop an officer who has a second account, a made-up plate, or a truck being paid again when a delayed ferry is posted with a new time. NOTES.md has those as open questions.
+These rules know a person by their account, a truck by its plate, and a boat by its ports and departure time. So they don't stop an officer who has a second account, or a made-up plate. NOTES.md has those as open questions.
 
 ## What's checked on every change
 These aren't proved, but the server refuses to save a change that breaks one.
-- No truck is in two accepted sets for one boat, or twice in one. The proved rules about boats and trucks are meant to rule that out already.
+- No truck is accepted on two postings that overlap, or twice on one. The proved rules about boats and trucks are meant to rule that out already.
 - Only an officer sets someone else's name.
 
 ## What's only tested

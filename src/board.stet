@@ -2,7 +2,7 @@
 import server/backend { Now, Staff, User }
 import ./access
 import ./desk { Verdict, verdict_on }
-import ./offer { OfferRow }
+import ./offer { OfferRow, plate_key }
 import ./sailing { Sailing }
 import ./sailings { on_the_board }
 import ./standing
@@ -24,7 +24,7 @@ export query for_officer(staff: Staff, db: State, now: Now) -> List<OfficerLine>
   })
 }
 
-// `waiting` has the plates of their trucks that were chosen, on any posting of the boat.
+// `waiting` has a plate for each of their trucks that was chosen on any overlapping posting.
 pub data DispatcherLine {
   sailing_id: Text,
   standing: Int = 0,
@@ -74,9 +74,7 @@ pub fn stakes_on_the_board(user: User, db: State, now: Moment) -> List<Stake> {
 fn dispatcher_line(stake: Stake, now: Moment) -> DispatcherLine? {
   claim (result is none) == (stake.rows.is_empty() and stake.waiting.is_empty())
   claim if result is some(line) {
-    line.sailing_id == stake.id and every plate: Text {
-      line.waiting.has(plate) == stake.waiting.any(truck => truck.plate == plate)
-    }
+    line.sailing_id == stake.id and names_each_once(line.waiting, stake.waiting)
   }
 
   Stake { id, sailing, rows, waiting } = stake
@@ -85,16 +83,38 @@ fn dispatcher_line(stake: Stake, now: Moment) -> DispatcherLine? {
     sailing_id: id,
     standing: rows.count(row => row.fate(sailing, now) is :standing),
     set_aside: rows.count(row => row.fate(sailing, now) is :set_aside),
-    waiting: waiting.map(truck => copy truck.plate),
+    waiting: plates_of(waiting),
   }
 }
 
-spec fn lists_waiting_trucks(line: DispatcherLine, db: State, dispatcher_id: Str) -> Bool {
-  db.sailings.row(line.sailing_id) is some(sailing) and every plate: Text {
-    line.waiting.has(plate) == any id: Text {
-      db.offers.row(id)?.owner == dispatcher_id
-        and standing.waits_for(db, id, sailing.trip)
-        and standing.saved_offer(db, id)?.plate == plate
+// A truck can wait on two postings that each overlap this one, and it's still one truck.
+fn plates_of(trucks: [OwnTruck]) -> List<Text> {
+  claim names_each_once(result, trucks)
+
+  var plates = List<Text>(), keys = Set<Text>()
+  for done, truck in trucks {
+    invariant names_each_once(plates, trucks[..done])
+    invariant every key: Text {
+      keys.has(key) == plates.any(plate => plate_key(plate) == key)
     }
+
+    if keys.add(plate_key(truck.plate)) { plates.push(truck.plate) }
+  }
+
+  plates
+}
+
+spec fn names_each_once(plates: [Text], trucks: [OwnTruck]) -> Bool {
+  plates.all_distinct(plate => plate_key(plate))
+    and every plate in plates { trucks.any(truck => truck.plate == plate) }
+    and every truck in trucks {
+      plates.any(plate => plate_key(plate) == plate_key(truck.plate))
+    }
+}
+
+spec fn lists_waiting_trucks(line: DispatcherLine, db: State, dispatcher_id: Str) -> Bool {
+  db.sailings.row(line.sailing_id) is some(sailing) and any trucks: List<OwnTruck> {
+    waiting.are_own_trucks(trucks, db, dispatcher_id, sailing.trip)
+      and names_each_once(line.waiting, trucks)
   }
 }

@@ -262,7 +262,9 @@ test "the printout for the ramp lists the trucks that wait, with no prices"
     accept_set(market, market.proposal())
     office = market.open_for(market.officer)
     office.set_printing(true)
-    expect office.texts(css(".ramp-list li")) == ["ANN 2, 17 m, ann", "BO 1, 15 m, bo"]
+    expect office.texts(css(".ramp-list li")) == ["ANN 2, 17 m, ann", "BO 1, 15 m, bo"].map(
+      truck => "{truck}, for the boat on Mar 1, 6:30 PM"
+    )
     expect not office.screen().contains("€")
   })
 }

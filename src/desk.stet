@@ -33,7 +33,7 @@ pub data AcceptedSet { proposal: Proposal, officer: Text, at: Moment }
 // An open sailing has a plan, which follows the offers. A closed one has what was decided.
 pub type Verdict = open(Plan) | accepted(AcceptedSet) | nothing_accepted
 
-// `waiting` is for the whole boat, and the rest is for this posting of it.
+// `waiting` is for every overlapping posting, and the rest is for this one.
 pub data Review { need: Int, offers: List<ListedOffer>, verdict: Verdict, waiting: List<RampTruck> }
 
 export query review(staff: Staff, db: State, now: Now, sailing_id: Text) -> Review {

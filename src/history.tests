@@ -8,9 +8,9 @@ import ./offers { offer_truck }
 import ./posting { Posting }
 import ./sailings { at, usual_posting }
 
-// Adds a sailing that needs 10 m, with an offer of one of Ann's trucks.
+// Adds a sailing to a port of its own that needs 10 m, with an offer of one of Ann's trucks.
 fn another_sailing(market: Market, departs: Str, euros: Int) -> Market {
-  posting = Posting { ..usual_posting(10), time: at(departs) }
+  posting = Posting { ..usual_posting(10), destination: "Port {euros}", time: at(departs) }
   sailing = market.officer.send(Server.sailings.post("UTC", posting))
   _ = offer_truck(market.ann, sailing, "ANN 9", 12, euros)
   Market { ..market, sailing }

@@ -151,9 +151,7 @@ fn World.offer(edit self, index: Int, who: Int, truck: Int, meters: Int, euros: 
   id = offer_truck(@dispatchers[who], round.id, "T{truck}", meters, euros) catch refusal {
     expect not is_allowed and refusal.kind is :invalid
     if round.is_open {
-      expect refusal.message.contains(
-        if is_waiting { "already waiting" } else { "offered this truck" }
-      )
+      expect refusal.message.contains(if is_waiting { "already waiting" } else { "offer" })
     }
 
     return

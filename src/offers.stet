@@ -7,8 +7,9 @@ import server/private_rows { Private }
 import ./access
 import ./bid { Length }
 import ./offer { Fate, Offer, OfferRow, Plate, Terms, plate_key }
+import ./rules
 import ./sailing { Sailing }
-import ./sailings { already_waits, standing_offers_of }
+import ./sailings { already_waits, is_offered_elsewhere, standing_offers_of }
 import ./spelling { visible }
 import ./standing
 import ./state { State }
@@ -92,6 +93,10 @@ export mutation add(
       })
   }
 
+  claim if succeeds {
+    rules.is_only_offer_of(db, result, sailing_id, plate_key(tidy_plate(plate)))
+  }
+
   access.check_may_offer(tx)
   sailing = access.open_sailing(db, tx, sailing_id)
   if db.offers.count_by(it => it.dispatcher, (tx.user_id, sailing_id)) >= max_offers_on_a_sailing {
@@ -101,6 +106,7 @@ export mutation add(
   tidy = tidy_plate(plate)
   check_not_on_offer(db, tx, sailing_id, tidy)
   check_not_waiting(db, sailing, tidy)
+  check_not_offered_elsewhere(db, tx, sailing_id, sailing, tidy)
   id = tx.new_id()
   db.offers.insert(id, Private(tx.user_id, Offer {
     sailing_id,
@@ -134,10 +140,17 @@ fn check_not_on_offer(db: State, tx: Tx, sailing_id: Str, plate: Str) {
   fail calls.invalid(message, field: "plate")
 }
 
-// A truck that an earlier posting has taken off this boat can't free its room a second time.
+// A truck that an overlapping posting has held back can't free its room a second time.
 fn check_not_waiting(db: State, sailing: Sailing, plate: Str) {
   if already_waits(db, sailing.trip, plate) {
     fail calls.invalid("This truck is already waiting for the next boat.", field: "plate")
+  }
+}
+
+// If both offers stood, only one of them could be accepted.
+fn check_not_offered_elsewhere(db: State, tx: Tx, sailing_id: Str, sailing: Sailing, plate: Str) {
+  if is_offered_elsewhere(db, sailing_id, sailing.trip, plate, tx.now) {
+    fail calls.invalid("This truck is already on offer on an overlapping posting.", field: "plate")
   }
 }
 

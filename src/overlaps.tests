@@ -2,6 +2,7 @@
 import calls { Seen }
 import tasks
 import test_tabs { css }
+import time
 import server/scenarios { wait }
 import ./account { joined, signed_in }
 import ./decisions { accept_set }
@@ -90,6 +91,21 @@ test "a truck that waits can be offered on its next boat, or another route"
   })
 }
 
+test "a wait of several days overlaps the postings on each of them" with scenarios {
+  play(() => {
+    first = first_posting()
+    friday = time.Date.parse("2027-03-05") else never
+    [long, last] = [
+      Posting { ..usual_posting(17), time: at("15:00"), next_date: friday },
+      Posting { ..usual_posting(17), date: friday, next_date: friday },
+    ].map(it => first.officer.send(Server.sailings.post("UTC", it))) else never
+    hold_back(Market { ..first, sailing: long }, "BO 1")
+    for sailing in [copy first.sailing, copy last] {
+      expect offer_truck(first.bo, sailing, "BO 1", 17, 210) fails e and e.message == waits
+    }
+  })
+}
+
 type Release = withdrawn | set_aside | called_off | passed_over | departed
 
 test "a truck is on offer on one of two overlapping postings at a time" with scenarios {
@@ -97,12 +113,10 @@ test "a truck is on offer on one of two overlapping postings at a time" with sce
     first = first_posting()
     (officer, second) = (copy first.officer, post_at(first, "15:00", "18:30"))
     _ = offer_truck(first.bo, first.sailing, "BO 1", 17, 210)
-    expect offer_truck(first.bo, second.sailing, "BO 1", 17, 210) fails e
-      and e.message
-        == "You've already offered this truck on an overlapping posting. Withdraw that offer first."
-    expect offer_truck(first.ann, second.sailing, "bo-1", 17, 210) fails e
-      and e.message
-        == "Someone else has offered this truck on an overlapping posting. If it's yours, tell the loading officer."
+    for dispatcher in [copy first.bo, copy first.ann] {
+      expect offer_truck(dispatcher, second.sailing, "bo-1", 17, 210) fails e
+        and e.message == "This truck is already on offer on an overlapping posting."
+    }
 
     match each(Release.all) {
       :withdrawn => withdraw_offer(first.bo, first.sailing, "BO 1")
@@ -154,5 +168,10 @@ test "two postings don't overlap just because each overlaps a third" with scenar
       "BO 1, 17 m, bo, for the boat on Mar 1, 8:00 PM",
     ]
     expect printout(first) == printout(second)[..2] and printout(third) == printout(second)[1..]
+    expect first.bo.open_tab("/").texts(css(".line .badge")) == List.filled(3, "1 truck waits")
+    expect second.open_for(first.officer).texts(css("p.alert")) == [
+      "Held back on an overlapping posting, for the boat on Mar 1, 4:00 PM: BO 1.",
+      "Held back on an overlapping posting, for the boat on Mar 1, 8:00 PM: BO 1.",
+    ]
   })
 }

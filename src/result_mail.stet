@@ -69,7 +69,7 @@ fn line_about(row: OfferRow, sailing: Sailing) -> Line {
   Line { text: "{plate} waits for the boat on {next_boat}. You're owed {owed}.\n" }
 }
 
-// A letter can be delayed until after a later posting of its boat has held back one of its trucks.
+// A letter can be delayed until after an overlapping posting has held back one of its trucks.
 // This leaves that truck out, and returns none if that was all there was to say.
 fn Letter.text_now(self, db: State) -> Text? {
   sailing = db.sailings.get(@sailing_id) else panic("a sailing is never removed")

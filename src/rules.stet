@@ -7,7 +7,9 @@ import ./offer { Offer, OfferRow, bids_in_order, plate_key }
 import ./plan { plan_for }
 import ./roles { Role }
 import ./sailing { Need, Sailing, Trip }
-import ./sailings { already_waits, postings_of, standing_offers_of }
+import ./sailings {
+  already_waits, is_offered_elsewhere, overlapping, postings_of, standing_offers_of,
+}
 import ./standing
 import ./state { State }
 
@@ -82,7 +84,7 @@ pub fn trucks_are_offered_once(before: State, after: State) -> Bool {
   })
 }
 
-fn is_only_offer_of(db: State, id: Str, sailing_id: Str, truck: Str) -> Bool {
+pub fn is_only_offer_of(db: State, id: Str, sailing_id: Str, truck: Str) -> Bool {
   claim result == every other_id: Text {
     if standing.offers_truck(db, other_id, sailing_id, truck) { other_id == id }
   }
@@ -97,6 +99,15 @@ pub fn waiting_trucks_are_not_offered(before: State, after: State) -> Bool {
     offer = unsealed(stored)
     sailing = after.sailings.get(offer.sailing_id) else return false
     not already_waits(after, sailing.trip, offer.plate)
+  })
+}
+
+pub fn trucks_are_not_offered_elsewhere(before: State, after: State, now: Moment) -> Bool {
+  after.offers.all_changes(before.offers, (_, old_row, new_row) => {
+    (none, some(stored)) = (old_row, new_row) else return true
+    offer = unsealed(stored)
+    sailing = after.sailings.get(offer.sailing_id) else return false
+    not is_offered_elsewhere(after, offer.sailing_id, sailing.trip, offer.plate, now)
   })
 }
 
@@ -144,15 +155,17 @@ pub fn nobody_accepts_their_own_offer(before: State, after: State, tx: Tx) -> Bo
   )
 }
 
+// Only the set that's being accepted is tested, since an earlier release could pay a truck twice.
 pub fn trucks_wait_once(before: State, after: State) -> Bool {
   after.sailings.all_changes(before.sailings, (_, _, new_row) => {
     sailing = new_row else return true
-    sailing.held_ids().is_empty() or holds_each_truck_once(after, sailing.trip)
+    sailing.held_ids().all(id => is_only_hold(after, id, sailing.trip))
   })
 }
 
-fn holds_each_truck_once(db: State, trip: Trip) -> Bool {
-  held = postings_of(db, trip).flat_map(((_, posting)) => posting.held_ids().map(id => copy id))
-  trucks = held.filter_map(id => plate_key(unsealed(try db.offers.get(id)).plate))
-  Set.of(trucks).size == held.size
+fn is_only_hold(db: State, id: Str, trip: Trip) -> Bool {
+  truck = plate_key(unsealed(db.offers.get(id) else return false).plate)
+  overlapping(db, trip).all(((posting_id, posting)) => {
+    standing_offers_of(db, posting_id, truck).all(other => other == id or not posting.holds(other))
+  })
 }

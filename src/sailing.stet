@@ -20,8 +20,23 @@ pub data Trip {
 
 // A boat can be posted again, as when it needs still more room after a set has been accepted.
 pub fn Trip.is_same_boat(self, other: Trip) -> Bool {
-  @departs == other.departs
-    and reading_key(@origin) == reading_key(other.origin)
+  @departs == other.departs and @has_same_route(other)
+}
+
+// A delayed ferry's postings overlap, and so can those of two real boats. A posting overlaps
+// itself, but not its next boat, and two that overlap a third needn't overlap each other.
+pub fn Trip.overlaps(self, other: Trip) -> Bool {
+  // They have one route, and at some moment a truck would be waiting for both.
+  claim result
+    == (reading_key(@origin) == reading_key(other.origin)
+      and reading_key(@destination) == reading_key(other.destination)
+      and (@departs <= other.departs < @next_boat or other.departs <= @departs < other.next_boat))
+
+  @departs < other.next_boat and other.departs < @next_boat and @has_same_route(other)
+}
+
+fn Trip.has_same_route(self, other: Trip) -> Bool {
+  reading_key(@origin) == reading_key(other.origin)
     and reading_key(@destination) == reading_key(other.destination)
 }
 
@@ -56,16 +71,22 @@ pub fn Sailing.held_ids(self) -> [Text] {
 
 pub fn Sailing.holds(self, offer_id: Str) -> Bool { @held_ids().has(offer_id) }
 
+// Few waits are longer than this. It only affects how fast overlapping postings are found.
+pub const long_wait = 24h
+
 pub data SailingIndexes {
   departs: store.Index<Moment>,
   next_boat: store.Index<Moment>,
+  long_wait_ends: store.Index<Moment>,
   lapses: store.Due,
 }
 
 pub SailingIndexes is store.Indexes<Text, Sailing> {
   fn add_keys(edit self, _id: Text, sailing: Sailing) {
-    @departs.add(sailing.trip.departs)
-    @next_boat.add(sailing.trip.next_boat)
-    if sailing.outcome is none { @lapses.add(sailing.trip.departs) }
+    Trip { departs, next_boat, .. } = sailing.trip
+    @departs.add(departs)
+    @next_boat.add(next_boat)
+    if departs + long_wait < next_boat { @long_wait_ends.add(next_boat) }
+    if sailing.outcome is none { @lapses.add(departs) }
   }
 }

@@ -5,7 +5,7 @@ import server/jobs
 import ./access
 import ./offer { plate_key }
 import ./posting { Posting }
-import ./sailing { Need, Sailing, Status, Trip }
+import ./sailing { Need, Sailing, Status, Trip, long_wait }
 import ./standing
 import ./state { database, State }
 
@@ -46,12 +46,45 @@ pub fn postings_of(db: State, trip: Trip) -> List<(Text, Sailing)> {
   same_time.filter(((_, other)) => other.trip.is_same_boat(trip))
 }
 
-// Whether a set that was accepted for this trip's boat, on any posting, has this truck in it.
+// Gives every posting that overlaps this trip, including its own, in the order they were posted.
+pub fn overlapping(db: State, trip: Trip) -> List<(Text, Sailing)> {
+  claim every (id, posting) in result {
+    db.sailings.row(id) == posting and posting.trip.overlaps(trip)
+  }
+
+  claim every id: Text {
+    if db.sailings.row(id) is some(posting) and posting.trip.overlaps(trip) {
+      result.has((id, posting))
+    }
+  }
+
+  around(db, trip).filter(((_, other)) => other.trip.overlaps(trip)).sorted_by(((id, _)) => id[..])
+}
+
+// Gives at least the postings whose times overlap this trip's. The board asks this of each sailing,
+// so it mustn't walk all of the later ones.
+fn around(db: State, trip: Trip) -> List<(Text, Sailing)> {
+  claim every (id, posting) in result { db.sailings.row(id) == posting }
+  claim every id: Text {
+    if db.sailings.row(id) is some(posting)
+        and posting.trip.departs < trip.next_boat
+        and trip.departs < posting.trip.next_boat {
+      result.has((id, posting))
+    }
+  }
+
+  horizon = trip.next_boat + long_wait
+  ending_soon = db.sailings.all_by(it => it.next_boat).from(trip.departs).through(horizon).to_list()
+  ending_later = db.sailings.all_by(it => it.long_wait_ends).after(horizon).to_list()
+  ending_soon + ending_later
+}
+
+// Whether this truck is in a set that was accepted on a posting that overlaps this trip.
 pub fn already_waits(db: State, trip: Trip, plate: Str) -> Bool {
   claim result == any offer_id: Text { standing.holds_truck(db, offer_id, trip, plate_key(plate)) }
 
   truck = plate_key(plate)
-  postings = postings_of(db, trip)
+  postings = overlapping(db, trip)
   for done, (id, posting) in postings {
     invariant every offer_id: Text {
       if standing.holds_truck(db, offer_id, trip, truck) {
@@ -61,7 +94,44 @@ pub fn already_waits(db: State, trip: Trip, plate: Str) -> Bool {
       }
     }
 
-    if standing_offers_of(db, id, truck).any(offer_id => posting.holds(offer_id)) { return true }
+    if standing_offers_of(db, id, truck).first_where(it => posting.holds(it)) is some(offer_id) {
+      prove standing.holds_truck(db, offer_id, trip, truck)
+      return true
+    }
+  }
+
+  false
+}
+
+// Whether this truck has a standing offer on another open posting that overlaps this sailing's
+// trip.
+pub fn is_offered_elsewhere(
+  db: State,
+  sailing_id: Str,
+  trip: Trip,
+  plate: Str,
+  now: Moment,
+) -> Bool {
+  claim result == any offer_id: Text {
+    standing.stands_elsewhere(db, offer_id, sailing_id, trip, plate_key(plate), now)
+  }
+
+  truck = plate_key(plate)
+  postings = overlapping(db, trip)
+  for done, (id, posting) in postings {
+    invariant every offer_id: Text {
+      if standing.stands_elsewhere(db, offer_id, sailing_id, trip, truck, now) {
+        every i in 0..done {
+          standing.saved_offer(db, offer_id)?.sailing_id != postings[i].0
+        }
+      }
+    }
+
+    if id == sailing_id or not posting.is_open(now) { continue }
+    if standing_offers_of(db, id, truck).first() is some(offer_id) {
+      prove standing.stands_elsewhere(db, offer_id, sailing_id, trip, truck, now)
+      return true
+    }
   }
 
   false

@@ -9,6 +9,7 @@ import ./desk { usual_market }
 import ./main { play }
 import ./offers { offer_truck }
 import ./people { invited }
+import ./sailing { Port }
 
 // A sailing at 14:00 today, with the next boat at 18:30.
 pub fn usual_posting(need: Need) -> Posting {
@@ -26,10 +27,11 @@ pub fn usual_posting(need: Need) -> Posting {
 
 pub fn at(text: Str) -> time.TimeOfDay { time.TimeOfDay.parse(text) else panic("not a time") }
 
-// A boat can't be on the board twice, so each of these leaves a minute after the one before.
+// Each of these leaves a minute after the one before, for a port of its own, so none overlap.
 pub fn post_sailing(officer: TestClient, need: Need) -> Text {
   minute = officer.send(Server.sailings.board()).size
-  posting = Posting { ..usual_posting(need), time: at("14:{minute.zero_pad(2)}") }
+  destination: Port = if minute == 0 { "Larvik" } else { "Port {minute}" }
+  posting = Posting { ..usual_posting(need), destination, time: at("14:{minute.zero_pad(2)}") }
   officer.send(Server.sailings.post("UTC", posting))
 }
 

@@ -177,10 +177,12 @@ pub fn offering_ignores_terms(
   if outcome(() => offers.tidy_plate(plate)) is :replied(tidy)
       and one.sailings.get(id) is some(sailing) {
     truck = plate_key(tidy)
-    proof trucks_agree(one, other, changed_id, id, sailing.trip, truck)
+    proof trucks_agree(one, other, changed_id, id, sailing.trip, truck, tx.now)
     proof offers_of_truck_agree(one, other, changed_id, id, truck)
     prove sailings.already_waits(one, sailing.trip, tidy)
       == sailings.already_waits(other, sailing.trip, tidy)
+    prove sailings.is_offered_elsewhere(one, id, sailing.trip, tidy, tx.now)
+      == sailings.is_offered_elsewhere(other, id, sailing.trip, tidy, tx.now)
   }
 
   first = outcome(() => { _ = offers.add(user, edit one, edit tx, id, plate, terms) })

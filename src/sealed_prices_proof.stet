@@ -47,6 +47,7 @@ proof fn trucks_agree(
   sailing_id: Str,
   trip: Trip,
   truck: Str,
+  now: Moment,
 ) {
   require differ_in_terms(one, other, changed_id)
   claim every id: Text {
@@ -56,6 +57,11 @@ proof fn trucks_agree(
 
   claim every id: Text {
     standing.holds_truck(one, id, trip, truck) == standing.holds_truck(other, id, trip, truck)
+  }
+
+  claim every id: Text {
+    standing.stands_elsewhere(one, id, sailing_id, trip, truck, now)
+      == standing.stands_elsewhere(other, id, sailing_id, trip, truck, now)
   }
 }
 

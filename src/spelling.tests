@@ -73,6 +73,8 @@ fn expect_alike(one: Text, other: Text, is_alike: Bool) {
   expect is_same_truck(one, other) == is_alike
   expect trip(one, "Larvik").is_same_boat(trip(other, "Larvik")) == is_alike
   expect trip("Larvik", one).is_same_boat(trip("Larvik", other)) == is_alike
+  expect trip(one, "Larvik").overlaps(trip(other, "Larvik")) == is_alike
+  expect trip("Larvik", one).overlaps(trip("Larvik", other)) == is_alike
 }
 
 test "plates and ports are the same just if they read the same" (one: Writing, other: Writing) {

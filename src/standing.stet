@@ -1,6 +1,6 @@
 // What the claims mean by a sailing's offers, and by the cheapest set of them. None of this runs.
 // It reads the saved rows with no index and no helper that the server finds them by, so that a slip
-// in one of those can't change the claims too. It only shares how a plate or a port is read.
+// in one of those can't change the claims too. It only shares `plate_key` and `Trip.overlaps`.
 part standing_proof
 
 import server/private_rows
@@ -9,7 +9,6 @@ import ./cheapest { cost, freed }
 import ./offer { Offer, OfferRow, plate_key }
 import ./plan { Plan, Shortfall }
 import ./sailing { Trip }
-import ./spelling { reading_key }
 import ./state { State }
 
 pub spec fn saved_offer(db: State, id: Str) -> Offer? {
@@ -119,29 +118,39 @@ pub spec fn offers_truck(db: State, offer_id: Str, sailing_id: Str, truck: Str) 
     and plate_key(offer.plate) == truck
 }
 
-// They have one route, and at some moment a truck would be waiting for both.
-pub spec fn overlap(one: Trip, other: Trip) -> Bool {
-  reading_key(one.origin) == reading_key(other.origin)
-    and reading_key(one.destination) == reading_key(other.destination)
-    and (one.departs <= other.departs < one.next_boat
-      or other.departs <= one.departs < other.next_boat)
-}
-
 // Whether this offer is for that truck, and was accepted on a posting that overlaps this trip.
 pub spec fn holds_truck(db: State, offer_id: Str, trip: Trip, truck: Str) -> Bool {
   saved_offer(db, offer_id) is some(offer)
     and offers_truck(db, offer_id, offer.sailing_id, truck)
     and db.sailings.row(offer.sailing_id) is some(posting)
-    and overlap(posting.trip, trip)
+    and posting.trip.overlaps(trip)
     and posting.outcome is some(:accepted(acceptance))
     and acceptance.offer_ids.has(offer_id)
+}
+
+// Whether this offer is for that truck, and stands on another open posting that overlaps this one.
+pub spec fn stands_elsewhere(
+  db: State,
+  offer_id: Str,
+  sailing_id: Str,
+  trip: Trip,
+  truck: Str,
+  now: Moment,
+) -> Bool {
+  saved_offer(db, offer_id) is some(offer)
+    and offer.sailing_id != sailing_id
+    and offers_truck(db, offer_id, offer.sailing_id, truck)
+    and db.sailings.row(offer.sailing_id) is some(posting)
+    and posting.trip.overlaps(trip)
+    and posting.outcome is none
+    and now < posting.trip.departs
 }
 
 // Whether this offer is in a set that was accepted on a posting that overlaps this trip.
 pub spec fn waits_for(db: State, offer_id: Str, trip: Trip) -> Bool {
   any posting_id: Text {
     db.sailings.row(posting_id) is some(posting)
-      and overlap(posting.trip, trip)
+      and posting.trip.overlaps(trip)
       and posting.outcome is some(:accepted(acceptance))
       and acceptance.offer_ids.has(offer_id)
   }

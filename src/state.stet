@@ -106,10 +106,16 @@ pub State is saved_state.Stored {
     proved require kept_one_offer
 
     kept_waiting = tx.keeps_rule(
-      "a truck that already waits isn't offered again for that boat",
+      "a truck that already waits isn't offered on an overlapping posting",
       rules.waiting_trucks_are_not_offered(before, after),
     )
     proved require kept_waiting
+
+    kept_apart = tx.keeps_rule(
+      "a truck that's on offer isn't offered on an overlapping posting",
+      rules.trucks_are_not_offered_elsewhere(before, after, tx.now),
+    )
+    proved require kept_apart
 
     kept_cheapest = tx.keeps_rule(
       "an accepted set is the cheapest that the standing offers make",
@@ -125,6 +131,9 @@ pub State is saved_state.Stored {
 
     // This is the harm that the rules about boats and trucks are there to prevent. It depends on a
     // boat's whole history, so it's checked on every change, and not proved.
-    tx.guard_rule("no truck is paid twice for one boat", rules.trucks_wait_once(before, after))
+    tx.guard_rule(
+      "no truck is accepted twice on postings that overlap",
+      rules.trucks_wait_once(before, after),
+    )
   }
 }

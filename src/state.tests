@@ -186,6 +186,24 @@ fn other_boat() -> Trip {
   )
 }
 
+fn overlapping_trip() -> Trip {
+  each(
+    same_boat,
+    Trip { ..trip, departs: departs - 1h, next_boat: departs + 1m },
+    Trip { ..trip, departs: trip.next_boat - 1m, next_boat: departs + 9h },
+  )
+}
+
+fn trip_apart() -> Trip {
+  each(
+    Trip { ..trip, origin: "Frederikshavn" },
+    Trip { ..trip, destination: "Kristiansand" },
+    Trip { ..trip, origin: "Larvik", destination: "Hirtshals" },
+    Trip { ..trip, departs: departs - 1h, next_boat: departs },
+    Trip { ..trip, departs: trip.next_boat, next_boat: departs + 9h },
+  )
+}
+
 fn post(edit db: State, id: Str, posted: Trip) {
   db.sailings.insert(id, Sailing { trip: posted, need: 12 })
 }
@@ -207,12 +225,12 @@ test "a boat isn't posted while it's taking offers" {
   }
 }
 
-test "a truck that already waits isn't offered again for that boat" {
+test "a truck that already waits isn't offered on an overlapping posting" {
   var before = sample_state()
   accept(edit before, ["a", "b"])
   before.sailings.insert("second", Sailing { trip, need: 12, outcome: :called_off })
-  post(edit before, "third", same_boat)
-  post(edit before, "other", other_boat())
+  post(edit before, "third", overlapping_trip())
+  post(edit before, "other", trip_apart())
 
   // It makes no difference who offers it, or how they write its plate.
   (who, plate) = (each("ann", "cy"), each("A", "-a-"))
@@ -233,11 +251,13 @@ fn offer_of(sailing_id: Str, plate: Plate) -> Offer {
   Offer { sailing_id, plate, terms: terms_of(17, 100), offered_at: Moment.epoch() }
 }
 
-test "a truck is on offer once on a sailing" {
+test "a truck is on offer once on open postings that overlap" {
   var before = sample_state()
-  post(edit before, "other", Trip { ..trip, origin: "Frederikshavn" })
+  post(edit before, "other", trip_apart())
+  post(edit before, "overlapping", overlapping_trip())
   (who, plate) = (each("ann", "cy"), each("A", "-a-"))
-  expect broken_by_offer(before, who, "ferry", plate).contains("on offer once")
+  (sailing_id, rule) = each(("ferry", "on offer once"), ("overlapping", "that's on offer"))
+  expect broken_by_offer(before, who, sailing_id, plate).contains(rule)
   expect broken_by_offer(before, who, "other", plate) == ""
 
   before.offers.put("a", Private("ann", Offer {
@@ -245,17 +265,18 @@ test "a truck is on offer once on a sailing" {
     set_aside: "Not booked",
   }))
 
-  expect broken_by_offer(before, who, "ferry", plate) == ""
+  expect broken_by_offer(before, who, sailing_id, plate) == ""
 }
 
 // No change that keeps the other rules gets to this state, so the test puts it together by hand.
-test "no truck is paid twice for one boat" {
+test "no truck is accepted twice on postings that overlap" {
   var before = sample_state()
   accept(edit before, ["a", "b"])
+  (overlapping, apart) = (overlapping_trip(), trip_apart())
   (plate, posted, expected) = each(
-    ("a", same_boat, "no truck is paid twice for one boat"),
-    ("C", same_boat, ""),
-    ("A", Trip { ..trip, origin: "Frederikshavn" }, ""),
+    ("a", overlapping, "no truck is accepted twice on postings that overlap"),
+    ("C", overlapping, ""),
+    ("A", apart, ""),
   )
 
   post(edit before, "second", posted)

@@ -1,12 +1,12 @@
-// The trucks that wait for a boat. It can be posted more than once, so one posting's accepted set
-// is only a part of the answer.
+// The trucks that wait for a boat. It can be posted more than once, and with a new time if it's
+// delayed, so those are the trucks of every posting that overlaps.
 import server/backend { Staff, User }
 import ../share/money { Money }
 import ./access
 import ./account
 import ./offer { OfferRow }
 import ./sailing { Trip }
-import ./sailings { postings_of }
+import ./sailings { overlapping }
 import ./standing
 import ./state { State }
 
@@ -19,7 +19,7 @@ pub fn holds_on(db: State, trip: Trip) -> List<Hold> {
     if standing.waits_for(db, id, trip) { result.any(hold => hold.offer_id == id) }
   }
 
-  postings_of(db, trip).flat_map(((sailing_id, posting)) => {
+  overlapping(db, trip).flat_map(((sailing_id, posting)) => {
     next_boat = posting.trip.next_boat
     posting.held_ids().map(offer_id => Hold { offer_id, sailing_id, next_boat })
   })

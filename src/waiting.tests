@@ -42,7 +42,9 @@ test "the printout for the ramp has the trucks of every posting" with scenarios,
     for posting in [first, second] {
       office.visit("/sailings/{posting.sailing}")
       expect office.texts(css(".ramp-list li"))
-        == ["ANN 2, 17 m, ann", "BO 1, 15 m, bo", "BO 2, 12 m, bo"]
+        == ["ANN 2, 17 m, ann", "BO 1, 15 m, bo", "BO 2, 12 m, bo"].map(
+          truck => "{truck}, for the boat on Mar 1, 6:30 PM"
+        )
       expect not office.screen().contains("€")
     }
   })
@@ -62,8 +64,9 @@ test "a posting that's open or called off still tells of the trucks that wait"
     second.officer.send(Server.decisions.call_off(Seen.of(notice)))
     board.reload()
     expect board.texts(css(".line small")) == ["BO 1", "BO 1"]
-    expect second.open_for(second.officer)
-      .is_visible("Held back on another posting of this boat: ANN 2 and BO 1.")
+    expect second.open_for(second.officer).is_visible(
+      "Held back on an overlapping posting, for the boat on Mar 1, 6:30 PM: ANN 2 and BO 1."
+    )
   })
 }
 

@@ -11,7 +11,7 @@ import ./offer_forms { NewOfferForm, OfferEditor }
 import ./parts { FateBadge, PlateTag, price_text }
 import ./trip_text
 
-// `offers` are on this posting, and `waiting` is for the whole boat.
+// `offers` are on this posting, and `waiting` is for every posting that overlaps it.
 pub view OwnOffers(notice: Notice, offers: List<OwnOffer>, waiting: List<OwnTruck>) {
   if not waiting.is_empty() {
     <WaitingTrucks notice={notice} waiting={waiting}/>
@@ -46,7 +46,7 @@ pub view OwnOffers(notice: Notice, offers: List<OwnOffer>, waiting: List<OwnTruc
   </div>
 }
 
-// Each posting of a boat names its own next boat, and those may differ.
+// Each posting names its own next boat, and those may differ.
 view WaitingTrucks(notice: Notice, waiting: List<OwnTruck>) {
   for next_boat in Set.of(waiting.map(truck => truck.hold.next_boat)) key next_boat {
     trucks = waiting.filter(truck => truck.hold.next_boat == next_boat)
@@ -60,7 +60,7 @@ view WaitingTrucks(notice: Notice, waiting: List<OwnTruck>) {
           "It leaves on {trip_text.day_and_clock(notice.trip, next_boat)}. You're owed {price_text(owed)}."
         </p>
         if trucks.any(truck => truck.hold.sailing_id != notice.id) {
-          <p>"This boat was posted more than once, and that covers all of its postings."</p>
+          <p>"That covers every posting on this route whose wait overlaps this one's."</p>
         }
       </hgroup>
     </div>

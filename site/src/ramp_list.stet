@@ -1,21 +1,26 @@
-// The trucks that wait for a boat, from all of its postings.
+// The trucks that wait for a boat, from every posting that overlaps this one.
 import locale
 import ../../src/sailings { Notice }
 import ../../src/waiting { RampTruck }
+import ./trip_text
 
 pub view RampList(notice: Notice, trucks: List<RampTruck>) {
   if trucks.is_empty() { return }
 
-  others = trucks.filter(truck => truck.hold.sailing_id != notice.id).map(truck => truck.plate)
+  others = trucks.filter(truck => truck.hold.sailing_id != notice.id)
 
-  if not others.is_empty() {
-    <p class="alert">"Held back on another posting of this boat: {locale.list(others)}."</p>
+  for next_boat, held in others.group_by(truck => truck.hold.next_boat) key next_boat {
+    boat = trip_text.day_and_clock(notice.trip, next_boat)
+    plates = locale.list(held.map(truck => truck.plate))
+
+    <p class="alert">"Held back on an overlapping posting, for the boat on {boat}: {plates}."</p>
   }
 
   // Drivers can see a sheet at the ramp, so a printout has this list in place of any price.
   <ol class="print-only ramp-list">
     for truck in trucks key truck.hold.offer_id {
-      <li>"{truck.plate}, {truck.meters} m, {truck.dispatcher}"</li>
+      boat = trip_text.day_and_clock(notice.trip, truck.hold.next_boat)
+      <li>"{truck.plate}, {truck.meters} m, {truck.dispatcher}, for the boat on {boat}"</li>
     }
   </ol>
 }
