@@ -1,10 +1,16 @@
 // An officer sees every price, and still knows them after being made a dispatcher.
+import tasks
 import test_tabs
-import server/scenarios { kill, start }
+import server/scenarios { kill, start, wait }
+import ./account { signed_in }
+import ./board
+import ./desk
 import ./main { play }
-import ./offers { offer_by_form, offer_truck }
+import ./offers { offer_by_form, offer_truck, withdraw_offer }
 import ./overlaps { first_posting, post_at }
 import ./people { invited }
+import ./roles { Role }
+import ./sailings { post_sailing }
 
 const was_officer = "You were an officer while this sailing was open, and could see its prices. You can offer on later postings."
 
@@ -21,5 +27,65 @@ test "a former officer can't undercut the prices that they saw" with scenarios, 
     start([])
     expect offer_truck(cy, first.sailing, "CY 1", 17, 199) fails e and e.message == was_officer
     _ = offer_truck(cy, post_at(first, "18:30", "22:00").sailing, "CY 1", 17, 199)
+  })
+}
+
+test "a request that's held open past a demotion gets no prices" with scenarios {
+  play(() => {
+    ((cy, cy_id), first) = (invited("cy", :officer), first_posting())
+    slow = cy.with_slow_body(2s)  // After about three, the server asks again who is calling.
+    request = each(
+      slow.new_call(Server.board.for_officer()),
+      slow.new_call(Server.desk.review(first.sailing)),
+    )
+    statuses = tasks.map_index(2, i => {
+      if i == 0 { return request.send().status() }
+      wait(1s)
+      first.officer.send(Server.people.set_role(cy_id, :dispatcher))
+      _ = offer_truck(first.ann, post_at(first, "18:30", "22:00").sailing, "AN 1", 17, 200)
+      200
+    })
+
+    expect statuses == [403, 200]
+  })
+}
+
+type Step = post | give_role(Role) | give_role_while_disabled(Role) | restart
+type Steps = List<Step> where 8 <= it.size <= 12
+
+// This doesn't go by roles. It asks the server for the prices after each step, and remembers.
+test "a dispatcher can offer just where they never could see the prices" (steps: Steps)
+    with scenarios {
+  set_time_limit(5m)
+  play(() => {
+    (admin, (first_session, cy_id)) = (signed_in("admin"), invited("cy"))
+    var cy = first_session, sailings = List<Text>(), seen = Set<Text>()
+    sailings.push(post_sailing(admin, 17))
+    for step in steps {
+      match step {
+        :post => sailings.push(post_sailing(admin, 17))
+        :give_role(role) => admin.send(Server.people.set_role(cy_id, role))
+        :give_role_while_disabled(role) => {
+          admin.send(Server.people.set_disabled(cy_id, true))
+          admin.send(Server.people.set_role(cy_id, role))
+          admin.send(Server.people.set_disabled(cy_id, false))
+          cy = signed_in("cy")
+        }
+        :restart => {
+          kill()
+          start([])
+        }
+      }
+
+      for sailing in sailings {
+        if cy.post_call(Server.desk.review(sailing)).status() == 200 { seen.add(sailing) }
+        if seen.has(sailing) {
+          expect offer_truck(cy, sailing, "CY 1", 17, 199) fails e and e.kind is :forbidden
+        } else {
+          _ = offer_truck(cy, sailing, "CY 1", 17, 199)
+          withdraw_offer(cy, sailing, "CY 1")
+        }
+      }
+    }
   })
 }
