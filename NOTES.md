@@ -4,7 +4,7 @@
 The brief doesn't settle these. Each says what the app does today.
 - **Which currency?** Euros, to the cent. It's one constant, in share/money.stet. The app records what's owed, and pays nobody.
 - **Who may offer a truck?** Anyone who joins. The app has no booking list to check a plate against, so the officer sets aside any offer that's wrong. So a stranger can offer your truck, which keeps you from offering it, or has it held back without your being told. They can use your name too, which is all that the officer's list shows. Letting only invited dispatchers in, or checking a booking list, would curb that.
-- **May someone who has seen the prices make an offer?** An officer's own account can't. But an officer can make a second account, undercut the rest by a cent and accept that. One who's made a dispatcher can offer at once, on sailings whose prices they've seen. Only admins could be allowed to let dispatchers in, and a former officer could be kept off those sailings.
+- **May someone who has seen the prices make an offer?** An officer's own account can't. But an officer can make a second account, undercut the rest by a cent and accept that.
 - **Do colleagues share their offers?** No. Each account counts as a rival of every other, even within one firm.
 - **Whose clock are the times on?** That of the officer's browser, which the form names. An officer who's away from the port posts the wrong moment, so offers close at the wrong time, and the same boat can be on the board twice. A list of ports with their zones would settle this, and which names are one port.
 - **Do a plate's spaces and country matter?** No. So K-OM 123 and KO-M 123, which are two German trucks, count as one, and the second has to add something to its plate to be offered. Telling them apart would let one truck be offered twice by moving a space.
@@ -39,6 +39,7 @@ The brief doesn't settle these. Each says what the app does today.
 - The route, the times and the note that an offer was made for never change.
 
 ### Sealed prices
+- Nobody offers on a sailing whose prices their account could see as an officer. Someone who stops being an officer or an admin can't offer on any sailing that was open at that moment, and is told why when they try. Later postings are open to them.
 - A dispatcher never sees a rival's price, nor the total, before or after the decision.
 - While a sailing is open, nothing that a dispatcher is shown depends on a rival's price. So they aren't told whether their truck is in the proposed set, since they could find a rival's price by trying their own.
 

@@ -29,6 +29,7 @@ These are about the server, and hold for every call that returns. They take Stet
   - After a decision, it compares prices that led to the same set. Which trucks were chosen does tell you something about the prices, as in any auction.
   - Offering a plate tells you whether it's already on offer, or already waits.
 - **Disabling someone, or making them an officer, leaves them no standing offer on an open sailing.** That they can't make one just afterward is only tested. (src/people.stet)
+- **Someone who stops being an officer can't offer on a sailing that was open then.** One function changes roles, and on a demotion it records just the undecided sailings. No change then saves a standing offer of theirs on one of those. That the record lasts is only tested. (src/people.stet, src/main.stet, src/state.stet)
 - **No mutation or job can break these rules** (src/state.stet). They're about each change, so they don't cover rows that another release saved.
   - Only an officer posts or changes a sailing, though one lapses by itself at its departure. Its route, times and note never change.
   - Once a sailing is decided or has departed, its outcome can't be changed, and nor can its offers.
@@ -45,7 +46,7 @@ These rules know a person by their account, a truck by its plate, and a boat by 
 ## What's checked on every change
 These aren't proved, but the server refuses to save a change that breaks one.
 - No truck is accepted on two postings that overlap, or twice on one. The proved rules about boats and trucks are meant to rule that out already.
-- Only an officer sets someone else's name.
+- Only an officer sets someone else's name, or changes the record of a former officer.
 
 ## What's only tested
 - How a tie is settled, what the mail says, and that valid offers, changes and postings are let through. src/model.tests compares the server with a plain model on generated steps.

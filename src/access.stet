@@ -19,6 +19,20 @@ pub fn check_may_offer(tx: Tx) {
   if role >= Role.officer.rank() { fail calls.forbidden("Only a dispatcher can offer a truck.") }
 }
 
+pub fn check_saw_no_prices(db: State, tx: Tx, sailing_id: Str) {
+  if db.saw_prices(tx.user_id, sailing_id) {
+    fail calls.forbidden(
+      "You were an officer while this sailing was open, and could see its prices. You can offer on later postings."
+    )
+  }
+}
+
+// A query's `Staff` is from when the call began. If that's held open past a demotion, it could read
+// the prices of a later posting. The store refuses such a mutation by itself.
+pub fn check_still_officer(db: State, staff: Staff) {
+  if db.former_officers.has(staff.id) { fail calls.forbidden("You're no longer an officer.") }
+}
+
 // An officer only has offers from when they were a dispatcher, and `people.set_role` sets those
 // aside. This holds even if a role is given in some other way.
 pub fn check_none_is_own(db: State, tx: Tx, offer_ids: [Text]) {

@@ -118,6 +118,7 @@ fn set_up_users(name: Str) -> Customer {
   (promoted, promoted_id) = invited("promoted-{name}")
   _ = offer_truck(promoted, sailing, "{name} 5", 12, 150)
   admin.send(Server.people.set_role(promoted_id, :officer))
+  admin.send(Server.people.set_role(promoted_id, :dispatcher))
   decided = Market { ..open, sailing: post_sailing(clerk, 10) }
   _ = offer_truck(user, decided.sailing, "{name} 2", 17, 200)
   accept_set(decided, decided.proposal())

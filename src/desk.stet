@@ -37,7 +37,7 @@ pub type Verdict = open(Plan) | accepted(AcceptedSet) | nothing_accepted
 pub data Review { need: Int, offers: List<ListedOffer>, verdict: Verdict, waiting: List<RampTruck> }
 
 export query review(staff: Staff, db: State, now: Now, sailing_id: Text) -> Review {
-  claim succeeds == db.sailings.has(sailing_id)
+  claim succeeds == (db.sailings.has(sailing_id) and not db.former_officers.has(staff.id))
   claim if succeeds { result.verdict.is_right(db, sailing_id, now) }
 
   claim if succeeds {
@@ -75,6 +75,7 @@ export query review(staff: Staff, db: State, now: Now, sailing_id: Text) -> Revi
     }
   }
 
+  access.check_still_officer(db, staff)
   sailing = access.sailing(db, sailing_id)
   rows = access.all_offers(db, staff, sailing_id)
   verdict = verdict_on(db, sailing_id, sailing, rows, now)

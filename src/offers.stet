@@ -99,6 +99,7 @@ export mutation add(
 
   access.check_may_offer(tx)
   sailing = access.open_sailing(db, tx, sailing_id)
+  access.check_saw_no_prices(db, tx, sailing_id)
   if db.offers.count_by(it => it.dispatcher, (tx.user_id, sailing_id)) >= max_offers_on_a_sailing {
     fail calls.invalid("You can offer up to {max_offers_on_a_sailing} trucks on one sailing.")
   }
@@ -164,6 +165,7 @@ export mutation change(
   access.check_may_offer(tx)
   saved = access.offer_to_change(db, tx, id).offer
   _ = access.open_sailing(db, tx, saved.sailing_id)
+  access.check_saw_no_prices(db, tx, saved.sailing_id)
   if not saved.stands() {
     fail calls.invalid("That offer has been set aside. Make a new one.")
   }

@@ -64,7 +64,7 @@ Invitation is backend.Change {
   fn save(self, staff: Staff, edit db: State, edit tx: Tx) {
     if @role is not :dispatcher { roles.check_at_least(staff.role, :admin) }
     member = password_reset.invite(edit tx, @email, members.as_staff(staff), database)
-    members.set_role(edit tx, member.id, @role.rank(), members.as_staff(staff), database)
+    give_role(staff, edit db, edit tx, member.id, @role)
     db.names.put(member.id, @name)
   }
 }
@@ -73,16 +73,40 @@ Invitation is backend.Change {
 export mutation withdraw(staff: Staff, edit db: State, edit tx: Tx, id: Text) {
   members.withdraw_invitation(edit tx, id, members.as_staff(staff), database)
   db.names.remove(id)
+  db.former_officers.remove(id)
 }
 
 export mutation set_role(staff: Staff, edit db: State, edit tx: Tx, id: Text, role: Role) {
   claim if succeeds and role is not :dispatcher { vetting.has_no_open_offers(db, id, tx.now) }
 
   roles.check_at_least(staff.role, :admin)
-  members.set_role(edit tx, id, role.rank(), members.as_staff(staff), database)
+  give_role(staff, edit db, edit tx, id, role)
   if role is not :dispatcher {
     vetting.set_aside_all_of(edit db, staff, tx, id, "Its dispatcher became an officer.")
   }
+}
+
+// main.stet lets nothing else change a role, so no demotion goes unrecorded.
+pub fn give_role(staff: Staff, edit db: State, edit tx: Tx, id: Str, role: Role) {
+  claim if succeeds and role is :dispatcher and has_officers_rank(old tx, id) {
+    every sailing_id: Text {
+      db.saw_prices(id, sailing_id)
+        == (db.sailings.row(sailing_id) is some(sailing) and sailing.outcome is none)
+    }
+  }
+
+  was_officer = has_officers_rank(tx, id)
+  members.set_role(edit tx, id, role.rank(), members.as_staff(staff), database)
+  if role is not :dispatcher {
+    db.former_officers.remove(id)
+  } else if was_officer {
+    undecided = db.sailings.all().to_list().filter(((_, sailing)) => sailing.outcome is none)
+    db.former_officers.put(id, undecided.map(((sailing_id, _)) => sailing_id))
+  }
+}
+
+fn has_officers_rank(tx: Tx, id: Str) -> Bool {
+  tx.members.get(id) is some(member) and member.role >= Role.officer.rank()
 }
 
 // For someone who has left. They're signed out and can't sign in, and their rows stay.

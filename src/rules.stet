@@ -56,6 +56,14 @@ pub fn only_sets_aside(old_row: Private<Offer>?, new_row: Private<Offer>?) -> Bo
     and Offer { ..unsealed(later), set_aside: none } == unsealed(earlier)
 }
 
+pub fn former_officers_stay_out(before: State, after: State) -> Bool {
+  after.offers.all_changes(before.offers, (_, _, new_row) => {
+    stored = new_row else return true
+    offer = unsealed(stored)
+    not offer.stands() or not after.saw_prices(stored.owner, offer.sailing_id)
+  })
+}
+
 pub fn changed_offers_get_a_new_revision(before: State, after: State) -> Bool {
   after.offers.all_changes(before.offers, (_, old_row, new_row) => {
     earlier = unsealed(old_row else return true)

@@ -20,9 +20,16 @@ pub type State {
 
   // Each offer's owner is its dispatcher. One that's withdrawn is removed.
   pub offers: store.Table<Text, Private<Offer>, store.InMemory, OfferIndexes> = store.Table(),
+
+  // By user id, for each dispatcher who used to be an officer: the sailings that were open then.
+  pub former_officers: store.Table<Text, List<Text>> = store.Table(),
 }
 
 pub State is store.Tables
+
+pub fn State.saw_prices(self, user_id: Str, sailing_id: Str) -> Bool {
+  @former_officers.get(user_id) is some(sailing_ids) and sailing_ids.has(sailing_id)
+}
 
 pub const database = saved_state.Database<State>.new()
 
@@ -44,11 +51,14 @@ pub State is saved_state.Stored {
   // nothing is saved. `proved require` says that no change can break the rule before it.
   fn rules(before: State, after: State, edit tx: saved_state.Tx) {
     // A new table won't compile until it's listed here.
-    State { names, sailings, offers: _ } = after
+    State { names, sailings, offers: _, former_officers } = after
     is_officer = tx.role >= Role.officer.rank()
 
     only_own_name = names.all_changes(before.names, (member_id, _, _) => member_id == tx.user_id)
     tx.guard_rule("only an officer can set someone else's name", only_own_name or is_officer)
+
+    records_stay = former_officers.all_changes(before.former_officers, (_, _, _) => false)
+    tx.guard_rule("only an officer changes the record of a former one", records_stay or is_officer)
 
     by_officers = sailings.all_changes(
       before.sailings,
@@ -86,6 +96,12 @@ pub State is saved_state.Stored {
       rules.offers_are_their_dispatchers_own(before, after, tx),
     )
     proved require kept_own_offers
+
+    kept_sealed = tx.keeps_rule(
+      "a former officer doesn't offer on a sailing whose prices they could see",
+      rules.former_officers_stay_out(before, after),
+    )
+    proved require kept_sealed
 
     kept_revisions = tx.keeps_rule(
       "a changed offer is for the same truck, and has a new revision",

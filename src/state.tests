@@ -285,3 +285,19 @@ test "no truck is accepted twice on postings that overlap" {
   decided = Sailing { trip: posted, need: 12, outcome: :accepted(acceptance) }
   expect broken_by("olga", before: before, db => db.sailings.put("second", decided)) == expected
 }
+
+test "a former officer doesn't offer on a sailing whose prices they could see" {
+  var before = sample_state()
+  post(edit before, "later", Trip { ..trip, departs: departs + 1h })
+  before.former_officers.insert("ann", ["ferry"])
+  expect broken_by_offer(before, "ann", "ferry", "D").contains("former officer")
+  expect broken_by_offer(before, "ann", "later", "D") == ""
+  expect broken_by_offer(before, "cy", "ferry", "D") == ""
+
+  cheaper = offer_by("ann", "A", 1, revision: 2)
+  expect broken_by("ann", before: before, db => db.offers.put("a", cheaper))
+    .contains("former officer")
+  expect broken_by("ann", before: before, db => db.offers.remove("a")) == ""
+  expect broken_by("ann", before: before, db => db.former_officers.remove("ann"))
+    .contains("the record")
+}
