@@ -1,8 +1,10 @@
 import test_tabs { BrowserTab, css }
 import server/scenarios { TestClient, wait }
 import ./account { joined, signed_in }
+import ./decisions { accept_set }
 import ./main { play }
 import ./offers { change_offer, offer_truck, terms_of, withdraw_offer }
+import ./people { invited }
 import ./sailings { post_sailing, usual_posting }
 
 pub data Market { officer: TestClient, ann: TestClient, bo: TestClient, sailing: Text }
@@ -119,5 +121,28 @@ test "the officer's screen follows the offers, down to none" with scenarios, tes
     for plate in ["BO 1", "BO 2"] { withdraw_offer(market.bo, market.sailing, plate) }
     wait(5s)
     expect tab.is_visible("The offers fall short by 30 m") and tab.is_visible("0 offers")
+  })
+}
+
+test "an officer can tell two dispatchers of one name apart" with scenarios, test_tabs {
+  play(() => {
+    (ann, stranger) = (invited("ann", called: "Ann").0, invited("stranger", called: "Ann").0)
+    officer = signed_in("admin")
+    market = Market { officer, ann, bo: stranger, sailing: post_sailing(officer, 17) }
+    _ = offer_truck(ann, market.sailing, "AN 1", 17, 200)
+    _ = offer_truck(stranger, market.sailing, "AN 2", 17, 300)
+    tab = market.open_for(officer)
+    both: List<Text> = ["Ann ann@example.com", "Ann stranger@example.com"]
+    expect column(tab, 1) == ["AN 1", "AN 2"] and column(tab, 3) == both
+    tab.type("Search offers", "stranger")
+    wait(1s)
+    expect column(tab, 1) == ["AN 2"]
+
+    accept_set(market, market.proposal())
+    tab.type("Search offers", "")
+    wait(5s)
+    expect column(tab, 2) == ["Waits", "Not taken"] and column(tab, 3) == both
+    tab.set_printing(true)
+    expect tab.screen().contains("AN 1, 17 m, Ann") and not tab.screen().contains("@")
   })
 }

@@ -6,10 +6,10 @@ import ./people
 import ./reset
 import ./roles { Role }
 
-// Returns someone whom the admin has invited, and their account's id.
-pub fn invited(name: Str, role: Role = :dispatcher) -> (TestClient, Text) {
+// Returns someone whom the admin has invited, and their account's id. `name` begins their address, and others see it too unless they're `called` something else.
+pub fn invited(name: Str, role: Role = :dispatcher, called: Str? = none) -> (TestClient, Text) {
   (admin, since) = (signed_in("admin"), checkpoint())
-  admin.send(Server.people.invite(name, "{name}@example.com", role))
+  admin.send(Server.people.invite(called else name, "{name}@example.com", role))
   anonymous().send(Server.reset.set_password(mailed_code(name, since), "a-password"))
   (signed_in(name), id_of(admin, name))
 }
