@@ -4,6 +4,7 @@ import server/request_search
 import server/scenarios { anonymous }
 import server/two_worlds
 import ./account { joined, signed_in }
+import ./board
 import ./decisions { accept_set }
 import ./desk { Market, usual_market }
 import ./main { play }
@@ -40,6 +41,23 @@ test "only staff can tell what a member's email address is" with scenarios {
       () => admin.post_call(Server.people.invite("Ann", "ann@example.com", :dispatcher)),
       () => admin.post_call(Server.people.invite("Ann", "amy@example.com", :dispatcher)),
     )
+  })
+}
+
+test "a dispatcher isn't sent the address of a rival who has made offers" with scenarios {
+  play(() => {
+    market = usual_market()
+    if each(false, true) { accept_set(market, market.proposal()) }
+    (bo, sailing) = (copy market.bo, copy market.sailing)
+    replies = [
+      bo.post_call(Server.desk.review(sailing)),
+      bo.post_call(Server.board.for_dispatcher()),
+      bo.post_call(Server.sailings.one(sailing)),
+      bo.post_call(Server.offers.on_sailing(sailing)),
+      bo.post_call(Server.offers.add(sailing, "ANN 2", terms_of(17, 1))),
+      bo.post_call(Server.waiting.own(sailing)),
+    ]
+    expect not replies.any(reply => reply.contains("ann@"))
   })
 }
 

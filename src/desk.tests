@@ -146,3 +146,25 @@ test "an officer can tell two dispatchers of one name apart" with scenarios, tes
     expect tab.screen().contains("AN 1, 17 m, Ann") and not tab.screen().contains("@")
   })
 }
+
+type Account = Int where 0 <= it <= 2
+type Owners = List<Account> where 2 <= it.size <= 6
+
+test "each offer is listed with its own account's address" (
+  owners: Owners,
+  is_called_ann: [Bool; 3],
+) with scenarios, test_tabs {
+  set_time_limit(5m)
+  play(() => {
+    officer = signed_in("admin")
+    sailing = post_sailing(officer, 17)
+    names = is_called_ann.map(is_ann => Text(if is_ann { "Ann" } else { "Bo" }))
+    accounts = List.filled_by(3, i => invited("firm{i}", called: names[i]))
+    for i, owner in owners {
+      _ = offer_truck(accounts[owner].0, sailing, "T{i}", 17, 100 + i)
+    }
+
+    expect column(officer.open_tab("/sailings/{sailing}"), 3)
+      == owners.map(owner => "{names[owner]} firm{owner}@example.com")
+  })
+}
