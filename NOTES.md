@@ -16,6 +16,7 @@ The brief doesn't settle these. Each says what the app does today.
 - A visitor sees nothing but the sign-in form.
 - A **dispatcher** sees the sailings and their own offers. They offer trucks, and change or withdraw their own offers.
 - A **loading officer** posts sailings and sees every offer. On any open sailing they can change the meters, set an offer aside, accept the proposed set or call the whole thing off. They can't make an offer, or change the terms of one. They invite and disable dispatchers.
+- An officer's list of offers has each dispatcher's e-mail address with their name, before and after the decision, and its search finds the address. No printout of a sailing has it, and no dispatcher sees another's.
 - An **admin** is an officer who also gives out roles. Any admin can demote or disable any other.
 
 ### The proposed set

@@ -52,7 +52,7 @@ These aren't proved, but the server refuses to save a change that breaks one.
 - How a tie is settled, what the mail says, and that valid offers, changes and postings are let through. src/model.tests compares the server with a plain model on generated steps.
 - That the last mail about a truck is true when the relay is slow or down, and that plates and ports are the same just if they read the same.
 - That a price stays sealed through a whole sailing. The tests play it twice with one price changed, and compare every reply: for a price that's new, changed, set aside or withdrawn, and a sailing that's accepted, called off, lapses or is posted again.
-- Everything on the page, including the printout. Also the dispatchers' names in an officer's lists, the totals in the officers' history, time zones, the limits on offers, races between people, lost replies and restarts.
+- Everything on the page, including the printout. Also the dispatchers' names and addresses in an officer's lists, the totals in the officers' history, time zones, the limits on offers, races between people, lost replies and restarts.
 
 ## Finding your way
 - src/ is the server. Start at state.stet, which has the data and its rules, and access.stet, which says who may see what. routes.stet lists the files that the page calls.

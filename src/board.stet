@@ -13,7 +13,9 @@ pub data OfficerLine { sailing_id: Text, offer_count: Int, verdict: Verdict }
 
 export query for_officer(staff: Staff, db: State, now: Now) -> List<OfficerLine> {
   claim fails == db.former_officers.has(staff.id)
-  claim if succeeds { every line in result { line.verdict.is_right(db, line.sailing_id, now) } }
+  claim if succeeds {
+    every line in result { line.verdict.is_right(db, line.sailing_id, now) }
+  }
 
   access.check_still_officer(db, staff)
   on_the_board(db, now).map(((id, sailing)) => {

@@ -1,6 +1,7 @@
 // What a loading officer sees of a sailing's offers.
 import fields
-import server/backend { Now, Staff }
+import server/backend { Now, Request, Staff }
+import server/members { Members }
 import ../share/money { Money }
 import ./access
 import ./account
@@ -9,7 +10,7 @@ import ./offer { OfferRow, bids_in_order }
 import ./plan { Plan, Proposal, plan_for, proposal_of }
 import ./sailing { Sailing }
 import ./standing
-import ./state { State }
+import ./state { database, State }
 import ./waiting { RampTruck }
 
 // A truck is held if it's in the proposed set, or the accepted one.
@@ -19,6 +20,7 @@ pub data ListedOffer {
   key id: Text,
   plate: Text,
   dispatcher: Text,
+  email: Text?,  // none only if they joined while this was being read
   bid: Bid,
   per_meter: Money,
   offered_at: Moment,
@@ -36,7 +38,13 @@ pub type Verdict = open(Plan) | accepted(AcceptedSet) | nothing_accepted
 // `waiting` is for every overlapping posting, and the rest is for this one.
 pub data Review { need: Int, offers: List<ListedOffer>, verdict: Verdict, waiting: List<RampTruck> }
 
-export query review(staff: Staff, db: State, now: Now, sailing_id: Text) -> Review {
+// Anyone can join under any name, so this gives their address too. Those aren't kept in State.
+export query review(staff: Staff, request: Request, now: Now, sailing_id: Text) -> Review {
+  accounts = database.members()
+  database.read(request, db => review_of(staff, db, accounts, now, sailing_id))
+}
+
+fn review_of(staff: Staff, db: State, accounts: Members, now: Moment, sailing_id: Text) -> Review {
   claim succeeds == (db.sailings.has(sailing_id) and not db.former_officers.has(staff.id))
   claim if succeeds { result.verdict.is_right(db, sailing_id, now) }
 
@@ -55,6 +63,12 @@ export query review(staff: Staff, db: State, now: Now, sailing_id: Text) -> Revi
       standing.saved_offer(db, offer.id) is some(saved)
         and (offer.bid.id, offer.plate) == (offer.id, saved.plate)
         and (offer.bid.meters, offer.bid.price) == (saved.terms.meters, saved.terms.price)
+    }
+  }
+
+  claim if succeeds {
+    every offer in result.offers {
+      db.offers.row(offer.id) is some(stored) and offer.email == accounts.get(stored.owner)?.name
     }
   }
 
@@ -81,7 +95,7 @@ export query review(staff: Staff, db: State, now: Now, sailing_id: Text) -> Revi
   verdict = verdict_on(db, sailing_id, sailing, rows, now)
   Review {
     need: sailing.need,
-    offers: rows.map(row => listed(db, row, verdict)),
+    offers: rows.map(row => listed(db, accounts, row, verdict)),
     verdict,
     waiting: waiting.ramp_list(staff, db, sailing.trip),
   }
@@ -138,12 +152,13 @@ fn Verdict.holds(self, offer_id: Str) -> Bool {
   }
 }
 
-fn listed(db: State, row: OfferRow, verdict: Verdict) -> ListedOffer {
+fn listed(db: State, accounts: Members, row: OfferRow, verdict: Verdict) -> ListedOffer {
   terms = row.offer.terms
   ListedOffer {
     id: row.id,
     plate: row.offer.plate,
     dispatcher: account.name_of(db, row.dispatcher_id),
+    email: accounts.get(row.dispatcher_id)?.name,
     bid: row.bid(),
     per_meter: terms.price.div(terms.meters, :half_up),
     offered_at: row.offer.offered_at,

@@ -98,7 +98,7 @@ test "the officer sees the cheapest set, drawn to scale, and every offer"
 
     expect column(tab, 1) == ["ANN 2", "BO 1", "ANN 1", "BO 2"]
     expect column(tab, 2) == ["Proposed", "Proposed", "", ""]
-    expect column(tab, 3) == ["ann", "bo", "ann", "bo"]
+    expect column(tab, 3) == ["ann", "bo", "ann", "bo"].map(name => "{name} {name}@example.com")
     expect column(tab, 4) == ["17 m", "15 m", "25 m", "12 m"]
     expect column(tab, 5) == ["€200", "€210", "€250", "€330"]
     expect column(tab, 6) == ["€11.76", "€14.00", "€10.00", "€27.50"]

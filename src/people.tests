@@ -6,7 +6,8 @@ import ./people
 import ./reset
 import ./roles { Role }
 
-// Returns someone whom the admin has invited, and their account's id. `name` begins their address, and others see it too unless they're `called` something else.
+// Returns someone whom the admin has invited, and their account's id. `name` begins their address,
+// and others see it too unless they're `called` something else.
 pub fn invited(name: Str, role: Role = :dispatcher, called: Str? = none) -> (TestClient, Text) {
   (admin, since) = (signed_in("admin"), checkpoint())
   admin.send(Server.people.invite(called else name, "{name}@example.com", role))

@@ -14,7 +14,7 @@ pub type UserName = Text
   where not it.is_blank() and it.char_count() <= 100, "Enter a name of up to 100 characters."
 
 pub type State {
-  // By user id. Show these to others, and not email addresses.
+  // By user id. Only officers are shown email addresses too.
   pub names: store.Table<Text, UserName> = store.Table(),
   pub sailings: store.Table<Text, Sailing, store.InMemory, SailingIndexes> = store.Table(),
 

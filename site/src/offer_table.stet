@@ -9,7 +9,7 @@ pub view OfferTable(offers: List<ListedOffer>, is_open: Bool) {
   live columns = [
     data_table.column("plate", "Truck"),
     data_table.column("placing", "Status", cell_class: "card-top", searchable: false),
-    data_table.column("dispatcher", "Dispatcher", cell_class: "wrap"),
+    data_table.column("dispatcher", "Dispatcher", cell_class: "wrap", also_shows: ["email"]),
     data_table.column("bid.meters", "Length"),
     data_table.column("bid.price", "Price"),
     data_table.column("per_meter", "Per meter"),
@@ -43,7 +43,10 @@ view Cell(offer: ListedOffer, field: Str, is_open: Bool) {
   match field {
     "plate" => <PlateTag plate={offer.plate}/>
     "placing" => <PlacingBadge offer={offer} is_open={is_open}/>
-    "dispatcher" => "{offer.dispatcher}"
+    "dispatcher" => {
+      "{offer.dispatcher} "
+      <small class="email">{offer.email else ""}</small>
+    }
     "bid.meters" => "{offer.bid.meters} m"
     "bid.price" => "{price_text(offer.bid.price)}"
     "per_meter" => "{cents_text(offer.per_meter)}"
