@@ -1,0 +1,144 @@
+// Earlier releases saved rows that today's rules refuse. These scenes start the server on those.
+import calls { Seen }
+import test_tabs { css }
+import time
+import server/members
+import server/private_rows { Private }
+import server/rules
+import server/saved_state
+import server/scenarios { main_host, start }
+import server/store
+import ./account { joined, signed_in }
+import ./decisions { accept_set, status_of }
+import ./desk { Market, figures }
+import ./main { play_with }
+import ./offer { Offer, OfferIndexes, Plate }
+import ./offers { terms_of }
+import ./people { invited }
+import ./sailing { Acceptance, Need, Sailing, SailingIndexes, Trip }
+import ./state { UserName, store_options }
+import ./vetting { bid_of }
+
+// The tables that those releases had, with no rules.
+type OldState {
+  names: store.Table<Text, UserName> = store.Table(),
+  sailings: store.Table<Text, Sailing, store.InMemory, SailingIndexes> = store.Table(),
+  offers: store.Table<Text, Private<Offer>, store.InMemory, OfferIndexes> = store.Table(),
+}
+
+OldState is store.Tables
+
+OldState is saved_state.Stored {
+  keeps_members = true
+  keeps_jobs = true
+
+  fn rules(_before: OldState, _after: OldState, edit _tx: saved_state.Tx) {}
+}
+
+const old_database = saved_state.Database<OldState>.new()
+
+// A posting from Hirtshals to Larvik, with its hours after the scene starts. Each offer is Bo's,
+// for a truck of 17 m, and has a price in euros. If the posting was accepted, so were all of them.
+data OldPosting {
+  departs: Int,
+  next_boat: Int,
+  need: Need = 17,
+  offers: List<(Plate, Int)>,
+  is_accepted: Bool = false,
+}
+
+fn OldState.add(edit self, sailing_id: Str, posting: OldPosting, dispatcher_id: Str) {
+  at = time.parse("2027-03-01T09:00:00Z") else never
+  var offer_ids = List<Text>()
+  for i, (plate, euros) in posting.offers {
+    offer = Offer { sailing_id, plate, terms: terms_of(17, euros), offered_at: at }
+    @offers.insert("{sailing_id}-{i}", Private(dispatcher_id, offer))
+    offer_ids.push("{sailing_id}-{i}")
+  }
+
+  (departs, next_boat) = (at + 1h * posting.departs, at + 1h * posting.next_boat)
+  trip = Trip {
+    origin: "Hirtshals",
+    destination: "Larvik",
+    departs,
+    next_boat,
+    zone: "UTC",
+    note: "",
+  }
+
+  var sailing = Sailing { trip, need: posting.need }
+  if posting.is_accepted {
+    sailing.outcome = :accepted(Acceptance { offer_ids, officer_id: "", at })
+  }
+
+  @sailings.insert(sailing_id, sailing)
+}
+
+// Starts the server on these postings, and gives the scene the last of them.
+fn play_on(postings: [OldPosting], scene: fn(Market)) {
+  play_with(false, () => {
+    main_host().run_function(() => {
+      with saved_state.Store = old_database.open(store_options) {
+        old_database.change(rules.no_caller(), (db, tx) => {
+          bo = members.add_account(edit tx, "bo@example.com", members.no_password(), old_database)
+          for i, posting in postings { db.add("old{i}", posting, bo.id) }
+        })
+
+        old_database.close()
+      } catch e {
+        expect "{e}" == ""
+      }
+    })
+
+    start([])
+    (officer, ann, (bo, _)) = (signed_in("admin"), joined("ann"), invited("bo"))
+    scene(Market { officer, ann, bo, sailing: "old{postings.size - 1}" })
+  })
+}
+
+const cyrillic: Plate = "\u{421}\u{410} 1234 \u{410}\u{412}"
+
+test "a set with one truck under two spellings is refused until one is set aside"
+    with scenarios, test_tabs {
+  offers: List<(Plate, Int)> = [("CA 1234 AB", 210), (cyrillic, 210), ("BO 1", 400)]
+  play_on([OldPosting { departs: 5, next_boat: 9, need: 34, offers }], market => {
+    office = market.open_for(market.officer)
+    expect figures(office) == ["€420", "2", "34 m", "0 m"]
+    office.click("Accept this set")
+    office.click("Accept")
+    expect office.has_text(
+      css("body"),
+      "Nothing was accepted: CA 1234 AB is in that set twice. Set one of its offers aside.",
+    )
+    expect status_of(market) is :open
+
+    office.click("Set aside {cyrillic}")
+    office.type("Reason", "Offered twice")
+    office.click("Set it aside")
+    expect figures(office) == ["€610", "2", "34 m", "0 m"]
+    office.click("Accept this set")
+    office.click("Accept")
+    expect status_of(market) is :accepted
+  })
+}
+
+test "a truck that was paid twice stays, isn't paid again, and stops no other"
+    with scenarios, test_tabs {
+  postings = [
+    OldPosting { departs: 5, next_boat: 9, offers: [("BO 1", 210)], is_accepted: true },
+    OldPosting { departs: 6, next_boat: 9, offers: [("BO 1", 210)], is_accepted: true },
+    OldPosting { departs: 7, next_boat: 9, offers: [("BO-1", 210), ("AN 1", 250)] },
+  ]
+  play_on(postings, third => {
+    expect accept_set(third, third.proposal()) fails e
+      and e.message
+        == "Nothing was accepted: BO-1 already waits on an overlapping posting. Set its offer aside."
+    third.officer.send(Server.vetting.set_aside(Seen.of(bid_of(third, "BO-1")), "It waits"))
+    accept_set(third, third.proposal())
+    expect figures(third.officer.open_tab("/history")) == ["€670", "3", "51 m"]
+    expect third.open_for(third.bo).texts(css(".result h2, .result h2 + p")) == [
+      "BO 1 and AN 1 will wait for the next boat",
+      "It leaves on Mar 1, 6:00 PM. You're owed €670.",
+    ]
+  })
+}
