@@ -142,3 +142,44 @@ test "a truck that was paid twice stays, isn't paid again, and stops no other"
     ]
   })
 }
+
+// A plate is one of three trucks', in one of two spellings.
+data Spelling { truck: Few, is_cyrillic: Bool }
+type Few = Int where 1 <= it <= 3
+type Spellings = List<Spelling> where 1 <= it.size <= 2
+data Drawn { departs: Few, hours: Few, trucks: Spellings }
+type Earlier = List<Drawn> where it.size <= 2
+
+fn Spelling.plate(self) -> Plate {
+  if @is_cyrillic { "\u{422} {@truck}" } else { "T{@truck}" }
+}
+
+fn Drawn.posting(self, is_accepted: Bool) -> OldPosting {
+  OldPosting {
+    departs: @departs,
+    next_boat: @departs + @hours,
+    need: 17 * @trucks.size,
+    offers: @trucks.map(it => (it.plate(), 100)),
+    is_accepted,
+  }
+}
+
+test "whatever was saved, a set is refused just if it would pay a truck again" (
+  earlier: Earlier,
+  last: Drawn,
+) with scenarios {
+  set_time_limit(5m)
+  rivals = earlier.filter(it => {
+    it.departs < last.departs + last.hours and last.departs < it.departs + it.hours
+  })
+
+  paid = rivals.flat_map(it => copy it.trucks) + last.trucks
+  repeated = last.trucks.filter(one => paid.count(other => other.truck == one.truck) > 1)
+  play_on(earlier.map(it => it.posting(true)) + [last.posting(false)], market => {
+    if repeated.is_empty() { return accept_set(market, market.proposal()) }
+    expect accept_set(market, market.proposal()) fails e
+      and e.kind is :invalid
+      and repeated.any(it => e.message.contains(it.plate()))
+    expect status_of(market) is :open
+  })
+}
