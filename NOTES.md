@@ -23,7 +23,7 @@ The brief doesn't settle these. Each says what the app does today.
 - The proposed set frees at least the meters that are needed.
 - No other set of the standing offers frees enough for less money.
 - The app says that the offers fall short only when all of them together don't free enough.
-- No truck is counted twice on one sailing.
+- No truck is counted twice on one sailing, unless an earlier release saved both offers. That set can't be accepted.
 
 ### Boats that are posted again
 - A boat, which is a route and a departure time, can't be posted while it's taking offers. It can be posted again after a decision.
@@ -35,6 +35,8 @@ The brief doesn't settle these. Each says what the app does today.
 ### Accepting
 - A set containing a withdrawn, set-aside or changed offer can't be accepted, even if the offer was changed back.
 - What's accepted is just the set that the officer was looking at, and it's still the cheapest at that moment.
+- A set that has a truck twice, or one that already waits on an overlapping posting, is refused, whichever release saved its offers. The refusal names the plate, and says to set an offer aside.
+- What was accepted earlier stays, even a truck that was paid twice, and doesn't stop other trucks from being accepted.
 - Nobody accepts an offer that their own account made.
 - A sailing is decided once, before it departs. After that neither it nor its offers ever change, so a truck that waits is owed just what its dispatcher asked.
 - The route, the times and the note that an offer was made for never change.

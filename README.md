@@ -21,7 +21,7 @@ Open http://127.0.0.1:8080, sign in as that admin and post a sailing. In another
 These are about the server, and hold for every call that returns. They take Stet's store and sign-in on trust.
 
 - **The set that an officer is shown is made of the sailing's standing offers, with none twice. It frees enough, and no other set of them does that for less.** The trucks that are marked as proposed are that set's. Its total and its excess are right, and the app says that offers fall short just when all of them together do. (src/desk.stet, src/board.stet)
-- **Accepting succeeds just when the sailing is open, the set is the one that would be proposed now, and none of it is the officer's own.** So each offer in it still stands, with the revision, length and price that the officer saw. That very set is saved. (src/decisions.stet)
+- **Accepting succeeds just when the sailing is open, the set is the one that would be proposed now, none of it is the officer's own, and no truck is in it twice or already waits on an overlapping posting.** That holds for offers that an earlier release saved, too. So each offer in it still stands, with the revision, length and price that the officer saw. That very set is saved. (src/decisions.stet)
 - **A dispatcher is told that a truck waits just when its offer is in an accepted set,** on any overlapping posting. That covers what's sent for the sailing's screen, the board and their list of offers, but not the mail. (src/waiting.stet, src/offers.stet, src/board.stet, src/history.stet)
 - **The list for the ramp has every truck that waits on an overlapping posting, and no others.** (src/waiting.stet, src/desk.stet)
 - **No answer or refusal that a dispatcher gets about sailings or offers depends on a rival's price.** That covers the seven queries and three mutations listed in src/sealed_prices.stet, and their profile. It stops there:
@@ -45,11 +45,12 @@ These rules know a person by their account, a truck by its plate, and a boat by 
 
 ## What's checked on every change
 These aren't proved, but the server refuses to save a change that breaks one.
-- No truck is accepted on two postings that overlap, or twice on one. The proved rules about boats and trucks are meant to rule that out already.
+- No truck is accepted on two postings that overlap, or twice on one. That's proved of Accept, and this check also covers any mutation that's added later.
 - Only an officer sets someone else's name, or changes the record of a former officer.
 
 ## What's only tested
 - How a tie is settled, what the mail says, and that valid offers, changes and postings are let through. src/model.tests compares the server with a plain model on generated steps.
+- That the server starts on data with a truck offered or paid twice, and that a refusal names the right plate.
 - That the last mail about a truck is true when the relay is slow or down, and that plates and ports are the same just if they read the same.
 - That a price stays sealed through a whole sailing. The tests play it twice with one price changed, and compare every reply: for a price that's new, changed, set aside or withdrawn, and a sailing that's accepted, called off, lapses or is posted again.
 - Everything on the page, including the printout. Also the dispatchers' names and addresses in an officer's lists, the totals in the officers' history, time zones, the limits on offers, races between people, lost replies and restarts.

@@ -2,12 +2,13 @@
 import calls { Edit, Seen }
 import server/backend { Staff, Tx }
 import ./access
-import ./offer { bids_in_order }
+import ./offer { bids_in_order, plate_key }
 import ./plan { Objection, Proposal, objection_to, plan_for }
 import ./result_mail
 import ./rules
-import ./sailing { Acceptance, Need, Sailing }
-import ./sailings { Notice, notice_of }
+import ./sailing { Acceptance, Need, Sailing, Trip }
+import ./sailings { Notice, already_waits, notice_of, standing_offers_of }
+import ./spelling { visible }
 import ./standing
 import ./state { State }
 
@@ -40,6 +41,7 @@ export mutation accept(
   proof standing.plan_is_right(:covered(seen.value), bids, db, sailing_id, sailing.need)
   offer_ids = seen.value.held.map(bid => bid.id)
   access.check_none_is_own(db, tx, offer_ids)
+  check_none_is_repeated(db, staff, sailing.trip, offer_ids)
   prove rules.names_the_proposed_set(offer_ids, db, sailing_id, sailing.need)
   acceptance = Acceptance { offer_ids, officer_id: tx.user_id, at: tx.now }
   decided = Sailing { ..sailing, outcome: :accepted(acceptance) }
@@ -47,13 +49,54 @@ export mutation accept(
   result_mail.queue_letters(edit tx, sailing_id, decided, rows)
 }
 
-// The sailing is open, the desk would propose this set now, and none of it is the officer's own.
+// The sailing is open, the desk would propose this set now, none of it is the officer's own, and it
+// wouldn't pay a truck again.
 spec fn may_accept(staff: Staff, db: State, tx: Tx, sailing_id: Str, seen: Proposal) -> Bool {
   db.sailings.row(sailing_id) is some(sailing)
     and sailing.is_open(tx.now)
     and plan_for(bids_in_order(access.all_offers(db, staff, sailing_id)), sailing.need)
       == :covered(seen)
     and every bid in seen.held { db.offers.row(bid.id)?.owner != tx.user_id }
+    and repeats_no_truck(db, sailing.trip, seen.held.map(bid => bid.id))
+}
+
+spec fn repeats_no_truck(db: State, trip: Trip, offer_ids: [Text]) -> Bool {
+  every id in offer_ids { would_wait_once(db, id, trip, offer_ids) }
+}
+
+// Both of these lookups are proved to agree with the saved rows.
+spec fn would_wait_once(db: State, id: Str, trip: Trip, set: [Text]) -> Bool {
+  held = standing.saved_offer(db, id) else return false
+  same_truck = standing_offers_of(db, held.sailing_id, plate_key(held.plate))
+  not already_waits(db, trip, held.plate) and every other in same_truck {
+    if set.has(other) { other == id }
+  }
+}
+
+// Such an offer can't be made now, but an earlier release may have saved one.
+fn check_none_is_repeated(db: State, staff: Staff, trip: Trip, offer_ids: [Text]) {
+  claim succeeds == repeats_no_truck(db, trip, offer_ids)
+
+  for id in offer_ids { check_not_repeated(db, staff, id, trip, offer_ids) }
+}
+
+fn check_not_repeated(db: State, staff: Staff, id: Str, trip: Trip, offer_ids: [Text]) {
+  claim succeeds == would_wait_once(db, id, trip, offer_ids)
+
+  held = access.any_offer(db, staff, id).offer
+  same_truck = standing_offers_of(db, held.sailing_id, plate_key(held.plate))
+  if already_waits(db, trip, held.plate) {
+    fail refusal(held.plate, "already waits on an overlapping posting. Set its offer aside.")
+  }
+
+  if same_truck.any(other => other != id and offer_ids.has(other)) {
+    fail refusal(held.plate, "is in that set twice. Set one of its offers aside.")
+  }
+}
+
+// An old plate can have an invisible character that would turn the rest of the message around.
+fn refusal(plate: Str, problem: Str) -> calls.CallError {
+  calls.invalid("Nothing was accepted: {visible(plate)} {problem}")
 }
 
 table explain(objection: Objection) -> Str {

@@ -1,14 +1,13 @@
 // A dispatcher's side of a sailing.
 import calls
 import icons { Icon }
-import locale
 import widgets/toasts
 import ../../share/money { Money }
 import ../../src/offers { OwnOffer }
 import ../../src/sailings { Notice }
 import ../../src/waiting { OwnTruck }
 import ./offer_forms { NewOfferForm, OfferEditor }
-import ./parts { FateBadge, PlateTag, price_text }
+import ./parts { FateBadge, PlateTag, plates_text, price_text }
 import ./trip_text
 
 // `offers` are on this posting, and `waiting` is for every posting that overlaps it.
@@ -50,7 +49,7 @@ pub view OwnOffers(notice: Notice, offers: List<OwnOffer>, waiting: List<OwnTruc
 view WaitingTrucks(notice: Notice, waiting: List<OwnTruck>) {
   for next_boat in Set.of(waiting.map(truck => truck.hold.next_boat)) key next_boat {
     trucks = waiting.filter(truck => truck.hold.next_boat == next_boat)
-    plates = locale.list(trucks.map(truck => truck.plate))
+    plates = plates_text(trucks.map(truck => truck.plate))
     owed = Money.units(trucks.sum(truck => truck.price.units))
 
     <div class="alert result success" role="status">

@@ -43,3 +43,6 @@ pub view StatusBadge(status: Status) {
     {status_label(status)}
   </span>
 }
+
+// An earlier release could accept a truck twice for one boat, and this names it once.
+pub fn plates_text(plates: [Text]) -> Text { locale.list(plates.group_by(plate => copy plate).keys()) }

@@ -1,7 +1,7 @@
 // The trucks that wait for a boat, from every posting that overlaps this one.
-import locale
 import ../../src/sailings { Notice }
 import ../../src/waiting { RampTruck }
+import ./parts { plates_text }
 import ./trip_text
 
 pub view RampList(notice: Notice, trucks: List<RampTruck>) {
@@ -11,7 +11,7 @@ pub view RampList(notice: Notice, trucks: List<RampTruck>) {
 
   for next_boat, held in others.group_by(truck => truck.hold.next_boat) key next_boat {
     boat = trip_text.day_and_clock(notice.trip, next_boat)
-    plates = locale.list(held.map(truck => truck.plate))
+    plates = plates_text(held.map(truck => truck.plate))
 
     <p class="alert">"Held back on an overlapping posting, for the boat on {boat}: {plates}."</p>
   }
