@@ -1,14 +1,7 @@
 # Notes
 
 ## Open questions
-The brief doesn't settle these. Each says what the app does today.
-- **Which currency?** Euros, to the cent. It's one constant, in share/money.stet. The app records what's owed, and pays nobody.
-- **Who may offer a truck?** Anyone who joins. The app has no booking list to check a plate against, so the officer sets aside any offer that's wrong. So a stranger can offer your truck, which keeps you from offering it, or has it held back without your being told. They can use your name too, which is all that the officer's list shows. Letting only invited dispatchers in, or checking a booking list, would curb that.
-- **May someone who has seen the prices make an offer?** An officer's own account can't. But an officer can make a second account, undercut the rest by a cent and accept that.
-- **Do colleagues share their offers?** No. Each account counts as a rival of every other, even within one firm.
-- **Whose clock are the times on?** That of the officer's browser, which the form names. An officer who's away from the port posts the wrong moment, so offers close at the wrong time, and the same boat can be on the board twice. A list of ports with their zones would settle this, and which names are one port.
-- **Do a plate's spaces and country matter?** No. So K-OM 123 and KO-M 123, which are two German trucks, count as one, and the second has to add something to its plate to be offered. Telling them apart would let one truck be offered twice by moving a space.
-- **May a dispatcher learn that a rival's truck was chosen?** They can, once a boat is posted again: offering that plate is refused because it already waits. They aren't told whose it is, or its price.
+- **Should a former officer be kept off a later posting of the same ferry?** They aren't, since later postings are open to them. Dispatchers may well ask the prices there that the officer saw the first time.
 
 ## Rules that must always hold
 
@@ -47,10 +40,17 @@ The brief doesn't settle these. Each says what the app does today.
 - While a sailing is open, nothing that a dispatcher is shown depends on a rival's price. So they aren't told whether their truck is in the proposed set, since they could find a rival's price by trying their own.
 
 ## Other rules
+- Prices are in euros, to the cent. The app records what's owed, and pays nobody.
+- Anyone may join, under any name, and offer any plate. There's no booking list to check it against, so the officer sets aside an offer that's wrong.
+- An officer's second account can't be detected.
+- A demotion that an earlier release saved wasn't recorded, and keeps nobody from offering.
+- Colleagues are rivals. Each account sees only its own offers, even within one firm.
+- Offers close at the posted departure, on the clock of the officer's browser. So an officer in another time zone than the port posts the wrong moment.
 - Of two sets that cost the same, the one that does without the latest offer is proposed. Changing an offer makes it the latest.
 - A truck is 1 to 60 m long, its price is €0.01 to €100,000, and a sailing needs 1 to 1,000 m.
 - Plates and ports are compared by their letters and digits, without case, spaces, punctuation or invisible characters. Wide letters, other scripts' digits, and the Cyrillic and Greek capitals that look like Latin ones count as the plain ones. Accents count, and O isn't 0.
-- A dispatcher who offers a plate that's already on offer is told so, but not by whom or for how much.
+- A plate's country isn't known, and its spaces don't count, so K-OM 123 and KO-M 123 are one truck.
+- A dispatcher who offers a plate may learn that it's on offer or waits, but not whose it is, or its price.
 - A dispatcher can have 50 offers on one sailing, counting those that are set aside until they remove them.
 - An offer that's set aside keeps the officer's reason, which its dispatcher sees. The truck can be offered again.
 - When a dispatcher is disabled or made an officer, their offers on open sailings are set aside, and an offer that's still on its way is refused.

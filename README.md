@@ -1,6 +1,6 @@
 # Paid to Take the Next Ferry
 
-An offer board for overbooked ferries. A loading officer posts a sailing and the meters of lane to free. Dispatchers name a sealed price for each truck that could wait. The app draws the cheapest set that frees enough, the officer accepts it, and each dispatcher is shown and mailed which of their trucks wait. [NOTES.md](NOTES.md) has the rules and the open questions.
+An offer board for overbooked ferries. A loading officer posts a sailing and the meters of lane to free. Dispatchers name a sealed price for each truck that could wait. The app draws the cheapest set that frees enough, the officer accepts it, and each dispatcher is shown and mailed which of their trucks wait. [NOTES.md](NOTES.md) has the rules, the limits and an open question.
 
 If a ferry is delayed, post it again with its new time. Two postings *overlap* if they have the same route and each departs before the other's next boat, and no truck is accepted on both. **A ferry that's delayed until its next boat's time, or later, can't be told from another boat,** so a truck that waits can be offered and paid again on it.
 
@@ -41,7 +41,7 @@ These are about the server, and hold for every call that returns. They take Stet
 
 src/standing.stet says what the claims mean by a standing offer and the cheapest set, from the saved rows alone. The claims do share `plate_key`, `Trip.is_same_boat` and `Trip.overlaps` with the code. The last has its own claim about the times, but which spellings count as the same truck or port is only tested.
 
-These rules know a person by their account, a truck by its plate, and a boat by its ports and departure time. So they don't stop an officer who has a second account, or a made-up plate. NOTES.md has those as open questions.
+These rules know a person by their account, a truck by its plate, and a boat by its ports and departure time. So they don't stop an officer who has a second account, or a made-up plate. NOTES.md has those limits.
 
 ## What's checked on every change
 These aren't proved, but the server refuses to save a change that breaks one.
@@ -66,5 +66,6 @@ For a hosting service, run `stet release --verify --target x86_64-linux-gnu` and
 - HOST=0.0.0.0 serves other machines, and PORT is 8080 by default. HOSTS lists the names that people call it by, separated by commas, such as notes.example.com or a router's nas.lan or nas.fritz.box. The server refuses any other, apart from an address or a local name such as localhost.
 - STET_BEHIND_PROXY=https says that a proxy in front of it handles TLS. With no proxy, as on a local network, set it to `none`. Passwords and cookies then travel unencrypted.
 - DATA is the folder that it saves in, which has to be on a disk that lasts. After the first start, set DATA_THERE=1, so that it won't start empty if that disk is missing. Back it up with `out/backup --from FOLDER --to NEW_FOLDER`, and never with cp.
+- Once an officer has been made a dispatcher, a release from before that was recorded won't start on the data (`stet doc STORE-MIGRATIONS.back`).
 - ADMIN_EMAIL and ADMIN_PASSWORD add an admin. Use an address that's yours, since its mail can reset the password. If no admin can sign in, a new address adds another.
 - SMTP is the mail relay's HOST:PORT, and SMTP_LOGIN is user:password@HOST if it needs a login. MAIL_FROM is the sender's address, and SITE_URL is where a mail's links lead.
