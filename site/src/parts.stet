@@ -45,4 +45,6 @@ pub view StatusBadge(status: Status) {
 }
 
 // An earlier release could accept a truck twice for one boat, and this names it once.
-pub fn plates_text(plates: [Text]) -> Text { locale.list(plates.group_by(plate => copy plate).keys()) }
+pub fn plates_text(plates: [Text]) -> Text {
+  locale.list(plates.group_by(plate => copy plate).keys())
+}
