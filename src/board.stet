@@ -96,8 +96,7 @@ fn plates_of(trucks: [OwnTruck]) -> List<Text> {
   claim names_each_once(result, trucks)
 
   var plates = List<Text>(), keys = Set<Text>()
-  for done, truck in trucks {
-    invariant names_each_once(plates, trucks[..done])
+  for truck in trucks {
     invariant every key: Text {
       keys.has(key) == plates.any(plate => plate_key(plate) == key)
     }

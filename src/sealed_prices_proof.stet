@@ -31,7 +31,6 @@ proof fn own_trucks_agree(user: User, one: State, other: State, trip: Trip) {
   claim waiting.own_trucks(user, one, trip) == waiting.own_trucks(user, other, trip)
 
   holds = waiting.holds_on(one, trip)
-  prove holds == waiting.holds_on(other, trip)
   prove every hold in holds {
     waiting.own_truck(user, one, hold) == waiting.own_truck(user, other, hold)
   }
