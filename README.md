@@ -45,7 +45,7 @@ These rules know a person by their account, a truck by its plate, and a boat by 
 
 ## What's checked on every change
 These aren't proved, but the server refuses to save a change that breaks one.
-- No truck is accepted on two postings that overlap, or twice on one. That's proved of Accept, and this check also covers any mutation that's added later.
+- No truck is accepted on two postings that overlap, or twice on one. Accept is proved to refuse such a set, and this check also covers any mutation that's added later.
 - Only an officer sets someone else's name, or changes the record of a former officer.
 
 ## What's only tested
@@ -53,6 +53,7 @@ These aren't proved, but the server refuses to save a change that breaks one.
 - That the server starts on data with a truck offered or paid twice, and that a refusal names the right plate.
 - That the last mail about a truck is true when the relay is slow or down, and that plates and ports are the same just if they read the same.
 - That a price stays sealed through a whole sailing. The tests play it twice with one price changed, and compare every reply: for a price that's new, changed, set aside or withdrawn, and a sailing that's accepted, called off, lapses or is posted again.
+- The two lines of `desk.review` that pass the saved rows and the accounts to the proved function.
 - Everything on the page, including the printout. Also the dispatchers' names and addresses in an officer's lists, the totals in the officers' history, time zones, the limits on offers, races between people, lost replies and restarts.
 
 ## Finding your way
