@@ -17,6 +17,40 @@ pub fn cheapest_set(bids: [Bid], need: Size) -> List<Bid>? {
   trace_back(bids, costs, need)
 }
 
+// Gives the same set if that fits the budget, which is in cents. Otherwise it gives the set that
+// fits and frees the most, which may be empty, and then goes by the cost and the same rule for
+// ties.
+pub fn best_within(bids: [Bid], need: Size, budget: Int?) -> List<Bid> {
+  claim result.is_empty() or fits(cost(result), budget)
+  claim if freed(result) >= need {
+    is_cheapest(result, bids, need)
+  } else {
+    frees_the_most(result, bids, budget)
+  }
+
+  costs = cost_table(bids, need)
+  var meters = need
+  while meters > 0 and not can_pay(costs[bids.size][meters], budget) { meters -= 1 }
+  trace_back(bids, costs, meters)
+}
+
+fn can_pay(cents: Int?, budget: Int?) -> Bool { cents is some(due) and due <= (budget else due) }
+
+pub spec fn fits(cents: Int, budget: Int?) -> Bool {
+  if budget is some(most) { cents <= most }
+}
+
+// `held` is some of the bids, and no set that fits the budget does better.
+pub spec fn frees_the_most(held: [Bid], bids: [Bid], budget: Int?) -> Bool {
+  is_some_of(held, bids) and every other: List<Bid> {
+    if is_some_of(other, bids) and fits(cost(other), budget) { is_no_worse(held, other) }
+  }
+}
+
+pub spec fn is_no_worse(held: [Bid], other: [Bid]) -> Bool {
+  freed(held) > freed(other) or (freed(held) == freed(other) and cost(held) <= cost(other))
+}
+
 // `held` is some of the bids, it frees enough, and no other such set costs less.
 pub spec fn is_cheapest(held: [Bid], bids: [Bid], need: Int) -> Bool {
   is_some_of(held, bids) and freed(held) >= need and every other: List<Bid> {
@@ -81,7 +115,9 @@ fn add_bid(row: [Int?], bid: Bid) -> List<Int?> {
 
 // A bid is in the set just if the cost would be different without it.
 fn trace_back(bids: [Bid], costs: [List<Int?>], need: Size) -> List<Bid> {
-  proved require is_table(costs, bids, need)
+  proved require costs.size > 0
+    and is_table(costs, bids, costs[0].size - 1)
+    and need < costs[0].size
   claim result == best_set(bids, need)
 
   var held = List<Bid>(), left: Int = need, count = bids.size

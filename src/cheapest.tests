@@ -59,3 +59,50 @@ test "handles the longest lane at the highest prices" {
   held = cheapest_set(bids_of(List.filled(1_000, (1, 100_000))), 1_000) else never
   expect held.size == 1_000 and cents_of(held) == 10_000_000_000
 }
+
+// ## Within a budget
+
+fn chosen_for(trucks: [(Int, Int)], need: Size, cents: Int?) -> Text {
+  best_within(bids_of(trucks), need, cents).map(bid => bid.id).join(" ")
+}
+
+const four_trucks: List<(Int, Int)> = [(20, 260), (17, 250), (17, 250), (17, 250)]
+
+expect chosen_for(four_trucks, 60, 24_999) == ""
+expect chosen_for(four_trucks, 60, 49_999) == "0"
+expect chosen_for(four_trucks, 60, 50_000) == "1 2"
+expect chosen_for(four_trucks, 60, 51_000) == "0 1"
+expect chosen_for(four_trucks, 60, 101_000) == "0 1 2 3"
+expect chosen_for(four_trucks, 72, none) == "0 1 2 3"
+
+// Money that's left over isn't spent on more than is needed.
+expect chosen_for(four_trucks, 17, 101_000) == "1"
+
+fn within_by_trying_all(bids: [Bid], need: Int, budget: Int?) -> List<Bid> {
+  var best = List<Bid>(), best_rank = (0, 0)
+  for mask in 0..(1 << bids.size) {
+    var set = List<Bid>()
+    for i, bid in bids {
+      if (mask >> i) % 2 == 1 { set.push(bid) }
+    }
+
+    cents = set.sum(bid => bid.price.units)
+    if budget is some(most) and cents > most { continue }
+    rank = (min(need, set.sum(bid => bid.meters)), -cents)
+    if rank > best_rank { (best, best_rank) = (set, rank) }
+  }
+
+  best
+}
+
+type FewEuros = Int where 0 <= it <= 30
+
+test "within a budget, agrees with trying every set" (
+  trucks: List<(Length, FewPrices)>,
+  need: u8,
+  euros: FewEuros?,
+) {
+  bids = bids_of(trucks[..min(trucks.size, 10)].map(((meters, price)) => (Int(meters), Int(price))))
+  budget = euros.map(whole => whole * 100)
+  expect best_within(bids, need, budget) == within_by_trying_all(bids, need, budget)
+}
