@@ -53,11 +53,18 @@ pub fn sailing(db: State, id: Str) -> Sailing {
 // Returns a sailing on which offers can still be made and decided.
 pub fn open_sailing(db: State, tx: Tx, id: Str) -> Sailing {
   found = sailing(db, id)
-  match found.status(tx.now) {
-    :open => found
-    :accepted => fail calls.invalid("A set has already been accepted for this sailing.")
-    :called_off => fail calls.invalid("The offers for this sailing have been called off.")
-    :lapsed => fail calls.invalid("This sailing has already departed.")
+  match found.outcome {
+    none if found.is_open(tx.now) => found
+    some(:accepted(_)) => fail calls.invalid("A set has already been accepted for this sailing.")
+    some(:called_off) => fail calls.invalid("The offers for this sailing have been called off.")
+    none | some(:lapsed) => fail calls.invalid("This sailing has already departed.")
+  }
+}
+
+// A part set leaves its sailing open, but its own offers are final.
+pub fn check_not_accepted(posting: Sailing, offer_id: Str) {
+  if posting.holds(offer_id) {
+    fail calls.invalid("That offer has already been accepted, and its truck waits.")
   }
 }
 

@@ -114,11 +114,16 @@ export mutation change_need(
 ) -> Need {
   sailing = access.open_sailing(db, tx, sailing_id)
   new_need = need.over(sailing.need)
+  freed = sailing.freed_by_parts()
+  if new_need <= freed {
+    fail calls.invalid("{freed} m have already been freed, so the total has to be more than that.")
+  }
+
   db.sailings.put(sailing_id, Sailing { ..sailing, need: new_need })
   new_need
 }
 
-// Closes a sailing without holding back any truck.
+// Closes a sailing without holding back any more trucks.
 export mutation call_off(_: Staff, edit db: State, edit tx: Tx, seen: Seen<Notice>) {
   id = seen.value.id
   sailing = access.open_sailing(db, tx, id)

@@ -4,6 +4,7 @@ import server/store
 import ./bid { Bid, Length, Price }
 import ./sailing { Sailing }
 import ./spelling { reading_key }
+import ./standing
 
 pub type Plate = Text
   where not it.is_blank() and it.char_count() <= 16, "Enter a plate of up to 16 characters."
@@ -58,10 +59,10 @@ spec fn is_standing_bid(bid: Bid, row: OfferRow) -> Bool {
 }
 
 pub fn OfferRow.fate(self, sailing: Sailing, now: Moment) -> Fate {
-  claim (result is :waits)
-    == (sailing.outcome is some(:accepted(acceptance)) and acceptance.offer_ids.has(@id))
-  claim (result is :standing)
-    == (@offer.set_aside is none and sailing.outcome is none and now < sailing.trip.departs)
+  claim (result is :waits) == standing.is_in_a_set_of(sailing, @id)
+  claim result is :waits
+    or (result is :standing)
+      == (@offer.set_aside is none and sailing.outcome is none and now < sailing.trip.departs)
   claim result is :waits or (result is :set_aside) == (@offer.set_aside is not none)
 
   if sailing.holds(@id) { return :waits }

@@ -105,8 +105,8 @@ export mutation add(
   }
 
   tidy = tidy_plate(plate)
-  check_not_on_offer(db, tx, sailing_id, tidy)
   check_not_waiting(db, sailing, tidy)
+  check_not_on_offer(db, tx, sailing_id, tidy)
   check_not_offered_elsewhere(db, tx, sailing_id, sailing, tidy)
   id = tx.new_id()
   db.offers.insert(id, Private(tx.user_id, Offer {
@@ -141,7 +141,7 @@ fn check_not_on_offer(db: State, tx: Tx, sailing_id: Str, plate: Str) {
   fail calls.invalid(message, field: "plate")
 }
 
-// A truck that an overlapping posting has held back can't free its room a second time.
+// A truck that this posting or an overlapping one has held back can't free its room a second time.
 fn check_not_waiting(db: State, sailing: Sailing, plate: Str) {
   if already_waits(db, sailing.trip, plate) {
     fail calls.invalid("This truck is already waiting for the next boat.", field: "plate")
@@ -164,7 +164,7 @@ export mutation change(
 ) -> Terms {
   access.check_may_offer(tx)
   saved = access.offer_to_change(db, tx, id).offer
-  _ = access.open_sailing(db, tx, saved.sailing_id)
+  access.check_not_accepted(access.open_sailing(db, tx, saved.sailing_id), id)
   access.check_saw_no_prices(db, tx, saved.sailing_id)
   if not saved.stands() {
     fail calls.invalid("That offer has been set aside. Make a new one.")
@@ -184,6 +184,7 @@ export mutation change(
 export mutation withdraw(_: User, edit db: State, edit tx: Tx, seen: Seen<OwnOffer>) {
   row = access.offer_to_change(db, tx, seen.value.id)
   sailing = access.open_sailing(db, tx, row.offer.sailing_id)
+  access.check_not_accepted(sailing, row.id)
   seen.check_unchanged(shown(row, sailing, tx.now))
   db.offers.remove(row.id)
 }

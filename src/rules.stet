@@ -13,10 +13,10 @@ import ./sailings {
 import ./standing
 import ./state { State }
 
-// Whether an edit does no more than record that a sailing has departed with no decision.
+// Whether an edit does no more than record that a sailing has departed while it was open.
 pub fn only_lapses(old_row: Sailing?, new_row: Sailing?, now: Moment) -> Bool {
   old_row is some(sailing)
-    and sailing.status(now) is :lapsed
+    and sailing.is_due_to_lapse(now)
     and new_row == Sailing { ..sailing, outcome: :lapsed }
 }
 
@@ -33,6 +33,13 @@ pub fn offers_change_only_while_open(before: State, after: State, now: Moment) -
 pub fn is_on_open_sailing(db: State, row: Private<Offer>?, now: Moment) -> Bool {
   stored = row else return true
   db.sailings.get(unsealed(stored).sailing_id) is some(sailing) and sailing.is_open(now)
+}
+
+pub fn accepted_offers_stay(before: State, after: State) -> Bool {
+  after.offers.all_changes(before.offers, (id, old_row, _) => {
+    sailing = after.sailings.get(unsealed(old_row else return true).sailing_id) else return false
+    not sailing.holds(id)
+  })
 }
 
 pub fn offers_are_their_dispatchers_own(before: State, after: State, tx: Tx) -> Bool {

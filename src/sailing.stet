@@ -40,36 +40,59 @@ fn Trip.has_same_route(self, other: Trip) -> Bool {
     and reading_key(@destination) == reading_key(other.destination)
 }
 
-// The prices stay in the offers, which are private, and can't change once a set has been accepted.
+// The prices stay in the offers, which are private, and can't change once they've been accepted.
 pub data Acceptance { offer_ids: List<Text>, officer_id: Text, at: Moment }
+
+// An accepted set that left the sailing open. Its meters are kept here, so that a dispatcher can be
+// told what remains without a look at anyone's offers.
+pub data PartSet { acceptance: Acceptance, meters: Need }
 
 pub type Outcome = accepted(Acceptance) | called_off | lapsed
 
-// `need` is how many meters of lane have to be freed.
-pub data Sailing { trip: Trip, need: Need, outcome: Outcome? = none }
+// `need` is how many meters of lane have to be freed in all. `outcome` is what closed the sailing.
+pub data Sailing { trip: Trip, need: Need, outcome: Outcome? = none, parts: List<PartSet> = [] }
+  where parts.sum(part => part.meters) < need
 
-// What anyone may know of the outcome. A sailing has lapsed if it departed with no decision.
-pub type Status = open | accepted | called_off | lapsed
+pub fn Sailing.freed_by_parts(self) -> Int { @parts.sum(part => part.meters) }
+
+// The meters that a set has to free to close the sailing.
+pub fn Sailing.remaining(self) -> Need { @need - @freed_by_parts() }
+
+// What anyone may know of the outcome. A sailing has lapsed if it departed while it was open. If it
+// lapsed or was called off after a part set, it's partly freed.
+pub type Status = open | accepted | partly_freed | called_off | lapsed
 
 pub fn Sailing.status(self, now: Moment) -> Status {
   claim (result is :open) == (@outcome is none and now < @trip.departs)
+  claim if result is :called_off | :lapsed { @held_ids().is_empty() }
 
   match @outcome {
-    none => if now < @trip.departs { :open } else { :lapsed }
+    none if now < @trip.departs => :open
     some(:accepted(_)) => :accepted
+    _ if not @parts.is_empty() => :partly_freed
     some(:called_off) => :called_off
-    some(:lapsed) => :lapsed
+    none | some(:lapsed) => :lapsed
   }
 }
 
 pub fn Sailing.is_open(self, now: Moment) -> Bool { @status(now) is :open }
 
-// The offers in the accepted set, if there is one.
-pub fn Sailing.held_ids(self) -> [Text] {
+pub fn Sailing.is_due_to_lapse(self, now: Moment) -> Bool {
+  @outcome is none and now >= @trip.departs
+}
+
+// The offers in every accepted set, with the earliest set first.
+pub fn Sailing.held_ids(self) -> List<Text> {
+  @parts.flat_map(part => copy part.acceptance.offer_ids) + @closing_ids()
+}
+
+fn Sailing.closing_ids(self) -> [Text] {
   if @outcome is some(:accepted(acceptance)) { acceptance.offer_ids } else { [] }
 }
 
-pub fn Sailing.holds(self, offer_id: Str) -> Bool { @held_ids().has(offer_id) }
+pub fn Sailing.holds(self, offer_id: Str) -> Bool {
+  @parts.any(part => part.acceptance.offer_ids.has(offer_id)) or @closing_ids().has(offer_id)
+}
 
 // Few waits are longer than this. It only affects how fast overlapping postings are found.
 pub const long_wait = 24h

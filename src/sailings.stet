@@ -9,11 +9,11 @@ import ./sailing { Need, Sailing, Status, Trip, long_wait }
 import ./standing
 import ./state { database, State }
 
-// What everyone who is signed in may know of a sailing.
-pub data Notice { key id: Text, trip: Trip, need: Need, status: Status }
+// What everyone who is signed in may know of a sailing. `remaining` is what its part sets leave.
+pub data Notice { key id: Text, trip: Trip, need: Need, remaining: Need, status: Status }
 
 pub fn notice_of(id: Text, sailing: Sailing, now: Moment) -> Notice {
-  Notice { id, trip: sailing.trip, need: sailing.need, status: sailing.status(now) }
+  Notice { id, trip: sailing.trip, need: sailing.need, remaining: sailing.remaining(), status: sailing.status(now) }
 }
 
 // Gives the sailings whose next boat hasn't left, with the first to depart first.
@@ -183,7 +183,7 @@ pub fn lapse_when_due() {
 
 fn lapse(edit db: State, edit tx: Tx, id: Str) {
   sailing = db.sailings.get(id) else panic("a row that's due is there")
-  if sailing.status(tx.now) is :lapsed {
+  if sailing.is_due_to_lapse(tx.now) {
     db.sailings.put(id, Sailing { ..sailing, outcome: :lapsed })
   }
 }

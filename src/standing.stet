@@ -8,7 +8,7 @@ import ./bid { Bid }
 import ./cheapest { cost, freed }
 import ./offer { Offer, OfferRow, plate_key }
 import ./plan { Plan, Shortfall }
-import ./sailing { Trip }
+import ./sailing { Sailing, Trip }
 import ./state { State }
 
 pub spec fn saved_offer(db: State, id: Str) -> Offer? {
@@ -55,12 +55,17 @@ pub spec fn is_own_on(db: State, id: Str, dispatcher_id: Str, sailing_id: Str) -
   db.offers.row(id)?.owner == dispatcher_id and saved_offer(db, id)?.sailing_id == sailing_id
 }
 
-// Whether this offer is in the set that was accepted for its sailing.
+// Whether this offer is in one of the posting's part sets, or in the set that closed it.
+pub spec fn is_in_a_set_of(posting: Sailing, id: Str) -> Bool {
+  posting.parts.any(part => part.acceptance.offer_ids.has(id))
+    or (posting.outcome is some(:accepted(acceptance)) and acceptance.offer_ids.has(id))
+}
+
+// Whether this offer is in a set that was accepted for its sailing.
 pub spec fn is_accepted(db: State, id: Str) -> Bool {
   saved_offer(db, id) is some(offer)
     and db.sailings.row(offer.sailing_id) is some(sailing)
-    and sailing.outcome is some(:accepted(acceptance))
-    and acceptance.offer_ids.has(id)
+    and is_in_a_set_of(sailing, id)
 }
 
 pub spec fn is_as_saved(row: OfferRow, db: State) -> Bool {
@@ -124,8 +129,7 @@ pub spec fn holds_truck(db: State, offer_id: Str, trip: Trip, truck: Str) -> Boo
     and offers_truck(db, offer_id, offer.sailing_id, truck)
     and db.sailings.row(offer.sailing_id) is some(posting)
     and posting.trip.overlaps(trip)
-    and posting.outcome is some(:accepted(acceptance))
-    and acceptance.offer_ids.has(offer_id)
+    and is_in_a_set_of(posting, offer_id)
 }
 
 // Whether this offer is for that truck, and stands on another open posting that overlaps this one.
@@ -151,7 +155,6 @@ pub spec fn waits_for(db: State, offer_id: Str, trip: Trip) -> Bool {
   any posting_id: Text {
     db.sailings.row(posting_id) is some(posting)
       and posting.trip.overlaps(trip)
-      and posting.outcome is some(:accepted(acceptance))
-      and acceptance.offer_ids.has(offer_id)
+      and is_in_a_set_of(posting, offer_id)
   }
 }

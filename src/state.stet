@@ -74,22 +74,36 @@ pub State is saved_state.Stored {
     kept_trips = tx.keeps_rule("a sailing's route, times and note never change", trips_stay)
     proved require kept_trips
 
-    decided_once = sailings.all_changes(before.sailings, (_, old_row, new_row) => {
+    closed_once = sailings.all_changes(before.sailings, (_, old_row, new_row) => {
       if old_row is some(sailing) {
         sailing.is_open(tx.now) or rules.only_lapses(old_row, new_row, tx.now)
       } else {
-        new_row?.outcome is none
+        new_row is some(posted) and posted.outcome is none and posted.parts.is_empty()
       }
     })
 
-    kept_decisions = tx.keeps_rule("a sailing is decided once, before it departs", decided_once)
+    kept_decisions = tx.keeps_rule("a sailing only changes while it's open", closed_once)
     proved require kept_decisions
+
+    parts_stay = sailings.all_changes(before.sailings, (_, old_row, new_row) => {
+      earlier = old_row else return true
+      new_row is some(later)
+        and later.parts.size >= earlier.parts.size
+        and later.parts[..earlier.parts.size] == earlier.parts
+    })
+
+    kept_parts = tx.keeps_rule("a part set stays accepted", parts_stay)
+    proved require kept_parts
 
     kept_in_time = tx.keeps_rule(
       "offers only change while their sailing is open",
       rules.offers_change_only_while_open(before, after, tx.now),
     )
     proved require kept_in_time
+
+    kept_accepted =
+      tx.keeps_rule("an accepted offer never changes", rules.accepted_offers_stay(before, after))
+    proved require kept_accepted
 
     kept_own_offers = tx.keeps_rule(
       "only its dispatcher makes, changes or withdraws an offer, and only an officer sets it aside",

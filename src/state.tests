@@ -3,7 +3,7 @@
 import ./access
 import ./offer { Plate }
 import ./offers { terms_of }
-import ./sailing { Acceptance, Trip }
+import ./sailing { Acceptance, Need, PartSet, Trip }
 
 const departs = Moment.epoch() + 5h
 
@@ -98,14 +98,14 @@ test "a changed offer is for the same truck, and has a new revision" {
   expect broken_by("ann", db => db.offers.put("a", changed)).contains("new revision")
 }
 
-test "a sailing is decided once, before it departs" {
-  expect broken_by("olga", departs, db => accept(edit db, ["a", "b"])).contains("decided once")
+test "a sailing only changes while it's open" {
+  expect broken_by("olga", departs, db => accept(edit db, ["a", "b"])).contains("while it's open")
 
   var decided = sample_state()
   accept(edit decided, ["a", "b"])
   reopened = Sailing { trip, need: 30 }
   expect broken_by("olga", before: decided, db => db.sailings.put("ferry", reopened))
-    .contains("decided once")
+    .contains("while it's open")
   expect broken_by("ann", before: decided, db => db.offers.remove("a")).contains("is open")
 }
 
@@ -300,4 +300,50 @@ test "a former officer doesn't offer on a sailing whose prices they could see" {
   expect broken_by("ann", before: before, db => db.offers.remove("a")) == ""
   expect broken_by("ann", before: before, db => db.former_officers.remove("ann"))
     .contains("the record")
+}
+
+// ## Part sets
+
+fn part_of(offer_ids: List<Text>, meters: Need) -> PartSet {
+  PartSet { acceptance: Acceptance { offer_ids, officer_id: "olga", at: Moment.epoch() }, meters }
+}
+
+// A was accepted as a part of 60 m.
+fn partly_freed() -> State {
+  var sample = sample_state()
+  sample.sailings.put("ferry", Sailing { trip, need: 60, parts: [part_of(["a"], 17)] })
+  sample
+}
+
+test "a part set stays accepted, and a sailing isn't posted with one" {
+  parts = each(List<PartSet>(), [part_of(["b"], 17)], [part_of(["a"], 16)])
+  rewritten = Sailing { trip, need: 60, parts }
+  expect broken_by("olga", before: partly_freed(), db => db.sailings.put("ferry", rewritten))
+    .contains("stays accepted")
+
+  posted = Sailing { trip: Trip { ..trip, origin: "Oslo" }, need: 60, parts: [part_of(["b"], 17)] }
+  expect broken_by("olga", db => db.sailings.put("new", posted)).contains("while it's open")
+}
+
+test "a sailing with a part set can be given new meters, be called off or lapse" {
+  before = partly_freed()
+  open = before.sailings.get("ferry") else never
+  (who, now, changed) = each(
+    ("olga", departs - 1h, Sailing { ..open, need: 18 }),
+    ("olga", departs - 1h, Sailing { ..open, outcome: :called_off }),
+    ("", departs, Sailing { ..open, outcome: :lapsed }),
+  )
+
+  expect broken_by(who, now, before, db => db.sailings.put("ferry", changed)) == ""
+  expect changed.holds("a") and changed.status(departs) is :partly_freed
+}
+
+test "an accepted offer never changes, though its sailing is open" {
+  (before, rule) = (partly_freed(), "an accepted offer never changes")
+  dearer = offer_by("ann", "A", 999, revision: 2)
+  aside = Private("ann", Offer { ..offer_of("ferry", "A"), set_aside: "Not booked" })
+  expect broken_by("ann", before: before, db => db.offers.put("a", dearer)) == rule
+  expect broken_by("ann", before: before, db => db.offers.remove("a")) == rule
+  expect broken_by("olga", before: before, db => db.offers.put("a", aside)) == rule
+  expect broken_by("bo", before: before, db => db.offers.remove("b")) == ""
 }

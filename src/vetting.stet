@@ -18,7 +18,7 @@ export mutation set_aside(
   reason: Reason,
 ) {
   row = access.any_offer(db, staff, seen.value.id)
-  _ = access.open_sailing(db, tx, row.offer.sailing_id)
+  access.check_not_accepted(access.open_sailing(db, tx, row.offer.sailing_id), row.id)
   if not row.offer.stands() { fail calls.invalid("That offer has already been set aside.") }
   seen.check_unchanged(row.bid())
   put_aside(edit db, row, reason)
@@ -45,7 +45,8 @@ pub fn set_aside_all_of(edit db: State, staff: Staff, tx: Tx, dispatcher_id: Str
     invariant every i in 0..done { not is_in_the_running(db, ids[i], tx.now) }
 
     row = access.any_offer(db, staff, id)
-    if row.offer.stands() and access.sailing(db, row.offer.sailing_id).is_open(tx.now) {
+    if row.offer.stands()
+        and row.fate(access.sailing(db, row.offer.sailing_id), tx.now) is :standing {
       // An offer that this loop has already edited doesn't stand, so this one is as it was.
       prove identical(db.offers.row(id), (old db).offers.row(id))
       prove rules.is_on_open_sailing(old db, (old db).offers.row(id), tx.now)
@@ -67,12 +68,15 @@ spec fn is_in_the_running(db: State, id: Text, now: Moment) -> Bool {
     and offer.set_aside is none
     and db.sailings.row(offer.sailing_id) is some(sailing)
     and sailing.is_open(now)
+    and not standing.is_in_a_set_of(sailing, id)
 }
 
 spec fn is_kept_or_set_aside(before: State, after: State, id: Text, now: Moment) -> Bool {
   (old_row, new_row) = (before.offers.row(id), after.offers.row(id))
   identical(old_row, new_row)
-    or (rules.only_sets_aside(old_row, new_row) and rules.is_on_open_sailing(before, old_row, now))
+    or (rules.only_sets_aside(old_row, new_row)
+      and rules.is_on_open_sailing(before, old_row, now)
+      and not standing.is_accepted(before, id))
 }
 
 fn put_aside(edit db: State, row: OfferRow, reason: Reason) {

@@ -34,6 +34,7 @@ pub view FateBadge(fate: Fate) {
 pub table status_label(status: Status) -> Str {
   :open       => "Open"
   :accepted   => "Decided"
+  :partly_freed => "Partly freed"
   :called_off => "Offers called off"
   :lapsed     => "Departed"
 }
