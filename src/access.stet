@@ -135,6 +135,10 @@ pub fn any_offer(db: State, staff: Staff, id: Str) -> OfferRow {
   read_any(staff, id, db.offers.get(id) else fail calls.not_found("That offer has been withdrawn."))
 }
 
+pub fn accepted_offer(db: State, staff: Staff, id: Str) -> OfferRow {
+  read_any(staff, id, db.offers.get(id) else panic("an accepted offer is never removed"))
+}
+
 // Only an officer's call has a `Staff` to pass.
 pub fn read_any(_: Staff, id: Str, stored: Private<Offer>) -> OfferRow {
   claim result.id == id and Private(result.dispatcher_id, result.offer) == stored

@@ -1,20 +1,24 @@
 // What the board adds to each sailing, for an officer and for a dispatcher.
 import server/backend { Now, Staff, User }
 import ./access
-import ./desk { Verdict, verdict_on }
+import ./desk { Verdict, accepted_so_far, verdict_on }
 import ./offer { OfferRow, plate_key }
+import ./plan { Proposal }
 import ./sailing { Sailing }
 import ./sailings { on_the_board }
 import ./standing
 import ./state { State }
 import ./waiting { OwnTruck, own_trucks }
 
-pub data OfficerLine { sailing_id: Text, offer_count: Int, verdict: Verdict }
+pub data OfficerLine { sailing_id: Text, offer_count: Int, verdict: Verdict, so_far: Proposal }
 
 export query for_officer(staff: Staff, db: State, now: Now) -> List<OfficerLine> {
   claim fails == db.former_officers.has(staff.id)
   claim if succeeds {
-    every line in result { line.verdict.is_right(db, line.sailing_id, now) }
+    every line in result {
+      line.verdict.is_right(db, line.sailing_id, now)
+        and standing.is_all_accepted(line.so_far, db, line.sailing_id)
+    }
   }
 
   access.check_still_officer(db, staff)
@@ -22,8 +26,9 @@ export query for_officer(staff: Staff, db: State, now: Now) -> List<OfficerLine>
     rows = access.all_offers(db, staff, id)
     OfficerLine {
       sailing_id: id,
-      offer_count: rows.count(row => row.offer.stands()),
+      offer_count: rows.count(row => row.fate(sailing, now) is :standing),
       verdict: verdict_on(db, id, sailing, rows, now),
+      so_far: accepted_so_far(db, staff, sailing),
     }
   })
 }

@@ -3,10 +3,10 @@ import calls { Edit, Seen }
 import server/backend { Staff, Tx }
 import ./access
 import ./offer { bids_in_order, plate_key }
-import ./plan { Objection, Proposal, objection_to, plan_for }
+import ./plan { Objection, Plan, Proposal, objection_to }
 import ./result_mail
 import ./rules
-import ./sailing { Acceptance, Need, Sailing, Trip }
+import ./sailing { Acceptance, Need, PartSet, Sailing, Trip }
 import ./sailings { Notice, already_waits, notice_of, standing_offers_of }
 import ./spelling { visible }
 import ./standing
@@ -20,42 +20,65 @@ export mutation accept(
   sailing_id: Text,
   seen: Seen<Proposal>,
 ) {
-  claim succeeds == may_accept(staff, old db, old tx, sailing_id, seen.value)
+  claim succeeds == may_accept(old db, old tx, sailing_id, seen.value)
 
   // Each offer is as the officer saw it, the line doesn't overpay, and that very set is saved.
   claim if succeeds {
-    db.sailings.row(sailing_id) is some(saved)
-      and standing.is_plan_on(:covered(seen.value), old db, sailing_id, saved.need)
-      and saved.outcome is some(:accepted(Acceptance { offer_ids, officer_id, .. }))
-      and offer_ids == seen.value.held.map(bid => bid.id)
-      and officer_id == tx.user_id
+    (old db).sailings.row(sailing_id) is some(earlier)
+      and any proposed: Plan {
+        standing.is_plan_on(proposed, old db, sailing_id) and proposed.proposal() == seen.value
+      }
+      and db.sailings.row(sailing_id) is some(saved)
+      and adds_set(earlier, saved, seen.value, tx.user_id)
   }
 
   sailing = access.open_sailing(db, tx, sailing_id)
   rows = access.all_offers(db, staff, sailing_id)
-  bids = bids_in_order(rows)
-  if objection_to(seen.value, bids, sailing.need) is some(objection) {
-    fail calls.invalid("Nothing was accepted: {explain(objection)} Look at the offers again.")
+  bids = bids_in_order(rows, sailing)
+  offer_ids = seen.value.held.map(bid => bid.id)
+  if objection_to(seen.value, bids, sailing.remaining()) is some(objection) {
+    why = explain(objection, offer_ids.any(id => sailing.holds(id)))
+    fail calls.invalid("Nothing was accepted: {why} Look at the offers again.")
   }
 
-  proof standing.plan_is_right(:covered(seen.value), bids, db, sailing_id, sailing.need)
-  offer_ids = seen.value.held.map(bid => bid.id)
   access.check_none_is_own(db, tx, offer_ids)
   check_none_is_repeated(db, staff, sailing.trip, offer_ids)
-  prove rules.names_the_proposed_set(offer_ids, db, sailing_id, sailing.need)
   acceptance = Acceptance { offer_ids, officer_id: tx.user_id, at: tx.now }
-  decided = Sailing { ..sailing, outcome: :accepted(acceptance) }
+  decided = if seen.value.missing == 0 {
+    Sailing { ..sailing, outcome: :accepted(acceptance) }
+  } else {
+    Sailing { ..sailing, parts: sailing.parts + [PartSet { acceptance, meters: seen.value.freed }] }
+  }
+
   db.sailings.put(sailing_id, decided)
-  result_mail.queue_letters(edit tx, sailing_id, decided, rows)
+  result_mail.queue_letters(edit tx, sailing_id, sailing, decided, rows)
+}
+
+// The set closes the sailing if it's enough, and otherwise is its latest part set.
+spec fn adds_set(earlier: Sailing, saved: Sailing, set: Proposal, officer_id: Str) -> Bool {
+  if set.freed >= earlier.remaining() {
+    saved.parts == earlier.parts
+      and saved.outcome is some(:accepted(closing))
+      and names_set(closing, set, officer_id)
+  } else {
+    saved.outcome is none
+      and saved.parts.last() is some(part)
+      and saved.parts == earlier.parts + [part]
+      and part.meters == set.freed
+      and names_set(part.acceptance, set, officer_id)
+  }
+}
+
+spec fn names_set(acceptance: Acceptance, set: Proposal, officer_id: Str) -> Bool {
+  acceptance.offer_ids == set.held.map(bid => bid.id) and acceptance.officer_id == officer_id
 }
 
 // The sailing is open, the desk would propose this set now, none of it is the officer's own, and it
 // wouldn't pay a truck again.
-spec fn may_accept(staff: Staff, db: State, tx: Tx, sailing_id: Str, seen: Proposal) -> Bool {
+spec fn may_accept(db: State, tx: Tx, sailing_id: Str, seen: Proposal) -> Bool {
   db.sailings.row(sailing_id) is some(sailing)
     and sailing.is_open(tx.now)
-    and plan_for(bids_in_order(access.all_offers(db, staff, sailing_id)), sailing.need)
-      == :covered(seen)
+    and rules.plan_on(db, sailing_id, sailing).proposal() == seen
     and every bid in seen.held { db.offers.row(bid.id)?.owner != tx.user_id }
     and repeats_no_truck(db, sailing.trip, seen.held.map(bid => bid.id))
 }
@@ -86,7 +109,10 @@ fn check_not_repeated(db: State, staff: Staff, id: Str, trip: Trip, offer_ids: [
   held = access.any_offer(db, staff, id).offer
   same_truck = standing_offers_of(db, held.sailing_id, plate_key(held.plate))
   if already_waits(db, trip, held.plate) {
-    fail refusal(held.plate, "already waits on an overlapping posting. Set its offer aside.")
+    posting = db.sailings.get(held.sailing_id)
+    is_here = same_truck.any(other => posting?.holds(other) == true)
+    place = if is_here { "this" } else { "an overlapping" }
+    fail refusal(held.plate, "already waits on {place} posting. Set its offer aside.")
   }
 
   if same_truck.any(other => other != id and offer_ids.has(other)) {
@@ -99,10 +125,11 @@ fn refusal(plate: Str, problem: Str) -> calls.CallError {
   calls.invalid("Nothing was accepted: {visible(plate)} {problem}")
 }
 
-table explain(objection: Objection) -> Str {
-  :withdrawn  => "a truck in that set is no longer on offer."
-  :changed    => "an offer in that set has been changed."
-  :superseded => "a new offer or a change in the meters has replaced that set."
+table explain(objection: Objection, has_accepted_truck: Bool) -> Str {
+  _           | true => "a truck in that set has already been accepted."
+  :withdrawn  | _    => "a truck in that set is no longer on offer."
+  :changed    | _    => "an offer in that set has been changed."
+  :superseded | _    => "a new offer or a change in the meters has replaced that set."
 }
 
 export mutation change_need(

@@ -5,16 +5,15 @@ import server/members { Members }
 import ../share/money { Money }
 import ./access
 import ./account
-import ./bid { Bid }
+import ./bid { Bid, cents_of, meters_of }
 import ./offer { OfferRow, bids_in_order }
 import ./plan { Plan, Proposal, plan_for, proposal_of }
-import ./sailing { Sailing }
+import ./sailing { Acceptance, Sailing }
 import ./standing
 import ./state { database, State }
 import ./waiting { RampTruck }
 
-// A truck is held if it's in the proposed set, or the accepted one.
-pub type Placing = held | spare | set_aside
+pub type Placing = proposed | waits | spare | set_aside
 
 pub data ListedOffer {
   key id: Text,
@@ -30,13 +29,22 @@ pub data ListedOffer {
 
 pub ListedOffer is fields.Fields
 
-pub data AcceptedSet { proposal: Proposal, officer: Text, at: Moment }
+pub data AcceptedSet { plates: List<Text>, freed: Int, total: Money, officer: Text, at: Moment }
 
-// An open sailing has a plan, which follows the offers. A closed one has what was decided.
-pub type Verdict = open(Plan) | accepted(AcceptedSet) | nothing_accepted
+// An open sailing has a plan, which follows the offers. A closed one has how it ended.
+pub type Verdict = open(Plan) | accepted | partly_freed | nothing_accepted
 
-// `waiting` is for every overlapping posting, and the rest is for this one.
-pub data Review { need: Int, offers: List<ListedOffer>, verdict: Verdict, waiting: List<RampTruck> }
+// `so_far` is all of the accepted `sets` together. `waiting` is for every overlapping posting, and
+// the rest is for this one.
+pub data Review {
+  need: Int,
+  remaining: Int,
+  offers: List<ListedOffer>,
+  verdict: Verdict,
+  sets: List<AcceptedSet>,
+  so_far: Proposal,
+  waiting: List<RampTruck>,
+}
 
 // Anyone can join under any name, so this gives their address too. Those aren't kept in State.
 export query review(staff: Staff, request: Request, now: Now, sailing_id: Text) -> Review {
@@ -47,6 +55,7 @@ export query review(staff: Staff, request: Request, now: Now, sailing_id: Text) 
 fn review_of(staff: Staff, db: State, accounts: Members, now: Moment, sailing_id: Text) -> Review {
   claim succeeds == (db.sailings.has(sailing_id) and not db.former_officers.has(staff.id))
   claim if succeeds { result.verdict.is_right(db, sailing_id, now) }
+  claim if succeeds { standing.is_all_accepted(result.so_far, db, sailing_id) }
 
   claim if succeeds {
     db.sailings.row(sailing_id) is some(saved)
@@ -54,8 +63,10 @@ fn review_of(staff: Staff, db: State, accounts: Members, now: Moment, sailing_id
   }
 
   // The page draws a set from this list, so it has to agree with the set that Accept sends.
-  claim if succeeds and result.verdict is :open(:covered(proposal)) {
-    every offer in result.offers { (offer.placing is :held) == proposal.held.has(offer.bid) }
+  claim if succeeds and result.verdict is :open(proposed) {
+    every offer in result.offers {
+      (offer.placing is :proposed) == plan.trucks_of(proposed.proposal()).has(offer.bid)
+    }
   }
 
   claim if succeeds {
@@ -72,12 +83,10 @@ fn review_of(staff: Staff, db: State, accounts: Members, now: Moment, sailing_id
     }
   }
 
-  // Once a set has been accepted, just its offers are marked as held.
-  claim if succeeds and result.verdict is :accepted(_) {
+  // Just the accepted offers are marked as waiting.
+  claim if succeeds {
     every offer in result.offers {
-      standing.saved_offer(db, offer.id) is some(saved)
-        and (offer.placing is :held)
-          == (saved.set_aside is none and standing.is_accepted(db, offer.id))
+      (offer.placing is :waits) == standing.is_accepted(db, offer.id)
     }
   }
 
@@ -95,9 +104,29 @@ fn review_of(staff: Staff, db: State, accounts: Members, now: Moment, sailing_id
   verdict = verdict_on(db, sailing_id, sailing, rows, now)
   Review {
     need: sailing.need,
-    offers: rows.map(row => listed(db, accounts, row, verdict)),
+    remaining: sailing.remaining(),
+    offers: rows.map(row => listed(db, accounts, row, placing_of(row, sailing, verdict))),
     verdict,
+    sets: sailing.acceptances().map(acceptance => accepted_set(db, staff, acceptance)),
+    so_far: accepted_so_far(db, staff, sailing),
     waiting: waiting.ramp_list(staff, db, sailing.trip),
+  }
+}
+
+pub fn accepted_so_far(db: State, staff: Staff, sailing: Sailing) -> Proposal {
+  held = sailing.held_ids().map(id => access.accepted_offer(db, staff, id).bid())
+  proposal_of(held, sailing.need)
+}
+
+fn accepted_set(db: State, staff: Staff, acceptance: Acceptance) -> AcceptedSet {
+  rows = acceptance.offer_ids.map(id => access.accepted_offer(db, staff, id))
+  held = rows.map(row => row.bid())
+  AcceptedSet {
+    plates: rows.map(row => Text(row.offer.plate)),
+    freed: meters_of(held),
+    total: Money.units(cents_of(held)),
+    officer: account.name_of(db, acceptance.officer_id),
+    at: acceptance.at,
   }
 }
 
@@ -112,47 +141,33 @@ pub fn verdict_on(
   proved require standing.are_offers_on(rows, db, sailing_id)
   claim result.is_right(db, sailing_id, now)
 
-  bids = bids_in_order(rows)
-  proof standing.has_all_bids(bids, rows, db, sailing_id)
-  if sailing.is_open(now) {
-    proposed = plan_for(bids, sailing.need)
-    proof standing.plan_is_right(proposed, bids, db, sailing_id, sailing.need)
-    return :open(proposed)
+  match sailing.status(now) {
+    :open => :open(plan_for(bids_in_order(rows, sailing), sailing.remaining()))
+    :accepted => :accepted
+    :partly_freed => :partly_freed
+    :called_off | :lapsed => :nothing_accepted
   }
-
-  some(:accepted(acceptance)) = sailing.outcome else return :nothing_accepted
-  :accepted(AcceptedSet {
-    proposal: proposal_of(bids.filter(bid => sailing.holds(bid.id)), sailing.need),
-    officer: account.name_of(db, acceptance.officer_id),
-    at: acceptance.at,
-  })
 }
 
 pub spec fn Verdict.is_right(self, db: State, sailing_id: Str, now: Moment) -> Bool {
   sailing = db.sailings.row(sailing_id) else return false
+  is_filled = sailing.outcome is some(:accepted(_))
   match self {
-    :open(plan) => sailing.is_open(now) and standing.is_plan_on(plan, db, sailing_id, sailing.need)
-    :accepted(AcceptedSet { proposal, .. }) => sailing.outcome is some(:accepted(acceptance))
-      and proposal.adds_up(sailing.need)
-      and standing.is_set_on(proposal.held, db, sailing_id)
-      and every bid: Bid {
-        if standing.stands_on(bid, db, sailing_id) {
-          proposal.held.has(bid) == acceptance.offer_ids.has(bid.id)
-        }
-      }
-    :nothing_accepted => not sailing.is_open(now) and sailing.outcome is not some(:accepted(_))
+    :open(proposed) => sailing.is_open(now) and standing.is_plan_on(proposed, db, sailing_id)
+    :accepted => is_filled
+    :partly_freed => not sailing.is_open(now) and not is_filled and not sailing.parts.is_empty()
+    :nothing_accepted => not sailing.is_open(now) and not is_filled and sailing.parts.is_empty()
   }
 }
 
-fn Verdict.holds(self, offer_id: Str) -> Bool {
-  match self {
-    :open(:covered(proposal)) | :accepted(AcceptedSet { proposal, .. }) =>
-      proposal.held.any(bid => bid.id == offer_id)
-    :open(:short(_)) | :nothing_accepted => false
-  }
+fn placing_of(row: OfferRow, sailing: Sailing, verdict: Verdict) -> Placing {
+  if sailing.holds(row.id) { return :waits }
+  if not row.offer.stands() { return :set_aside }
+  :open(:covered(proposal) | :partial(_, some(proposal))) = verdict else return :spare
+  if proposal.held.any(bid => bid.id == row.id) { :proposed } else { :spare }
 }
 
-fn listed(db: State, accounts: Members, row: OfferRow, verdict: Verdict) -> ListedOffer {
+fn listed(db: State, accounts: Members, row: OfferRow, placing: Placing) -> ListedOffer {
   terms = row.offer.terms
   ListedOffer {
     id: row.id,
@@ -162,13 +177,7 @@ fn listed(db: State, accounts: Members, row: OfferRow, verdict: Verdict) -> List
     bid: row.bid(),
     per_meter: terms.price.div(terms.meters, :half_up),
     offered_at: row.offer.offered_at,
-    placing: if not row.offer.stands() {
-      :set_aside
-    } else if verdict.holds(row.id) {
-      :held
-    } else {
-      :spare
-    },
+    placing,
     reason: row.offer.set_aside,
   }
 }

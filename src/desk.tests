@@ -29,12 +29,15 @@ pub fn Market.post_again(self) -> Market {
 pub fn Market.review(self) -> Review { @officer.send(Server.desk.review(@sailing)) }
 
 pub fn Market.proposal(self) -> Proposal {
-  :open(:covered(proposal)) = @review().verdict else panic("no set is proposed")
-  copy proposal
+  :open(proposed) = @review().verdict else panic("the sailing is closed")
+  proposed.proposal() else panic("no set is proposed")
 }
 
+// Once the sailing has closed, these are the ones that were accepted.
 pub fn Market.proposed_plates(self) -> List<Text> {
-  @review().offers.filter(offer => offer.placing is :held).map(offer => offer.plate)
+  seen = @review()
+  placing: Placing = if seen.verdict is :open(_) { :proposed } else { :waits }
+  seen.offers.filter(offer => offer.placing == placing).map(offer => offer.plate)
 }
 
 test "only an officer can review a sailing's offers" with scenarios {

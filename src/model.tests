@@ -307,11 +307,12 @@ fn World.check(self, round: Round) {
   match review.verdict {
     :open(:covered(proposal)) =>
       expect round.is_open and round.cheapest().map(set => set.map(bid_of)) == proposal.held
-    :open(:short(shortfall)) => {
+    :open(:partial(:short(shortfall), _)) => {
       offered = round.offers.sum(entry => if entry.is_set_aside { 0 } else { entry.meters })
       expect round.is_open and offered < round.need and shortfall.missing == round.need - offered
     }
-    :accepted(set) => expect not round.is_open and set.proposal.held == held.map(bid_of)
+    :accepted => expect not round.is_open and review.so_far.held == held.map(bid_of)
+    :partly_freed => expect false
     :nothing_accepted => expect not round.is_open and held.is_empty()
   }
 }

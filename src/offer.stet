@@ -33,21 +33,30 @@ pub type Fate = standing | waits | not_taken | set_aside
 // An offer that has been read, with its key and its owner.
 pub data OfferRow { id: Text, dispatcher_id: Text, offer: Offer }
 
+// Whether it has been neither set aside nor accepted.
+pub fn OfferRow.stands_on(self, sailing: Sailing) -> Bool {
+  @offer.stands() and not sailing.holds(@id)
+}
+
 // Gives the offers that stand, with the earliest first, which is how a tie is settled.
-pub fn bids_in_order(rows: [OfferRow]) -> List<Bid> {
-  claim are_standing_bids(result, rows)
+pub fn bids_in_order(rows: [OfferRow], sailing: Sailing) -> List<Bid> {
+  claim are_standing_bids(result, rows, sailing)
 
   rows
-    .filter(row => row.offer.stands())
+    .filter(row => row.stands_on(sailing))
     .sorted_by(row => row.offer.offered_at)
     .map(row => row.bid())
 }
 
 // There's one bid for each offer that stands, and no others.
-pub spec fn are_standing_bids(bids: [Bid], rows: [OfferRow]) -> Bool {
-  every bid in bids { rows.any(row => is_standing_bid(bid, row)) }
+pub spec fn are_standing_bids(bids: [Bid], rows: [OfferRow], sailing: Sailing) -> Bool {
+  every bid in bids {
+    rows.any(row => is_standing_bid(bid, row)) and not standing.is_in_a_set_of(sailing, bid.id)
+  }
     and every row in rows {
-      if row.offer.set_aside is none { bids.any(bid => is_standing_bid(bid, row)) }
+      if row.offer.set_aside is none and not standing.is_in_a_set_of(sailing, row.id) {
+        bids.any(bid => is_standing_bid(bid, row))
+      }
     }
     and if rows.all_distinct(row => row.id) { bids.all_distinct(bid => bid.id) }
 }

@@ -1,42 +1,75 @@
 // What the app tells an officer about a sailing's offers.
 import ../share/money { Money }
 import ./bid { Bid, cents_of, meters_of }
-import ./cheapest { cheapest_set }
+import ./cheapest { best_within }
 import ./sailing { Need }
 
-// A set of trucks to hold back. `excess` is what it frees beyond the need, in meters.
-pub data Proposal { held: List<Bid>, freed: Int, excess: Int, total: Money }
+// A set of trucks to hold back. `excess` is what it frees beyond the need, and `missing` is what it
+// leaves to be freed, both in meters.
+pub data Proposal { held: List<Bid>, freed: Int, excess: Int, missing: Int, total: Money }
 
 pub data Shortfall { offered: Int, missing: Int }
 
-pub type Plan = covered(Proposal) | short(Shortfall)
+// Why no set that's enough is proposed.
+pub type Obstacle = short(Shortfall)
+
+// A partial plan has a part set, unless there's nothing to accept.
+pub type Plan = covered(Proposal) | partial(Obstacle, Proposal?)
 
 pub fn plan_for(bids: [Bid], need: Need) -> Plan {
   claim result.is_right_for(bids, need)
 
-  held = cheapest_set(bids, need)
-    else return :short(Shortfall { offered: meters_of(bids), missing: need - meters_of(bids) })
+  best = proposal_of(best_within(bids, need, none), need)
+  if best.missing == 0 { return :covered(best) }
+  shortfall = Shortfall { offered: meters_of(bids), missing: need - meters_of(bids) }
+  :partial(:short(shortfall), if best.held.is_empty() { none } else { some(best) })
+}
 
-  :covered(proposal_of(held, need))
+pub fn Plan.proposal(self) -> Proposal? {
+  match self {
+    :covered(proposal) => some(copy proposal)
+    :partial(_, part) => copy part
+  }
 }
 
 pub spec fn Plan.is_right_for(self, bids: [Bid], need: Int) -> Bool {
   match self {
     :covered(proposal) => cheapest.is_cheapest(proposal.held, bids, need) and proposal.adds_up(need)
+    :partial(obstacle, part) => obstacle.is_right_for(bids, need)
+      and cheapest.frees_the_most(trucks_of(part), bids, none)
+      and if part is some(proposal) { proposal.is_a_part_of(need) }
+  }
+}
+
+spec fn Obstacle.is_right_for(self, bids: [Bid], need: Int) -> Bool {
+  match self {
     :short(Shortfall { offered, missing }) =>
       offered == cheapest.freed(bids) and missing == need - offered and missing > 0
   }
 }
 
+pub spec fn trucks_of(part: Proposal?) -> [Bid] {
+  if part is some(proposal) { proposal.held } else { [] }
+}
+
 pub spec fn Proposal.adds_up(self, need: Int) -> Bool {
   @freed == cheapest.freed(@held)
-    and @excess == @freed - need
+    and @excess == max(0, @freed - need)
+    and @missing == max(0, need - @freed)
     and @total.units == cheapest.cost(@held)
 }
 
+pub spec fn Proposal.is_a_part_of(self, need: Int) -> Bool { @adds_up(need) and 0 < @freed < need }
+
 pub fn proposal_of(held: [Bid], need: Need) -> Proposal {
   freed = meters_of(held)
-  Proposal { held, freed, excess: freed - need, total: Money.units(cents_of(held)) }
+  Proposal {
+    held,
+    freed,
+    excess: max(0, freed - need),
+    missing: max(0, need - freed),
+    total: Money.units(cents_of(held)),
+  }
 }
 
 // ## Accepting
@@ -45,17 +78,17 @@ pub type Objection = withdrawn | changed | superseded
 
 // Returns why a set that an officer saw earlier can't be accepted now, or none if it can.
 pub fn objection_to(seen: Proposal, bids: [Bid], need: Need) -> Objection? {
-  claim (result is none) == (plan_for(bids, need) == :covered(seen))
+  claim (result is none) == (plan_for(bids, need).proposal() == seen)
 
   // Nobody is held to an offer that they've withdrawn or changed, and the line never overpays.
   claim if result is none {
     every bid in seen.held { bids.has(bid) }
   }
 
-  claim if result is none { cheapest.is_cheapest(seen.held, bids, need) }
+  claim if result is none and seen.missing == 0 { cheapest.is_cheapest(seen.held, bids, need) }
 
   proof cheapest.has_each_of(seen.held, bids)
-  if plan_for(bids, need) == :covered(seen) { return none }
+  if plan_for(bids, need).proposal() == seen { return none }
   if seen.held.any(held => not bids.any(bid => bid.id == held.id)) { return :withdrawn }
   if seen.held.any(held => not bids.has(held)) { :changed } else { :superseded }
 }

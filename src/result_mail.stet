@@ -37,25 +37,43 @@ Letters is jobs.Queue {
   Value = Letter
 }
 
-// Call this in the change that accepts a set, with the sailing as it has been saved.
-pub fn queue_letters(edit tx: Tx, sailing_id: Str, sailing: Sailing, rows: [OfferRow]) {
+// Call this in the change that accepts a set, with the sailing as it was and as it has been saved.
+// After a part set the other offers still stand, so there's nothing to say about those yet.
+pub fn queue_letters(
+  edit tx: Tx,
+  sailing_id: Str,
+  earlier: Sailing,
+  sailing: Sailing,
+  rows: [OfferRow],
+) {
   var by_dispatcher = Map<Text, List<OfferRow>>()
   for row in rows {
-    if row.offer.stands() { by_dispatcher.get_or_insert(row.dispatcher_id, []).push(row) }
+    if row.stands_on(earlier) and row.fate(sailing, tx.now) is not :standing {
+      by_dispatcher.get_or_insert(row.dispatcher_id, []).push(row)
+    }
   }
 
+  told_to_wait =
+    Set.of(rows.filter(row => earlier.holds(row.id)).map(row => copy row.dispatcher_id))
   trip = sailing.trip
   for dispatcher_id, own in by_dispatcher {
     is_waiting = own.any(row => sailing.holds(row.id))
     Letters {}.add(edit tx, dispatcher_id, Letter {
       dispatcher_id,
       sailing_id,
-      subject: if is_waiting { "Hold back for the next ferry" } else { "Your offer wasn't taken" },
+      subject: subject_for(is_waiting, told_to_wait.has(dispatcher_id)),
       text: "{route(trip.origin, trip.destination)}, {port_time(trip.departs, trip.zone)}\n\n",
       lines: own.map(row => line_about(row, sailing)),
       useful_until: trip.next_boat,
     })
   }
+}
+
+// A subject mustn't seem to take back the letter about a part set.
+table subject_for(is_waiting: Bool, was_told_to_wait: Bool) -> Str {
+  true  | _     => "Hold back for the next ferry"
+  false | true  => "Your other offer wasn't taken"
+  false | false => "Your offer wasn't taken"
 }
 
 fn line_about(row: OfferRow, sailing: Sailing) -> Line {

@@ -8,7 +8,7 @@ import ./offers { offer_truck }
 import ./overlaps { first_posting, hold_back, post_at }
 import ./vetting { bid_of }
 
-fn mail_to(name: Str, since: Checkpoint) -> List<Text> {
+pub fn mail_to(name: Str, since: Checkpoint) -> List<Text> {
   sent = since.outgoing_calls("MAIL {name}@example.com")
   if sent.is_empty() { return [] }
   expect sent.size == 1
@@ -22,7 +22,7 @@ fn lines_about(plate: Str, name: Str, since: Checkpoint) -> List<Text> {
   })
 }
 
-fn subject_to(name: Str, since: Checkpoint) -> Text {
+pub fn subject_to(name: Str, since: Checkpoint) -> Text {
   since.outgoing_calls("MAIL {name}@example.com")[0].header("subject")
 }
 

@@ -2,11 +2,10 @@
 // so main.stet lets nothing but `State.rules` call those.
 import server/private_rows { Private }
 import server/saved_state { Tx }
-import ./bid { Bid }
 import ./offer { Offer, OfferRow, bids_in_order, plate_key }
-import ./plan { plan_for }
+import ./plan { Plan, plan_for }
 import ./roles { Role }
-import ./sailing { Need, Sailing, Trip }
+import ./sailing { Sailing, Trip }
 import ./sailings {
   already_waits, is_offered_elsewhere, overlapping, postings_of, standing_offers_of,
 }
@@ -126,26 +125,33 @@ pub fn trucks_are_not_offered_elsewhere(before: State, after: State, now: Moment
   })
 }
 
-pub fn accepted_sets_are_the_cheapest(before: State, after: State) -> Bool {
-  after.sailings.all_changes(before.sailings, (id, _, new_row) => {
-    sailing = new_row else return true
-    some(:accepted(acceptance)) = sailing.outcome else return true
-    names_the_proposed_set(acceptance.offer_ids, before, id, sailing.need)
+pub fn accepted_sets_are_as_proposed(before: State, after: State) -> Bool {
+  after.sailings.all_changes(before.sailings, (id, old_row, new_row) => {
+    (some(earlier), some(later)) = (old_row, new_row) else return true
+    if later.parts == earlier.parts and later.outcome is not some(:accepted(_)) { return true }
+    later.need == earlier.need and carries_out(plan_on(before, id, earlier), earlier, later)
   })
 }
 
-pub fn names_the_proposed_set(offer_ids: [Text], db: State, sailing_id: Str, need: Need) -> Bool {
-  claim if result {
-    any held: List<Bid> {
-      held.map(bid => bid.id) == offer_ids and standing.is_cheapest_on(held, db, sailing_id, need)
-    }
+// A set that's enough closes the sailing, and a part set leaves it open.
+pub fn carries_out(plan: Plan, earlier: Sailing, later: Sailing) -> Bool {
+  match plan {
+    :covered(proposal) => later.parts == earlier.parts
+      and later.outcome is some(:accepted(acceptance))
+      and acceptance.offer_ids == proposal.held.map(bid => bid.id)
+    :partial(_, some(proposal)) => later.outcome is none
+      and later.parts.size == earlier.parts.size + 1
+      and later.parts.last() is some(part)
+      and part.acceptance.offer_ids == proposal.held.map(bid => bid.id)
+      and part.meters == proposal.freed
+    :partial(_, none) => false
   }
+}
 
-  rows = offers_on(db, sailing_id)
-  bids = bids_in_order(rows)
-  proposed = plan_for(bids, need)
-  proof standing.plan_is_right(proposed, bids, db, sailing_id, need)
-  proposed is :covered(proposal) and offer_ids == proposal.held.map(bid => bid.id)
+pub fn plan_on(db: State, sailing_id: Str, sailing: Sailing) -> Plan {
+  claim if db.sailings.row(sailing_id) == sailing { standing.is_plan_on(result, db, sailing_id) }
+
+  plan_for(bids_in_order(offers_on(db, sailing_id), sailing), sailing.remaining())
 }
 
 pub fn offers_on(db: State, sailing_id: Str) -> List<OfferRow> {
@@ -159,22 +165,23 @@ pub fn offers_on(db: State, sailing_id: Str) -> List<OfferRow> {
   rows.map(((id, stored)) => OfferRow { id, dispatcher_id: stored.owner, offer: unsealed(stored) })
 }
 
+// The offers that an edit of a sailing accepts.
+fn newly_held(old_row: Sailing?, new_row: Sailing?) -> List<Text> {
+  later = new_row else return []
+  later.held_ids().filter(id => old_row?.holds(id) != true)
+}
+
 pub fn nobody_accepts_their_own_offer(before: State, after: State, tx: Tx) -> Bool {
-  after.sailings.all_new_values(
-    before.sailings,
-    sailing => sailing.outcome,
-    outcome => {
-      some(:accepted(acceptance)) = outcome else return true
-      acceptance.offer_ids.all(id => after.offers.get(id)?.owner != tx.user_id)
-    },
-  )
+  after.sailings.all_changes(before.sailings, (_, old_row, new_row) => {
+    newly_held(old_row, new_row).all(id => after.offers.get(id)?.owner != tx.user_id)
+  })
 }
 
 // Only the set that's being accepted is tested, since an earlier release could pay a truck twice.
 pub fn trucks_wait_once(before: State, after: State) -> Bool {
-  after.sailings.all_changes(before.sailings, (_, _, new_row) => {
+  after.sailings.all_changes(before.sailings, (_, old_row, new_row) => {
     sailing = new_row else return true
-    sailing.held_ids().all(id => is_only_hold(after, id, sailing.trip))
+    newly_held(old_row, new_row).all(id => is_only_hold(after, id, sailing.trip))
   })
 }
 

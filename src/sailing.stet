@@ -81,7 +81,14 @@ pub fn Sailing.is_due_to_lapse(self, now: Moment) -> Bool {
   @outcome is none and now >= @trip.departs
 }
 
-// The offers in every accepted set, with the earliest set first.
+// Every accepted set, with the earliest first.
+pub fn Sailing.acceptances(self) -> List<Acceptance> {
+  var sets = @parts.map(part => copy part.acceptance)
+  if @outcome is some(:accepted(acceptance)) { sets.push(acceptance) }
+  sets
+}
+
+// The offers in those sets, in the same order.
 pub fn Sailing.held_ids(self) -> List<Text> {
   @parts.flat_map(part => copy part.acceptance.offer_ids) + @closing_ids()
 }

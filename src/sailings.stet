@@ -13,7 +13,13 @@ import ./state { database, State }
 pub data Notice { key id: Text, trip: Trip, need: Need, remaining: Need, status: Status }
 
 pub fn notice_of(id: Text, sailing: Sailing, now: Moment) -> Notice {
-  Notice { id, trip: sailing.trip, need: sailing.need, remaining: sailing.remaining(), status: sailing.status(now) }
+  Notice {
+    id,
+    trip: sailing.trip,
+    need: sailing.need,
+    remaining: sailing.remaining(),
+    status: sailing.status(now),
+  }
 }
 
 // Gives the sailings whose next boat hasn't left, with the first to depart first.

@@ -5,9 +5,9 @@ part standing_proof
 
 import server/private_rows
 import ./bid { Bid }
-import ./cheapest { cost, freed }
+import ./cheapest { cost, freed, is_no_worse }
 import ./offer { Offer, OfferRow, plate_key }
-import ./plan { Plan, Shortfall }
+import ./plan { Obstacle, Plan, Proposal, Shortfall }
 import ./sailing { Sailing, Trip }
 import ./state { State }
 
@@ -72,13 +72,33 @@ pub spec fn is_as_saved(row: OfferRow, db: State) -> Bool {
   saved_offer(db, row.id) == row.offer and db.offers.row(row.id)?.owner == row.dispatcher_id
 }
 
-// Whether this is the current version of an offer on the sailing, which hasn't been set aside.
+pub spec fn is_saved_bid(bid: Bid, db: State) -> Bool {
+  saved_offer(db, bid.id) is some(offer)
+    and (bid.revision, bid.meters, bid.price)
+      == (offer.revision, offer.terms.meters, offer.terms.price)
+}
+
+// Whether this is the current version of an offer on the sailing, which hasn't been set aside or
+// accepted.
 pub spec fn stands_on(bid: Bid, db: State, sailing_id: Str) -> Bool {
   saved_offer(db, bid.id) is some(offer)
     and offer.sailing_id == sailing_id
     and offer.set_aside is none
-    and (bid.revision, bid.meters, bid.price)
-      == (offer.revision, offer.terms.meters, offer.terms.price)
+    and not is_accepted(db, bid.id)
+    and is_saved_bid(bid, db)
+}
+
+pub spec fn accepted_ids(posting: Sailing) -> [Text] {
+  closing: [Text] = if posting.outcome is some(:accepted(last)) { last.offer_ids } else { [] }
+  posting.parts.flat_map(part => copy part.acceptance.offer_ids) + closing
+}
+
+// `so_far` has the offers of each of the sailing's accepted sets, as they're saved, and no others.
+pub spec fn is_all_accepted(so_far: Proposal, db: State, sailing_id: Str) -> Bool {
+  db.sailings.row(sailing_id) is some(sailing)
+    and so_far.held.map(bid => bid.id) == accepted_ids(sailing)
+    and so_far.adds_up(sailing.need)
+    and every bid in so_far.held { is_saved_bid(bid, db) }
 }
 
 // Any of the standing offers, in any order, and none of them twice.
@@ -106,13 +126,34 @@ spec fn is_most_on_offer(meters: Int, db: State, sailing_id: Str) -> Bool {
     }
 }
 
-pub spec fn is_plan_on(plan: Plan, db: State, sailing_id: Str, need: Int) -> Bool {
-  match plan {
-    :covered(proposal) =>
-      is_cheapest_on(proposal.held, db, sailing_id, need) and proposal.adds_up(need)
+// No set frees more than `held`, or as much for less.
+pub spec fn frees_the_most_on(held: [Bid], db: State, sailing_id: Str) -> Bool {
+  is_set_on(held, db, sailing_id) and every other: List<Bid> {
+    if is_set_on(other, db, sailing_id) { is_no_worse(held, other) }
+  }
+}
+
+spec fn is_obstacle_on(obstacle: Obstacle, db: State, sailing_id: Str, need: Int) -> Bool {
+  match obstacle {
     :short(Shortfall { offered, missing }) =>
       is_most_on_offer(offered, db, sailing_id) and missing == need - offered and missing > 0
   }
+}
+
+spec fn is_plan_for(proposed: Plan, db: State, sailing_id: Str, need: Int) -> Bool {
+  match proposed {
+    :covered(proposal) =>
+      is_cheapest_on(proposal.held, db, sailing_id, need) and proposal.adds_up(need)
+    :partial(obstacle, part) => is_obstacle_on(obstacle, db, sailing_id, need)
+      and frees_the_most_on(plan.trucks_of(part), db, sailing_id)
+      and if part is some(proposal) { proposal.is_a_part_of(need) }
+  }
+}
+
+// The plan is right for the meters that the sailing's part sets leave.
+pub spec fn is_plan_on(proposed: Plan, db: State, sailing_id: Str) -> Bool {
+  db.sailings.row(sailing_id) is some(sailing)
+    and is_plan_for(proposed, db, sailing_id, sailing.need - sailing.parts.sum(part => part.meters))
 }
 
 // Whether this offer stands on the sailing, and is for the truck whose plate has this key.

@@ -2,19 +2,26 @@
 part of standing
 
 // Any list that has just the standing ones of a sailing's offers has all of its bids.
-pub proof fn has_all_bids(bids: [Bid], rows: [OfferRow], db: State, sailing_id: Str) {
-  require are_offers_on(rows, db, sailing_id), offer.are_standing_bids(bids, rows)
+pub proof fn has_all_bids(
+  bids: [Bid],
+  rows: [OfferRow],
+  db: State,
+  sailing_id: Str,
+  sailing: Sailing,
+) {
+  require db.sailings.row(sailing_id) == sailing
+  require are_offers_on(rows, db, sailing_id), offer.are_standing_bids(bids, rows, sailing)
   claim are_all_bids_on(bids, db, sailing_id)
 }
 
 // A plan that's right for the sailing's bids, in whatever order, is right for the sailing.
-pub proof fn plan_is_right(plan: Plan, bids: List<Bid>, db: State, sailing_id: Str, need: Int) {
-  require are_all_bids_on(bids, db, sailing_id), plan.is_right_for(bids, need)
-  claim is_plan_on(plan, db, sailing_id, need)
+pub proof fn plan_is_right(proposed: Plan, bids: List<Bid>, db: State, sailing_id: Str, need: Int) {
+  require are_all_bids_on(bids, db, sailing_id), proposed.is_right_for(bids, need)
+  claim is_plan_for(proposed, db, sailing_id, need)
 
-  match plan {
+  match proposed {
     :covered(proposal) => is_cheapest_in_any_order(proposal.held, bids, db, sailing_id, need)
-    :short(_) => all_bids_free_the_most(bids, db, sailing_id)
+    :partial(_, _) => all_bids_free_the_most(bids, db, sailing_id)
   }
 }
 

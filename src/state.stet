@@ -148,8 +148,8 @@ pub State is saved_state.Stored {
     proved require kept_apart
 
     kept_cheapest = tx.keeps_rule(
-      "an accepted set is the cheapest that the standing offers make",
-      rules.accepted_sets_are_the_cheapest(before, after),
+      "an accepted set is the cheapest that's enough, or else the best part set",
+      rules.accepted_sets_are_as_proposed(before, after),
     )
     proved require kept_cheapest
 

@@ -109,7 +109,7 @@ test "a sailing only changes while it's open" {
   expect broken_by("ann", before: decided, db => db.offers.remove("a")).contains("is open")
 }
 
-test "an accepted set is the cheapest that the standing offers make" {
+test "an accepted set that closes a sailing is the cheapest that the standing offers make" {
   expect broken_by("olga", db => accept(edit db, ["a", "b"])) == ""
   ids = each("a", "a c", "a a", "a b c", "a withdrawn").words().list().map(id => Text(id))
   expect broken_by("olga", db => accept(edit db, ids)).contains("the cheapest")
@@ -346,4 +346,37 @@ test "an accepted offer never changes, though its sailing is open" {
   expect broken_by("ann", before: before, db => db.offers.remove("a")) == rule
   expect broken_by("olga", before: before, db => db.offers.put("a", aside)) == rule
   expect broken_by("bo", before: before, db => db.offers.remove("b")) == ""
+}
+
+fn accept_part(edit db: State, part: PartSet) {
+  _ = db.sailings.update("ferry", sailing => {
+    sailing = Sailing { ..sailing, parts: sailing.parts + [part] }
+  })
+}
+
+test "a part set is the best one, with its own meters, and has no offer that was accepted" {
+  before = partly_freed()
+  expect broken_by("olga", before: before, db => accept_part(edit db, part_of(["b", "c"], 34)))
+    == ""
+  wrong = each(part_of(["b"], 17), part_of(["b", "c"], 33), part_of(["a", "b"], 34), part_of([], 1))
+  expect broken_by("olga", before: before, db => accept_part(edit db, wrong)).contains("best part")
+
+  // These two are enough for 30 m, so they'd have to close the sailing.
+  expect broken_by("olga", db => accept_part(edit db, part_of(["a", "b"], 29)))
+    .contains("best part")
+}
+
+test "nobody accepts their own offer in a part set, but may accept others once theirs waits" {
+  (id, rule) = each(("a", ""), ("b", "nobody accepts their own offer"))
+  var before = partly_freed()
+  before.offers.put(id, offer_by("olga", id.upper_ascii(), 100))
+  expect broken_by("olga", before: before, db => accept_part(edit db, part_of(["b", "c"], 34)))
+    == rule
+}
+
+test "no truck is accepted in two sets of one posting" {
+  var before = partly_freed()
+  before.offers.put("b", offer_by("bo", "-a-", 200))
+  expect broken_by("olga", before: before, db => accept_part(edit db, part_of(["b", "c"], 34)))
+    .contains("accepted twice")
 }

@@ -74,8 +74,7 @@ pub fn ramp_list(staff: Staff, db: State, trip: Trip) -> List<RampTruck> {
   claim is_ramp_list(result, db, trip)
 
   holds_on(db, trip).map(hold => {
-    stored = db.offers.get(hold.offer_id) else panic("an accepted offer is never removed")
-    OfferRow { offer, dispatcher_id, .. } = access.read_any(staff, hold.offer_id, stored)
+    OfferRow { offer, dispatcher_id, .. } = access.accepted_offer(db, staff, hold.offer_id)
     dispatcher = account.name_of(db, dispatcher_id)
     RampTruck { hold, plate: offer.plate, meters: offer.terms.meters, dispatcher }
   })

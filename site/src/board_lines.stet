@@ -15,16 +15,15 @@ pub view OfficerLine(notice: Notice) {
       <span class="badge primary">"Ready to accept"</span>
       <small>"{price_text(proposal.total)}, from {offers}"</small>
     }
-    :open(:short(shortfall)) => {
+    :open(:partial(:short(shortfall), _)) => {
       <span class="badge warning">"{shortfall.missing} m short"</span>
       <small>{offers}</small>
     }
-    :accepted(set) => {
-      trucks = set.proposal.held.size.with_noun("truck waits", "trucks wait")
-      <StatusBadge status={:accepted}/>
-      <small>"{trucks} for {price_text(set.proposal.total)}"</small>
-    }
-    :nothing_accepted => <StatusBadge status={notice.status}/>
+    :accepted | :partly_freed | :nothing_accepted => <StatusBadge status={notice.status}/>
+  }
+  if not line.so_far.held.is_empty() {
+    trucks = line.so_far.held.size.with_noun("truck waits", "trucks wait")
+    <small>"{trucks} for {price_text(line.so_far.total)}"</small>
   }
 }
 

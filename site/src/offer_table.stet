@@ -51,17 +51,14 @@ view Cell(offer: ListedOffer, field: Str, is_open: Bool) {
     "bid.price" => "{price_text(offer.bid.price)}"
     "per_meter" => "{cents_text(offer.per_meter)}"
     "offered_at" => <RelativeTime at={offer.offered_at} is_past/>
-    else => if is_open and offer.placing is not :set_aside { <SetAsideButton offer={offer}/> }
+    else => if is_open and offer.placing is :proposed | :spare { <SetAsideButton offer={offer}/> }
   }
 }
 
 view PlacingBadge(offer: ListedOffer, is_open: Bool) {
   match offer.placing {
-    :held => if is_open {
-      <span class="badge primary">"Proposed"</span>
-    } else {
-      <FateBadge fate={:waits}/>
-    }
+    :proposed => <span class="badge primary">"Proposed"</span>
+    :waits => <FateBadge fate={:waits}/>
     :spare => if not is_open { <FateBadge fate={:not_taken}/> }
     :set_aside => {
       <FateBadge fate={:set_aside}/>

@@ -1,27 +1,25 @@
-// An officer's side of a sailing: the proposed set, and every offer.
+// An officer's side of a sailing: the proposed set, the accepted ones, and every offer.
 import ../../src/desk
 import ../../src/sailings { Notice }
 import ./offer_table { OfferTable }
 import ./ramp_list { RampList }
-import ./verdicts { Accepted, FallsShort, NothingAccepted, ProposedSet }
+import ./verdicts { Accepted, NothingAccepted, ProposedSet }
 
 pub view OfficerDesk(notice: Notice) {
   live loaded = Server.desk.review(notice.id)
 
   if @loaded is some(review) {
-    <div class="card stack">
-      match review.verdict {
-        :open(:covered(proposal)) => <ProposedSet
-          notice={notice}
-          review={review}
-          proposal={proposal}
-        />
-        :open(:short(shortfall)) => <FallsShort review={review} shortfall={shortfall}/>
-        :accepted(set) => <Accepted notice={notice} review={review} set={set}/>
-        :nothing_accepted => <NothingAccepted/>
-      }
-      <RampList notice={notice} trucks={review.waiting}/>
-    </div>
+    if review.verdict is :open(plan) {
+      <div class="card stack screen-only">
+        <ProposedSet notice={notice} review={review} plan={plan}/>
+      </div>
+    }
+    if review.verdict is :nothing_accepted {
+      <div class="card stack"><NothingAccepted/></div>
+    } else if not review.sets.is_empty() {
+      <div class="card stack"><Accepted notice={notice} review={review}/></div>
+    }
+    <RampList notice={notice} trucks={review.waiting}/>
     <OfferTable offers={review.offers} is_open={review.verdict is :open(_)}/>
   } else {
     <div class="skeleton" style.height="20rem"></div>

@@ -32,11 +32,11 @@ pub view FateBadge(fate: Fate) {
 }
 
 pub table status_label(status: Status) -> Str {
-  :open       => "Open"
-  :accepted   => "Decided"
+  :open         => "Open"
+  :accepted     => "Decided"
   :partly_freed => "Partly freed"
-  :called_off => "Offers called off"
-  :lapsed     => "Departed"
+  :called_off   => "Offers called off"
+  :lapsed       => "Departed"
 }
 
 pub view StatusBadge(status: Status) {

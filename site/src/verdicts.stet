@@ -1,73 +1,120 @@
-// The card at the top of an officer's desk, for each way that a sailing can stand.
+// The cards at the top of an officer's desk, for each way that a sailing can stand.
 import calls
 import icons { Icon }
 import widgets/dialog
 import ../../src/decisions
 import ../../src/desk { AcceptedSet, Review }
-import ../../src/plan { Proposal, Shortfall }
+import ../../src/plan { Obstacle, Plan, Proposal }
 import ../../src/sailings { Notice }
 import ./lane { Lane }
-import ./parts { price_text }
+import ./parts { plates_text, price_text }
 import ./trip_text
 
-pub view ProposedSet(notice: Notice, review: Review, proposal: Proposal) {
+pub view ProposedSet(notice: Notice, review: Review, plan: Plan) {
+  trucks = review.offers.filter(offer => offer.placing is :proposed)
+
+  <header class="row">
+    <hgroup>
+      match plan {
+        :covered(_) => {
+          <h2>"The cheapest set"</h2>
+          <p>"No other combination of these offers frees {review.remaining} m for less."</p>
+        }
+        :partial(obstacle, part) => <PartHeading review={review} obstacle={obstacle} part={part}/>
+      }
+    </hgroup>
+    if plan is :covered(proposal) | :partial(_, some(proposal)) {
+      <AcceptButton notice={notice} proposal={proposal}/>
+    }
+  </header>
+  <Lane trucks={trucks} need={review.remaining}/>
+  if plan is :covered(proposal) | :partial(_, some(proposal)) { <Figures set={proposal}/> }
+}
+
+view PartHeading(review: Review, obstacle: Obstacle, part: Proposal?) {
+  match obstacle {
+    :short(shortfall) => {
+      <h2>"The offers fall short by {shortfall.missing} m"</h2>
+      <p>"{shortfall.offered} m of the {review.remaining} m are on offer."</p>
+    }
+  }
+  if part is some(set) {
+    <p>"This part set frees {set.freed} m, and {set.missing} m will still be missing."</p>
+  } else {
+    <p>"There's nothing to accept."</p>
+  }
+}
+
+view AcceptButton(notice: Notice, proposal: Proposal) {
   // If the set changes while the officer is looking, their next press is stopped and explained.
   live decision = calls.deciding_on(proposal)
 
-  <header class="row">
-    <hgroup>
-      <h2>"The cheapest set"</h2>
-      <p>"No other combination of these offers frees {review.need} m for less."</p>
-    </hgroup>
-    <button
-      class="primary end"
-      on.click={
-        trucks = proposal.held.size.with_noun("truck", "trucks")
-        is_sure = await dialog.confirm(
-          "Hold back {trucks} for {price_text(proposal.total)}?",
-          detail: "Offers close, and the dispatchers are told. This can't be undone.",
-          accept: "Accept",
-        )
-
-        if is_sure { await Server.decisions.accept(notice.id, @decision.seen) }
+  <button
+    class="primary end"
+    on.click={
+      trucks = proposal.held.size.with_noun("truck", "trucks")
+      sequel: Text = if proposal.missing == 0 {
+        "Offers close, and the dispatchers are told."
+      } else {
+        "{proposal.missing} m will still be missing, so offers stay open. These trucks' dispatchers are told."
       }
-    >
-      <Icon name={icons.check}/>
-      "Accept this set"
-    </button>
-  </header>
-  <HeldTrucks review={review} proposal={proposal}/>
+
+      is_sure = await dialog.confirm(
+        "Hold back {trucks} for {price_text(proposal.total)}?",
+        detail: "{sequel} This can't be undone.",
+        accept: "Accept",
+      )
+
+      if is_sure { await Server.decisions.accept(notice.id, @decision.seen) }
+    }
+  >
+    <Icon name={icons.check}/>
+    "Accept this set"
+  </button>
 }
 
-pub view Accepted(notice: Notice, review: Review, set: AcceptedSet) {
+pub view Accepted(notice: Notice, review: Review) {
+  // One set that was enough needs no list, since the drawing and the figures are all its own.
+  is_one_set = review.verdict is :accepted and review.sets.size == 1
+
   <header class="row">
     <hgroup>
       <h2>"These trucks wait for the next boat"</h2>
-      <p>"Accepted by {set.officer} on {trip_text.day_and_clock(notice.trip, set.at)}."</p>
+      if is_one_set { <p>{accepted_text(notice, review.sets[0])}</p> }
     </hgroup>
     <button class="end screen-only" on.click={Window.print()}>
       <Icon name={icons.printer}/>"Print for the ramp"
     </button>
   </header>
-  <HeldTrucks review={review} proposal={set.proposal}/>
+  <Lane trucks={review.offers.filter(offer => offer.placing is :waits)} need={review.need}/>
+  <Figures set={review.so_far}/>
+  if not is_one_set {
+    <ul class="list sets screen-only">
+      for i, set in review.sets key i {
+        <li>
+          <div>{plates_text(set.plates)}<small>{accepted_text(notice, set)}</small></div>
+          <b>"{set.freed} m for {price_text(set.total)}"</b>
+        </li>
+      }
+    </ul>
+  }
 }
 
-view HeldTrucks(review: Review, proposal: Proposal) {
-  <Lane trucks={review.offers.filter(offer => offer.placing is :held)} need={review.need}/>
+fn accepted_text(notice: Notice, set: AcceptedSet) -> Text {
+  "Accepted by {set.officer} on {trip_text.day_and_clock(notice.trip, set.at)}."
+}
+
+view Figures(set: Proposal) {
   <dl class="stats screen-only">
-    <div><dt>"Compensation"</dt><dd>{price_text(proposal.total)}</dd></div>
-    <div><dt>"Trucks"</dt><dd>"{proposal.held.size}"</dd></div>
-    <div><dt>"Lane freed"</dt><dd>"{proposal.freed} m"</dd></div>
-    <div><dt>"Excess"</dt><dd>"{proposal.excess} m"</dd></div>
+    <div><dt>"Compensation"</dt><dd>{price_text(set.total)}</dd></div>
+    <div><dt>"Trucks"</dt><dd>"{set.held.size}"</dd></div>
+    <div><dt>"Lane freed"</dt><dd>"{set.freed} m"</dd></div>
+    if set.missing > 0 {
+      <div><dt>"Still missing"</dt><dd>"{set.missing} m"</dd></div>
+    } else {
+      <div><dt>"Excess"</dt><dd>"{set.excess} m"</dd></div>
+    }
   </dl>
-}
-
-pub view FallsShort(review: Review, shortfall: Shortfall) {
-  <hgroup>
-    <h2>"The offers fall short by {shortfall.missing} m"</h2>
-    <p>"{shortfall.offered} m of the {review.need} m are on offer."</p>
-  </hgroup>
-  <Lane trucks={review.offers.filter(offer => offer.placing is not :set_aside)} need={review.need}/>
 }
 
 pub view NothingAccepted() {
