@@ -38,7 +38,7 @@ pub fn hold_back(market: Market, plate: Plate) {
   accept_set(market, market.proposal())
 }
 
-fn printout(market: Market) -> List<Text> {
+pub fn printout(market: Market) -> List<Text> {
   office = market.open_for(market.officer)
   office.set_printing(true)
   expect not office.screen().contains("€")

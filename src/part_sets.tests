@@ -1,15 +1,17 @@
 // An officer can accept a set that frees only part of the meters, and the sailing stays open.
-import calls { Edit }
+import calls { Edit, Seen }
 import test_tabs { css }
-import server/scenarios { checkpoint, wait }
+import server/scenarios { checkpoint, kill, start, wait }
 import ./account { joined, signed_in }
 import ./decisions { accept_set, status_of }
 import ./desk { Market, column, figures }
 import ./main { play }
-import ./offers { offer_truck }
-import ./people { invited }
+import ./offers { change_offer, offer_truck, terms_of, withdraw_offer }
+import ./overlaps { post_at, printout }
+import ./people { id_of, invited }
 import ./result_mail { mail_to, subject_to }
 import ./sailings { post_sailing }
+import ./vetting { bid_of }
 
 // Sixty meters are needed, and 34 are on offer.
 fn short_market() -> Market {
@@ -109,5 +111,139 @@ test "a part set that becomes enough behind the officer's question isn't accepte
     wait(5s)
     office.click("Accept")
     expect office.has_text(css("body"), "has changed since") and market.review().sets.is_empty()
+  })
+}
+
+test "a part set's trucks wait at once on every screen, and the rest is still wanted"
+    with scenarios, test_tabs {
+  play(() => {
+    market = short_market()
+    anns = market.open_for(market.ann)
+    accept_set(market, market.proposal())
+    wait(5s)
+    expect anns.is_visible("AN 1 will wait for the next boat") and anns.is_visible("Offer to wait")
+    expect anns.texts(css(".facts .need")) == ["26 m of 60 m"]
+    expect anns.texts(css(".offers .badge")) == ["Waits"] and anns.count(css(".offers button")) == 0
+    anns.click("My offers")
+    expect figures(anns) == ["€200", "1", "0"]
+    anns.click("Board")
+    expect anns.texts(css(".need strong")) == ["26 m"]
+    expect anns.texts(css(".line small")) == ["Name your price, 1 already waiting"]
+
+    office = market.officer.open_tab("/")
+    expect office.texts(css(".line .badge")) == ["26 m short"]
+    expect office.texts(css(".line small")) == ["0 offers", "2 trucks wait for €450"]
+    expect market.open_for(market.officer).is_visible("Print for the ramp")
+
+    delayed = post_at(market, "15:00", "18:30")
+    expect delayed.open_for(market.bo).is_visible("BO 1 will wait for the next boat")
+    for posting in [market, delayed] {
+      expect printout(posting) == ["AN 1, 17 m, ann", "BO 1, 17 m, bo"].map(
+        truck => "{truck}, for the boat on Mar 1, 6:30 PM"
+      )
+    }
+  })
+}
+
+// BO 1 and the other trucks of Bo's in `waiting` have been accepted, for 34 m of an open sailing.
+pub fn check_bo_is_held(market: Market, waiting: [Text]) {
+  (officer, bo, sailing) = (copy market.officer, copy market.bo, copy market.sailing)
+  accepted = "That offer has already been accepted, and its truck waits."
+  expect change_offer(bo, sailing, "BO 1", terms_of(17, 900)) fails e and e.message == accepted
+  expect withdraw_offer(bo, sailing, "BO 1") fails e and e.message == accepted
+  expect officer.send(Server.vetting.set_aside(Seen.of(bid_of(market, "BO 1")), "Late")) fails e
+    and e.message == accepted
+  for id in [copy sailing, post_at(market, "15:00", "18:30").sailing] {
+    expect offer_truck(bo, id, "BO 1", 17, 250) fails e and e.message.contains("already waiting")
+  }
+
+  bo_id = id_of(officer, "bo")
+  _ = offer_truck(bo, sailing, "BO 9", 5, 900)
+  officer.send(
+    each(Server.people.set_disabled(bo_id, true), Server.people.set_role(bo_id, :officer))
+  )
+  review = market.review()
+  bos = review.offers.filter(offer => offer.dispatcher == "bo")
+  expect bos.filter(offer => offer.placing is :waits).map(offer => offer.plate) == waiting
+  expect bos.filter(offer => offer.reason is not none).map(offer => offer.plate) == ["BO 9"]
+  expect review.waiting.filter(it => it.dispatcher == "bo").map(it => it.plate) == waiting
+}
+
+test "an accepted offer is final, though its sailing is open" with scenarios {
+  play(() => {
+    market = short_market()
+    seen = market.proposal()
+    accept_set(market, seen)
+    expect accept_set(market, seen) fails e and e.message.contains("has already been accepted")
+    check_bo_is_held(market, ["BO 1"])
+  })
+}
+
+test "the meters that an officer changes are the total, and stay above what's freed"
+    with scenarios, test_tabs {
+  play(() => {
+    market = short_market()
+    accept_set(market, market.proposal())
+    office = market.open_for(market.officer)
+    office.click("Change the meters")
+    expect office.value("Meters of lane to free") == "60"
+    expect office.is_visible("That's the total, including the 34 m already freed.")
+    office.type("Meters of lane to free", "34")
+    office.click("Save")
+    expect office.is_visible("34 m have already been freed, so the total has to be more than that.")
+    office.type("Meters of lane to free", "35")
+    office.click("Save")
+    expect office.texts(css(".facts .need")) == ["1 m of 35 m"]
+  })
+}
+
+pub type Ending = called_off | departed
+
+// Closes a sailing that has a part set, and restarts the server.
+pub fn close_early(market: Market, ending: Ending) {
+  if ending is :departed {
+    wait(301m)
+  } else {
+    office = market.open_for(market.officer)
+    office.click("Call off the offers")
+    expect office.has_text(css("dialog"), "The trucks that were accepted still wait")
+    office.click("Take no more offers")
+    office.close()
+  }
+
+  expect status_of(market) is :partly_freed
+  kill()
+  start([])
+}
+
+test "a sailing that closes early is partly freed, and takes no more" with scenarios, test_tabs {
+  play(() => {
+    (market, ending) = (short_market(), each(Ending.all))
+    accept_set(market, market.proposal())
+    _ = offer_truck(market.ann, market.sailing, "AN 2", 10, 150)
+    seen = market.proposal()
+    close_early(market, ending)
+    expect accept_set(market, seen) fails e
+      and e.message.contains(if ending is :departed { "departed" } else { "called off" })
+
+    office = market.open_for(market.officer)
+    expect office.is_visible("Partly freed")
+      and office.is_visible("These trucks wait for the next boat")
+    expect figures(office) == ["€450", "2", "34 m", "26 m"]
+    expect column(office, 2) == ["Waits", "Waits", "Not taken"]
+    expect not office.screen().contains("nothing is owed")
+    office.click("Board")
+    expect office.texts(css(".line > *")) == ["Partly freed", "2 trucks wait for €450"]
+    expect market.ann.open_tab("/").texts(css(".line > *")) == ["1 truck waits", "AN 1"]
+  })
+}
+
+test "a part set that's accepted behind the question stops a call-off" with scenarios {
+  play(() => {
+    market = short_market()
+    notice = market.officer.send(Server.sailings.one(market.sailing))
+    accept_set(market, market.proposal())
+    expect market.officer.send(Server.decisions.call_off(Seen.of(notice))) fails e
+      and e.code == "changed_elsewhere"
   })
 }

@@ -65,6 +65,12 @@ view SailingCard(notice: Notice, is_officer: Bool) {
     <div class="line">
       if is_officer { <OfficerLine notice={notice}/> } else { <DispatcherLine notice={notice}/> }
     </div>
-    <p class="need"><strong>"{notice.need} m"</strong><small>"to free"</small></p>
+    <p class="need">
+      if notice.status is :open and notice.remaining < notice.need {
+        <strong>"{notice.remaining} m"</strong><small>"still to free"</small>
+      } else {
+        <strong>"{notice.need} m"</strong><small>"to free"</small>
+      }
+    </p>
   </li>
 }

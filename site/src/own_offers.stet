@@ -39,8 +39,8 @@ pub view OwnOffers(notice: Notice, offers: List<OwnOffer>, waiting: List<OwnTruc
       </ul>
     </div>
     if notice.status is :open {
-      on_offer = offers.filter(offer => offer.fate is :standing).map(offer => offer.plate)
-      <NewOfferForm sailing_id={notice.id} on_offer={on_offer}/>
+      offered = offers.filter(offer => offer.fate is :standing | :waits).map(offer => offer.plate)
+      <NewOfferForm sailing_id={notice.id} on_offer={offered}/>
     }
   </div>
 }
@@ -85,7 +85,7 @@ view OfferRow(offer: OwnOffer, is_open: Bool) {
           "Change"
         </button>
       }
-      if is_open {
+      if is_open and offer.fate is not :waits {
         verb = if offer.fate is :standing { "Withdraw" } else { "Remove" }
         <button
           class="small"

@@ -18,10 +18,16 @@ pub view SailingControls(notice: Notice) {
     <button
       class="small"
       on.click={
+        (action_name, effect) = if notice.remaining < notice.need {
+          ("Take no more offers", "The trucks that were accepted still wait, and are still owed.")
+        } else {
+          ("Take no offers", "This posting holds back no truck, and nothing is owed for it.")
+        }
+
         is_sure = await dialog.confirm(
-          "Take no offers for this sailing?",
-          detail: "This posting holds back no truck, and nothing is owed for it. This can't be undone.",
-          accept: "Take no offers",
+          "{action_name} for this sailing?",
+          detail: "{effect} This can't be undone.",
+          accept: action_name,
           is_destructive: true,
         )
 
@@ -57,6 +63,9 @@ view NeedEditor(notice: Notice, on.close) {
         required
         autofocus
       />
+      if notice.remaining < notice.need {
+        <p>"That's the total, including the {notice.need - notice.remaining} m already freed."</p>
+      }
       <p class="muted">"The offers stand, and the cheapest set is worked out again."</p>
       <footer>
         <button class="primary">"Save"</button>

@@ -45,7 +45,14 @@ view TripBanner(notice: Notice, children: view()) {
       <div><dt>"Departs"</dt><dd>{trip_text.day_and_clock(trip, trip.departs)}</dd></div>
       <div><dt>"Next boat"</dt><dd>{trip_text.day_and_clock(trip, trip.next_boat)}</dd></div>
       <div><dt>"Wait"</dt><dd>{trip_text.wait(trip)}</dd></div>
-      <div><dt>"Lane to free"</dt><dd class="need">"{notice.need} m"</dd></div>
+      if notice.status is :open and notice.remaining < notice.need {
+        <div>
+          <dt>"Still to free"</dt>
+          <dd class="need">"{notice.remaining} m " <small>"of {notice.need} m"</small></dd>
+        </div>
+      } else {
+        <div><dt>"Lane to free"</dt><dd class="need">"{notice.need} m"</dd></div>
+      }
       <div class="zone"><dt>"Times are local to"</dt><dd>{trip.zone}</dd></div>
     </dl>
     if not trip.note.is_blank() {
