@@ -27,7 +27,7 @@ export query for_officer(staff: Staff, db: State, now: Now) -> List<OfficerLine>
     OfficerLine {
       sailing_id: id,
       offer_count: rows.count(row => row.fate(sailing, now) is :standing),
-      verdict: verdict_on(db, id, sailing, rows, now),
+      verdict: verdict_on(db, staff, id, sailing, rows, now),
       so_far: accepted_so_far(db, staff, sailing),
     }
   })

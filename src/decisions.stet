@@ -1,12 +1,14 @@
 // What a loading officer decides about an open sailing.
 import calls { Edit, Seen }
 import server/backend { Staff, Tx }
+import ../share/money { currency_sign }
 import ./access
+import ./desk { accepted_so_far, budget_for }
 import ./offer { bids_in_order, plate_key }
 import ./plan { Objection, Plan, Proposal, objection_to }
 import ./result_mail
 import ./rules
-import ./sailing { Acceptance, Need, PartSet, Sailing, Trip }
+import ./sailing { Acceptance, Limit, Need, PartSet, Sailing, Trip }
 import ./sailings { Notice, already_waits, notice_of, standing_offers_of }
 import ./spelling { visible }
 import ./standing
@@ -32,11 +34,14 @@ export mutation accept(
       and adds_set(earlier, saved, seen.value, tx.user_id)
   }
 
+  claim if succeeds { standing.is_within_limit(db, sailing_id) }
+
   sailing = access.open_sailing(db, tx, sailing_id)
   rows = access.all_offers(db, staff, sailing_id)
   bids = bids_in_order(rows, sailing)
   offer_ids = seen.value.held.map(bid => bid.id)
-  if objection_to(seen.value, bids, sailing.remaining()) is some(objection) {
+  budget = budget_for(db, staff, sailing_id, sailing)
+  if objection_to(seen.value, bids, sailing.remaining(), budget) is some(objection) {
     why = explain(objection, offer_ids.any(id => sailing.holds(id)))
     fail calls.invalid("Nothing was accepted: {why} Look at the offers again.")
   }
@@ -129,7 +134,7 @@ table explain(objection: Objection, has_accepted_truck: Bool) -> Str {
   _           | true => "a truck in that set has already been accepted."
   :withdrawn  | _    => "a truck in that set is no longer on offer."
   :changed    | _    => "an offer in that set has been changed."
-  :superseded | _    => "a new offer or a change in the meters has replaced that set."
+  :superseded | _    => "a new offer, or a change in the meters or the limit, has replaced that set."
 }
 
 export mutation change_need(
@@ -148,6 +153,34 @@ export mutation change_need(
 
   db.sailings.put(sailing_id, Sailing { ..sailing, need: new_need })
   new_need
+}
+
+export mutation change_limit(
+  staff: Staff,
+  edit db: State,
+  edit tx: Tx,
+  sailing_id: Text,
+  limit: Edit<Limit?>,
+) -> Limit? {
+  claim if succeeds {
+    db.limits.row(sailing_id) == result and standing.is_within_limit(db, sailing_id)
+  }
+
+  sailing = access.open_sailing(db, tx, sailing_id)
+  new_limit = limit.over(db.limits.get(sailing_id)) else {
+    db.limits.remove(sailing_id)
+    return none
+  }
+
+  owed = accepted_so_far(db, staff, sailing).total
+  if new_limit < owed {
+    fail calls.invalid(
+      "{currency_sign}{owed} is already owed, so the limit can't be less than that."
+    )
+  }
+
+  db.limits.put(sailing_id, new_limit)
+  new_limit
 }
 
 // Closes a sailing without holding back any more trucks.

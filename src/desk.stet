@@ -8,7 +8,7 @@ import ./account
 import ./bid { Bid, cents_of, meters_of }
 import ./offer { OfferRow, bids_in_order }
 import ./plan { Plan, Proposal, plan_for, proposal_of }
-import ./sailing { Acceptance, Sailing }
+import ./sailing { Acceptance, Limit, Sailing }
 import ./standing
 import ./state { database, State }
 import ./waiting { RampTruck }
@@ -39,6 +39,7 @@ pub type Verdict = open(Plan) | accepted | partly_freed | nothing_accepted
 pub data Review {
   need: Int,
   remaining: Int,
+  limit: Limit?,
   offers: List<ListedOffer>,
   verdict: Verdict,
   sets: List<AcceptedSet>,
@@ -101,10 +102,11 @@ fn review_of(staff: Staff, db: State, accounts: Members, now: Moment, sailing_id
   access.check_still_officer(db, staff)
   sailing = access.sailing(db, sailing_id)
   rows = access.all_offers(db, staff, sailing_id)
-  verdict = verdict_on(db, sailing_id, sailing, rows, now)
+  verdict = verdict_on(db, staff, sailing_id, sailing, rows, now)
   Review {
     need: sailing.need,
     remaining: sailing.remaining(),
+    limit: db.limits.get(sailing_id),
     offers: rows.map(row => listed(db, accounts, row, placing_of(row, sailing, verdict))),
     verdict,
     sets: sailing.acceptances().map(acceptance => accepted_set(db, staff, acceptance)),
@@ -116,6 +118,14 @@ fn review_of(staff: Staff, db: State, accounts: Members, now: Moment, sailing_id
 pub fn accepted_so_far(db: State, staff: Staff, sailing: Sailing) -> Proposal {
   held = sailing.held_ids().map(id => access.accepted_offer(db, staff, id).bid())
   proposal_of(held, sailing.need)
+}
+
+// What's left of the limit, in cents, if there is one.
+pub fn budget_for(db: State, staff: Staff, sailing_id: Str, sailing: Sailing) -> Int? {
+  claim result == standing.left_on(db, sailing_id, sailing)
+
+  limit = try db.limits.get(sailing_id)
+  limit.units - accepted_so_far(db, staff, sailing).total.units
 }
 
 fn accepted_set(db: State, staff: Staff, acceptance: Acceptance) -> AcceptedSet {
@@ -132,6 +142,7 @@ fn accepted_set(db: State, staff: Staff, acceptance: Acceptance) -> AcceptedSet 
 
 pub fn verdict_on(
   db: State,
+  staff: Staff,
   sailing_id: Str,
   sailing: Sailing,
   rows: [OfferRow],
@@ -142,7 +153,10 @@ pub fn verdict_on(
   claim result.is_right(db, sailing_id, now)
 
   match sailing.status(now) {
-    :open => :open(plan_for(bids_in_order(rows, sailing), sailing.remaining()))
+    :open => {
+      bids = bids_in_order(rows, sailing)
+      :open(plan_for(bids, sailing.remaining(), budget_for(db, staff, sailing_id, sailing)))
+    }
     :accepted => :accepted
     :partly_freed => :partly_freed
     :called_off | :lapsed => :nothing_accepted

@@ -312,7 +312,7 @@ fn World.check(self, round: Round) {
       expect round.is_open and offered < round.need and shortfall.missing == round.need - offered
     }
     :accepted => expect not round.is_open and review.so_far.held == held.map(bid_of)
-    :partly_freed => expect false
+    :open(:partial(:over_limit(_), _)) | :partly_freed => expect false
     :nothing_accepted => expect not round.is_open and held.is_empty()
   }
 }

@@ -3,7 +3,7 @@ import calls
 import time
 import tzdata
 import zone { LocalTime, Zone }
-import ./sailing { Need, Note, Port, Trip }
+import ./sailing { Limit, Need, Note, Port, Trip }
 import ./spelling { reading_key }
 
 // The dates and times are what the port's own clock shows.
@@ -15,6 +15,7 @@ pub data Posting {
   next_date: time.Date,
   next_time: time.TimeOfDay,
   need: Need,
+  limit: Limit? = none,
   note: Note = "",
 }
 

@@ -151,7 +151,33 @@ pub fn carries_out(plan: Plan, earlier: Sailing, later: Sailing) -> Bool {
 pub fn plan_on(db: State, sailing_id: Str, sailing: Sailing) -> Plan {
   claim if db.sailings.row(sailing_id) == sailing { standing.is_plan_on(result, db, sailing_id) }
 
-  plan_for(bids_in_order(offers_on(db, sailing_id), sailing), sailing.remaining())
+  bids = bids_in_order(offers_on(db, sailing_id), sailing)
+  plan_for(bids, sailing.remaining(), left_of_limit(db, sailing_id, sailing))
+}
+
+fn left_of_limit(db: State, sailing_id: Str, sailing: Sailing) -> Int? {
+  claim result == standing.left_on(db, sailing_id, sailing)
+
+  limit = try db.limits.get(sailing_id)
+  limit.units - sailing.held_ids().sum(id => {
+    unsealed(db.offers.get(id) else panic("an accepted offer is never removed")).terms.price.units
+  })
+}
+
+// Only a new limit or a new set has to be tested, since an accepted offer never changes.
+pub fn limits_are_kept(before: State, after: State) -> Bool {
+  after.limits.all_changes(before.limits, (id, _, _) => is_within_limit(after, id))
+    and after.sailings.all_changes(before.sailings, (id, old_row, new_row) => {
+      new_row?.held_ids() == old_row?.held_ids() or is_within_limit(after, id)
+    })
+}
+
+pub fn is_within_limit(db: State, sailing_id: Str) -> Bool {
+  claim result == standing.is_within_limit(db, sailing_id)
+
+  sailing = db.sailings.get(sailing_id) else return true
+  left = left_of_limit(db, sailing_id, sailing) else return true
+  left >= 0
 }
 
 pub fn offers_on(db: State, sailing_id: Str) -> List<OfferRow> {

@@ -1,5 +1,6 @@
 // An overbooked sailing, as it's saved.
 import server/store
+import ../share/money { Money }
 import ./spelling { reading_key }
 
 pub type Port = Text
@@ -7,6 +8,9 @@ pub type Port = Text
 
 pub type Note = Text where it.char_count() <= 300, "Keep the note to 300 characters."
 pub type Need = Int where 1 <= it <= 1_000, "Enter whole meters, from 1 to 1,000."
+
+// The most that may be spent on one posting.
+pub type Limit = Money where 0.01 <= it <= 1_000_000.00, "Enter a limit from 0.01 to 1,000,000."
 
 // What a dispatcher puts a price on. `zone` names the time zone of the port, as in "Europe/Oslo".
 pub data Trip {

@@ -178,6 +178,7 @@ export mutation post(
 
   id = tx.new_id()
   db.sailings.insert(id, Sailing { trip, need: posting.need })
+  if posting.limit is some(limit) { db.limits.put(id, limit) }
   id
 }
 

@@ -1,5 +1,6 @@
-// Proves that no answer or refusal that a dispatcher gets depends on a rival's price. Each function
-// makes the same call on two States, and compares what comes back. Nothing calls this code.
+// Proves that no answer or refusal that a dispatcher gets depends on a rival's price, or on a
+// spending limit. Each function makes the same call on two States, and compares what comes back.
+// Nothing calls this code.
 //
 // When you add an export that a dispatcher can call, add it here.
 part sealed_prices_proof
@@ -18,17 +19,17 @@ import ./standing
 import ./state { State }
 import ./waiting
 
-// The two are the same but for other people's offers, which may differ in any way.
+// The two are the same but for the limits and other people's offers, which may differ in any way.
 spec fn differ_in_rivals(one: State, other: State, user_id: Str) -> Bool {
-  identical(other, State { ..one, offers: other.offers }) and every id: Text {
+  identical(other, State { ..one, offers: other.offers, limits: other.limits }) and every id: Text {
     one.offers.row(id) == other.offers.row(id)
       or (one.offers.row(id)?.owner != user_id and other.offers.row(id)?.owner != user_id)
   }
 }
 
-// The two are the same but for one offer's terms, its revision and its time.
+// The two are the same but for the limits, and one offer's terms, its revision and its time.
 spec fn differ_in_terms(one: State, other: State, id: Text) -> Bool {
-  identical(other, State { ..one, offers: other.offers })
+  identical(other, State { ..one, offers: other.offers, limits: other.limits })
     and other.offers.differs_only_at(one.offers, id)
     and one.offers.row(id)?.owner == other.offers.row(id)?.owner
     and standing.saved_offer(one, id) is some(a)

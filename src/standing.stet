@@ -5,7 +5,7 @@ part standing_proof
 
 import server/private_rows
 import ./bid { Bid }
-import ./cheapest { cost, freed, is_no_worse }
+import ./cheapest { cost, fits, freed, is_no_worse }
 import ./offer { Offer, OfferRow, plate_key }
 import ./plan { Obstacle, Plan, Proposal, Shortfall }
 import ./sailing { Sailing, Trip }
@@ -126,34 +126,61 @@ spec fn is_most_on_offer(meters: Int, db: State, sailing_id: Str) -> Bool {
     }
 }
 
-// No set frees more than `held`, or as much for less.
-pub spec fn frees_the_most_on(held: [Bid], db: State, sailing_id: Str) -> Bool {
-  is_set_on(held, db, sailing_id) and every other: List<Bid> {
-    if is_set_on(other, db, sailing_id) { is_no_worse(held, other) }
+// What a posting's accepted offers cost, in cents.
+pub spec fn owed_on(db: State, posting: Sailing) -> Int {
+  accepted_ids(posting).sum(id => saved_offer(db, id)?.terms.price.units else 0)
+}
+
+pub spec fn is_within_limit(db: State, sailing_id: Str) -> Bool {
+  if db.sailings.row(sailing_id) is some(sailing) and db.limits.row(sailing_id) is some(limit) {
+    owed_on(db, sailing) <= limit.units
   }
 }
 
-spec fn is_obstacle_on(obstacle: Obstacle, db: State, sailing_id: Str, need: Int) -> Bool {
+// What's left of the sailing's limit, in cents, if it has one.
+pub spec fn left_on(db: State, sailing_id: Str, sailing: Sailing) -> Int? {
+  limit = try db.limits.row(sailing_id)
+  limit.units - owed_on(db, sailing)
+}
+
+// No set that fits the budget frees more than `held`, or as much for less.
+spec fn frees_the_most_on(held: [Bid], db: State, sailing_id: Str, budget: Int?) -> Bool {
+  is_set_on(held, db, sailing_id) and every other: List<Bid> {
+    if is_set_on(other, db, sailing_id) and fits(cost(other), budget) { is_no_worse(held, other) }
+  }
+}
+
+spec fn is_obstacle_on(
+  obstacle: Obstacle,
+  db: State,
+  sailing_id: Str,
+  need: Int,
+  budget: Int?,
+) -> Bool {
   match obstacle {
     :short(Shortfall { offered, missing }) =>
       is_most_on_offer(offered, db, sailing_id) and missing == need - offered and missing > 0
+    :over_limit(overrun) =>
+      is_cheapest_on(overrun.enough.held, db, sailing_id, need) and overrun.adds_up(need, budget)
   }
 }
 
-spec fn is_plan_for(proposed: Plan, db: State, sailing_id: Str, need: Int) -> Bool {
+spec fn is_plan_for(proposed: Plan, db: State, sailing_id: Str, need: Int, budget: Int?) -> Bool {
   match proposed {
-    :covered(proposal) =>
-      is_cheapest_on(proposal.held, db, sailing_id, need) and proposal.adds_up(need)
-    :partial(obstacle, part) => is_obstacle_on(obstacle, db, sailing_id, need)
-      and frees_the_most_on(plan.trucks_of(part), db, sailing_id)
-      and if part is some(proposal) { proposal.is_a_part_of(need) }
+    :covered(proposal) => is_cheapest_on(proposal.held, db, sailing_id, need)
+      and proposal.adds_up(need)
+      and fits(proposal.total.units, budget)
+    :partial(obstacle, part) => is_obstacle_on(obstacle, db, sailing_id, need, budget)
+      and frees_the_most_on(plan.trucks_of(part), db, sailing_id, budget)
+      and if part is some(proposal) { proposal.is_a_part_of(need, budget) }
   }
 }
 
-// The plan is right for the meters that the sailing's part sets leave.
+// The plan is right for the meters and the money that the sailing's part sets leave.
 pub spec fn is_plan_on(proposed: Plan, db: State, sailing_id: Str) -> Bool {
-  db.sailings.row(sailing_id) is some(sailing)
-    and is_plan_for(proposed, db, sailing_id, sailing.need - sailing.parts.sum(part => part.meters))
+  sailing = db.sailings.row(sailing_id) else return false
+  remaining = sailing.need - sailing.parts.sum(part => part.meters)
+  is_plan_for(proposed, db, sailing_id, remaining, left_on(db, sailing_id, sailing))
 }
 
 // Whether this offer stands on the sailing, and is for the truck whose plate has this key.

@@ -15,9 +15,16 @@ pub proof fn has_all_bids(
 }
 
 // A plan that's right for the sailing's bids, in whatever order, is right for the sailing.
-pub proof fn plan_is_right(proposed: Plan, bids: List<Bid>, db: State, sailing_id: Str, need: Int) {
-  require are_all_bids_on(bids, db, sailing_id), proposed.is_right_for(bids, need)
-  claim is_plan_for(proposed, db, sailing_id, need)
+pub proof fn plan_is_right(
+  proposed: Plan,
+  bids: List<Bid>,
+  db: State,
+  sailing_id: Str,
+  need: Int,
+  budget: Int?,
+) {
+  require are_all_bids_on(bids, db, sailing_id), proposed.is_right_for(bids, need, budget)
+  claim is_plan_for(proposed, db, sailing_id, need, budget)
 
   match proposed {
     :covered(proposal) => is_cheapest_in_any_order(proposal.held, bids, db, sailing_id, need)

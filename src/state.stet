@@ -7,7 +7,7 @@ import server/store
 import ./offer { Offer, OfferIndexes }
 import ./roles { Role }
 import ./rules
-import ./sailing { Sailing, SailingIndexes }
+import ./sailing { Limit, Sailing, SailingIndexes }
 
 // A form shows the message that follows each `where`.
 pub type UserName = Text
@@ -23,6 +23,9 @@ pub type State {
 
   // By user id, for each dispatcher who used to be an officer: the sailings that were open then.
   pub former_officers: store.Table<Text, List<Text>> = store.Table(),
+
+  // By sailing id. Everyone may see a sailing's row, so its limit is kept apart from that.
+  pub limits: store.Table<Text, Limit> = store.Table(),
 }
 
 pub State is store.Tables
@@ -51,7 +54,7 @@ pub State is saved_state.Stored {
   // nothing is saved. `proved require` says that no change can break the rule before it.
   fn rules(before: State, after: State, edit tx: saved_state.Tx) {
     // A new table won't compile until it's listed here.
-    State { names, sailings, offers: _, former_officers } = after
+    State { names, sailings, offers: _, former_officers, limits } = after
     is_officer = tx.role >= Role.officer.rank()
 
     only_own_name = names.all_changes(before.names, (member_id, _, _) => member_id == tx.user_id)
@@ -94,6 +97,14 @@ pub State is saved_state.Stored {
 
     kept_parts = tx.keeps_rule("a part set stays accepted", parts_stay)
     proved require kept_parts
+
+    limits_by_officers = limits.all_changes(before.limits, (id, _, _) => {
+      is_officer and sailings.get(id) is some(sailing) and sailing.is_open(tx.now)
+    })
+
+    kept_limits =
+      tx.keeps_rule("only an officer changes a limit, on an open sailing", limits_by_officers)
+    proved require kept_limits
 
     kept_in_time = tx.keeps_rule(
       "offers only change while their sailing is open",
@@ -152,6 +163,12 @@ pub State is saved_state.Stored {
       rules.accepted_sets_are_as_proposed(before, after),
     )
     proved require kept_cheapest
+
+    kept_spending = tx.keeps_rule(
+      "what's accepted on a posting costs no more than its limit",
+      rules.limits_are_kept(before, after),
+    )
+    proved require kept_spending
 
     kept_impartial = tx.keeps_rule(
       "nobody accepts their own offer",

@@ -380,3 +380,34 @@ test "no truck is accepted in two sets of one posting" {
   expect broken_by("olga", before: before, db => accept_part(edit db, part_of(["b", "c"], 34)))
     .contains("accepted twice")
 }
+
+// ## Limits
+
+test "only an officer changes a limit, on an open sailing" {
+  (before, rule) = (sample_state(), "only an officer changes a limit, on an open sailing")
+  var limited = copy before
+  limited.limits.put("ferry", 500.00)
+  expect broken_by("olga", db => db.limits.put("ferry", 1.00)) == ""
+  expect broken_by("ann", db => db.limits.put("ferry", 1.00)) == rule
+  expect broken_by("ann", before: limited, db => db.limits.remove("ferry")) == rule
+  expect broken_by("olga", departs, limited, db => db.limits.remove("ferry")) == rule
+  expect broken_by("olga", db => db.limits.put("unposted", 1.00)) == rule
+}
+
+test "what's accepted on a posting costs no more than its limit" {
+  (before, rule) = (partly_freed(), "costs no more than its limit")
+  expect broken_by("olga", before: before, db => db.limits.put("ferry", 100.00)) == ""
+  expect broken_by("olga", before: before, db => db.limits.put("ferry", 99.99)).contains(rule)
+  expect broken_by("olga", before: before, db => {
+    accept_part(edit db, part_of(["b", "c"], 34))
+    db.limits.put("ferry", 599.99)
+  }).contains(rule)
+
+  // The rule about the proposed set refuses this too, so this one is asked by itself.
+  var limited = sample_state()
+  limited.limits.put("ferry", 299.99)
+  var overspent = copy limited
+  accept(edit overspent, ["a", "b"])
+  expect not rules.limits_are_kept(limited, overspent)
+  expect broken_by("olga", before: limited, db => accept_part(edit db, part_of(["a"], 17))) == ""
+}

@@ -19,6 +19,10 @@ pub view OfficerLine(notice: Notice) {
       <span class="badge warning">"{shortfall.missing} m short"</span>
       <small>{offers}</small>
     }
+    :open(:partial(:over_limit(overrun), _)) => {
+      <span class="badge warning">"{price_text(overrun.over)} over the limit"</span>
+      <small>{offers}</small>
+    }
     :accepted | :partly_freed | :nothing_accepted => <StatusBadge status={notice.status}/>
   }
   if not line.so_far.held.is_empty() {

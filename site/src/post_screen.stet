@@ -1,6 +1,7 @@
 // Where an officer posts an overbooked sailing.
 import locale
 import router
+import ../../share/money { currency_sign }
 import ../../src/account
 import ../../src/sailings
 import ./layout { Field, Shell }
@@ -18,7 +19,9 @@ view PostForm() {
 
   <hgroup>
     <h1>"Post a sailing"</h1>
-    <p>"Dispatchers put a price on this trip, so only the meters can be changed afterward."</p>
+    <p>
+      "Dispatchers put a price on this trip, so only the meters and the limit can be changed afterward."
+    </p>
   </hgroup>
 
   // allow(unchecked-edit): The form only adds, and its dates start at today.
@@ -39,6 +42,10 @@ view PostForm() {
     </div>
     <small class="muted">"Times are in {@zone_name}. Offers close at the departure time."</small>
     <Field label="Meters of lane to free" name="need" inputmode="numeric" required/>
+    <div class="screen-only">
+      <Field label="Spending limit ({currency_sign}, optional)" name="limit" inputmode="decimal"/>
+      <small class="muted">"Only officers see it."</small>
+    </div>
     <div>
       <label>
         "Note to dispatchers (optional)"

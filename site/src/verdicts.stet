@@ -37,6 +37,10 @@ view PartHeading(review: Review, obstacle: Obstacle, part: Proposal?) {
       <h2>"The offers fall short by {shortfall.missing} m"</h2>
       <p>"{shortfall.offered} m of the {review.remaining} m are on offer."</p>
     }
+    :over_limit(overrun) => {
+      <h2>"The cheapest set is {price_text(overrun.over)} over the limit"</h2>
+      <p>"Freeing {review.remaining} m would cost {price_text(overrun.enough.total)}."</p>
+    }
   }
   if part is some(set) {
     <p>"This part set frees {set.freed} m, and {set.missing} m will still be missing."</p>

@@ -1,0 +1,176 @@
+// A posting's spending limit, and the part sets that it leads to.
+import calls { Edit, Seen }
+import tasks
+import server/scenarios { checkpoint, wait }
+import ./account { joined, signed_in }
+import ./decisions { accept_set, status_of }
+import ./desk { Market }
+import ./main { play }
+import ./offer { Terms }
+import ./offers { change_offer, offer_truck, terms_of, withdraw_offer }
+import ./part_sets { check_bo_is_held }
+import ./people { invited }
+import ./posting { Posting }
+import ./result_mail { mail_to }
+import ./sailing { Limit, Need }
+import ./sailings { usual_posting }
+
+fn posted(need: Need, limit: Limit?) -> Market {
+  (officer, ann, bo) = (signed_in("admin"), joined("ann"), joined("bo"))
+  sailing = officer.send(Server.sailings.post("UTC", Posting { ..usual_posting(need), limit }))
+  Market { officer, ann, bo, sailing }
+}
+
+// Two cheap trucks leave 1 m of the 35, and the third asks €90,000.
+fn dear_market(limit: Limit?) -> Market {
+  market = posted(35, limit)
+  _ = offer_truck(market.ann, market.sailing, "AN 1", 17, 200)
+  _ = offer_truck(market.ann, market.sailing, "AN 2", 17, 200)
+  _ = offer_truck(market.bo, market.sailing, "BO 1", 17, 90_000)
+  market
+}
+
+// It takes all four trucks to free 60 m. For €500, the most is BO 1 and BO 2.
+fn close_market(limit: Limit?) -> Market {
+  market = posted(60, limit)
+  _ = offer_truck(market.ann, market.sailing, "AN 1", 20, 260)
+  _ = offer_truck(market.bo, market.sailing, "BO 1", 17, 250)
+  _ = offer_truck(market.bo, market.sailing, "BO 2", 17, 250)
+  _ = offer_truck(market.ann, market.sailing, "AN 2", 17, 250)
+  market
+}
+
+fn set_limit(market: Market, limit: Limit?) {
+  change = Edit.of(market.review().limit, limit)
+  saved = market.officer.send(Server.decisions.change_limit(market.sailing, change))
+  expect saved == limit
+}
+
+fn set_need(market: Market, need: Need) {
+  change = Edit.of(Need.of(market.review().need) else never, need)
+  _ = market.officer.send(Server.decisions.change_need(market.sailing, change))
+}
+
+test "a dear truck is left on offer until it fits what's left of the limit" with scenarios {
+  play(() => {
+    (market, since) = (dear_market(1_000.00), checkpoint())
+    :open(:partial(:over_limit(overrun), some(part))) = market.review().verdict else never
+    expect overrun.over == 89_400.00 and part.total == 400.00 and part.missing == 1
+    expect market.proposed_plates() == ["AN 1", "AN 2"]
+    accept_set(market, part)
+    wait(1m)
+    expect market.bo.send(Server.offers.on_sailing(market.sailing))[0].fate is :standing
+    expect mail_to("bo", since).is_empty() and market.review().verdict is :open(:partial(_, none))
+
+    change_offer(market.bo, market.sailing, "BO 1", Terms { meters: 17, price: 600.01 })
+    :open(:partial(:over_limit(by_a_cent), none)) = market.review().verdict else never
+    expect by_a_cent.over == 0.01
+    change_offer(market.bo, market.sailing, "BO 1", terms_of(17, 600))
+    expect market.proposed_plates() == ["BO 1"]
+    accept_set(market, market.proposal())
+    expect status_of(market) is :accepted and market.review().so_far.total == 1_000.00
+  })
+}
+
+test "the part set frees the most that the limit allows" with scenarios {
+  play(() => {
+    market = close_market(249.99)
+    expect market.review().verdict is :open(:partial(_, none)) and market.proposed_plates() == []
+    set_limit(market, 499.99)
+    expect market.proposed_plates() == ["AN 1"]
+    set_limit(market, 500.00)
+    expect market.proposed_plates() == ["BO 1", "BO 2"]
+    set_limit(market, 510.00)
+    expect market.proposed_plates() == ["AN 1", "BO 1"]
+
+    ample: List<Limit?> = [1_010.00, none, 1_000_000.00]
+    for limit in ample {
+      set_limit(market, limit)
+      expect market.proposed_plates().size == 4 and market.proposal().excess == 11
+    }
+  })
+}
+
+test "a limit isn't changed by a dispatcher, over another's change or once it's closed"
+    with scenarios {
+  play(() => {
+    market = close_market(500.00)
+    removing = Server.decisions.change_limit(market.sailing, Edit<Limit?>.of(500.00, none))
+    expect market.ann.send(removing) fails e and e.kind is :forbidden
+    set_limit(market, 1_010.00)
+    expect market.officer.send(removing) fails e and e.code == "changed_elsewhere"
+    accept_set(market, market.proposal())
+    expect set_limit(market, none) fails e and e.message.contains("already been accepted")
+  })
+}
+
+type Upset = changed_back | withdrawn | new_limit | now_enough | other_meters
+
+test "whatever stops a set stops a part set, and so does its becoming enough" with scenarios {
+  play(() => {
+    market = close_market(500.00)
+    seen = market.proposal()
+    match each(Upset.all) {
+      :changed_back => for euros in [251, 250] {
+        change_offer(market.bo, market.sailing, "BO 1", terms_of(17, euros))
+      }
+      :withdrawn => withdraw_offer(market.bo, market.sailing, "BO 2")
+      :new_limit => set_limit(market, 510.00)
+      :now_enough => set_need(market, 34)
+      :other_meters => set_need(market, 59)
+    }
+
+    expect accept_set(market, seen) fails e and e.message.contains("Nothing was accepted")
+    expect market.review().sets.is_empty()
+  })
+}
+
+test "a set that was enough isn't accepted as a part, but outlasts a limit that it fits"
+    with scenarios {
+  play(() => {
+    market = close_market(500.00)
+    part = market.proposal()
+    set_need(market, 34)
+    enough = market.proposal()
+    set_need(market, 60)
+    expect enough.held == part.held
+    expect accept_set(market, enough) fails e and e.message.contains("has replaced that set")
+    set_limit(market, 509.99)
+    accept_set(market, part)
+  })
+}
+
+test "of two officers who accept a part set and one who lowers the limit, one succeeds"
+    with scenarios {
+  play(() => {
+    (market, (olga, _)) = (close_market(500.00), invited("olga", :officer))
+    accepting = Server.decisions.accept(market.sailing, Seen.of(market.proposal()))
+    lowering = Server.decisions.change_limit(market.sailing, Edit<Limit?>.of(500.00, 499.99))
+    racers = [market.officer.new_call(accepting), olga.new_call(accepting), olga.new_call(lowering)]
+    (first, count) = (each(0..3), each(2, 3))
+    simulate(only: [], () => {
+      replies = tasks.map_index(count, i => racers[(first + i) % count].send())
+      expect replies.count(reply => reply.status() == 200) == 1
+      review = market.review()
+      expect review.so_far.total == if review.limit == 500.00 { 500.00 } else { 0.00 }
+    })
+  })
+}
+
+test "what's accepted holds the limit and the meters up, and other offers keep their place"
+    with scenarios {
+  play(() => {
+    market = close_market(500.00)
+    accept_set(market, market.proposal())
+    _ = offer_truck(market.ann, market.sailing, "AN 3", 17, 250)
+    check_bo_is_held(market, ["BO 1", "BO 2"])
+    expect set_limit(market, 499.99) fails e
+      and e.message == "€500.00 is already owed, so the limit can't be less than that."
+    expect set_need(market, 34) fails e and e.message.contains("already been freed")
+
+    set_need(market, 35)
+    set_limit(market, none)
+    expect market.proposed_plates() == ["AN 2"]
+    expect market.proposal().total == 250.00 and market.proposal().excess == 16
+  })
+}
