@@ -1,19 +1,20 @@
 // A posting's spending limit, and the part sets that it leads to.
 import calls { Edit, Seen }
 import tasks
+import test_tabs { BrowserTab, css }
 import server/scenarios { checkpoint, wait }
 import ./account { joined, signed_in }
 import ./decisions { accept_set, status_of }
-import ./desk { Market }
+import ./desk { Market, column, figures }
 import ./main { play }
 import ./offer { Terms }
 import ./offers { change_offer, offer_truck, terms_of, withdraw_offer }
-import ./part_sets { check_bo_is_held }
+import ./part_sets { Ending, check_bo_is_held, close_early }
 import ./people { invited }
 import ./posting { Posting }
 import ./result_mail { mail_to }
 import ./sailing { Limit, Need }
-import ./sailings { usual_posting }
+import ./sailings { fill_in_posting, usual_posting }
 
 fn posted(need: Need, limit: Limit?) -> Market {
   (officer, ann, bo) = (signed_in("admin"), joined("ann"), joined("bo"))
@@ -22,7 +23,7 @@ fn posted(need: Need, limit: Limit?) -> Market {
 }
 
 // Two cheap trucks leave 1 m of the 35, and the third asks €90,000.
-fn dear_market(limit: Limit?) -> Market {
+pub fn dear_market(limit: Limit?) -> Market {
   market = posted(35, limit)
   _ = offer_truck(market.ann, market.sailing, "AN 1", 17, 200)
   _ = offer_truck(market.ann, market.sailing, "AN 2", 17, 200)
@@ -40,7 +41,7 @@ fn close_market(limit: Limit?) -> Market {
   market
 }
 
-fn set_limit(market: Market, limit: Limit?) {
+pub fn set_limit(market: Market, limit: Limit?) {
   change = Edit.of(market.review().limit, limit)
   saved = market.officer.send(Server.decisions.change_limit(market.sailing, change))
   expect saved == limit
@@ -172,5 +173,88 @@ test "what's accepted holds the limit and the meters up, and other offers keep t
     set_limit(market, none)
     expect market.proposed_plates() == ["AN 2"]
     expect market.proposal().total == 250.00 and market.proposal().excess == 16
+  })
+}
+
+// ## Through the page
+
+const out_of_range = "Enter a limit from 0.01 to 1,000,000."
+
+fn enter_limit(office: BrowserTab, typed: Str) {
+  office.type("Limit (€)", typed)
+  office.click("Save")
+}
+
+test "a limit is given when posting, and then changed, removed and set" with scenarios, test_tabs {
+  play(() => {
+    office = signed_in("admin").open_tab("/")
+    fill_in_posting(office, "14:00", "18:30")
+    for typed in ["0", "1000000.01"] {
+      office.type("Spending limit (€, optional)", typed)
+      office.click("Post to the board")
+      expect office.is_visible(out_of_range)
+    }
+
+    office.type("Spending limit (€, optional)", "1000000")
+    office.click("Post to the board")
+    expect office.texts(css(".limit span")) == ["Spending limit: €1,000,000"]
+
+    office.click("Change the limit")
+    for typed in ["0", "1000000.01"] {
+      enter_limit(office, typed)
+      expect office.is_visible(out_of_range)
+    }
+
+    enter_limit(office, "")
+    expect office.texts(css(".limit span")) == ["No spending limit"]
+    office.click("Set a limit")
+    enter_limit(office, "0.01")
+    expect office.texts(css(".limit span")) == ["Spending limit: €0.01"]
+  })
+}
+
+test "the officer's screen and board say how far a set is over the limit"
+    with scenarios, test_tabs {
+  play(() => {
+    market = dear_market(1_000.00)
+    (office, board) = (market.open_for(market.officer), market.officer.open_tab("/"))
+    expect board.texts(css(".line > *")) == ["€89,400 over the limit", "3 offers"]
+    expect office.is_visible("The cheapest set is €89,400 over the limit")
+    expect office.is_visible("Freeing 35 m would cost €90,400.")
+    expect office.is_visible("This part set frees 34 m, and 1 m will still be missing.")
+    expect office.texts(css(".truck b")) == ["AN 1", "AN 2"]
+    office.click("Accept this set")
+    office.click("Accept")
+
+    wait(5s)
+    expect board.texts(css(".line > *"))
+      == ["€89,400 over the limit", "1 offer", "2 trucks wait for €400"]
+    expect office.texts(css(".limit span")) == ["Spending limit: €1,000, with €600 left"]
+    expect office.is_visible("There's nothing to accept.")
+      and not office.is_visible("Accept this set")
+    expect column(office, 2) == ["Waits", "Waits", ""]
+    office.click("Change the limit")
+    enter_limit(office, "399.99")
+    expect office.is_visible("€400.00 is already owed, so the limit can't be less than that.")
+  })
+}
+
+test "after an early close, the part set is still owed and counted" with scenarios, test_tabs {
+  play(() => {
+    market = close_market(500.00)
+    accept_set(market, market.proposal())
+    close_early(market, each(Ending.all))
+    expect market.open_for(market.bo).texts(css(".result h2, .result h2 + p")) == [
+      "BO 1 and BO 2 will wait for the next boat",
+      "It leaves on Mar 1, 6:30 PM. You're owed €500.",
+    ]
+    anns = market.open_for(market.ann)
+    expect anns.is_visible("None of your trucks was chosen to wait")
+    expect anns.texts(css(".offers .badge")) == ["Not taken", "Not taken"]
+
+    office = market.officer.open_tab("/history")
+    expect [2, 4, 5, 6, 7].flat_map(number => column(office, number))
+      == ["Partly freed", "60 m", "34 m", "2", "€500"]
+    expect figures(office) == ["€500", "2", "34 m"] and market.review().limit == 500.00
   })
 }

@@ -35,7 +35,7 @@ pub fn post_sailing(officer: TestClient, need: Need) -> Text {
   officer.send(Server.sailings.post("UTC", posting))
 }
 
-fn fill_in_posting(tab: BrowserTab, departs: Str, next_boat: Str) {
+pub fn fill_in_posting(tab: BrowserTab, departs: Str, next_boat: Str) {
   tab.click("Post a sailing")
   tab.type("From", "Hirtshals")
   tab.type("To", "Larvik")

@@ -1,6 +1,7 @@
 // The line on a sailing's card that says how it stands for the reader. The cards share one request.
 import locale
 import ../../src/board
+import ../../src/plan { Plan }
 import ../../src/sailings { Notice }
 import ./parts { StatusBadge, price_text }
 
@@ -8,26 +9,34 @@ pub view OfficerLine(notice: Notice) {
   live lines = Server.board.for_officer()
 
   line = @lines?.first_where(it => it.sailing_id == notice.id) else return
-  offers = line.offer_count.with_noun("offer", "offers")
 
-  match line.verdict {
-    :open(:covered(proposal)) => {
-      <span class="badge primary">"Ready to accept"</span>
-      <small>"{price_text(proposal.total)}, from {offers}"</small>
-    }
-    :open(:partial(:short(shortfall), _)) => {
-      <span class="badge warning">"{shortfall.missing} m short"</span>
-      <small>{offers}</small>
-    }
-    :open(:partial(:over_limit(overrun), _)) => {
-      <span class="badge warning">"{price_text(overrun.over)} over the limit"</span>
-      <small>{offers}</small>
-    }
-    :accepted | :partly_freed | :nothing_accepted => <StatusBadge status={notice.status}/>
+  if line.verdict is :open(plan) {
+    <PlanLine plan={plan} offers={line.offer_count.with_noun("offer", "offers")}/>
+  } else {
+    <StatusBadge status={notice.status}/>
   }
   if not line.so_far.held.is_empty() {
     trucks = line.so_far.held.size.with_noun("truck waits", "trucks wait")
     <small>"{trucks} for {price_text(line.so_far.total)}"</small>
+  }
+}
+
+// A plan depends on the limit, so it isn't printed.
+view PlanLine(plan: Plan, offers: Text) {
+  match plan {
+    :covered(proposal) => {
+      <span class="badge primary screen-only">"Ready to accept"</span>
+      <small class="screen-only">"{price_text(proposal.total)}, from {offers}"</small>
+    }
+    :partial(obstacle, _) => {
+      <span class="badge warning screen-only">
+        match obstacle {
+          :short(shortfall) => "{shortfall.missing} m short"
+          :over_limit(overrun) => "{price_text(overrun.over)} over the limit"
+        }
+      </span>
+      <small class="screen-only">{offers}</small>
+    }
   }
 }
 

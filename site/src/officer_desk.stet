@@ -3,12 +3,15 @@ import ../../src/desk
 import ../../src/sailings { Notice }
 import ./offer_table { OfferTable }
 import ./ramp_list { RampList }
+import ./spending_limit { SpendingLimit }
 import ./verdicts { Accepted, NothingAccepted, ProposedSet }
 
 pub view OfficerDesk(notice: Notice) {
   live loaded = Server.desk.review(notice.id)
 
   if @loaded is some(review) {
+    <SpendingLimit sailing_id={notice.id} review={review}/>
+    // What's proposed depends on the limit, so it isn't printed.
     if review.verdict is :open(plan) {
       <div class="card stack screen-only">
         <ProposedSet notice={notice} review={review} plan={plan}/>
