@@ -1,4 +1,4 @@
-import calls { Seen }
+import calls { Edit, Seen }
 import server/access_test { Customer }
 import server/request_search
 import server/scenarios { anonymous }
@@ -10,7 +10,9 @@ import ./desk { Market, usual_market }
 import ./main { play }
 import ./offers { change_offer, offer_truck, terms_of, withdraw_offer }
 import ./people { invited }
-import ./sailings { post_sailing }
+import ./posting { Posting }
+import ./sailing { Limit }
+import ./sailings { post_sailing, usual_posting }
 import ./vetting { bid_of }
 import ./waiting
 
@@ -137,9 +139,14 @@ fn set_up_users(name: Str) -> Customer {
   _ = offer_truck(promoted, sailing, "{name} 5", 12, 150)
   admin.send(Server.people.set_role(promoted_id, :officer))
   admin.send(Server.people.set_role(promoted_id, :dispatcher))
-  decided = Market { ..open, sailing: post_sailing(clerk, 10) }
+  partial = Market { ..open, sailing: post_sailing(clerk, 30) }
+  _ = offer_truck(user, partial.sailing, "{name} 6", 17, 200)
+  _ = clerk.send(Server.decisions.change_need(partial.sailing, Edit.of(30, 40)))
+  _ = clerk.send(Server.decisions.change_limit(partial.sailing, Edit<Limit?>.of(none, 250.00)))
+  limited = Posting { ..usual_posting(10), origin: "Port {name}", limit: 500.00 }
+  decided = Market { ..open, sailing: clerk.send(Server.sailings.post("UTC", limited)) }
   _ = offer_truck(user, decided.sailing, "{name} 2", 17, 200)
-  accept_set(decided, decided.proposal())
+  for market in [partial, copy decided] { accept_set(market, market.proposal()) }
   _ = user.send(Server.waiting.own(decided.sailing))
   Customer {
     people: [user],
