@@ -3,13 +3,15 @@
 // nothing of ties or mail, so this checks every answer exactly.
 import calls { Edit, Seen }
 import server/scenarios { Reply, TestClient, checkpoint, kill, start, wait }
+import ../share/money { Money }
 import ./account { joined, signed_in }
 import ./bid { Bid }
 import ./main { play }
 import ./offer { Fate }
 import ./offers { offer_truck, terms_of }
-import ./plan { Proposal }
+import ./plan { Plan, Proposal }
 import ./posting { Posting }
+import ./sailing { Limit }
 import ./sailings { at, usual_posting }
 import ./board
 import ./vetting
@@ -21,6 +23,7 @@ import ./decisions
 type Pick = Int where 0 <= it <= 1
 type Truck = Int where 0 <= it <= 6
 type Amount = Int where 1 <= it <= 3
+type Total = Int where 1 <= it <= 7
 
 // The middle boat overlaps both of the others. The last is the first's next boat.
 type Boat = Int where 0 <= it <= 2
@@ -41,13 +44,16 @@ fn overlap(one: Int, other: Int) -> Bool {
 data Step { boat: Boat, action: Action }
 type Steps = List<Step> where 20 <= it.size <= 30
 
+data Opening { need: Total, limit: Total? }
+
 type Action =
-  | post(need: Amount)
+  | post(need: Total, limit: Total?)
   | offer(who: Pick, truck: Truck, meters: Amount, euros: Amount)
   | change(truck: Truck, meters: Amount, euros: Amount)
   | withdraw(truck: Truck)
   | set_aside(truck: Truck)
-  | change_need(Amount)
+  | change_need(Total)
+  | change_limit(Total?)
   | look
   | accept_what_was_seen
   | call_off
@@ -65,33 +71,62 @@ data Entry {
 }
 
 // The offers are in the order in which they were made or last changed. `seen` is the set that the
-// officer last looked at, as the server sent it and as the model had it, and the need then.
+// officer last looked at, as the server sent it and as the model had it, and the meters that
+// remained then. `limit` is in euros, and `accepted` has the ids of the trucks that wait, in order.
 data Round {
   id: Text,
   boat: Int,
   need: Int,
+  limit: Int?,
   is_open: Bool = true,
+  accepted: List<Text> = [],
   offers: List<Entry> = [],
   seen: (Proposal, List<Entry>, Int)? = none,
 }
 
-// Tries every set. Counting upward meets a set before any that has a later offer.
-fn Round.cheapest(self) -> List<Entry>? {
-  standing = @offers.filter(entry => not entry.is_set_aside)
-  var best: List<Entry>? = none, least = Int.max_value()
-  for mask in 0..(1 << standing.size) {
+fn meters_in(set: [Entry]) -> Int { set.sum(entry => entry.meters) }
+fn euros_in(set: [Entry]) -> Int { set.sum(entry => entry.euros) }
+
+fn as_limit(euros: Int?) -> Limit? { Limit.of(Money.units(100 * try euros)) }
+
+fn Round.held(self) -> List<Entry> {
+  @accepted.flat_map(id => @offers.filter(entry => entry.id == id))
+}
+
+fn Round.standing(self) -> List<Entry> {
+  @offers.filter(entry => not entry.is_set_aside and not entry.waits)
+}
+
+fn Round.remaining(self) -> Int { @need - meters_in(@held()) }
+
+// How far the posting would be over its limit with this set too.
+fn Round.overrun(self, set: [Entry]) -> Int {
+  limit = @limit else return 0
+  max(0, euros_in(@held()) + euros_in(set) - limit)
+}
+
+// Counting upward meets a set before any that has a later offer, and `min_by` takes the first.
+fn Round.every_set(self) -> List<List<Entry>> {
+  standing = @standing()
+  List.filled_by(1 << standing.size, mask => {
     var set = List<Entry>()
     for i, entry in standing {
       if (mask >> i) % 2 == 1 { set.push(entry) }
     }
 
-    euros = set.sum(entry => entry.euros)
-    if set.sum(entry => entry.meters) >= @need and euros < least {
-      (best, least) = (some(set), euros)
-    }
-  }
+    set
+  })
+}
 
-  best
+fn Round.cheapest(self) -> List<Entry>? {
+  copy @every_set().filter(set => meters_in(set) >= @remaining()).min_by(set => euros_in(set))
+}
+
+// This is empty if there's nothing to accept.
+fn Round.proposed(self) -> List<Entry> {
+  if @cheapest() is some(enough) and @overrun(enough) == 0 { return enough }
+  fitting = @every_set().filter(set => @overrun(set) == 0)
+  copy fitting.min_by(set => (-meters_in(set), euros_in(set))) else never
 }
 
 fn Round.fate_of(self, entry: Entry) -> Fate {
@@ -120,11 +155,12 @@ fn is_saved(reply: Reply) -> Bool {
   reply.status() == 200
 }
 
-fn World.post(edit self, boat: Int, need: Int) {
+fn World.post(edit self, boat: Int, need: Int, limit: Int?) {
   is_allowed = not @rounds.any(round => round.boat == boat and round.is_open)
   Hours { departs, next_boat } = timetable[boat]
   posting = Posting {
     ..usual_posting(need),
+    limit: as_limit(limit),
     time: at("{departs}:00"),
     next_time: at("{next_boat}:00"),
   }
@@ -135,7 +171,7 @@ fn World.post(edit self, boat: Int, need: Int) {
   }
 
   expect is_allowed
-  @rounds.push(Round { id, boat, need })
+  @rounds.push(Round { id, boat, need, limit })
 }
 
 fn World.offer(edit self, index: Int, who: Int, truck: Int, meters: Int, euros: Int) {
@@ -144,7 +180,7 @@ fn World.offer(edit self, index: Int, who: Int, truck: Int, meters: Int, euros: 
   is_on_offer = @rounds.any(other => {
     other.is_open
       and overlap(other.boat, round.boat)
-      and other.offers.any(entry => entry.truck == truck and not entry.is_set_aside)
+      and other.standing().any(entry => entry.truck == truck)
   })
 
   is_allowed = round.is_open and not is_on_offer and not is_waiting
@@ -166,7 +202,7 @@ fn World.change(edit self, index: Int, truck: Int, meters: Int, euros: Int) {
   i = round.latest_of(truck) else return
   entry = copy round.offers[i]
   terms = Edit.of(terms_of(entry.meters, entry.euros), terms_of(meters, euros))
-  is_allowed = round.is_open and not entry.is_set_aside
+  is_allowed = round.fate_of(entry) is :standing
   expect is_saved(@dispatchers[entry.who].post_call(Server.offers.change(entry.id, terms)))
     == is_allowed
   if is_allowed and (meters, euros) != (entry.meters, entry.euros) {
@@ -181,14 +217,15 @@ fn World.withdraw(edit self, index: Int, truck: Int) {
   dispatcher = copy @dispatchers[round.offers[i].who]
   own = dispatcher.send(Server.offers.on_sailing(round.id))
   seen = own.first_where(it => it.id == round.offers[i].id) else never
-  expect is_saved(dispatcher.post_call(Server.offers.withdraw(Seen.of(seen)))) == round.is_open
-  if round.is_open { round.offers.remove(i) }
+  is_allowed = round.is_open and not round.offers[i].waits
+  expect is_saved(dispatcher.post_call(Server.offers.withdraw(Seen.of(seen)))) == is_allowed
+  if is_allowed { round.offers.remove(i) }
 }
 
 fn World.set_aside(edit self, index: Int, truck: Int) {
   edit round = @rounds[index]
   i = round.latest_of(truck) else return
-  is_allowed = round.is_open and not round.offers[i].is_set_aside
+  is_allowed = round.fate_of(round.offers[i]) is :standing
   setting_aside = Server.vetting.set_aside(Seen.of(bid_of(round.offers[i])), "Not booked")
   expect is_saved(@officer.post_call(setting_aside)) == is_allowed
   if is_allowed { round.offers[i].is_set_aside = true }
@@ -201,24 +238,29 @@ fn bid_of(entry: Entry) -> Bid {
 
 fn World.look(edit self, index: Int) {
   edit round = @rounds[index]
-  :open(:covered(proposal)) = @officer.send(Server.desk.review(round.id)).verdict else return
-  round.seen = (proposal, round.cheapest() else never, round.need)
+  :open(plan) = @officer.send(Server.desk.review(round.id)).verdict else return
+  round.seen = (plan.proposal() else return, round.proposed(), round.remaining())
 }
 
 fn World.accept(edit self, index: Int) {
   if @rounds[index].seen is none { @look(index) }
   edit round = @rounds[index]
-  (proposal, set, need) = round.seen.take() else return
-  is_allowed = round.is_open and round.need == need and round.cheapest() == set
+  (proposal, set, remaining) = round.seen.take() else return
+  is_allowed = round.is_open and round.remaining() == remaining and round.proposed() == set
   expect is_saved(@officer.post_call(Server.decisions.accept(round.id, Seen.of(proposal))))
     == is_allowed
   if not is_allowed { return }
 
-  round.is_open = false
-  for edit entry in round.offers { entry.waits = set.any(held => held.id == entry.id) }
+  round.is_open = meters_in(set) < remaining
+  told = (if round.is_open { set } else { round.standing() }).map(entry => copy entry.id)
+  round.accepted += set.map(entry => copy entry.id)
+  for edit entry in round.offers {
+    if set.any(held => held.id == entry.id) { entry.waits = true }
+  }
+
   next_boat = "1 Mar at {timetable[round.boat].next_boat}:00 UTC"
   for who in 0..names.size {
-    own = round.offers.filter(entry => entry.who == who and not entry.is_set_aside)
+    own = round.offers.filter(entry => entry.who == who and told.has(entry.id))
     lines = own.map(entry => if entry.waits {
       "T{entry.truck} waits for the boat on {next_boat}. You're owed €{entry.euros}.00."
     } else {
@@ -233,7 +275,7 @@ fn World.take_step(edit self, step: Step) {
   index = @rounds.find_last_where(round => round.boat == step.boat) else never
   round = copy @rounds[index]
   match step.action {
-    :post(need) => @post(step.boat, need)
+    :post(need, limit) => @post(step.boat, need, limit.map(euros => Int(euros)))
     :offer(who, truck, meters, euros) => @offer(index, who, truck, meters, euros)
     :change(truck, meters, euros) => @change(index, truck, meters, euros)
     :withdraw(truck) => @withdraw(index, truck)
@@ -242,8 +284,17 @@ fn World.take_step(edit self, step: Step) {
     :accept_what_was_seen => @accept(index)
     :change_need(need) => {
       changing = Server.decisions.change_need(round.id, Edit.of(round.need, need))
-      expect is_saved(@officer.post_call(changing)) == round.is_open
-      if round.is_open { @rounds[index].need = need }
+      is_allowed = round.is_open and need > meters_in(round.held())
+      expect is_saved(@officer.post_call(changing)) == is_allowed
+      if is_allowed { @rounds[index].need = need }
+    }
+    :change_limit(total) => {
+      changed = Round { ..round, limit: total.map(euros => Int(euros)) }
+      limit = Edit.of(as_limit(round.limit), as_limit(changed.limit))
+      is_allowed = round.is_open and changed.overrun([]) == 0
+      expect is_saved(@officer.post_call(Server.decisions.change_limit(round.id, limit)))
+        == is_allowed
+      if is_allowed { @rounds[index] = changed }
     }
     :call_off => {
       notice = @officer.send(Server.sailings.one(round.id))
@@ -261,7 +312,7 @@ fn World.take_step(edit self, step: Step) {
 // Gives the trucks that were held back on any posting that overlaps this boat's.
 fn World.waiting_for(self, boat: Int) -> List<Entry> {
   postings = @rounds.filter(round => overlap(round.boat, boat))
-  postings.flat_map(round => round.offers.filter(entry => entry.waits))
+  postings.flat_map(round => round.held())
 }
 
 fn plates_of(entries: [Entry]) -> List<Text> { entries.map(entry => "T{entry.truck}") }
@@ -299,31 +350,47 @@ fn World.check(self, round: Round) {
 
   review = @officer.send(Server.desk.review(round.id))
   expect review.waiting.map(it => copy it.plate) == plates_of(@waiting_for(round.boat))
-  held = round.offers.filter(entry => entry.waits)
+  held = round.held()
   for entry in held {
     expect review.waiting.count(it => it.plate == "T{entry.truck}") == 1
   }
 
+  expect review.so_far.held == held.map(bid_of) and review.limit == as_limit(round.limit)
+  expect review.sets.flat_map(set => copy set.plates) == plates_of(held)
+  expect review.sets.sum(set => set.total.units) == 100 * euros_in(held) and round.overrun([]) == 0
   match review.verdict {
-    :open(:covered(proposal)) =>
-      expect round.is_open and round.cheapest().map(set => set.map(bid_of)) == proposal.held
-    :open(:partial(:short(shortfall), _)) => {
-      offered = round.offers.sum(entry => if entry.is_set_aside { 0 } else { entry.meters })
-      expect round.is_open and offered < round.need and shortfall.missing == round.need - offered
+    :open(plan) => {
+      expect round.is_open
+      expect @dispatchers[0].send(Server.sailings.one(round.id)).remaining == round.remaining()
+      round.check_plan(plan)
     }
-    :accepted => expect not round.is_open and review.so_far.held == held.map(bid_of)
-    :open(:partial(:over_limit(_), _)) | :partly_freed => expect false
+    :accepted => expect not round.is_open and round.remaining() <= 0
+    :partly_freed => expect not round.is_open and round.remaining() > 0 and not held.is_empty()
     :nothing_accepted => expect not round.is_open and held.is_empty()
   }
 }
 
-test "the server agrees with a plain model" (steps: Steps) with scenarios {
+fn Round.check_plan(self, plan: Plan) {
+  (set, proposal) = (@proposed(), plan.proposal())
+  expect proposal?.held == if set.is_empty() { none } else { some(set.map(bid_of)) }
+  match plan {
+    :covered(_) => expect meters_in(set) >= @remaining()
+    :partial(:short(shortfall), _) =>
+      expect @cheapest() is none and shortfall.missing == @remaining() - meters_in(@standing())
+    :partial(:over_limit(overrun), _) =>
+      expect overrun.over == as_limit(@overrun(@cheapest() else never))
+  }
+
+  if plan is :partial(_, some(part)) { expect part.missing == @remaining() - meters_in(set) }
+}
+
+test "the server agrees with a plain model" (openings: [Opening; 3], steps: Steps) with scenarios {
   set_time_limit(5m)
   play(() => {
     var world = World { officer: signed_in("admin"), dispatchers: names.map(name => joined(name)) }
     since = checkpoint()
     for boat, first_truck in [0, 3, 0] {
-      world.post(boat, 3)
+      world.post(boat, openings[boat].need, openings[boat].limit.map(euros => Int(euros)))
       for truck in first_truck..first_truck + 3 { world.offer(boat, truck % 2, truck, 2, 2) }
     }
 
