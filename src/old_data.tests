@@ -10,19 +10,23 @@ import server/scenarios { main_host, start }
 import server/store
 import ./account { joined, signed_in }
 import ./decisions { accept_set, status_of }
-import ./desk { Market, figures }
+import ./desk { Market, column, figures }
+import ./limits { set_limit }
 import ./main { play_with }
 import ./offer { Offer, OfferIndexes, Plate }
 import ./offers { terms_of }
 import ./people { invited }
-import ./sailing { Acceptance, Need, Sailing, SailingIndexes, Trip }
+import ./sailing { Acceptance, Need, Outcome, Trip }
 import ./state { UserName, store_options }
 import ./vetting { bid_of }
+
+// A sailing, from before part sets.
+data OldSailing { trip: Trip, need: Need, outcome: Outcome? = none }
 
 // The tables that those releases had, with no rules.
 type OldState {
   names: store.Table<Text, UserName> = store.Table(),
-  sailings: store.Table<Text, Sailing, store.InMemory, SailingIndexes> = store.Table(),
+  sailings: store.Table<Text, OldSailing> = store.Table(),
   offers: store.Table<Text, Private<Offer>, store.InMemory, OfferIndexes> = store.Table(),
 }
 
@@ -45,6 +49,7 @@ data OldPosting {
   need: Need = 17,
   offers: List<(Plate, Int)>,
   is_accepted: Bool = false,
+  is_called_off: Bool = false,
 }
 
 fn OldState.add(edit self, sailing_id: Str, posting: OldPosting, dispatcher_id: Str) {
@@ -66,7 +71,8 @@ fn OldState.add(edit self, sailing_id: Str, posting: OldPosting, dispatcher_id: 
     note: "",
   }
 
-  var sailing = Sailing { trip, need: posting.need }
+  var sailing = OldSailing { trip, need: posting.need }
+  if posting.is_called_off { sailing.outcome = :called_off }
   if posting.is_accepted {
     sailing.outcome = :accepted(Acceptance { offer_ids, officer_id: "", at })
   }
@@ -140,6 +146,52 @@ test "a truck that was paid twice stays, isn't paid again, and stops no other"
       "BO 1 and AN 1 will wait for the next boat",
       "It leaves on Mar 1, 6:00 PM. You're owed €670.",
     ]
+  })
+}
+
+test "a part set doesn't pay a truck that an earlier one held under another spelling"
+    with scenarios {
+  offers: List<(Plate, Int)> = [("CA 1234 AB", 210), (cyrillic, 210)]
+  play_on([OldPosting { departs: 5, next_boat: 9, need: 60, offers }], market => {
+    expect accept_set(market, market.proposal()) fails e and e.message.contains("in that set twice")
+    set_limit(market, 210.00)
+    accept_set(market, market.proposal())
+    set_limit(market, none)
+    expect accept_set(market, market.proposal()) fails e
+      and e.message
+        == "Nothing was accepted: {cyrillic} already waits on this posting. Set its offer aside."
+  })
+}
+
+test "sailings from before part sets are as they were, and an open one takes a part set"
+    with scenarios, test_tabs {
+  postings = [
+    OldPosting {
+      departs: 1,
+      next_boat: 2,
+      need: 30,
+      offers: [("BO 1", 210), ("BO 2", 220)],
+      is_accepted: true,
+    },
+    OldPosting { departs: 3, next_boat: 4, offers: [("BO 3", 230)], is_called_off: true },
+    OldPosting { departs: 5, next_boat: 9, need: 60, offers: [("BO 4", 240), ("BO 5", 250)] },
+  ]
+  play_on(postings, short => {
+    office = short.officer.open_tab("/history")
+    expect column(office, 2) == ["Offers called off", "Decided"]
+    expect figures(office) == ["€430", "2", "34 m"]
+    office.visit("/sailings/old0")
+    expect figures(office) == ["€430", "2", "34 m", "4 m"]
+      and column(office, 2) == ["Waits", "Waits"]
+    office.visit("/sailings/old1")
+    expect office.is_visible("No set was accepted") and column(office, 2) == ["Not taken"]
+
+    office.visit("/sailings/old2")
+    expect office.is_visible("No spending limit")
+      and office.is_visible("The offers fall short by 26 m")
+    office.click("Accept this set")
+    office.click("Accept")
+    expect status_of(short) is :open and column(office, 2) == ["Waits", "Waits"]
   })
 }
 
