@@ -230,7 +230,7 @@ test "the officer's screen and board say how far a set is over the limit"
     expect board.texts(css(".line > *"))
       == ["€89,400 over the limit", "1 offer", "2 trucks wait for €400"]
     expect office.texts(css(".limit span")) == ["Spending limit: €1,000, with €600 left"]
-    expect office.is_visible("There's nothing to accept.")
+    expect office.is_visible("No truck fits the limit, so there's nothing to accept.")
       and not office.is_visible("Accept this set")
     expect column(office, 2) == ["Waits", "Waits", ""]
     office.click("Change the limit")

@@ -11,7 +11,7 @@ pub view SailingControls(notice: Notice) {
   live decision = calls.deciding_on(notice)
   var is_editing = false
 
-  <div class="row controls">
+  <div class="row controls screen-only">
     <button class="small" on.click={@is_editing = true}>
       <Icon name={icons.ruler}/>"Change the meters"
     </button>

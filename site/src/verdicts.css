@@ -1,1 +1,3 @@
 header hgroup { margin: 0 }
+.sets small { white-space: normal }
+.sets b { flex: none }

@@ -44,6 +44,8 @@ view PartHeading(review: Review, obstacle: Obstacle, part: Proposal?) {
   }
   if part is some(set) {
     <p>"This part set frees {set.freed} m, and {set.missing} m will still be missing."</p>
+  } else if review.offers.any(offer => offer.placing is :spare) {
+    <p>"No truck fits the limit, so there's nothing to accept."</p>
   } else {
     <p>"There's nothing to accept."</p>
   }
