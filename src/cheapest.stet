@@ -30,7 +30,13 @@ pub fn best_within(bids: [Bid], need: Size, budget: Int?) -> List<Bid> {
 
   costs = cost_table(bids, need)
   var meters = need
-  while meters > 0 and not can_pay(costs[bids.size][meters], budget) { meters -= 1 }
+  while meters > 0 and not can_pay(costs[bids.size][meters], budget) {
+    invariant meters <= need and is_out_of_reach(bids, meters, need, budget)
+
+    meters -= 1
+  }
+
+  proof best_set_is_best_within(bids, meters, need, budget)
   trace_back(bids, costs, meters)
 }
 

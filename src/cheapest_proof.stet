@@ -79,3 +79,41 @@ proof fn best_set_is_cheapest(bids: [Bid], need: Int) {
     nothing_is_cheaper(other, bids, need)
   }
 }
+
+// The budget can't pay for more than `meters` of the need.
+spec fn is_out_of_reach(bids: [Bid], meters: Int, need: Int, budget: Int?) -> Bool {
+  every more in meters + 1..=need {
+    if least_cost(bids, more) is some(least) { not fits(least, budget) }
+  }
+}
+
+proof fn nothing_is_needed(bids: [Bid]) {
+  claim least_cost(bids, 0) == 0 and best_set(bids, 0).is_empty()
+  decreases bids.size
+
+  if not bids.is_empty() { nothing_is_needed(but_last(bids)) }
+}
+
+proof fn best_set_is_best_within(bids: [Bid], meters: Int, need: Int, budget: Int?) {
+  require 0 <= meters <= need, is_out_of_reach(bids, meters, need, budget)
+  require meters == 0 or (least_cost(bids, meters) is some(least) and fits(least, budget))
+
+  spec best = best_set(bids, meters)
+  claim best.is_empty() or fits(cost(best), budget)
+  claim if freed(best) >= need {
+    is_cheapest(best, bids, need)
+  } else {
+    frees_the_most(best, bids, budget)
+  }
+
+  nothing_is_needed(bids)
+  best_set_costs_the_least(bids, meters)
+  best_set_is_cheapest(bids, meters)
+  if freed(best) < need {
+    prove every other: List<Bid> {
+      if is_some_of(other, bids) and fits(cost(other), budget) { freed(other) <= meters }
+    } by {
+      nothing_is_cheaper(other, bids, meters + 1)
+    }
+  }
+}

@@ -5,7 +5,7 @@ import ../share/money { currency_sign }
 import ./access
 import ./desk { accepted_so_far, budget_for }
 import ./offer { bids_in_order, plate_key }
-import ./plan { Objection, Plan, Proposal, objection_to }
+import ./plan { Objection, Plan, Proposal, objection_to, plan_for }
 import ./result_mail
 import ./rules
 import ./sailing { Acceptance, Limit, Need, PartSet, Sailing, Trip }
@@ -22,7 +22,7 @@ export mutation accept(
   sailing_id: Text,
   seen: Seen<Proposal>,
 ) {
-  claim succeeds == may_accept(old db, old tx, sailing_id, seen.value)
+  claim succeeds == may_accept(staff, old db, old tx, sailing_id, seen.value)
 
   // Each offer is as the officer saw it, the line doesn't overpay, and that very set is saved.
   claim if succeeds {
@@ -46,6 +46,9 @@ export mutation accept(
     fail calls.invalid("Nothing was accepted: {why} Look at the offers again.")
   }
 
+  spec proposed = plan_for(bids, sailing.remaining(), budget)
+  proof standing.plan_is_right(proposed, bids, rows, db, sailing_id, sailing)
+  prove standing.is_plan_on(proposed, db, sailing_id) and proposed.proposal() == seen.value
   access.check_none_is_own(db, tx, offer_ids)
   check_none_is_repeated(db, staff, sailing.trip, offer_ids)
   acceptance = Acceptance { offer_ids, officer_id: tx.user_id, at: tx.now }
@@ -55,7 +58,9 @@ export mutation accept(
     Sailing { ..sailing, parts: sailing.parts + [PartSet { acceptance, meters: seen.value.freed }] }
   }
 
+  proof standing.owes_more(seen.value.held, db, sailing, decided)
   db.sailings.put(sailing_id, decided)
+  prove standing.owed_on(db, decided) == standing.owed_on(old db, decided)
   result_mail.queue_letters(edit tx, sailing_id, sailing, decided, rows)
 }
 
@@ -80,10 +85,14 @@ spec fn names_set(acceptance: Acceptance, set: Proposal, officer_id: Str) -> Boo
 
 // The sailing is open, the desk would propose this set now, none of it is the officer's own, and it
 // wouldn't pay a truck again.
-spec fn may_accept(db: State, tx: Tx, sailing_id: Str, seen: Proposal) -> Bool {
+spec fn may_accept(staff: Staff, db: State, tx: Tx, sailing_id: Str, seen: Proposal) -> Bool {
   db.sailings.row(sailing_id) is some(sailing)
     and sailing.is_open(tx.now)
-    and rules.plan_on(db, sailing_id, sailing).proposal() == seen
+    and plan_for(
+      bids_in_order(access.all_offers(db, staff, sailing_id), sailing),
+      sailing.remaining(),
+      budget_for(db, staff, sailing_id, sailing),
+    ).proposal() == seen
     and every bid in seen.held { db.offers.row(bid.id)?.owner != tx.user_id }
     and repeats_no_truck(db, sailing.trip, seen.held.map(bid => bid.id))
 }

@@ -103,6 +103,10 @@ fn review_of(staff: Staff, db: State, accounts: Members, now: Moment, sailing_id
   sailing = access.sailing(db, sailing_id)
   rows = access.all_offers(db, staff, sailing_id)
   verdict = verdict_on(db, staff, sailing_id, sailing, rows, now)
+  prove if verdict is :open(proposed) {
+    every bid in plan.trucks_of(proposed.proposal()) { standing.stands_on(bid, db, sailing_id) }
+  }
+
   Review {
     need: sailing.need,
     remaining: sailing.remaining(),
@@ -116,6 +120,10 @@ fn review_of(staff: Staff, db: State, accounts: Members, now: Moment, sailing_id
 }
 
 pub fn accepted_so_far(db: State, staff: Staff, sailing: Sailing) -> Proposal {
+  claim result.total.units == standing.owed_on(db, sailing)
+  claim result.held.map(bid => bid.id) == standing.accepted_ids(sailing)
+  claim result.adds_up(sailing.need) and every bid in result.held { standing.is_saved_bid(bid, db) }
+
   held = sailing.held_ids().map(id => access.accepted_offer(db, staff, id).bid())
   proposal_of(held, sailing.need)
 }
@@ -155,7 +163,9 @@ pub fn verdict_on(
   match sailing.status(now) {
     :open => {
       bids = bids_in_order(rows, sailing)
-      :open(plan_for(bids, sailing.remaining(), budget_for(db, staff, sailing_id, sailing)))
+      proposed = plan_for(bids, sailing.remaining(), budget_for(db, staff, sailing_id, sailing))
+      proof standing.plan_is_right(proposed, bids, rows, db, sailing_id, sailing)
+      :open(proposed)
     }
     :accepted => :accepted
     :partly_freed => :partly_freed
@@ -175,6 +185,12 @@ pub spec fn Verdict.is_right(self, db: State, sailing_id: Str, now: Moment) -> B
 }
 
 fn placing_of(row: OfferRow, sailing: Sailing, verdict: Verdict) -> Placing {
+  claim (result is :waits) == standing.is_in_a_set_of(sailing, row.id)
+  claim (result is :proposed)
+    == (row.stands_on(sailing)
+      and verdict is :open(proposed)
+      and plan.trucks_of(proposed.proposal()).any(bid => bid.id == row.id))
+
   if sailing.holds(row.id) { return :waits }
   if not row.offer.stands() { return :set_aside }
   :open(:covered(proposal) | :partial(_, some(proposal))) = verdict else return :spare

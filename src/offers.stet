@@ -109,6 +109,7 @@ export mutation add(
   check_not_on_offer(db, tx, sailing_id, tidy)
   check_not_offered_elsewhere(db, tx, sailing_id, sailing, tidy)
   id = tx.new_id()
+  if sailing.holds(id) { panic("an id that's new isn't in an accepted set") }
   db.offers.insert(id, Private(tx.user_id, Offer {
     sailing_id,
     plate: tidy,

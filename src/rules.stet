@@ -151,8 +151,12 @@ pub fn carries_out(plan: Plan, earlier: Sailing, later: Sailing) -> Bool {
 pub fn plan_on(db: State, sailing_id: Str, sailing: Sailing) -> Plan {
   claim if db.sailings.row(sailing_id) == sailing { standing.is_plan_on(result, db, sailing_id) }
 
-  bids = bids_in_order(offers_on(db, sailing_id), sailing)
-  plan_for(bids, sailing.remaining(), left_of_limit(db, sailing_id, sailing))
+  rows = offers_on(db, sailing_id)
+  bids = bids_in_order(rows, sailing)
+  budget = left_of_limit(db, sailing_id, sailing)
+  proposed = plan_for(bids, sailing.remaining(), budget)
+  proof standing.plan_is_right(proposed, bids, rows, db, sailing_id, sailing)
+  proposed
 }
 
 fn left_of_limit(db: State, sailing_id: Str, sailing: Sailing) -> Int? {
@@ -193,6 +197,10 @@ pub fn offers_on(db: State, sailing_id: Str) -> List<OfferRow> {
 
 // The offers that an edit of a sailing accepts.
 fn newly_held(old_row: Sailing?, new_row: Sailing?) -> List<Text> {
+  claim every id in result {
+    new_row is some(later) and later.holds(id) and old_row?.holds(id) != true
+  }
+
   later = new_row else return []
   later.held_ids().filter(id => old_row?.holds(id) != true)
 }

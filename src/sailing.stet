@@ -2,6 +2,7 @@
 import server/store
 import ../share/money { Money }
 import ./spelling { reading_key }
+import ./standing
 
 pub type Port = Text
   where not it.is_blank() and it.char_count() <= 40, "Enter a port, in up to 40 characters."
@@ -94,6 +95,9 @@ pub fn Sailing.acceptances(self) -> List<Acceptance> {
 
 // The offers in those sets, in the same order.
 pub fn Sailing.held_ids(self) -> List<Text> {
+  claim result == standing.accepted_ids(self)
+  claim every id: Text { result.has(id) == standing.is_in_a_set_of(self, id) }
+
   @parts.flat_map(part => copy part.acceptance.offer_ids) + @closing_ids()
 }
 
@@ -102,6 +106,8 @@ fn Sailing.closing_ids(self) -> [Text] {
 }
 
 pub fn Sailing.holds(self, offer_id: Str) -> Bool {
+  claim result == standing.is_in_a_set_of(self, offer_id)
+
   @parts.any(part => part.acceptance.offer_ids.has(offer_id)) or @closing_ids().has(offer_id)
 }
 

@@ -126,6 +126,10 @@ spec fn is_most_on_offer(meters: Int, db: State, sailing_id: Str) -> Bool {
     }
 }
 
+pub spec fn remaining_on(posting: Sailing) -> Int {
+  posting.need - posting.parts.sum(part => part.meters)
+}
+
 // What a posting's accepted offers cost, in cents.
 pub spec fn owed_on(db: State, posting: Sailing) -> Int {
   accepted_ids(posting).sum(id => saved_offer(db, id)?.terms.price.units else 0)
@@ -179,8 +183,7 @@ spec fn is_plan_for(proposed: Plan, db: State, sailing_id: Str, need: Int, budge
 // The plan is right for the meters and the money that the sailing's part sets leave.
 pub spec fn is_plan_on(proposed: Plan, db: State, sailing_id: Str) -> Bool {
   sailing = db.sailings.row(sailing_id) else return false
-  remaining = sailing.need - sailing.parts.sum(part => part.meters)
-  is_plan_for(proposed, db, sailing_id, remaining, left_on(db, sailing_id, sailing))
+  is_plan_for(proposed, db, sailing_id, remaining_on(sailing), left_on(db, sailing_id, sailing))
 }
 
 // Whether this offer stands on the sailing, and is for the truck whose plate has this key.

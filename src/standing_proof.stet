@@ -2,13 +2,7 @@
 part of standing
 
 // Any list that has just the standing ones of a sailing's offers has all of its bids.
-pub proof fn has_all_bids(
-  bids: [Bid],
-  rows: [OfferRow],
-  db: State,
-  sailing_id: Str,
-  sailing: Sailing,
-) {
+proof fn has_all_bids(bids: [Bid], rows: [OfferRow], db: State, sailing_id: Str, sailing: Sailing) {
   require db.sailings.row(sailing_id) == sailing
   require are_offers_on(rows, db, sailing_id), offer.are_standing_bids(bids, rows, sailing)
   claim are_all_bids_on(bids, db, sailing_id)
@@ -16,6 +10,30 @@ pub proof fn has_all_bids(
 
 // A plan that's right for the sailing's bids, in whatever order, is right for the sailing.
 pub proof fn plan_is_right(
+  proposed: Plan,
+  bids: List<Bid>,
+  rows: [OfferRow],
+  db: State,
+  sailing_id: Str,
+  sailing: Sailing,
+) {
+  require are_offers_on(rows, db, sailing_id), offer.are_standing_bids(bids, rows, sailing)
+  require bids.size <= Size.max_items()
+  require if left_on(db, sailing_id, sailing) is some(left) {
+    Int.min_value() <= left <= Int.max_value()
+  }
+
+  require proposed.is_right_for(bids, remaining_on(sailing), left_on(db, sailing_id, sailing))
+  claim if db.sailings.row(sailing_id) == sailing { is_plan_on(proposed, db, sailing_id) }
+
+  if db.sailings.row(sailing_id) == sailing {
+    has_all_bids(bids, rows, db, sailing_id, sailing)
+    budget = left_on(db, sailing_id, sailing)
+    is_right_in_any_order(proposed, bids, db, sailing_id, remaining_on(sailing), budget)
+  }
+}
+
+proof fn is_right_in_any_order(
   proposed: Plan,
   bids: List<Bid>,
   db: State,
@@ -28,7 +46,34 @@ pub proof fn plan_is_right(
 
   match proposed {
     :covered(proposal) => is_cheapest_in_any_order(proposal.held, bids, db, sailing_id, need)
-    :partial(_, _) => all_bids_free_the_most(bids, db, sailing_id)
+    :partial(obstacle, part) => {
+      match obstacle {
+        :short(_) => all_bids_free_the_most(bids, db, sailing_id)
+        :over_limit(overrun) =>
+          is_cheapest_in_any_order(overrun.enough.held, bids, db, sailing_id, need)
+      }
+
+      frees_the_most_in_any_order(plan.trucks_of(part), bids, db, sailing_id, budget)
+    }
+  }
+}
+
+proof fn frees_the_most_in_any_order(
+  held: [Bid],
+  bids: [Bid],
+  db: State,
+  sailing_id: Str,
+  budget: Int?,
+) {
+  require are_all_bids_on(bids, db, sailing_id), cheapest.frees_the_most(held, bids, budget)
+  claim frees_the_most_on(held, db, sailing_id, budget)
+
+  cheapest.has_each_of(held, bids)
+  has_none_twice(held, bids)
+  prove every other: List<Bid> {
+    if is_set_on(other, db, sailing_id) and fits(cost(other), budget) { is_no_worse(held, other) }
+  } by {
+    can_be_put_in_order(other, bids)
   }
 }
 
@@ -94,4 +139,11 @@ proof fn can_be_put_in_order(set: [Bid], bids: [Bid]) {
   } else {
     can_be_put_in_order(set, bids[..bids.size - 1])
   }
+}
+
+// Accepting a set adds just its cost to what's owed.
+pub proof fn owes_more(set: [Bid], db: State, earlier: Sailing, later: Sailing) {
+  require every bid in set { is_saved_bid(bid, db) }
+  require accepted_ids(later) == accepted_ids(earlier) + set.map(bid => bid.id)
+  claim owed_on(db, later) == owed_on(db, earlier) + cost(set)
 }

@@ -5,7 +5,7 @@ import ../share/money { Money }
 import ./access
 import ./account
 import ./offer { OfferRow }
-import ./sailing { Trip }
+import ./sailing { Sailing, Trip }
 import ./sailings { overlapping }
 import ./standing
 import ./state { State }
@@ -19,10 +19,17 @@ pub fn holds_on(db: State, trip: Trip) -> List<Hold> {
     if standing.waits_for(db, id, trip) { result.any(hold => hold.offer_id == id) }
   }
 
-  overlapping(db, trip).flat_map(((sailing_id, posting)) => {
-    next_boat = posting.trip.next_boat
-    posting.held_ids().map(offer_id => Hold { offer_id, sailing_id, next_boat })
-  })
+  overlapping(db, trip).flat_map(((sailing_id, posting)) => holds_of(sailing_id, posting))
+}
+
+fn holds_of(sailing_id: Text, posting: Sailing) -> List<Hold> {
+  claim every hold in result { standing.is_in_a_set_of(posting, hold.offer_id) }
+  claim every id: Text {
+    if standing.is_in_a_set_of(posting, id) { result.any(hold => hold.offer_id == id) }
+  }
+
+  next_boat = posting.trip.next_boat
+  posting.held_ids().map(offer_id => Hold { offer_id, sailing_id, next_boat })
 }
 
 // ## For a dispatcher
