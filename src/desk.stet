@@ -2,6 +2,7 @@
 import fields
 import server/backend { Now, Request, Staff }
 import server/members { Members }
+import server/saved_state
 import ../share/money { Money }
 import ./access
 import ./account
@@ -49,6 +50,24 @@ pub data Review {
 
 // Anyone can join under any name, so this gives their address too. Those aren't kept in State.
 export query review(staff: Staff, request: Request, now: Now, sailing_id: Text) -> Review {
+  // It sends just what `review_of` made, so that function's claims hold of the reply.
+  claim if succeeds {
+    any review_of(_, _, _, _, _) returned made { identical(made, result) }
+  }
+
+  // That's given this call's arguments, and the store's own accounts and rows.
+  claim before review_of(who, _, _, at, id) {
+    who.id == staff.id and at == now and id == sailing_id
+  }
+
+  claim before review_of(_, _, given, _, _) {
+    any saved_state.Database<State>.members(_) returned saved { identical(saved.value, given) }
+  }
+
+  claim before review_of(_, db, _, _, _) {
+    any saved_state.Database<State>.state(_) returned saved { identical(saved.value, db) }
+  }
+
   accounts = database.members()
   database.read(request, db => review_of(staff, db, accounts, now, sailing_id))
 }
@@ -60,6 +79,8 @@ fn review_of(staff: Staff, db: State, accounts: Members, now: Moment, sailing_id
 
   claim if succeeds {
     db.sailings.row(sailing_id) is some(saved)
+      and (result.need, result.remaining) == (saved.need, standing.remaining_on(saved))
+      and result.limit == db.limits.row(sailing_id)
       and waiting.is_ramp_list(result.waiting, db, saved.trip)
   }
 
