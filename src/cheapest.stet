@@ -31,6 +31,7 @@ pub fn best_within(bids: [Bid], need: Size, budget: Int?) -> List<Bid> {
   costs = cost_table(bids, need)
   var meters = need
   while meters > 0 and not can_pay(costs[bids.size][meters], budget) {
+    // No set that fits frees more than `meters` of the need.
     invariant meters <= need and is_out_of_reach(bids, meters, need, budget)
 
     meters -= 1

@@ -108,7 +108,6 @@ proof fn best_set_is_best_within(bids: [Bid], meters: Int, need: Int, budget: In
 
   nothing_is_needed(bids)
   best_set_costs_the_least(bids, meters)
-  best_set_is_cheapest(bids, meters)
   if freed(best) < need {
     prove every other: List<Bid> {
       if is_some_of(other, bids) and fits(cost(other), budget) { freed(other) <= meters }

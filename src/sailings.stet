@@ -100,7 +100,16 @@ pub fn already_waits(db: State, trip: Trip, plate: Str) -> Bool {
       }
     }
 
-    if standing_offers_of(db, id, truck).first_where(it => posting.holds(it)) is some(offer_id) {
+    // If the truck waits on this posting, its offer is among these.
+    offer_ids = standing_offers_of(db, id, truck)
+    prove every offer_id: Text {
+      if standing.holds_truck(db, offer_id, trip, truck)
+          and standing.saved_offer(db, offer_id)?.sailing_id == id {
+        offer_ids.has(offer_id) and standing.is_in_a_set_of(posting, offer_id)
+      }
+    }
+
+    if offer_ids.first_where(it => posting.holds(it)) is some(offer_id) {
       prove standing.holds_truck(db, offer_id, trip, truck)
       return true
     }

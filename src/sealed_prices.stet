@@ -114,7 +114,6 @@ pub fn board_ignores_rivals(user: User, one: State, other: State, now: Now) -> P
 
   a = board.stakes_on_the_board(user, one, now)
   b = board.stakes_on_the_board(user, other, now)
-  prove a.size == b.size
   prove every i in 0..a.size { a[i] == b[i] } by {
     own_offers_agree(a[i].rows, b[i].rows, one, other, user.id, a[i].id)
     own_trucks_agree(user, one, other, a[i].sailing.trip)

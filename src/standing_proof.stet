@@ -27,6 +27,7 @@ pub proof fn plan_is_right(
   claim if db.sailings.row(sailing_id) == sailing { is_plan_on(proposed, db, sailing_id) }
 
   if db.sailings.row(sailing_id) == sailing {
+    // The bids are just the standing offers, so no set of those is left out.
     has_all_bids(bids, rows, db, sailing_id, sailing)
     budget = left_on(db, sailing_id, sailing)
     is_right_in_any_order(proposed, bids, db, sailing_id, remaining_on(sailing), budget)
