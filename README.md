@@ -1,6 +1,8 @@
 # Paid to Take the Next Ferry
 
-An offer board for overbooked ferries. A loading officer posts a sailing and the meters of lane to free. Dispatchers name a sealed price for each truck that could wait. The app draws the cheapest set that frees enough, the officer accepts it, and each dispatcher is shown and mailed which of their trucks wait. [NOTES.md](NOTES.md) has the rules, the limits and an open question.
+An offer board for overbooked ferries. A loading officer posts a sailing and the meters of lane to free. Dispatchers name a sealed price for each truck that could wait. The app draws the cheapest set that frees enough, the officer accepts it, and each dispatcher is shown and mailed which of their trucks wait. [NOTES.md](NOTES.md) has the rules and the limits.
+
+An officer can give a posting a *spending limit*, which only officers see. If the offers fall short, or the cheapest set is over the limit, the app proposes a *part set*: the one that frees the most for the money that's left. Accepting it holds those trucks back for good, and the sailing stays open for the rest.
 
 If a ferry is delayed, post it again with its new time. Two postings *overlap* if they have the same route and each departs before the other's next boat, and no truck is accepted on both. **A ferry that's delayed until its next boat's time, or later, can't be told from another boat,** so a truck that waits can be offered and paid again on it.
 
@@ -20,41 +22,50 @@ Open http://127.0.0.1:8080, sign in as that admin and post a sailing. In another
 ## What's proved
 These are about the server, and hold for every call that returns. They take Stet's store and sign-in on trust.
 
-- **The set that an officer is shown is made of the sailing's standing offers, with none twice. It frees enough, and no other set of them does that for less.** The trucks that are marked as proposed are that set's. Its total and its excess are right, and the app says that offers fall short just when all of them together do. (src/desk.stet, src/board.stet)
-- **Accepting succeeds just when the sailing is open, the set is the one that would be proposed now, none of it is the officer's own, and no truck is in it twice or already waits on an overlapping posting.** That holds for offers that an earlier release saved, too. So each offer in it still stands, with the revision, length and price that the officer saw. That very set is saved. (src/decisions.stet)
-- **A dispatcher is told that a truck waits just when its offer is in an accepted set,** on any overlapping posting. That covers what's sent for the sailing's screen, the board and their list of offers, but not the mail. (src/waiting.stet, src/offers.stet, src/board.stet, src/history.stet)
+- **The set that an officer is shown is made of the sailing's standing offers, with none twice, and fits what's left of the limit.** (src/desk.stet, src/board.stet)
+  - If it frees the remaining meters, no other set of them does that for less.
+  - Otherwise it's a part set, and no set that fits frees more, or as much for less. There's nothing to accept just when no truck fits.
+  - A part set comes with a true reason and amount: all of the offers together fall short, or the cheapest set that's enough is over the limit.
+  - The trucks that are marked as proposed are that set's, and those marked as waiting are the accepted ones. The total, the excess and the missing meters are right, for that set and for all that's been accepted.
+  - That holds of the very reply that's sent for the officer's screen, which is made from the store's rows and accounts.
+- **Accepting succeeds just when the sailing is open, the set is the one that would be proposed now, none of it is the officer's own, and no truck is in it twice or already waits on that posting or an overlapping one.** That holds for offers that an earlier release saved, too. So each offer in it still stands, with the revision, length and price that the officer saw. That very set is saved, and it closes the sailing just if it's enough. (src/decisions.stet)
+- **A dispatcher is told that a truck waits just when its offer is in an accepted set,** even a part set, on any overlapping posting. That covers what's sent for the sailing's screen, the board and their list of offers, but not the mail. (src/waiting.stet, src/offers.stet, src/board.stet, src/history.stet)
 - **The list for the ramp has every truck that waits on an overlapping posting, and no others.** (src/waiting.stet, src/desk.stet)
-- **No answer or refusal that a dispatcher gets about sailings or offers depends on a rival's price.** That covers the seven queries and three mutations listed in src/sealed_prices.stet, and their profile. It stops there:
+- **No answer or refusal that a dispatcher gets about sailings or offers depends on a rival's price, or on a limit.** That covers the seven queries and three mutations listed in src/sealed_prices.stet, and their profile. It stops there:
   - An export that's added later isn't covered until it's listed. Nor are mail, timing, the routes for accounts, or the id of a new offer.
-  - After a decision, it compares prices that led to the same set. Which trucks were chosen does tell you something about the prices, as in any auction.
+  - Once a set is accepted, it compares prices and limits that led to the same sets. Which trucks were chosen, and the meters that remain, do tell you something about those, as in any auction.
   - Offering a plate tells you whether it's already on offer, or already waits.
 - **Disabling someone, or making them an officer, leaves them no standing offer on an open sailing.** That they can't make one just afterward is only tested. (src/people.stet)
-- **Someone who stops being an officer can't offer on a sailing that was open then.** One function changes roles, and on a demotion it records just the undecided sailings. No change then saves a standing offer of theirs on one of those. That the record lasts is only tested. (src/people.stet, src/main.stet, src/state.stet)
+- **Someone who stops being an officer can't offer on a sailing that was open then.** One function changes roles, and on a demotion it records just the sailings that haven't been closed. No change then saves a standing offer of theirs on one of those. That the record lasts is only tested. (src/people.stet, src/main.stet, src/state.stet)
 - **No mutation or job can break these rules** (src/state.stet). They're about each change, so they don't cover rows that another release saved.
-  - Only an officer posts or changes a sailing, though one lapses by itself at its departure. Its route, times and note never change.
-  - Once a sailing is decided or has departed, its outcome can't be changed, and nor can its offers.
+  - Only an officer posts or changes a sailing or its limit, though one lapses by itself at its departure. Its route, times and note never change.
+  - Once a sailing has closed or departed, its outcome can't be changed, and nor can its limit or its offers.
+  - An accepted set stays accepted, and its offers never change. So each truck is owed what it asked.
+  - No set is accepted, and no limit is set, that leaves more owed on a posting than its limit.
   - Only its own dispatcher makes, changes or withdraws an offer. An officer can only set it aside. New terms always get a new revision.
-  - An accepted set frees enough, and is the cheapest of the standing offers that does. None of it is the offer of the officer who accepts it.
+  - An accepted set is the cheapest that's enough, or else the best part set, as above. A part set's meters are saved as its trucks' total. None of it is the offer of the officer who accepts it.
   - A boat isn't posted while it's taking offers.
   - A truck isn't offered while it's on offer on that posting or an open one that overlaps it, or waits on one that does.
 - **Only three functions, and those rules, can look inside a saved offer.** Two give a caller only their own, and the third needs an officer's call. (src/main.stet, src/access.stet)
 
-src/standing.stet says what the claims mean by a standing offer and the cheapest set, from the saved rows alone. The claims do share `plate_key`, `Trip.is_same_boat` and `Trip.overlaps` with the code. The last has its own claim about the times, but which spellings count as the same truck or port is only tested.
+src/standing.stet says what the claims mean by a standing offer, the cheapest set, a part set and what's owed, from the saved rows alone. The claims do share `plate_key`, `Trip.is_same_boat` and `Trip.overlaps` with the code. The last has its own claim about the times, but which spellings count as the same truck or port is only tested.
 
 These rules know a person by their account, a truck by its plate, and a boat by its ports and departure time. So they don't stop an officer who has a second account, or a made-up plate. NOTES.md has those limits.
 
 ## What's checked on every change
 These aren't proved, but the server refuses to save a change that breaks one.
 - No truck is accepted on two postings that overlap, or twice on one. Accept is proved to refuse such a set, and this check also covers any mutation that's added later.
+- A posting's total meters stay above what its part sets have freed.
 - Only an officer sets someone else's name, or changes the record of a former officer.
 
 ## What's only tested
-- How a tie is settled, what the mail says, and that valid offers, changes and postings are let through. src/model.tests compares the server with a plain model on generated steps.
+- How a tie is settled, what the mail says, and that valid offers, changes, postings and limits are let through. src/model.tests compares the server with a plain model on generated steps.
 - That the server starts on data with a truck offered or paid twice, and that a refusal names the right plate.
 - That the last mail about a truck is true when the relay is slow or down, and that plates and ports are the same just if they read the same.
 - That a price stays sealed through a whole sailing. The tests play it twice with one price changed, and compare every reply: for a price that's new, changed, set aside or withdrawn, and a sailing that's accepted, called off, lapses or is posted again.
-- The two lines of `desk.review` that pass the saved rows and the accounts to the proved function.
-- Everything on the page, including the printout. Also the dispatchers' names and addresses in an officer's lists, the totals in the officers' history, time zones, the limits on offers, races between people, lost replies and restarts.
+- That no mail, screen or printout gives a limit away, and that a limit given when posting is saved.
+- That data from before limits and part sets opens, and shows what it did.
+- Everything on the page, including the printout. Also the dispatchers' names in an officer's lists, each accepted set's own line there, the remaining meters that a dispatcher is shown, the totals in the officers' history, time zones, the limits on offers, races between people, lost replies and restarts.
 
 ## Finding your way
 - src/ is the server. Start at state.stet, which has the data and its rules, and access.stet, which says who may see what. routes.stet lists the files that the page calls.
@@ -67,6 +78,6 @@ For a hosting service, run `stet release --verify --target x86_64-linux-gnu` and
 - HOST=0.0.0.0 serves other machines, and PORT is 8080 by default. HOSTS lists the names that people call it by, separated by commas, such as notes.example.com or a router's nas.lan or nas.fritz.box. The server refuses any other, apart from an address or a local name such as localhost.
 - STET_BEHIND_PROXY=https says that a proxy in front of it handles TLS. With no proxy, as on a local network, set it to `none`. Passwords and cookies then travel unencrypted.
 - DATA is the folder that it saves in, which has to be on a disk that lasts. After the first start, set DATA_THERE=1, so that it won't start empty if that disk is missing. Back it up with `out/backup --from FOLDER --to NEW_FOLDER`, and never with cp.
-- Once an officer has been made a dispatcher, a release from before that was recorded won't start on the data (`stet doc STORE-MIGRATIONS.back`).
+- Once an officer has been made a dispatcher, a limit has been set or a part set has been accepted, a release from before those won't start on the data (`stet doc STORE-MIGRATIONS.back`).
 - ADMIN_EMAIL and ADMIN_PASSWORD add an admin. Use an address that's yours, since its mail can reset the password. If no admin can sign in, a new address adds another.
 - SMTP is the mail relay's HOST:PORT, and SMTP_LOGIN is user:password@HOST if it needs a login. MAIL_FROM is the sender's address, and SITE_URL is where a mail's links lead.

@@ -24,6 +24,7 @@ pub data Offer {
   set_aside: Reason? = none,  // why an officer has taken it out of the running
 }
 
+// This is also true of an offer that has been accepted, since only its sailing records that.
 pub fn Offer.stands(self) -> Bool { @set_aside is none }
 
 // What has become of an offer. While it stands, this doesn't tell whether it's in the proposed set,

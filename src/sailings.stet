@@ -152,6 +152,7 @@ pub fn is_offered_elsewhere(
   false
 }
 
+// Gives the truck's offers that haven't been set aside, including any that was accepted.
 pub fn standing_offers_of(db: State, sailing_id: Str, truck: Str) -> List<Text> {
   claim every id: Text {
     result.has(id) == standing.offers_truck(db, id, sailing_id, truck)

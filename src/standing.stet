@@ -186,7 +186,7 @@ pub spec fn is_plan_on(proposed: Plan, db: State, sailing_id: Str) -> Bool {
   is_plan_for(proposed, db, sailing_id, remaining_on(sailing), left_on(db, sailing_id, sailing))
 }
 
-// Whether this offer stands on the sailing, and is for the truck whose plate has this key.
+// Whether this offer is on the sailing, isn't set aside, and is for the truck with this plate key.
 pub spec fn offers_truck(db: State, offer_id: Str, sailing_id: Str, truck: Str) -> Bool {
   saved_offer(db, offer_id) is some(offer)
     and offer.sailing_id == sailing_id
