@@ -247,3 +247,19 @@ test "a part set that's accepted behind the question stops a call-off" with scen
       and e.code == "changed_elsewhere"
   })
 }
+
+test "the question goes when another officer accepts, and isn't left for the next set"
+    with scenarios, test_tabs {
+  play(() => {
+    market = short_market()
+    office = market.open_for(market.officer)
+    office.click("Accept this set")
+    accept_set(market, market.proposal())
+    wait(5s)
+    _ = offer_truck(market.bo, market.sailing, "BO 2", 19, 9_000)
+    wait(5s)
+    expect office.count(css("dialog[open]")) == 0 and office.is_visible("Accept this set")
+    expect office.has_text(css("body"), "before you could answer “Hold back 2 trucks for €450?”")
+    expect market.review().so_far.total == 450.00 and market.proposed_plates() == ["BO 2"]
+  })
+}
