@@ -8,7 +8,7 @@ None.
 ### Who may see and do what
 - A visitor sees nothing but the sign-in form.
 - A **dispatcher** sees the sailings and their own offers. They offer trucks, and change or withdraw their own offers.
-- A **loading officer** posts sailings and sees every offer. On any open sailing they can change the meters or the spending limit, set an offer aside, accept the proposed set or call the whole thing off. They can't make an offer, or change the terms of one. They invite and disable dispatchers.
+- A **loading officer** posts sailings and sees every offer. On any open sailing they can change the meters or the spending limit, set an offer aside or put it back, accept the proposed set or call the whole thing off. They can't make an offer, or change the terms of one. They invite and disable dispatchers.
 - An officer's list of offers has each dispatcher's e-mail address with their name, before and after the decision, and its search finds the address. No printout of a sailing has it, and no dispatcher sees another's.
 - An **admin** is an officer who also gives out roles. Any admin can demote or disable any other.
 
@@ -18,7 +18,7 @@ None.
 - Only officers see the limit, and no printout has it.
 
 ### The proposed set
-- An offer **stands** until it's withdrawn, set aside or accepted. The **remaining** meters are the posting's total, less what its accepted sets free.
+- An offer **stands** until it's withdrawn, set aside or accepted, and stands again if it's put back. The **remaining** meters are the posting's total, less what its accepted sets free.
 - If the cheapest set of the standing offers that frees the remaining meters fits what's left of the limit, it's proposed.
 - Otherwise the officer's screen and board say why, and by how much: all of the offers together fall short, or that set is over the limit.
 - The app then proposes a **part set**. No set that fits what's left of the limit frees more, or as much for less money. If no truck fits, there's nothing to accept. The screen and the question before accepting say how many meters will still be missing.
@@ -31,8 +31,15 @@ None.
 - A truck can't be offered on a posting while it waits on one that overlaps it, or has a standing offer on an open one that does. The refusal says which, and gives no rival's name or price.
 - Whichever posting someone looks at, they're told of the trucks that wait on every posting that overlaps it: a dispatcher of their own, and an officer and the ramp's printout of all of them. The printout gives the boat that each waits for.
 
+### Putting an offer back
+- Only an officer puts an offer back, and only while its sailing is open. Any officer may, whoever set it aside.
+- An offer that's put back has just the plate, length and price that its dispatcher last gave it, and is still theirs.
+- It's refused wherever a new offer of that truck would be: while the truck waits or has another standing offer, on that posting or an overlapping one.
+- It's refused while its dispatcher is disabled or an officer, and on a sailing whose prices they could see as one.
+- A refusal says why, and changes nothing.
+
 ### Accepting
-- A set containing a withdrawn, set-aside or changed offer can't be accepted, even if the offer was changed back.
+- A set containing a withdrawn, set-aside or changed offer can't be accepted, even if the offer was changed back. So a set that was shown before one of its offers was set aside and put back has to be looked at again.
 - What's accepted is just the set that the officer was looking at, and it's still the one that would be proposed at that moment. So it's refused if the remaining meters have changed, or if it was shown as a part and is now enough, or the reverse.
 - A set that has a truck twice, or one that already waits on that posting or an overlapping one, is refused, whichever release saved its offers. The refusal names the plate, and says to set an offer aside.
 - What was accepted earlier stays, even a truck that was paid twice, and doesn't stop other trucks from being accepted.
@@ -64,7 +71,11 @@ None.
 - A dispatcher who offers a plate may learn that it's on offer or waits, but not whose it is, or its price.
 - A dispatcher can have 50 offers on one sailing, counting those that were accepted, and those that are set aside until they remove them.
 - An offer that's set aside keeps the officer's reason, which its dispatcher sees. The truck can be offered again.
-- When a dispatcher is disabled or made an officer, their standing offers on open sailings are set aside, and an offer that's still on its way is refused.
+- While its sailing is open, its dispatcher is told there that an officer may put it back unless they remove it. One that they've removed is gone for good.
+- An offer that's put back loses its reason and keeps its place in ties, even if it doesn't fit the limit. Nobody is mailed.
+- A press of "Put back" or "Set aside" that arrives late is refused if the offer has been put back since it was shown, so it can't undo a newer decision.
+- When a dispatcher is disabled or made an officer, their standing offers on open sailings are set aside, and an offer that's still on its way is refused. Enabling them again doesn't put those back, but an officer then can.
+- An officer's list of offers opens with the proposed ones, then those that wait, the others and those set aside, each with the cheapest per meter first. Its headings are only numbered if the officer sorts by several columns.
 - A sailing's times are shown in the time zone of the officer who posted it. When the clocks go back and a time comes twice, it means the first.
 - Another name for the same port makes it another boat.
 - Overlapping postings with different departures may take offers at the same time, since they can be two real boats.
