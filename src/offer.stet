@@ -14,7 +14,8 @@ pub type Reason = Text
 
 pub data Terms { meters: Length, price: Price }
 
-// `revision` goes up, and `offered_at` starts over, whenever the terms change.
+// `revision` goes up, and `offered_at` starts over, whenever the terms change. `revision` also goes
+// up when the offer is put back, so that no decision from before then applies to it.
 pub data Offer {
   sailing_id: Text,
   plate: Plate,

@@ -46,7 +46,9 @@ pub fn offers_are_their_dispatchers_own(before: State, after: State, tx: Tx) -> 
     is_own = (old_row?.owner else tx.user_id) == tx.user_id
       and (new_row?.owner else tx.user_id) == tx.user_id
     if tx.role >= Role.officer.rank() {
-      (is_own and new_row is none) or only_sets_aside(old_row, new_row)
+      (is_own and new_row is none)
+        or only_sets_aside(old_row, new_row)
+        or only_puts_back(old_row, new_row)
     } else {
       is_own and (new_row is none or (stands(old_row) and stands(new_row)))
     }
@@ -60,6 +62,15 @@ pub fn only_sets_aside(old_row: Private<Offer>?, new_row: Private<Offer>?) -> Bo
   later.owner == earlier.owner
     and not unsealed(later).stands()
     and Offer { ..unsealed(later), set_aside: none } == unsealed(earlier)
+}
+
+fn only_puts_back(old_row: Private<Offer>?, new_row: Private<Offer>?) -> Bool {
+  (some(earlier), some(later)) = (old_row, new_row) else return false
+  (aside, back) = (unsealed(earlier), unsealed(later))
+  later.owner == earlier.owner
+    and not aside.stands()
+    and back.revision > aside.revision
+    and back == Offer { ..aside, set_aside: none, revision: back.revision }
 }
 
 pub fn former_officers_stay_out(before: State, after: State) -> Bool {
@@ -89,11 +100,16 @@ pub fn boats_are_posted_once_at_a_time(before: State, after: State) -> Bool {
   })
 }
 
-// Only a new row has to be tested, since an offer that's set aside never stands again.
+// Gives the offer if an edit makes it or puts it back. The rules about trucks only have to test
+// those, since an offer's truck and sailing never change.
+fn newly_offered(old_row: Private<Offer>?, new_row: Private<Offer>?) -> Offer? {
+  offer = unsealed(try new_row)
+  if old_row is none or (offer.stands() and not stands(old_row)) { offer } else { none }
+}
+
 pub fn trucks_are_offered_once(before: State, after: State) -> Bool {
   after.offers.all_changes(before.offers, (id, old_row, new_row) => {
-    (none, some(stored)) = (old_row, new_row) else return true
-    offer = unsealed(stored)
+    offer = newly_offered(old_row, new_row) else return true
     is_only_offer_of(after, id, offer.sailing_id, plate_key(offer.plate))
   })
 }
@@ -106,11 +122,9 @@ pub fn is_only_offer_of(db: State, id: Str, sailing_id: Str, truck: Str) -> Bool
   standing_offers_of(db, sailing_id, truck).all(other_id => other_id == id)
 }
 
-// Only a new row has to be tested, since an offer's truck and sailing never change.
 pub fn waiting_trucks_are_not_offered(before: State, after: State) -> Bool {
   after.offers.all_changes(before.offers, (_, old_row, new_row) => {
-    (none, some(stored)) = (old_row, new_row) else return true
-    offer = unsealed(stored)
+    offer = newly_offered(old_row, new_row) else return true
     sailing = after.sailings.get(offer.sailing_id) else return false
     not already_waits(after, sailing.trip, offer.plate)
   })
@@ -118,8 +132,7 @@ pub fn waiting_trucks_are_not_offered(before: State, after: State) -> Bool {
 
 pub fn trucks_are_not_offered_elsewhere(before: State, after: State, now: Moment) -> Bool {
   after.offers.all_changes(before.offers, (_, old_row, new_row) => {
-    (none, some(stored)) = (old_row, new_row) else return true
-    offer = unsealed(stored)
+    offer = newly_offered(old_row, new_row) else return true
     sailing = after.sailings.get(offer.sailing_id) else return false
     not is_offered_elsewhere(after, offer.sailing_id, sailing.trip, offer.plate, now)
   })

@@ -117,7 +117,7 @@ pub State is saved_state.Stored {
     proved require kept_accepted
 
     kept_own_offers = tx.keeps_rule(
-      "only its dispatcher makes, changes or withdraws an offer, and only an officer sets it aside",
+      "only its dispatcher makes, changes or withdraws an offer, and only an officer sets it aside or puts it back",
       rules.offers_are_their_dispatchers_own(before, after, tx),
     )
     proved require kept_own_offers

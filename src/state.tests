@@ -411,3 +411,65 @@ test "what's accepted on a posting costs no more than its limit" {
   expect not rules.limits_are_kept(limited, overspent)
   expect broken_by("olga", before: limited, db => accept_part(edit db, part_of(["a"], 17))) == ""
 }
+
+// ## Putting an offer back
+
+// Ann's offer "d" on this sailing has been set aside.
+fn with_one_aside(sample: State, sailing_id: Str, plate: Plate) -> State {
+  var db = copy sample
+  aside = Offer { ..offer_of(sailing_id, plate), set_aside: "Not booked" }
+  db.offers.insert("d", Private("ann", aside))
+  db
+}
+
+fn broken_by_putting_back(db: State, sailing_id: Str, plate: Plate) -> Text {
+  back = Private("ann", Offer { ..offer_of(sailing_id, plate), revision: 2 })
+  broken_by("olga", before: with_one_aside(db, sailing_id, plate), it => it.offers.put("d", back))
+}
+
+test "only an officer puts an offer back, and only while its sailing is open" {
+  (before, back) = (with_one_aside(sample_state(), "ferry", "D"), offer_by("ann", "D", 100, 2))
+  expect broken_by("olga", departs - 1ms, before, db => db.offers.put("d", back)) == ""
+  expect broken_by(each("ann", "bo"), before: before, db => db.offers.put("d", back))
+    .contains("puts it back")
+  expect broken_by("olga", departs, before, db => db.offers.put("d", back)).contains("is open")
+
+  var decided = sample_state()
+  accept(edit decided, ["a", "b"])
+  expect broken_by_putting_back(decided, "ferry", "D").contains("is open")
+}
+
+test "an offer that's put back gets a new revision, and nothing else in it changes" {
+  before = with_one_aside(sample_state(), "ferry", "D")
+  back = Offer { ..offer_of("ferry", "D"), revision: 2 }
+  wrong = each(
+    Private("bo", back),
+    Private("olga", back),
+    Private("ann", Offer { ..back, plate: "E" }),
+    Private("ann", Offer { ..back, terms: terms_of(18, 100) }),
+    Private("ann", Offer { ..back, terms: terms_of(17, 99) }),
+    Private("ann", Offer { ..back, offered_at: departs - 1h }),
+    Private("ann", Offer { ..back, revision: 1 }),
+  )
+
+  expect broken_by("olga", before: before, db => db.offers.put("d", wrong)).contains("puts it back")
+}
+
+test "an offer isn't put back while its truck is on offer or waits" {
+  var before = sample_state()
+  post(edit before, "overlapping", overlapping_trip())
+  post(edit before, "other", trip_apart())
+  expect broken_by_putting_back(before, "ferry", "-a-").contains("on offer once")
+  expect broken_by_putting_back(before, "overlapping", "-a-").contains("that's on offer")
+  expect broken_by_putting_back(before, "other", "-a-") == ""
+
+  accept(edit before, ["a", "b"])
+  expect broken_by_putting_back(before, "overlapping", "-a-").contains("already waits")
+  expect broken_by_putting_back(before, "overlapping", "C") == ""
+}
+
+test "a former officer's offer isn't put back on a sailing whose prices they could see" {
+  var before = sample_state()
+  before.former_officers.insert("ann", ["ferry"])
+  expect broken_by_putting_back(before, "ferry", "D").contains("former officer")
+}
