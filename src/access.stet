@@ -27,6 +27,25 @@ pub fn check_saw_no_prices(db: State, tx: Tx, sailing_id: Str) {
   }
 }
 
+// An offer only stands for someone who could make it now, and so can change or withdraw it.
+pub fn check_dispatcher_may_offer(db: State, tx: Tx, row: OfferRow) {
+  member = tx.members.get(row.dispatcher_id)
+    else fail calls.invalid("That offer's dispatcher no longer has an account.")
+  if member.disabled {
+    fail calls.invalid("That offer's dispatcher has been disabled.")
+  }
+
+  if member.role >= Role.officer.rank() {
+    fail calls.invalid("That offer's dispatcher is now an officer.")
+  }
+
+  if db.saw_prices(row.dispatcher_id, row.offer.sailing_id) {
+    fail calls.invalid(
+      "That offer's dispatcher was an officer while this sailing was open, and could see its prices."
+    )
+  }
+}
+
 // A query's `Staff` is from when the call began. If that's held open past a demotion, it could read
 // the prices of a later posting. The store refuses such a mutation by itself.
 pub fn check_still_officer(db: State, staff: Staff) {

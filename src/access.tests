@@ -11,6 +11,7 @@ import ./main { play }
 import ./offers { change_offer, offer_truck, terms_of, withdraw_offer }
 import ./people { invited }
 import ./posting { Posting }
+import ./putting_back { put_back, set_aside }
 import ./sailing { Limit }
 import ./sailings { post_sailing, usual_posting }
 import ./vetting { bid_of }
@@ -99,7 +100,19 @@ test "a dispatcher can't tell what a rival was paid" with scenarios {
 
 test "no request breaks a rule" (seed: request_search.Seed) with scenarios {
   set_time_limit(5m)
-  request_search.run(play, seed, set_up_users)
+  request_search.run(play, seed, set_up_and_put_back)
+}
+
+// The search needs this example. The first test above finds its own, and given this one, it
+// wouldn't try `set_aside` as another user.
+fn set_up_and_put_back(name: Str) -> Customer {
+  customer = set_up_users(name)
+  (officer, user) = (copy customer.staff[0], copy customer.people[0])
+  market = Market { officer, ann: user, bo: user, sailing: post_sailing(officer, 30) }
+  _ = offer_truck(user, market.sailing, "BO 1", 17, 200)
+  set_aside(market, "BO 1")
+  put_back(market, "BO 1")
+  customer
 }
 
 const only_for_officers: List<Text> = [

@@ -16,7 +16,7 @@ import ./result_mail { mail_to }
 import ./sailing { Limit, Need }
 import ./sailings { fill_in_posting, usual_posting }
 
-fn posted(need: Need, limit: Limit?) -> Market {
+pub fn posted(need: Need, limit: Limit?) -> Market {
   (officer, ann, bo) = (signed_in("admin"), joined("ann"), joined("bo"))
   sailing = officer.send(Server.sailings.post("UTC", Posting { ..usual_posting(need), limit }))
   Market { officer, ann, bo, sailing }

@@ -1,12 +1,15 @@
-// Setting an offer aside. Anyone can join and offer any plate, so without this one made-up truck at
-// a low price would be in every set that's proposed.
+// Setting an offer aside, and putting it back. Anyone can join and offer any plate, so without this
+// one made-up truck at a low price would be in every set that's proposed.
 import calls { Seen }
 import server/backend { Staff, Tx }
 import server/private_rows { Private }
 import ./access
 import ./bid { Bid }
-import ./offer { Offer, OfferRow, Reason }
+import ./offer { Offer, OfferRow, Reason, plate_key }
 import ./rules
+import ./sailing { Trip }
+import ./sailings { already_waits, is_offered_elsewhere, standing_offers_of }
+import ./spelling { visible }
 import ./standing
 import ./state { State }
 
@@ -22,6 +25,36 @@ export mutation set_aside(
   if not row.offer.stands() { fail calls.invalid("That offer has already been set aside.") }
   seen.check_unchanged(row.bid())
   put_aside(edit db, row, reason)
+}
+
+export mutation put_back(staff: Staff, edit db: State, edit tx: Tx, seen: Seen<Bid>) {
+  row = access.any_offer(db, staff, seen.value.id)
+  sailing = access.open_sailing(db, tx, row.offer.sailing_id)
+  access.check_not_accepted(sailing, row.id)
+  if row.offer.stands() { fail calls.invalid("That offer has already been put back.") }
+  seen.check_unchanged(row.bid())
+  access.check_dispatcher_may_offer(db, tx, row)
+  check_truck_is_free(db, row.offer, sailing.trip, tx.now)
+
+  // It keeps `offered_at`, which is its place in ties.
+  back = Offer { ..row.offer, set_aside: none, revision: row.offer.revision + 1 }
+  db.offers.put(row.id, Private(row.dispatcher_id, back))
+}
+
+// While the offer was set aside, anyone could offer its truck again.
+fn check_truck_is_free(db: State, offer: Offer, trip: Trip, now: Moment) {
+  plate = visible(offer.plate)
+  if already_waits(db, trip, offer.plate) {
+    fail calls.invalid("{plate} is already waiting for the next boat.")
+  }
+
+  if not standing_offers_of(db, offer.sailing_id, plate_key(offer.plate)).is_empty() {
+    fail calls.invalid("{plate} has another offer on this sailing. Set that one aside first.")
+  }
+
+  if is_offered_elsewhere(db, offer.sailing_id, trip, offer.plate, now) {
+    fail calls.invalid("{plate} is already on offer on an overlapping posting.")
+  }
 }
 
 // For someone who is no longer a dispatcher, and so can't look after their offers.
