@@ -1,17 +1,19 @@
 // An officer puts back an offer that was set aside.
 import calls { Seen }
 import tasks
-import server/scenarios { kill, start, wait }
+import test_tabs { css }
+import server/scenarios { checkpoint, kill, start, wait }
 import ./account { signed_in }
 import ./bid { Bid }
 import ./decisions { accept_set, status_of }
-import ./desk { Market, usual_market }
+import ./desk { Market, column, figures, usual_market }
 import ./limits { posted }
 import ./main { play }
 import ./offer { Reason }
 import ./offers { change_offer, offer_truck, own_offer, terms_of, withdraw_offer }
 import ./overlaps { post_at }
 import ./people { id_of, invited }
+import ./result_mail { mail_to }
 import ./sailing { Limit }
 import ./sailings
 import ./vetting { bid_of }
@@ -271,5 +273,90 @@ test "an offer that's put back as its dispatcher is disabled or promoted doesn't
       expect replies[first].status() == 200
       expect market.proposed_plates() == ["ANN 1", "ANN 2"]
     })
+  })
+}
+
+// ## Through the page
+
+const may_come_back = "An officer may put it back unless you remove it."
+
+test "a second officer puts an offer back, and every open screen follows"
+    with scenarios, test_tabs {
+  play(() => {
+    (market, (olga, _)) = (mistaken_market(), invited("olga", :officer))
+    (first, second) = (market.open_for(market.officer), market.open_for(olga))
+    (depot, since) = (market.open_for(market.bo), checkpoint())
+    expect figures(second) == ["€450", "2", "42 m", "12 m"]
+    expect column(second, 8) == ["Set aside", "Set aside", "Set aside", "Put back"]
+    expect depot.texts(css(".offers small")) == ["Not booked", may_come_back]
+
+    second.click("Put back BO 1")
+    expect second.is_visible("BO 1 is on offer again.")
+    wait(1m)
+    for office in [copy first, copy second] {
+      expect figures(office) == ["€410", "2", "32 m", "2 m"]
+      expect column(office, 1) == ["ANN 2", "BO 1", "ANN 1", "BO 2"]
+      expect column(office, 2) == ["Proposed", "Proposed", "", ""]
+      expect column(office, 8) == ["Set aside", "Set aside", "Set aside", "Set aside"]
+    }
+
+    expect depot.texts(css(".offers .badge")) == ["On offer", "On offer"]
+    expect depot.texts(css(".offers .terms")) == ["15 m for €210", "12 m for €330"]
+    expect depot.count(css(".offers small")) == 0
+    expect mail_to("bo", since).is_empty() and mail_to("ann", since).is_empty()
+
+    second.click("Accept this set")
+    second.click("Accept")
+    wait(1m)
+    expect mail_to("bo", since)
+      .has("BO 1 waits for the boat on 1 Mar at 18:30 UTC. You're owed €210.00.")
+  })
+}
+
+test "a dispatcher changes and withdraws an offer that comes and goes" with scenarios, test_tabs {
+  play(() => {
+    market = mistaken_market()
+    (office, depot) = (market.open_for(market.officer), market.open_for(market.bo))
+    office.click("Put back BO 1")
+    wait(5s)
+    depot.click("Change BO 1")
+    depot.type("New price (€)", "300")
+    depot.click("Save")
+    wait(5s)
+    expect figures(office) == ["€450", "2", "42 m", "12 m"]
+
+    // The form that's open as it's set aside doesn't come back with it.
+    depot.click("Change BO 1")
+    set_aside(market, "BO 1", "Wrong length")
+    wait(5s)
+    expect depot.texts(css(".offers small")) == ["Wrong length", may_come_back]
+    office.click("Put back BO 1")
+    wait(5s)
+    expect depot.texts(css(".offers .terms")) == ["15 m for €300", "12 m for €330"]
+    depot.click("Withdraw BO 1")
+    expect depot.texts(css(".offers .plate")) == ["BO 2"]
+  })
+}
+
+test "an officer is shown why an offer can't be put back" with scenarios, test_tabs {
+  play(() => {
+    market = mistaken_market()
+    _ = offer_truck(market.bo, market.sailing, "BO 1", 19, 210)
+    office = market.open_for(market.officer)
+    office.click("Put back BO 1")
+    expect office.has_text(css("body"), "BO 1 has another offer on this sailing.")
+    expect office.count("Put back BO 1") == 1
+  })
+}
+
+test "once a sailing closes, no screen speaks of putting an offer back" with scenarios, test_tabs {
+  set_time_limit(2m)
+  play(() => {
+    market = mistaken_market()
+    (office, depot) = (market.open_for(market.officer), market.open_for(market.bo))
+    close(market, each(Closing.all))
+    wait(5s)
+    expect office.is_visible("Not booked") and office.count(css("tbody button")) == 0
+    expect depot.texts(css(".offers small")) == ["Not booked"]
   })
 }

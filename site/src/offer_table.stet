@@ -3,7 +3,7 @@ import extra/data_table
 import widgets/relative_time { RelativeTime }
 import ../../src/desk { ListedOffer }
 import ./parts { FateBadge, PlateTag, cents_text, price_text }
-import ./set_aside { SetAsideButton }
+import ./set_aside { PutBackButton, SetAsideButton }
 
 pub view OfferTable(offers: List<ListedOffer>, is_open: Bool) {
   live columns = [
@@ -51,7 +51,13 @@ view Cell(offer: ListedOffer, field: Str, is_open: Bool) {
     "bid.price" => "{price_text(offer.bid.price)}"
     "per_meter" => "{cents_text(offer.per_meter)}"
     "offered_at" => <RelativeTime at={offer.offered_at} is_past/>
-    else => if is_open and offer.placing is :proposed | :spare { <SetAsideButton offer={offer}/> }
+    else => if is_open {
+      match offer.placing {
+        :proposed | :spare => <SetAsideButton offer={offer}/>
+        :set_aside => <PutBackButton offer={offer}/>
+        :waits => {}
+      }
+    }
   }
 }
 

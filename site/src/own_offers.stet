@@ -34,7 +34,8 @@ pub view OwnOffers(notice: Notice, offers: List<OwnOffer>, waiting: List<OwnTruc
       }
       <ul class="list offers">
         for offer in offers {
-          <OfferRow offer={offer} is_open={notice.status is :open}/>
+          // A row starts over when it's set aside, or a form that was open would come back with it.
+          <OfferRow offer={offer} is_open={notice.status is :open} key={offer.fate is :set_aside}/>
         }
       </ul>
     </div>
@@ -78,6 +79,9 @@ view OfferRow(offer: OwnOffer, is_open: Bool) {
       <div class="details">
         <p class="terms">"{offer.terms.meters} m for " <b>{price_text(offer.terms.price)}</b></p>
         if offer.set_aside is some(reason) { <small class="reason">{reason}</small> }
+        if is_open and offer.fate is :set_aside {
+          <small class="reason">"An officer may put it back unless you remove it."</small>
+        }
       </div>
       <FateBadge fate={offer.fate}/>
       if offer.fate is :standing {

@@ -1,7 +1,7 @@
-// The button with which an officer takes an offer out of the running, and the reason that it asks
-// for.
+// The buttons with which an officer takes an offer out of the running, and puts it back.
 import calls
 import widgets/dialog
+import widgets/toasts
 import ../../src/desk { ListedOffer }
 import ../../src/vetting
 import ./layout { Field }
@@ -34,4 +34,19 @@ pub view SetAsideButton(offer: ListedOffer) {
       </form>
     </dialog.Dialog>
   }
+}
+
+pub view PutBackButton(offer: ListedOffer) {
+  live decision = calls.deciding_on(offer.bid)
+
+  <button
+    class="small"
+    aria-label="Put back {offer.plate}"
+    on.click={
+      await Server.vetting.put_back(@decision.seen)
+      toasts.show("{offer.plate} is on offer again.")
+    }
+  >
+    "Put back"
+  </button>
 }
