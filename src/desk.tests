@@ -5,7 +5,9 @@ import ./decisions { accept_set }
 import ./main { play }
 import ./offers { change_offer, offer_truck, terms_of, withdraw_offer }
 import ./people { invited }
+import ./putting_back { set_aside }
 import ./sailings { post_sailing, usual_posting }
+import ./limits { posted }
 
 pub data Market { officer: TestClient, ann: TestClient, bo: TestClient, sailing: Text }
 
@@ -105,6 +107,30 @@ test "the officer sees the cheapest set, drawn to scale, and every offer"
     expect column(tab, 4) == ["17 m", "15 m", "25 m", "12 m"]
     expect column(tab, 5) == ["€200", "€210", "€250", "€330"]
     expect column(tab, 6) == ["€11.76", "€14.00", "€10.00", "€27.50"]
+  })
+}
+
+test "the list opens by status and then price per meter, with no numbers in its headings"
+    with scenarios, test_tabs {
+  play(() => {
+    market = posted(30, none)
+    _ = offer_truck(market.ann, market.sailing, "WAITS", 10, 900)
+    accept_set(market, market.proposal())
+    prices = [("A", 500), ("B", 110), ("C", 300), ("D", 95), ("E", 300), ("F", 80), ("G", 70)]
+    for (plate, euros) in prices { _ = offer_truck(market.bo, market.sailing, plate, 10, euros) }
+    for plate in ["F", "G"] { set_aside(market, plate) }
+
+    tab = market.open_for(market.officer)
+    opening = "D B WAITS C E A G F"
+    expect column(tab, 1).join(" ") == opening
+    expect tab.texts(css("thead th")).join(", ")
+      == "Truck, Status, Dispatcher, Length, Price, Per meter, Offered, Actions"
+
+    // Under a heading that the officer picks, a tie goes by which was offered first.
+    for order in ["WAITS A B C D E F G", "WAITS A B C D E F G", opening] {
+      tab.click(css("th button", text: "Length"))
+      expect column(tab, 1).join(" ") == order
+    }
   })
 }
 

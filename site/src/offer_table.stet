@@ -16,8 +16,19 @@ pub view OfferTable(offers: List<ListedOffer>, is_open: Bool) {
     data_table.column("offered_at", "Offered", cell_class: "wide-only", searchable: false),
     data_table.actions_column("Actions", width: 104),
   ]
-  live table =
-    data_table.table(offers, offer => offer.id, @columns, default_sort: "placing,per_meter")
+
+  // A table that sorts by two columns numbers their headings. So it opens sorted by one, on rows
+  // that are already in order of the other.
+  var query = data_table.Query {}
+  live rows = if @query.sort == "" { offers.sorted_by(offer => offer.per_meter) } else { offers }
+  live table = data_table.table(
+    @rows,
+    offer => offer.id,
+    @columns,
+    @query,
+    default_sort: "placing",
+    on.query: @query = value,
+  )
 
   <div class="stack screen-only" style.margin-top="0.75rem">
     <div class="row">
