@@ -52,6 +52,7 @@ type Action =
   | change(truck: Truck, meters: Amount, euros: Amount)
   | withdraw(truck: Truck)
   | set_aside(truck: Truck)
+  | put_back(which: Truck)
   | change_need(Total)
   | change_limit(Total?)
   | look
@@ -174,16 +175,18 @@ fn World.post(edit self, boat: Int, need: Int, limit: Int?) {
   @rounds.push(Round { id, boat, need, limit })
 }
 
+fn World.is_on_offer(self, boat: Int, truck: Int) -> Bool {
+  @rounds.any(other => {
+    other.is_open
+      and overlap(other.boat, boat)
+      and other.standing().any(entry => entry.truck == truck)
+  })
+}
+
 fn World.offer(edit self, index: Int, who: Int, truck: Int, meters: Int, euros: Int) {
   round = copy @rounds[index]
   is_waiting = @waiting_for(round.boat).any(entry => entry.truck == truck)
-  is_on_offer = @rounds.any(other => {
-    other.is_open
-      and overlap(other.boat, round.boat)
-      and other.standing().any(entry => entry.truck == truck)
-  })
-
-  is_allowed = round.is_open and not is_on_offer and not is_waiting
+  is_allowed = round.is_open and not @is_on_offer(round.boat, truck) and not is_waiting
   id = offer_truck(@dispatchers[who], round.id, "T{truck}", meters, euros) catch refusal {
     expect not is_allowed and refusal.kind is :invalid
     if round.is_open {
@@ -229,6 +232,24 @@ fn World.set_aside(edit self, index: Int, truck: Int) {
   setting_aside = Server.vetting.set_aside(Seen.of(bid_of(round.offers[i])), "Not booked")
   expect is_saved(@officer.post_call(setting_aside)) == is_allowed
   if is_allowed { round.offers[i].is_set_aside = true }
+}
+
+// `which` picks one of the offers that are set aside, or any offer if none is.
+fn World.put_back(edit self, index: Int, which: Int) {
+  round = copy @rounds[index]
+  aside = round.offers.filter(entry => entry.is_set_aside)
+  choices = if aside.is_empty() { round.offers } else { aside }
+  if choices.is_empty() { return }
+  entry = choices[which % choices.size]
+  is_allowed = round.is_open
+    and entry.is_set_aside
+    and not @is_on_offer(round.boat, entry.truck)
+    and not @waiting_for(round.boat).any(other => other.truck == entry.truck)
+  expect is_saved(@officer.post_call(Server.vetting.put_back(Seen.of(bid_of(entry))))) == is_allowed
+  if not is_allowed { return }
+
+  i = round.offers.find(entry) else never
+  @rounds[index].offers[i] = Entry { ..entry, is_set_aside: false, version: entry.version + 1 }
 }
 
 fn bid_of(entry: Entry) -> Bid {
@@ -280,6 +301,7 @@ fn World.take_step(edit self, step: Step) {
     :change(truck, meters, euros) => @change(index, truck, meters, euros)
     :withdraw(truck) => @withdraw(index, truck)
     :set_aside(truck) => @set_aside(index, truck)
+    :put_back(which) => @put_back(index, which)
     :look => @look(index)
     :accept_what_was_seen => @accept(index)
     :change_need(need) => {
@@ -391,6 +413,10 @@ test "the server agrees with a plain model" (openings: [Opening; 3], steps: Step
     since = checkpoint()
     for boat, first_truck in [0, 3, 0] {
       world.post(boat, openings[boat].need, openings[boat].limit.map(euros => Int(euros)))
+
+      // Each posting starts with an offer to put back, and they're all for one truck.
+      world.offer(boat, boat % 2, 6, 2, 2)
+      world.set_aside(boat, 6)
       for truck in first_truck..first_truck + 3 { world.offer(boat, truck % 2, truck, 2, 2) }
     }
 

@@ -42,12 +42,14 @@ OldState is saved_state.Stored {
 const old_database = saved_state.Database<OldState>.new()
 
 // A posting from Hirtshals to Larvik, with its hours after the scene starts. Each offer is Bo's,
-// for a truck of 17 m, and has a price in euros. If the posting was accepted, so were all of them.
+// and has a price in euros. If the posting was accepted, so were all of them.
 data OldPosting {
   departs: Int,
   next_boat: Int,
   need: Need = 17,
   offers: List<(Plate, Int)>,
+  lengths: List<Int>? = none,  // Without these, each truck is 17 m long.
+  set_aside: Plate? = none,
   is_accepted: Bool = false,
   is_called_off: Bool = false,
 }
@@ -56,7 +58,9 @@ fn OldState.add(edit self, sailing_id: Str, posting: OldPosting, dispatcher_id: 
   at = time.parse("2027-03-01T09:00:00Z") else never
   var offer_ids = List<Text>()
   for i, (plate, euros) in posting.offers {
-    offer = Offer { sailing_id, plate, terms: terms_of(17, euros), offered_at: at }
+    terms = terms_of(if posting.lengths is some(lengths) { lengths[i] } else { 17 }, euros)
+    var offer = Offer { sailing_id, plate, terms, offered_at: at }
+    if posting.set_aside == plate { offer.set_aside = "Not booked" }
     @offers.insert("{sailing_id}-{i}", Private(dispatcher_id, offer))
     offer_ids.push("{sailing_id}-{i}")
   }
@@ -192,6 +196,25 @@ test "sailings from before part sets are as they were, and an open one takes a p
     office.click("Accept this set")
     office.click("Accept")
     expect status_of(short) is :open and column(office, 2) == ["Waits", "Waits"]
+  })
+}
+
+test "an offer that an earlier release set aside can be put back" with scenarios, test_tabs {
+  posting = OldPosting {
+    departs: 5,
+    next_boat: 9,
+    need: 30,
+    offers: [("AN 1", 250), ("AN 2", 200), ("BO 1", 210), ("BO 2", 330)],
+    lengths: [25, 17, 15, 12],
+    set_aside: "BO 1",
+  }
+
+  play_on([posting], market => {
+    expect market.proposed_plates() == ["AN 1", "AN 2"]
+    office = market.open_for(market.officer)
+    office.click("Put back BO 1")
+    expect market.proposed_plates() == ["AN 2", "BO 1"]
+    expect figures(office) == ["€410", "2", "32 m", "2 m"]
   })
 }
 

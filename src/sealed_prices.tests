@@ -6,10 +6,18 @@ import ./decisions { accept_set }
 import ./desk { Market, usual_market }
 import ./main { play }
 import ./offers { change_offer, offer_truck, own_offer, terms_of, withdraw_offer }
+import ./putting_back { put_back, set_aside }
 import ./sailings
 import ./vetting { bid_of }
 
-type Sequel = stays_open | set_aside | withdrawn | called_off | lapsed | called_off_and_posted_again
+type Sequel =
+  | stays_open
+  | set_aside
+  | put_back
+  | withdrawn
+  | called_off
+  | lapsed
+  | called_off_and_posted_again
 
 // Ann changes ANN 1. At €77 it's in the proposed set and BO 1 isn't, and at €8,888 it's the
 // reverse.
@@ -27,6 +35,10 @@ test "a dispatcher can't tell what a rival changed a price to, whatever comes ne
           Server.vetting.set_aside(Seen.of(bid_of(market, "ANN 1")), "Not booked")
         )
         _ = offer_truck(market.bo, market.sailing, "ANN 1", 25, 500)
+      }
+      :put_back => for plate in ["ANN 1", "BO 1"] {
+        set_aside(market, plate)
+        put_back(market, plate)
       }
       :withdrawn => {
         withdraw_offer(market.ann, market.sailing, "ANN 1")
