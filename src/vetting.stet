@@ -6,6 +6,7 @@ import server/private_rows { Private }
 import ./access
 import ./bid { Bid }
 import ./offer { Offer, OfferRow, Reason, plate_key }
+import ./roles { Role }
 import ./rules
 import ./sailing { Trip }
 import ./sailings { already_waits, is_offered_elsewhere, standing_offers_of }
@@ -28,6 +29,25 @@ export mutation set_aside(
 }
 
 export mutation put_back(staff: Staff, edit db: State, edit tx: Tx, seen: Seen<Bid>) {
+  claim succeeds == may_put_back(old db, old tx, seen.value)
+  claim if fails { identical(db, old db) }
+
+  // Just this offer changes. It's still its dispatcher's, on their terms and in its old place.
+  claim if succeeds {
+    id = seen.value.id
+    identical(db, State { ..old db, offers: db.offers })
+      and db.offers.differs_only_at((old db).offers, id)
+      and db.offers.row(id)?.owner == (old db).offers.row(id)?.owner
+      and standing.saved_offer(old db, id) is some(aside)
+      and standing.saved_offer(db, id) is some(back)
+      and (back.sailing_id, back.plate, back.terms, back.offered_at)
+        == (aside.sailing_id, aside.plate, aside.terms, aside.offered_at)
+      and standing.stands_on(Bid { ..seen.value, revision: back.revision }, db, aside.sailing_id)
+  }
+
+  // A set that was shown before the offer was set aside still can't be accepted.
+  claim if succeeds { not standing.is_saved_bid(seen.value, db) }
+
   row = access.any_offer(db, staff, seen.value.id)
   sailing = access.open_sailing(db, tx, row.offer.sailing_id)
   access.check_not_accepted(sailing, row.id)
@@ -41,14 +61,45 @@ export mutation put_back(staff: Staff, edit db: State, edit tx: Tx, seen: Seen<B
   db.offers.put(row.id, Private(row.dispatcher_id, back))
 }
 
+// The offer is set aside, and as the officer saw it, on an open sailing. Its dispatcher could offer
+// there now, and its truck is neither on offer nor waiting, there or on an overlapping posting.
+spec fn may_put_back(db: State, tx: Tx, seen: Bid) -> Bool {
+  db.offers.row(seen.id) is some(stored)
+    and standing.saved_offer(db, seen.id) is some(offer)
+    and offer.set_aside is not none
+    and standing.is_saved_bid(seen, db)
+    and not standing.is_accepted(db, seen.id)
+    and db.sailings.row(offer.sailing_id) is some(sailing)
+    and sailing.outcome is none
+    and tx.now < sailing.trip.departs
+    and tx.members.get(stored.owner) is some(dispatcher)
+    and not dispatcher.disabled
+    and dispatcher.role < Role.officer.rank()
+    and not db.saw_prices(stored.owner, offer.sailing_id)
+    and is_truck_free(db, offer, sailing.trip, tx.now)
+}
+
+spec fn is_truck_free(db: State, offer: Offer, trip: Trip, now: Moment) -> Bool {
+  truck = plate_key(offer.plate)
+  every id: Text {
+    not standing.holds_truck(db, id, trip, truck)
+      and not standing.offers_truck(db, id, offer.sailing_id, truck)
+      and not standing.stands_elsewhere(db, id, offer.sailing_id, trip, truck, now)
+  }
+}
+
 // While the offer was set aside, anyone could offer its truck again.
 fn check_truck_is_free(db: State, offer: Offer, trip: Trip, now: Moment) {
+  claim succeeds == is_truck_free(db, offer, trip, now)
+
   plate = visible(offer.plate)
   if already_waits(db, trip, offer.plate) {
     fail calls.invalid("{plate} is already waiting for the next boat.")
   }
 
-  if not standing_offers_of(db, offer.sailing_id, plate_key(offer.plate)).is_empty() {
+  truck = plate_key(offer.plate)
+  if standing_offers_of(db, offer.sailing_id, truck).first() is some(other_id) {
+    prove standing.offers_truck(db, other_id, offer.sailing_id, truck)
     fail calls.invalid("{plate} has another offer on this sailing. Set that one aside first.")
   }
 
