@@ -4,6 +4,8 @@ An offer board for overbooked ferries. A loading officer posts a sailing and the
 
 An officer can give a posting a *spending limit*, which only officers see. If the offers fall short, or the cheapest set is over the limit, the app proposes a *part set*: the one that frees the most for the money that's left. Accepting it holds those trucks back for good, and the sailing stays open for the rest.
 
+An officer can *set aside* a doubtful offer, and any officer can *put it back* while the sailing is open, unless its dispatcher has removed it.
+
 If a ferry is delayed, post it again with its new time. Two postings *overlap* if they have the same route and each departs before the other's next boat, and no truck is accepted on both. **A ferry that's delayed until its next boat's time, or later, can't be told from another boat,** so a truck that waits can be offered and paid again on it.
 
 ## Starting it
@@ -29,6 +31,8 @@ These are about the server, and hold for every call that returns. They take Stet
   - The trucks that are marked as proposed are that set's, and those marked as waiting are the accepted ones. The total, the excess and the missing meters are right, for that set and for all that's been accepted.
   - That holds of the very reply that's sent for the officer's screen, which is made from the store's rows and accounts.
 - **Accepting succeeds just when the sailing is open, the set is the one that would be proposed now, none of it is the officer's own, and no truck is in it twice or already waits on that posting or an overlapping one.** That holds for offers that an earlier release saved, too. So each offer in it still stands, with the revision, length and price that the officer saw. That very set is saved, and it closes the sailing just if it's enough. (src/decisions.stet)
+- **An offer that's put back stands again with the same dispatcher, plate, length and price, and the time that settles its ties.** No other offer, sailing or limit changes, and a refusal changes none. It gets a new revision, so a set from before it was set aside can't be accepted. (src/vetting.stet)
+  - An officer's call succeeds just when the offer is set aside, as they saw it, on an open sailing; its dispatcher isn't disabled or an officer, and isn't recorded as having seen that sailing's prices; and its truck neither waits nor is on offer, there or on an overlapping posting.
 - **A dispatcher is told that a truck waits just when its offer is in an accepted set,** even a part set, on any overlapping posting. That covers what's sent for the sailing's screen, the board and their list of offers, but not the mail. (src/waiting.stet, src/offers.stet, src/board.stet, src/history.stet)
 - **The list for the ramp has every truck that waits on an overlapping posting, and no others.** (src/waiting.stet, src/desk.stet)
 - **No answer or refusal that a dispatcher gets about sailings or offers depends on a rival's price, or on a limit.** That covers the seven queries and three mutations listed in src/sealed_prices.stet, and their profile. It stops there:
@@ -42,10 +46,10 @@ These are about the server, and hold for every call that returns. They take Stet
   - Once a sailing has closed or departed, its outcome can't be changed, and nor can its limit or its offers.
   - An accepted set stays accepted, and its offers never change. So each truck is owed what it asked.
   - No set is accepted, and no limit is set, that leaves more owed on a posting than its limit.
-  - Only its own dispatcher makes, changes or withdraws an offer. An officer can only set it aside. New terms always get a new revision.
+  - Only its own dispatcher makes, changes or withdraws an offer. An officer can only set it aside or put it back, and only an officer can do either. New terms always get a new revision.
   - An accepted set is the cheapest that's enough, or else the best part set, as above. A part set's meters are saved as its trucks' total. None of it is the offer of the officer who accepts it.
   - A boat isn't posted while it's taking offers.
-  - A truck isn't offered while it's on offer on that posting or an open one that overlaps it, or waits on one that does.
+  - A truck isn't offered, or its offer put back, while it's on offer on that posting or an open one that overlaps it, or waits on one that does.
 - **Only three functions, and those rules, can look inside a saved offer.** Two give a caller only their own, and the third needs an officer's call. (src/main.stet, src/access.stet)
 
 src/standing.stet says what the claims mean by a standing offer, the cheapest set, a part set and what's owed, from the saved rows alone. The claims do share `plate_key`, `Trip.is_same_boat` and `Trip.overlaps` with the code. The last has its own claim about the times, but which spellings count as the same truck or port is only tested.
@@ -59,12 +63,12 @@ These aren't proved, but the server refuses to save a change that breaks one.
 - Only an officer sets someone else's name, or changes the record of a former officer.
 
 ## What's only tested
-- How a tie is settled, what the mail says, and that valid offers, changes, postings and limits are let through. src/model.tests compares the server with a plain model on generated steps.
+- How a tie is settled, what the mail says, that putting an offer back mails nobody, and that valid offers, changes, postings and limits are let through. src/model.tests compares the server with a plain model on generated steps.
 - That the server starts on data with a truck offered or paid twice, and that a refusal names the right plate.
 - That the last mail about a truck is true when the relay is slow or down, and that plates and ports are the same just if they read the same.
-- That a price stays sealed through a whole sailing. The tests play it twice with one price changed, and compare every reply: for a price that's new, changed, set aside or withdrawn, and a sailing that's accepted, called off, lapses or is posted again.
+- That a price stays sealed through a whole sailing. The tests play it twice with one price changed, and compare every reply: for a price that's new, changed, set aside, put back or withdrawn, and a sailing that's accepted, called off, lapses or is posted again.
 - That no mail, screen or printout gives a limit away, and that a limit given when posting is saved.
-- That data from before limits and part sets opens, and shows what it did.
+- That data from before limits and part sets opens, and shows what it did, and that an offer which was set aside there can be put back.
 - Everything on the page, including the printout. Also the dispatchers' names in an officer's lists, each accepted set's own line there, the remaining meters that a dispatcher is shown, the totals in the officers' history, time zones, the limits on offers, races between people, lost replies and restarts.
 
 ## Finding your way
