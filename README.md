@@ -31,7 +31,7 @@ These are about the server, and hold for every call that returns. They take Stet
   - The trucks that are marked as proposed are that set's, and those marked as waiting are the accepted ones. The total, the excess and the missing meters are right, for that set and for all that's been accepted.
   - That holds of the very reply that's sent for the officer's screen, which is made from the store's rows and accounts.
 - **Accepting succeeds just when the sailing is open, the set is the one that would be proposed now, none of it is the officer's own, and no truck is in it twice or already waits on that posting or an overlapping one.** That holds for offers that an earlier release saved, too. So each offer in it still stands, with the revision, length and price that the officer saw. That very set is saved, and it closes the sailing just if it's enough. (src/decisions.stet)
-- **An offer that's put back stands again with the same dispatcher, plate, length and price, and the time that settles its ties.** No other offer, sailing or limit changes, and a refusal changes none. It gets a new revision, so a set from before it was set aside can't be accepted. (src/vetting.stet)
+- **An offer that's put back stands again with the same dispatcher, plate, length and price, and the time that settles its ties.** No other offer, sailing or limit changes, and a refusal changes none. It gets a new revision, so a set that had it before it was set aside can't be accepted. (src/vetting.stet)
   - An officer's call succeeds just when the offer is set aside, as they saw it, on an open sailing; its dispatcher isn't disabled or an officer, and isn't recorded as having seen that sailing's prices; and its truck neither waits nor is on offer, there or on an overlapping posting.
 - **A dispatcher is told that a truck waits just when its offer is in an accepted set,** even a part set, on any overlapping posting. That covers what's sent for the sailing's screen, the board and their list of offers, but not the mail. (src/waiting.stet, src/offers.stet, src/board.stet, src/history.stet)
 - **The list for the ramp has every truck that waits on an overlapping posting, and no others.** (src/waiting.stet, src/desk.stet)

@@ -8,6 +8,7 @@ import ./desk { Market }
 import ./limits { dear_market, set_limit }
 import ./main { play }
 import ./offers { change_offer, offer_truck, terms_of, withdraw_offer }
+import ./putting_back { put_back, set_aside }
 import ./result_mail { mail_to }
 import ./sailing { Limit }
 
@@ -33,6 +34,8 @@ test "a dispatcher is sent the same replies whatever the limit is" with scenario
 
     // After that, this price fits what's left of only one of the limits.
     change_offer(market.bo, sailing, "BO 1", terms_of(17, 500))
+    set_aside(market, "BO 1")
+    put_back(market, "BO 1")
     _ = offer_truck(market.ann, sailing, "AN 3", 17, 2_000)
     withdraw_offer(market.ann, sailing, "AN 3")
   })
