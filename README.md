@@ -22,37 +22,40 @@ Open http://127.0.0.1:8080, sign in as that admin and post a sailing. In another
     stet accept             # records the saved types, after they change
 
 ## What's proved
-These are about the server, and hold for every call that returns. They take Stet's store and sign-in on trust.
+These are about the server, and hold for every call that returns. They take Stet's store and sign-in on trust. An offer *stands* while it isn't withdrawn, set aside or accepted.
 
 - **The set that an officer is shown is made of the sailing's standing offers, with none twice, and fits what's left of the limit.** (src/desk.stet, src/board.stet)
   - If it frees the remaining meters, no other set of them does that for less.
   - Otherwise it's a part set, and no set that fits frees more, or as much for less. There's nothing to accept just when no truck fits.
   - A part set comes with a true reason and amount: all of the offers together fall short, or the cheapest set that's enough is over the limit.
   - The trucks that are marked as proposed are that set's, and those marked as waiting are the accepted ones. The total, the excess and the missing meters are right, for that set and for all that's been accepted.
-  - That holds of the very reply that's sent for the officer's screen, which is made from the store's rows and accounts.
-- **Accepting succeeds just when the sailing is open, the set is the one that would be proposed now, none of it is the officer's own, and no truck is in it twice or already waits on that posting or an overlapping one.** That holds for offers that an earlier release saved, too. So each offer in it still stands, with the revision, length and price that the officer saw. That very set is saved, and it closes the sailing just if it's enough. (src/decisions.stet)
-- **An offer that's put back stands again with the same dispatcher, plate, length and price, and the time that settles its ties.** No other offer, sailing or limit changes, and a refusal changes none. It gets a new revision, so a set that had it before it was set aside can't be accepted. (src/vetting.stet)
-  - An officer's call succeeds just when the offer is set aside, as they saw it, on an open sailing; its dispatcher isn't disabled or an officer, and isn't recorded as having seen that sailing's prices; and its truck neither waits nor is on offer, there or on an overlapping posting.
-- **A dispatcher is told that a truck waits just when its offer is in an accepted set,** even a part set, on any overlapping posting. That covers what's sent for the sailing's screen, the board and their list of offers, but not the mail. (src/waiting.stet, src/offers.stet, src/board.stet, src/history.stet)
-- **The list for the ramp has every truck that waits on an overlapping posting, and no others.** (src/waiting.stet, src/desk.stet)
+  - This is proved all the way from the saved data to the reply that's sent for the officer's screen.
+- **Accepting succeeds just when the sailing is open, the set is the one that would be proposed now, none of it is the officer's own, and no truck is in it twice or already waits on that posting or an overlapping one.** So each offer in it still stands, and hasn't changed since the officer saw it. That very set is saved, and it closes the sailing just if it's enough. This also holds for offers that an earlier release saved. (src/decisions.stet)
+- **An offer that's put back stands again with the same dispatcher, plate, length, price and time of offering.** No other offer, sailing or limit changes, and a refusal changes none. It counts as changed, so a set from before it was set aside has to be looked at again. An officer can put it back just when all of these hold (src/vetting.stet):
+  - It's set aside, it's as they saw it, and its sailing is open.
+  - Its dispatcher isn't disabled or an officer, and isn't recorded as having seen that sailing's prices.
+  - Its truck neither waits nor is on offer, there or on an overlapping posting.
+- **A dispatcher and the ramp are told that a truck waits just when it does.** A truck waits if it's in an accepted set, even a part set, on that posting or an overlapping one. (src/waiting.stet, src/offers.stet, src/board.stet, src/history.stet, src/desk.stet)
+  - For a dispatcher, that covers the sailing's screen, the board and their list of offers. The ramp's list has every dispatcher's trucks.
+  - The mail is only tested. So is which boat each truck is told to wait for, and that the sailing's screen and the ramp's list don't count a truck twice.
 - **No answer or refusal that a dispatcher gets about sailings or offers depends on a rival's price, or on a limit.** That covers the seven queries and three mutations listed in src/sealed_prices.stet, and their profile. It stops there:
   - An export that's added later isn't covered until it's listed. Nor are mail, timing, the routes for accounts, or the id of a new offer.
-  - Once a set is accepted, it compares prices and limits that led to the same sets. Which trucks were chosen, and the meters that remain, do tell you something about those, as in any auction.
+  - Once a set is accepted, which trucks were chosen and the meters that remain do tell you something about the prices and the limit, as in any auction.
   - Offering a plate tells you whether it's already on offer, or already waits.
 - **Disabling someone, or making them an officer, leaves them no standing offer on an open sailing.** That they can't make one just afterward is only tested. (src/people.stet)
-- **Someone who stops being an officer can't offer on a sailing that was open then.** One function changes roles, and on a demotion it records just the sailings that haven't been closed. No change then saves a standing offer of theirs on one of those. That the record lasts is only tested. (src/people.stet, src/main.stet, src/state.stet)
+- **Someone who stops being an officer can't offer on a sailing that was open then.** It's proved that a demotion records those sailings, and that no offer of theirs is then made or put back on one. Telling which changes of role are demotions is only tested, and so is that the record lasts. (src/people.stet, src/main.stet, src/state.stet)
 - **No mutation or job can break these rules** (src/state.stet). They're about each change, so they don't cover rows that another release saved.
   - Only an officer posts or changes a sailing or its limit, though one lapses by itself at its departure. Its route, times and note never change.
   - Once a sailing has closed or departed, its outcome can't be changed, and nor can its limit or its offers.
   - An accepted set stays accepted, and its offers never change. So each truck is owed what it asked.
   - No set is accepted, and no limit is set, that leaves more owed on a posting than its limit.
-  - Only its own dispatcher makes, changes or withdraws an offer. An officer can only set it aside or put it back, and only an officer can do either. New terms always get a new revision.
+  - Only its own dispatcher makes, changes or withdraws an offer. An officer can only set it aside or put it back, and only an officer can do either. A new length or price always counts as a change, even if it's changed back.
   - An accepted set is the cheapest that's enough, or else the best part set, as above. A part set's meters are saved as its trucks' total. None of it is the offer of the officer who accepts it.
   - A boat isn't posted while it's taking offers.
   - A truck isn't offered, or its offer put back, while it's on offer on that posting or an open one that overlaps it, or waits on one that does.
-- **Only three functions, and those rules, can look inside a saved offer.** Two give a caller only their own, and the third needs an officer's call. (src/main.stet, src/access.stet)
+- **Only three functions, and those rules, can read a saved offer.** Two give a caller only their own, and the third needs an officer's call. That doesn't cover copies: the store's indexes have each offer's sailing and plate, and a mail that's waiting to go has its dispatcher's prices. (src/main.stet, src/access.stet)
 
-src/standing.stet says what the claims mean by a standing offer, the cheapest set, a part set and what's owed, from the saved rows alone. The claims do share `plate_key`, `Trip.is_same_boat` and `Trip.overlaps` with the code. The last has its own claim about the times, but which spellings count as the same truck or port is only tested.
+src/standing.stet says what the claims mean by a standing offer, the cheapest set, a part set and what's owed, from the saved rows alone. But the claims rely on the code to tell when two plates, two ports or two boats are the same, and that's only tested. Which times overlap is proved.
 
 These rules know a person by their account, a truck by its plate, and a boat by its ports and departure time. So they don't stop an officer who has a second account, or a made-up plate. NOTES.md has those limits.
 
