@@ -27,14 +27,14 @@ pub fn put_back(market: Market, plate: Str) {
 }
 
 // The usual market, with BO 1 set aside. ANN 1 and ANN 2 are then proposed, for €450.
-fn mistaken_market() -> Market {
+pub fn mistaken_market() -> Market {
   market = usual_market()
   set_aside(market, "BO 1")
   market
 }
 
 // Returns why an offer isn't put back, having checked that the refusal changed nothing.
-fn refusal_of(market: Market, bid: Bid) -> Text {
+pub fn refusal_of(market: Market, bid: Bid) -> Text {
   before = market.review()
   market.officer.send(Server.vetting.put_back(Seen.of(bid))) catch refusal {
     expect market.review() == before
@@ -109,9 +109,9 @@ test "a dispatcher can't put an offer back, and one that they've removed is gone
   })
 }
 
-type Closing = accepted | called_off | departed
+pub type Closing = accepted | called_off | departed
 
-fn close(market: Market, closing: Closing) {
+pub fn close(market: Market, closing: Closing) {
   notice = market.officer.send(Server.sailings.one(market.sailing))
   match closing {
     :accepted => accept_set(market, market.proposal())
