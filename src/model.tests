@@ -197,6 +197,14 @@ fn World.offer(edit self, index: Int, who: Int, truck: Int, meters: Int, euros: 
   }
 
   expect is_allowed
+  for edit other in @rounds {
+    if other.is_open and overlap(other.boat, round.boat) {
+      other.offers.retain(
+        entry => not (entry.is_set_aside and (entry.who, entry.truck) == (who, truck))
+      )
+    }
+  }
+
   @rounds[index].offers.push(Entry { id, who, truck, meters, euros })
 }
 
@@ -439,6 +447,32 @@ test "the server agrees with a plain model" (openings: [Opening; 3], steps: Step
           .sorted()
       )
       expect sent == world.letters.filter(letter => letter.0 == who).map(letter => letter.1)
+    }
+  })
+}
+
+// The steps above seldom meet on one truck often enough to offer it again. These all do.
+type Move = offer(who: Pick, euros: Amount) | withdraw | put_back
+type Moves = List<(Boat, Move)> where 12 <= it.size <= 16
+
+test "only a dispatcher's latest terms for a truck can come to stand" (moves: Moves)
+    with scenarios {
+  set_time_limit(5m)
+  play(() => {
+    var world = World { officer: signed_in("admin"), dispatchers: names.map(name => joined(name)) }
+    for boat in 0..timetable.size { world.post(boat, 7, none) }
+    for (boat, move) in moves {
+      wait(1s)
+      match move {
+        :offer(who, euros) => {
+          world.offer(boat, who, 0, 2, euros)
+          world.set_aside(boat, 0)
+        }
+        :withdraw => world.withdraw(boat, 0)
+        :put_back => world.put_back(boat, 0)
+      }
+
+      for round in world.rounds { world.check(round) }
     }
   })
 }

@@ -138,6 +138,21 @@ pub fn trucks_are_not_offered_elsewhere(before: State, after: State, now: Moment
   })
 }
 
+// An older offer could be put back, and hold the truck on terms that its dispatcher has replaced.
+pub fn new_offers_leave_no_older_one(before: State, after: State, now: Moment) -> Bool {
+  after.offers.all_changes(before.offers, (id, old_row, new_row) => {
+    (none, some(stored)) = (old_row, new_row) else return true
+    offer = unsealed(stored)
+    sailing = after.sailings.get(offer.sailing_id) else return false
+    overlapping(after, sailing.trip).all(((posting_id, posting)) => {
+      own = after.offers.all_with_key(it => it.dispatcher, (stored.owner, posting_id)).to_list()
+      not posting.is_open(now) or own.all(((other_id, other)) => {
+        other_id == id or plate_key(unsealed(other).plate) != plate_key(offer.plate)
+      })
+    })
+  })
+}
+
 pub fn accepted_sets_are_as_proposed(before: State, after: State) -> Bool {
   after.sailings.all_changes(before.sailings, (id, old_row, new_row) => {
     (some(earlier), some(later)) = (old_row, new_row) else return true

@@ -158,6 +158,12 @@ pub State is saved_state.Stored {
     )
     proved require kept_apart
 
+    kept_latest = tx.keeps_rule(
+      "a new offer leaves its dispatcher no other of that truck on an open posting that overlaps",
+      rules.new_offers_leave_no_older_one(before, after, tx.now),
+    )
+    proved require kept_latest
+
     kept_cheapest = tx.keeps_rule(
       "an accepted set is the cheapest that's enough, or else the best part set",
       rules.accepted_sets_are_as_proposed(before, after),

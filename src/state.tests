@@ -260,12 +260,30 @@ test "a truck is on offer once on open postings that overlap" {
   expect broken_by_offer(before, who, sailing_id, plate).contains(rule)
   expect broken_by_offer(before, who, "other", plate) == ""
 
+  before.offers.put("a", Private("bo", Offer { ..offer_of("ferry", "A"), set_aside: "Not booked" }))
+  expect broken_by_offer(before, who, sailing_id, plate) == ""
+}
+
+test "a new offer leaves its dispatcher no other of that truck on an open posting that overlaps" {
+  var before = sample_state()
+  post(edit before, "other", trip_apart())
+  post(edit before, "overlapping", overlapping_trip())
   before.offers.put("a", Private("ann", Offer {
     ..offer_of("ferry", "A"),
     set_aside: "Not booked",
   }))
 
-  expect broken_by_offer(before, who, sailing_id, plate) == ""
+  (sailing_id, plate) = (each("ferry", "overlapping"), each("A", "-a-"))
+  expect broken_by_offer(before, "ann", sailing_id, plate).contains("no other of that truck")
+  expect broken_by_offer(before, "ann", sailing_id, "D") == ""
+  expect broken_by_offer(before, "ann", "other", plate) == ""
+  expect broken_by("ann", before: before, db => {
+    db.offers.remove("a")
+    db.offers.insert("d", Private("ann", offer_of(sailing_id, plate)))
+  }) == ""
+
+  before.sailings.put("ferry", Sailing { trip, need: 30, outcome: :called_off })
+  expect broken_by_offer(before, "ann", "overlapping", plate) == ""
 }
 
 // No change that keeps the other rules gets to this state, so the test puts it together by hand.
