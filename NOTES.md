@@ -34,6 +34,8 @@ None.
 ### Putting an offer back
 - Only an officer puts an offer back, and only while its sailing is open. Any officer may, whoever set it aside.
 - An offer that's put back has just the plate, length and price that its dispatcher last gave it, and is still theirs.
+- A truck is never held back on terms that its dispatcher has since replaced or withdrawn. So offering it again removes that dispatcher's set-aside offers of it for good, on that posting and on the open ones that overlap it.
+- An offer that's refused replaces nothing, and nobody's offer replaces another account's.
 - It's refused wherever a new offer of that truck would be: while the truck waits or has another standing offer, on that posting or an overlapping one.
 - It's refused while its dispatcher is disabled or an officer, and on a sailing whose prices they could see as one.
 - A refusal says why, and changes nothing.
@@ -69,9 +71,10 @@ None.
 - Plates and ports are compared by their letters and digits, without case, spaces, punctuation or invisible characters. Wide letters, other scripts' digits, and the Cyrillic and Greek capitals that look like Latin ones count as the plain ones. Accents count, and O isn't 0.
 - A plate's country isn't known, and its spaces don't count, so K-OM 123 and KO-M 123 are one truck.
 - A dispatcher who offers a plate may learn that it's on offer or waits, but not whose it is, or its price.
-- A dispatcher can have 50 offers on one sailing, counting those that were accepted, and those that are set aside until they remove them.
+- A dispatcher can have 50 offers on one sailing, counting those that were accepted, and those that are set aside until they remove or replace them.
 - An offer that's set aside keeps the officer's reason, which its dispatcher sees. The truck can be offered again.
 - While its sailing is open, its dispatcher is told there that an officer may put it back unless they remove it. One that they've removed is gone for good.
+- If an earlier release let a dispatcher repeat an offer, the one that's set aside can still be put back, until they remove it or offer that truck once more.
 - An offer that's put back loses its reason and keeps its place in ties, even if it doesn't fit the limit. Nobody is mailed.
 - A press of "Put back" or "Set aside" that arrives late is refused if the offer has been put back since it was shown, so it can't undo a newer decision.
 - When a dispatcher is disabled or made an officer, their standing offers on open sailings are set aside, and an offer that's still on its way is refused. Enabling them again doesn't put those back, but an officer then can.

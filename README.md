@@ -4,7 +4,7 @@ An offer board for overbooked ferries. A loading officer posts a sailing and the
 
 An officer can give a posting a *spending limit*, which only officers see. If the offers fall short, or the cheapest set is over the limit, the app proposes a *part set*: the one that frees the most for the money that's left. Accepting it holds those trucks back for good, and the sailing stays open for the rest.
 
-An officer can *set aside* a doubtful offer, and any officer can *put it back* while the sailing is open, unless its dispatcher has removed it.
+An officer can *set aside* a doubtful offer, and any officer can *put it back* while the sailing is open, unless its dispatcher has removed it or offered that truck again.
 
 If a ferry is delayed, post it again with its new time. Two postings *overlap* if they have the same route and each departs before the other's next boat, and no truck is accepted on both. **A ferry that's delayed until its next boat's time, or later, can't be told from another boat,** so a truck that waits can be offered and paid again on it.
 
@@ -35,6 +35,7 @@ These are about the server, and hold for every call that returns. They take Stet
   - It's set aside, it's as they saw it, and its sailing is open.
   - Its dispatcher isn't disabled or an officer, and isn't recorded as having seen that sailing's prices.
   - Its truck neither waits nor is on offer, there or on an overlapping posting.
+- **Offering a truck again removes that dispatcher's set-aside offers of it, on that posting and the open ones that overlap it.** No other offer changes, and a refusal changes none. (src/offers.stet, src/replacing.stet)
 - **A dispatcher and the ramp are told that a truck waits just when it does.** A truck waits if it's in an accepted set, even a part set, on that posting or an overlapping one. (src/waiting.stet, src/offers.stet, src/board.stet, src/history.stet, src/desk.stet)
   - For a dispatcher, that covers the sailing's screen, the board and their list of offers. The ramp's list has every dispatcher's trucks.
   - The mail is only tested. So is which boat each truck is told to wait for, and that the sailing's screen and the ramp's list don't count a truck twice.
@@ -53,6 +54,7 @@ These are about the server, and hold for every call that returns. They take Stet
   - An accepted set is the cheapest that's enough, or else the best part set, as above. A part set's meters are saved as its trucks' total. None of it is the offer of the officer who accepts it.
   - A boat isn't posted while it's taking offers.
   - A truck isn't offered, or its offer put back, while it's on offer on that posting or an open one that overlaps it, or waits on one that does.
+  - A new offer leaves its dispatcher no other of that truck, on that posting or an open one that overlaps it. So there's none to put back at an old price.
 - **Only three functions, and those rules, can read a saved offer.** Two give a caller only their own, and the third needs an officer's call. That doesn't cover copies: the store's indexes have each offer's sailing and plate, and a mail that's waiting to go has its dispatcher's prices. (src/main.stet, src/access.stet)
 
 src/standing.stet says what the claims mean by a standing offer, the cheapest set, a part set and what's owed, from the saved rows alone. But the claims rely on the code to tell when two plates, two ports or two boats are the same, and that's only tested. Which times overlap is proved.

@@ -94,8 +94,9 @@ expect plate_key("AB 12-345") == "ab12345" and plate_key("gö·x\u{200b}1") == "
 pub data OfferIndexes {
   sailing: store.Index<Text>,
   owner: store.Index<Text>,
-  dispatcher: store.Index<(Text, Text)>,  // the dispatcher and the sailing
-  truck: store.Index<(Text, Text)>,       // the sailing and the plate's key
+  dispatcher: store.Index<(Text, Text)>,   // the dispatcher and the sailing
+  truck: store.Index<(Text, Text)>,        // the sailing and the plate's key
+  aside: store.Index<(Text, Text, Text)>,  // the dispatcher too, for an offer that's set aside
 }
 
 pub OfferIndexes is store.Indexes<Text, Private<Offer>> {
@@ -107,6 +108,10 @@ pub OfferIndexes is store.Indexes<Text, Private<Offer>> {
 
     // `State.rules` keeps a truck from being on offer twice. A unique key would also keep the store
     // from opening, if a release took two saved plates for one truck that an earlier one hadn't.
-    if offer.stands() { @truck.add((offer.sailing_id, plate_key(offer.plate))) }
+    if offer.stands() {
+      @truck.add((offer.sailing_id, plate_key(offer.plate)))
+    } else {
+      @aside.add((stored.owner, offer.sailing_id, plate_key(offer.plate)))
+    }
   }
 }

@@ -7,6 +7,8 @@ import server/private_rows { Private }
 import ./access
 import ./bid { Length }
 import ./offer { Fate, Offer, OfferRow, Plate, Terms, plate_key }
+import ./replacing { is_kept_or_replaced, remove_replaced }
+import ./roles { Role }
 import ./rules
 import ./sailing { Sailing }
 import ./sailings { already_waits, is_offered_elsewhere, standing_offers_of }
@@ -81,10 +83,12 @@ export mutation add(
   plate: Plate,
   terms: Terms,
 ) -> Text {
-  // It saves just this offer, in the caller's name, on the terms that they gave.
+  claim if fails { identical(db, old db) }
+
+  // It saves this offer, in the caller's name, on the terms that they gave.
   claim if succeeds {
     identical(db, State { ..old db, offers: db.offers })
-      and db.offers.differs_only_at((old db).offers, result)
+      and (old db).offers.row(result) is none
       and db.offers.row(result) == Private(tx.user_id, Offer {
         sailing_id,
         plate: tidy_plate(plate),
@@ -93,23 +97,31 @@ export mutation add(
       })
   }
 
+  // The offers that it replaces are gone, and every other is as it was.
   claim if succeeds {
-    rules.is_only_offer_of(db, result, sailing_id, plate_key(tidy_plate(plate)))
+    db.sailings.row(sailing_id) is some(sailing)
+      and standing.saved_offer(db, result) is some(made)
+      and every id: Text {
+        if id != result {
+          is_kept_or_replaced(old db, db, id, tx, sailing.trip, plate_key(made.plate))
+        }
+      }
   }
+
+  claim if succeeds { is_allowed_offer(db, result, tx) }
 
   access.check_may_offer(tx)
   sailing = access.open_sailing(db, tx, sailing_id)
   access.check_saw_no_prices(db, tx, sailing_id)
-  if db.offers.count_by(it => it.dispatcher, (tx.user_id, sailing_id)) >= max_offers_on_a_sailing {
-    fail calls.invalid("You can offer up to {max_offers_on_a_sailing} trucks on one sailing.")
-  }
-
   tidy = tidy_plate(plate)
+  check_has_room(db, tx, sailing_id, tidy)
   check_not_waiting(db, sailing, tidy)
   check_not_on_offer(db, tx, sailing_id, tidy)
   check_not_offered_elsewhere(db, tx, sailing_id, sailing, tidy)
   id = tx.new_id()
-  if sailing.holds(id) { panic("an id that's new isn't in an accepted set") }
+  if sailing.holds(id) or db.offers.has(id) { panic("an id that's new isn't in use") }
+  truck = plate_key(tidy)
+  remove_replaced(edit db, tx, sailing.trip, truck)
   db.offers.insert(id, Private(tx.user_id, Offer {
     sailing_id,
     plate: tidy,
@@ -117,7 +129,54 @@ export mutation add(
     offered_at: tx.now,
   }))
 
+  proof standing.new_offer_is_alone(
+    old db,
+    db,
+    id,
+    tx.user_id,
+    sailing_id,
+    sailing.trip,
+    truck,
+    tx.now,
+  )
+  prove standing.saved_offer(db, id) is some(made) and plate_key(made.plate) == truck
+  prove every other: Text {
+    if other != id {
+      is_kept_or_replaced(old db, db, other, tx, sailing.trip, truck)
+    }
+  }
+
   id
+}
+
+// A dispatcher made it, on an open sailing whose prices they never saw, and it's the truck's only
+// one.
+spec fn is_allowed_offer(db: State, id: Text, tx: Tx) -> Bool {
+  tx.role < Role.officer.rank()
+    and db.offers.row(id)?.owner == tx.user_id
+    and standing.saved_offer(db, id) is some(offer)
+    and offer.set_aside is none
+    and db.sailings.row(offer.sailing_id) is some(sailing)
+    and sailing.is_open(tx.now)
+    and not db.saw_prices(tx.user_id, offer.sailing_id)
+    and standing.is_alone(
+      db,
+      id,
+      tx.user_id,
+      offer.sailing_id,
+      sailing.trip,
+      plate_key(offer.plate),
+      tx.now,
+    )
+}
+
+// The offers that a new one replaces don't count.
+fn check_has_room(db: State, tx: Tx, sailing_id: Str, plate: Str) {
+  own = db.offers.count_by(it => it.dispatcher, (tx.user_id, sailing_id))
+  replaced = db.offers.count_by(it => it.aside, (tx.user_id, sailing_id, plate_key(plate)))
+  if own - replaced >= max_offers_on_a_sailing {
+    fail calls.invalid("You can offer up to {max_offers_on_a_sailing} trucks on one sailing.")
+  }
 }
 
 pub fn tidy_plate(typed: Plate) -> Plate {

@@ -14,8 +14,9 @@ import ./desk { Market, column, figures }
 import ./limits { set_limit }
 import ./main { play_with }
 import ./offer { Offer, OfferIndexes, Plate }
-import ./offers { terms_of }
+import ./offers { offer_truck, terms_of }
 import ./people { invited }
+import ./putting_back { refusal_of, set_aside }
 import ./sailing { Acceptance, Need, Outcome, Trip }
 import ./state { UserName, store_options }
 import ./vetting { bid_of }
@@ -215,6 +216,17 @@ test "an offer that an earlier release set aside can be put back" with scenarios
     office.click("Put back BO 1")
     expect market.proposed_plates() == ["AN 2", "BO 1"]
     expect figures(office) == ["€410", "2", "32 m", "2 m"]
+  })
+}
+
+test "a truck that an earlier release let its dispatcher repeat stands once, until both are replaced"
+    with scenarios {
+  offers: List<(Plate, Int)> = [("BO 1", 210), ("BO-1", 300)]
+  play_on([OldPosting { departs: 5, next_boat: 9, offers, set_aside: "BO 1" }], market => {
+    expect refusal_of(market, bid_of(market, "BO 1")).contains("has another offer")
+    set_aside(market, "BO-1")
+    _ = offer_truck(market.bo, market.sailing, "BO1", 17, 400)
+    expect market.review().offers.map(it => it.plate) == ["BO1"]
   })
 }
 

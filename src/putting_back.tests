@@ -179,8 +179,7 @@ test "an offer isn't put back while its truck has another offer, or waits" with 
       (post_at(market, "15:00", "18:30"), "BO 1 is already on offer on an overlapping posting.")
     }
 
-    dispatcher = if each(true, false) { copy market.bo } else { copy market.ann }
-    _ = offer_truck(dispatcher, other.sailing, "BO-1", 15, 1)
+    _ = offer_truck(market.ann, other.sailing, "BO-1", 15, 1)
     expect refusal_of(market, bid) == why
     set_aside(other, "BO-1")
     put_back(market, "BO 1")
@@ -341,7 +340,7 @@ test "a dispatcher changes and withdraws an offer that comes and goes" with scen
 test "an officer is shown why an offer can't be put back" with scenarios, test_tabs {
   play(() => {
     market = mistaken_market()
-    _ = offer_truck(market.bo, market.sailing, "BO 1", 19, 210)
+    _ = offer_truck(market.ann, market.sailing, "BO 1", 19, 210)
     office = market.open_for(market.officer)
     office.click("Put back BO 1")
     expect office.has_text(css("body"), "BO 1 has another offer on this sailing.")

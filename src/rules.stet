@@ -144,13 +144,65 @@ pub fn new_offers_leave_no_older_one(before: State, after: State, now: Moment) -
     (none, some(stored)) = (old_row, new_row) else return true
     offer = unsealed(stored)
     sailing = after.sailings.get(offer.sailing_id) else return false
-    overlapping(after, sailing.trip).all(((posting_id, posting)) => {
-      own = after.offers.all_with_key(it => it.dispatcher, (stored.owner, posting_id)).to_list()
-      not posting.is_open(now) or own.all(((other_id, other)) => {
-        other_id == id or plate_key(unsealed(other).plate) != plate_key(offer.plate)
-      })
-    })
+    is_only_own_offer_of(after, id, stored.owner, sailing.trip, plate_key(offer.plate), now)
   })
+}
+
+pub fn is_only_own_offer_of(
+  db: State,
+  id: Str,
+  dispatcher_id: Str,
+  trip: Trip,
+  truck: Str,
+  now: Moment,
+) -> Bool {
+  claim result == every other_id: Text {
+    if standing.is_own_nearby(db, other_id, dispatcher_id, trip, truck, now) { other_id == id }
+  }
+
+  postings = overlapping(db, trip)
+  for done, (posting_id, posting) in postings {
+    invariant every other_id: Text {
+      if standing.is_own_nearby(db, other_id, dispatcher_id, trip, truck, now) and other_id != id {
+        every i in 0..done {
+          standing.saved_offer(db, other_id)?.sailing_id != postings[i].0
+        }
+      }
+    }
+
+    if not posting.is_open(now) { continue }
+    if other_own_offer(db, id, dispatcher_id, posting_id, truck) is not none { return false }
+  }
+
+  true
+}
+
+fn other_own_offer(db: State, id: Str, dispatcher_id: Str, sailing_id: Str, truck: Str) -> Text? {
+  claim if result is some(other_id) {
+    other_id != id
+      and standing.is_own_on(db, other_id, dispatcher_id, sailing_id)
+      and standing.saved_offer(db, other_id) is some(offer)
+      and plate_key(offer.plate) == truck
+  } else {
+    every other_id: Text {
+      if standing.is_own_on(db, other_id, dispatcher_id, sailing_id)
+          and standing.saved_offer(db, other_id) is some(offer)
+          and plate_key(offer.plate) == truck {
+        other_id == id
+      }
+    }
+  }
+
+  rows = db.offers.all_with_key(it => it.dispatcher, (dispatcher_id, sailing_id)).to_list()
+  prove every other_id: Text {
+    if standing.is_own_on(db, other_id, dispatcher_id, sailing_id) {
+      rows.any(row => row.0 == other_id)
+    }
+  }
+
+  rows.first_where(
+    ((other_id, stored)) => other_id != id and plate_key(unsealed(stored).plate) == truck
+  )?.0
 }
 
 pub fn accepted_sets_are_as_proposed(before: State, after: State) -> Bool {

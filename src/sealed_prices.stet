@@ -177,6 +177,8 @@ pub fn offering_ignores_terms(
   if outcome(() => offers.tidy_plate(plate)) is :replied(tidy)
       and one.sailings.get(id) is some(sailing) {
     truck = plate_key(tidy)
+    prove one.offers.count_by(it => it.aside, (tx.user_id, id, truck))
+      == other.offers.count_by(it => it.aside, (tx.user_id, id, truck))
     proof trucks_agree(one, other, changed_id, id, sailing.trip, truck, tx.now)
     proof offers_of_truck_agree(one, other, changed_id, id, truck)
     prove sailings.already_waits(one, sailing.trip, tidy)

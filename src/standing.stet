@@ -221,6 +221,64 @@ pub spec fn stands_elsewhere(
     and now < posting.trip.departs
 }
 
+// Whether this is that dispatcher's offer of that truck, on an open posting that overlaps this
+// trip.
+pub spec fn is_own_nearby(
+  db: State,
+  offer_id: Str,
+  dispatcher_id: Str,
+  trip: Trip,
+  truck: Str,
+  now: Moment,
+) -> Bool {
+  db.offers.row(offer_id)?.owner == dispatcher_id
+    and saved_offer(db, offer_id) is some(offer)
+    and plate_key(offer.plate) == truck
+    and db.sailings.row(offer.sailing_id) is some(posting)
+    and posting.trip.overlaps(trip)
+    and posting.outcome is none
+    and now < posting.trip.departs
+}
+
+// Whether it's also set aside, so that their new offer of that truck replaces it.
+pub spec fn is_replaced(
+  db: State,
+  offer_id: Str,
+  dispatcher_id: Str,
+  trip: Trip,
+  truck: Str,
+  now: Moment,
+) -> Bool {
+  opaque
+
+  is_own_nearby(db, offer_id, dispatcher_id, trip, truck, now)
+    and saved_offer(db, offer_id) is some(offer)
+    and offer.set_aside is not none
+}
+
+// The truck doesn't wait for this trip, this is its only offer that stands, and its dispatcher has
+// no other that could be put back.
+pub spec fn is_alone(
+  db: State,
+  id: Str,
+  dispatcher_id: Str,
+  sailing_id: Str,
+  trip: Trip,
+  truck: Str,
+  now: Moment,
+) -> Bool {
+  every other: Text { not holds_truck(db, other, trip, truck) }
+    and every other: Text {
+      not stands_elsewhere(db, other, sailing_id, trip, truck, now)
+    }
+    and every other: Text {
+      if offers_truck(db, other, sailing_id, truck) { other == id }
+    }
+    and every other: Text {
+      if is_own_nearby(db, other, dispatcher_id, trip, truck, now) { other == id }
+    }
+}
+
 // Whether this offer is in a set that was accepted on a posting that overlaps this trip.
 pub spec fn waits_for(db: State, offer_id: Str, trip: Trip) -> Bool {
   any posting_id: Text {

@@ -148,3 +148,33 @@ pub proof fn owes_more(set: [Bid], db: State, earlier: Sailing, later: Sailing) 
   require accepted_ids(later) == accepted_ids(earlier) + set.map(bid => bid.id)
   claim owed_on(db, later) == owed_on(db, earlier) + cost(set)
 }
+
+// If a truck was free, and its new offer has replaced what it should, that offer is its only one.
+pub proof fn new_offer_is_alone(
+  before: State,
+  after: State,
+  id: Text,
+  dispatcher_id: Str,
+  sailing_id: Str,
+  trip: Trip,
+  truck: Str,
+  now: Moment,
+) {
+  require identical(after.sailings, before.sailings),
+    saved_offer(after, id)?.sailing_id == sailing_id
+  require every other: Text {
+    not offers_truck(before, other, sailing_id, truck)
+      and not stands_elsewhere(before, other, sailing_id, trip, truck, now)
+  }
+
+  require every other: Text {
+    other == id
+      or after.offers.row(other) is none
+      or (identical(after.offers.row(other), before.offers.row(other))
+        and not is_replaced(before, other, dispatcher_id, trip, truck, now))
+  }
+
+  require every other: Text { not holds_truck(before, other, trip, truck) }
+  require before.sailings.row(sailing_id) is some(sailing) and not is_in_a_set_of(sailing, id)
+  claim is_alone(after, id, dispatcher_id, sailing_id, trip, truck, now)
+}
