@@ -6,7 +6,7 @@ import server/members
 import server/private_rows { Private }
 import server/rules
 import server/saved_state
-import server/scenarios { main_host, start }
+import server/scenarios { checkpoint, main_host, start, wait }
 import server/store
 import ./account { joined, signed_in }
 import ./decisions { accept_set, status_of }
@@ -17,6 +17,7 @@ import ./offer { Offer, OfferIndexes, Plate }
 import ./offers { offer_truck, terms_of }
 import ./people { invited }
 import ./putting_back { refusal_of, set_aside }
+import ./result_mail { mail_to }
 import ./sailing { Acceptance, Need, Outcome, Trip }
 import ./state { UserName, store_options }
 import ./vetting { bid_of }
@@ -227,6 +228,16 @@ test "a truck that an earlier release let its dispatcher repeat stands once, unt
     set_aside(market, "BO-1")
     _ = offer_truck(market.bo, market.sailing, "BO1", 17, 400)
     expect market.review().offers.map(it => it.plate) == ["BO1"]
+  })
+}
+
+test "a plate that was saved with a line break is accepted, and mailed on one line" with scenarios {
+  play_on([OldPosting { departs: 5, next_boat: 9, offers: [("A\nB 2", 210)] }], market => {
+    since = checkpoint()
+    accept_set(market, market.proposal())
+    wait(1m)
+    expect mail_to("bo", since)[1]
+      == "A B 2 waits for the boat on 1 Mar at 18:00 UTC. You're owed €210.00."
   })
 }
 

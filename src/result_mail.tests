@@ -51,6 +51,18 @@ test "each dispatcher is mailed about their own trucks, and nobody else's" with 
   })
 }
 
+test "a line break in a plate is saved as a space, so it can't begin a line of the mail"
+    with scenarios {
+  play(() => {
+    (market, since) = (first_posting(), checkpoint())
+    hold_back(market, "A\nB 2")
+    wait(1m)
+    expect market.proposed_plates() == ["A B 2"]
+    expect mail_to("bo", since)[1]
+      == "A B 2 waits for the boat on 1 Mar at 18:30 UTC. You're owed €210.00."
+  })
+}
+
 test "a letter waits for a relay that's down" with scenarios {
   play(() => {
     market = usual_market()

@@ -1,0 +1,224 @@
+#!/usr/bin/env python3
+"""Starts the built server, and measures where Chromium draws each character of a plate.
+
+A scene can only read a page's text in the order that it's stored. An Arabic letter changes the
+order that it's drawn in, and that of the digits around it.
+"""
+import contextlib
+import datetime
+import json
+import os
+import re
+import shutil
+import signal
+import subprocess
+import sys
+import tempfile
+import time
+import urllib.request
+import uuid
+
+URL = os.environ["URL"]
+DAY = str(datetime.date.today() + datetime.timedelta(days=2))
+
+# Gives each place where the page draws this text, with its box and its characters from left to
+# right. A "?" stands for a gap that something else is drawn in, or for a line break.
+FIND = """(text, root = document.body) => {
+  const places = [], walker = document.createTreeWalker(root, NodeFilter.SHOW_TEXT)
+  while (walker.nextNode()) {
+    const node = walker.currentNode
+    for (let at = -1; (at = node.data.indexOf(text, at + 1)) >= 0; ) {
+      const boxes = text.split("").map((sign, i) => {
+        const range = new Range()
+        range.setStart(node, at + i)
+        range.setEnd(node, at + i + 1)
+        return { sign, ...range.getBoundingClientRect().toJSON() }
+      }).sort((a, b) => a.left - b.left)
+      if (boxes.every(box => box.width == 0) || node.parentElement.closest(".sr-only")) continue
+      const touches = (a, b) => !a || (b.left - a.right < 1.5 && Math.abs(b.top - a.top) < 8)
+      places.push({
+        order: boxes.map((box, i) => (touches(boxes[i - 1], box) ? "" : "?") + box.sign).join(""),
+        left: boxes[0].left, right: boxes.at(-1).right, top: boxes[0].top,
+      })
+    }
+  }
+  return places
+}"""
+
+# The same, for a paragraph that has nothing but `whole` in it.
+FIND_IN = f"""(text, whole) => {{
+  const paragraph = document.body.appendChild(document.createElement("p"))
+  paragraph.textContent = whole
+  paragraph.style.whiteSpace = "nowrap"
+  const places = ({FIND})(text, paragraph)
+  paragraph.remove()
+  return places
+}}"""
+
+
+def until(what, get):
+    deadline = time.monotonic() + 60
+    while not (found := get()):
+        assert time.monotonic() < deadline, f"gave up waiting for {what}"
+        time.sleep(0.05)
+    return found
+
+
+class Person:
+    def __init__(self):
+        self.cookies = urllib.request.HTTPCookieProcessor()
+        self.opener = urllib.request.build_opener(urllib.request.ProxyHandler({}), self.cookies)
+
+    def call(self, export, **arguments):
+        headers = {"Content-Type": "application/json", "Idempotency-Key": str(uuid.uuid4())}
+        body = json.dumps(arguments).encode()
+        request = urllib.request.Request(f"{URL}/_calls/{export}", body, headers)
+        return json.load(self.opener.open(request, timeout=60))
+
+    def post_sailing(self, need, departs="14:00", next_boat="18:30"):
+        posting = dict(origin="Hirtshals", destination="Larvik", need=need)
+        times = dict(date=DAY, time=departs, next_date=DAY, next_time=next_boat)
+        return self.call("sailings/post", zone_name="UTC", posting=posting | times)
+
+    def offer(self, sailing, plate, meters):
+        terms = dict(meters=meters, price=200)
+        self.call("offers/add", sailing_id=sailing, plate=plate, terms=terms)
+
+
+class Server:
+    def __init__(self, stack):
+        folder = stack.enter_context(tempfile.TemporaryDirectory())
+        admin = dict(ADMIN_EMAIL="admin@example.com", ADMIN_PASSWORD="a-password")
+        settings = os.environ | admin | dict(SMTP="log", DATA=f"{folder}/data")
+        self.log = f"{folder}/log"
+        log = stack.enter_context(open(self.log, "w"))
+        process = subprocess.Popen([os.environ["PROGRAM"]], env=settings, stdout=log, stderr=log)
+        stack.enter_context(process)
+        stack.callback(process.terminate)
+        self.logged(r"ready \d+")
+
+    def logged(self, pattern):
+        return until(pattern, lambda: re.search(pattern, open(self.log).read()))
+
+    def admin(self):
+        person = Person()
+        person.call("account/sign_in", email="admin@example.com", password="a-password")
+        return person
+
+    def joined(self, name):
+        person, account = Person(), dict(name=name, email=f"{name}@example.com")
+        person.call("account/join", password="a-password", **account)
+        code = self.logged(rf'to "{name}@example.com".*\n(?:.*\n)*?.*mail: +(\w+-\w+-\w+)\n')[1]
+        person.call("account/join", password="a-password", code=code, **account)
+        return person
+
+
+class Browser:
+    """Chromium, which reads commands on descriptor 3 and answers on 4."""
+
+    def __init__(self, stack, chromium):
+        profile = stack.enter_context(tempfile.TemporaryDirectory(ignore_cleanup_errors=True))
+        flags = ["--headless", "--no-sandbox", "--lang=en-US", f"--user-data-dir={profile}"]
+        piped = 'exec "$@" --remote-debugging-pipe 3<&0 4>&1 >/dev/null 2>&1 </dev/null'
+        pipes = dict(stdin=subprocess.PIPE, stdout=subprocess.PIPE)
+        self.process = subprocess.Popen(["sh", "-c", piped, "sh", chromium, *flags], **pipes)
+        stack.enter_context(self.process)  # It ends when its pipe is closed.
+        self.unread, self.session = b"", {}
+
+    def send(self, method, **params):
+        command = dict(id=1, method=method, params=params, **self.session)
+        self.process.stdin.write(json.dumps(command).encode() + b"\0")
+        self.process.stdin.flush()
+        while True:
+            while b"\0" not in self.unread:
+                self.unread += self.process.stdout.read1() or sys.exit("Chromium has ended")
+            text, self.unread = self.unread.split(b"\0", 1)
+            if "id" in (reply := json.loads(text)):
+                assert "result" in reply, reply
+                return reply["result"]
+
+    def run(self, function, *arguments):
+        call = f"({function})(...{json.dumps(arguments)})"
+        reply = self.send("Runtime.evaluate", expression=call, returnByValue=True)
+        assert "exceptionDetails" not in reply, reply
+        return reply["result"].get("value")
+
+    def open(self, person, path, showing):
+        """Opens a tab, in a context that has only this person's cookies."""
+        self.session = {}
+        context = self.send("Target.createBrowserContext")
+        target = self.send("Target.createTarget", url="about:blank", **context)
+        self.session = self.send("Target.attachToTarget", flatten=True, **target)
+        self.show_as("screen")
+        for cookie in person.cookies.cookiejar:
+            self.send("Network.setCookie", name=cookie.name, value=cookie.value, url=URL)
+        self.send("Page.navigate", url=URL + path)
+        self.wait_for(showing)
+
+    def wait_for(self, text):
+        until(text, lambda: self.run("text => document.body?.innerText.includes(text)", text))
+
+    def click(self, label):
+        until(label, lambda: self.run("""label => {
+          const button = [...document.querySelectorAll("button")]
+            .find(it => (it.ariaLabel ?? it.innerText.trim()) == label)
+          button?.click()
+          return button != null
+        }""", label))
+
+    def show_as(self, media, width=1280):
+        self.send("Emulation.setEmulatedMedia", media=media)
+        size = dict(width=width, height=900, deviceScaleFactor=1, mobile=False)
+        self.send("Emulation.setDeviceMetricsOverride", **size)
+
+    def check(self, where, plates):
+        """Each of these plates is drawn, and everywhere just as it is when it stands alone."""
+        for plate in plates:
+            alone = self.run(FIND_IN, plate, plate)[0]["order"]
+            drawn = {place["order"] for place in self.run(FIND, plate)}
+            if drawn != {alone}:
+                problems.append(f"{where}: {alone!a} is drawn as {sorted(drawn)!a}")
+
+
+problems = []
+
+
+def moroccan_trucks_wait(browser, officer, bo):
+    trucks = {"12345-\u0623-6": 17, "67890-\u0628-1": 15, "24680-\u062f-40": 16}
+    sailing = officer.post_sailing(48)
+    for plate, meters in trucks.items():
+        bo.offer(sailing, plate, meters)
+    browser.open(officer, f"/sailings/{sailing}", "The cheapest set")
+    browser.click("Accept this set")
+    browser.click("Accept")
+    browser.wait_for("Print for the ramp")
+
+    browser.show_as("print")
+    browser.check("the printout", trucks)
+    for plate, meters in trucks.items():
+        line, length = browser.run(FIND, plate)[-1], browser.run(FIND, f"{meters} m")[-1]
+        if length["left"] < line["right"] or abs(length["top"] - line["top"]) > 8:
+            problems.append(f"the printout: {meters} m isn't to the right of {plate!a}")
+
+    browser.open(bo, f"/sailings/{sailing}", "You're owed \u20ac600.")
+    browser.check("the dispatcher's message", trucks)
+
+
+def main():
+    chromium = shutil.which("chromium") or shutil.which("chromium-browser")
+    if not chromium:
+        with open(os.environ["SKIP_FILE"], "w") as reason:
+            return reason.write("Chromium isn't installed.")
+
+    signal.signal(signal.SIGALRM, lambda *_: sys.exit("Chromium didn't answer in time"))
+    signal.alarm(300)
+    with contextlib.ExitStack() as stack:
+        server, browser = Server(stack), Browser(stack, chromium)
+        officer, bo = server.admin(), server.joined("bo")
+        moroccan_trucks_wait(browser, officer, bo)
+    if problems:
+        sys.exit("\n".join(problems))
+
+
+if __name__ == "__main__":
+    main()
