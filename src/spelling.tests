@@ -99,3 +99,14 @@ test "no invisible character makes a difference, or is saved in a plate" {
     expect tidy_plate("-{character}") fails _
   }
 }
+
+// Unicode's own tables say which characters are controls, and which separate lines or paragraphs.
+test "every control character or line break in a plate is saved as a space" {
+  for code in 0..0x3000 {
+    character = Char.of(u32(code)) else continue
+    if unicode.category(character).label is not "Cc" | "Zl" | "Zp" { continue }
+    expect tidy_plate("{character}A{character}B 2{character}") == "A B 2"
+  }
+
+  expect tidy_plate("A\r\nB 2") == "A B 2"
+}

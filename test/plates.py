@@ -82,7 +82,11 @@ class Person:
 
     def offer(self, sailing, plate, meters):
         terms = dict(meters=meters, price=200)
-        self.call("offers/add", sailing_id=sailing, plate=plate, terms=terms)
+        return self.call("offers/add", sailing_id=sailing, plate=plate, terms=terms)
+
+    def withdraw(self, sailing, offer_id):
+        offers = self.call("offers/on_sailing", sailing_id=sailing)
+        self.call("offers/withdraw", seen=next(it for it in offers if it["id"] == offer_id))
 
 
 class Server:
@@ -123,7 +127,7 @@ class Browser:
         pipes = dict(stdin=subprocess.PIPE, stdout=subprocess.PIPE)
         self.process = subprocess.Popen(["sh", "-c", piped, "sh", chromium, *flags], **pipes)
         stack.enter_context(self.process)  # It ends when its pipe is closed.
-        self.unread, self.session = b"", {}
+        self.unread, self.session, self.context = b"", {}, {}
 
     def send(self, method, **params):
         command = dict(id=1, method=method, params=params, **self.session)
@@ -144,37 +148,54 @@ class Browser:
         return reply["result"].get("value")
 
     def open(self, person, path, showing):
-        """Opens a tab, in a context that has only this person's cookies."""
+        """Replaces the tab with one that has only this person's cookies."""
         self.session = {}
-        context = self.send("Target.createBrowserContext")
-        target = self.send("Target.createTarget", url="about:blank", **context)
+        if self.context:
+            self.send("Target.disposeBrowserContext", **self.context)
+        self.context = self.send("Target.createBrowserContext")
+        target = self.send("Target.createTarget", url="about:blank", **self.context)
         self.session = self.send("Target.attachToTarget", flatten=True, **target)
         self.show_as("screen")
         for cookie in person.cookies.cookiejar:
             self.send("Network.setCookie", name=cookie.name, value=cookie.value, url=URL)
         self.send("Page.navigate", url=URL + path)
-        self.wait_for(showing)
+        until(showing, lambda: self.shows(showing))
 
-    def wait_for(self, text):
-        until(text, lambda: self.run("text => document.body?.innerText.includes(text)", text))
+    def shows(self, text):
+        return self.run("text => document.body?.innerText.includes(text)", text)
 
-    def click(self, label):
-        until(label, lambda: self.run("""label => {
-          const button = [...document.querySelectorAll("button")]
-            .find(it => (it.ariaLabel ?? it.innerText.trim()) == label)
-          button?.click()
-          return button != null
-        }""", label))
+    def do_until(self, showing, step):
+        """The server draws the first screen, and a step is lost if the script hasn't come yet."""
+
+        def attempt():
+            step()
+            return any(time.sleep(0.05) or self.shows(showing) for _ in range(20))
+
+        until(showing, attempt)
+
+    def click(self, label, showing):
+        self.do_until(showing, lambda: self.run("""label => [...document.querySelectorAll("button")]
+          .find(it => (it.ariaLabel ?? it.innerText.trim()) == label)?.click()""", label))
+
+    def open_suggestions(self, showing):
+        def press_down():
+            self.run("() => document.querySelector('[role=combobox]').focus()")
+            self.send("Input.dispatchKeyEvent", type="keyDown", key="ArrowDown")
+
+        self.do_until(showing, press_down)
 
     def show_as(self, media, width=1280):
         self.send("Emulation.setEmulatedMedia", media=media)
         size = dict(width=width, height=900, deviceScaleFactor=1, mobile=False)
         self.send("Emulation.setDeviceMetricsOverride", **size)
 
+    def alone(self, plate):
+        return self.run(FIND_IN, plate, plate)[0]["order"]
+
     def check(self, where, plates):
         """Each of these plates is drawn, and everywhere just as it is when it stands alone."""
         for plate in plates:
-            alone = self.run(FIND_IN, plate, plate)[0]["order"]
+            alone = self.alone(plate)
             drawn = {place["order"] for place in self.run(FIND, plate)}
             if drawn != {alone}:
                 problems.append(f"{where}: {alone!a} is drawn as {sorted(drawn)!a}")
@@ -189,9 +210,8 @@ def moroccan_trucks_wait(browser, officer, bo):
     for plate, meters in trucks.items():
         bo.offer(sailing, plate, meters)
     browser.open(officer, f"/sailings/{sailing}", "The cheapest set")
-    browser.click("Accept this set")
-    browser.click("Accept")
-    browser.wait_for("Print for the ramp")
+    browser.click("Accept this set", "Hold back")
+    browser.click("Accept", "Print for the ramp")
 
     browser.show_as("print")
     browser.check("the printout", trucks)
@@ -202,6 +222,78 @@ def moroccan_trucks_wait(browser, officer, bo):
 
     browser.open(bo, f"/sailings/{sailing}", "You're owed \u20ac600.")
     browser.check("the dispatcher's message", trucks)
+
+
+# Letters that run from right to left come first, last and in the middle, with both kinds of
+# digit. Each plate also has somewhere for a line to break.
+PLATES = [
+    "11-\u0623-2",
+    "\u0628 345 67",
+    "89 101 \u062f",
+    "\u0637 \u0635 \u0661\u0662\u0663",
+    "45-678 \u05de-9",
+    "\u05e6-12 (AB)",
+    "K-OM 123 456-78",
+    "GÖ X 9 8 7 6 5 4",
+]
+
+
+def every_screen(browser, officer, bo, ann):
+    def check(where, plates=PLATES):
+        for width in [1280, 900, 600, 390, 320]:
+            browser.show_as("screen", width)
+            browser.check(f"{where}, {width} px wide", plates)
+
+    def check_notice(label, notice, plate):
+        browser.click(f"{label} {plate}", notice)
+        check(f"the notice after {label}", [plate])
+
+    sailing = officer.post_sailing(1000, "19:00", "22:00")
+    delayed = officer.post_sailing(17, "20:00", "22:00")
+    for plate in PLATES:
+        bo.offer(sailing, plate, 17)
+    browser.open(bo, f"/sailings/{delayed}", "Offer a truck")
+    browser.open_suggestions(PLATES[0])
+    check("the suggested trucks")
+
+    for plate in PLATES:
+        browser.open(officer, f"/sailings/{sailing}", "The offers fall short")
+        browser.click(f"Set aside {plate}", "aside?")
+        check("setting an offer aside", [plate])
+        browser.send("Input.insertText", text="Not booked")
+        browser.click("Set it aside", "Put back")
+        rival = ann.offer(delayed, plate, 17)
+        check_notice("Put back", "is already on offer", plate)
+        ann.withdraw(delayed, rival)
+        check_notice("Put back", "is on offer again", plate)
+
+    for title in browser.run("() => [...document.querySelectorAll('.truck')].map(it => it.title)"):
+        plate = next(plate for plate in PLATES if plate in title)
+        if browser.run(FIND_IN, plate, title)[0]["order"] != browser.alone(plate):
+            problems.append(f"a truck's tooltip: {title!a} is drawn out of order")
+
+    browser.click("Accept this set", "Hold back")
+    browser.click("Accept", "Print for the ramp")
+    check("the accepted sets")
+    for posting in [sailing, delayed]:
+        browser.open(officer, f"/sailings/{posting}", "The offers fall short")
+        check("the officer's screen")
+        browser.show_as("print", 700)
+        browser.check("the printout", PLATES)
+
+    browser.click("Call off the offers", "be undone")
+    browser.click("Take no offers", "No set was accepted")
+    for path, showing in [(f"/sailings/{sailing}", "will wait"), ("/my-offers", "Waits")]:
+        browser.open(bo, path, showing)
+        check(f"the screen that says {showing!r}")
+    browser.open(bo, "/", f"{len(PLATES)} trucks wait")
+    check("the dispatcher's board")
+
+    later = officer.post_sailing(17, "23:00", "23:30")
+    for plate in PLATES:
+        bo.offer(later, plate, 17)
+        browser.open(bo, f"/sailings/{later}", "On offer")
+        check_notice("Withdraw", "is no longer on offer", plate)
 
 
 def main():
@@ -216,6 +308,7 @@ def main():
         server, browser = Server(stack), Browser(stack, chromium)
         officer, bo = server.admin(), server.joined("bo")
         moroccan_trucks_wait(browser, officer, bo)
+        every_screen(browser, officer, bo, server.joined("ann"))
     if problems:
         sys.exit("\n".join(problems))
 
