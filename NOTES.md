@@ -69,6 +69,8 @@ None.
 - Of two sets that are equally good, the one that does without the latest offer is proposed. Changing an offer makes it the latest.
 - A truck is 1 to 60 m long, its price is €0.01 to €100,000, and a sailing needs 1 to 1,000 m.
 - Plates and ports are compared by their letters and digits, without case, spaces, punctuation or invisible characters. Wide letters, other scripts' digits, and the Cyrillic and Greek capitals that look like Latin ones count as the plain ones. Accents count, and O isn't 0.
+- A plate is drawn in one piece on every screen and printout, just as it is when it stands alone, whichever way its letters run.
+- A line break or other control character in a new plate is saved as a space. One that an earlier release saved is mailed as a space.
 - A plate's country isn't known, and its spaces don't count, so K-OM 123 and KO-M 123 are one truck.
 - A dispatcher who offers a plate may learn that it's on offer or waits, but not whose it is, or its price.
 - A dispatcher can have 50 offers on one sailing, counting those that were accepted, and those that are set aside until they remove or replace them.

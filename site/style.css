@@ -19,6 +19,8 @@ main > .stats { margin-bottom: 1rem }
   font: 600 .9rem/1.4 ui-monospace, monospace; color: #111; background: #fff;
   border: 1px solid #556; border-inline-start: .4rem solid #1d4fa8; border-radius: .25rem;
 }
+.plate-text { white-space: nowrap }
+
 @media print { .screen-only { display: none !important } }
 @media screen { .print-only { display: none !important } }
 

@@ -12,7 +12,7 @@ import ./roles { Role }
 import ./rules
 import ./sailing { Sailing }
 import ./sailings { already_waits, is_offered_elsewhere, standing_offers_of }
-import ./spelling { visible }
+import ./spelling { on_one_line, visible }
 import ./standing
 import ./state { State }
 
@@ -185,7 +185,7 @@ pub fn tidy_plate(typed: Plate) -> Plate {
   }
 
   // A capital can take more characters than its small letter does.
-  shown = visible(typed)
+  shown = on_one_line(visible(typed))
   Plate.of(unicode.upper(unicode.trim(shown))) else shown
 }
 

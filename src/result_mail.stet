@@ -12,6 +12,7 @@ import ./mail_settings { Mailer }
 import ./offer { OfferRow }
 import ./sailing { Sailing }
 import ./sailings { already_waits }
+import ./spelling { on_one_line }
 import ./state { database, State }
 
 // A letter is written as the set is accepted, so that sending it needs no access to the offers.
@@ -77,7 +78,8 @@ table subject_for(is_waiting: Bool, was_told_to_wait: Bool) -> Str {
 }
 
 fn line_about(row: OfferRow, sailing: Sailing) -> Line {
-  (plate, trip) = (row.offer.plate, sailing.trip)
+  // An earlier release could save a plate with a line break.
+  (plate, trip) = (on_one_line(row.offer.plate), sailing.trip)
   if not sailing.holds(row.id) {
     return Line { text: "{plate} wasn't chosen, and keeps its booking.\n", sails: plate }
   }

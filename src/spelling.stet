@@ -26,6 +26,17 @@ pub fn visible(text: Str) -> Text {
   shown
 }
 
+// Puts a space in place of each line break or other control character.
+pub fn on_one_line(text: Str) -> Text {
+  var line = ""
+  for character in text.replace("\r\n", "\n").chars {
+    is_control = unicode.category(character) is :control | :line_separator | :paragraph_separator
+    line.push_char(if is_control { ' ' } else { character })
+  }
+
+  line
+}
+
 // These are the small Cyrillic and Greek letters whose capitals look like Latin ones. Plates in
 // Bulgaria, Ukraine and Greece are made of them, and get typed on either keyboard.
 table in_latin(letter: Char) -> Char {

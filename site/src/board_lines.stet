@@ -1,9 +1,8 @@
 // The line on a sailing's card that says how it stands for the reader. The cards share one request.
-import locale
 import ../../src/board
 import ../../src/plan { Plan }
 import ../../src/sailings { Notice }
-import ./parts { StatusBadge, price_text }
+import ./parts { PlateList, StatusBadge, price_text }
 
 pub view OfficerLine(notice: Notice) {
   live lines = Server.board.for_officer()
@@ -60,7 +59,7 @@ pub view DispatcherLine(notice: Notice) {
     </small>
   } else if not line.waiting.is_empty() {
     <span class="badge success">{line.waiting.size.with_noun("truck waits", "trucks wait")}</span>
-    <small>{locale.list(line.waiting)}</small>
+    <small><PlateList plates={line.waiting}/></small>
   } else {
     <StatusBadge status={notice.status}/>
     <small>"None of your trucks waits"</small>

@@ -1,5 +1,6 @@
 // A lane of the car deck from above, drawn to scale, with a ruler for the meters that are needed.
 import ../../src/desk { ListedOffer }
+import ./parts { isolated }
 
 pub view Lane(trucks: List<ListedOffer>, need: Int) {
   freed = trucks.sum(truck => truck.bid.meters)
@@ -10,7 +11,7 @@ pub view Lane(trucks: List<ListedOffer>, need: Int) {
         <div
           class="truck"
           style.flex-grow="{truck.bid.meters}"
-          title="{truck.plate}, {truck.bid.meters} m"
+          title="{isolated(truck.plate)}, {truck.bid.meters} m"
         >
           <div class="trailer"><b>{truck.plate}</b><span>"{truck.bid.meters} m"</span></div>
           <div class="cab"></div>

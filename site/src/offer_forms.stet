@@ -7,6 +7,7 @@ import ../../share/money { currency_sign }
 import ../../src/offer { Terms }
 import ../../src/offers { KnownTruck, OwnOffer }
 import ./layout { Field }
+import ./parts { PlateText }
 
 pub view NewOfferForm(sailing_id: Text, on_offer: List<Text>) {
   var draft = Draft<Terms>.blank()
@@ -43,7 +44,9 @@ pub view NewOfferForm(sailing_id: Text, on_offer: List<Text>) {
           on.input={@plate = value}
           on.pick={fill_in(value)}
         >
-          view row(truck) { "{truck.plate} · {truck.meters} m" }
+          view row(truck) {
+            <span><PlateText plate={truck.plate}/>" · {truck.meters} m"</span>
+          }
         </Combobox>
       </label>
     </div>

@@ -7,7 +7,7 @@ import ../../src/offers { OwnOffer }
 import ../../src/sailings { Notice }
 import ../../src/waiting { OwnTruck }
 import ./offer_forms { NewOfferForm, OfferEditor }
-import ./parts { FateBadge, PlateTag, plates_text, price_text }
+import ./parts { FateBadge, PlateList, PlateTag, price_text }
 import ./trip_text
 
 // `offers` are on this posting, and `waiting` is for every posting that overlaps it.
@@ -50,12 +50,13 @@ pub view OwnOffers(notice: Notice, offers: List<OwnOffer>, waiting: List<OwnTruc
 view WaitingTrucks(notice: Notice, waiting: List<OwnTruck>) {
   for next_boat in Set.of(waiting.map(truck => truck.hold.next_boat)) key next_boat {
     trucks = waiting.filter(truck => truck.hold.next_boat == next_boat)
-    plates = plates_text(trucks.map(truck => truck.plate))
     owed = Money.units(trucks.sum(truck => truck.price.units))
 
     <div class="alert result success" role="status">
       <hgroup>
-        <h2>"{plates} will wait for the next boat"</h2>
+        <h2>
+          <PlateList plates={trucks.map(truck => truck.plate)}/>" will wait for the next boat"
+        </h2>
         <p>
           "It leaves on {trip_text.day_and_clock(notice.trip, next_boat)}. You're owed {price_text(owed)}."
         </p>

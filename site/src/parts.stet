@@ -45,7 +45,22 @@ pub view StatusBadge(status: Status) {
   </span>
 }
 
+// Draw a plate that's among other words with this. An Arabic or Hebrew letter in it would otherwise
+// change places with the digits and plates beside it.
+pub view PlateText(plate: Str) { <bdi class="plate-text" dir="ltr">{plate}</bdi> }
+
+// The same, for a tooltip, which can't hold an element. The marks aren't drawn.
+pub fn isolated(plate: Str) -> Text {
+  if plate.is_ascii() { Text(plate) } else { "\u{2066}{plate}\u{2069}" }
+}
+
 // An earlier release could accept a truck twice for one boat, and this names it once.
-pub fn plates_text(plates: [Text]) -> Text {
-  locale.list(plates.group_by(plate => copy plate).keys())
+pub view PlateList(plates: List<Text>) {
+  named = plates.group_by(plate => copy plate).keys()
+  pattern = locale.list(named.map(_ => "#"))
+
+  for i, words in pattern.split('#').list() key i {
+    {words}
+    if named.get(i) is some(plate) { <PlateText plate={plate}/> }
+  }
 }

@@ -5,6 +5,7 @@ import widgets/toasts
 import ../../src/desk { ListedOffer }
 import ../../src/vetting
 import ./layout { Field }
+import ./parts { PlateText }
 
 pub view SetAsideButton(offer: ListedOffer) {
   live decision = calls.deciding_on(offer.bid)
@@ -16,7 +17,7 @@ pub view SetAsideButton(offer: ListedOffer) {
   if @is_asking {
     <dialog.Dialog aria-label="Set an offer aside" class="set-aside" on.close={@is_asking = false}>
       <form on.submit={await Server.vetting.set_aside(@decision.seen, form)}>
-        <h2>"Set {offer.plate} aside?"</h2>
+        <h2>"Set " <PlateText plate={offer.plate}/> " aside?"</h2>
         <p class="muted">
           "It's left out of the cheapest set. Its dispatcher sees your reason, and can offer the truck again."
         </p>

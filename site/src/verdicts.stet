@@ -7,7 +7,7 @@ import ../../src/desk { AcceptedSet, Review }
 import ../../src/plan { Obstacle, Plan, Proposal }
 import ../../src/sailings { Notice }
 import ./lane { Lane }
-import ./parts { plates_text, price_text }
+import ./parts { PlateList, price_text }
 import ./trip_text
 
 pub view ProposedSet(notice: Notice, review: Review, plan: Plan) {
@@ -98,7 +98,7 @@ pub view Accepted(notice: Notice, review: Review) {
     <ul class="list sets screen-only">
       for i, set in review.sets key i {
         <li>
-          <div>{plates_text(set.plates)}<small>{accepted_text(notice, set)}</small></div>
+          <div><PlateList plates={set.plates}/><small>{accepted_text(notice, set)}</small></div>
           <b>"{set.freed} m for {price_text(set.total)}"</b>
         </li>
       }
