@@ -55,6 +55,7 @@ None.
 
 ### Sealed prices
 - Nobody offers on a sailing whose prices their account could see as an officer. Someone who stops being an officer or an admin can't offer on any sailing that was open at that moment, and is told why when they try. Later postings are open to them.
+- While someone is disabled, they're never shown a price that has been offered since. An officer's request that's still on its way when they're disabled or demoted is refused.
 - A dispatcher never sees a rival's price, nor the total, before or after the decision.
 - Nothing that a dispatcher is shown depends on the limit or a rival's price, except through which trucks an officer has accepted. So they aren't told whether their truck is in the proposed set, since they could find a rival's price by trying their own.
 

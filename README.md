@@ -44,6 +44,7 @@ These are about the server, and hold for every call that returns. They take Stet
   - Once a set is accepted, which trucks were chosen and the meters that remain do tell you something about the prices and the limit, as in any auction.
   - Offering a plate tells you whether it's already on offer, or already waits.
 - **Disabling someone, or making them an officer, leaves them no standing offer on an open sailing.** That they can't make one just afterward is only tested. (src/people.stet)
+- **The officers' board, a sailing's offers and the history are only sent to someone who is still an officer, and isn't disabled, once the prices have been read.** That the list of people and the mutations are refused too is only tested. (src/access.stet, src/board.stet, src/desk.stet, src/history.stet)
 - **Someone who stops being an officer can't offer on a sailing that was open then.** It's proved that a demotion records those sailings, and that no offer of theirs is then made or put back on one. Telling which changes of role are demotions is only tested, and so is that the record lasts. (src/people.stet, src/main.stet, src/state.stet)
 - **No mutation or job can break these rules** (src/state.stet). They're about each change, so they don't cover rows that another release saved.
   - Only an officer posts or changes a sailing or its limit, though one lapses by itself at its departure. Its route, times and note never change.

@@ -1,14 +1,18 @@
 // Who may see and do what. Queries and mutations get their rows from these functions, and don't
 // test the user themselves. An export that's only for officers takes `Staff`.
 import calls
-import server/backend { Staff, Tx, User }
+import error
+import server/backend { Request, Staff, Tx, User }
+import server/marks
+import server/members { Members }
 import server/private_rows { Private }
+import server/saved_state
 import ./offer { Offer, OfferRow }
 import ./roles { Role }
 import ./rules
 import ./sailing { Sailing }
 import ./standing
-import ./state { State }
+import ./state { database, State }
 
 pub fn is_officer(user: User) -> Bool { user.role >= Role.officer.rank() }
 
@@ -46,10 +50,36 @@ pub fn check_dispatcher_may_offer(db: State, tx: Tx, row: OfferRow) {
   }
 }
 
-// A query's `Staff` is from when the call began. If that's held open past a demotion, it could read
-// the prices of a later posting. The store refuses such a mutation by itself.
-pub fn check_still_officer(db: State, staff: Staff) {
-  if db.former_officers.has(staff.id) { fail calls.forbidden("You're no longer an officer.") }
+// Every query for officers reads through this. Its `Staff` is from when the request began, and the
+// caller can hold that open until they've been disabled or demoted. The store refuses such a
+// mutation by itself.
+pub fn read_as_officer<T: Copy + Owned, E: Copy>(
+  staff: Staff,
+  request: Request,
+  read: pure fn(State) -> T fails E | error.Error allowing marks.Rows,
+) -> T {
+  // No price in the answer is newer than the account that's checked.
+  claim before saved_state.Database<State>.state(_) {
+    not saved_state.Database<State>.members(_) called
+  }
+
+  answer = database.read(request, db => read(db))
+  check_still_officer(database.members(), staff)
+  answer
+}
+
+fn check_still_officer(accounts: Members, staff: Staff) {
+  claim succeeds == is_still_officer(accounts, staff)
+
+  member = accounts.get(staff.id) else fail calls.refusal(:signed_out)
+  if member.disabled { fail calls.refusal(:signed_out) }
+  if member.role < Role.officer.rank() { fail calls.forbidden("You're no longer an officer.") }
+}
+
+pub spec fn is_still_officer(accounts: Members, staff: Staff) -> Bool {
+  accounts.get(staff.id) is some(member)
+    and not member.disabled
+    and member.role >= Role.officer.rank()
 }
 
 // An officer only has offers from when they were a dispatcher, and `people.set_role` sets those

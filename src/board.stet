@@ -1,5 +1,6 @@
 // What the board adds to each sailing, for an officer and for a dispatcher.
-import server/backend { Now, Staff, User }
+import server/backend { Now, Request, Staff, User }
+import server/saved_state
 import ./access
 import ./desk { Verdict, accepted_so_far, verdict_on }
 import ./offer { OfferRow, plate_key }
@@ -12,16 +13,31 @@ import ./waiting { OwnTruck, own_trucks }
 
 pub data OfficerLine { sailing_id: Text, offer_count: Int, verdict: Verdict, so_far: Proposal }
 
-export query for_officer(staff: Staff, db: State, now: Now) -> List<OfficerLine> {
-  claim fails == db.former_officers.has(staff.id)
+export query for_officer(staff: Staff, request: Request, now: Now) -> List<OfficerLine> {
   claim if succeeds {
-    every line in result {
-      line.verdict.is_right(db, line.sailing_id, now)
-        and standing.is_all_accepted(line.so_far, db, line.sailing_id)
-    }
+    last saved_state.Database<State>.members(_) returned saved
+      and access.is_still_officer(saved.value, staff)
   }
 
-  access.check_still_officer(db, staff)
+  // It sends just what `officer_lines` made, from the store's own rows and this call's time.
+  claim if succeeds {
+    any officer_lines(_, _, _) returned made { identical(made, result) }
+  }
+
+  claim before officer_lines(_, db, at) {
+    at == now
+      and any saved_state.Database<State>.state(_) returned saved { identical(saved.value, db) }
+  }
+
+  access.read_as_officer(staff, request, db => officer_lines(staff, db, now))
+}
+
+fn officer_lines(staff: Staff, db: State, now: Moment) -> List<OfficerLine> {
+  claim every line in result {
+    line.verdict.is_right(db, line.sailing_id, now)
+      and standing.is_all_accepted(line.so_far, db, line.sailing_id)
+  }
+
   on_the_board(db, now).map(((id, sailing)) => {
     rows = access.all_offers(db, staff, id)
     OfficerLine {

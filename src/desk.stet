@@ -50,6 +50,11 @@ pub data Review {
 
 // Anyone can join under any name, so this gives their address too. Those aren't kept in State.
 export query review(staff: Staff, request: Request, now: Now, sailing_id: Text) -> Review {
+  claim if succeeds {
+    last saved_state.Database<State>.members(_) returned saved
+      and access.is_still_officer(saved.value, staff)
+  }
+
   // It sends just what `review_of` made, so that function's claims hold of the reply.
   claim if succeeds {
     any review_of(_, _, _, _, _) returned made { identical(made, result) }
@@ -69,11 +74,11 @@ export query review(staff: Staff, request: Request, now: Now, sailing_id: Text) 
   }
 
   accounts = database.members()
-  database.read(request, db => review_of(staff, db, accounts, now, sailing_id))
+  access.read_as_officer(staff, request, db => review_of(staff, db, accounts, now, sailing_id))
 }
 
 fn review_of(staff: Staff, db: State, accounts: Members, now: Moment, sailing_id: Text) -> Review {
-  claim succeeds == (db.sailings.has(sailing_id) and not db.former_officers.has(staff.id))
+  claim succeeds == db.sailings.has(sailing_id)
   claim if succeeds { result.verdict.is_right(db, sailing_id, now) }
   claim if succeeds { standing.is_all_accepted(result.so_far, db, sailing_id) }
 
@@ -120,7 +125,6 @@ fn review_of(staff: Staff, db: State, accounts: Members, now: Moment, sailing_id
     }
   }
 
-  access.check_still_officer(db, staff)
   sailing = access.sailing(db, sailing_id)
   rows = access.all_offers(db, staff, sailing_id)
   verdict = verdict_on(db, staff, sailing_id, sailing, rows, now)

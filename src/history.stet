@@ -1,6 +1,7 @@
 // The record of what has been offered and agreed, for checking invoices against.
 import fields
-import server/backend { Now, Staff, User }
+import server/backend { Now, Request, Staff, User }
+import server/saved_state
 import ../share/money { Money }
 import ../share/wording { route }
 import ./access
@@ -71,7 +72,16 @@ pub data PastSailing {
 
 pub PastSailing is fields.Fields
 
-export query closed_sailings(staff: Staff, db: State, now: Now) -> List<PastSailing> {
+export query closed_sailings(staff: Staff, request: Request, now: Now) -> List<PastSailing> {
+  claim if succeeds {
+    last saved_state.Database<State>.members(_) returned saved
+      and access.is_still_officer(saved.value, staff)
+  }
+
+  access.read_as_officer(staff, request, db => past_sailings(staff, db, now))
+}
+
+fn past_sailings(staff: Staff, db: State, now: Moment) -> List<PastSailing> {
   closed = db.sailings.all().to_list().filter(((_, sailing)) => not sailing.is_open(now))
   closed.map(((id, sailing)) => {
     held = sailing.held_ids().map(offer_id => access.any_offer(db, staff, offer_id).bid())

@@ -4,9 +4,10 @@
 //
 // Nothing here sets a password or an address, since whoever can do that can sign in as anyone, and
 // read what's private to them. People choose their own passwords, by a link that's mailed to them.
-import server/backend { After, Staff, Tx }
-import server/members
+import server/backend { After, Request, Staff, Tx }
+import server/members { Members }
 import server/password_reset
+import ./access
 import ./account
 import ./account { UserName }
 import ./account_mail
@@ -37,10 +38,15 @@ pub data Person {
   may_change: Bool,
 }
 
-export query list(staff: Staff) -> List<Person> {
-  database.members().list().items.map(member => Person {
+export query list(staff: Staff, request: Request) -> List<Person> {
+  accounts = database.members()
+  access.read_as_officer(staff, request, db => people_in(staff, db, accounts))
+}
+
+fn people_in(staff: Staff, db: State, accounts: Members) -> List<Person> {
+  accounts.list().items.map(member => Person {
     id: member.id,
-    name: account.name_of(database.state(), member.id),
+    name: account.name_of(db, member.id),
     email: member.name,
     role: roles.with_rank(member.role),
     is_invited: member.invited,
