@@ -104,3 +104,22 @@ test "the limit isn't printed from the forms that set it" with scenarios, test_t
     expect office.is_visible("From") and not office.is_visible("Spending limit (€, optional)")
   })
 }
+
+test "printing while the question is open gives neither the set nor its price"
+    with scenarios, test_tabs {
+  play(() => {
+    market = dear_market(777.00)
+    office = market.open_for(market.officer)
+    office.click("Accept this set")
+    office.set_printing(true)
+    expect not office.is_visible("Hold back 2 trucks for €400?")
+    expect office.is_visible("Hirtshals → Larvik") and office.is_visible("Mar 1, 6:30 PM")
+    expect not ["€", "2 trucks", "missing"].any(words => office.screen().contains(words))
+
+    office.set_printing(false)
+    expect office.is_visible("Hold back 2 trucks for €400?")
+    office.click("Accept")
+    expect market.review().sets.map(set => (copy set.plates, set.total))
+      == [(["AN 1", "AN 2"], 400.00)]
+  })
+}
