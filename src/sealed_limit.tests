@@ -1,6 +1,6 @@
 // Only officers may learn anything of a limit, and no printout has it.
 import calls { Edit }
-import test_tabs { BrowserTab }
+import test_tabs { BrowserTab, css }
 import server/scenarios { anonymous, checkpoint, wait }
 import server/two_worlds
 import ./decisions { accept_set }
@@ -121,5 +121,48 @@ test "printing while the question is open gives neither the set nor its price"
     office.click("Accept")
     expect market.review().sets.map(set => (copy set.plates, set.total))
       == [(["AN 1", "AN 2"], 400.00)]
+  })
+}
+
+// What's behind a dialog can't be pressed, which doesn't show on paper.
+fn printed_behind_dialog(tab: BrowserTab) -> Text { printed(tab).replace(", disabled]", "]") }
+
+// The sailing has a part set, a proposed set, and an offer that's set aside.
+fn busy_market() -> Market {
+  market = dear_market(777.00)
+  accept_set(market, market.proposal())
+  for plate in ["BO 2", "BO 3"] { _ = offer_truck(market.bo, market.sailing, plate, 17, 300) }
+  set_aside(market, "BO 3")
+  market
+}
+
+// This finds the buttons by itself, so it covers a dialog that's added later.
+test "whichever button an officer has pressed, the printout is the usual one"
+    with scenarios, test_tabs {
+  set_time_limit(5m)
+  play(() => {
+    market = busy_market()
+    office = market.open_for(market.officer)
+    usual = printed(office)
+    expect usual.contains("AN 2, 17 m, ann") and not usual.contains("€")
+    labels =
+      office.texts(css("main button:not([aria-label], th *)")) + ["Set aside BO 2", "Put back BO 3"]
+    office.click(labels[each(0..labels.size)])
+    on_screen = office.screen()
+    expect printed_behind_dialog(office) == usual and office.screen() == on_screen
+  })
+}
+
+test "a refusal that names an amount isn't printed" with scenarios, test_tabs {
+  play(() => {
+    market = busy_market()
+    office = market.open_for(market.officer)
+    usual = printed(office)
+    office.click("Change the limit")
+    office.type("Limit (€)", "399")
+    office.click("Save")
+    expect office.screen().contains("€400.00 is already owed")
+      and printed_behind_dialog(office) == usual
+    expect office.value("Limit (€)") == "399"
   })
 }
