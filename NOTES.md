@@ -16,6 +16,7 @@ None.
 - A posting may have a limit, from €0.01 to €1,000,000. An officer gives it when posting, and can set, change or remove it while the sailing is open.
 - What's accepted on a posting never costs more than its limit. So the limit can't go below what's owed there.
 - Only officers see the limit, and no printout has it.
+- No printout of a sailing by an officer has a price, the limit or what's proposed, whatever is open on the screen.
 
 ### The proposed set
 - An offer **stands** until it's withdrawn, set aside or accepted, and stands again if it's put back. The **remaining** meters are the posting's total, less what its accepted sets free.
@@ -91,5 +92,6 @@ None.
 - A new limit only stops a set from being accepted if it changes what's proposed.
 - While a sailing is open, its card on the board and its screen show the remaining meters. It's in the history once it closes.
 - An officer's printout of a sailing has no prices on it, since drivers may see it at the ramp. No printout of a sailing or the board says what's proposed, since that depends on the limit.
+- Printing while a question or a dialog is open gives the page behind it, unless the session has ended.
 - When a part set is accepted, its dispatchers are mailed about just its trucks. When a set closes the sailing, each dispatcher with an offer that still stood is mailed which of those trucks wait and which sail. Nobody is mailed when the offers are called off or the boat departs.
 - A mail that can't be sent before the next boat leaves is dropped. One that's delayed leaves out any truck that an overlapping posting has held back since.

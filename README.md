@@ -73,7 +73,7 @@ These aren't proved, but the server refuses to save a change that breaks one.
 - That the server starts on data with a truck offered or paid twice, and that a refusal names the right plate.
 - That the last mail about a truck is true when the relay is slow or down, and that plates and ports are the same just if they read the same.
 - That a price stays sealed through a whole sailing. The tests play it twice with one price changed, and compare every reply: for a price that's new, changed, set aside, put back or withdrawn, and a sailing that's accepted, called off, lapses or is posted again.
-- That no mail, screen or printout gives a limit away, and that a limit given when posting is saved.
+- That no mail, screen or printout gives a limit away, that an open dialog doesn't change the printout, and that a limit given when posting is saved.
 - That data from before limits and part sets opens, and shows what it did, and that an offer which was set aside there can be put back.
 - That a plate is drawn in one piece. test/plates.py measures each of its characters in Chromium, on every screen and the printout, and needs Python 3.10 or later.
 - Everything on the page, including the printout. Also the dispatchers' names in an officer's lists, each accepted set's own line there, the remaining meters that a dispatcher is shown, the totals in the officers' history, time zones, the limits on offers, races between people, lost replies and restarts.

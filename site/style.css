@@ -22,6 +22,9 @@ main > .stats { margin-bottom: 1rem }
 .plate-text { white-space: nowrap }
 
 @media print { .screen-only { display: none !important } }
+
+/* The look prints an open dialog in place of the page, and an officer's can have a price in it. */
+@media print { dialog:not(.sign-in-again) { display: none !important; transition: none } }
 @media screen { .print-only { display: none !important } }
 
 .reason { display: block; max-width: 16rem; white-space: normal; overflow-wrap: anywhere; color: var(--muted-foreground) }

@@ -41,7 +41,6 @@ view LimitEditor(sailing_id: Text, limit: Limit?, on.close) {
 
   <dialog.Dialog aria-label="Spending limit" on.close={on.close()}>
     <form
-      class="screen-only"
       edits={edit @draft}
       key={sailing_id}
       on.submit={
