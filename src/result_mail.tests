@@ -130,6 +130,33 @@ test "a late letter leaves out a truck that a delayed ferry has held back" with 
   })
 }
 
+test "a subject doesn't seem to take back a truck that waits on an overlapping posting"
+    with scenarios {
+  play(() => {
+    (first, di) = (first_posting(), joined("di"))
+    hold_back(first, "BO 1")
+    wait(1m)
+    (departs, next_boat, subject) = each(
+      ("15:00", "18:30", "Your other offer wasn't taken"),
+      ("18:30", "22:00", "Your offer wasn't taken"),
+    )
+
+    (second, since) = (post_at(first, departs, next_boat), checkpoint())
+    _ = offer_truck(second.bo, second.sailing, "BO 2", 17, 500)
+    _ = offer_truck(di, second.sailing, "DI 1", 17, 400)
+    _ = offer_truck(second.ann, second.sailing, "AN 1", 17, 100)
+    accept_set(second, second.proposal())
+    wait(1m)
+    expect subject_to("bo", since) == subject
+      and subject_to("di", since) == "Your offer wasn't taken"
+    expect mail_to("bo", since) == [
+      "Hirtshals → Larvik, 1 Mar at {departs} UTC",
+      "BO 2 wasn't chosen, and keeps its booking.",
+      "https://app.example/sailings/{second.sailing}",
+    ]
+  })
+}
+
 // One posting of a boat: how the relay behaves, who offers the trucks that are left, and how long
 // it is until the next posting.
 type Relay = up | down | slow
