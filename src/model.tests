@@ -142,12 +142,12 @@ fn Round.latest_of(self, truck: Int) -> Int? {
 
 const names: List<Text> = ["ann", "bo"]
 
-// `letters` has, for each mail that's due, its dispatcher and its lines about trucks.
+// `letters` has, for each mail that's due, its dispatcher, its subject and its lines about trucks.
 data World {
   officer: TestClient,
   dispatchers: List<TestClient>,
   rounds: List<Round> = [],
-  letters: List<(Int, List<Text>)> = [],
+  letters: List<(Int, Text, List<Text>)> = [],
 }
 
 // A refusal has to be one with a reason, and not a rule of the store that was broken.
@@ -287,16 +287,30 @@ fn World.accept(edit self, index: Int) {
     if set.any(held => held.id == entry.id) { entry.waits = true }
   }
 
+  @expect_letters(index, told)
+}
+
+// `told` has the ids of the offers that the letters are about.
+fn World.expect_letters(edit self, index: Int, told: [Text]) {
+  round = copy @rounds[index]
   next_boat = "1 Mar at {timetable[round.boat].next_boat}:00 UTC"
   for who in 0..names.size {
     own = round.offers.filter(entry => entry.who == who and told.has(entry.id))
+    subject: Text = if own.any(entry => entry.waits) {
+      "Hold back for the next ferry"
+    } else if @waiting_for(round.boat).any(entry => entry.who == who) {
+      "Your other offer wasn't taken"
+    } else {
+      "Your offer wasn't taken"
+    }
+
     lines = own.map(entry => if entry.waits {
       "T{entry.truck} waits for the boat on {next_boat}. You're owed €{entry.euros}.00."
     } else {
       "T{entry.truck} wasn't chosen, and keeps its booking."
     })
 
-    if not lines.is_empty() { @letters.push((who, lines.sorted())) }
+    if not lines.is_empty() { @letters.push((who, subject, lines.sorted())) }
   }
 }
 
@@ -446,7 +460,9 @@ test "the server agrees with a plain model" (openings: [Opening; 3], steps: Step
           .map(line => Text(line))
           .sorted()
       )
-      expect sent == world.letters.filter(letter => letter.0 == who).map(letter => letter.1)
+      due = world.letters.filter(letter => letter.0 == who)
+      expect sent == due.map(letter => copy letter.2)
+      expect mails.map(mail => mail.header("subject")) == due.map(letter => copy letter.1)
     }
   })
 }

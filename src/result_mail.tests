@@ -202,3 +202,40 @@ test "whatever the relay does, the last word on a truck is true" (rounds: Rounds
     }
   })
 }
+
+// Each posting overlaps the others, and holds back one truck of whoever wins it.
+test "once a dispatcher is told to hold back, no later subject says that nothing of theirs was taken"
+    with scenarios {
+  set_time_limit(5m)
+  (winners, outage) = (List.filled_by(3, _ => each("ann", "bo")), each(0..=2))
+  play(() => {
+    (first, since) = (first_posting(), checkpoint())
+    for number, winner in winners {
+      // The letters of an outage are tried again later, so a newer one can overtake them.
+      set_peer("smtp", if number < outage { :down } else { :ok })
+      market = if number == 0 { copy first } else { post_at(first, "14:{number}0", "18:30") }
+      for (name, dispatcher) in [("ann", copy market.ann), ("bo", copy market.bo)] {
+        _ = offer_truck(
+          dispatcher,
+          market.sailing,
+          "{name} {number}",
+          17,
+          if name == winner { 1 } else { 2 },
+        )
+      }
+
+      accept_set(market, market.proposal())
+      wait(10m)
+    }
+
+    wait(1h)
+    for name in ["ann", "bo"] {
+      subjects = since.outgoing_calls("MAIL {name}@example.com").map(mail => mail.header("subject"))
+      if subjects.find("Hold back for the next ferry") is some(told) {
+        expect not subjects[told..].has("Your offer wasn't taken")
+      } else {
+        expect not winners.has(name) and Set.of(subjects) == Set.of(["Your offer wasn't taken"])
+      }
+    }
+  })
+}
