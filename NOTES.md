@@ -94,4 +94,5 @@ None.
 - An officer's printout of a sailing has no prices on it, since drivers may see it at the ramp. No printout of a sailing or the board says what's proposed, since that depends on the limit.
 - Printing while a question or a dialog is open gives the page behind it, unless the session has ended.
 - When a part set is accepted, its dispatchers are mailed about just its trucks. When a set closes the sailing, each dispatcher with an offer that still stood is mailed which of those trucks wait and which sail. Nobody is mailed when the offers are called off or the boat departs.
+- A mail about offers that weren't chosen has the subject "Your other offer wasn't taken" if, as it's sent, a truck of that dispatcher's waits on that posting or an overlapping one.
 - A mail that can't be sent before the next boat leaves is dropped. One that's delayed leaves out any truck that an overlapping posting has held back since.

@@ -71,7 +71,7 @@ These aren't proved, but the server refuses to save a change that breaks one.
 ## What's only tested
 - How a tie is settled, what the mail says, that putting an offer back mails nobody, and that valid offers, changes, postings and limits are let through. src/model.tests compares the server with a plain model on generated steps.
 - That the server starts on data with a truck offered or paid twice, and that a refusal names the right plate.
-- That the last mail about a truck is true when the relay is slow or down, and that plates and ports are the same just if they read the same.
+- That the last mail about a truck is true, and that no subject seems to take back an earlier one, even when the relay is slow or down, and that plates and ports are the same just if they read the same.
 - That a price stays sealed through a whole sailing. The tests play it twice with one price changed, and compare every reply: for a price that's new, changed, set aside, put back or withdrawn, and a sailing that's accepted, called off, lapses or is posted again.
 - That no mail, screen or printout gives a limit away, that an open dialog doesn't change the printout, and that a limit given when posting is saved.
 - That data from before limits and part sets opens, and shows what it did, and that an offer which was set aside there can be put back.

@@ -14,6 +14,7 @@ import ./sailing { Sailing }
 import ./sailings { already_waits }
 import ./spelling { on_one_line }
 import ./state { database, State }
+import ./waiting { holds_on }
 
 // A letter is written as the set is accepted, so that sending it needs no access to the offers.
 data Letter {
@@ -38,6 +39,8 @@ Letters is jobs.Queue {
   Value = Letter
 }
 
+const not_taken = "Your offer wasn't taken"
+
 // Call this in the change that accepts a set, with the sailing as it was and as it has been saved.
 // After a part set the other offers still stand, so there's nothing to say about those yet.
 pub fn queue_letters(
@@ -54,27 +57,18 @@ pub fn queue_letters(
     }
   }
 
-  told_to_wait =
-    Set.of(rows.filter(row => earlier.holds(row.id)).map(row => copy row.dispatcher_id))
   trip = sailing.trip
   for dispatcher_id, own in by_dispatcher {
     is_waiting = own.any(row => sailing.holds(row.id))
     Letters {}.add(edit tx, dispatcher_id, Letter {
       dispatcher_id,
       sailing_id,
-      subject: subject_for(is_waiting, told_to_wait.has(dispatcher_id)),
+      subject: if is_waiting { "Hold back for the next ferry" } else { not_taken },
       text: "{route(trip.origin, trip.destination)}, {port_time(trip.departs, trip.zone)}\n\n",
       lines: own.map(row => line_about(row, sailing)),
       useful_until: trip.next_boat,
     })
   }
-}
-
-// A subject mustn't seem to take back the letter about a part set.
-table subject_for(is_waiting: Bool, was_told_to_wait: Bool) -> Str {
-  true  | _     => "Hold back for the next ferry"
-  false | true  => "Your other offer wasn't taken"
-  false | false => "Your offer wasn't taken"
 }
 
 fn line_about(row: OfferRow, sailing: Sailing) -> Line {
@@ -92,13 +86,26 @@ fn line_about(row: OfferRow, sailing: Sailing) -> Line {
 // A letter can be delayed until after an overlapping posting has held back one of its trucks.
 // This leaves that truck out, and returns none if that was all there was to say.
 fn Letter.text_now(self, db: State) -> Text? {
-  sailing = db.sailings.get(@sailing_id) else panic("a sailing is never removed")
+  sailing = @sailing(db)
   still_true = @lines.filter(line => {
     not already_waits(db, sailing.trip, line.sails else return true)
   })
 
   if still_true.is_empty() and not @lines.is_empty() { return none }
   @text + still_true.map(line => copy line.text).join("")
+}
+
+// A subject mustn't seem to take back a letter about a truck that waits. That letter may have been
+// written after this one and have overtaken it, so this is decided as it's sent.
+fn Letter.subject_now(self, db: State) -> Text {
+  if @subject != not_taken { return @subject }
+  holds = holds_on(db, @sailing(db).trip)
+  has_waiting_truck = holds.any(hold => db.offers.get(hold.offer_id)?.owner == @dispatcher_id)
+  if has_waiting_truck { "Your other offer wasn't taken" } else { not_taken }
+}
+
+fn Letter.sailing(self, db: State) -> Sailing {
+  db.sailings.get(@sailing_id) else panic("a sailing is never removed")
 }
 
 fn port_time(at: Moment, zone_name: Str) -> Text {
@@ -119,14 +126,15 @@ pub fn send_letters() {
 fn send(mailer: Mailer, site_url: Href, job: jobs.Job<Letter>) {
   letter = job.value
   if Clock.now() > letter.useful_until { return }
-  text = letter.text_now(database.state()) else return
+  db = database.state()
+  (subject, text) = (letter.subject_now(db), letter.text_now(db) else return)
   member = database.members().get(letter.dispatcher_id) else return
   address = smtp.Address.parse_international(member.name) else return
   link: Href = "{site_url}/sailings/{letter.sailing_id}"
   message = smtp.Mail {
     sender: smtp.Mailbox { name: "", address: mailer.sender },
     to: [smtp.Mailbox { name: "", address }],
-    subject: letter.subject,
+    subject,
     text: "{text}\n{link}\n",
   }
 

@@ -157,6 +157,22 @@ test "a subject doesn't seem to take back a truck that waits on an overlapping p
   })
 }
 
+test "a late letter's subject allows for a truck that has been held back since" with scenarios {
+  play(() => {
+    first = first_posting()
+    set_peer("smtp", :down)
+    _ = offer_truck(first.ann, first.sailing, "AN 1", 17, 300)
+    hold_back(first, "BO 1")
+    hold_back(Market { ..post_at(first, "15:00", "18:30"), bo: first.ann }, "AN 2")
+    wait(10m)
+    since = checkpoint()
+    set_peer("smtp", :ok)
+    wait(30m)
+    expect since.outgoing_calls("MAIL ann@example.com").map(mail => mail.header("subject")).sorted()
+      == ["Hold back for the next ferry", "Your other offer wasn't taken"]
+  })
+}
+
 // One posting of a boat: how the relay behaves, who offers the trucks that are left, and how long
 // it is until the next posting.
 type Relay = up | down | slow
