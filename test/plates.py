@@ -281,6 +281,7 @@ def every_screen(browser, officer, bo, ann):
         browser.show_as("print", 700)
         browser.check("the printout", PLATES)
 
+    browser.show_as("screen")
     browser.click("Call off the offers", "be undone")
     browser.click("Take no offers", "No set was accepted")
     for path, showing in [(f"/sailings/{sailing}", "will wait"), ("/my-offers", "Waits")]:
