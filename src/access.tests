@@ -5,16 +5,19 @@ import server/scenarios { anonymous }
 import server/two_worlds
 import ./account { joined, signed_in }
 import ./board
-import ./decisions { accept_set }
-import ./desk { Market, usual_market }
+import ./decisions
+import ./desk
+import ./helpers {
+  Market, accept_set, bid_of, change_offer, offer_truck, post_sailing, put_back, set_aside,
+  terms_of, usual_market, usual_posting, withdraw_offer,
+}
 import ./main { play }
-import ./offers { change_offer, offer_truck, terms_of, withdraw_offer }
+import ./offers
 import ./people { invited }
 import ./posting { Posting }
-import ./putting_back { put_back, set_aside }
 import ./sailing { Limit }
-import ./sailings { post_sailing, usual_posting }
-import ./vetting { bid_of }
+import ./sailings
+import ./vetting
 import ./waiting
 
 // This fails if a user can see or change what's another's, or use what's only for staff. It finds

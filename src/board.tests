@@ -1,12 +1,9 @@
 import calls { Seen }
 import test_tabs { css }
 import server/scenarios
-import ./decisions { accept_set }
-import ./desk { Market, usual_market }
+import ./helpers { Market, accept_set, bid_of, offer_truck, post_sailing, usual_market }
 import ./main { play }
-import ./offers { offer_truck }
-import ./sailings { post_sailing }
-import ./vetting { bid_of }
+import ./vetting
 
 test "the board tells each person how every sailing stands" with scenarios, test_tabs {
   play(() => {

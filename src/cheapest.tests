@@ -3,7 +3,7 @@ import ./bid { cents_of }
 import ./bid { Length }
 
 // Each truck is its length and its price in euros, and its id is its position.
-pub fn bids_of(trucks: [(Int, Int)]) -> List<Bid> {
+fn bids_of(trucks: [(Int, Int)]) -> List<Bid> {
   List.filled_by(trucks.size, i => {
     Bid { id: "{i}", revision: 1, meters: trucks[i].0, price: Money.units(trucks[i].1 * 100) }
   })

@@ -2,21 +2,15 @@ import tasks
 import test_tabs { css }
 import server/scenarios { kill, start, wait }
 import ./account { joined }
-import ./desk { Market, column, figures, usual_market }
+import ./helpers {
+  accept_set, change_offer, column, figures, offer_truck, own_offer, status_of, terms_of,
+  usual_market, withdraw_offer,
+}
 import ./main { play }
-import ./offers { change_offer, offer_truck, own_offer, terms_of, withdraw_offer }
+import ./offers
 import ./people { invited }
 import ./plan { proposal_of }
-import ./sailing { Status }
 import ./sailings
-
-pub fn accept_set(market: Market, proposal: Proposal) {
-  market.officer.send(Server.decisions.accept(market.sailing, Seen.of(proposal)))
-}
-
-pub fn status_of(market: Market) -> Status {
-  market.ann.send(Server.sailings.one(market.sailing)).status
-}
 
 test "an accepted set is final, and lasts through a restart" with scenarios {
   play(() => {

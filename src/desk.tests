@@ -1,46 +1,12 @@
 import test_tabs { BrowserTab, css }
-import server/scenarios { TestClient, wait }
-import ./account { joined, signed_in }
-import ./decisions { accept_set }
+import server/scenarios { wait }
+import ./account { signed_in }
+import ./helpers {
+  Market, accept_set, change_offer, column, figures, offer_truck, post_sailing, posted, set_aside,
+  terms_of, usual_market, withdraw_offer,
+}
 import ./main { play }
-import ./offers { change_offer, offer_truck, terms_of, withdraw_offer }
 import ./people { invited }
-import ./putting_back { set_aside }
-import ./sailings { post_sailing, usual_posting }
-import ./limits { posted }
-
-pub data Market { officer: TestClient, ann: TestClient, bo: TestClient, sailing: Text }
-
-// Thirty meters are needed. The cheapest set is ANN 2 and BO 1, which frees 32 m for €410, although
-// ANN 1 asks the least per meter.
-pub fn usual_market() -> Market {
-  (officer, ann, bo) = (signed_in("admin"), joined("ann"), joined("bo"))
-  sailing = post_sailing(officer, 30)
-  _ = offer_truck(ann, sailing, "ANN 1", 25, 250)
-  _ = offer_truck(ann, sailing, "ANN 2", 17, 200)
-  _ = offer_truck(bo, sailing, "BO 1", 15, 210)
-  _ = offer_truck(bo, sailing, "BO 2", 12, 330)
-  Market { officer, ann, bo, sailing }
-}
-
-// Posts the usual market's boat once more, for another twelve meters.
-pub fn Market.post_again(self) -> Market {
-  Market { ..self, sailing: @officer.send(Server.sailings.post("UTC", usual_posting(12))) }
-}
-
-pub fn Market.review(self) -> Review { @officer.send(Server.desk.review(@sailing)) }
-
-pub fn Market.proposal(self) -> Proposal {
-  :open(proposed) = @review().verdict else panic("the sailing is closed")
-  proposed.proposal() else panic("no set is proposed")
-}
-
-// Once the sailing has closed, these are the ones that were accepted.
-pub fn Market.proposed_plates(self) -> List<Text> {
-  seen = @review()
-  placing: Placing = if seen.verdict is :open(_) { :proposed } else { :waits }
-  seen.offers.filter(offer => offer.placing == placing).map(offer => offer.plate)
-}
 
 test "only an officer can review a sailing's offers" with scenarios {
   play(() => {
@@ -73,16 +39,6 @@ test "matching a price doesn't take its place, and a change goes to the back" wi
 }
 
 // ## Through the page
-
-pub fn Market.open_for(self, person: TestClient) -> BrowserTab {
-  person.open_tab("/sailings/{@sailing}")
-}
-
-pub fn figures(tab: BrowserTab) -> List<Text> { tab.texts(css(".stats dd")) }
-
-pub fn column(tab: BrowserTab, number: Int) -> List<Text> {
-  tab.texts(css("tbody tr > :nth-child({number})"))
-}
 
 // A piece of the drawing is as wide as this many meters.
 fn drawn_meters(tab: BrowserTab, selector: Str) -> Text {

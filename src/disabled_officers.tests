@@ -5,15 +5,14 @@ import server/scenarios { Call, Reply, TestClient, served_routes, wait }
 import ./account { signed_in }
 import ./board
 import ./decisions
-import ./desk { Market, usual_market }
+import ./desk
+import ./helpers { Market, bid_of, first_posting, offer_truck, usual_market, usual_posting }
 import ./history
 import ./main { play }
-import ./offers { offer_truck }
-import ./overlaps { first_posting }
 import ./people { id_of, invited }
 import ./sailing { Limit }
-import ./sailings { usual_posting }
-import ./vetting { bid_of }
+import ./sailings
+import ./vetting
 
 // Sends a request that takes two seconds, and does something else halfway through.
 fn held_open(request: Call, meanwhile: fn()) -> Reply {

@@ -5,12 +5,12 @@ import server/scenarios { kill, start, wait }
 import ./account { signed_in }
 import ./board
 import ./desk
+import ./helpers {
+  first_posting, offer_by_form, offer_truck, post_at, post_sailing, withdraw_offer,
+}
 import ./main { play }
-import ./offers { offer_by_form, offer_truck, withdraw_offer }
-import ./overlaps { first_posting, post_at }
 import ./people { invited }
 import ./roles { Role }
-import ./sailings { post_sailing }
 
 const was_officer = "You were an officer while this sailing was open, and could see its prices. You can offer on later postings."
 

@@ -1,12 +1,12 @@
 import test_tabs { css }
 import server/scenarios { wait }
 import ./account { joined, signed_in }
-import ./decisions { accept_set }
-import ./desk { Market, column, figures, usual_market }
+import ./helpers {
+  Market, accept_set, at, column, figures, offer_truck, usual_market, usual_posting,
+}
 import ./main { play }
-import ./offers { offer_truck }
 import ./posting { Posting }
-import ./sailings { at, usual_posting }
+import ./sailings
 
 // Adds a sailing to a port of its own that needs 10 m, with an offer of one of Ann's trucks.
 fn another_sailing(market: Market, departs: Str, euros: Int) -> Market {

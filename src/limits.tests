@@ -3,33 +3,18 @@ import calls { Edit, Seen }
 import tasks
 import test_tabs { BrowserTab, css }
 import server/scenarios { checkpoint, wait }
-import ./account { joined, signed_in }
-import ./decisions { accept_set, status_of }
-import ./desk { Market, column, figures }
+import ./account { signed_in }
+import ./decisions
+import ./helpers {
+  Ending, Market, accept_set, change_offer, check_bo_is_held, close_early, column, dear_market,
+  figures, fill_in_posting, mail_to, offer_truck, posted, set_limit, set_need, status_of, terms_of,
+  withdraw_offer,
+}
 import ./main { play }
 import ./offer { Terms }
-import ./offers { change_offer, offer_truck, terms_of, withdraw_offer }
-import ./part_sets { Ending, check_bo_is_held, close_early }
+import ./offers
 import ./people { invited }
-import ./posting { Posting }
-import ./result_mail { mail_to }
-import ./sailing { Limit, Need }
-import ./sailings { fill_in_posting, usual_posting }
-
-pub fn posted(need: Need, limit: Limit?) -> Market {
-  (officer, ann, bo) = (signed_in("admin"), joined("ann"), joined("bo"))
-  sailing = officer.send(Server.sailings.post("UTC", Posting { ..usual_posting(need), limit }))
-  Market { officer, ann, bo, sailing }
-}
-
-// Two cheap trucks leave 1 m of the 35, and the third asks €90,000.
-pub fn dear_market(limit: Limit?) -> Market {
-  market = posted(35, limit)
-  _ = offer_truck(market.ann, market.sailing, "AN 1", 17, 200)
-  _ = offer_truck(market.ann, market.sailing, "AN 2", 17, 200)
-  _ = offer_truck(market.bo, market.sailing, "BO 1", 17, 90_000)
-  market
-}
+import ./sailing { Limit }
 
 // It takes all four trucks to free 60 m. For €500, the most is BO 1 and BO 2.
 fn close_market(limit: Limit?) -> Market {
@@ -39,17 +24,6 @@ fn close_market(limit: Limit?) -> Market {
   _ = offer_truck(market.bo, market.sailing, "BO 2", 17, 250)
   _ = offer_truck(market.ann, market.sailing, "AN 2", 17, 250)
   market
-}
-
-pub fn set_limit(market: Market, limit: Limit?) {
-  change = Edit.of(market.review().limit, limit)
-  saved = market.officer.send(Server.decisions.change_limit(market.sailing, change))
-  expect saved == limit
-}
-
-fn set_need(market: Market, need: Need) {
-  change = Edit.of(Need.of(market.review().need) else never, need)
-  _ = market.officer.send(Server.decisions.change_need(market.sailing, change))
 }
 
 test "a dear truck is left on offer until it fits what's left of the limit" with scenarios {

@@ -6,13 +6,14 @@ import server/scenarios { Reply, TestClient, checkpoint, kill, start, wait }
 import ../share/money { Money }
 import ./account { joined, signed_in }
 import ./bid { Bid }
+import ./helpers { at, offer_truck, put_back, set_aside, terms_of, usual_posting }
 import ./main { play }
 import ./offer { Fate }
-import ./offers { offer_truck, terms_of }
+import ./offers
 import ./plan { Plan, Proposal }
 import ./posting { Posting }
 import ./sailing { Limit }
-import ./sailings { at, usual_posting }
+import ./sailings
 import ./board
 import ./vetting
 import ./waiting

@@ -1,14 +1,13 @@
 // Offering a truck again replaces its dispatcher's offers of it that were set aside.
-import calls { Seen }
+import calls
 import test_tabs { css }
 import server/scenarios { kill, start, wait }
-import ./decisions { accept_set }
-import ./desk { Market, column, figures }
+import ./helpers {
+  Market, accept_set, bid_of, close, column, figures, mistaken_market, offer_by_form, offer_truck,
+  post_at, put_back, refusal_of, set_aside, withdraw_offer,
+}
 import ./main { play }
-import ./offers { offer_by_form, offer_truck, withdraw_offer }
-import ./overlaps { post_at }
-import ./putting_back { close, mistaken_market, put_back, refusal_of, set_aside }
-import ./vetting { bid_of }
+import ./offers
 
 const is_gone = "That offer has been withdrawn."
 

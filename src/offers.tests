@@ -1,38 +1,10 @@
-import test_tabs { BrowserTab, css }
-import server/scenarios { TestClient, anonymous, kill, start, wait }
-import ../share/money { Money }
+import test_tabs { css }
+import server/scenarios { anonymous, kill, start, wait }
 import ./account { joined, signed_in }
+import ./helpers {
+  change_offer, offer_by_form, offer_truck, own_offer, post_sailing, terms_of, withdraw_offer,
+}
 import ./main { play }
-import ./sailings { post_sailing }
-
-pub fn terms_of(meters: Int, euros: Int) -> Terms {
-  Terms { meters, price: Money.units(euros * 100) }
-}
-
-// Returns the offer's id.
-pub fn offer_truck(
-  dispatcher: TestClient,
-  sailing: Str,
-  plate: Plate,
-  meters: Int,
-  euros: Int,
-) -> Text {
-  dispatcher.send(Server.offers.add(sailing, plate, terms_of(meters, euros)))
-}
-
-pub fn own_offer(dispatcher: TestClient, sailing: Str, plate: Str) -> OwnOffer {
-  offers = dispatcher.send(Server.offers.on_sailing(sailing))
-  copy (offers.first_where(it => it.plate == plate) else panic("that truck isn't listed"))
-}
-
-pub fn change_offer(dispatcher: TestClient, sailing: Str, plate: Str, terms: Terms) {
-  seen = own_offer(dispatcher, sailing, plate)
-  _ = dispatcher.send(Server.offers.change(seen.id, Edit.of(seen.terms, terms)))
-}
-
-pub fn withdraw_offer(dispatcher: TestClient, sailing: Str, plate: Str) {
-  dispatcher.send(Server.offers.withdraw(Seen.of(own_offer(dispatcher, sailing, plate))))
-}
 
 test "a dispatcher offers trucks, changes one and withdraws another" with scenarios {
   play(() => {
@@ -130,13 +102,6 @@ test "an offer that's sent again after a restart is saved once" with scenarios {
 }
 
 // ## Through the page
-
-pub fn offer_by_form(tab: BrowserTab, plate: Str, meters: Str, price: Str) {
-  tab.type("Plate", plate)
-  tab.type("Length (m)", meters)
-  tab.type("Price (€)", price)
-  tab.click("Offer to wait")
-}
 
 test "a dispatcher reads the trip, and manages their offers" with scenarios, test_tabs {
   play(() => {

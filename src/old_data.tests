@@ -9,18 +9,16 @@ import server/saved_state
 import server/scenarios { checkpoint, main_host, start, wait }
 import server/store
 import ./account { joined, signed_in }
-import ./decisions { accept_set, status_of }
-import ./desk { Market, column, figures }
-import ./limits { set_limit }
+import ./helpers {
+  Market, accept_set, bid_of, column, figures, mail_to, offer_truck, refusal_of, set_aside,
+  set_limit, status_of, terms_of,
+}
 import ./main { play_with }
 import ./offer { Offer, OfferIndexes, Plate }
-import ./offers { offer_truck, terms_of }
 import ./people { invited }
-import ./putting_back { refusal_of, set_aside }
-import ./result_mail { mail_to }
 import ./sailing { Acceptance, Need, Outcome, Trip }
 import ./state { UserName, store_options }
-import ./vetting { bid_of }
+import ./vetting
 
 // A sailing, from before part sets.
 data OldSailing { trip: Trip, need: Need, outcome: Outcome? = none }

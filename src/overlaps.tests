@@ -4,48 +4,16 @@ import tasks
 import test_tabs { css }
 import time
 import server/scenarios { wait }
-import ./account { joined, signed_in }
-import ./decisions { accept_set }
-import ./desk { Market, figures }
+import ./decisions
+import ./helpers {
+  Market, accept_set, at, bid_of, figures, first_posting, hold_back, offer_by_form, offer_truck,
+  post_at, printout, terms_of, usual_posting, withdraw_offer,
+}
 import ./main { play }
-import ./offer { Plate }
-import ./offers { offer_by_form, offer_truck, terms_of, withdraw_offer }
+import ./offers
 import ./posting { Posting }
-import ./sailing { Port }
-import ./sailings { at, usual_posting }
-import ./vetting { bid_of }
-
-// A posting from Hirtshals that needs 17 m, and has no offers yet.
-pub fn first_posting(departs: Str = "14:00", next_boat: Str = "18:30") -> Market {
-  people = Market { officer: signed_in("admin"), ann: joined("ann"), bo: joined("bo"), sailing: "" }
-  post_at(people, departs, next_boat)
-}
-
-pub fn post_at(market: Market, departs: Str, next_boat: Str, to: Port = "Larvik") -> Market {
-  posting = Posting {
-    ..usual_posting(17),
-    destination: to,
-    time: at(departs),
-    next_time: at(next_boat),
-  }
-
-  Market { ..market, sailing: market.officer.send(Server.sailings.post("UTC", posting)) }
-}
-
-// Bo offers a truck of 17 m for €210, and it's accepted.
-pub fn hold_back(market: Market, plate: Plate) {
-  _ = offer_truck(market.bo, market.sailing, plate, 17, 210)
-  accept_set(market, market.proposal())
-}
-
-pub fn printout(market: Market) -> List<Text> {
-  office = market.open_for(market.officer)
-  office.set_printing(true)
-  expect not office.screen().contains("€")
-  lines = office.texts(css(".ramp-list li"))
-  office.close()
-  lines
-}
+import ./sailings
+import ./vetting
 
 const waits = "This truck is already waiting for the next boat."
 

@@ -1,17 +1,16 @@
 // An officer can accept a set that frees only part of the meters, and the sailing stays open.
 import calls { Edit, Seen }
 import test_tabs { css }
-import server/scenarios { checkpoint, kill, start, wait }
+import server/scenarios { checkpoint, wait }
 import ./account { joined, signed_in }
-import ./decisions { accept_set, status_of }
-import ./desk { Market, column, figures }
+import ./decisions
+import ./helpers {
+  Ending, Market, accept_set, check_bo_is_held, close_early, column, figures, mail_to, offer_truck,
+  post_at, post_sailing, printout, status_of, subject_to,
+}
 import ./main { play }
-import ./offers { change_offer, offer_truck, terms_of, withdraw_offer }
-import ./overlaps { post_at, printout }
-import ./people { id_of, invited }
-import ./result_mail { mail_to, subject_to }
-import ./sailings { post_sailing }
-import ./vetting { bid_of }
+import ./people { invited }
+import ./sailings
 
 // Sixty meters are needed, and 34 are on offer.
 fn short_market() -> Market {
@@ -145,30 +144,6 @@ test "a part set's trucks wait at once on every screen, and the rest is still wa
   })
 }
 
-// BO 1 and the other trucks of Bo's in `waiting` have been accepted, for 34 m of an open sailing.
-pub fn check_bo_is_held(market: Market, waiting: [Text]) {
-  (officer, bo, sailing) = (copy market.officer, copy market.bo, copy market.sailing)
-  accepted = "That offer has already been accepted, and its truck waits."
-  expect change_offer(bo, sailing, "BO 1", terms_of(17, 900)) fails e and e.message == accepted
-  expect withdraw_offer(bo, sailing, "BO 1") fails e and e.message == accepted
-  expect officer.send(Server.vetting.set_aside(Seen.of(bid_of(market, "BO 1")), "Late")) fails e
-    and e.message == accepted
-  for id in [copy sailing, post_at(market, "15:00", "18:30").sailing] {
-    expect offer_truck(bo, id, "BO 1", 17, 250) fails e and e.message.contains("already waiting")
-  }
-
-  bo_id = id_of(officer, "bo")
-  _ = offer_truck(bo, sailing, "BO 9", 5, 900)
-  officer.send(
-    each(Server.people.set_disabled(bo_id, true), Server.people.set_role(bo_id, :officer))
-  )
-  review = market.review()
-  bos = review.offers.filter(offer => offer.dispatcher == "bo")
-  expect bos.filter(offer => offer.placing is :waits).map(offer => offer.plate) == waiting
-  expect bos.filter(offer => offer.reason is not none).map(offer => offer.plate) == ["BO 9"]
-  expect review.waiting.filter(it => it.dispatcher == "bo").map(it => it.plate) == waiting
-}
-
 test "an accepted offer is final, though its sailing is open" with scenarios {
   play(() => {
     market = short_market()
@@ -195,25 +170,6 @@ test "the meters that an officer changes are the total, and stay above what's fr
     office.click("Save")
     expect office.texts(css(".facts .need")) == ["1 m of 35 m"]
   })
-}
-
-pub type Ending = called_off | departed
-
-// Closes a sailing that has a part set, and restarts the server.
-pub fn close_early(market: Market, ending: Ending) {
-  if ending is :departed {
-    wait(301m)
-  } else {
-    office = market.open_for(market.officer)
-    office.click("Call off the offers")
-    expect office.has_text(css("dialog"), "The trucks that were accepted still wait")
-    office.click("Take no more offers")
-    office.close()
-  }
-
-  expect status_of(market) is :partly_freed
-  kill()
-  start([])
 }
 
 test "a sailing that closes early is partly freed, and takes no more" with scenarios, test_tabs {

@@ -1,4 +1,4 @@
-import ./sailings { at, usual_posting }
+import ./helpers { at, usual_posting }
 
 fn day(text: Str) -> time.Date { time.Date.parse(text) else panic("not a date") }
 

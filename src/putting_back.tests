@@ -4,45 +4,17 @@ import tasks
 import test_tabs { css }
 import server/scenarios { checkpoint, kill, start, wait }
 import ./account { signed_in }
-import ./bid { Bid }
-import ./decisions { accept_set, status_of }
-import ./desk { Market, column, figures, usual_market }
-import ./limits { posted }
+import ./decisions
+import ./helpers {
+  Closing, Market, accept_set, bid_of, change_offer, close, column, figures, mail_to,
+  mistaken_market, offer_truck, own_offer, post_at, posted, put_back, refusal_of, set_aside,
+  set_limit, status_of, terms_of, usual_market, withdraw_offer,
+}
 import ./main { play }
-import ./offer { Reason }
-import ./offers { change_offer, offer_truck, own_offer, terms_of, withdraw_offer }
-import ./overlaps { post_at }
+import ./offers
 import ./people { id_of, invited }
-import ./result_mail { mail_to }
 import ./sailing { Limit }
-import ./sailings
-import ./vetting { bid_of }
-
-pub fn set_aside(market: Market, plate: Str, reason: Reason = "Not booked") {
-  market.officer.send(Server.vetting.set_aside(Seen.of(bid_of(market, plate)), reason))
-}
-
-pub fn put_back(market: Market, plate: Str) {
-  market.officer.send(Server.vetting.put_back(Seen.of(bid_of(market, plate))))
-}
-
-// The usual market, with BO 1 set aside. ANN 1 and ANN 2 are then proposed, for €450.
-pub fn mistaken_market() -> Market {
-  market = usual_market()
-  set_aside(market, "BO 1")
-  market
-}
-
-// Returns why an offer isn't put back, having checked that the refusal changed nothing.
-pub fn refusal_of(market: Market, bid: Bid) -> Text {
-  before = market.review()
-  market.officer.send(Server.vetting.put_back(Seen.of(bid))) catch refusal {
-    expect market.review() == before
-    return refusal.message
-  }
-
-  panic("it was put back")
-}
+import ./vetting
 
 test "a set that was shown before an offer was put back is refused" with scenarios {
   play(() => {
@@ -107,17 +79,6 @@ test "a dispatcher can't put an offer back, and one that they've removed is gone
     withdraw_offer(market.bo, market.sailing, "BO 1")
     expect refusal_of(market, bid) == "That offer has been withdrawn."
   })
-}
-
-pub type Closing = accepted | called_off | departed
-
-pub fn close(market: Market, closing: Closing) {
-  notice = market.officer.send(Server.sailings.one(market.sailing))
-  match closing {
-    :accepted => accept_set(market, market.proposal())
-    :called_off => market.officer.send(Server.decisions.call_off(Seen.of(notice)))
-    :departed => wait(301m)
-  }
 }
 
 test "an offer isn't put back once its sailing has closed" with scenarios {
@@ -188,7 +149,7 @@ test "an offer isn't put back while its truck has another offer, or waits" with 
     // Only the other offer fits this limit, so it's accepted as a part set.
     set_aside(market, "BO 1")
     put_back(other, "BO-1")
-    limits.set_limit(other, 1.00)
+    set_limit(other, 1.00)
     accept_set(other, other.proposal())
     expect refusal_of(market, bid_of(market, "BO 1"))
       == "BO 1 is already waiting for the next boat."

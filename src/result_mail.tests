@@ -1,30 +1,12 @@
 import calls { Seen }
-import server/scenarios { Checkpoint, checkpoint, last_as_reply, set_peer, wait }
+import server/scenarios { checkpoint, set_peer, wait }
 import ./account { joined, signed_in }
-import ./decisions { accept_set }
-import ./desk { Market, usual_market }
+import ./helpers {
+  Market, accept_set, bid_of, first_posting, hold_back, lines_about, mail_to, offer_truck, post_at,
+  subject_to, usual_market,
+}
 import ./main { play }
-import ./offers { offer_truck }
-import ./overlaps { first_posting, hold_back, post_at }
-import ./vetting { bid_of }
-
-pub fn mail_to(name: Str, since: Checkpoint) -> List<Text> {
-  sent = since.outgoing_calls("MAIL {name}@example.com")
-  if sent.is_empty() { return [] }
-  expect sent.size == 1
-  last_as_reply(sent).body.lines().filter(line => not line.is_blank()).map(line => Text(line))
-}
-
-// Gives what someone was mailed about a truck, in the order that it was sent.
-fn lines_about(plate: Str, name: Str, since: Checkpoint) -> List<Text> {
-  since.outgoing_calls("MAIL {name}@example.com").flat_map(mail => {
-    mail.body.lines().filter(line => line.starts_with("{plate} ")).map(line => Text(line))
-  })
-}
-
-pub fn subject_to(name: Str, since: Checkpoint) -> Text {
-  since.outgoing_calls("MAIL {name}@example.com")[0].header("subject")
-}
+import ./vetting
 
 test "each dispatcher is mailed about their own trucks, and nobody else's" with scenarios {
   play(() => {

@@ -1,48 +1,12 @@
-// Every scene starts on Monday 2027-03-01, just after 09:00 UTC.
 import tasks
-import test_tabs { BrowserTab, css, open_blank_tab }
-import time
-import server/scenarios { TestClient, anonymous, wait }
+import test_tabs { css, open_blank_tab }
+import server/scenarios { anonymous, wait }
 import ./account { joined, sign_in_by_form, signed_in }
-import ./decisions { accept_set }
-import ./desk { usual_market }
+import ./helpers {
+  accept_set, at, fill_in_posting, offer_truck, post_sailing, usual_market, usual_posting,
+}
 import ./main { play }
-import ./offers { offer_truck }
 import ./people { invited }
-import ./sailing { Port }
-
-// A sailing at 14:00 today, with the next boat at 18:30.
-pub fn usual_posting(need: Need) -> Posting {
-  today = time.Date.parse("2027-03-01") else never
-  Posting {
-    origin: "Hirtshals",
-    destination: "Larvik",
-    date: today,
-    time: at("14:00"),
-    next_date: today,
-    next_time: at("18:30"),
-    need,
-  }
-}
-
-pub fn at(text: Str) -> time.TimeOfDay { time.TimeOfDay.parse(text) else panic("not a time") }
-
-// Each of these leaves a minute after the one before, for a port of its own, so none overlap.
-pub fn post_sailing(officer: TestClient, need: Need) -> Text {
-  minute = officer.send(Server.sailings.board()).size
-  destination: Port = if minute == 0 { "Larvik" } else { "Port {minute}" }
-  posting = Posting { ..usual_posting(need), destination, time: at("14:{minute.zero_pad(2)}") }
-  officer.send(Server.sailings.post("UTC", posting))
-}
-
-pub fn fill_in_posting(tab: BrowserTab, departs: Str, next_boat: Str) {
-  tab.click("Post a sailing")
-  tab.type("From", "Hirtshals")
-  tab.type("To", "Larvik")
-  tab.type("Departure time", departs)
-  tab.type("Next boat's time", next_boat)
-  tab.type("Meters of lane to free", "40")
-}
 
 test "a posted sailing is shown to everyone in the port's own time" with scenarios, test_tabs {
   play(() => {

@@ -3,13 +3,12 @@ import calls { Edit }
 import test_tabs { BrowserTab, css }
 import server/scenarios { anonymous, checkpoint, wait }
 import server/two_worlds
-import ./decisions { accept_set }
-import ./desk { Market }
-import ./limits { dear_market, set_limit }
+import ./decisions
+import ./helpers {
+  Market, accept_set, change_offer, dear_market, mail_to, offer_truck, put_back, set_aside,
+  set_limit, terms_of, withdraw_offer,
+}
 import ./main { play }
-import ./offers { change_offer, offer_truck, terms_of, withdraw_offer }
-import ./putting_back { put_back, set_aside }
-import ./result_mail { mail_to }
 import ./sailing { Limit }
 
 // With €1,000 or €700 the part set is AN 1 and AN 2. With no limit, BO 1 is proposed too.

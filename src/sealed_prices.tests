@@ -2,13 +2,15 @@
 // with one price changed, and compare every byte that a rival is sent.
 import server/scenarios { anonymous, wait }
 import server/two_worlds
-import ./decisions { accept_set }
-import ./desk { Market, usual_market }
+import ./decisions
+import ./helpers {
+  Market, accept_set, bid_of, change_offer, offer_truck, own_offer, put_back, set_aside, terms_of,
+  usual_market, withdraw_offer,
+}
 import ./main { play }
-import ./offers { change_offer, offer_truck, own_offer, terms_of, withdraw_offer }
-import ./putting_back { put_back, set_aside }
+import ./offers
 import ./sailings
-import ./vetting { bid_of }
+import ./vetting
 
 type Sequel =
   | stays_open

@@ -1,8 +1,8 @@
 // These tests break each rule in `State.rules` on purpose. The mutations never do, so nothing else
 // would notice if a rule were weakened or removed.
 import ./access
+import ./helpers { terms_of }
 import ./offer { Plate }
-import ./offers { terms_of }
 import ./sailing { Acceptance, Need, PartSet, Trip }
 
 const departs = Moment.epoch() + 5h

@@ -1,17 +1,13 @@
 import tasks
 import test_tabs { css }
 import server/scenarios
-import ./decisions { accept_set }
-import ./desk { Market, column, figures, usual_market }
-import ./main { play }
-import ./offers { change_offer, offer_truck, terms_of }
-import ./people { id_of }
-import ./sailings { post_sailing }
-
-pub fn bid_of(market: Market, plate: Str) -> Bid {
-  offers = market.review().offers
-  copy (offers.first_where(it => it.plate == plate) else panic("that truck isn't listed")).bid
+import ./helpers {
+  Market, accept_set, bid_of, change_offer, column, figures, offer_truck, post_sailing, terms_of,
+  usual_market,
 }
+import ./main { play }
+import ./offers
+import ./people { id_of }
 
 test "an offer that's set aside is left out, and its dispatcher sees why"
     with scenarios, test_tabs {

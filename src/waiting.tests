@@ -1,12 +1,11 @@
 import calls { Seen }
 import test_tabs { css }
 import server/scenarios
-import ./decisions { accept_set }
-import ./desk { Market, usual_market }
+import ./decisions
+import ./helpers { Market, accept_set, at, offer_truck, usual_market, usual_posting }
 import ./main { play }
-import ./offers { offer_truck }
 import ./posting { Posting }
-import ./sailings { at, usual_posting }
+import ./sailings
 
 // ANN 2 and BO 1 wait from the first posting of a boat, and BO 2 from the second.
 fn two_postings() -> (Market, Market) {
