@@ -1,4 +1,4 @@
-import calls { Edit, Seen }
+import calls { Edit }
 import server/access_test { Customer }
 import server/request_search
 import server/scenarios { anonymous }
@@ -8,8 +8,8 @@ import ./board
 import ./decisions
 import ./desk
 import ./helpers {
-  Market, accept_set, bid_of, change_offer, offer_truck, post_sailing, put_back, set_aside,
-  terms_of, usual_market, usual_posting, withdraw_offer,
+  Market, accept_set, change_offer, offer_truck, post_sailing, put_back, set_aside, terms_of,
+  usual_market, usual_posting, withdraw_offer,
 }
 import ./main { play }
 import ./offers
@@ -17,7 +17,6 @@ import ./people { invited }
 import ./posting { Posting }
 import ./sailing { Limit }
 import ./sailings
-import ./vetting
 import ./waiting
 
 // This fails if a user can see or change what's another's, or use what's only for staff. It finds
@@ -146,9 +145,7 @@ fn set_up_users(name: Str) -> Customer {
   _ = offer_truck(user, sailing, "{name} 3", 12, 150)
   _ = offer_truck(user, sailing, "{name} 4", 12, 150)
   open = Market { officer: clerk, ann: user, bo: user, sailing }
-  clerk.send(
-    Server.vetting.set_aside(Seen.of(bid_of(open, "{name} 3".upper_ascii())), "Not booked")
-  )
+  set_aside(open, "{name} 3".upper_ascii())
   change_offer(user, sailing, "{name} 4".upper_ascii(), terms_of(13, 160))
   withdraw_offer(user, sailing, "{name} 4".upper_ascii())
   (promoted, promoted_id) = invited("promoted-{name}")

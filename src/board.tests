@@ -1,9 +1,7 @@
-import calls { Seen }
 import test_tabs { css }
 import server/scenarios
-import ./helpers { Market, accept_set, bid_of, offer_truck, post_sailing, usual_market }
+import ./helpers { Market, accept_set, offer_truck, post_sailing, set_aside, usual_market }
 import ./main { play }
-import ./vetting
 
 test "the board tells each person how every sailing stands" with scenarios, test_tabs {
   play(() => {
@@ -18,7 +16,7 @@ test "the board tells each person how every sailing stands" with scenarios, test
     short = Market { ..decided, sailing: post_sailing(officer, 50) }
     _ = offer_truck(bo, short.sailing, "BO 1", 15, 210)
     _ = offer_truck(bo, short.sailing, "BO 2", 12, 330)
-    officer.send(Server.vetting.set_aside(Seen.of(bid_of(short, "BO 2")), "Not booked"))
+    set_aside(short, "BO 2")
 
     office = officer.open_tab("/")
     expect office.texts(css(".need strong")) == ["20 m", "50 m", "30 m"]

@@ -3,14 +3,13 @@ import test_tabs { css }
 import server/scenarios { kill, start, wait }
 import ./account { joined }
 import ./helpers {
-  accept_set, change_offer, column, figures, offer_truck, own_offer, status_of, terms_of,
+  Market, accept_set, change_offer, column, figures, offer_truck, own_offer, status_of, terms_of,
   usual_market, withdraw_offer,
 }
 import ./main { play }
 import ./offers
 import ./people { invited }
 import ./plan { proposal_of }
-import ./sailings
 
 test "an accepted set is final, and lasts through a restart" with scenarios {
   play(() => {
@@ -224,8 +223,7 @@ test "calling off the offers holds back no truck" with scenarios, test_tabs {
   play(() => {
     market = usual_market()
     (seen, office) = (market.proposal(), market.open_for(market.officer))
-    notice = market.ann.send(Server.sailings.one(market.sailing))
-    expect market.ann.send(Server.decisions.call_off(Seen.of(notice))) fails e
+    expect helpers.call_off(Market { ..market, officer: market.ann }) fails e
       and e.kind is :forbidden
 
     office.click("Call off the offers")

@@ -178,8 +178,7 @@ pub fn check_bo_is_held(market: Market, waiting: [Text]) {
   accepted = "That offer has already been accepted, and its truck waits."
   expect change_offer(bo, sailing, "BO 1", terms_of(17, 900)) fails e and e.message == accepted
   expect withdraw_offer(bo, sailing, "BO 1") fails e and e.message == accepted
-  expect officer.send(Server.vetting.set_aside(Seen.of(bid_of(market, "BO 1")), "Late")) fails e
-    and e.message == accepted
+  expect set_aside(market, "BO 1", "Late") fails e and e.message == accepted
   for id in [copy sailing, post_at(market, "15:00", "18:30").sailing] {
     expect offer_truck(bo, id, "BO 1", 17, 250) fails e and e.message.contains("already waiting")
   }
@@ -226,13 +225,17 @@ pub fn refusal_of(market: Market, bid: Bid) -> Text {
   panic("it was put back")
 }
 
+pub fn call_off(market: Market) {
+  notice = market.officer.send(Server.sailings.one(market.sailing))
+  market.officer.send(Server.decisions.call_off(Seen.of(notice)))
+}
+
 pub type Closing = accepted | called_off | departed
 
 pub fn close(market: Market, closing: Closing) {
-  notice = market.officer.send(Server.sailings.one(market.sailing))
   match closing {
     :accepted => accept_set(market, market.proposal())
-    :called_off => market.officer.send(Server.decisions.call_off(Seen.of(notice)))
+    :called_off => call_off(market)
     :departed => wait(301m)
   }
 }

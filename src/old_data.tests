@@ -1,5 +1,4 @@
 // Earlier releases saved rows that today's rules refuse. These scenes start the server on those.
-import calls { Seen }
 import test_tabs { css }
 import time
 import server/members
@@ -18,7 +17,6 @@ import ./offer { Offer, OfferIndexes, Plate }
 import ./people { invited }
 import ./sailing { Acceptance, Need, Outcome, Trip }
 import ./state { UserName, store_options }
-import ./vetting
 
 // A sailing, from before part sets.
 data OldSailing { trip: Trip, need: Need, outcome: Outcome? = none }
@@ -143,7 +141,7 @@ test "a truck that was paid twice stays, isn't paid again, and stops no other"
     expect accept_set(third, third.proposal()) fails e
       and e.message
         == "Nothing was accepted: BO-1 already waits on an overlapping posting. Set its offer aside."
-    third.officer.send(Server.vetting.set_aside(Seen.of(bid_of(third, "BO-1")), "It waits"))
+    set_aside(third, "BO-1", "It waits")
     accept_set(third, third.proposal())
     expect figures(third.officer.open_tab("/history")) == ["€670", "3", "51 m"]
     expect third.open_for(third.bo).texts(css(".result h2, .result h2 + p")) == [

@@ -1,19 +1,17 @@
 // A ferry that's delayed is posted again with a later time, and the two postings then overlap.
-import calls { Seen }
+import calls
 import tasks
 import test_tabs { css }
 import time
 import server/scenarios { wait }
-import ./decisions
 import ./helpers {
-  Market, accept_set, at, bid_of, figures, first_posting, hold_back, offer_by_form, offer_truck,
-  post_at, printout, terms_of, usual_posting, withdraw_offer,
+  Market, accept_set, at, call_off, figures, first_posting, hold_back, offer_by_form, offer_truck,
+  post_at, printout, set_aside, terms_of, usual_posting, withdraw_offer,
 }
 import ./main { play }
 import ./offers
 import ./posting { Posting }
 import ./sailings
-import ./vetting
 
 const waits = "This truck is already waiting for the next boat."
 
@@ -79,7 +77,7 @@ type Release = withdrawn | set_aside | called_off | passed_over | departed
 test "a truck is on offer on one of two overlapping postings at a time" with scenarios {
   play(() => {
     first = first_posting()
-    (officer, second) = (copy first.officer, post_at(first, "15:00", "18:30"))
+    second = post_at(first, "15:00", "18:30")
     _ = offer_truck(first.bo, first.sailing, "BO 1", 17, 210)
     for dispatcher in [copy first.bo, copy first.ann] {
       expect offer_truck(dispatcher, second.sailing, "bo-1", 17, 210) fails e
@@ -88,11 +86,8 @@ test "a truck is on offer on one of two overlapping postings at a time" with sce
 
     match each(Release.all) {
       :withdrawn => withdraw_offer(first.bo, first.sailing, "BO 1")
-      :set_aside => officer.send(Server.vetting.set_aside(Seen.of(bid_of(first, "BO 1")), "Late"))
-      :called_off => {
-        notice = officer.send(Server.sailings.one(first.sailing))
-        officer.send(Server.decisions.call_off(Seen.of(notice)))
-      }
+      :set_aside => set_aside(first, "BO 1", "Late")
+      :called_off => call_off(first)
       :passed_over => {
         _ = offer_truck(first.ann, first.sailing, "AN 1", 17, 200)
         accept_set(first, first.proposal())

@@ -1,18 +1,16 @@
-import calls { Seen }
 import server/scenarios { checkpoint, set_peer, wait }
 import ./account { joined, signed_in }
 import ./helpers {
-  Market, accept_set, bid_of, first_posting, hold_back, lines_about, mail_to, offer_truck, post_at,
-  subject_to, usual_market,
+  Market, accept_set, first_posting, hold_back, lines_about, mail_to, offer_truck, post_at,
+  set_aside, subject_to, usual_market,
 }
 import ./main { play }
-import ./vetting
 
 test "each dispatcher is mailed about their own trucks, and nobody else's" with scenarios {
   play(() => {
     (market, cy, _) = (usual_market(), joined("cy"), joined("di"))
     _ = offer_truck(cy, market.sailing, "CY 1", 20, 900)
-    market.officer.send(Server.vetting.set_aside(Seen.of(bid_of(market, "BO 2")), "Not booked"))
+    set_aside(market, "BO 2")
     since = checkpoint()
     accept_set(market, market.proposal())
     wait(1m)

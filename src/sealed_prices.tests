@@ -2,15 +2,12 @@
 // with one price changed, and compare every byte that a rival is sent.
 import server/scenarios { anonymous, wait }
 import server/two_worlds
-import ./decisions
 import ./helpers {
-  Market, accept_set, bid_of, change_offer, offer_truck, own_offer, put_back, set_aside, terms_of,
+  Market, accept_set, call_off, change_offer, offer_truck, own_offer, put_back, set_aside, terms_of,
   usual_market, withdraw_offer,
 }
 import ./main { play }
 import ./offers
-import ./sailings
-import ./vetting
 
 type Sequel =
   | stays_open
@@ -33,9 +30,7 @@ test "a dispatcher can't tell what a rival changed a price to, whatever comes ne
     match sequel {
       :stays_open => {}
       :set_aside => {
-        market.officer.send(
-          Server.vetting.set_aside(Seen.of(bid_of(market, "ANN 1")), "Not booked")
-        )
+        set_aside(market, "ANN 1")
         _ = offer_truck(market.bo, market.sailing, "ANN 1", 25, 500)
       }
       :put_back => for plate in ["ANN 1", "BO 1"] {
@@ -104,9 +99,4 @@ fn bid_against(market: Market) {
   withdraw_offer(bo, sailing, "BO 3")
   _ = bo.send(Server.board.for_dispatcher())
   _ = bo.send(Server.history.own_offers())
-}
-
-fn call_off(market: Market) {
-  notice = market.officer.send(Server.sailings.one(market.sailing))
-  market.officer.send(Server.decisions.call_off(Seen.of(notice)))
 }

@@ -35,9 +35,7 @@ test "an offer that's set aside is left out, and its dispatcher sees why"
 test "a truck that's set aside doesn't count toward the meters on offer" with scenarios, test_tabs {
   play(() => {
     market = usual_market()
-    for plate in ["ANN 1", "ANN 2"] {
-      market.officer.send(Server.vetting.set_aside(Seen.of(bid_of(market, plate)), "Not booked"))
-    }
+    for plate in ["ANN 1", "ANN 2"] { helpers.set_aside(market, plate) }
 
     office = market.open_for(market.officer)
     expect office.texts(css("figcaption span")) == ["30 m needed", "3 m short"]
@@ -66,9 +64,8 @@ test "an offer isn't set aside if it has been corrected, or accepted" with scena
     expect market.officer.send(stale) fails e and e.code == "changed_elsewhere"
 
     accept_set(market, market.proposal())
-    expect market.officer.send(
-      Server.vetting.set_aside(Seen.of(bid_of(market, "BO 1")), "Late")
-    ) fails e and e.message.contains("already been accepted")
+    expect helpers.set_aside(market, "BO 1", "Late") fails e
+      and e.message.contains("already been accepted")
   })
 }
 

@@ -1,8 +1,6 @@
-import calls { Seen }
 import test_tabs { css }
 import server/scenarios
-import ./decisions
-import ./helpers { Market, accept_set, at, offer_truck, usual_market, usual_posting }
+import ./helpers { Market, accept_set, at, call_off, offer_truck, usual_market, usual_posting }
 import ./main { play }
 import ./posting { Posting }
 import ./sailings
@@ -59,8 +57,7 @@ test "a posting that's open or called off still tells of the trucks that wait"
     expect board.texts(css(".line small")) == ["Name your price, 1 already waiting", "BO 1"]
     expect second.open_for(second.bo).is_visible("BO 1 will wait for the next boat")
 
-    notice = second.officer.send(Server.sailings.one(second.sailing))
-    second.officer.send(Server.decisions.call_off(Seen.of(notice)))
+    call_off(second)
     board.reload()
     expect board.texts(css(".line small")) == ["BO 1", "BO 1"]
     expect second.open_for(second.officer).is_visible(
