@@ -157,7 +157,7 @@ fn set_up_users(name: Str) -> Customer {
   _ = clerk.send(Server.decisions.change_need(partial.sailing, Edit.of(30, 40)))
   _ = clerk.send(Server.decisions.change_limit(partial.sailing, Edit<Limit?>.of(none, 250.00)))
   limited = Posting { ..usual_posting(10), origin: "Port {name}", limit: 500.00 }
-  decided = Market { ..open, sailing: clerk.send(Server.sailings.post("UTC", limited)) }
+  decided = open.post(limited)
   _ = offer_truck(user, decided.sailing, "{name} 2", 17, 200)
   for market in [partial, copy decided] { accept_set(market, market.proposal()) }
   _ = user.send(Server.waiting.own(decided.sailing))

@@ -2,8 +2,8 @@ import test_tabs { BrowserTab, css }
 import server/scenarios { wait }
 import ./account { signed_in }
 import ./helpers {
-  Market, accept_set, change_offer, column, figures, offer_truck, post_sailing, posted, set_aside,
-  terms_of, usual_market, withdraw_offer,
+  Market, accept_set, change_offer, column, empty_market, figures, offer_truck, post_sailing,
+  set_aside, terms_of, usual_market, withdraw_offer,
 }
 import ./main { play }
 import ./people { invited }
@@ -69,7 +69,7 @@ test "the officer sees the cheapest set, drawn to scale, and every offer"
 test "the list opens by status and then price per meter, with no numbers in its headings"
     with scenarios, test_tabs {
   play(() => {
-    market = posted(30, none)
+    market = empty_market(30)
     _ = offer_truck(market.ann, market.sailing, "WAITS", 10, 900)
     accept_set(market, market.proposal())
     prices = [("A", 500), ("B", 110), ("C", 300), ("D", 95), ("E", 300), ("F", 80), ("G", 70)]

@@ -6,7 +6,7 @@ import ./account { signed_in }
 import ./board
 import ./decisions
 import ./desk
-import ./helpers { Market, bid_of, first_posting, offer_truck, usual_market, usual_posting }
+import ./helpers { Market, bid_of, empty_market, offer_truck, usual_market, usual_posting }
 import ./history
 import ./main { play }
 import ./people { id_of, invited }
@@ -29,7 +29,7 @@ fn held_open(request: Call, meanwhile: fn()) -> Reply {
 test "an officer who is disabled during a request isn't shown what's offered afterward"
     with scenarios {
   play(() => {
-    ((cy, cy_id), first) = (invited("cy", :officer), first_posting())
+    ((cy, cy_id), first) = (invited("cy", :officer), empty_market())
     slow = cy.with_slow_body(2s)
     request = each(
       slow.new_call(Server.board.for_officer()),

@@ -5,9 +5,7 @@ import server/scenarios { kill, start, wait }
 import ./account { signed_in }
 import ./board
 import ./desk
-import ./helpers {
-  first_posting, offer_by_form, offer_truck, post_at, post_sailing, withdraw_offer,
-}
+import ./helpers { empty_market, offer_by_form, offer_truck, post_at, post_sailing, withdraw_offer }
 import ./main { play }
 import ./people { invited }
 import ./roles { Role }
@@ -16,7 +14,7 @@ const was_officer = "You were an officer while this sailing was open, and could 
 
 test "a former officer can't undercut the prices that they saw" with scenarios, test_tabs {
   play(() => {
-    ((cy, cy_id), first) = (invited("cy", each(:officer, :admin)), first_posting())
+    ((cy, cy_id), first) = (invited("cy", each(:officer, :admin)), empty_market())
     _ = offer_truck(first.ann, first.sailing, "AN 1", 17, 200)
     first.officer.send(Server.people.set_role(cy_id, :dispatcher))
     cys = first.open_for(cy)
@@ -32,7 +30,7 @@ test "a former officer can't undercut the prices that they saw" with scenarios, 
 
 test "a request that's held open past a demotion gets no prices" with scenarios {
   play(() => {
-    ((cy, cy_id), first) = (invited("cy", :officer), first_posting())
+    ((cy, cy_id), first) = (invited("cy", :officer), empty_market())
     slow = cy.with_slow_body(2s)  // After about three, the server asks again who is calling.
     request = each(
       slow.new_call(Server.board.for_officer()),

@@ -20,30 +20,28 @@ import ./vetting
 
 // ## Setting up
 
+// Three people, and the sailing that the helpers act on.
 pub data Market { officer: TestClient, ann: TestClient, bo: TestClient, sailing: Text }
 
-pub fn posted(need: Need, limit: Limit?) -> Market {
-  (officer, ann, bo) = (signed_in("admin"), joined("ann"), joined("bo"))
-  sailing = officer.send(Server.sailings.post("UTC", Posting { ..usual_posting(need), limit }))
-  Market { officer, ann, bo, sailing }
+// The admin and two dispatchers, before anything is posted.
+pub fn three_people() -> Market {
+  Market { officer: signed_in("admin"), ann: joined("ann"), bo: joined("bo"), sailing: "" }
 }
 
-// A posting from Hirtshals that needs 17 m, and has no offers yet.
-pub fn first_posting(departs: Str = "14:00", next_boat: Str = "18:30") -> Market {
-  people = Market { officer: signed_in("admin"), ann: joined("ann"), bo: joined("bo"), sailing: "" }
-  post_at(people, departs, next_boat)
+// The usual posting, with no offers yet.
+pub fn empty_market(need: Need = 17, limit: Limit? = none) -> Market {
+  three_people().post(Posting { ..usual_posting(need), limit })
 }
 
 // Thirty meters are needed. The cheapest set is ANN 2 and BO 1, which frees 32 m for €410, although
 // ANN 1 asks the least per meter.
 pub fn usual_market() -> Market {
-  (officer, ann, bo) = (signed_in("admin"), joined("ann"), joined("bo"))
-  sailing = post_sailing(officer, 30)
-  _ = offer_truck(ann, sailing, "ANN 1", 25, 250)
-  _ = offer_truck(ann, sailing, "ANN 2", 17, 200)
-  _ = offer_truck(bo, sailing, "BO 1", 15, 210)
-  _ = offer_truck(bo, sailing, "BO 2", 12, 330)
-  Market { officer, ann, bo, sailing }
+  market = empty_market(30)
+  _ = offer_truck(market.ann, market.sailing, "ANN 1", 25, 250)
+  _ = offer_truck(market.ann, market.sailing, "ANN 2", 17, 200)
+  _ = offer_truck(market.bo, market.sailing, "BO 1", 15, 210)
+  _ = offer_truck(market.bo, market.sailing, "BO 2", 12, 330)
+  market
 }
 
 // The usual market, with BO 1 set aside. ANN 1 and ANN 2 are then proposed, for €450.
@@ -55,7 +53,7 @@ pub fn mistaken_market() -> Market {
 
 // Two cheap trucks leave 1 m of the 35, and the third asks €90,000.
 pub fn dear_market(limit: Limit?) -> Market {
-  market = posted(35, limit)
+  market = empty_market(35, limit)
   _ = offer_truck(market.ann, market.sailing, "AN 1", 17, 200)
   _ = offer_truck(market.ann, market.sailing, "AN 2", 17, 200)
   _ = offer_truck(market.bo, market.sailing, "BO 1", 17, 90_000)
@@ -88,21 +86,23 @@ pub fn post_sailing(officer: TestClient, need: Need) -> Text {
   officer.send(Server.sailings.post("UTC", posting))
 }
 
+// Gives the same people on a new sailing.
+pub fn Market.post(self, posting: Posting) -> Market {
+  Market { ..self, sailing: @officer.send(Server.sailings.post("UTC", posting)) }
+}
+
+// The new sailing needs 17 m.
 pub fn post_at(market: Market, departs: Str, next_boat: Str, to: Port = "Larvik") -> Market {
-  posting = Posting {
+  market.post(Posting {
     ..usual_posting(17),
     destination: to,
     time: at(departs),
     next_time: at(next_boat),
-  }
-
-  Market { ..market, sailing: market.officer.send(Server.sailings.post("UTC", posting)) }
+  })
 }
 
-// Posts the usual market's boat once more, for another twelve meters.
-pub fn Market.post_again(self) -> Market {
-  Market { ..self, sailing: @officer.send(Server.sailings.post("UTC", usual_posting(12))) }
-}
+// Posts the usual boat once more, for another twelve meters.
+pub fn Market.post_again(self) -> Market { @post(usual_posting(12)) }
 
 // ## What a dispatcher does
 

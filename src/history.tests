@@ -6,14 +6,13 @@ import ./helpers {
 }
 import ./main { play }
 import ./posting { Posting }
-import ./sailings
 
 // Adds a sailing to a port of its own that needs 10 m, with an offer of one of Ann's trucks.
 fn another_sailing(market: Market, departs: Str, euros: Int) -> Market {
   posting = Posting { ..usual_posting(10), destination: "Port {euros}", time: at(departs) }
-  sailing = market.officer.send(Server.sailings.post("UTC", posting))
-  _ = offer_truck(market.ann, sailing, "ANN 9", 12, euros)
-  Market { ..market, sailing }
+  another = market.post(posting)
+  _ = offer_truck(another.ann, another.sailing, "ANN 9", 12, euros)
+  another
 }
 
 test "the totals count just what was accepted" with scenarios, test_tabs {

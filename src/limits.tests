@@ -7,8 +7,8 @@ import ./account { signed_in }
 import ./decisions
 import ./helpers {
   Ending, Market, accept_set, change_offer, check_bo_is_held, close_early, column, dear_market,
-  figures, fill_in_posting, mail_to, offer_truck, posted, set_limit, set_need, status_of, terms_of,
-  withdraw_offer,
+  empty_market, figures, fill_in_posting, mail_to, offer_truck, set_limit, set_need, status_of,
+  terms_of, withdraw_offer,
 }
 import ./main { play }
 import ./offer { Terms }
@@ -17,8 +17,8 @@ import ./people { invited }
 import ./sailing { Limit }
 
 // It takes all four trucks to free 60 m. For €500, the most is BO 1 and BO 2.
-fn close_market(limit: Limit?) -> Market {
-  market = posted(60, limit)
+fn four_truck_market(limit: Limit?) -> Market {
+  market = empty_market(60, limit)
   _ = offer_truck(market.ann, market.sailing, "AN 1", 20, 260)
   _ = offer_truck(market.bo, market.sailing, "BO 1", 17, 250)
   _ = offer_truck(market.bo, market.sailing, "BO 2", 17, 250)
@@ -49,7 +49,7 @@ test "a dear truck is left on offer until it fits what's left of the limit" with
 
 test "the part set frees the most that the limit allows" with scenarios {
   play(() => {
-    market = close_market(249.99)
+    market = four_truck_market(249.99)
     expect market.review().verdict is :open(:partial(_, none)) and market.proposed_plates() == []
     set_limit(market, 499.99)
     expect market.proposed_plates() == ["AN 1"]
@@ -69,7 +69,7 @@ test "the part set frees the most that the limit allows" with scenarios {
 test "a limit isn't changed by a dispatcher, over another's change or once it's closed"
     with scenarios {
   play(() => {
-    market = close_market(500.00)
+    market = four_truck_market(500.00)
     removing = Server.decisions.change_limit(market.sailing, Edit<Limit?>.of(500.00, none))
     expect market.ann.send(removing) fails e and e.kind is :forbidden
     set_limit(market, 1_010.00)
@@ -83,7 +83,7 @@ type Upset = changed_back | withdrawn | new_limit | now_enough | other_meters
 
 test "whatever stops a set stops a part set, and so does its becoming enough" with scenarios {
   play(() => {
-    market = close_market(500.00)
+    market = four_truck_market(500.00)
     seen = market.proposal()
     match each(Upset.all) {
       :changed_back => for euros in [251, 250] {
@@ -103,7 +103,7 @@ test "whatever stops a set stops a part set, and so does its becoming enough" wi
 test "a set that was enough isn't accepted as a part, but outlasts a limit that it fits"
     with scenarios {
   play(() => {
-    market = close_market(500.00)
+    market = four_truck_market(500.00)
     part = market.proposal()
     set_need(market, 34)
     enough = market.proposal()
@@ -118,7 +118,7 @@ test "a set that was enough isn't accepted as a part, but outlasts a limit that 
 test "of two officers who accept a part set and one who lowers the limit, one succeeds"
     with scenarios {
   play(() => {
-    (market, (olga, _)) = (close_market(500.00), invited("olga", :officer))
+    (market, (olga, _)) = (four_truck_market(500.00), invited("olga", :officer))
     accepting = Server.decisions.accept(market.sailing, Seen.of(market.proposal()))
     lowering = Server.decisions.change_limit(market.sailing, Edit<Limit?>.of(500.00, 499.99))
     racers = [market.officer.new_call(accepting), olga.new_call(accepting), olga.new_call(lowering)]
@@ -135,7 +135,7 @@ test "of two officers who accept a part set and one who lowers the limit, one su
 test "what's accepted holds the limit and the meters up, and other offers keep their place"
     with scenarios {
   play(() => {
-    market = close_market(500.00)
+    market = four_truck_market(500.00)
     accept_set(market, market.proposal())
     _ = offer_truck(market.ann, market.sailing, "AN 3", 17, 250)
     check_bo_is_held(market, ["BO 1", "BO 2"])
@@ -215,7 +215,7 @@ test "the officer's screen and board say how far a set is over the limit"
 
 test "after an early close, the part set is still owed and counted" with scenarios, test_tabs {
   play(() => {
-    market = close_market(500.00)
+    market = four_truck_market(500.00)
     accept_set(market, market.proposal())
     close_early(market, each(Ending.all))
     expect market.open_for(market.bo).texts(css(".result h2, .result h2 + p")) == [

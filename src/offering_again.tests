@@ -1,5 +1,4 @@
 // Offering a truck again replaces its dispatcher's offers of it that were set aside.
-import calls
 import test_tabs { css }
 import server/scenarios { kill, start, wait }
 import ./helpers {

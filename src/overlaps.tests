@@ -1,23 +1,21 @@
 // A ferry that's delayed is posted again with a later time, and the two postings then overlap.
-import calls
 import tasks
 import test_tabs { css }
 import time
 import server/scenarios { wait }
 import ./helpers {
-  Market, accept_set, at, call_off, figures, first_posting, hold_back, offer_by_form, offer_truck,
-  post_at, printout, set_aside, terms_of, usual_posting, withdraw_offer,
+  accept_set, at, call_off, empty_market, figures, hold_back, offer_by_form, offer_truck, post_at,
+  printout, set_aside, terms_of, three_people, usual_posting, withdraw_offer,
 }
 import ./main { play }
 import ./offers
 import ./posting { Posting }
-import ./sailings
 
 const waits = "This truck is already waiting for the next boat."
 
 test "a delayed ferry doesn't pay a truck twice" with scenarios, test_tabs {
   play(() => {
-    first = first_posting()
+    first = empty_market()
     hold_back(first, "BO 1")
     delayed = post_at(first, "15:00", "18:30")
     bos = delayed.open_for(delayed.bo)
@@ -39,7 +37,7 @@ test "a delayed ferry doesn't pay a truck twice" with scenarios, test_tabs {
 test "a truck that waits can be offered on its next boat, or another route"
     with scenarios, test_tabs {
   play(() => {
-    first = first_posting()
+    first = empty_market()
     hold_back(first, "BO 1")
     for posting in [post_at(first, "18:29", "22:00"), post_at(first, "10:00", "14:01")] {
       expect offer_truck(first.bo, posting.sailing, "BO 1", 17, 210) fails e and e.message == waits
@@ -59,14 +57,12 @@ test "a truck that waits can be offered on its next boat, or another route"
 
 test "a wait of several days overlaps the postings on each of them" with scenarios {
   play(() => {
-    first = first_posting()
+    first = empty_market()
     friday = time.Date.parse("2027-03-05") else never
-    [long, last] = [
-      Posting { ..usual_posting(17), time: at("15:00"), next_date: friday },
-      Posting { ..usual_posting(17), date: friday, next_date: friday },
-    ].map(it => first.officer.send(Server.sailings.post("UTC", it))) else never
-    hold_back(Market { ..first, sailing: long }, "BO 1")
-    for sailing in [copy first.sailing, copy last] {
+    long = first.post(Posting { ..usual_posting(17), time: at("15:00"), next_date: friday })
+    last = first.post(Posting { ..usual_posting(17), date: friday, next_date: friday })
+    hold_back(long, "BO 1")
+    for sailing in [copy first.sailing, copy last.sailing] {
       expect offer_truck(first.bo, sailing, "BO 1", 17, 210) fails e and e.message == waits
     }
   })
@@ -76,7 +72,7 @@ type Release = withdrawn | set_aside | called_off | passed_over | departed
 
 test "a truck is on offer on one of two overlapping postings at a time" with scenarios {
   play(() => {
-    first = first_posting()
+    first = empty_market()
     second = post_at(first, "15:00", "18:30")
     _ = offer_truck(first.bo, first.sailing, "BO 1", 17, 210)
     for dispatcher in [copy first.bo, copy first.ann] {
@@ -102,7 +98,7 @@ test "a truck is on offer on one of two overlapping postings at a time" with sce
 
 test "of two offers of a truck at once on overlapping postings, just one stands" with scenarios {
   play(() => {
-    first = first_posting()
+    first = empty_market()
     second = post_at(first, "15:00", "18:30")
     racers = [
       first.ann.new_call(Server.offers.add(first.sailing, "BO 1", terms_of(17, 210))),
@@ -117,7 +113,7 @@ test "of two offers of a truck at once on overlapping postings, just one stands"
 
 test "two postings don't overlap just because each overlaps a third" with scenarios, test_tabs {
   play(() => {
-    first = first_posting("14:00", "16:00")
+    first = post_at(three_people(), "14:00", "16:00")
     (second, third) = (post_at(first, "15:00", "18:00"), post_at(first, "17:00", "20:00"))
     hold_back(first, "BO 1")
     expect offer_truck(first.bo, second.sailing, "BO 1", 17, 210) fails e and e.message == waits

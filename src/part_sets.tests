@@ -2,11 +2,11 @@
 import calls { Edit, Seen }
 import test_tabs { css }
 import server/scenarios { checkpoint, wait }
-import ./account { joined, signed_in }
+import ./account { joined }
 import ./decisions
 import ./helpers {
-  Ending, Market, accept_set, check_bo_is_held, close_early, column, figures, mail_to, offer_truck,
-  post_at, post_sailing, printout, status_of, subject_to,
+  Ending, Market, accept_set, check_bo_is_held, close_early, column, empty_market, figures, mail_to,
+  offer_truck, post_at, printout, status_of, subject_to,
 }
 import ./main { play }
 import ./people { invited }
@@ -14,11 +14,10 @@ import ./sailings
 
 // Sixty meters are needed, and 34 are on offer.
 fn short_market() -> Market {
-  (officer, ann, bo) = (signed_in("admin"), joined("ann"), joined("bo"))
-  sailing = post_sailing(officer, 60)
-  _ = offer_truck(ann, sailing, "AN 1", 17, 200)
-  _ = offer_truck(bo, sailing, "BO 1", 17, 250)
-  Market { officer, ann, bo, sailing }
+  market = empty_market(60)
+  _ = offer_truck(market.ann, market.sailing, "AN 1", 17, 200)
+  _ = offer_truck(market.bo, market.sailing, "BO 1", 17, 250)
+  market
 }
 
 fn offer_the_rest(market: Market) {

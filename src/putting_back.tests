@@ -6,9 +6,9 @@ import server/scenarios { checkpoint, kill, start, wait }
 import ./account { signed_in }
 import ./decisions
 import ./helpers {
-  Closing, Market, accept_set, bid_of, change_offer, close, column, figures, mail_to,
-  mistaken_market, offer_truck, own_offer, post_at, posted, put_back, refusal_of, set_aside,
-  set_limit, status_of, terms_of, usual_market, withdraw_offer,
+  Closing, Market, accept_set, bid_of, change_offer, close, column, empty_market, figures, mail_to,
+  mistaken_market, offer_truck, own_offer, post_at, put_back, refusal_of, set_aside, set_limit,
+  status_of, terms_of, usual_market, withdraw_offer,
 }
 import ./main { play }
 import ./offers
@@ -31,7 +31,7 @@ test "a set that was shown before an offer was put back is refused" with scenari
 
 test "an offer that's put back keeps its place in ties" with scenarios {
   play(() => {
-    market = posted(17, none)
+    market = empty_market()
     _ = offer_truck(market.ann, market.sailing, "AN 1", 17, 200)
     _ = offer_truck(market.bo, market.sailing, "BO 1", 17, 200)
     (plate, meanwhile) = each(("AN 1", "BO 1"), ("BO 1", "AN 1"))
@@ -45,7 +45,7 @@ test "an offer that's put back keeps its place in ties" with scenarios {
 test "an offer is put back after a part set, and proposed if it fits the limit" with scenarios {
   play(() => {
     limit: Limit = each(700.00, 689.99)
-    market = posted(60, limit)
+    market = empty_market(60, limit)
     _ = offer_truck(market.ann, market.sailing, "AN 1", 17, 200)
     _ = offer_truck(market.bo, market.sailing, "BO 1", 17, 250)
     _ = offer_truck(market.bo, market.sailing, "BO 2", 26, 240)

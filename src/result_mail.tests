@@ -1,8 +1,8 @@
 import server/scenarios { checkpoint, set_peer, wait }
-import ./account { joined, signed_in }
+import ./account { joined }
 import ./helpers {
-  Market, accept_set, first_posting, hold_back, lines_about, mail_to, offer_truck, post_at,
-  set_aside, subject_to, usual_market,
+  Market, accept_set, empty_market, hold_back, lines_about, mail_to, offer_truck, post_at,
+  set_aside, subject_to, three_people, usual_market,
 }
 import ./main { play }
 
@@ -34,7 +34,7 @@ test "each dispatcher is mailed about their own trucks, and nobody else's" with 
 test "a line break in a plate is saved as a space, so it can't begin a line of the mail"
     with scenarios {
   play(() => {
-    (market, since) = (first_posting(), checkpoint())
+    (market, since) = (empty_market(), checkpoint())
     hold_back(market, "A\nB 2")
     wait(1m)
     expect market.proposed_plates() == ["A B 2"]
@@ -93,7 +93,7 @@ test "a late letter doesn't say that a truck sails once it has been held back" w
 
 test "a late letter leaves out a truck that a delayed ferry has held back" with scenarios {
   play(() => {
-    first = first_posting()
+    first = empty_market()
     set_peer("smtp", :down)
     _ = offer_truck(first.bo, first.sailing, "BO 2", 17, 300)
     hold_back(first, "BO 1")
@@ -113,7 +113,7 @@ test "a late letter leaves out a truck that a delayed ferry has held back" with 
 test "a subject doesn't seem to take back a truck that waits on an overlapping posting"
     with scenarios {
   play(() => {
-    (first, di) = (first_posting(), joined("di"))
+    (first, di) = (empty_market(), joined("di"))
     hold_back(first, "BO 1")
     wait(1m)
     (departs, next_boat, subject) = each(
@@ -139,7 +139,7 @@ test "a subject doesn't seem to take back a truck that waits on an overlapping p
 
 test "a late letter's subject allows for a truck that has been held back since" with scenarios {
   play(() => {
-    first = first_posting()
+    first = empty_market()
     set_peer("smtp", :down)
     _ = offer_truck(first.ann, first.sailing, "AN 1", 17, 300)
     hold_back(first, "BO 1")
@@ -163,8 +163,7 @@ type Rounds = List<Round> where 2 <= it.size <= 3
 test "whatever the relay does, the last word on a truck is true" (rounds: Rounds) with scenarios {
   set_time_limit(5m)
   play(() => {
-    (officer, ann, bo) = (signed_in("admin"), joined("ann"), joined("bo"))
-    (first, since) = (Market { officer, ann, bo, sailing: "" }, checkpoint())
+    (people, since) = (three_people(), checkpoint())
 
     // Each posting holds back the first truck that's left, so the last truck always sails.
     for number, round in rounds {
@@ -174,9 +173,10 @@ test "whatever the relay does, the last word on a truck is true" (rounds: Rounds
         :slow => :slow(5s)
       })
 
-      market = first.post_again()
+      market = people.post_again()
+      dispatcher = if round.is_anns { market.ann } else { market.bo }
       for truck in number..=rounds.size {
-        _ = offer_truck(if round.is_anns { ann } else { bo }, market.sailing, "T{truck}", 12, 1)
+        _ = offer_truck(dispatcher, market.sailing, "T{truck}", 12, 1)
       }
 
       accept_set(market, market.proposal())
@@ -205,7 +205,7 @@ test "once a dispatcher is told to hold back, no later subject says that nothing
   set_time_limit(5m)
   (winners, outage) = (List.filled_by(3, _ => each("ann", "bo")), each(0..=2))
   play(() => {
-    (first, since) = (first_posting(), checkpoint())
+    (first, since) = (empty_market(), checkpoint())
     for number, winner in winners {
       // The letters of an outage are tried again later, so a newer one can overtake them.
       set_peer("smtp", if number < outage { :down } else { :ok })

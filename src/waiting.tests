@@ -3,7 +3,6 @@ import server/scenarios
 import ./helpers { Market, accept_set, at, call_off, offer_truck, usual_market, usual_posting }
 import ./main { play }
 import ./posting { Posting }
-import ./sailings
 
 // ANN 2 and BO 1 wait from the first posting of a boat, and BO 2 from the second.
 fn two_postings() -> (Market, Market) {
@@ -70,8 +69,7 @@ test "each truck is told the next boat that its own posting named" with scenario
   play(() => {
     first = usual_market()
     accept_set(first, first.proposal())
-    later = Posting { ..usual_posting(12), next_time: at("22:00") }
-    second = Market { ..first, sailing: first.officer.send(Server.sailings.post("UTC", later)) }
+    second = first.post(Posting { ..usual_posting(12), next_time: at("22:00") })
     _ = offer_truck(second.bo, second.sailing, "BO 2", 12, 330)
     accept_set(second, second.proposal())
     expect second.open_for(second.bo).texts(css(".result h2, .result h2 + p")) == [
