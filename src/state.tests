@@ -16,24 +16,18 @@ const trip = Trip {
   note: "",
 }
 
-fn offer_by(dispatcher_id: Str, plate: Str, euros: Int, revision: Int = 1) -> Private<Offer> {
-  terms = terms_of(17, euros)
-  Private(dispatcher_id, Offer {
-    sailing_id: "ferry",
-    plate,
-    terms,
-    revision,
-    offered_at: Moment.epoch(),
-  })
+// Every truck is 17 m long.
+fn offer_of(plate: Plate, euros: Int = 100, sailing_id: Str = "ferry", revision: Int = 1) -> Offer {
+  Offer { sailing_id, plate, terms: terms_of(17, euros), revision, offered_at: Moment.epoch() }
 }
 
 // Thirty meters are needed, and three trucks of 17 m are on offer.
 fn sample_state() -> State {
   var sample = State {}
   sample.sailings.insert("ferry", Sailing { trip, need: 30 })
-  sample.offers.insert("a", offer_by("ann", "A", 100))
-  sample.offers.insert("b", offer_by("bo", "B", 200))
-  sample.offers.insert("c", offer_by("bo", "C", 300))
+  sample.offers.insert("a", Private("ann", offer_of("A")))
+  sample.offers.insert("b", Private("bo", offer_of("B", euros: 200)))
+  sample.offers.insert("c", Private("bo", offer_of("C", euros: 300)))
   sample
 }
 
@@ -77,24 +71,24 @@ test "a sailing's route, times and note never change" {
 test "offers only change while their sailing is open" {
   expect broken_by("ann", departs - 1ms, db => db.offers.remove("a")) == ""
   expect broken_by("ann", departs, db => db.offers.remove("a")).contains("is open")
-  expect broken_by("ann", departs, db => db.offers.put("d", offer_by("ann", "D", 1)))
-    .contains("is open")
+  late = Private("ann", offer_of("D", euros: 1))
+  expect broken_by("ann", departs, db => db.offers.put("d", late)).contains("is open")
 }
 
 test "only its dispatcher makes, changes or withdraws an offer" {
   (id, other) = (each("a", "d"), each("bo", "olga"))
-  anns = offer_by("ann", id.upper_ascii(), 1, revision: 2)
+  anns = Private("ann", offer_of(id.upper_ascii(), euros: 1, revision: 2))
   expect broken_by("ann", db => db.offers.put(id, anns)) == ""
   expect broken_by(other, db => db.offers.put(id, anns)).contains("only its dispatcher")
   expect broken_by(other, db => db.offers.remove("a")).contains("only its dispatcher")
-  expect broken_by("bo", db => db.offers.put("a", offer_by("bo", "A", 1, revision: 2)))
-    .contains("only its dispatcher")
-  expect broken_by("olga", db => db.offers.put("d", offer_by("olga", "D", 1)))
+  taken_over = Private("bo", offer_of("A", euros: 1, revision: 2))
+  expect broken_by("bo", db => db.offers.put("a", taken_over)).contains("only its dispatcher")
+  expect broken_by("olga", db => db.offers.put("d", Private("olga", offer_of("D", euros: 1))))
     .contains("only its dispatcher")
 }
 
 test "a changed offer is for the same truck, and has a new revision" {
-  changed = each(offer_by("ann", "A", 999), offer_by("ann", "Z", 100, revision: 2))
+  changed = Private("ann", each(offer_of("A", euros: 999), offer_of("Z", revision: 2)))
   expect broken_by("ann", db => db.offers.put("a", changed)).contains("new revision")
 }
 
@@ -116,13 +110,7 @@ test "an accepted set that closes a sailing is the cheapest that the standing of
 }
 
 test "an accepted set has no offer that's set aside, or that's for another sailing" {
-  cheap = Offer {
-    sailing_id: "ferry",
-    plate: "D",
-    terms: terms_of(30, 1),
-    offered_at: departs - 1h,
-  }
-
+  cheap = Offer { ..offer_of("D"), terms: terms_of(30, 1), offered_at: departs - 1h }
   not_standing =
     each(Offer { ..cheap, set_aside: "Not booked" }, Offer { ..cheap, sailing_id: "other" })
   var before = sample_state()
@@ -133,7 +121,7 @@ test "an accepted set has no offer that's set aside, or that's for another saili
 
 test "nobody accepts their own offer" {
   var before = sample_state()
-  before.offers.put("a", offer_by("olga", "A", 100))
+  before.offers.put("a", Private("olga", offer_of("A")))
   expect broken_by("olga", before: before, db => accept(edit db, ["a", "b"]))
     .contains("their own offer")
 
@@ -155,13 +143,7 @@ test "a sailing lapses by itself, but only if it has departed with no decision" 
 }
 
 test "only an officer sets an offer aside, and they change nothing else in it" {
-  standing = Offer {
-    sailing_id: "ferry",
-    plate: "A",
-    terms: terms_of(17, 100),
-    offered_at: Moment.epoch(),
-  }
-
+  standing = offer_of("A")
   aside = Offer { ..standing, set_aside: "Not booked" }
   expect broken_by("olga", db => db.offers.put("a", Private("ann", aside))) == ""
   expect broken_by(each("ann", "bo"), db => db.offers.put("a", Private("ann", aside))) != ""
@@ -243,12 +225,8 @@ fn broken_by_offer(before: State, who: Str, sailing_id: Str, plate: Plate) -> Te
   broken_by(
     who,
     before: before,
-    db => db.offers.insert("d", Private(who, offer_of(sailing_id, plate))),
+    db => db.offers.insert("d", Private(who, offer_of(plate, sailing_id: sailing_id))),
   )
-}
-
-fn offer_of(sailing_id: Str, plate: Plate) -> Offer {
-  Offer { sailing_id, plate, terms: terms_of(17, 100), offered_at: Moment.epoch() }
 }
 
 test "a truck is on offer once on open postings that overlap" {
@@ -260,7 +238,7 @@ test "a truck is on offer once on open postings that overlap" {
   expect broken_by_offer(before, who, sailing_id, plate).contains(rule)
   expect broken_by_offer(before, who, "other", plate) == ""
 
-  before.offers.put("a", Private("bo", Offer { ..offer_of("ferry", "A"), set_aside: "Not booked" }))
+  before.offers.put("a", Private("bo", Offer { ..offer_of("A"), set_aside: "Not booked" }))
   expect broken_by_offer(before, who, sailing_id, plate) == ""
 }
 
@@ -268,10 +246,7 @@ test "a new offer leaves its dispatcher no other of that truck on an open postin
   var before = sample_state()
   post(edit before, "other", trip_apart())
   post(edit before, "overlapping", overlapping_trip())
-  before.offers.put("a", Private("ann", Offer {
-    ..offer_of("ferry", "A"),
-    set_aside: "Not booked",
-  }))
+  before.offers.put("a", Private("ann", Offer { ..offer_of("A"), set_aside: "Not booked" }))
 
   (sailing_id, plate) = (each("ferry", "overlapping"), each("A", "-a-"))
   expect broken_by_offer(before, "ann", sailing_id, plate).contains("no other of that truck")
@@ -279,7 +254,7 @@ test "a new offer leaves its dispatcher no other of that truck on an open postin
   expect broken_by_offer(before, "ann", "other", plate) == ""
   expect broken_by("ann", before: before, db => {
     db.offers.remove("a")
-    db.offers.insert("d", Private("ann", offer_of(sailing_id, plate)))
+    db.offers.insert("d", Private("ann", offer_of(plate, sailing_id: sailing_id)))
   }) == ""
 
   before.sailings.put("ferry", Sailing { trip, need: 30, outcome: :called_off })
@@ -298,7 +273,7 @@ test "no truck is accepted twice on postings that overlap" {
   )
 
   post(edit before, "second", posted)
-  before.offers.insert("d", Private("cy", offer_of("second", plate)))
+  before.offers.insert("d", Private("cy", offer_of(plate, sailing_id: "second")))
   acceptance = Acceptance { offer_ids: ["d"], officer_id: "olga", at: Moment.epoch() }
   decided = Sailing { trip: posted, need: 12, outcome: :accepted(acceptance) }
   expect broken_by("olga", before: before, db => db.sailings.put("second", decided)) == expected
@@ -312,7 +287,7 @@ test "a former officer doesn't offer on a sailing whose prices they could see" {
   expect broken_by_offer(before, "ann", "later", "D") == ""
   expect broken_by_offer(before, "cy", "ferry", "D") == ""
 
-  cheaper = offer_by("ann", "A", 1, revision: 2)
+  cheaper = Private("ann", offer_of("A", euros: 1, revision: 2))
   expect broken_by("ann", before: before, db => db.offers.put("a", cheaper))
     .contains("former officer")
   expect broken_by("ann", before: before, db => db.offers.remove("a")) == ""
@@ -358,8 +333,8 @@ test "a sailing with a part set can be given new meters, be called off or lapse"
 
 test "an accepted offer never changes, though its sailing is open" {
   (before, rule) = (partly_freed(), "an accepted offer never changes")
-  dearer = offer_by("ann", "A", 999, revision: 2)
-  aside = Private("ann", Offer { ..offer_of("ferry", "A"), set_aside: "Not booked" })
+  dearer = Private("ann", offer_of("A", euros: 999, revision: 2))
+  aside = Private("ann", Offer { ..offer_of("A"), set_aside: "Not booked" })
   expect broken_by("ann", before: before, db => db.offers.put("a", dearer)) == rule
   expect broken_by("ann", before: before, db => db.offers.remove("a")) == rule
   expect broken_by("olga", before: before, db => db.offers.put("a", aside)) == rule
@@ -387,14 +362,14 @@ test "a part set is the best one, with its own meters, and has no offer that was
 test "nobody accepts their own offer in a part set, but may accept others once theirs waits" {
   (id, rule) = each(("a", ""), ("b", "nobody accepts their own offer"))
   var before = partly_freed()
-  before.offers.put(id, offer_by("olga", id.upper_ascii(), 100))
+  before.offers.put(id, Private("olga", offer_of(id.upper_ascii())))
   expect broken_by("olga", before: before, db => accept_part(edit db, part_of(["b", "c"], 34)))
     == rule
 }
 
 test "no truck is accepted in two sets of one posting" {
   var before = partly_freed()
-  before.offers.put("b", offer_by("bo", "-a-", 200))
+  before.offers.put("b", Private("bo", offer_of("-a-", euros: 200)))
   expect broken_by("olga", before: before, db => accept_part(edit db, part_of(["b", "c"], 34)))
     .contains("accepted twice")
 }
@@ -435,18 +410,19 @@ test "what's accepted on a posting costs no more than its limit" {
 // Ann's offer "d" on this sailing has been set aside.
 fn with_one_aside(sample: State, sailing_id: Str, plate: Plate) -> State {
   var db = copy sample
-  aside = Offer { ..offer_of(sailing_id, plate), set_aside: "Not booked" }
+  aside = Offer { ..offer_of(plate, sailing_id: sailing_id), set_aside: "Not booked" }
   db.offers.insert("d", Private("ann", aside))
   db
 }
 
 fn broken_by_putting_back(db: State, sailing_id: Str, plate: Plate) -> Text {
-  back = Private("ann", Offer { ..offer_of(sailing_id, plate), revision: 2 })
+  back = Private("ann", offer_of(plate, sailing_id: sailing_id, revision: 2))
   broken_by("olga", before: with_one_aside(db, sailing_id, plate), it => it.offers.put("d", back))
 }
 
 test "only an officer puts an offer back, and only while its sailing is open" {
-  (before, back) = (with_one_aside(sample_state(), "ferry", "D"), offer_by("ann", "D", 100, 2))
+  before = with_one_aside(sample_state(), "ferry", "D")
+  back = Private("ann", offer_of("D", revision: 2))
   expect broken_by("olga", departs - 1ms, before, db => db.offers.put("d", back)) == ""
   expect broken_by(each("ann", "bo"), before: before, db => db.offers.put("d", back))
     .contains("puts it back")
@@ -459,7 +435,7 @@ test "only an officer puts an offer back, and only while its sailing is open" {
 
 test "an offer that's put back gets a new revision, and nothing else in it changes" {
   before = with_one_aside(sample_state(), "ferry", "D")
-  back = Offer { ..offer_of("ferry", "D"), revision: 2 }
+  back = offer_of("D", revision: 2)
   wrong = each(
     Private("bo", back),
     Private("olga", back),
