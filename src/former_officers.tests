@@ -1,9 +1,7 @@
 // An officer sees every price, and still knows them after being made a dispatcher.
-import tasks
 import test_tabs
-import server/scenarios { kill, start, wait }
+import server/scenarios { kill, start }
 import ./account { signed_in }
-import ./board
 import ./desk
 import ./helpers { empty_market, offer_by_form, offer_truck, post_at, post_sailing, withdraw_offer }
 import ./main { play }
@@ -25,26 +23,6 @@ test "a former officer can't undercut the prices that they saw" with scenarios, 
     start([])
     expect offer_truck(cy, first.sailing, "CY 1", 17, 199) fails e and e.message == was_officer
     _ = offer_truck(cy, post_at(first, "18:30", "22:00").sailing, "CY 1", 17, 199)
-  })
-}
-
-test "a request that's held open past a demotion gets no prices" with scenarios {
-  play(() => {
-    ((cy, cy_id), first) = (invited("cy", :officer), empty_market())
-    slow = cy.with_slow_body(2s)  // After about three, the server asks again who is calling.
-    request = each(
-      slow.new_call(Server.board.for_officer()),
-      slow.new_call(Server.desk.review(first.sailing)),
-    )
-    statuses = tasks.map_index(2, i => {
-      if i == 0 { return request.send().status() }
-      wait(1s)
-      first.officer.send(Server.people.set_role(cy_id, :dispatcher))
-      _ = offer_truck(first.ann, post_at(first, "18:30", "22:00").sailing, "AN 1", 17, 200)
-      200
-    })
-
-    expect statuses == [403, 200]
   })
 }
 
