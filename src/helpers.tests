@@ -305,13 +305,6 @@ pub fn mail_to(name: Str, since: Checkpoint) -> List<Text> {
   last_as_reply(sent).body.lines().filter(line => not line.is_blank()).map(line => Text(line))
 }
 
-pub fn subject_to(name: Str, since: Checkpoint) -> Text {
-  since.outgoing_calls("MAIL {name}@example.com")[0].header("subject")
-}
-
-// Gives what someone was mailed about a truck, in the order that it was sent.
-pub fn lines_about(plate: Str, name: Str, since: Checkpoint) -> List<Text> {
-  since.outgoing_calls("MAIL {name}@example.com").flat_map(mail => {
-    mail.body.lines().filter(line => line.starts_with("{plate} ")).map(line => Text(line))
-  })
+pub fn subjects_to(name: Str, since: Checkpoint) -> List<Text> {
+  since.outgoing_calls("MAIL {name}@example.com").map(mail => mail.header("subject"))
 }

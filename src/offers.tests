@@ -2,7 +2,8 @@ import test_tabs { css }
 import server/scenarios { anonymous, kill, start, wait }
 import ./account { joined, signed_in }
 import ./helpers {
-  change_offer, offer_by_form, offer_truck, own_offer, post_sailing, terms_of, withdraw_offer,
+  accept_set, change_offer, empty_market, offer_by_form, offer_truck, own_offer, post_at,
+  post_sailing, put_back, set_aside, terms_of, withdraw_offer,
 }
 import ./main { play }
 
@@ -89,6 +90,25 @@ test "a dispatcher can offer fifty trucks on a sailing, and no more" with scenar
   })
 }
 
+test "accepted trucks count toward the fifty, which is checked before whether a truck is free"
+    with scenarios {
+  play(() => {
+    market = empty_market(1_000)
+    (bo, sailing) = (copy market.bo, copy market.sailing)
+    for number in 1..=50 { _ = offer_truck(bo, sailing, "BO {number}", 17, 200) }
+    accept_set(market, market.proposal())
+    expect market.review().so_far.total == 10_000.00 and market.review().remaining == 150
+
+    for plate in ["BO 51", "BO 1"] {
+      expect offer_truck(bo, sailing, plate, 17, 200) fails e
+        and e.message == "You can offer up to 50 trucks on one sailing."
+    }
+
+    expect offer_truck(bo, sailing, "--", 17, 200) fails e
+      and e.message == "A plate has letters or digits in it."
+  })
+}
+
 test "an offer that's sent again after a restart is saved once" with scenarios {
   play(() => {
     (ann, sailing) = (joined("ann"), post_sailing(signed_in("admin"), 30))
@@ -167,5 +187,22 @@ test "a truck that was offered before is suggested, with its latest length"
 
     offer_by_form(tab, "ab-123", "19", "170")
     expect tab.is_visible("You've already offered this truck. Change that offer instead.")
+  })
+}
+
+test "a length isn't suggested from an offer while that's set aside" with scenarios, test_tabs {
+  play(() => {
+    first = empty_market()
+    (second, third) = (post_at(first, "18:30", "22:00"), post_at(first, "22:00", "23:30"))
+    _ = offer_truck(first.bo, first.sailing, "BO 1", 17, 200)
+    _ = offer_truck(second.bo, second.sailing, "BO 1", 19, 200)
+    set_aside(second, "BO 1")
+    tab = third.open_for(third.bo)
+    tab.type("Plate", "bo")
+    expect tab.texts(css("[role=option]")) == ["BO 1 · 17 m"]
+
+    put_back(second, "BO 1")
+    wait(5s)
+    expect tab.texts(css("[role=option]")) == ["BO 1 · 19 m"]
   })
 }

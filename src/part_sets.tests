@@ -6,7 +6,7 @@ import ./account { joined }
 import ./decisions
 import ./helpers {
   Ending, Market, accept_set, check_bo_is_held, close_early, column, empty_market, figures, mail_to,
-  offer_truck, post_at, printout, status_of, subject_to,
+  offer_truck, post_at, printout, status_of, subjects_to,
 }
 import ./main { play }
 import ./people { invited }
@@ -94,7 +94,7 @@ test "the last mail doesn't seem to take back the first" with scenarios {
     since = checkpoint()
     accept_set(market, market.proposal())
     wait(1m)
-    expect subject_to("ann", since) == "Your other offer wasn't taken"
+    expect subjects_to("ann", since) == ["Your other offer wasn't taken"]
     expect mail_to("bo", since).is_empty()
   })
 }

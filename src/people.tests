@@ -1,6 +1,6 @@
 import test_tabs
 import server/scenarios { TestClient, anonymous, checkpoint }
-import ./account { mailed_code, signed_in }
+import ./account { joined, mailed_code, signed_in }
 import ./main { play }
 import ./people
 import ./reset
@@ -37,6 +37,19 @@ test "an admin invites someone as an officer, demotes them, and disables them"
     expect ann.send(Server.people.list()) fails e and e.kind is :forbidden
     office.click("Disable ann@example.com")
     expect ann.send(Server.people.list()) fails e and e.kind is :signed_out
+  })
+}
+
+test "an invitation that's deleted ends its link, and frees its address" with scenarios, test_tabs {
+  play(() => {
+    (admin, since) = (signed_in("admin"), checkpoint())
+    admin.send(Server.people.invite("Di", "di@example.com", :dispatcher))
+    (code, office) = (mailed_code("di", since), admin.open_tab("/people"))
+    office.click("Delete di@example.com")
+    expect not office.screen().contains("di@example.com")
+    expect anonymous().send(Server.reset.set_password(code, "a-password")) fails e
+      and e.message == "This link has been used or has expired."
+    expect joined("di").send(Server.account.me()).role is :dispatcher
   })
 }
 

@@ -8,7 +8,7 @@ import ./decisions
 import ./helpers {
   Closing, Market, accept_set, bid_of, change_offer, close, column, empty_market, figures, mail_to,
   mistaken_market, offer_truck, own_offer, post_at, put_back, refusal_of, set_aside, set_limit,
-  status_of, terms_of, usual_market, withdraw_offer,
+  status_of, terms_of, three_people, usual_market, withdraw_offer,
 }
 import ./main { play }
 import ./offers
@@ -153,6 +153,24 @@ test "an offer isn't put back while its truck has another offer, or waits" with 
     accept_set(other, other.proposal())
     expect refusal_of(market, bid_of(market, "BO 1"))
       == "BO 1 is already waiting for the next boat."
+  })
+}
+
+test "a truck that both waits and is on offer is refused because it waits" with scenarios {
+  play(() => {
+    first = post_at(three_people(), "14:00", "16:00")
+    (second, third) = (post_at(first, "15:00", "18:00"), post_at(first, "17:00", "20:00"))
+    _ = offer_truck(second.ann, second.sailing, "BO 1", 17, 200)
+    set_aside(second, "BO 1")
+    _ = offer_truck(first.bo, first.sailing, "BO 1", 17, 200)
+    accept_set(first, first.proposal())
+    _ = offer_truck(third.bo, third.sailing, "BO 1", 17, 200)
+
+    expect refusal_of(second, bid_of(second, "BO 1"))
+      == "BO 1 is already waiting for the next boat."
+    expect offer_truck(second.bo, second.sailing, "BO 1", 17, 200) fails e
+      and e.message == "This truck is already waiting for the next boat."
+      and e.field == "plate"
   })
 }
 

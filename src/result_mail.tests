@@ -1,10 +1,20 @@
-import server/scenarios { checkpoint, set_peer, wait }
+import time
+import server/scenarios { Checkpoint, checkpoint, kill, set_peer, start, wait }
 import ./account { joined }
 import ./helpers {
-  Market, accept_set, empty_market, hold_back, lines_about, mail_to, offer_truck, post_at,
-  set_aside, subject_to, three_people, usual_market,
+  Market, accept_set, at, empty_market, hold_back, mail_to, offer_truck, post_at, set_aside,
+  subjects_to, three_people, usual_market, usual_posting,
 }
 import ./main { play }
+import ./posting { Posting }
+import ./sailings
+
+// Gives what someone was mailed about a truck, in the order that it was sent.
+fn lines_about(plate: Str, name: Str, since: Checkpoint) -> List<Text> {
+  since.outgoing_calls("MAIL {name}@example.com").flat_map(mail => {
+    mail.body.lines().filter(line => line.starts_with("{plate} ")).map(line => Text(line))
+  })
+}
 
 test "each dispatcher is mailed about their own trucks, and nobody else's" with scenarios {
   play(() => {
@@ -26,8 +36,39 @@ test "each dispatcher is mailed about their own trucks, and nobody else's" with 
     expect mail_to("cy", since) == [heading, "CY 1 wasn't chosen, and keeps its booking.", link]
     expect mail_to("di", since).is_empty()
     expect not mail_to("bo", since).any(line => line.contains("BO 2"))
-    expect subject_to("ann", since) == "Hold back for the next ferry"
-    expect subject_to("cy", since) == "Your offer wasn't taken"
+    expect subjects_to("ann", since) == ["Hold back for the next ferry"]
+    expect subjects_to("cy", since) == ["Your offer wasn't taken"]
+  })
+}
+
+test "a time that comes twice is the first, and the mail names each time's zone" with scenarios {
+  play(() => {
+    (people, day) = (three_people(), time.Date.parse("2027-10-31") else never)
+    posting = Posting {
+      ..usual_posting(17),
+      date: day,
+      time: at("02:30"),
+      next_date: day,
+      next_time: at("03:30"),
+    }
+
+    market = Market {
+      ..people,
+      sailing: people.officer.send(Server.sailings.post("Europe/Oslo", posting)),
+    }
+
+    trip = market.bo.send(Server.sailings.one(market.sailing)).trip
+    expect "{trip.departs}" == "2027-10-31T00:30:00.000Z" and trip.next_boat - trip.departs == 2h
+
+    since = checkpoint()
+    _ = offer_truck(market.bo, market.sailing, "BO 1", 17, 200)
+    accept_set(market, market.proposal())
+    wait(1m)
+    expect mail_to("bo", since) == [
+      "Hirtshals → Larvik, 31 Oct at 02:30 CEST",
+      "BO 1 waits for the boat on 31 Oct at 03:30 CET. You're owed €200.00.",
+      "https://app.example/sailings/{market.sailing}",
+    ]
   })
 }
 
@@ -127,8 +168,8 @@ test "a subject doesn't seem to take back a truck that waits on an overlapping p
     _ = offer_truck(second.ann, second.sailing, "AN 1", 17, 100)
     accept_set(second, second.proposal())
     wait(1m)
-    expect subject_to("bo", since) == subject
-      and subject_to("di", since) == "Your offer wasn't taken"
+    expect subjects_to("bo", since) == [subject]
+      and subjects_to("di", since) == ["Your offer wasn't taken"]
     expect mail_to("bo", since) == [
       "Hirtshals → Larvik, 1 Mar at {departs} UTC",
       "BO 2 wasn't chosen, and keeps its booking.",
@@ -148,8 +189,32 @@ test "a late letter's subject allows for a truck that has been held back since" 
     since = checkpoint()
     set_peer("smtp", :ok)
     wait(30m)
-    expect since.outgoing_calls("MAIL ann@example.com").map(mail => mail.header("subject")).sorted()
+    expect subjects_to("ann", since).sorted()
       == ["Hold back for the next ferry", "Your other offer wasn't taken"]
+  })
+}
+
+test "letters outlast a restart, and get their subjects as they go" with scenarios {
+  play(() => {
+    (first, cy) = (empty_market(), joined("cy"))
+    set_peer("smtp", :down)
+    _ = offer_truck(first.bo, first.sailing, "BO 1", 17, 200)
+    _ = offer_truck(first.ann, first.sailing, "AN 1", 17, 300)
+    _ = offer_truck(cy, first.sailing, "CY 1", 17, 400)
+    accept_set(first, first.proposal())
+    delayed = post_at(first, "15:00", "18:30")
+    _ = offer_truck(delayed.ann, delayed.sailing, "AN 2", 17, 200)
+    accept_set(delayed, delayed.proposal())
+
+    kill()
+    since = checkpoint()
+    set_peer("smtp", :ok)
+    start([])
+    wait(30m)
+    expect subjects_to("bo", since) == ["Hold back for the next ferry"]
+    expect subjects_to("ann", since).sorted()
+      == ["Hold back for the next ferry", "Your other offer wasn't taken"]
+    expect subjects_to("cy", since) == ["Your offer wasn't taken"]
   })
 }
 
@@ -226,7 +291,7 @@ test "once a dispatcher is told to hold back, no later subject says that nothing
 
     wait(1h)
     for name in ["ann", "bo"] {
-      subjects = since.outgoing_calls("MAIL {name}@example.com").map(mail => mail.header("subject"))
+      subjects = subjects_to(name, since)
       if subjects.find("Hold back for the next ferry") is some(told) {
         expect not subjects[told..].has("Your offer wasn't taken")
       } else {
