@@ -1,6 +1,8 @@
 // Earlier releases saved rows that today's rules refuse. These scenes start the server on those.
+import json { Json }
 import test_tabs { css }
 import time
+import server/jobs
 import server/members
 import server/private_rows { Private }
 import server/rules
@@ -9,8 +11,8 @@ import server/scenarios { checkpoint, main_host, start, wait }
 import server/store
 import ./account { joined, signed_in }
 import ./helpers {
-  Market, accept_set, bid_of, column, figures, mail_to, offer_truck, refusal_of, set_aside,
-  set_limit, status_of, terms_of,
+  Market, accept_set, bid_of, column, figures, mail_to, subjects_to, offer_truck, refusal_of,
+  set_aside, set_limit, status_of, terms_of,
 }
 import ./main { play_with }
 import ./offer { Offer, OfferIndexes, Plate }
@@ -82,22 +84,51 @@ fn OldState.add(edit self, sailing_id: Str, posting: OldPosting, dispatcher_id: 
   @sailings.insert(sailing_id, sailing)
 }
 
+// A letter to Bo, in the form that's in the queue. The first release had no `lines`.
+data OldLetter {
+  dispatcher_id: Text = "",
+  sailing_id: Text,
+  subject: Text,
+  text: Text,
+  lines: List<OldLine>? = none,
+  useful_until: Moment = time.parse("2027-03-01T18:00:00Z") else never,
+}
+
+data OldLine { text: Text, sails: Text? = none }
+
+OldLetter is Json { is_saved = true }
+OldLine is Json
+
+data OldLetters {}
+
+OldLetters is jobs.Queue {
+  name = "results"
+  Value = OldLetter
+}
+
+// Call this before the server starts. The postings' ids are "old0", "old1" and so on.
+fn save(postings: [OldPosting], letters: [OldLetter] = []) {
+  main_host().run_function(() => {
+    with saved_state.Store = old_database.open(store_options) {
+      old_database.change(rules.no_caller(), (db, tx) => {
+        bo = members.add_account(edit tx, "bo@example.com", members.no_password(), old_database)
+        for i, posting in postings { db.add("old{i}", posting, bo.id) }
+        for letter in letters {
+          OldLetters {}.add(edit tx, bo.id, OldLetter { ..letter, dispatcher_id: bo.id })
+        }
+      })
+
+      old_database.close()
+    } catch e {
+      expect "{e}" == ""
+    }
+  })
+}
+
 // Starts the server on these postings, and gives the scene the last of them.
 fn play_on(postings: [OldPosting], scene: fn(Market)) {
   play_with(false, () => {
-    main_host().run_function(() => {
-      with saved_state.Store = old_database.open(store_options) {
-        old_database.change(rules.no_caller(), (db, tx) => {
-          bo = members.add_account(edit tx, "bo@example.com", members.no_password(), old_database)
-          for i, posting in postings { db.add("old{i}", posting, bo.id) }
-        })
-
-        old_database.close()
-      } catch e {
-        expect "{e}" == ""
-      }
-    })
-
+    save(postings)
     start([])
     (officer, ann, (bo, _)) = (signed_in("admin"), joined("ann"), invited("bo"))
     scene(Market { officer, ann, bo, sailing: "old{postings.size - 1}" })
@@ -234,6 +265,38 @@ test "a plate that was saved with a line break is accepted, and mailed on one li
     wait(1m)
     expect mail_to("bo", since)[1]
       == "A B 2 waits for the boat on 1 Mar at 18:00 UTC. You're owed €210.00."
+  })
+}
+
+// BO 1 waits on the first posting, which overlaps the second and not the third.
+test "a letter that an earlier release queued is sent, and allows for a truck that waits"
+    with scenarios {
+  postings = [
+    OldPosting { departs: 5, next_boat: 9, offers: [("BO 1", 210)], is_accepted: true },
+    OldPosting { departs: 6, next_boat: 9, offers: [] },
+    OldPosting { departs: 9, next_boat: 12, offers: [] },
+  ]
+  (not_taken, other) = ("Your offer wasn't taken", "Your other offer wasn't taken")
+  lines = ["BO 1", "BO 2"].map(plate => OldLine { text: "{plate} sails.\n", sails: Text(plate) })
+  usual = OldLetter { sailing_id: "old1", subject: not_taken, text: "Heading\n\n", lines }
+  (letter, subject, body): (OldLetter, Text, List<Text>) = each(
+    (usual, other, ["Heading", "BO 2 sails."]),
+    (
+      OldLetter { ..usual, sailing_id: "old2" },
+      not_taken,
+      ["Heading", "BO 1 sails.", "BO 2 sails."],
+    ),
+    (OldLetter { ..usual, subject: other }, other, ["Heading", "BO 2 sails."]),
+    (OldLetter { ..usual, text: "All of it\n", lines: none }, other, ["All of it"]),
+  )
+
+  play_with(false, () => {
+    save(postings, [letter])
+    since = checkpoint()
+    start([])
+    wait(1m)
+    expect subjects_to("bo", since) == [subject]
+    expect mail_to("bo", since) == body + ["https://app.example/sailings/{letter.sailing_id}"]
   })
 }
 
