@@ -9,10 +9,11 @@ import ./plan { Objection, Plan, Proposal, objection_to, plan_for }
 import ./result_mail
 import ./rules
 import ./sailing { Acceptance, Limit, Need, PartSet, Sailing, Trip }
-import ./sailings { Notice, already_waits, notice_of, standing_offers_of }
+import ./sailings { Notice, notice_of }
 import ./spelling { visible }
 import ./standing
 import ./state { State }
+import ./trucks { already_waits, standing_offers_of }
 
 // `seen` comes from the browser, so it's only compared with the set that would be proposed now.
 export mutation accept(

@@ -11,10 +11,10 @@ import ./replacing { is_kept_or_replaced, remove_replaced }
 import ./roles { Role }
 import ./rules
 import ./sailing { Sailing }
-import ./sailings { already_waits, is_offered_elsewhere, standing_offers_of }
 import ./spelling { on_one_line, visible }
 import ./standing
 import ./state { State }
+import ./trucks { already_waits, is_offered_elsewhere, standing_offers_of }
 
 pub data OwnOffer { key id: Text, plate: Text, terms: Terms, fate: Fate, set_aside: Text? }
 

@@ -2,9 +2,9 @@
 // could otherwise put one back, on terms that its dispatcher no longer wants.
 import server/backend { Tx }
 import ./offer { plate_key }
+import ./overlaps { overlapping }
 import ./rules
 import ./sailing { Sailing, Trip }
-import ./sailings { overlapping }
 import ./standing
 import ./state { State }
 

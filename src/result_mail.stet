@@ -11,9 +11,9 @@ import ../share/wording { route }
 import ./mail_settings { Mailer }
 import ./offer { OfferRow }
 import ./sailing { Sailing }
-import ./sailings { already_waits }
 import ./spelling { on_one_line }
 import ./state { database, State }
+import ./trucks { already_waits }
 import ./waiting { holds_on }
 
 // A letter is written as the set is accepted, so that sending it needs no access to the offers.

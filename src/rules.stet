@@ -3,14 +3,13 @@
 import server/private_rows { Private }
 import server/saved_state { Tx }
 import ./offer { Offer, OfferRow, bids_in_order, plate_key }
+import ./overlaps { overlapping, postings_of }
 import ./plan { Plan, plan_for }
 import ./roles { Role }
 import ./sailing { Sailing, Trip }
-import ./sailings {
-  already_waits, is_offered_elsewhere, overlapping, postings_of, standing_offers_of,
-}
 import ./standing
 import ./state { State }
+import ./trucks { already_waits, is_offered_elsewhere, standing_offers_of }
 
 // Whether an edit does no more than record that a sailing has departed while it was open.
 pub fn only_lapses(old_row: Sailing?, new_row: Sailing?, now: Moment) -> Bool {

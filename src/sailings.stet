@@ -1,12 +1,11 @@
-// The board of overbooked sailings.
+// The board of overbooked sailings. An officer posts one to it, and it lapses at its departure.
 import calls
 import server/backend { Now, Staff, Tx, User }
 import server/jobs
 import ./access
-import ./offer { plate_key }
+import ./overlaps { postings_of }
 import ./posting { Posting }
-import ./sailing { Need, Sailing, Status, Trip, long_wait }
-import ./standing
+import ./sailing { Need, Sailing, Status, Trip }
 import ./state { database, State }
 
 // What everyone who is signed in may know of a sailing. `remaining` is what its part sets leave.
@@ -34,133 +33,6 @@ pub fn on_the_board(db: State, now: Moment) -> List<(Text, Sailing)> {
 
   current = db.sailings.all_by(it => it.next_boat).from(now).to_list()
   current.sorted_by(((_, sailing)) => sailing.trip.departs)
-}
-
-// Gives every posting of this trip's boat.
-pub fn postings_of(db: State, trip: Trip) -> List<(Text, Sailing)> {
-  claim every (id, posting) in result {
-    db.sailings.row(id) == posting and posting.trip.is_same_boat(trip)
-  }
-
-  claim every id: Text {
-    if db.sailings.row(id) is some(posting) and posting.trip.is_same_boat(trip) {
-      result.has((id, posting))
-    }
-  }
-
-  same_time = db.sailings.all_with_key(it => it.departs, trip.departs).to_list()
-  same_time.filter(((_, other)) => other.trip.is_same_boat(trip))
-}
-
-// Gives every posting that overlaps this trip, including its own, in the order they were posted.
-pub fn overlapping(db: State, trip: Trip) -> List<(Text, Sailing)> {
-  claim every (id, posting) in result {
-    db.sailings.row(id) == posting and posting.trip.overlaps(trip)
-  }
-
-  claim every id: Text {
-    if db.sailings.row(id) is some(posting) and posting.trip.overlaps(trip) {
-      result.has((id, posting))
-    }
-  }
-
-  around(db, trip).filter(((_, other)) => other.trip.overlaps(trip)).sorted_by(((id, _)) => id[..])
-}
-
-// Gives at least the postings whose times overlap this trip's. The board asks this of each sailing,
-// so it mustn't walk all of the later ones.
-fn around(db: State, trip: Trip) -> List<(Text, Sailing)> {
-  claim every (id, posting) in result { db.sailings.row(id) == posting }
-  claim every id: Text {
-    if db.sailings.row(id) is some(posting)
-        and posting.trip.departs < trip.next_boat
-        and trip.departs < posting.trip.next_boat {
-      result.has((id, posting))
-    }
-  }
-
-  horizon = trip.next_boat + long_wait
-  ending_soon = db.sailings.all_by(it => it.next_boat).from(trip.departs).through(horizon).to_list()
-  ending_later = db.sailings.all_by(it => it.long_wait_ends).after(horizon).to_list()
-  ending_soon + ending_later
-}
-
-// Whether this truck is in a set that was accepted on a posting that overlaps this trip.
-pub fn already_waits(db: State, trip: Trip, plate: Str) -> Bool {
-  claim result == any offer_id: Text { standing.holds_truck(db, offer_id, trip, plate_key(plate)) }
-
-  truck = plate_key(plate)
-  postings = overlapping(db, trip)
-  for done, (id, posting) in postings {
-    invariant every offer_id: Text {
-      if standing.holds_truck(db, offer_id, trip, truck) {
-        every i in 0..done {
-          standing.saved_offer(db, offer_id)?.sailing_id != postings[i].0
-        }
-      }
-    }
-
-    // If the truck waits on this posting, its offer is among these.
-    offer_ids = standing_offers_of(db, id, truck)
-    prove every offer_id: Text {
-      if standing.holds_truck(db, offer_id, trip, truck)
-          and standing.saved_offer(db, offer_id)?.sailing_id == id {
-        offer_ids.has(offer_id) and standing.is_in_a_set_of(posting, offer_id)
-      }
-    }
-
-    if offer_ids.first_where(it => posting.holds(it)) is some(offer_id) {
-      prove standing.holds_truck(db, offer_id, trip, truck)
-      return true
-    }
-  }
-
-  false
-}
-
-// Whether this truck has a standing offer on another open posting that overlaps this sailing's
-// trip.
-pub fn is_offered_elsewhere(
-  db: State,
-  sailing_id: Str,
-  trip: Trip,
-  plate: Str,
-  now: Moment,
-) -> Bool {
-  claim result == any offer_id: Text {
-    standing.stands_elsewhere(db, offer_id, sailing_id, trip, plate_key(plate), now)
-  }
-
-  truck = plate_key(plate)
-  postings = overlapping(db, trip)
-  for done, (id, posting) in postings {
-    invariant every offer_id: Text {
-      if standing.stands_elsewhere(db, offer_id, sailing_id, trip, truck, now) {
-        every i in 0..done {
-          standing.saved_offer(db, offer_id)?.sailing_id != postings[i].0
-        }
-      }
-    }
-
-    if id == sailing_id or not posting.is_open(now) { continue }
-    if standing_offers_of(db, id, truck).first() is some(offer_id) {
-      prove standing.stands_elsewhere(db, offer_id, sailing_id, trip, truck, now)
-      return true
-    }
-  }
-
-  false
-}
-
-// Gives the truck's offers that haven't been set aside, including any that was accepted.
-pub fn standing_offers_of(db: State, sailing_id: Str, truck: Str) -> List<Text> {
-  claim every id: Text {
-    result.has(id) == standing.offers_truck(db, id, sailing_id, truck)
-  }
-
-  claim result.strictly_sorted((a, b) => a < b)
-
-  db.offers.all_with_key(it => it.truck, (sailing_id, truck)).keys()
 }
 
 export query board(_: User, db: State, now: Now) -> List<Notice> {

@@ -17,6 +17,7 @@ import ./sailing { Trip }
 import ./sailings
 import ./standing
 import ./state { State }
+import ./trucks
 import ./waiting
 
 // The two are the same but for the limits and other people's offers, which may differ in any way.
@@ -90,9 +91,9 @@ pub fn history_ignores_rivals(user: User, one: State, other: State, now: Now) ->
 
   (a, b) = (access.own_offers_ever(one, user), access.own_offers_ever(other, user))
   proof histories_agree(a, b, one, other, user.id)
-  trucks = agree(one, other, db => offers.known_trucks(user, db))
+  known = agree(one, other, db => offers.known_trucks(user, db))
   past = agree(one, other, db => history.own_offers(user, db, now))
-  proof_only(trucks and past)
+  proof_only(known and past)
 }
 
 pub fn waiting_ignores_rivals(user: User, one: State, other: State, id: Text) -> ProofOnly<Bool>
@@ -181,10 +182,10 @@ pub fn offering_ignores_terms(
       == other.offers.count_by(it => it.aside, (tx.user_id, id, truck))
     proof trucks_agree(one, other, changed_id, id, sailing.trip, truck, tx.now)
     proof offers_of_truck_agree(one, other, changed_id, id, truck)
-    prove sailings.already_waits(one, sailing.trip, tidy)
-      == sailings.already_waits(other, sailing.trip, tidy)
-    prove sailings.is_offered_elsewhere(one, id, sailing.trip, tidy, tx.now)
-      == sailings.is_offered_elsewhere(other, id, sailing.trip, tidy, tx.now)
+    prove trucks.already_waits(one, sailing.trip, tidy)
+      == trucks.already_waits(other, sailing.trip, tidy)
+    prove trucks.is_offered_elsewhere(one, id, sailing.trip, tidy, tx.now)
+      == trucks.is_offered_elsewhere(other, id, sailing.trip, tidy, tx.now)
   }
 
   first = outcome(() => { _ = offers.add(user, edit one, edit tx, id, plate, terms) })

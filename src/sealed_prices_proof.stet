@@ -72,11 +72,11 @@ proof fn offers_of_truck_agree(
   truck: Str,
 ) {
   require differ_in_terms(one, other, changed_id)
-  claim sailings.standing_offers_of(one, sailing_id, truck)
-    == sailings.standing_offers_of(other, sailing_id, truck)
+  claim trucks.standing_offers_of(one, sailing_id, truck)
+    == trucks.standing_offers_of(other, sailing_id, truck)
 
-  a = sailings.standing_offers_of(one, sailing_id, truck)
-  b = sailings.standing_offers_of(other, sailing_id, truck)
+  a = trucks.standing_offers_of(one, sailing_id, truck)
+  b = trucks.standing_offers_of(other, sailing_id, truck)
   prove every id: Text { a.has(id) == b.has(id) }
   same_members_sorted(a, b, (x, y) => x < y)
 }

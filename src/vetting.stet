@@ -9,10 +9,10 @@ import ./offer { Offer, OfferRow, Reason, plate_key }
 import ./roles { Role }
 import ./rules
 import ./sailing { Trip }
-import ./sailings { already_waits, is_offered_elsewhere, standing_offers_of }
 import ./spelling { visible }
 import ./standing
 import ./state { State }
+import ./trucks { already_waits, is_offered_elsewhere, standing_offers_of }
 
 export mutation set_aside(
   staff: Staff,

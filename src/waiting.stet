@@ -5,8 +5,8 @@ import ../share/money { Money }
 import ./access
 import ./account
 import ./offer { OfferRow }
+import ./overlaps { overlapping }
 import ./sailing { Sailing, Trip }
-import ./sailings { overlapping }
 import ./standing
 import ./state { State }
 

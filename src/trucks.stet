@@ -1,0 +1,84 @@
+// Finds where a truck is on offer, and where it waits.
+import ./offer { plate_key }
+import ./overlaps { overlapping }
+import ./sailing { Trip }
+import ./standing
+import ./state { State }
+
+// Whether this truck is in a set that was accepted on a posting that overlaps this trip.
+pub fn already_waits(db: State, trip: Trip, plate: Str) -> Bool {
+  claim result == any offer_id: Text { standing.holds_truck(db, offer_id, trip, plate_key(plate)) }
+
+  truck = plate_key(plate)
+  postings = overlapping(db, trip)
+  for done, (id, posting) in postings {
+    invariant every offer_id: Text {
+      if standing.holds_truck(db, offer_id, trip, truck) {
+        every i in 0..done {
+          standing.saved_offer(db, offer_id)?.sailing_id != postings[i].0
+        }
+      }
+    }
+
+    // If the truck waits on this posting, its offer is among these.
+    offer_ids = standing_offers_of(db, id, truck)
+    prove every offer_id: Text {
+      if standing.holds_truck(db, offer_id, trip, truck)
+          and standing.saved_offer(db, offer_id)?.sailing_id == id {
+        offer_ids.has(offer_id) and standing.is_in_a_set_of(posting, offer_id)
+      }
+    }
+
+    if offer_ids.first_where(it => posting.holds(it)) is some(offer_id) {
+      prove standing.holds_truck(db, offer_id, trip, truck)
+      return true
+    }
+  }
+
+  false
+}
+
+// Whether this truck has a standing offer on another open posting that overlaps this sailing's
+// trip.
+pub fn is_offered_elsewhere(
+  db: State,
+  sailing_id: Str,
+  trip: Trip,
+  plate: Str,
+  now: Moment,
+) -> Bool {
+  claim result == any offer_id: Text {
+    standing.stands_elsewhere(db, offer_id, sailing_id, trip, plate_key(plate), now)
+  }
+
+  truck = plate_key(plate)
+  postings = overlapping(db, trip)
+  for done, (id, posting) in postings {
+    invariant every offer_id: Text {
+      if standing.stands_elsewhere(db, offer_id, sailing_id, trip, truck, now) {
+        every i in 0..done {
+          standing.saved_offer(db, offer_id)?.sailing_id != postings[i].0
+        }
+      }
+    }
+
+    if id == sailing_id or not posting.is_open(now) { continue }
+    if standing_offers_of(db, id, truck).first() is some(offer_id) {
+      prove standing.stands_elsewhere(db, offer_id, sailing_id, trip, truck, now)
+      return true
+    }
+  }
+
+  false
+}
+
+// Gives the truck's offers that haven't been set aside, including any that was accepted.
+pub fn standing_offers_of(db: State, sailing_id: Str, truck: Str) -> List<Text> {
+  claim every id: Text {
+    result.has(id) == standing.offers_truck(db, id, sailing_id, truck)
+  }
+
+  claim result.strictly_sorted((a, b) => a < b)
+
+  db.offers.all_with_key(it => it.truck, (sailing_id, truck)).keys()
+}
