@@ -105,8 +105,9 @@ spec fn repeats_no_truck(db: State, trip: Trip, offer_ids: [Text]) -> Bool {
 // Both of these lookups are proved to agree with the saved rows.
 spec fn would_wait_once(db: State, id: Str, trip: Trip, set: [Text]) -> Bool {
   held = standing.saved_offer(db, id) else return false
-  same_truck = standing_offers_of(db, held.sailing_id, plate_key(held.plate))
-  not already_waits(db, trip, held.plate) and every other in same_truck {
+  truck = plate_key(held.plate)
+  same_truck = standing_offers_of(db, held.sailing_id, truck)
+  not already_waits(db, trip, truck) and every other in same_truck {
     if set.has(other) { other == id }
   }
 }
@@ -122,8 +123,9 @@ fn check_not_repeated(db: State, staff: Staff, id: Str, trip: Trip, offer_ids: [
   claim succeeds == would_wait_once(db, id, trip, offer_ids)
 
   held = access.any_offer(db, staff, id).offer
-  same_truck = standing_offers_of(db, held.sailing_id, plate_key(held.plate))
-  if already_waits(db, trip, held.plate) {
+  truck = plate_key(held.plate)
+  same_truck = standing_offers_of(db, held.sailing_id, truck)
+  if already_waits(db, trip, truck) {
     posting = db.sailings.get(held.sailing_id)
     is_here = same_truck.any(other => posting?.holds(other) == true)
     place = if is_here { "this" } else { "an overlapping" }

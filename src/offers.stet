@@ -10,11 +10,11 @@ import ./offer { Fate, Offer, OfferRow, Plate, Terms, plate_key }
 import ./replacing { is_kept_or_replaced, remove_replaced }
 import ./roles { Role }
 import ./rules
-import ./sailing { Sailing }
+import ./sailing { Sailing, Trip }
 import ./spelling { on_one_line, visible }
 import ./standing
 import ./state { State }
-import ./trucks { already_waits, is_offered_elsewhere, standing_offers_of }
+import ./trucks { conflict_for }
 
 pub data OwnOffer { key id: Text, plate: Text, terms: Terms, fate: Fate, set_aside: Text? }
 
@@ -114,13 +114,11 @@ export mutation add(
   sailing = access.open_sailing(db, tx, sailing_id)
   access.check_saw_no_prices(db, tx, sailing_id)
   tidy = tidy_plate(plate)
-  check_has_room(db, tx, sailing_id, tidy)
-  check_not_waiting(db, sailing, tidy)
-  check_not_on_offer(db, tx, sailing_id, tidy)
-  check_not_offered_elsewhere(db, tx, sailing_id, sailing, tidy)
+  truck = plate_key(tidy)
+  check_has_room(db, tx, sailing_id, truck)
+  check_truck_is_free(db, tx, sailing_id, sailing.trip, truck)
   id = tx.new_id()
   if sailing.holds(id) or db.offers.has(id) { panic("an id that's new isn't in use") }
-  truck = plate_key(tidy)
   remove_replaced(edit db, tx, sailing.trip, truck)
   db.offers.insert(id, Private(tx.user_id, Offer {
     sailing_id,
@@ -171,9 +169,9 @@ spec fn is_allowed_offer(db: State, id: Text, tx: Tx) -> Bool {
 }
 
 // The offers that a new one replaces don't count.
-fn check_has_room(db: State, tx: Tx, sailing_id: Str, plate: Str) {
+fn check_has_room(db: State, tx: Tx, sailing_id: Str, truck: Str) {
   own = db.offers.count_by(it => it.dispatcher, (tx.user_id, sailing_id))
-  replaced = db.offers.count_by(it => it.aside, (tx.user_id, sailing_id, plate_key(plate)))
+  replaced = db.offers.count_by(it => it.aside, (tx.user_id, sailing_id, truck))
   if own - replaced >= max_offers_on_a_sailing {
     fail calls.invalid("You can offer up to {max_offers_on_a_sailing} trucks on one sailing.")
   }
@@ -189,30 +187,18 @@ pub fn tidy_plate(typed: Plate) -> Plate {
   Plate.of(unicode.upper(unicode.trim(shown))) else shown
 }
 
-fn check_not_on_offer(db: State, tx: Tx, sailing_id: Str, plate: Str) {
-  existing = standing_offers_of(db, sailing_id, plate_key(plate))
-  if existing.is_empty() { return }
-  message = if existing.any(id => db.offers.get(id)?.owner == tx.user_id) {
-    "You've already offered this truck. Change that offer instead."
-  } else {
-    "Someone else has offered this truck. If it's yours, tell the loading officer."
+fn check_truck_is_free(db: State, tx: Tx, sailing_id: Str, trip: Trip, truck: Str) {
+  conflict = conflict_for(db, sailing_id, trip, truck, tx.now) else return
+  why = match conflict {
+    :waits => "This truck is already waiting for the next boat."
+    :on_offer_here(ids) if ids.any(id => db.offers.get(id)?.owner == tx.user_id) =>
+      "You've already offered this truck. Change that offer instead."
+    :on_offer_here(_) =>
+      "Someone else has offered this truck. If it's yours, tell the loading officer."
+    :on_offer_elsewhere => "This truck is already on offer on an overlapping posting."
   }
 
-  fail calls.invalid(message, field: "plate")
-}
-
-// A truck that this posting or an overlapping one has held back can't free its room a second time.
-fn check_not_waiting(db: State, sailing: Sailing, plate: Str) {
-  if already_waits(db, sailing.trip, plate) {
-    fail calls.invalid("This truck is already waiting for the next boat.", field: "plate")
-  }
-}
-
-// If both offers stood, only one of them could be accepted.
-fn check_not_offered_elsewhere(db: State, tx: Tx, sailing_id: Str, sailing: Sailing, plate: Str) {
-  if is_offered_elsewhere(db, sailing_id, sailing.trip, plate, tx.now) {
-    fail calls.invalid("This truck is already on offer on an overlapping posting.", field: "plate")
-  }
+  fail calls.invalid(why, field: "plate")
 }
 
 export mutation change(

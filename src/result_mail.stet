@@ -9,7 +9,7 @@ import server/mail
 import ../share/money { currency_sign }
 import ../share/wording { route }
 import ./mail_settings { Mailer }
-import ./offer { OfferRow }
+import ./offer { OfferRow, plate_key }
 import ./sailing { Sailing }
 import ./spelling { on_one_line }
 import ./state { database, State }
@@ -88,7 +88,7 @@ fn line_about(row: OfferRow, sailing: Sailing) -> Line {
 fn Letter.text_now(self, db: State) -> Text? {
   sailing = @sailing(db)
   still_true = @lines.filter(line => {
-    not already_waits(db, sailing.trip, line.sails else return true)
+    not already_waits(db, sailing.trip, plate_key(line.sails else return true))
   })
 
   if still_true.is_empty() and not @lines.is_empty() { return none }

@@ -125,7 +125,7 @@ pub fn waiting_trucks_are_not_offered(before: State, after: State) -> Bool {
   after.offers.all_changes(before.offers, (_, old_row, new_row) => {
     offer = newly_offered(old_row, new_row) else return true
     sailing = after.sailings.get(offer.sailing_id) else return false
-    not already_waits(after, sailing.trip, offer.plate)
+    not already_waits(after, sailing.trip, plate_key(offer.plate))
   })
 }
 
@@ -133,7 +133,7 @@ pub fn trucks_are_not_offered_elsewhere(before: State, after: State, now: Moment
   after.offers.all_changes(before.offers, (_, old_row, new_row) => {
     offer = newly_offered(old_row, new_row) else return true
     sailing = after.sailings.get(offer.sailing_id) else return false
-    not is_offered_elsewhere(after, offer.sailing_id, sailing.trip, offer.plate, now)
+    not is_offered_elsewhere(after, offer.sailing_id, sailing.trip, plate_key(offer.plate), now)
   })
 }
 

@@ -182,10 +182,10 @@ pub fn offering_ignores_terms(
       == other.offers.count_by(it => it.aside, (tx.user_id, id, truck))
     proof trucks_agree(one, other, changed_id, id, sailing.trip, truck, tx.now)
     proof offers_of_truck_agree(one, other, changed_id, id, truck)
-    prove trucks.already_waits(one, sailing.trip, tidy)
-      == trucks.already_waits(other, sailing.trip, tidy)
-    prove trucks.is_offered_elsewhere(one, id, sailing.trip, tidy, tx.now)
-      == trucks.is_offered_elsewhere(other, id, sailing.trip, tidy, tx.now)
+    prove trucks.already_waits(one, sailing.trip, truck)
+      == trucks.already_waits(other, sailing.trip, truck)
+    prove trucks.is_offered_elsewhere(one, id, sailing.trip, truck, tx.now)
+      == trucks.is_offered_elsewhere(other, id, sailing.trip, truck, tx.now)
   }
 
   first = outcome(() => { _ = offers.add(user, edit one, edit tx, id, plate, terms) })

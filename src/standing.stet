@@ -221,6 +221,15 @@ pub spec fn stands_elsewhere(
     and now < posting.trip.departs
 }
 
+// The truck neither waits nor is on offer, on this sailing or a posting that overlaps it.
+pub spec fn is_truck_free(db: State, sailing_id: Str, trip: Trip, truck: Str, now: Moment) -> Bool {
+  every id: Text {
+    not holds_truck(db, id, trip, truck)
+      and not offers_truck(db, id, sailing_id, truck)
+      and not stands_elsewhere(db, id, sailing_id, trip, truck, now)
+  }
+}
+
 // Whether this is that dispatcher's offer of that truck, on an open posting that overlaps this
 // trip.
 pub spec fn is_own_nearby(

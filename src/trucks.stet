@@ -1,15 +1,34 @@
-// Finds where a truck is on offer, and where it waits.
-import ./offer { plate_key }
+// Whether a truck is free to be offered. A `truck` is always a plate's key, from `plate_key`.
 import ./overlaps { overlapping }
 import ./sailing { Trip }
 import ./standing
 import ./state { State }
 
-// Whether this truck is in a set that was accepted on a posting that overlaps this trip.
-pub fn already_waits(db: State, trip: Trip, plate: Str) -> Bool {
-  claim result == any offer_id: Text { standing.holds_truck(db, offer_id, trip, plate_key(plate)) }
+// Why a truck isn't free. `on_offer_here` has the ids of its offers on that sailing.
+pub type Conflict = waits | on_offer_here(List<Text>) | on_offer_elsewhere
 
-  truck = plate_key(plate)
+// Decides for both a new offer and one that's put back. If several reasons apply, it gives the
+// first.
+pub fn conflict_for(db: State, sailing_id: Str, trip: Trip, truck: Str, now: Moment) -> Conflict? {
+  claim (result is none) == standing.is_truck_free(db, sailing_id, trip, truck, now)
+
+  // A truck that has been held back can't free its room a second time.
+  if already_waits(db, trip, truck) { return :waits }
+
+  here = standing_offers_of(db, sailing_id, truck)
+  if not here.is_empty() {
+    prove standing.offers_truck(db, here[0], sailing_id, truck)
+    return :on_offer_here(here)
+  }
+
+  // Of two offers on postings that overlap, only one could be accepted.
+  if is_offered_elsewhere(db, sailing_id, trip, truck, now) { :on_offer_elsewhere } else { none }
+}
+
+// Whether this truck is in a set that was accepted on a posting that overlaps this trip.
+pub fn already_waits(db: State, trip: Trip, truck: Str) -> Bool {
+  claim result == any offer_id: Text { standing.holds_truck(db, offer_id, trip, truck) }
+
   postings = overlapping(db, trip)
   for done, (id, posting) in postings {
     invariant every offer_id: Text {
@@ -44,14 +63,13 @@ pub fn is_offered_elsewhere(
   db: State,
   sailing_id: Str,
   trip: Trip,
-  plate: Str,
+  truck: Str,
   now: Moment,
 ) -> Bool {
   claim result == any offer_id: Text {
-    standing.stands_elsewhere(db, offer_id, sailing_id, trip, plate_key(plate), now)
+    standing.stands_elsewhere(db, offer_id, sailing_id, trip, truck, now)
   }
 
-  truck = plate_key(plate)
   postings = overlapping(db, trip)
   for done, (id, posting) in postings {
     invariant every offer_id: Text {

@@ -12,7 +12,7 @@ import ./sailing { Trip }
 import ./spelling { visible }
 import ./standing
 import ./state { State }
-import ./trucks { already_waits, is_offered_elsewhere, standing_offers_of }
+import ./trucks { conflict_for }
 
 export mutation set_aside(
   staff: Staff,
@@ -76,36 +76,21 @@ spec fn may_put_back(db: State, tx: Tx, seen: Bid) -> Bool {
     and not dispatcher.disabled
     and dispatcher.role < Role.officer.rank()
     and not db.saw_prices(stored.owner, offer.sailing_id)
-    and is_truck_free(db, offer, sailing.trip, tx.now)
-}
-
-spec fn is_truck_free(db: State, offer: Offer, trip: Trip, now: Moment) -> Bool {
-  truck = plate_key(offer.plate)
-  every id: Text {
-    not standing.holds_truck(db, id, trip, truck)
-      and not standing.offers_truck(db, id, offer.sailing_id, truck)
-      and not standing.stands_elsewhere(db, id, offer.sailing_id, trip, truck, now)
-  }
+    and standing.is_truck_free(db, offer.sailing_id, sailing.trip, plate_key(offer.plate), tx.now)
 }
 
 // While the offer was set aside, anyone could offer its truck again.
 fn check_truck_is_free(db: State, offer: Offer, trip: Trip, now: Moment) {
-  claim succeeds == is_truck_free(db, offer, trip, now)
+  claim succeeds == standing.is_truck_free(db, offer.sailing_id, trip, plate_key(offer.plate), now)
 
-  plate = visible(offer.plate)
-  if already_waits(db, trip, offer.plate) {
-    fail calls.invalid("{plate} is already waiting for the next boat.")
+  conflict = conflict_for(db, offer.sailing_id, trip, plate_key(offer.plate), now) else return
+  why = match conflict {
+    :waits => "is already waiting for the next boat."
+    :on_offer_here(_) => "has another offer on this sailing. Set that one aside first."
+    :on_offer_elsewhere => "is already on offer on an overlapping posting."
   }
 
-  truck = plate_key(offer.plate)
-  if standing_offers_of(db, offer.sailing_id, truck).first() is some(other_id) {
-    prove standing.offers_truck(db, other_id, offer.sailing_id, truck)
-    fail calls.invalid("{plate} has another offer on this sailing. Set that one aside first.")
-  }
-
-  if is_offered_elsewhere(db, offer.sailing_id, trip, offer.plate, now) {
-    fail calls.invalid("{plate} is already on offer on an overlapping posting.")
-  }
+  fail calls.invalid("{visible(offer.plate)} {why}")
 }
 
 // For someone who is no longer a dispatcher, and so can't look after their offers.
