@@ -7,11 +7,11 @@ import server/marks
 import server/members { Members }
 import server/private_rows { Private }
 import server/saved_state
+import ./meaning
 import ./offer { Offer, OfferRow }
 import ./roles { Role }
 import ./rules
 import ./sailing { Sailing }
-import ./standing
 import ./state { database, State }
 
 pub fn is_officer(user: User) -> Bool { user.role >= Role.officer.rank() }
@@ -121,19 +121,19 @@ pub fn check_not_accepted(posting: Sailing, offer_id: Str) {
 // main.stet lists the functions here that can look inside a saved offer.
 
 pub fn own_offers(db: State, user: User, sailing_id: Str) -> List<OfferRow> {
-  claim standing.are_own_offers_on(result, db, user.id, sailing_id)
-  claim standing.is_in_id_order(result)
+  claim meaning.are_own_offers_on(result, db, user.id, sailing_id)
+  claim meaning.is_in_id_order(result)
 
   rows = db.offers.all_with_key(it => it.dispatcher, (user.id, sailing_id)).to_list()
   prove every id: Text {
-    if standing.is_own_on(db, id, user.id, sailing_id) { rows.any(row => row.0 == id) }
+    if meaning.is_own_on(db, id, user.id, sailing_id) { rows.any(row => row.0 == id) }
   }
 
   rows.map(((id, stored)) => read_own(user, id, stored) else panic("the index has its owner"))
 }
 
 pub fn own_offers_ever(db: State, user: User) -> List<OfferRow> {
-  claim standing.are_own_offers(result, db, user.id) and standing.is_in_id_order(result)
+  claim meaning.are_own_offers(result, db, user.id) and meaning.is_in_id_order(result)
 
   rows = db.offers.all_with_key(it => it.owner, user.id).to_list()
   prove every id: Text {
@@ -167,14 +167,14 @@ pub fn offer_to_change(db: State, tx: Tx, id: Str) -> OfferRow {
 }
 
 pub fn all_offers(db: State, staff: Staff, sailing_id: Str) -> List<OfferRow> {
-  claim standing.are_offers_on(result, db, sailing_id)
+  claim meaning.are_offers_on(result, db, sailing_id)
 
   // The store's rule reads them in the same order, so it settles a tie the same way.
   claim result == rules.offers_on(db, sailing_id)
 
   rows = db.offers.all_with_key(it => it.sailing, sailing_id).to_list()
   prove every id: Text {
-    if standing.saved_offer(db, id)?.sailing_id == sailing_id { rows.any(row => row.0 == id) }
+    if meaning.saved_offer(db, id)?.sailing_id == sailing_id { rows.any(row => row.0 == id) }
   }
 
   rows.map(((id, stored)) => read_any(staff, id, stored))

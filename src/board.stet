@@ -3,11 +3,11 @@ import server/backend { Now, Request, Staff, User }
 import server/saved_state
 import ./access
 import ./desk { Verdict, accepted_so_far, verdict_on }
+import ./meaning
 import ./offer { OfferRow, plate_key }
 import ./plan { Proposal }
 import ./sailing { Sailing }
 import ./sailings { on_the_board }
-import ./standing
 import ./state { State }
 import ./waiting { OwnTruck, own_trucks }
 
@@ -35,7 +35,7 @@ export query for_officer(staff: Staff, request: Request, now: Now) -> List<Offic
 fn officer_lines(staff: Staff, db: State, now: Moment) -> List<OfficerLine> {
   claim every line in result {
     line.verdict.is_right(db, line.sailing_id, now)
-      and standing.is_all_accepted(line.so_far, db, line.sailing_id)
+      and meaning.is_all_accepted(line.so_far, db, line.sailing_id)
   }
 
   on_the_board(db, now).map(((id, sailing)) => {
@@ -62,7 +62,7 @@ export query for_dispatcher(user: User, db: State, now: Now) -> List<DispatcherL
   claim succeeds and every line in result { lists_waiting_trucks(line, db, user.id) }
   claim succeeds and every id: Text {
     if db.offers.row(id)?.owner == user.id
-        and standing.saved_offer(db, id) is some(saved)
+        and meaning.saved_offer(db, id) is some(saved)
         and db.sailings.row(saved.sailing_id) is some(sailing)
         and sailing.trip.next_boat >= now {
       result.any(line => line.sailing_id == saved.sailing_id)
@@ -75,7 +75,7 @@ export query for_dispatcher(user: User, db: State, now: Now) -> List<DispatcherL
       if db.sailings.row(sailing_id) is some(sailing)
           and sailing.trip.next_boat >= now
           and db.offers.row(id)?.owner == user.id
-          and standing.waits_for(db, id, sailing.trip) {
+          and meaning.waits_for(db, id, sailing.trip) {
         result.any(line => line.sailing_id == sailing_id)
       }
     }

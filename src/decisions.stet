@@ -4,6 +4,7 @@ import server/backend { Staff, Tx }
 import ../share/money { currency_sign }
 import ./access
 import ./desk { accepted_so_far, budget_for }
+import ./meaning
 import ./offer { bids_in_order, plate_key }
 import ./plan { Objection, Plan, Proposal, objection_to, plan_for }
 import ./result_mail
@@ -11,7 +12,6 @@ import ./rules
 import ./sailing { Acceptance, Limit, Need, PartSet, Sailing, Trip }
 import ./sailings { Notice, notice_of }
 import ./spelling { visible }
-import ./standing
 import ./state { State }
 import ./trucks { already_waits, standing_offers_of }
 
@@ -29,13 +29,13 @@ export mutation accept(
   claim if succeeds {
     (old db).sailings.row(sailing_id) is some(earlier)
       and any proposed: Plan {
-        standing.is_plan_on(proposed, old db, sailing_id) and proposed.proposal() == seen.value
+        meaning.is_plan_on(proposed, old db, sailing_id) and proposed.proposal() == seen.value
       }
       and db.sailings.row(sailing_id) is some(saved)
       and adds_set(earlier, saved, seen.value, tx.user_id)
   }
 
-  claim if succeeds { standing.is_within_limit(db, sailing_id) }
+  claim if succeeds { meaning.is_within_limit(db, sailing_id) }
 
   sailing = access.open_sailing(db, tx, sailing_id)
   rows = access.all_offers(db, staff, sailing_id)
@@ -48,8 +48,8 @@ export mutation accept(
   }
 
   spec proposed = plan_for(bids, sailing.remaining(), budget)
-  proof standing.plan_is_right(proposed, bids, rows, db, sailing_id, sailing)
-  prove standing.is_plan_on(proposed, db, sailing_id) and proposed.proposal() == seen.value
+  proof meaning.plan_is_right(proposed, bids, rows, db, sailing_id, sailing)
+  prove meaning.is_plan_on(proposed, db, sailing_id) and proposed.proposal() == seen.value
   access.check_none_is_own(db, tx, offer_ids)
   check_none_is_repeated(db, staff, sailing.trip, offer_ids)
   acceptance = Acceptance { offer_ids, officer_id: tx.user_id, at: tx.now }
@@ -59,9 +59,9 @@ export mutation accept(
     Sailing { ..sailing, parts: sailing.parts + [PartSet { acceptance, meters: seen.value.freed }] }
   }
 
-  proof standing.owes_more(seen.value.held, db, sailing, decided)
+  proof meaning.owes_more(seen.value.held, db, sailing, decided)
   db.sailings.put(sailing_id, decided)
-  prove standing.owed_on(db, decided) == standing.owed_on(old db, decided)
+  prove meaning.owed_on(db, decided) == meaning.owed_on(old db, decided)
   result_mail.queue_letters(edit tx, sailing_id, sailing, decided, rows)
 }
 
@@ -104,7 +104,7 @@ spec fn repeats_no_truck(db: State, trip: Trip, offer_ids: [Text]) -> Bool {
 
 // Both of these lookups are proved to agree with the saved rows.
 spec fn would_wait_once(db: State, id: Str, trip: Trip, set: [Text]) -> Bool {
-  held = standing.saved_offer(db, id) else return false
+  held = meaning.saved_offer(db, id) else return false
   truck = plate_key(held.plate)
   same_truck = standing_offers_of(db, held.sailing_id, truck)
   not already_waits(db, trip, truck) and every other in same_truck {
@@ -175,7 +175,7 @@ export mutation change_limit(
   limit: Edit<Limit?>,
 ) -> Limit? {
   claim if succeeds {
-    db.limits.row(sailing_id) == result and standing.is_within_limit(db, sailing_id)
+    db.limits.row(sailing_id) == result and meaning.is_within_limit(db, sailing_id)
   }
 
   sailing = access.open_sailing(db, tx, sailing_id)

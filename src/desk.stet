@@ -7,10 +7,10 @@ import ../share/money { Money }
 import ./access
 import ./account
 import ./bid { Bid, cents_of, meters_of }
+import ./meaning
 import ./offer { OfferRow, bids_in_order }
 import ./plan { Plan, Proposal, plan_for, proposal_of }
 import ./sailing { Acceptance, Limit, Sailing }
-import ./standing
 import ./state { database, State }
 import ./waiting { RampTruck }
 
@@ -80,11 +80,11 @@ export query review(staff: Staff, request: Request, now: Now, sailing_id: Text) 
 fn review_of(staff: Staff, db: State, accounts: Members, now: Moment, sailing_id: Text) -> Review {
   claim succeeds == db.sailings.has(sailing_id)
   claim if succeeds { result.verdict.is_right(db, sailing_id, now) }
-  claim if succeeds { standing.is_all_accepted(result.so_far, db, sailing_id) }
+  claim if succeeds { meaning.is_all_accepted(result.so_far, db, sailing_id) }
 
   claim if succeeds {
     db.sailings.row(sailing_id) is some(saved)
-      and (result.need, result.remaining) == (saved.need, standing.remaining_on(saved))
+      and (result.need, result.remaining) == (saved.need, meaning.remaining_on(saved))
       and result.limit == db.limits.row(sailing_id)
       and waiting.is_ramp_list(result.waiting, db, saved.trip)
   }
@@ -98,7 +98,7 @@ fn review_of(staff: Staff, db: State, accounts: Members, now: Moment, sailing_id
 
   claim if succeeds {
     every offer in result.offers {
-      standing.saved_offer(db, offer.id) is some(saved)
+      meaning.saved_offer(db, offer.id) is some(saved)
         and (offer.bid.id, offer.plate) == (offer.id, saved.plate)
         and (offer.bid.meters, offer.bid.price) == (saved.terms.meters, saved.terms.price)
     }
@@ -113,13 +113,13 @@ fn review_of(staff: Staff, db: State, accounts: Members, now: Moment, sailing_id
   // Just the accepted offers are marked as waiting.
   claim if succeeds {
     every offer in result.offers {
-      (offer.placing is :waits) == standing.is_accepted(db, offer.id)
+      (offer.placing is :waits) == meaning.is_accepted(db, offer.id)
     }
   }
 
   claim if succeeds {
     every id: Text {
-      if standing.saved_offer(db, id)?.sailing_id == sailing_id {
+      if meaning.saved_offer(db, id)?.sailing_id == sailing_id {
         result.offers.any(offer => offer.id == id)
       }
     }
@@ -129,7 +129,7 @@ fn review_of(staff: Staff, db: State, accounts: Members, now: Moment, sailing_id
   rows = access.all_offers(db, staff, sailing_id)
   verdict = verdict_on(db, staff, sailing_id, sailing, rows, now)
   prove if verdict is :open(proposed) {
-    every bid in plan.trucks_of(proposed.proposal()) { standing.stands_on(bid, db, sailing_id) }
+    every bid in plan.trucks_of(proposed.proposal()) { meaning.stands_on(bid, db, sailing_id) }
   }
 
   Review {
@@ -145,9 +145,9 @@ fn review_of(staff: Staff, db: State, accounts: Members, now: Moment, sailing_id
 }
 
 pub fn accepted_so_far(db: State, staff: Staff, sailing: Sailing) -> Proposal {
-  claim result.total.units == standing.owed_on(db, sailing)
-  claim result.held.map(bid => bid.id) == standing.accepted_ids(sailing)
-  claim result.adds_up(sailing.need) and every bid in result.held { standing.is_saved_bid(bid, db) }
+  claim result.total.units == meaning.owed_on(db, sailing)
+  claim result.held.map(bid => bid.id) == meaning.accepted_ids(sailing)
+  claim result.adds_up(sailing.need) and every bid in result.held { meaning.is_saved_bid(bid, db) }
 
   held = sailing.held_ids().map(id => access.accepted_offer(db, staff, id).bid())
   proposal_of(held, sailing.need)
@@ -155,7 +155,7 @@ pub fn accepted_so_far(db: State, staff: Staff, sailing: Sailing) -> Proposal {
 
 // What's left of the limit, in cents, if there is one.
 pub fn budget_for(db: State, staff: Staff, sailing_id: Str, sailing: Sailing) -> Int? {
-  claim result == standing.left_on(db, sailing_id, sailing)
+  claim result == meaning.left_on(db, sailing_id, sailing)
 
   limit = try db.limits.get(sailing_id)
   limit.units - accepted_so_far(db, staff, sailing).total.units
@@ -182,14 +182,14 @@ pub fn verdict_on(
   now: Moment,
 ) -> Verdict {
   proved require db.sailings.row(sailing_id) == sailing
-  proved require standing.are_offers_on(rows, db, sailing_id)
+  proved require meaning.are_offers_on(rows, db, sailing_id)
   claim result.is_right(db, sailing_id, now)
 
   match sailing.status(now) {
     :open => {
       bids = bids_in_order(rows, sailing)
       proposed = plan_for(bids, sailing.remaining(), budget_for(db, staff, sailing_id, sailing))
-      proof standing.plan_is_right(proposed, bids, rows, db, sailing_id, sailing)
+      proof meaning.plan_is_right(proposed, bids, rows, db, sailing_id, sailing)
       :open(proposed)
     }
     :accepted => :accepted
@@ -202,7 +202,7 @@ pub spec fn Verdict.is_right(self, db: State, sailing_id: Str, now: Moment) -> B
   sailing = db.sailings.row(sailing_id) else return false
   is_filled = sailing.outcome is some(:accepted(_))
   match self {
-    :open(proposed) => sailing.is_open(now) and standing.is_plan_on(proposed, db, sailing_id)
+    :open(proposed) => sailing.is_open(now) and meaning.is_plan_on(proposed, db, sailing_id)
     :accepted => is_filled
     :partly_freed => not sailing.is_open(now) and not is_filled and not sailing.parts.is_empty()
     :nothing_accepted => not sailing.is_open(now) and not is_filled and sailing.parts.is_empty()
@@ -210,7 +210,7 @@ pub spec fn Verdict.is_right(self, db: State, sailing_id: Str, now: Moment) -> B
 }
 
 fn placing_of(row: OfferRow, sailing: Sailing, verdict: Verdict) -> Placing {
-  claim (result is :waits) == standing.is_in_a_set_of(sailing, row.id)
+  claim (result is :waits) == meaning.is_in_a_set_of(sailing, row.id)
   claim (result is :proposed)
     == (row.stands_on(sailing)
       and verdict is :open(proposed)

@@ -6,9 +6,9 @@ import ../share/money { Money }
 import ../share/wording { route }
 import ./access
 import ./bid { cents_of, meters_of }
+import ./meaning
 import ./offer { Fate }
 import ./sailing { Status }
-import ./standing
 import ./state { State }
 
 pub data PastOffer {
@@ -29,9 +29,9 @@ export query own_offers(user: User, db: State, now: Now) -> List<PastOffer> {
   claim if succeeds {
     every past in result {
       db.offers.row(past.id)?.owner == user.id
-        and standing.saved_offer(db, past.id) is some(saved)
+        and meaning.saved_offer(db, past.id) is some(saved)
         and (past.plate, past.price) == (saved.plate, saved.terms.price)
-        and (past.fate is :waits) == standing.is_accepted(db, past.id)
+        and (past.fate is :waits) == meaning.is_accepted(db, past.id)
     }
   }
 

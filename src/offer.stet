@@ -2,9 +2,9 @@
 import server/private_rows { Private }
 import server/store
 import ./bid { Bid, Length, Price }
+import ./meaning
 import ./sailing { Sailing }
 import ./spelling { reading_key }
-import ./standing
 
 pub type Plate = Text
   where not it.is_blank() and it.char_count() <= 16, "Enter a plate of up to 16 characters."
@@ -53,10 +53,10 @@ pub fn bids_in_order(rows: [OfferRow], sailing: Sailing) -> List<Bid> {
 // There's one bid for each offer that stands, and no others.
 pub spec fn are_standing_bids(bids: [Bid], rows: [OfferRow], sailing: Sailing) -> Bool {
   every bid in bids {
-    rows.any(row => is_standing_bid(bid, row)) and not standing.is_in_a_set_of(sailing, bid.id)
+    rows.any(row => is_standing_bid(bid, row)) and not meaning.is_in_a_set_of(sailing, bid.id)
   }
     and every row in rows {
-      if row.offer.set_aside is none and not standing.is_in_a_set_of(sailing, row.id) {
+      if row.offer.set_aside is none and not meaning.is_in_a_set_of(sailing, row.id) {
         bids.any(bid => is_standing_bid(bid, row))
       }
     }
@@ -70,7 +70,7 @@ spec fn is_standing_bid(bid: Bid, row: OfferRow) -> Bool {
 }
 
 pub fn OfferRow.fate(self, sailing: Sailing, now: Moment) -> Fate {
-  claim (result is :waits) == standing.is_in_a_set_of(sailing, @id)
+  claim (result is :waits) == meaning.is_in_a_set_of(sailing, @id)
   claim result is :waits
     or (result is :standing)
       == (@offer.set_aside is none and sailing.outcome is none and now < sailing.trip.departs)

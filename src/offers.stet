@@ -6,13 +6,13 @@ import server/backend { Now, Tx, User }
 import server/private_rows { Private }
 import ./access
 import ./bid { Length }
+import ./meaning
 import ./offer { Fate, Offer, OfferRow, Plate, Terms, plate_key }
 import ./replacing { is_kept_or_replaced, remove_replaced }
 import ./roles { Role }
 import ./rules
 import ./sailing { Sailing, Trip }
 import ./spelling { on_one_line, visible }
-import ./standing
 import ./state { State }
 import ./trucks { conflict_for }
 
@@ -37,16 +37,16 @@ export query on_sailing(user: User, db: State, now: Now, sailing_id: Text) -> Li
   // They're shown all of their own offers and no others, and a truck waits just if it was accepted.
   claim if succeeds {
     every own in result {
-      standing.is_own_on(db, own.id, user.id, sailing_id)
-        and standing.saved_offer(db, own.id) is some(saved)
+      meaning.is_own_on(db, own.id, user.id, sailing_id)
+        and meaning.saved_offer(db, own.id) is some(saved)
         and (own.plate, own.terms) == (saved.plate, saved.terms)
-        and (own.fate is :waits) == standing.is_accepted(db, own.id)
+        and (own.fate is :waits) == meaning.is_accepted(db, own.id)
     }
   }
 
   claim if succeeds {
     every id: Text {
-      if standing.is_own_on(db, id, user.id, sailing_id) { result.any(own => own.id == id) }
+      if meaning.is_own_on(db, id, user.id, sailing_id) { result.any(own => own.id == id) }
     }
   }
 
@@ -100,7 +100,7 @@ export mutation add(
   // The offers that it replaces are gone, and every other is as it was.
   claim if succeeds {
     db.sailings.row(sailing_id) is some(sailing)
-      and standing.saved_offer(db, result) is some(made)
+      and meaning.saved_offer(db, result) is some(made)
       and every id: Text {
         if id != result {
           is_kept_or_replaced(old db, db, id, tx, sailing.trip, plate_key(made.plate))
@@ -127,7 +127,7 @@ export mutation add(
     offered_at: tx.now,
   }))
 
-  proof standing.new_offer_is_alone(
+  proof meaning.new_offer_is_alone(
     old db,
     db,
     id,
@@ -137,7 +137,7 @@ export mutation add(
     truck,
     tx.now,
   )
-  prove standing.saved_offer(db, id) is some(made) and plate_key(made.plate) == truck
+  prove meaning.saved_offer(db, id) is some(made) and plate_key(made.plate) == truck
   prove every other: Text {
     if other != id {
       is_kept_or_replaced(old db, db, other, tx, sailing.trip, truck)
@@ -152,12 +152,12 @@ export mutation add(
 spec fn is_allowed_offer(db: State, id: Text, tx: Tx) -> Bool {
   tx.role < Role.officer.rank()
     and db.offers.row(id)?.owner == tx.user_id
-    and standing.saved_offer(db, id) is some(offer)
+    and meaning.saved_offer(db, id) is some(offer)
     and offer.set_aside is none
     and db.sailings.row(offer.sailing_id) is some(sailing)
     and sailing.is_open(tx.now)
     and not db.saw_prices(tx.user_id, offer.sailing_id)
-    and standing.is_alone(
+    and meaning.is_alone(
       db,
       id,
       tx.user_id,

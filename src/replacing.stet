@@ -1,11 +1,11 @@
 // Offering a truck again replaces its dispatcher's offers of it that are set aside. An officer
 // could otherwise put one back, on terms that its dispatcher no longer wants.
 import server/backend { Tx }
+import ./meaning
 import ./offer { plate_key }
 import ./overlaps { overlapping }
 import ./rules
 import ./sailing { Sailing, Trip }
-import ./standing
 import ./state { State }
 
 pub fn remove_replaced(edit db: State, tx: Tx, trip: Trip, truck: Str) {
@@ -31,7 +31,7 @@ pub spec fn is_kept_or_replaced(
   trip: Trip,
   truck: Str,
 ) -> Bool {
-  if standing.is_replaced(before, id, tx.user_id, trip, truck, tx.now) {
+  if meaning.is_replaced(before, id, tx.user_id, trip, truck, tx.now) {
     after.offers.row(id) is none and may_withdraw(before, id, tx)
   } else {
     identical(after.offers.row(id), before.offers.row(id))
@@ -41,30 +41,29 @@ pub spec fn is_kept_or_replaced(
 spec fn may_withdraw(db: State, id: Text, tx: Tx) -> Bool {
   db.offers.row(id)?.owner == tx.user_id
     and rules.is_on_open_sailing(db, db.offers.row(id), tx.now)
-    and not standing.is_accepted(db, id)
+    and not meaning.is_accepted(db, id)
 }
 
 fn replaced_offers(db: State, tx: Tx, trip: Trip, truck: Str) -> List<Text> {
   claim every id in result {
-    standing.is_replaced(db, id, tx.user_id, trip, truck, tx.now)
-      and not standing.is_accepted(db, id)
+    meaning.is_replaced(db, id, tx.user_id, trip, truck, tx.now) and not meaning.is_accepted(db, id)
   }
 
   claim every id: Text {
-    if standing.is_replaced(db, id, tx.user_id, trip, truck, tx.now) { result.has(id) }
+    if meaning.is_replaced(db, id, tx.user_id, trip, truck, tx.now) { result.has(id) }
   }
 
   var ids = List<Text>()
   postings = overlapping(db, trip)
   for done, (posting_id, posting) in postings {
     invariant every id in ids {
-      standing.is_replaced(db, id, tx.user_id, trip, truck, tx.now)
-        and not standing.is_accepted(db, id)
+      meaning.is_replaced(db, id, tx.user_id, trip, truck, tx.now)
+        and not meaning.is_accepted(db, id)
     }
 
     invariant every id: Text {
-      if standing.is_replaced(db, id, tx.user_id, trip, truck, tx.now) and not ids.has(id) {
-        every i in 0..done { standing.saved_offer(db, id)?.sailing_id != postings[i].0 }
+      if meaning.is_replaced(db, id, tx.user_id, trip, truck, tx.now) and not ids.has(id) {
+        every i in 0..done { meaning.saved_offer(db, id)?.sailing_id != postings[i].0 }
       }
     }
 
@@ -78,13 +77,13 @@ fn replaced_on(db: State, tx: Tx, posting_id: Str, posting: Sailing, truck: Str)
   claim every id: Text {
     result.has(id)
       == (posting.is_open(tx.now)
-        and standing.is_own_on(db, id, tx.user_id, posting_id)
-        and standing.saved_offer(db, id) is some(offer)
+        and meaning.is_own_on(db, id, tx.user_id, posting_id)
+        and meaning.saved_offer(db, id) is some(offer)
         and offer.set_aside is not none
         and plate_key(offer.plate) == truck)
   }
 
-  claim every id in result { not standing.is_in_a_set_of(posting, id) }
+  claim every id in result { not meaning.is_in_a_set_of(posting, id) }
 
   if not posting.is_open(tx.now) { return [] }
   ids = db.offers.all_with_key(it => it.aside, (tx.user_id, posting_id, truck)).keys()

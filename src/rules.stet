@@ -2,12 +2,12 @@
 // so main.stet lets nothing but `State.rules` call those.
 import server/private_rows { Private }
 import server/saved_state { Tx }
+import ./meaning
 import ./offer { Offer, OfferRow, bids_in_order, plate_key }
 import ./overlaps { overlapping, postings_of }
 import ./plan { Plan, plan_for }
 import ./roles { Role }
 import ./sailing { Sailing, Trip }
-import ./standing
 import ./state { State }
 import ./trucks { already_waits, is_offered_elsewhere, standing_offers_of }
 
@@ -115,7 +115,7 @@ pub fn trucks_are_offered_once(before: State, after: State) -> Bool {
 
 pub fn is_only_offer_of(db: State, id: Str, sailing_id: Str, truck: Str) -> Bool {
   claim result == every other_id: Text {
-    if standing.offers_truck(db, other_id, sailing_id, truck) { other_id == id }
+    if meaning.offers_truck(db, other_id, sailing_id, truck) { other_id == id }
   }
 
   standing_offers_of(db, sailing_id, truck).all(other_id => other_id == id)
@@ -156,15 +156,15 @@ pub fn is_only_own_offer_of(
   now: Moment,
 ) -> Bool {
   claim result == every other_id: Text {
-    if standing.is_own_nearby(db, other_id, dispatcher_id, trip, truck, now) { other_id == id }
+    if meaning.is_own_nearby(db, other_id, dispatcher_id, trip, truck, now) { other_id == id }
   }
 
   postings = overlapping(db, trip)
   for done, (posting_id, posting) in postings {
     invariant every other_id: Text {
-      if standing.is_own_nearby(db, other_id, dispatcher_id, trip, truck, now) and other_id != id {
+      if meaning.is_own_nearby(db, other_id, dispatcher_id, trip, truck, now) and other_id != id {
         every i in 0..done {
-          standing.saved_offer(db, other_id)?.sailing_id != postings[i].0
+          meaning.saved_offer(db, other_id)?.sailing_id != postings[i].0
         }
       }
     }
@@ -179,13 +179,13 @@ pub fn is_only_own_offer_of(
 fn other_own_offer(db: State, id: Str, dispatcher_id: Str, sailing_id: Str, truck: Str) -> Text? {
   claim if result is some(other_id) {
     other_id != id
-      and standing.is_own_on(db, other_id, dispatcher_id, sailing_id)
-      and standing.saved_offer(db, other_id) is some(offer)
+      and meaning.is_own_on(db, other_id, dispatcher_id, sailing_id)
+      and meaning.saved_offer(db, other_id) is some(offer)
       and plate_key(offer.plate) == truck
   } else {
     every other_id: Text {
-      if standing.is_own_on(db, other_id, dispatcher_id, sailing_id)
-          and standing.saved_offer(db, other_id) is some(offer)
+      if meaning.is_own_on(db, other_id, dispatcher_id, sailing_id)
+          and meaning.saved_offer(db, other_id) is some(offer)
           and plate_key(offer.plate) == truck {
         other_id == id
       }
@@ -194,7 +194,7 @@ fn other_own_offer(db: State, id: Str, dispatcher_id: Str, sailing_id: Str, truc
 
   rows = db.offers.all_with_key(it => it.dispatcher, (dispatcher_id, sailing_id)).to_list()
   prove every other_id: Text {
-    if standing.is_own_on(db, other_id, dispatcher_id, sailing_id) {
+    if meaning.is_own_on(db, other_id, dispatcher_id, sailing_id) {
       rows.any(row => row.0 == other_id)
     }
   }
@@ -228,18 +228,18 @@ pub fn carries_out(plan: Plan, earlier: Sailing, later: Sailing) -> Bool {
 }
 
 pub fn plan_on(db: State, sailing_id: Str, sailing: Sailing) -> Plan {
-  claim if db.sailings.row(sailing_id) == sailing { standing.is_plan_on(result, db, sailing_id) }
+  claim if db.sailings.row(sailing_id) == sailing { meaning.is_plan_on(result, db, sailing_id) }
 
   rows = offers_on(db, sailing_id)
   bids = bids_in_order(rows, sailing)
   budget = left_of_limit(db, sailing_id, sailing)
   proposed = plan_for(bids, sailing.remaining(), budget)
-  proof standing.plan_is_right(proposed, bids, rows, db, sailing_id, sailing)
+  proof meaning.plan_is_right(proposed, bids, rows, db, sailing_id, sailing)
   proposed
 }
 
 fn left_of_limit(db: State, sailing_id: Str, sailing: Sailing) -> Int? {
-  claim result == standing.left_on(db, sailing_id, sailing)
+  claim result == meaning.left_on(db, sailing_id, sailing)
 
   limit = try db.limits.get(sailing_id)
   limit.units - sailing.held_ids().sum(id => {
@@ -256,7 +256,7 @@ pub fn limits_are_kept(before: State, after: State) -> Bool {
 }
 
 pub fn is_within_limit(db: State, sailing_id: Str) -> Bool {
-  claim result == standing.is_within_limit(db, sailing_id)
+  claim result == meaning.is_within_limit(db, sailing_id)
 
   sailing = db.sailings.get(sailing_id) else return true
   left = left_of_limit(db, sailing_id, sailing) else return true
@@ -264,11 +264,11 @@ pub fn is_within_limit(db: State, sailing_id: Str) -> Bool {
 }
 
 pub fn offers_on(db: State, sailing_id: Str) -> List<OfferRow> {
-  claim standing.are_offers_on(result, db, sailing_id)
+  claim meaning.are_offers_on(result, db, sailing_id)
 
   rows = db.offers.all_with_key(it => it.sailing, sailing_id).to_list()
   prove every id: Text {
-    if standing.saved_offer(db, id)?.sailing_id == sailing_id { rows.any(row => row.0 == id) }
+    if meaning.saved_offer(db, id)?.sailing_id == sailing_id { rows.any(row => row.0 == id) }
   }
 
   rows.map(((id, stored)) => OfferRow { id, dispatcher_id: stored.owner, offer: unsealed(stored) })

@@ -1,8 +1,8 @@
 // An overbooked sailing, as it's saved.
 import server/store
 import ../share/money { Money }
+import ./meaning
 import ./spelling { reading_key }
-import ./standing
 
 pub type Port = Text
   where not it.is_blank() and it.char_count() <= 40, "Enter a port, in up to 40 characters."
@@ -95,8 +95,8 @@ pub fn Sailing.acceptances(self) -> List<Acceptance> {
 
 // The offers in those sets, in the same order.
 pub fn Sailing.held_ids(self) -> List<Text> {
-  claim result == standing.accepted_ids(self)
-  claim every id: Text { result.has(id) == standing.is_in_a_set_of(self, id) }
+  claim result == meaning.accepted_ids(self)
+  claim every id: Text { result.has(id) == meaning.is_in_a_set_of(self, id) }
 
   @parts.flat_map(part => copy part.acceptance.offer_ids) + @closing_ids()
 }
@@ -106,7 +106,7 @@ fn Sailing.closing_ids(self) -> [Text] {
 }
 
 pub fn Sailing.holds(self, offer_id: Str) -> Bool {
-  claim result == standing.is_in_a_set_of(self, offer_id)
+  claim result == meaning.is_in_a_set_of(self, offer_id)
 
   @parts.any(part => part.acceptance.offer_ids.has(offer_id)) or @closing_ids().has(offer_id)
 }

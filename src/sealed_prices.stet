@@ -11,11 +11,11 @@ import ./access
 import ./account
 import ./board
 import ./history
+import ./meaning
 import ./offer { OfferRow, Plate, Terms, plate_key }
 import ./offers { OwnOffer }
 import ./sailing { Trip }
 import ./sailings
-import ./standing
 import ./state { State }
 import ./trucks
 import ./waiting
@@ -33,8 +33,8 @@ spec fn differ_in_terms(one: State, other: State, id: Text) -> Bool {
   identical(other, State { ..one, offers: other.offers, limits: other.limits })
     and other.offers.differs_only_at(one.offers, id)
     and one.offers.row(id)?.owner == other.offers.row(id)?.owner
-    and standing.saved_offer(one, id) is some(a)
-    and standing.saved_offer(other, id) is some(b)
+    and meaning.saved_offer(one, id) is some(a)
+    and meaning.saved_offer(other, id) is some(b)
     and (a.sailing_id, a.plate, a.set_aside) == (b.sailing_id, b.plate, b.set_aside)
 }
 

@@ -10,8 +10,8 @@ proof fn own_offers_agree(
   sailing_id: Str,
 ) {
   require differ_in_rivals(one, other, user_id)
-  require standing.are_own_offers_on(a, one, user_id, sailing_id), standing.is_in_id_order(a)
-  require standing.are_own_offers_on(b, other, user_id, sailing_id), standing.is_in_id_order(b)
+  require meaning.are_own_offers_on(a, one, user_id, sailing_id), meaning.is_in_id_order(a)
+  require meaning.are_own_offers_on(b, other, user_id, sailing_id), meaning.is_in_id_order(b)
   claim a == b
 
   same_members_sorted(a, b, (x, y) => x.id < y.id)
@@ -19,8 +19,8 @@ proof fn own_offers_agree(
 
 proof fn histories_agree(a: [OfferRow], b: [OfferRow], one: State, other: State, user_id: Str) {
   require differ_in_rivals(one, other, user_id)
-  require standing.are_own_offers(a, one, user_id), standing.is_in_id_order(a)
-  require standing.are_own_offers(b, other, user_id), standing.is_in_id_order(b)
+  require meaning.are_own_offers(a, one, user_id), meaning.is_in_id_order(a)
+  require meaning.are_own_offers(b, other, user_id), meaning.is_in_id_order(b)
   claim a == b
 
   same_members_sorted(a, b, (x, y) => x.id < y.id)
@@ -50,17 +50,17 @@ proof fn trucks_agree(
 ) {
   require differ_in_terms(one, other, changed_id)
   claim every id: Text {
-    standing.offers_truck(one, id, sailing_id, truck)
-      == standing.offers_truck(other, id, sailing_id, truck)
+    meaning.offers_truck(one, id, sailing_id, truck)
+      == meaning.offers_truck(other, id, sailing_id, truck)
   }
 
   claim every id: Text {
-    standing.holds_truck(one, id, trip, truck) == standing.holds_truck(other, id, trip, truck)
+    meaning.holds_truck(one, id, trip, truck) == meaning.holds_truck(other, id, trip, truck)
   }
 
   claim every id: Text {
-    standing.stands_elsewhere(one, id, sailing_id, trip, truck, now)
-      == standing.stands_elsewhere(other, id, sailing_id, trip, truck, now)
+    meaning.stands_elsewhere(one, id, sailing_id, trip, truck, now)
+      == meaning.stands_elsewhere(other, id, sailing_id, trip, truck, now)
   }
 }
 

@@ -1,7 +1,7 @@
 // Whether a truck is free to be offered. A `truck` is always a plate's key, from `plate_key`.
+import ./meaning
 import ./overlaps { overlapping }
 import ./sailing { Trip }
-import ./standing
 import ./state { State }
 
 // Why a truck isn't free. `on_offer_here` has the ids of its offers on that sailing.
@@ -10,14 +10,14 @@ pub type Conflict = waits | on_offer_here(List<Text>) | on_offer_elsewhere
 // Decides for both a new offer and one that's put back. If several reasons apply, it gives the
 // first.
 pub fn conflict_for(db: State, sailing_id: Str, trip: Trip, truck: Str, now: Moment) -> Conflict? {
-  claim (result is none) == standing.is_truck_free(db, sailing_id, trip, truck, now)
+  claim (result is none) == meaning.is_truck_free(db, sailing_id, trip, truck, now)
 
   // A truck that has been held back can't free its room a second time.
   if already_waits(db, trip, truck) { return :waits }
 
   here = standing_offers_of(db, sailing_id, truck)
   if not here.is_empty() {
-    prove standing.offers_truck(db, here[0], sailing_id, truck)
+    prove meaning.offers_truck(db, here[0], sailing_id, truck)
     return :on_offer_here(here)
   }
 
@@ -27,14 +27,14 @@ pub fn conflict_for(db: State, sailing_id: Str, trip: Trip, truck: Str, now: Mom
 
 // Whether this truck is in a set that was accepted on a posting that overlaps this trip.
 pub fn already_waits(db: State, trip: Trip, truck: Str) -> Bool {
-  claim result == any offer_id: Text { standing.holds_truck(db, offer_id, trip, truck) }
+  claim result == any offer_id: Text { meaning.holds_truck(db, offer_id, trip, truck) }
 
   postings = overlapping(db, trip)
   for done, (id, posting) in postings {
     invariant every offer_id: Text {
-      if standing.holds_truck(db, offer_id, trip, truck) {
+      if meaning.holds_truck(db, offer_id, trip, truck) {
         every i in 0..done {
-          standing.saved_offer(db, offer_id)?.sailing_id != postings[i].0
+          meaning.saved_offer(db, offer_id)?.sailing_id != postings[i].0
         }
       }
     }
@@ -42,14 +42,14 @@ pub fn already_waits(db: State, trip: Trip, truck: Str) -> Bool {
     // If the truck waits on this posting, its offer is among these.
     offer_ids = standing_offers_of(db, id, truck)
     prove every offer_id: Text {
-      if standing.holds_truck(db, offer_id, trip, truck)
-          and standing.saved_offer(db, offer_id)?.sailing_id == id {
-        offer_ids.has(offer_id) and standing.is_in_a_set_of(posting, offer_id)
+      if meaning.holds_truck(db, offer_id, trip, truck)
+          and meaning.saved_offer(db, offer_id)?.sailing_id == id {
+        offer_ids.has(offer_id) and meaning.is_in_a_set_of(posting, offer_id)
       }
     }
 
     if offer_ids.first_where(it => posting.holds(it)) is some(offer_id) {
-      prove standing.holds_truck(db, offer_id, trip, truck)
+      prove meaning.holds_truck(db, offer_id, trip, truck)
       return true
     }
   }
@@ -67,22 +67,22 @@ pub fn is_offered_elsewhere(
   now: Moment,
 ) -> Bool {
   claim result == any offer_id: Text {
-    standing.stands_elsewhere(db, offer_id, sailing_id, trip, truck, now)
+    meaning.stands_elsewhere(db, offer_id, sailing_id, trip, truck, now)
   }
 
   postings = overlapping(db, trip)
   for done, (id, posting) in postings {
     invariant every offer_id: Text {
-      if standing.stands_elsewhere(db, offer_id, sailing_id, trip, truck, now) {
+      if meaning.stands_elsewhere(db, offer_id, sailing_id, trip, truck, now) {
         every i in 0..done {
-          standing.saved_offer(db, offer_id)?.sailing_id != postings[i].0
+          meaning.saved_offer(db, offer_id)?.sailing_id != postings[i].0
         }
       }
     }
 
     if id == sailing_id or not posting.is_open(now) { continue }
     if standing_offers_of(db, id, truck).first() is some(offer_id) {
-      prove standing.stands_elsewhere(db, offer_id, sailing_id, trip, truck, now)
+      prove meaning.stands_elsewhere(db, offer_id, sailing_id, trip, truck, now)
       return true
     }
   }
@@ -93,7 +93,7 @@ pub fn is_offered_elsewhere(
 // Gives the truck's offers that haven't been set aside, including any that was accepted.
 pub fn standing_offers_of(db: State, sailing_id: Str, truck: Str) -> List<Text> {
   claim every id: Text {
-    result.has(id) == standing.offers_truck(db, id, sailing_id, truck)
+    result.has(id) == meaning.offers_truck(db, id, sailing_id, truck)
   }
 
   claim result.strictly_sorted((a, b) => a < b)

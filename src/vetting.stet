@@ -5,12 +5,12 @@ import server/backend { Staff, Tx }
 import server/private_rows { Private }
 import ./access
 import ./bid { Bid }
+import ./meaning
 import ./offer { Offer, OfferRow, Reason, plate_key }
 import ./roles { Role }
 import ./rules
 import ./sailing { Trip }
 import ./spelling { visible }
-import ./standing
 import ./state { State }
 import ./trucks { conflict_for }
 
@@ -38,15 +38,15 @@ export mutation put_back(staff: Staff, edit db: State, edit tx: Tx, seen: Seen<B
     identical(db, State { ..old db, offers: db.offers })
       and db.offers.differs_only_at((old db).offers, id)
       and db.offers.row(id)?.owner == (old db).offers.row(id)?.owner
-      and standing.saved_offer(old db, id) is some(aside)
-      and standing.saved_offer(db, id) is some(back)
+      and meaning.saved_offer(old db, id) is some(aside)
+      and meaning.saved_offer(db, id) is some(back)
       and (back.sailing_id, back.plate, back.terms, back.offered_at)
         == (aside.sailing_id, aside.plate, aside.terms, aside.offered_at)
-      and standing.stands_on(Bid { ..seen.value, revision: back.revision }, db, aside.sailing_id)
+      and meaning.stands_on(Bid { ..seen.value, revision: back.revision }, db, aside.sailing_id)
   }
 
   // A set that was shown before the offer was set aside still can't be accepted.
-  claim if succeeds { not standing.is_saved_bid(seen.value, db) }
+  claim if succeeds { not meaning.is_saved_bid(seen.value, db) }
 
   row = access.any_offer(db, staff, seen.value.id)
   sailing = access.open_sailing(db, tx, row.offer.sailing_id)
@@ -65,10 +65,10 @@ export mutation put_back(staff: Staff, edit db: State, edit tx: Tx, seen: Seen<B
 // there now, and its truck is neither on offer nor waiting, there or on an overlapping posting.
 spec fn may_put_back(db: State, tx: Tx, seen: Bid) -> Bool {
   db.offers.row(seen.id) is some(stored)
-    and standing.saved_offer(db, seen.id) is some(offer)
+    and meaning.saved_offer(db, seen.id) is some(offer)
     and offer.set_aside is not none
-    and standing.is_saved_bid(seen, db)
-    and not standing.is_accepted(db, seen.id)
+    and meaning.is_saved_bid(seen, db)
+    and not meaning.is_accepted(db, seen.id)
     and db.sailings.row(offer.sailing_id) is some(sailing)
     and sailing.outcome is none
     and tx.now < sailing.trip.departs
@@ -76,12 +76,12 @@ spec fn may_put_back(db: State, tx: Tx, seen: Bid) -> Bool {
     and not dispatcher.disabled
     and dispatcher.role < Role.officer.rank()
     and not db.saw_prices(stored.owner, offer.sailing_id)
-    and standing.is_truck_free(db, offer.sailing_id, sailing.trip, plate_key(offer.plate), tx.now)
+    and meaning.is_truck_free(db, offer.sailing_id, sailing.trip, plate_key(offer.plate), tx.now)
 }
 
 // While the offer was set aside, anyone could offer its truck again.
 fn check_truck_is_free(db: State, offer: Offer, trip: Trip, now: Moment) {
-  claim succeeds == standing.is_truck_free(db, offer.sailing_id, trip, plate_key(offer.plate), now)
+  claim succeeds == meaning.is_truck_free(db, offer.sailing_id, trip, plate_key(offer.plate), now)
 
   conflict = conflict_for(db, offer.sailing_id, trip, plate_key(offer.plate), now) else return
   why = match conflict {
@@ -133,11 +133,11 @@ pub spec fn has_no_open_offers(db: State, dispatcher_id: Str, now: Moment) -> Bo
 }
 
 spec fn is_in_the_running(db: State, id: Text, now: Moment) -> Bool {
-  standing.saved_offer(db, id) is some(offer)
+  meaning.saved_offer(db, id) is some(offer)
     and offer.set_aside is none
     and db.sailings.row(offer.sailing_id) is some(sailing)
     and sailing.is_open(now)
-    and not standing.is_in_a_set_of(sailing, id)
+    and not meaning.is_in_a_set_of(sailing, id)
 }
 
 spec fn is_kept_or_set_aside(before: State, after: State, id: Text, now: Moment) -> Bool {
@@ -145,7 +145,7 @@ spec fn is_kept_or_set_aside(before: State, after: State, id: Text, now: Moment)
   identical(old_row, new_row)
     or (rules.only_sets_aside(old_row, new_row)
       and rules.is_on_open_sailing(before, old_row, now)
-      and not standing.is_accepted(before, id))
+      and not meaning.is_accepted(before, id))
 }
 
 fn put_aside(edit db: State, row: OfferRow, reason: Reason) {

@@ -4,28 +4,28 @@ import server/backend { Staff, User }
 import ../share/money { Money }
 import ./access
 import ./account
+import ./meaning
 import ./offer { OfferRow }
 import ./overlaps { overlapping }
 import ./sailing { Sailing, Trip }
-import ./standing
 import ./state { State }
 
 // An accepted offer, with the posting that it was accepted on and that posting's next boat.
 pub data Hold { offer_id: Text, sailing_id: Text, next_boat: Moment }
 
 pub fn holds_on(db: State, trip: Trip) -> List<Hold> {
-  claim every hold in result { standing.waits_for(db, hold.offer_id, trip) }
+  claim every hold in result { meaning.waits_for(db, hold.offer_id, trip) }
   claim every id: Text {
-    if standing.waits_for(db, id, trip) { result.any(hold => hold.offer_id == id) }
+    if meaning.waits_for(db, id, trip) { result.any(hold => hold.offer_id == id) }
   }
 
   overlapping(db, trip).flat_map(((sailing_id, posting)) => holds_of(sailing_id, posting))
 }
 
 fn holds_of(sailing_id: Text, posting: Sailing) -> List<Hold> {
-  claim every hold in result { standing.is_in_a_set_of(posting, hold.offer_id) }
+  claim every hold in result { meaning.is_in_a_set_of(posting, hold.offer_id) }
   claim every id: Text {
-    if standing.is_in_a_set_of(posting, id) { result.any(hold => hold.offer_id == id) }
+    if meaning.is_in_a_set_of(posting, id) { result.any(hold => hold.offer_id == id) }
   }
 
   next_boat = posting.trip.next_boat
@@ -61,12 +61,12 @@ pub fn own_truck(user: User, db: State, hold: Hold) -> OwnTruck? {
 pub spec fn are_own_trucks(trucks: [OwnTruck], db: State, dispatcher_id: Str, trip: Trip) -> Bool {
   every truck in trucks {
     db.offers.row(truck.hold.offer_id)?.owner == dispatcher_id
-      and standing.waits_for(db, truck.hold.offer_id, trip)
-      and standing.saved_offer(db, truck.hold.offer_id) is some(saved)
+      and meaning.waits_for(db, truck.hold.offer_id, trip)
+      and meaning.saved_offer(db, truck.hold.offer_id) is some(saved)
       and (truck.plate, truck.price) == (saved.plate, saved.terms.price)
   }
     and every id: Text {
-      if db.offers.row(id)?.owner == dispatcher_id and standing.waits_for(db, id, trip) {
+      if db.offers.row(id)?.owner == dispatcher_id and meaning.waits_for(db, id, trip) {
         trucks.any(truck => truck.hold.offer_id == id)
       }
     }
@@ -90,10 +90,10 @@ pub fn ramp_list(staff: Staff, db: State, trip: Trip) -> List<RampTruck> {
 // These are all of the trucks that wait for the boat, and no others.
 pub spec fn is_ramp_list(trucks: [RampTruck], db: State, trip: Trip) -> Bool {
   every truck in trucks {
-    standing.waits_for(db, truck.hold.offer_id, trip)
-      and standing.saved_offer(db, truck.hold.offer_id)?.plate == truck.plate
+    meaning.waits_for(db, truck.hold.offer_id, trip)
+      and meaning.saved_offer(db, truck.hold.offer_id)?.plate == truck.plate
   }
     and every id: Text {
-      if standing.waits_for(db, id, trip) { trucks.any(truck => truck.hold.offer_id == id) }
+      if meaning.waits_for(db, id, trip) { trucks.any(truck => truck.hold.offer_id == id) }
     }
 }

@@ -1,7 +1,7 @@
-// What the claims mean by a sailing's offers, and by the cheapest set of them. None of this runs.
+// What the claims mean by an offer, a set, what's owed and a truck that waits. None of this runs.
 // It reads the saved rows with no index and no helper that the server finds them by, so that a slip
 // in one of those can't change the claims too. It only shares `plate_key` and `Trip.overlaps`.
-part standing_proof
+part meaning_proof
 
 import server/private_rows
 import ./bid { Bid }
@@ -11,9 +11,25 @@ import ./plan { Obstacle, Plan, Proposal, Shortfall }
 import ./sailing { Sailing, Trip }
 import ./state { State }
 
+// ## Saved offers
+
 pub spec fn saved_offer(db: State, id: Str) -> Offer? {
   stored = try db.offers.row(id)
   stored.read(private_rows.read_as(stored.owner))
+}
+
+pub spec fn is_as_saved(row: OfferRow, db: State) -> Bool {
+  saved_offer(db, row.id) == row.offer and db.offers.row(row.id)?.owner == row.dispatcher_id
+}
+
+pub spec fn is_saved_bid(bid: Bid, db: State) -> Bool {
+  saved_offer(db, bid.id) is some(offer)
+    and (bid.revision, bid.meters, bid.price)
+      == (offer.revision, offer.terms.meters, offer.terms.price)
+}
+
+pub spec fn is_own_on(db: State, id: Str, dispatcher_id: Str, sailing_id: Str) -> Bool {
+  db.offers.row(id)?.owner == dispatcher_id and saved_offer(db, id)?.sailing_id == sailing_id
 }
 
 // `rows` has each of the sailing's offers once, as it's saved, and nothing else.
@@ -51,9 +67,7 @@ pub spec fn are_own_offers(rows: [OfferRow], db: State, dispatcher_id: Str) -> B
 
 pub spec fn is_in_id_order(rows: [OfferRow]) -> Bool { rows.strictly_sorted((a, b) => a.id < b.id) }
 
-pub spec fn is_own_on(db: State, id: Str, dispatcher_id: Str, sailing_id: Str) -> Bool {
-  db.offers.row(id)?.owner == dispatcher_id and saved_offer(db, id)?.sailing_id == sailing_id
-}
+// ## What's been accepted
 
 // Whether this offer is in one of the posting's part sets, or in the set that closed it.
 pub spec fn is_in_a_set_of(posting: Sailing, id: Str) -> Bool {
@@ -68,26 +82,6 @@ pub spec fn is_accepted(db: State, id: Str) -> Bool {
     and is_in_a_set_of(sailing, id)
 }
 
-pub spec fn is_as_saved(row: OfferRow, db: State) -> Bool {
-  saved_offer(db, row.id) == row.offer and db.offers.row(row.id)?.owner == row.dispatcher_id
-}
-
-pub spec fn is_saved_bid(bid: Bid, db: State) -> Bool {
-  saved_offer(db, bid.id) is some(offer)
-    and (bid.revision, bid.meters, bid.price)
-      == (offer.revision, offer.terms.meters, offer.terms.price)
-}
-
-// Whether this is the current version of an offer on the sailing, which hasn't been set aside or
-// accepted.
-pub spec fn stands_on(bid: Bid, db: State, sailing_id: Str) -> Bool {
-  saved_offer(db, bid.id) is some(offer)
-    and offer.sailing_id == sailing_id
-    and offer.set_aside is none
-    and not is_accepted(db, bid.id)
-    and is_saved_bid(bid, db)
-}
-
 pub spec fn accepted_ids(posting: Sailing) -> [Text] {
   closing: [Text] = if posting.outcome is some(:accepted(last)) { last.offer_ids } else { [] }
   posting.parts.flat_map(part => copy part.acceptance.offer_ids) + closing
@@ -99,6 +93,39 @@ pub spec fn is_all_accepted(so_far: Proposal, db: State, sailing_id: Str) -> Boo
     and so_far.held.map(bid => bid.id) == accepted_ids(sailing)
     and so_far.adds_up(sailing.need)
     and every bid in so_far.held { is_saved_bid(bid, db) }
+}
+
+pub spec fn remaining_on(posting: Sailing) -> Int {
+  posting.need - posting.parts.sum(part => part.meters)
+}
+
+// What a posting's accepted offers cost, in cents.
+pub spec fn owed_on(db: State, posting: Sailing) -> Int {
+  accepted_ids(posting).sum(id => saved_offer(db, id)?.terms.price.units else 0)
+}
+
+pub spec fn is_within_limit(db: State, sailing_id: Str) -> Bool {
+  if db.sailings.row(sailing_id) is some(sailing) and db.limits.row(sailing_id) is some(limit) {
+    owed_on(db, sailing) <= limit.units
+  }
+}
+
+// What's left of the sailing's limit, in cents, if it has one.
+pub spec fn left_on(db: State, sailing_id: Str, sailing: Sailing) -> Int? {
+  limit = try db.limits.row(sailing_id)
+  limit.units - owed_on(db, sailing)
+}
+
+// ## The proposed set
+
+// Whether this is the current version of an offer on the sailing, which hasn't been set aside or
+// accepted.
+pub spec fn stands_on(bid: Bid, db: State, sailing_id: Str) -> Bool {
+  saved_offer(db, bid.id) is some(offer)
+    and offer.sailing_id == sailing_id
+    and offer.set_aside is none
+    and not is_accepted(db, bid.id)
+    and is_saved_bid(bid, db)
 }
 
 // Any of the standing offers, in any order, and none of them twice.
@@ -124,27 +151,6 @@ spec fn is_most_on_offer(meters: Int, db: State, sailing_id: Str) -> Bool {
     and every set: List<Bid> {
       if is_set_on(set, db, sailing_id) { freed(set) <= meters }
     }
-}
-
-pub spec fn remaining_on(posting: Sailing) -> Int {
-  posting.need - posting.parts.sum(part => part.meters)
-}
-
-// What a posting's accepted offers cost, in cents.
-pub spec fn owed_on(db: State, posting: Sailing) -> Int {
-  accepted_ids(posting).sum(id => saved_offer(db, id)?.terms.price.units else 0)
-}
-
-pub spec fn is_within_limit(db: State, sailing_id: Str) -> Bool {
-  if db.sailings.row(sailing_id) is some(sailing) and db.limits.row(sailing_id) is some(limit) {
-    owed_on(db, sailing) <= limit.units
-  }
-}
-
-// What's left of the sailing's limit, in cents, if it has one.
-pub spec fn left_on(db: State, sailing_id: Str, sailing: Sailing) -> Int? {
-  limit = try db.limits.row(sailing_id)
-  limit.units - owed_on(db, sailing)
 }
 
 // No set that fits the budget frees more than `held`, or as much for less.
@@ -184,6 +190,17 @@ spec fn is_plan_for(proposed: Plan, db: State, sailing_id: Str, need: Int, budge
 pub spec fn is_plan_on(proposed: Plan, db: State, sailing_id: Str) -> Bool {
   sailing = db.sailings.row(sailing_id) else return false
   is_plan_for(proposed, db, sailing_id, remaining_on(sailing), left_on(db, sailing_id, sailing))
+}
+
+// ## Where a truck waits, and where it's on offer
+
+// Whether this offer is in a set that was accepted on a posting that overlaps this trip.
+pub spec fn waits_for(db: State, offer_id: Str, trip: Trip) -> Bool {
+  any posting_id: Text {
+    db.sailings.row(posting_id) is some(posting)
+      and posting.trip.overlaps(trip)
+      and is_in_a_set_of(posting, offer_id)
+  }
 }
 
 // Whether this offer is on the sailing, isn't set aside, and is for the truck with this plate key.
@@ -286,13 +303,4 @@ pub spec fn is_alone(
     and every other: Text {
       if is_own_nearby(db, other, dispatcher_id, trip, truck, now) { other == id }
     }
-}
-
-// Whether this offer is in a set that was accepted on a posting that overlaps this trip.
-pub spec fn waits_for(db: State, offer_id: Str, trip: Trip) -> Bool {
-  any posting_id: Text {
-    db.sailings.row(posting_id) is some(posting)
-      and posting.trip.overlaps(trip)
-      and is_in_a_set_of(posting, offer_id)
-  }
 }

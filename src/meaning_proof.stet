@@ -1,5 +1,5 @@
 // Why a plan that is right for a list of bids is right for the sailing. None of this runs.
-part of standing
+part of meaning
 
 // Any list that has just the standing ones of a sailing's offers has all of its bids.
 proof fn has_all_bids(bids: [Bid], rows: [OfferRow], db: State, sailing_id: Str, sailing: Sailing) {
