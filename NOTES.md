@@ -19,7 +19,7 @@ None.
 - No printout of a sailing by an officer has a price, the limit or what's proposed, whatever is open on the screen.
 
 ### The proposed set
-- An offer **stands** until it's withdrawn, set aside or accepted, and stands again if it's put back. The **remaining** meters are the posting's total, less what its accepted sets free.
+- An offer **stands** until it's withdrawn, set aside or accepted, or its sailing closes. It stands again if it's put back. The **remaining** meters are the posting's total, less what its accepted sets free.
 - If the cheapest set of the standing offers that frees the remaining meters fits what's left of the limit, it's proposed.
 - Otherwise the officer's screen and board say why, and by how much: all of the offers together fall short, or that set is over the limit.
 - The app then proposes a **part set**. No set that fits what's left of the limit frees more, or as much for less money. If no truck fits, there's nothing to accept. The screen and the question before accepting say how many meters will still be missing.

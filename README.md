@@ -22,7 +22,7 @@ Open http://127.0.0.1:8080, sign in as that admin and post a sailing. In another
     stet accept             # records the saved types, after they change
 
 ## What's proved
-These are about the server, and hold for every call that returns. They take Stet's store and sign-in on trust. An offer *stands* while it isn't withdrawn, set aside or accepted.
+These are about the server, and hold for every call that returns. They take Stet's store and sign-in on trust. An offer *stands* while its sailing is open and it isn't withdrawn, set aside or accepted.
 
 - **The set that an officer is shown is made of the sailing's standing offers, with none twice, and fits what's left of the limit.** (src/desk.stet, src/board.stet)
   - If it frees the remaining meters, no other set of them does that for less.

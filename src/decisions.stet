@@ -13,7 +13,7 @@ import ./sailing { Acceptance, Limit, Need, PartSet, Sailing, Trip }
 import ./sailings { Notice, notice_of }
 import ./spelling { visible }
 import ./state { State }
-import ./trucks { already_waits, standing_offers_of }
+import ./trucks { already_waits, offers_of_truck }
 
 // `seen` comes from the browser, so it's only compared with the set that would be proposed now.
 export mutation accept(
@@ -106,7 +106,7 @@ spec fn repeats_no_truck(db: State, trip: Trip, offer_ids: [Text]) -> Bool {
 spec fn would_wait_once(db: State, id: Str, trip: Trip, set: [Text]) -> Bool {
   held = meaning.saved_offer(db, id) else return false
   truck = plate_key(held.plate)
-  same_truck = standing_offers_of(db, held.sailing_id, truck)
+  same_truck = offers_of_truck(db, held.sailing_id, truck)
   not already_waits(db, trip, truck) and every other in same_truck {
     if set.has(other) { other == id }
   }
@@ -124,7 +124,7 @@ fn check_not_repeated(db: State, staff: Staff, id: Str, trip: Trip, offer_ids: [
 
   held = access.any_offer(db, staff, id).offer
   truck = plate_key(held.plate)
-  same_truck = standing_offers_of(db, held.sailing_id, truck)
+  same_truck = offers_of_truck(db, held.sailing_id, truck)
   if already_waits(db, trip, truck) {
     posting = db.sailings.get(held.sailing_id)
     is_here = same_truck.any(other => posting?.holds(other) == true)

@@ -129,7 +129,9 @@ fn review_of(staff: Staff, db: State, accounts: Members, now: Moment, sailing_id
   rows = access.all_offers(db, staff, sailing_id)
   verdict = verdict_on(db, staff, sailing_id, sailing, rows, now)
   prove if verdict is :open(proposed) {
-    every bid in plan.trucks_of(proposed.proposal()) { meaning.stands_on(bid, db, sailing_id) }
+    every bid in plan.trucks_of(proposed.proposal()) {
+      meaning.is_undecided_bid(bid, db, sailing_id)
+    }
   }
 
   Review {
@@ -212,12 +214,12 @@ pub spec fn Verdict.is_right(self, db: State, sailing_id: Str, now: Moment) -> B
 fn placing_of(row: OfferRow, sailing: Sailing, verdict: Verdict) -> Placing {
   claim (result is :waits) == meaning.is_in_a_set_of(sailing, row.id)
   claim (result is :proposed)
-    == (row.stands_on(sailing)
+    == (row.is_undecided_on(sailing)
       and verdict is :open(proposed)
       and plan.trucks_of(proposed.proposal()).any(bid => bid.id == row.id))
 
   if sailing.holds(row.id) { return :waits }
-  if not row.offer.stands() { return :set_aside }
+  if row.offer.is_set_aside() { return :set_aside }
   :open(:covered(proposal) | :partial(_, some(proposal))) = verdict else return :spare
   if proposal.held.any(bid => bid.id == row.id) { :proposed } else { :spare }
 }

@@ -118,9 +118,19 @@ pub spec fn left_on(db: State, sailing_id: Str, sailing: Sailing) -> Int? {
 
 // ## The proposed set
 
+// The offer is undecided, and its sailing is open.
+pub spec fn stands(db: State, id: Text, now: Moment) -> Bool {
+  saved_offer(db, id) is some(offer)
+    and offer.set_aside is none
+    and db.sailings.row(offer.sailing_id) is some(sailing)
+    and sailing.outcome is none
+    and now < sailing.trip.departs
+    and not is_in_a_set_of(sailing, id)
+}
+
 // Whether this is the current version of an offer on the sailing, which hasn't been set aside or
 // accepted.
-pub spec fn stands_on(bid: Bid, db: State, sailing_id: Str) -> Bool {
+pub spec fn is_undecided_bid(bid: Bid, db: State, sailing_id: Str) -> Bool {
   saved_offer(db, bid.id) is some(offer)
     and offer.sailing_id == sailing_id
     and offer.set_aside is none
@@ -128,14 +138,14 @@ pub spec fn stands_on(bid: Bid, db: State, sailing_id: Str) -> Bool {
     and is_saved_bid(bid, db)
 }
 
-// Any of the standing offers, in any order, and none of them twice.
+// Any of the undecided offers, in any order, and none of them twice.
 pub spec fn is_set_on(set: [Bid], db: State, sailing_id: Str) -> Bool {
-  set.all_distinct(bid => bid.id) and every bid in set { stands_on(bid, db, sailing_id) }
+  set.all_distinct(bid => bid.id) and every bid in set { is_undecided_bid(bid, db, sailing_id) }
 }
 
 pub spec fn are_all_bids_on(bids: [Bid], db: State, sailing_id: Str) -> Bool {
   is_set_on(bids, db, sailing_id) and every bid: Bid {
-    if stands_on(bid, db, sailing_id) { bids.has(bid) }
+    if is_undecided_bid(bid, db, sailing_id) { bids.has(bid) }
   }
 }
 
@@ -220,8 +230,8 @@ pub spec fn holds_truck(db: State, offer_id: Str, trip: Trip, truck: Str) -> Boo
     and is_in_a_set_of(posting, offer_id)
 }
 
-// Whether this offer is for that truck, and stands on another open posting that overlaps this one.
-pub spec fn stands_elsewhere(
+// The same as `offers_truck`, on another open posting that overlaps this one.
+pub spec fn offers_truck_elsewhere(
   db: State,
   offer_id: Str,
   sailing_id: Str,
@@ -243,7 +253,7 @@ pub spec fn is_truck_free(db: State, sailing_id: Str, trip: Trip, truck: Str, no
   every id: Text {
     not holds_truck(db, id, trip, truck)
       and not offers_truck(db, id, sailing_id, truck)
-      and not stands_elsewhere(db, id, sailing_id, trip, truck, now)
+      and not offers_truck_elsewhere(db, id, sailing_id, trip, truck, now)
   }
 }
 
@@ -282,8 +292,8 @@ pub spec fn is_replaced(
     and offer.set_aside is not none
 }
 
-// The truck doesn't wait for this trip, this is its only offer that stands, and its dispatcher has
-// no other that could be put back.
+// The truck doesn't wait for this trip, it's on offer only through this offer, and its dispatcher
+// has no other that could be put back.
 pub spec fn is_alone(
   db: State,
   id: Str,
@@ -295,7 +305,7 @@ pub spec fn is_alone(
 ) -> Bool {
   every other: Text { not holds_truck(db, other, trip, truck) }
     and every other: Text {
-      not stands_elsewhere(db, other, sailing_id, trip, truck, now)
+      not offers_truck_elsewhere(db, other, sailing_id, trip, truck, now)
     }
     and every other: Text {
       if offers_truck(db, other, sailing_id, truck) { other == id }

@@ -1,10 +1,10 @@
 // Why a plan that is right for a list of bids is right for the sailing. None of this runs.
 part of meaning
 
-// Any list that has just the standing ones of a sailing's offers has all of its bids.
+// Any list that has just the undecided ones of a sailing's offers has all of its bids.
 proof fn has_all_bids(bids: [Bid], rows: [OfferRow], db: State, sailing_id: Str, sailing: Sailing) {
   require db.sailings.row(sailing_id) == sailing
-  require are_offers_on(rows, db, sailing_id), offer.are_standing_bids(bids, rows, sailing)
+  require are_offers_on(rows, db, sailing_id), offer.are_undecided_bids(bids, rows, sailing)
   claim are_all_bids_on(bids, db, sailing_id)
 }
 
@@ -17,7 +17,7 @@ pub proof fn plan_is_right(
   sailing_id: Str,
   sailing: Sailing,
 ) {
-  require are_offers_on(rows, db, sailing_id), offer.are_standing_bids(bids, rows, sailing)
+  require are_offers_on(rows, db, sailing_id), offer.are_undecided_bids(bids, rows, sailing)
   require bids.size <= Size.max_items()
   require if left_on(db, sailing_id, sailing) is some(left) {
     Int.min_value() <= left <= Int.max_value()
@@ -27,7 +27,7 @@ pub proof fn plan_is_right(
   claim if db.sailings.row(sailing_id) == sailing { is_plan_on(proposed, db, sailing_id) }
 
   if db.sailings.row(sailing_id) == sailing {
-    // The bids are just the standing offers, so no set of those is left out.
+    // The bids are just the undecided offers, so no set of those is left out.
     has_all_bids(bids, rows, db, sailing_id, sailing)
     budget = left_on(db, sailing_id, sailing)
     is_right_in_any_order(proposed, bids, db, sailing_id, remaining_on(sailing), budget)
@@ -164,7 +164,7 @@ pub proof fn new_offer_is_alone(
     saved_offer(after, id)?.sailing_id == sailing_id
   require every other: Text {
     not offers_truck(before, other, sailing_id, truck)
-      and not stands_elsewhere(before, other, sailing_id, trip, truck, now)
+      and not offers_truck_elsewhere(before, other, sailing_id, trip, truck, now)
   }
 
   require every other: Text {

@@ -25,45 +25,45 @@ pub data Offer {
   set_aside: Reason? = none,  // why an officer has taken it out of the running
 }
 
-// This is also true of an offer that has been accepted, since only its sailing records that.
-pub fn Offer.stands(self) -> Bool { @set_aside is none }
+pub fn Offer.is_set_aside(self) -> Bool { @set_aside is not none }
 
-// What has become of an offer. While it stands, this doesn't tell whether it's in the proposed set,
-// since a dispatcher could then find a rival's price by trying their own.
+// What has become of an offer. It *stands* while it's undecided and its sailing is open. This then
+// doesn't tell whether it's in the proposed set, since a dispatcher could find a rival's price by
+// trying their own.
 pub type Fate = standing | waits | not_taken | set_aside
 
 // An offer that has been read, with its key and its owner.
 pub data OfferRow { id: Text, dispatcher_id: Text, offer: Offer }
 
-// Whether it has been neither set aside nor accepted.
-pub fn OfferRow.stands_on(self, sailing: Sailing) -> Bool {
-  @offer.stands() and not sailing.holds(@id)
+// Whether it has been neither set aside nor accepted. Only its sailing records an acceptance.
+pub fn OfferRow.is_undecided_on(self, sailing: Sailing) -> Bool {
+  not @offer.is_set_aside() and not sailing.holds(@id)
 }
 
-// Gives the offers that stand, with the earliest first, which is how a tie is settled.
+// Gives the undecided offers, with the earliest first, which is how a tie is settled.
 pub fn bids_in_order(rows: [OfferRow], sailing: Sailing) -> List<Bid> {
-  claim are_standing_bids(result, rows, sailing)
+  claim are_undecided_bids(result, rows, sailing)
 
   rows
-    .filter(row => row.stands_on(sailing))
+    .filter(row => row.is_undecided_on(sailing))
     .sorted_by(row => row.offer.offered_at)
     .map(row => row.bid())
 }
 
-// There's one bid for each offer that stands, and no others.
-pub spec fn are_standing_bids(bids: [Bid], rows: [OfferRow], sailing: Sailing) -> Bool {
+// There's one bid for each undecided offer, and no others.
+pub spec fn are_undecided_bids(bids: [Bid], rows: [OfferRow], sailing: Sailing) -> Bool {
   every bid in bids {
-    rows.any(row => is_standing_bid(bid, row)) and not meaning.is_in_a_set_of(sailing, bid.id)
+    rows.any(row => is_bid_of(bid, row)) and not meaning.is_in_a_set_of(sailing, bid.id)
   }
     and every row in rows {
       if row.offer.set_aside is none and not meaning.is_in_a_set_of(sailing, row.id) {
-        bids.any(bid => is_standing_bid(bid, row))
+        bids.any(bid => is_bid_of(bid, row))
       }
     }
     and if rows.all_distinct(row => row.id) { bids.all_distinct(bid => bid.id) }
 }
 
-spec fn is_standing_bid(bid: Bid, row: OfferRow) -> Bool {
+spec fn is_bid_of(bid: Bid, row: OfferRow) -> Bool {
   Offer { terms, revision, set_aside, .. } = row.offer
   set_aside is none
     and bid == Bid { id: row.id, revision, meters: terms.meters, price: terms.price }
@@ -77,7 +77,7 @@ pub fn OfferRow.fate(self, sailing: Sailing, now: Moment) -> Fate {
   claim result is :waits or (result is :set_aside) == (@offer.set_aside is not none)
 
   if sailing.holds(@id) { return :waits }
-  if not @offer.stands() { return :set_aside }
+  if @offer.is_set_aside() { return :set_aside }
   if sailing.is_open(now) { :standing } else { :not_taken }
 }
 
@@ -95,7 +95,7 @@ pub data OfferIndexes {
   sailing: store.Index<Text>,
   owner: store.Index<Text>,
   dispatcher: store.Index<(Text, Text)>,   // the dispatcher and the sailing
-  truck: store.Index<(Text, Text)>,        // the sailing and the plate's key
+  truck: store.Index<(Text, Text)>,        // the sailing and the plate's key, unless it's set aside
   aside: store.Index<(Text, Text, Text)>,  // the dispatcher too, for an offer that's set aside
 }
 
@@ -108,10 +108,10 @@ pub OfferIndexes is store.Indexes<Text, Private<Offer>> {
 
     // `State.rules` keeps a truck from being on offer twice. A unique key would also keep the store
     // from opening, if a release took two saved plates for one truck that an earlier one hadn't.
-    if offer.stands() {
-      @truck.add((offer.sailing_id, plate_key(offer.plate)))
-    } else {
+    if offer.is_set_aside() {
       @aside.add((stored.owner, offer.sailing_id, plate_key(offer.plate)))
+    } else {
+      @truck.add((offer.sailing_id, plate_key(offer.plate)))
     }
   }
 }

@@ -66,7 +66,7 @@ fn trucks_in(rows: [OfferRow]) -> List<KnownTruck> {
   var trucks = Map<Text, KnownTruck>()
   for row in rows.sorted_by(it => it.offer.offered_at) {
     Offer { plate, terms, .. } = row.offer
-    if row.offer.stands() {
+    if not row.offer.is_set_aside() {
       trucks[plate_key(plate)] = KnownTruck { plate, meters: terms.meters }
     }
   }
@@ -212,7 +212,7 @@ export mutation change(
   saved = access.offer_to_change(db, tx, id).offer
   access.check_not_accepted(access.open_sailing(db, tx, saved.sailing_id), id)
   access.check_saw_no_prices(db, tx, saved.sailing_id)
-  if not saved.stands() {
+  if saved.is_set_aside() {
     fail calls.invalid("That offer has been set aside. Make a new one.")
   }
 

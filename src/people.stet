@@ -83,7 +83,7 @@ export mutation withdraw(staff: Staff, edit db: State, edit tx: Tx, id: Text) {
 }
 
 export mutation set_role(staff: Staff, edit db: State, edit tx: Tx, id: Text, role: Role) {
-  claim if succeeds and role is not :dispatcher { vetting.has_no_open_offers(db, id, tx.now) }
+  claim if succeeds and role is not :dispatcher { vetting.has_no_standing_offers(db, id, tx.now) }
 
   roles.check_at_least(staff.role, :admin)
   give_role(staff, edit db, edit tx, id, role)
@@ -123,7 +123,7 @@ export mutation set_disabled(
   id: Text,
   is_disabled: Bool,
 ) {
-  claim if succeeds and is_disabled { vetting.has_no_open_offers(db, id, tx.now) }
+  claim if succeeds and is_disabled { vetting.has_no_standing_offers(db, id, tx.now) }
 
   if is_disabled {
     members.disable(edit tx, id, members.as_staff(staff), database)

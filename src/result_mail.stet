@@ -52,7 +52,7 @@ pub fn queue_letters(
 ) {
   var by_dispatcher = Map<Text, List<OfferRow>>()
   for row in rows {
-    if row.stands_on(earlier) and row.fate(sailing, tx.now) is not :standing {
+    if row.is_undecided_on(earlier) and row.fate(sailing, tx.now) is not :standing {
       by_dispatcher.get_or_insert(row.dispatcher_id, []).push(row)
     }
   }

@@ -9,7 +9,7 @@ import ./plan { Plan, plan_for }
 import ./roles { Role }
 import ./sailing { Sailing, Trip }
 import ./state { State }
-import ./trucks { already_waits, is_offered_elsewhere, standing_offers_of }
+import ./trucks { already_waits, is_offered_elsewhere, offers_of_truck }
 
 // Whether an edit does no more than record that a sailing has departed while it was open.
 pub fn only_lapses(old_row: Sailing?, new_row: Sailing?, now: Moment) -> Bool {
@@ -49,17 +49,19 @@ pub fn offers_are_their_dispatchers_own(before: State, after: State, tx: Tx) -> 
         or only_sets_aside(old_row, new_row)
         or only_puts_back(old_row, new_row)
     } else {
-      is_own and (new_row is none or (stands(old_row) and stands(new_row)))
+      is_own and (new_row is none or not (is_set_aside(old_row) or is_set_aside(new_row)))
     }
   })
 }
 
-fn stands(row: Private<Offer>?) -> Bool { unsealed(row else return true).stands() }
+fn is_set_aside(row: Private<Offer>?) -> Bool {
+  row is some(stored) and unsealed(stored).is_set_aside()
+}
 
 pub fn only_sets_aside(old_row: Private<Offer>?, new_row: Private<Offer>?) -> Bool {
   (some(earlier), some(later)) = (old_row, new_row) else return false
   later.owner == earlier.owner
-    and not unsealed(later).stands()
+    and unsealed(later).is_set_aside()
     and Offer { ..unsealed(later), set_aside: none } == unsealed(earlier)
 }
 
@@ -67,7 +69,7 @@ fn only_puts_back(old_row: Private<Offer>?, new_row: Private<Offer>?) -> Bool {
   (some(earlier), some(later)) = (old_row, new_row) else return false
   (aside, back) = (unsealed(earlier), unsealed(later))
   later.owner == earlier.owner
-    and not aside.stands()
+    and aside.is_set_aside()
     and back.revision > aside.revision
     and back == Offer { ..aside, set_aside: none, revision: back.revision }
 }
@@ -76,7 +78,7 @@ pub fn former_officers_stay_out(before: State, after: State) -> Bool {
   after.offers.all_changes(before.offers, (_, _, new_row) => {
     stored = new_row else return true
     offer = unsealed(stored)
-    not offer.stands() or not after.saw_prices(stored.owner, offer.sailing_id)
+    offer.is_set_aside() or not after.saw_prices(stored.owner, offer.sailing_id)
   })
 }
 
@@ -103,7 +105,7 @@ pub fn boats_are_posted_once_at_a_time(before: State, after: State) -> Bool {
 // those, since an offer's truck and sailing never change.
 fn newly_offered(old_row: Private<Offer>?, new_row: Private<Offer>?) -> Offer? {
   offer = unsealed(try new_row)
-  if old_row is none or (offer.stands() and not stands(old_row)) { offer } else { none }
+  if old_row is none or (is_set_aside(old_row) and not offer.is_set_aside()) { offer } else { none }
 }
 
 pub fn trucks_are_offered_once(before: State, after: State) -> Bool {
@@ -118,7 +120,7 @@ pub fn is_only_offer_of(db: State, id: Str, sailing_id: Str, truck: Str) -> Bool
     if meaning.offers_truck(db, other_id, sailing_id, truck) { other_id == id }
   }
 
-  standing_offers_of(db, sailing_id, truck).all(other_id => other_id == id)
+  offers_of_truck(db, sailing_id, truck).all(other_id => other_id == id)
 }
 
 pub fn waiting_trucks_are_not_offered(before: State, after: State) -> Bool {
@@ -301,6 +303,6 @@ pub fn trucks_wait_once(before: State, after: State) -> Bool {
 fn is_only_hold(db: State, id: Str, trip: Trip) -> Bool {
   truck = plate_key(unsealed(db.offers.get(id) else return false).plate)
   overlapping(db, trip).all(((posting_id, posting)) => {
-    standing_offers_of(db, posting_id, truck).all(other => other == id or not posting.holds(other))
+    offers_of_truck(db, posting_id, truck).all(other => other == id or not posting.holds(other))
   })
 }

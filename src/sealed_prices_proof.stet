@@ -59,8 +59,8 @@ proof fn trucks_agree(
   }
 
   claim every id: Text {
-    meaning.stands_elsewhere(one, id, sailing_id, trip, truck, now)
-      == meaning.stands_elsewhere(other, id, sailing_id, trip, truck, now)
+    meaning.offers_truck_elsewhere(one, id, sailing_id, trip, truck, now)
+      == meaning.offers_truck_elsewhere(other, id, sailing_id, trip, truck, now)
   }
 }
 
@@ -72,11 +72,11 @@ proof fn offers_of_truck_agree(
   truck: Str,
 ) {
   require differ_in_terms(one, other, changed_id)
-  claim trucks.standing_offers_of(one, sailing_id, truck)
-    == trucks.standing_offers_of(other, sailing_id, truck)
+  claim trucks.offers_of_truck(one, sailing_id, truck)
+    == trucks.offers_of_truck(other, sailing_id, truck)
 
-  a = trucks.standing_offers_of(one, sailing_id, truck)
-  b = trucks.standing_offers_of(other, sailing_id, truck)
+  a = trucks.offers_of_truck(one, sailing_id, truck)
+  b = trucks.offers_of_truck(other, sailing_id, truck)
   prove every id: Text { a.has(id) == b.has(id) }
   same_members_sorted(a, b, (x, y) => x < y)
 }

@@ -15,7 +15,7 @@ pub fn conflict_for(db: State, sailing_id: Str, trip: Trip, truck: Str, now: Mom
   // A truck that has been held back can't free its room a second time.
   if already_waits(db, trip, truck) { return :waits }
 
-  here = standing_offers_of(db, sailing_id, truck)
+  here = offers_of_truck(db, sailing_id, truck)
   if not here.is_empty() {
     prove meaning.offers_truck(db, here[0], sailing_id, truck)
     return :on_offer_here(here)
@@ -40,7 +40,7 @@ pub fn already_waits(db: State, trip: Trip, truck: Str) -> Bool {
     }
 
     // If the truck waits on this posting, its offer is among these.
-    offer_ids = standing_offers_of(db, id, truck)
+    offer_ids = offers_of_truck(db, id, truck)
     prove every offer_id: Text {
       if meaning.holds_truck(db, offer_id, trip, truck)
           and meaning.saved_offer(db, offer_id)?.sailing_id == id {
@@ -57,8 +57,8 @@ pub fn already_waits(db: State, trip: Trip, truck: Str) -> Bool {
   false
 }
 
-// Whether this truck has a standing offer on another open posting that overlaps this sailing's
-// trip.
+// Whether this truck has an offer that isn't set aside on another open posting that overlaps this
+// sailing's trip.
 pub fn is_offered_elsewhere(
   db: State,
   sailing_id: Str,
@@ -67,13 +67,13 @@ pub fn is_offered_elsewhere(
   now: Moment,
 ) -> Bool {
   claim result == any offer_id: Text {
-    meaning.stands_elsewhere(db, offer_id, sailing_id, trip, truck, now)
+    meaning.offers_truck_elsewhere(db, offer_id, sailing_id, trip, truck, now)
   }
 
   postings = overlapping(db, trip)
   for done, (id, posting) in postings {
     invariant every offer_id: Text {
-      if meaning.stands_elsewhere(db, offer_id, sailing_id, trip, truck, now) {
+      if meaning.offers_truck_elsewhere(db, offer_id, sailing_id, trip, truck, now) {
         every i in 0..done {
           meaning.saved_offer(db, offer_id)?.sailing_id != postings[i].0
         }
@@ -81,8 +81,8 @@ pub fn is_offered_elsewhere(
     }
 
     if id == sailing_id or not posting.is_open(now) { continue }
-    if standing_offers_of(db, id, truck).first() is some(offer_id) {
-      prove meaning.stands_elsewhere(db, offer_id, sailing_id, trip, truck, now)
+    if offers_of_truck(db, id, truck).first() is some(offer_id) {
+      prove meaning.offers_truck_elsewhere(db, offer_id, sailing_id, trip, truck, now)
       return true
     }
   }
@@ -91,7 +91,7 @@ pub fn is_offered_elsewhere(
 }
 
 // Gives the truck's offers that haven't been set aside, including any that was accepted.
-pub fn standing_offers_of(db: State, sailing_id: Str, truck: Str) -> List<Text> {
+pub fn offers_of_truck(db: State, sailing_id: Str, truck: Str) -> List<Text> {
   claim every id: Text {
     result.has(id) == meaning.offers_truck(db, id, sailing_id, truck)
   }

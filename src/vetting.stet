@@ -23,7 +23,7 @@ export mutation set_aside(
 ) {
   row = access.any_offer(db, staff, seen.value.id)
   access.check_not_accepted(access.open_sailing(db, tx, row.offer.sailing_id), row.id)
-  if not row.offer.stands() { fail calls.invalid("That offer has already been set aside.") }
+  if row.offer.is_set_aside() { fail calls.invalid("That offer has already been set aside.") }
   seen.check_unchanged(row.bid())
   put_aside(edit db, row, reason)
 }
@@ -42,7 +42,11 @@ export mutation put_back(staff: Staff, edit db: State, edit tx: Tx, seen: Seen<B
       and meaning.saved_offer(db, id) is some(back)
       and (back.sailing_id, back.plate, back.terms, back.offered_at)
         == (aside.sailing_id, aside.plate, aside.terms, aside.offered_at)
-      and meaning.stands_on(Bid { ..seen.value, revision: back.revision }, db, aside.sailing_id)
+      and meaning.is_undecided_bid(
+        Bid { ..seen.value, revision: back.revision },
+        db,
+        aside.sailing_id,
+      )
   }
 
   // A set that was shown before the offer was set aside still can't be accepted.
@@ -51,7 +55,7 @@ export mutation put_back(staff: Staff, edit db: State, edit tx: Tx, seen: Seen<B
   row = access.any_offer(db, staff, seen.value.id)
   sailing = access.open_sailing(db, tx, row.offer.sailing_id)
   access.check_not_accepted(sailing, row.id)
-  if row.offer.stands() { fail calls.invalid("That offer has already been put back.") }
+  if not row.offer.is_set_aside() { fail calls.invalid("That offer has already been put back.") }
   seen.check_unchanged(row.bid())
   access.check_dispatcher_may_offer(db, tx, row)
   check_truck_is_free(db, row.offer, sailing.trip, tx.now)
@@ -95,7 +99,7 @@ fn check_truck_is_free(db: State, offer: Offer, trip: Trip, now: Moment) {
 
 // For someone who is no longer a dispatcher, and so can't look after their offers.
 pub fn set_aside_all_of(edit db: State, staff: Staff, tx: Tx, dispatcher_id: Str, reason: Reason) {
-  claim if succeeds { has_no_open_offers(db, dispatcher_id, tx.now) }
+  claim if succeeds { has_no_standing_offers(db, dispatcher_id, tx.now) }
   claim identical(db, State { ..old db, offers: db.offers })
   claim db.offers.has_same_origin((old db).offers)
   claim every id: Text { is_kept_or_set_aside(old db, db, id, tx.now) }
@@ -111,10 +115,10 @@ pub fn set_aside_all_of(edit db: State, staff: Staff, tx: Tx, dispatcher_id: Str
       ids.has(key) or db.offers.row(key) == (old db).offers.row(key)
     }
 
-    invariant every i in 0..done { not is_in_the_running(db, ids[i], tx.now) }
+    invariant every i in 0..done { not meaning.stands(db, ids[i], tx.now) }
 
     row = access.any_offer(db, staff, id)
-    if row.offer.stands()
+    if not row.offer.is_set_aside()
         and row.fate(access.sailing(db, row.offer.sailing_id), tx.now) is :standing {
       // An offer that this loop has already edited doesn't stand, so this one is as it was.
       prove identical(db.offers.row(id), (old db).offers.row(id))
@@ -126,18 +130,10 @@ pub fn set_aside_all_of(edit db: State, staff: Staff, tx: Tx, dispatcher_id: Str
   }
 }
 
-pub spec fn has_no_open_offers(db: State, dispatcher_id: Str, now: Moment) -> Bool {
+pub spec fn has_no_standing_offers(db: State, dispatcher_id: Str, now: Moment) -> Bool {
   every id: Text {
-    if db.offers.row(id)?.owner == dispatcher_id { not is_in_the_running(db, id, now) }
+    if db.offers.row(id)?.owner == dispatcher_id { not meaning.stands(db, id, now) }
   }
-}
-
-spec fn is_in_the_running(db: State, id: Text, now: Moment) -> Bool {
-  meaning.saved_offer(db, id) is some(offer)
-    and offer.set_aside is none
-    and db.sailings.row(offer.sailing_id) is some(sailing)
-    and sailing.is_open(now)
-    and not meaning.is_in_a_set_of(sailing, id)
 }
 
 spec fn is_kept_or_set_aside(before: State, after: State, id: Text, now: Moment) -> Bool {
