@@ -5,13 +5,13 @@ import ./access
 import ./desk { Verdict, accepted_so_far, verdict_on }
 import ./meaning
 import ./offer { OfferRow, plate_key }
-import ./plan { Proposal }
 import ./sailing { Sailing }
 import ./sailings { on_the_board }
 import ./state { State }
+import ./truck_set { TruckSet }
 import ./waiting { OwnTruck, own_trucks }
 
-pub data OfficerLine { sailing_id: Text, offer_count: Int, verdict: Verdict, so_far: Proposal }
+pub data OfficerLine { sailing_id: Text, offer_count: Int, verdict: Verdict, so_far: TruckSet }
 
 export query for_officer(staff: Staff, request: Request, now: Now) -> List<OfficerLine> {
   claim if succeeds {

@@ -6,13 +6,14 @@ import ./access
 import ./desk { accepted_so_far, budget_for }
 import ./meaning
 import ./offer { bids_in_order, plate_key }
-import ./plan { Objection, Plan, Proposal, objection_to, plan_for }
+import ./plan { Objection, Plan, objection_to, plan_for }
 import ./result_mail
 import ./rules
 import ./sailing { Acceptance, Limit, Need, PartSet, Sailing, Trip }
 import ./sailings { Notice, notice_of }
 import ./spelling { visible }
 import ./state { State }
+import ./truck_set { TruckSet }
 import ./trucks { already_waits, offers_of_truck }
 
 // `seen` comes from the browser, so it's only compared with the set that would be proposed now.
@@ -21,7 +22,7 @@ export mutation accept(
   edit db: State,
   edit tx: Tx,
   sailing_id: Text,
-  seen: Seen<Proposal>,
+  seen: Seen<TruckSet>,
 ) {
   claim succeeds == may_accept(staff, old db, old tx, sailing_id, seen.value)
 
@@ -66,7 +67,7 @@ export mutation accept(
 }
 
 // The set closes the sailing if it's enough, and otherwise is its latest part set.
-spec fn adds_set(earlier: Sailing, saved: Sailing, set: Proposal, officer_id: Str) -> Bool {
+spec fn adds_set(earlier: Sailing, saved: Sailing, set: TruckSet, officer_id: Str) -> Bool {
   if set.freed >= earlier.remaining() {
     saved.parts == earlier.parts
       and saved.outcome is some(:accepted(closing))
@@ -80,13 +81,13 @@ spec fn adds_set(earlier: Sailing, saved: Sailing, set: Proposal, officer_id: St
   }
 }
 
-spec fn names_set(acceptance: Acceptance, set: Proposal, officer_id: Str) -> Bool {
+spec fn names_set(acceptance: Acceptance, set: TruckSet, officer_id: Str) -> Bool {
   acceptance.offer_ids == set.held.map(bid => bid.id) and acceptance.officer_id == officer_id
 }
 
 // The sailing is open, the desk would propose this set now, none of it is the officer's own, and it
 // wouldn't pay a truck again.
-spec fn may_accept(staff: Staff, db: State, tx: Tx, sailing_id: Str, seen: Proposal) -> Bool {
+spec fn may_accept(staff: Staff, db: State, tx: Tx, sailing_id: Str, seen: TruckSet) -> Bool {
   db.sailings.row(sailing_id) is some(sailing)
     and sailing.is_open(tx.now)
     and plan_for(

@@ -9,7 +9,7 @@ import ./helpers {
 import ./main { play }
 import ./offers
 import ./people { invited }
-import ./plan { proposal_of }
+import ./truck_set { add_up }
 
 test "an accepted set is final, and lasts through a restart" with scenarios {
   play(() => {
@@ -77,7 +77,7 @@ test "a made-up set is refused, and so is a dispatcher or a late officer" with s
     seen = market.proposal()
     first = copy seen.held[0]
     for held in [List.filled(0, first), List.filled(1, first), List.filled(2, first)] {
-      expect accept_set(market, proposal_of(held, 30)) fails e and e.kind is :invalid
+      expect accept_set(market, add_up(held, 30)) fails e and e.kind is :invalid
     }
 
     expect market.ann.send(Server.decisions.accept(market.sailing, Seen.of(seen))) fails e

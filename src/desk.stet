@@ -9,9 +9,10 @@ import ./account
 import ./bid { Bid, cents_of, meters_of }
 import ./meaning
 import ./offer { OfferRow, bids_in_order }
-import ./plan { Plan, Proposal, plan_for, proposal_of }
+import ./plan { Plan, plan_for }
 import ./sailing { Acceptance, Limit, Sailing }
 import ./state { database, State }
+import ./truck_set { TruckSet, add_up }
 import ./waiting { RampTruck }
 
 pub type Placing = proposed | waits | spare | set_aside
@@ -44,7 +45,7 @@ pub data Review {
   offers: List<ListedOffer>,
   verdict: Verdict,
   sets: List<AcceptedSet>,
-  so_far: Proposal,
+  so_far: TruckSet,
   waiting: List<RampTruck>,
 }
 
@@ -146,13 +147,13 @@ fn review_of(staff: Staff, db: State, accounts: Members, now: Moment, sailing_id
   }
 }
 
-pub fn accepted_so_far(db: State, staff: Staff, sailing: Sailing) -> Proposal {
+pub fn accepted_so_far(db: State, staff: Staff, sailing: Sailing) -> TruckSet {
   claim result.total.units == meaning.owed_on(db, sailing)
   claim result.held.map(bid => bid.id) == meaning.accepted_ids(sailing)
   claim result.adds_up(sailing.need) and every bid in result.held { meaning.is_saved_bid(bid, db) }
 
   held = sailing.held_ids().map(id => access.accepted_offer(db, staff, id).bid())
-  proposal_of(held, sailing.need)
+  add_up(held, sailing.need)
 }
 
 // What's left of the limit, in cents, if there is one.

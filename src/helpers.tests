@@ -12,10 +12,10 @@ import ./desk { Placing, Review }
 import ./offer { Plate, Reason, Terms }
 import ./offers { OwnOffer }
 import ./people { id_of }
-import ./plan { Proposal }
 import ./posting { Posting }
 import ./sailing { Limit, Need, Port, Status }
 import ./sailings
+import ./truck_set { TruckSet }
 import ./vetting
 
 // ## Setting up
@@ -143,7 +143,7 @@ pub fn status_of(market: Market) -> Status {
 
 pub fn Market.review(self) -> Review { @officer.send(Server.desk.review(@sailing)) }
 
-pub fn Market.proposal(self) -> Proposal {
+pub fn Market.proposal(self) -> TruckSet {
   :open(proposed) = @review().verdict else panic("the sailing is closed")
   proposed.proposal() else panic("no set is proposed")
 }
@@ -162,7 +162,7 @@ pub fn bid_of(market: Market, plate: Str) -> Bid {
 
 // ## What an officer decides
 
-pub fn accept_set(market: Market, proposal: Proposal) {
+pub fn accept_set(market: Market, proposal: TruckSet) {
   market.officer.send(Server.decisions.accept(market.sailing, Seen.of(proposal)))
 }
 

@@ -7,9 +7,10 @@ import server/private_rows
 import ./bid { Bid }
 import ./cheapest { cost, fits, freed, is_no_worse }
 import ./offer { Offer, OfferRow, plate_key }
-import ./plan { Obstacle, Plan, Proposal, Shortfall }
+import ./plan { Obstacle, Plan, Shortfall }
 import ./sailing { Sailing, Trip }
 import ./state { State }
+import ./truck_set { TruckSet }
 
 // ## Saved offers
 
@@ -88,7 +89,7 @@ pub spec fn accepted_ids(posting: Sailing) -> [Text] {
 }
 
 // `so_far` has the offers of each of the sailing's accepted sets, as they're saved, and no others.
-pub spec fn is_all_accepted(so_far: Proposal, db: State, sailing_id: Str) -> Bool {
+pub spec fn is_all_accepted(so_far: TruckSet, db: State, sailing_id: Str) -> Bool {
   db.sailings.row(sailing_id) is some(sailing)
     and so_far.held.map(bid => bid.id) == accepted_ids(sailing)
     and so_far.adds_up(sailing.need)

@@ -6,19 +6,20 @@ import server/scenarios { Reply, TestClient, checkpoint, kill, start, wait }
 import ../share/money { Money }
 import ./account { joined, signed_in }
 import ./bid { Bid }
+import ./board
+import ./decisions
+import ./desk
 import ./helpers { at, offer_truck, put_back, set_aside, terms_of, usual_posting }
 import ./main { play }
 import ./offer { Fate }
 import ./offers
-import ./plan { Plan, Proposal }
+import ./plan { Plan }
 import ./posting { Posting }
 import ./sailing { Limit }
 import ./sailings
-import ./board
+import ./truck_set { TruckSet }
 import ./vetting
 import ./waiting
-import ./desk
-import ./decisions
 
 // With so few of each, steps often meet on one truck, and sets often tie.
 type Pick = Int where 0 <= it <= 1
@@ -83,7 +84,7 @@ data Round {
   is_open: Bool = true,
   accepted: List<Text> = [],
   offers: List<Entry> = [],
-  seen: (Proposal, List<Entry>, Int)? = none,
+  seen: (TruckSet, List<Entry>, Int)? = none,
 }
 
 fn meters_in(set: [Entry]) -> Int { set.sum(entry => entry.meters) }

@@ -1,29 +1,26 @@
 // What the app tells an officer about a sailing's offers.
 import ../share/money { Money }
-import ./bid { Bid, cents_of, meters_of }
+import ./bid { Bid, meters_of }
 import ./cheapest { best_within, cheapest_set }
 import ./sailing { Need }
-
-// A set of trucks to hold back. `excess` is what it frees beyond the need, and `missing` is what it
-// leaves to be freed, both in meters.
-pub data Proposal { held: List<Bid>, freed: Int, excess: Int, missing: Int, total: Money }
+import ./truck_set { TruckSet, add_up }
 
 pub data Shortfall { offered: Int, missing: Int }
 
 // `over` is how much more the cheapest set that's enough costs than what's left of the limit.
-pub data Overrun { enough: Proposal, over: Money }
+pub data Overrun { enough: TruckSet, over: Money }
 
 // Why no set that's enough is proposed.
 pub type Obstacle = short(Shortfall) | over_limit(Overrun)
 
 // A partial plan has a part set, unless there's nothing to accept.
-pub type Plan = covered(Proposal) | partial(Obstacle, Proposal?)
+pub type Plan = covered(TruckSet) | partial(Obstacle, TruckSet?)
 
 // `budget` is what's left of the limit, in cents, if there is one.
 pub fn plan_for(bids: [Bid], need: Need, budget: Int?) -> Plan {
   claim result.is_right_for(bids, need, budget)
 
-  best = proposal_of(best_within(bids, need, budget), need)
+  best = add_up(best_within(bids, need, budget), need)
   if best.missing == 0 { return :covered(best) }
   :partial(obstacle_to(bids, need, budget), if best.held.is_empty() { none } else { some(best) })
 }
@@ -34,12 +31,12 @@ fn obstacle_to(bids: [Bid], need: Need, budget: Int?) -> Obstacle {
     return :short(Shortfall { offered, missing: need - offered })
   }
 
-  enough = proposal_of(cheapest_set(bids, need) else panic("they're enough together"), need)
+  enough = add_up(cheapest_set(bids, need) else panic("they're enough together"), need)
   left = budget else panic("with no limit, a set that's enough is proposed")
   :over_limit(Overrun { enough, over: Money.units(enough.total.units - left) })
 }
 
-pub fn Plan.proposal(self) -> Proposal? {
+pub fn Plan.proposal(self) -> TruckSet? {
   match self {
     :covered(proposal) => some(copy proposal)
     :partial(_, part) => copy part
@@ -73,30 +70,8 @@ pub spec fn Overrun.adds_up(self, need: Int, budget: Int?) -> Bool {
     and @over.units > 0
 }
 
-pub spec fn trucks_of(part: Proposal?) -> [Bid] {
+pub spec fn trucks_of(part: TruckSet?) -> [Bid] {
   if part is some(proposal) { proposal.held } else { [] }
-}
-
-pub spec fn Proposal.adds_up(self, need: Int) -> Bool {
-  @freed == cheapest.freed(@held)
-    and @excess == max(0, @freed - need)
-    and @missing == max(0, need - @freed)
-    and @total.units == cheapest.cost(@held)
-}
-
-pub spec fn Proposal.is_a_part_of(self, need: Int, budget: Int?) -> Bool {
-  @adds_up(need) and 0 < @freed < need and cheapest.fits(@total.units, budget)
-}
-
-pub fn proposal_of(held: [Bid], need: Need) -> Proposal {
-  freed = meters_of(held)
-  Proposal {
-    held,
-    freed,
-    excess: max(0, freed - need),
-    missing: max(0, need - freed),
-    total: Money.units(cents_of(held)),
-  }
 }
 
 // ## Accepting
@@ -104,7 +79,7 @@ pub fn proposal_of(held: [Bid], need: Need) -> Proposal {
 pub type Objection = withdrawn | changed | superseded
 
 // Returns why a set that an officer saw earlier can't be accepted now, or none if it can.
-pub fn objection_to(seen: Proposal, bids: [Bid], need: Need, budget: Int?) -> Objection? {
+pub fn objection_to(seen: TruckSet, bids: [Bid], need: Need, budget: Int?) -> Objection? {
   claim (result is none) == (plan_for(bids, need, budget).proposal() == seen)
 
   // Nobody is held to an offer that they've withdrawn or changed, and the line never overpays.

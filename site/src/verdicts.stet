@@ -4,8 +4,9 @@ import icons { Icon }
 import widgets/dialog
 import ../../src/decisions
 import ../../src/desk { AcceptedSet, Review }
-import ../../src/plan { Obstacle, Plan, Proposal }
+import ../../src/plan { Obstacle, Plan }
 import ../../src/sailings { Notice }
+import ../../src/truck_set { TruckSet }
 import ./lane { Lane }
 import ./parts { PlateList, price_text }
 import ./trip_text
@@ -31,7 +32,7 @@ pub view ProposedSet(notice: Notice, review: Review, plan: Plan) {
   if plan is :covered(proposal) | :partial(_, some(proposal)) { <Figures set={proposal}/> }
 }
 
-view PartHeading(review: Review, obstacle: Obstacle, part: Proposal?) {
+view PartHeading(review: Review, obstacle: Obstacle, part: TruckSet?) {
   match obstacle {
     :short(shortfall) => {
       <h2>"The offers fall short by {shortfall.missing} m"</h2>
@@ -51,7 +52,7 @@ view PartHeading(review: Review, obstacle: Obstacle, part: Proposal?) {
   }
 }
 
-view AcceptButton(notice: Notice, proposal: Proposal) {
+view AcceptButton(notice: Notice, proposal: TruckSet) {
   // If the set changes while the officer is looking, their next press is stopped and explained.
   live decision = calls.deciding_on(proposal)
 
@@ -110,7 +111,7 @@ fn accepted_text(notice: Notice, set: AcceptedSet) -> Text {
   "Accepted by {set.officer} on {trip_text.day_and_clock(notice.trip, set.at)}."
 }
 
-view Figures(set: Proposal) {
+view Figures(set: TruckSet) {
   <dl class="stats screen-only">
     <div><dt>"Compensation"</dt><dd>{price_text(set.total)}</dd></div>
     <div><dt>"Trucks"</dt><dd>"{set.held.size}"</dd></div>
