@@ -1,8 +1,9 @@
 // What the board adds to each sailing, for an officer and for a dispatcher.
 import server/backend { Now, Request, Staff, User }
 import server/saved_state
+import ./accepted
 import ./access
-import ./desk { Verdict, accepted_so_far, verdict_on }
+import ./desk { Verdict, verdict_on }
 import ./meaning
 import ./offer { OfferRow, plate_key }
 import ./sailing { Sailing }
@@ -44,7 +45,7 @@ fn officer_lines(staff: Staff, db: State, now: Moment) -> List<OfficerLine> {
       sailing_id: id,
       offer_count: rows.count(row => row.fate(sailing, now) is :standing),
       verdict: verdict_on(db, staff, id, sailing, rows, now),
-      so_far: accepted_so_far(db, staff, sailing),
+      so_far: accepted.so_far(db, staff, sailing),
     }
   })
 }

@@ -2,8 +2,8 @@
 import calls { Edit, Seen }
 import server/backend { Staff, Tx }
 import ../share/money { currency_sign }
+import ./accepted
 import ./access
-import ./desk { accepted_so_far, budget_for }
 import ./meaning
 import ./offer { bids_in_order, plate_key }
 import ./plan { Objection, Plan, objection_to, plan_for }
@@ -42,7 +42,7 @@ export mutation accept(
   rows = access.all_offers(db, staff, sailing_id)
   bids = bids_in_order(rows, sailing)
   offer_ids = seen.value.held.map(bid => bid.id)
-  budget = budget_for(db, staff, sailing_id, sailing)
+  budget = accepted.budget_for(db, staff, sailing_id, sailing)
   if objection_to(seen.value, bids, sailing.remaining(), budget) is some(objection) {
     why = explain(objection, offer_ids.any(id => sailing.holds(id)))
     fail calls.invalid("Nothing was accepted: {why} Look at the offers again.")
@@ -93,7 +93,7 @@ spec fn may_accept(staff: Staff, db: State, tx: Tx, sailing_id: Str, seen: Truck
     and plan_for(
       bids_in_order(access.all_offers(db, staff, sailing_id), sailing),
       sailing.remaining(),
-      budget_for(db, staff, sailing_id, sailing),
+      accepted.budget_for(db, staff, sailing_id, sailing),
     ).proposal() == seen
     and every bid in seen.held { db.offers.row(bid.id)?.owner != tx.user_id }
     and repeats_no_truck(db, sailing.trip, seen.held.map(bid => bid.id))
@@ -185,7 +185,7 @@ export mutation change_limit(
     return none
   }
 
-  owed = accepted_so_far(db, staff, sailing).total
+  owed = accepted.so_far(db, staff, sailing).total
   if new_limit < owed {
     fail calls.invalid(
       "{currency_sign}{owed} is already owed, so the limit can't be less than that."

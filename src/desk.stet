@@ -4,15 +4,16 @@ import server/backend { Now, Request, Staff }
 import server/members { Members }
 import server/saved_state
 import ../share/money { Money }
+import ./accepted { AcceptedSet }
 import ./access
 import ./account
-import ./bid { Bid, cents_of, meters_of }
+import ./bid { Bid }
 import ./meaning
 import ./offer { OfferRow, bids_in_order }
 import ./plan { Plan, plan_for }
-import ./sailing { Acceptance, Limit, Sailing }
+import ./sailing { Limit, Sailing }
 import ./state { database, State }
-import ./truck_set { TruckSet, add_up }
+import ./truck_set { TruckSet }
 import ./waiting { RampTruck }
 
 pub type Placing = proposed | waits | spare | set_aside
@@ -30,8 +31,6 @@ pub data ListedOffer {
 }
 
 pub ListedOffer is fields.Fields
-
-pub data AcceptedSet { plates: List<Text>, freed: Int, total: Money, officer: Text, at: Moment }
 
 // An open sailing has a plan, which follows the offers. A closed one has how it ended.
 pub type Verdict = open(Plan) | accepted | partly_freed | nothing_accepted
@@ -141,38 +140,9 @@ fn review_of(staff: Staff, db: State, accounts: Members, now: Moment, sailing_id
     limit: db.limits.get(sailing_id),
     offers: rows.map(row => listed(db, accounts, row, placing_of(row, sailing, verdict))),
     verdict,
-    sets: sailing.acceptances().map(acceptance => accepted_set(db, staff, acceptance)),
-    so_far: accepted_so_far(db, staff, sailing),
+    sets: accepted.sets(db, staff, sailing),
+    so_far: accepted.so_far(db, staff, sailing),
     waiting: waiting.ramp_list(staff, db, sailing.trip),
-  }
-}
-
-pub fn accepted_so_far(db: State, staff: Staff, sailing: Sailing) -> TruckSet {
-  claim result.total.units == meaning.owed_on(db, sailing)
-  claim result.held.map(bid => bid.id) == meaning.accepted_ids(sailing)
-  claim result.adds_up(sailing.need) and every bid in result.held { meaning.is_saved_bid(bid, db) }
-
-  held = sailing.held_ids().map(id => access.accepted_offer(db, staff, id).bid())
-  add_up(held, sailing.need)
-}
-
-// What's left of the limit, in cents, if there is one.
-pub fn budget_for(db: State, staff: Staff, sailing_id: Str, sailing: Sailing) -> Int? {
-  claim result == meaning.left_on(db, sailing_id, sailing)
-
-  limit = try db.limits.get(sailing_id)
-  limit.units - accepted_so_far(db, staff, sailing).total.units
-}
-
-fn accepted_set(db: State, staff: Staff, acceptance: Acceptance) -> AcceptedSet {
-  rows = acceptance.offer_ids.map(id => access.accepted_offer(db, staff, id))
-  held = rows.map(row => row.bid())
-  AcceptedSet {
-    plates: rows.map(row => Text(row.offer.plate)),
-    freed: meters_of(held),
-    total: Money.units(cents_of(held)),
-    officer: account.name_of(db, acceptance.officer_id),
-    at: acceptance.at,
   }
 }
 
@@ -191,7 +161,8 @@ pub fn verdict_on(
   match sailing.status(now) {
     :open => {
       bids = bids_in_order(rows, sailing)
-      proposed = plan_for(bids, sailing.remaining(), budget_for(db, staff, sailing_id, sailing))
+      budget = accepted.budget_for(db, staff, sailing_id, sailing)
+      proposed = plan_for(bids, sailing.remaining(), budget)
       proof meaning.plan_is_right(proposed, bids, rows, db, sailing_id, sailing)
       :open(proposed)
     }

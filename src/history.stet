@@ -4,8 +4,8 @@ import server/backend { Now, Request, Staff, User }
 import server/saved_state
 import ../share/money { Money }
 import ../share/wording { route }
+import ./accepted
 import ./access
-import ./bid { cents_of, meters_of }
 import ./meaning
 import ./offer { Fate }
 import ./sailing { Status }
@@ -57,7 +57,7 @@ export query own_offers(user: User, db: State, now: Now) -> List<PastOffer> {
   })
 }
 
-// The last three fields are for the accepted set, and are 0 if there isn't one.
+// The last three fields are for all of its accepted sets together, and are 0 if it has none.
 pub data PastSailing {
   key id: Text,
   route: Text,
@@ -84,7 +84,7 @@ export query closed_sailings(staff: Staff, request: Request, now: Now) -> List<P
 fn past_sailings(staff: Staff, db: State, now: Moment) -> List<PastSailing> {
   closed = db.sailings.all().to_list().filter(((_, sailing)) => not sailing.is_open(now))
   closed.map(((id, sailing)) => {
-    held = sailing.held_ids().map(offer_id => access.any_offer(db, staff, offer_id).bid())
+    so_far = accepted.so_far(db, staff, sailing)
     PastSailing {
       id,
       route: route(sailing.trip.origin, sailing.trip.destination),
@@ -92,9 +92,9 @@ fn past_sailings(staff: Staff, db: State, now: Moment) -> List<PastSailing> {
       zone: sailing.trip.zone,
       status: sailing.status(now),
       need: sailing.need,
-      freed: meters_of(held),
-      trucks: held.size,
-      total: Money.units(cents_of(held)),
+      freed: so_far.freed,
+      trucks: so_far.held.size,
+      total: so_far.total,
     }
   })
 }

@@ -2,8 +2,9 @@
 import calls
 import icons { Icon }
 import widgets/dialog
+import ../../src/accepted { AcceptedSet }
 import ../../src/decisions
-import ../../src/desk { AcceptedSet, Review }
+import ../../src/desk { Review }
 import ../../src/plan { Obstacle, Plan }
 import ../../src/sailings { Notice }
 import ../../src/truck_set { TruckSet }
