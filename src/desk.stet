@@ -192,7 +192,8 @@ fn placing_of(row: OfferRow, sailing: Sailing, verdict: Verdict) -> Placing {
 
   if sailing.holds(row.id) { return :waits }
   if row.offer.is_set_aside() { return :set_aside }
-  :open(:covered(proposal) | :partial(_, some(proposal))) = verdict else return :spare
+  :open(proposed) = verdict else return :spare
+  proposal = proposed.proposal() else return :spare
   if proposal.held.any(bid => bid.id == row.id) { :proposed } else { :spare }
 }
 

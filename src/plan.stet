@@ -36,10 +36,11 @@ fn obstacle_to(bids: [Bid], need: Need, budget: Int?) -> Obstacle {
   :over_limit(Overrun { enough, over: Money.units(enough.total.units - left) })
 }
 
-pub fn Plan.proposal(self) -> TruckSet? {
+// The set that an officer can accept, if there is one.
+pub fn Plan.proposal(self) -> read TruckSet? {
   match self {
-    :covered(proposal) => some(copy proposal)
-    :partial(_, part) => copy part
+    :covered(proposal) | :partial(_, some(proposal)) => some(proposal)
+    :partial(_, none) => none
   }
 }
 

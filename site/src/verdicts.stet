@@ -15,6 +15,12 @@ import ./trip_text
 pub view ProposedSet(notice: Notice, review: Review, plan: Plan) {
   trucks = review.offers.filter(offer => offer.placing is :proposed)
 
+  // This is `Plan.proposal`, which the page can't call, since a type's methods stay on the server.
+  proposal = match plan {
+    :covered(set) => some(set)
+    :partial(_, part) => part
+  }
+
   <header class="row">
     <hgroup>
       match plan {
@@ -25,12 +31,12 @@ pub view ProposedSet(notice: Notice, review: Review, plan: Plan) {
         :partial(obstacle, part) => <PartHeading review={review} obstacle={obstacle} part={part}/>
       }
     </hgroup>
-    if plan is :covered(proposal) | :partial(_, some(proposal)) {
-      <AcceptButton notice={notice} proposal={proposal}/>
+    if proposal is some(set) {
+      <AcceptButton notice={notice} proposal={set}/>
     }
   </header>
   <Lane trucks={trucks} need={review.remaining}/>
-  if plan is :covered(proposal) | :partial(_, some(proposal)) { <Figures set={proposal}/> }
+  if proposal is some(set) { <Figures set={set}/> }
 }
 
 view PartHeading(review: Review, obstacle: Obstacle, part: TruckSet?) {
