@@ -1,5 +1,6 @@
-// What the longer rules in state.stet test. Most of these functions look inside everyone's offers,
-// so main.stet lets nothing but `State.rules` call those.
+// What each rule in `State.rules` tests, in the same sections and order. Most of these functions
+// look inside everyone's offers, so main.stet lets nothing but `State.rules` call those. Claims
+// elsewhere also name `is_on_open_sailing`, `only_sets_aside` and `offers_on`.
 import server/private_rows { Private }
 import server/saved_state { Tx }
 import ./meaning
@@ -11,16 +12,63 @@ import ./sailing { Sailing, Trip }
 import ./state { State }
 import ./trucks { already_waits, is_offered_elsewhere, offers_of_truck }
 
+fn is_officer(tx: Tx) -> Bool { tx.role >= Role.officer.rank() }
+
+fn unsealed(stored: Private<Offer>) -> Offer {
+  stored.read(private_rows.read_as(stored.owner)) else panic("that's its owner")
+}
+
+// ## People
+
+pub fn only_officers_name_others(before: State, after: State, tx: Tx) -> Bool {
+  is_officer(tx) or after.names.all_changes(before.names, (id, _, _) => id == tx.user_id)
+}
+
+pub fn only_officers_record_former_ones(before: State, after: State, tx: Tx) -> Bool {
+  is_officer(tx) or after.former_officers.all_changes(before.former_officers, (_, _, _) => false)
+}
+
+// ## Sailings
+
+pub fn only_officers_change_sailings(before: State, after: State, tx: Tx) -> Bool {
+  after.sailings.all_changes(before.sailings, (_, old_row, new_row) => {
+    is_officer(tx) or only_lapses(old_row, new_row, tx.now)
+  })
+}
+
 // Whether an edit does no more than record that a sailing has departed while it was open.
-pub fn only_lapses(old_row: Sailing?, new_row: Sailing?, now: Moment) -> Bool {
+fn only_lapses(old_row: Sailing?, new_row: Sailing?, now: Moment) -> Bool {
   old_row is some(sailing)
     and sailing.is_due_to_lapse(now)
     and new_row == Sailing { ..sailing, outcome: :lapsed }
 }
 
-fn unsealed(stored: Private<Offer>) -> Offer {
-  stored.read(private_rows.read_as(stored.owner)) else panic("that's its owner")
+pub fn trips_stay(before: State, after: State) -> Bool {
+  after.sailings.all_changes(before.sailings, (_, old_row, new_row) => {
+    old_row is none or new_row?.trip == old_row?.trip
+  })
 }
+
+pub fn sailings_change_only_while_open(before: State, after: State, now: Moment) -> Bool {
+  after.sailings.all_changes(before.sailings, (_, old_row, new_row) => {
+    if old_row is some(sailing) {
+      sailing.is_open(now) or only_lapses(old_row, new_row, now)
+    } else {
+      new_row is some(posted) and posted.outcome is none and posted.parts.is_empty()
+    }
+  })
+}
+
+// Only a new row has to be tested, since a sailing's boat never changes and it's never reopened.
+pub fn boats_are_posted_once_at_a_time(before: State, after: State) -> Bool {
+  after.sailings.all_changes(before.sailings, (id, old_row, new_row) => {
+    (none, some(posted)) = (old_row, new_row) else return true
+    postings_of(after, posted.trip)
+      .all(((other_id, other)) => { other_id == id or other.outcome is not none })
+  })
+}
+
+// ## Offers
 
 pub fn offers_change_only_while_open(before: State, after: State, now: Moment) -> Bool {
   after.offers.all_changes(before.offers, (_, old_row, new_row) => {
@@ -44,7 +92,7 @@ pub fn offers_are_their_dispatchers_own(before: State, after: State, tx: Tx) -> 
   after.offers.all_changes(before.offers, (_, old_row, new_row) => {
     is_own = (old_row?.owner else tx.user_id) == tx.user_id
       and (new_row?.owner else tx.user_id) == tx.user_id
-    if tx.role >= Role.officer.rank() {
+    if is_officer(tx) {
       (is_own and new_row is none)
         or only_sets_aside(old_row, new_row)
         or only_puts_back(old_row, new_row)
@@ -92,14 +140,7 @@ pub fn changed_offers_get_a_new_revision(before: State, after: State) -> Bool {
   })
 }
 
-// Only a new row has to be tested, since a sailing's boat never changes and it's never reopened.
-pub fn boats_are_posted_once_at_a_time(before: State, after: State) -> Bool {
-  after.sailings.all_changes(before.sailings, (id, old_row, new_row) => {
-    (none, some(posted)) = (old_row, new_row) else return true
-    postings_of(after, posted.trip)
-      .all(((other_id, other)) => { other_id == id or other.outcome is not none })
-  })
-}
+// ## Trucks on offer
 
 // Gives the offer if an edit makes it or puts it back. The rules about trucks only have to test
 // those, since an offer's truck and sailing never change.
@@ -115,7 +156,7 @@ pub fn trucks_are_offered_once(before: State, after: State) -> Bool {
   })
 }
 
-pub fn is_only_offer_of(db: State, id: Str, sailing_id: Str, truck: Str) -> Bool {
+fn is_only_offer_of(db: State, id: Str, sailing_id: Str, truck: Str) -> Bool {
   claim result == every other_id: Text {
     if meaning.offers_truck(db, other_id, sailing_id, truck) { other_id == id }
   }
@@ -149,7 +190,7 @@ pub fn new_offers_leave_no_older_one(before: State, after: State, now: Moment) -
   })
 }
 
-pub fn is_only_own_offer_of(
+fn is_only_own_offer_of(
   db: State,
   id: Str,
   dispatcher_id: Str,
@@ -206,6 +247,17 @@ fn other_own_offer(db: State, id: Str, dispatcher_id: Str, sailing_id: Str, truc
   )?.0
 }
 
+// ## Accepted sets
+
+pub fn part_sets_stay(before: State, after: State) -> Bool {
+  after.sailings.all_changes(before.sailings, (_, old_row, new_row) => {
+    earlier = old_row else return true
+    new_row is some(later)
+      and later.parts.size >= earlier.parts.size
+      and later.parts[..earlier.parts.size] == earlier.parts
+  })
+}
+
 pub fn accepted_sets_are_as_proposed(before: State, after: State) -> Bool {
   after.sailings.all_changes(before.sailings, (id, old_row, new_row) => {
     (some(earlier), some(later)) = (old_row, new_row) else return true
@@ -215,7 +267,7 @@ pub fn accepted_sets_are_as_proposed(before: State, after: State) -> Bool {
 }
 
 // A set that's enough closes the sailing, and a part set leaves it open.
-pub fn carries_out(plan: Plan, earlier: Sailing, later: Sailing) -> Bool {
+fn carries_out(plan: Plan, earlier: Sailing, later: Sailing) -> Bool {
   match plan {
     :covered(proposal) => later.parts == earlier.parts
       and later.outcome is some(:accepted(acceptance))
@@ -229,7 +281,7 @@ pub fn carries_out(plan: Plan, earlier: Sailing, later: Sailing) -> Bool {
   }
 }
 
-pub fn plan_on(db: State, sailing_id: Str, sailing: Sailing) -> Plan {
+fn plan_on(db: State, sailing_id: Str, sailing: Sailing) -> Plan {
   claim if db.sailings.row(sailing_id) == sailing { meaning.is_plan_on(result, db, sailing_id) }
 
   rows = offers_on(db, sailing_id)
@@ -238,31 +290,6 @@ pub fn plan_on(db: State, sailing_id: Str, sailing: Sailing) -> Plan {
   proposed = plan_for(bids, sailing.remaining(), budget)
   proof meaning.plan_is_right(proposed, bids, rows, db, sailing_id, sailing)
   proposed
-}
-
-fn left_of_limit(db: State, sailing_id: Str, sailing: Sailing) -> Int? {
-  claim result == meaning.left_on(db, sailing_id, sailing)
-
-  limit = try db.limits.get(sailing_id)
-  limit.units - sailing.held_ids().sum(id => {
-    unsealed(db.offers.get(id) else panic("an accepted offer is never removed")).terms.price.units
-  })
-}
-
-// Only a new limit or a new set has to be tested, since an accepted offer never changes.
-pub fn limits_are_kept(before: State, after: State) -> Bool {
-  after.limits.all_changes(before.limits, (id, _, _) => is_within_limit(after, id))
-    and after.sailings.all_changes(before.sailings, (id, old_row, new_row) => {
-      new_row?.held_ids() == old_row?.held_ids() or is_within_limit(after, id)
-    })
-}
-
-pub fn is_within_limit(db: State, sailing_id: Str) -> Bool {
-  claim result == meaning.is_within_limit(db, sailing_id)
-
-  sailing = db.sailings.get(sailing_id) else return true
-  left = left_of_limit(db, sailing_id, sailing) else return true
-  left >= 0
 }
 
 pub fn offers_on(db: State, sailing_id: Str) -> List<OfferRow> {
@@ -304,5 +331,38 @@ fn is_only_hold(db: State, id: Str, trip: Trip) -> Bool {
   truck = plate_key(unsealed(db.offers.get(id) else return false).plate)
   overlapping(db, trip).all(((posting_id, posting)) => {
     offers_of_truck(db, posting_id, truck).all(other => other == id or not posting.holds(other))
+  })
+}
+
+// ## Limits
+
+pub fn only_officers_change_open_limits(before: State, after: State, tx: Tx) -> Bool {
+  after.limits.all_changes(before.limits, (id, _, _) => {
+    is_officer(tx) and after.sailings.get(id) is some(sailing) and sailing.is_open(tx.now)
+  })
+}
+
+// Only a new limit or a new set has to be tested, since an accepted offer never changes.
+pub fn limits_are_kept(before: State, after: State) -> Bool {
+  after.limits.all_changes(before.limits, (id, _, _) => is_within_limit(after, id))
+    and after.sailings.all_changes(before.sailings, (id, old_row, new_row) => {
+      new_row?.held_ids() == old_row?.held_ids() or is_within_limit(after, id)
+    })
+}
+
+fn is_within_limit(db: State, sailing_id: Str) -> Bool {
+  claim result == meaning.is_within_limit(db, sailing_id)
+
+  sailing = db.sailings.get(sailing_id) else return true
+  left = left_of_limit(db, sailing_id, sailing) else return true
+  left >= 0
+}
+
+fn left_of_limit(db: State, sailing_id: Str, sailing: Sailing) -> Int? {
+  claim result == meaning.left_on(db, sailing_id, sailing)
+
+  limit = try db.limits.get(sailing_id)
+  limit.units - sailing.held_ids().sum(id => {
+    unsealed(db.offers.get(id) else panic("an accepted offer is never removed")).terms.price.units
   })
 }

@@ -51,61 +51,49 @@ pub State is saved_state.Stored {
   staff_role = Role.officer.rank()  // The lowest rank for an export that takes `Staff`.
 
   // This runs after every change, whichever mutation, job or sign-up made it. If a rule is broken,
-  // nothing is saved. `proved require` says that no change can break the rule before it.
+  // nothing is saved. `proved require` says that no change can break the rule before it. This only
+  // lists the rules, and rules.stet has what each one tests.
   fn rules(before: State, after: State, edit tx: saved_state.Tx) {
     // A new table won't compile until it's listed here.
-    State { names, sailings, offers: _, former_officers, limits } = after
-    is_officer = tx.role >= Role.officer.rank()
+    State { names: _, sailings: _, offers: _, former_officers: _, limits: _ } = after
 
-    only_own_name = names.all_changes(before.names, (member_id, _, _) => member_id == tx.user_id)
-    tx.guard_rule("only an officer can set someone else's name", only_own_name or is_officer)
-
-    records_stay = former_officers.all_changes(before.former_officers, (_, _, _) => false)
-    tx.guard_rule("only an officer changes the record of a former one", records_stay or is_officer)
-
-    by_officers = sailings.all_changes(
-      before.sailings,
-      (_, old_row, new_row) => is_officer or rules.only_lapses(old_row, new_row, tx.now),
+    // ## People
+    tx.guard_rule(
+      "only an officer can set someone else's name",
+      rules.only_officers_name_others(before, after, tx),
     )
-    kept_by_officers = tx.keeps_rule("only an officer posts or changes a sailing", by_officers)
+
+    tx.guard_rule(
+      "only an officer changes the record of a former one",
+      rules.only_officers_record_former_ones(before, after, tx),
+    )
+
+    // ## Sailings
+    kept_by_officers = tx.keeps_rule(
+      "only an officer posts or changes a sailing",
+      rules.only_officers_change_sailings(before, after, tx),
+    )
     proved require kept_by_officers
 
-    trips_stay = sailings.all_changes(before.sailings, (_, old_row, new_row) => {
-      old_row is none or new_row?.trip == old_row?.trip
-    })
-
-    kept_trips = tx.keeps_rule("a sailing's route, times and note never change", trips_stay)
+    kept_trips = tx.keeps_rule(
+      "a sailing's route, times and note never change",
+      rules.trips_stay(before, after),
+    )
     proved require kept_trips
 
-    closed_once = sailings.all_changes(before.sailings, (_, old_row, new_row) => {
-      if old_row is some(sailing) {
-        sailing.is_open(tx.now) or rules.only_lapses(old_row, new_row, tx.now)
-      } else {
-        new_row is some(posted) and posted.outcome is none and posted.parts.is_empty()
-      }
-    })
-
-    kept_decisions = tx.keeps_rule("a sailing only changes while it's open", closed_once)
+    kept_decisions = tx.keeps_rule(
+      "a sailing only changes while it's open",
+      rules.sailings_change_only_while_open(before, after, tx.now),
+    )
     proved require kept_decisions
 
-    parts_stay = sailings.all_changes(before.sailings, (_, old_row, new_row) => {
-      earlier = old_row else return true
-      new_row is some(later)
-        and later.parts.size >= earlier.parts.size
-        and later.parts[..earlier.parts.size] == earlier.parts
-    })
+    kept_one_posting = tx.keeps_rule(
+      "a boat isn't posted while it's taking offers",
+      rules.boats_are_posted_once_at_a_time(before, after),
+    )
+    proved require kept_one_posting
 
-    kept_parts = tx.keeps_rule("a part set stays accepted", parts_stay)
-    proved require kept_parts
-
-    limits_by_officers = limits.all_changes(before.limits, (id, _, _) => {
-      is_officer and sailings.get(id) is some(sailing) and sailing.is_open(tx.now)
-    })
-
-    kept_limits =
-      tx.keeps_rule("only an officer changes a limit, on an open sailing", limits_by_officers)
-    proved require kept_limits
-
+    // ## Offers
     kept_in_time = tx.keeps_rule(
       "offers only change while their sailing is open",
       rules.offers_change_only_while_open(before, after, tx.now),
@@ -134,12 +122,7 @@ pub State is saved_state.Stored {
     )
     proved require kept_revisions
 
-    kept_one_posting = tx.keeps_rule(
-      "a boat isn't posted while it's taking offers",
-      rules.boats_are_posted_once_at_a_time(before, after),
-    )
-    proved require kept_one_posting
-
+    // ## Trucks on offer
     kept_one_offer = tx.keeps_rule(
       "a truck is on offer once on a sailing",
       rules.trucks_are_offered_once(before, after),
@@ -164,17 +147,15 @@ pub State is saved_state.Stored {
     )
     proved require kept_latest
 
+    // ## Accepted sets
+    kept_parts = tx.keeps_rule("a part set stays accepted", rules.part_sets_stay(before, after))
+    proved require kept_parts
+
     kept_cheapest = tx.keeps_rule(
       "an accepted set is the cheapest that's enough, or else the best part set",
       rules.accepted_sets_are_as_proposed(before, after),
     )
     proved require kept_cheapest
-
-    kept_spending = tx.keeps_rule(
-      "what's accepted on a posting costs no more than its limit",
-      rules.limits_are_kept(before, after),
-    )
-    proved require kept_spending
 
     kept_impartial = tx.keeps_rule(
       "nobody accepts their own offer",
@@ -188,5 +169,18 @@ pub State is saved_state.Stored {
       "no truck is accepted twice on postings that overlap",
       rules.trucks_wait_once(before, after),
     )
+
+    // ## Limits
+    kept_limits = tx.keeps_rule(
+      "only an officer changes a limit, on an open sailing",
+      rules.only_officers_change_open_limits(before, after, tx),
+    )
+    proved require kept_limits
+
+    kept_spending = tx.keeps_rule(
+      "what's accepted on a posting costs no more than its limit",
+      rules.limits_are_kept(before, after),
+    )
+    proved require kept_spending
   }
 }
