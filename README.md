@@ -56,7 +56,7 @@ These are about the server, and hold for every call that returns. They take Stet
   - A boat isn't posted while it's taking offers.
   - A truck isn't offered, or its offer put back, while it's on offer on that posting or an open one that overlaps it, or waits on one that does.
   - A new offer leaves its dispatcher no other of that truck, on that posting or an open one that overlaps it. So there's none to put back at an old price.
-- **Only three functions, and those rules, can read a saved offer.** Two give a caller only their own, and the third needs an officer's call. That doesn't cover copies: the store's indexes have each offer's sailing and plate, and a mail that's waiting to go has its dispatcher's prices. (src/main.stet, src/access.stet)
+- **Only two functions, and those rules, can read a saved offer.** One gives a caller only their own, and the other needs an officer's call. That doesn't cover copies: the store's indexes have each offer's sailing and plate, and a mail that's waiting to go has its dispatcher's prices. (src/main.stet, src/access.stet)
 
 src/meaning.stet says what the claims mean by a standing offer, the cheapest set, a part set and what's owed, from the saved rows alone. But the claims rely on the code to tell when two plates, two ports or two boats are the same, and that's only tested. Which times overlap is proved.
 

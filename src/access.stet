@@ -118,7 +118,7 @@ pub fn check_not_accepted(posting: Sailing, offer_id: Str) {
 }
 
 // ## Offers
-// main.stet lists the functions here that can look inside a saved offer.
+// Only `read_own` and `read_any` can look inside a saved offer, as main.stet claims.
 
 pub fn own_offers(db: State, user: User, sailing_id: Str) -> List<OfferRow> {
   claim meaning.are_own_offers_on(result, db, user.id, sailing_id)
@@ -154,13 +154,15 @@ pub fn read_own(user: User, id: Str, stored: Private<Offer>) -> OfferRow? {
   OfferRow { id, dispatcher_id: user.id, offer }
 }
 
-// A rival's offer gets the same answer as one that's gone.
-pub fn offer_to_change(db: State, tx: Tx, id: Str) -> OfferRow {
+// A rival's offer gets the same answer as one that's gone. `user` and `tx` are the same person, but
+// a proof doesn't know that, and the store's rules go by `tx`.
+pub fn offer_to_change(db: State, user: User, tx: Tx, id: Str) -> OfferRow {
   claim if succeeds { db.offers.row(id)?.owner == tx.user_id }
 
   if db.offers.get(id) is some(stored)
-      and stored.read(private_rows.read_as(tx.user_id)) is some(own) {
-    return OfferRow { id, dispatcher_id: tx.user_id, offer: own }
+      and stored.owner == tx.user_id
+      and read_own(user, id, stored) is some(own) {
+    return own
   }
 
   fail calls.not_found("That offer has been withdrawn.")

@@ -20,12 +20,7 @@ import ./sealed_prices  // so that its claims are proved
 import ./state { database }
 
 // Nothing else can look inside a saved offer. This doesn't cover a copy of what's in one.
-claim never uses private_rows.read_as except [
-  access.read_own,
-  access.offer_to_change,
-  access.read_any,
-  state.State.rules,
-]
+claim never uses private_rows.read_as except [access.read_own, access.read_any, state.State.rules]
 
 claim never uses members.set_role except [people.give_role]
 

@@ -202,14 +202,14 @@ fn check_truck_is_free(db: State, tx: Tx, sailing_id: Str, trip: Trip, truck: St
 }
 
 export mutation change(
-  _: User,
+  user: User,
   edit db: State,
   edit tx: Tx,
   id: Text,
   terms: Edit<Terms>,
 ) -> Terms {
   access.check_may_offer(tx)
-  saved = access.offer_to_change(db, tx, id).offer
+  saved = access.offer_to_change(db, user, tx, id).offer
   access.check_not_accepted(access.open_sailing(db, tx, saved.sailing_id), id)
   access.check_saw_no_prices(db, tx, saved.sailing_id)
   if saved.is_set_aside() {
@@ -227,8 +227,8 @@ export mutation change(
   new_terms
 }
 
-export mutation withdraw(_: User, edit db: State, edit tx: Tx, seen: Seen<OwnOffer>) {
-  row = access.offer_to_change(db, tx, seen.value.id)
+export mutation withdraw(user: User, edit db: State, edit tx: Tx, seen: Seen<OwnOffer>) {
+  row = access.offer_to_change(db, user, tx, seen.value.id)
   sailing = access.open_sailing(db, tx, row.offer.sailing_id)
   access.check_not_accepted(sailing, row.id)
   seen.check_unchanged(shown(row, sailing, tx.now))
