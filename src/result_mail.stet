@@ -17,19 +17,25 @@ import ./trucks { already_waits }
 import ./waiting { holds_on }
 
 // A letter is written as the set is accepted, so that sending it needs no access to the offers.
+// It's saved until it has gone, so the queue may hold letters that an earlier release wrote.
 data Letter {
   dispatcher_id: Text,
   sailing_id: Text,
-  subject: Text,
-  text: Text,  // what comes before the lines
-  lines: List<Line> = [],
+  subject: Text,           // as it was written, and `subject_now` has the one to send
+  heading: Text,           // the route and the departure
+  lines: List<Line> = [],  // one for each truck
   useful_until: Moment,
 }
 
 // `sails` is the truck's plate, if the line says that it keeps its booking.
 data Line { text: Text, sails: Text? = none }
 
-Letter is Json { is_saved = true }
+// The first release had no lines, and saved the whole letter as "text", where the heading now is.
+Letter is Json {
+  is_saved = true
+  heading as "text"
+}
+
 Line is Json
 
 data Letters {}
@@ -39,7 +45,12 @@ Letters is jobs.Queue {
   Value = Letter
 }
 
-const not_taken = "Your offer wasn't taken"
+const hold_back_subject = "Hold back for the next ferry"
+const other_not_taken_subject = "Your other offer wasn't taken"
+
+// `subject_now` knows a letter in which no truck waits by these very words, since that works for
+// the letters of every release. If you change them, have it still recognize the ones in the queue.
+const not_taken_subject = "Your offer wasn't taken"
 
 // Call this in the change that accepts a set, with the sailing as it was and as it has been saved.
 // After a part set the other offers still stand, so there's nothing to say about those yet.
@@ -63,8 +74,8 @@ pub fn queue_letters(
     Letters {}.add(edit tx, dispatcher_id, Letter {
       dispatcher_id,
       sailing_id,
-      subject: if is_waiting { "Hold back for the next ferry" } else { not_taken },
-      text: "{route(trip.origin, trip.destination)}, {port_time(trip.departs, trip.zone)}\n\n",
+      subject: if is_waiting { hold_back_subject } else { not_taken_subject },
+      heading: "{route(trip.origin, trip.destination)}, {port_time(trip.departs, trip.zone)}\n\n",
       lines: own.map(row => line_about(row, sailing)),
       useful_until: trip.next_boat,
     })
@@ -86,22 +97,24 @@ fn line_about(row: OfferRow, sailing: Sailing) -> Line {
 // A letter can be delayed until after an overlapping posting has held back one of its trucks.
 // This leaves that truck out, and returns none if that was all there was to say.
 fn Letter.text_now(self, db: State) -> Text? {
+  if @lines.is_empty() { return @heading }  // The first release's letters have it all in there.
+
   sailing = @sailing(db)
   still_true = @lines.filter(line => {
     not already_waits(db, sailing.trip, plate_key(line.sails else return true))
   })
 
-  if still_true.is_empty() and not @lines.is_empty() { return none }
-  @text + still_true.map(line => copy line.text).join("")
+  if still_true.is_empty() { return none }
+  @heading + still_true.map(line => copy line.text).join("")
 }
 
 // A subject mustn't seem to take back a letter about a truck that waits. That letter may have been
 // written after this one and have overtaken it, so this is decided as it's sent.
 fn Letter.subject_now(self, db: State) -> Text {
-  if @subject != not_taken { return @subject }
+  if @subject != not_taken_subject { return @subject }
   holds = holds_on(db, @sailing(db).trip)
   has_waiting_truck = holds.any(hold => db.offers.get(hold.offer_id)?.owner == @dispatcher_id)
-  if has_waiting_truck { "Your other offer wasn't taken" } else { not_taken }
+  if has_waiting_truck { other_not_taken_subject } else { not_taken_subject }
 }
 
 fn Letter.sailing(self, db: State) -> Sailing {

@@ -57,9 +57,12 @@ pub fn isolated(plate: Str) -> Text {
 // An earlier release could accept a truck twice for one boat, and this names it once.
 pub view PlateList(plates: List<Text>) {
   named = plates.group_by(plate => copy plate).keys()
-  pattern = locale.list(named.map(_ => "#"))
 
-  for i, words in pattern.split('#').list() key i {
+  // Each plate needs its own element, but `locale.list` only joins text. So it joins placeholders,
+  // and what's between those is the reader's own commas and "and".
+  separators = locale.list(named.map(_ => "#")).split('#').list()
+
+  for i, words in separators key i {
     {words}
     if named.get(i) is some(plate) { <PlateText plate={plate}/> }
   }
