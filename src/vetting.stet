@@ -42,6 +42,7 @@ export mutation put_back(staff: Staff, edit db: State, edit tx: Tx, seen: Seen<B
       and meaning.saved_offer(db, id) is some(back)
       and (back.sailing_id, back.plate, back.terms, back.offered_at)
         == (aside.sailing_id, aside.plate, aside.terms, aside.offered_at)
+      and back.revision > aside.revision
       and meaning.is_undecided_bid(
         Bid { ..seen.value, revision: back.revision },
         db,
