@@ -60,7 +60,7 @@ These guarantees are about the server, and hold for every call that returns. The
 - **Disabling a dispatcher, or making them an officer, leaves them no standing offer.** (src/people.stet)
 - **Someone who stops being an officer can't offer on a sailing that was open then.** A demotion records those sailings, and no offer of theirs is made or put back on one that's recorded. (src/people.stet, src/state.stet)
 
-The guarantees in src/state.stet are about each change that this release makes, so they say nothing of rows that another release saved. All of them rely on the code to tell when two plates, two ports or two boats are the same, and that's only tested. Which times overlap is proved.
+The guarantees in src/state.stet are about each change that this release makes, so they say nothing of rows that another release saved. All of them rely on the code to tell when two plates, two ports or two boats are the same. That's only tested, and has the known limits above. Which times overlap is proved.
 
 ## What's checked on every change
 These rules aren't proved, but the server refuses to save a change that breaks one.

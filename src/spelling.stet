@@ -2,7 +2,8 @@
 import unicode
 
 // Two texts have the same key if a person would read the same letters and digits in them. Accents
-// count, since GÖ and GO are different plates.
+// count, since GÖ and GO are different plates. A Devanagari or Thai vowel sign doesn't, which
+// README.md gives as a known limit.
 pub fn reading_key(text: Str) -> Text {
   var key = ""
   for character in unicode.name_key(unicode.nfkc(visible(text))).chars {
