@@ -87,6 +87,7 @@ These rules aren't proved, but the server refuses to save a change that breaks o
 - site/ is the page, which starts in site/src/app.stet. Both sides use share/.
 - The page uses Stet's look, data tables, dialogs, toasts and combobox. A dispatcher's few trucks on one sailing are a plain list and not a data table, since each row turns into a form. The People screen keeps the starter's list.
 - package.stet limits what the server and the page can access.
+- test/play.sh opens the built page in Chromium. It starts the browser through scripts/chromium.sh, which says why.
 - [AGENTS.md](AGENTS.md) says what to watch for when you change something.
 
 ## Putting it online
